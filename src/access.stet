@@ -1,34 +1,87 @@
 // Who is calling, and which rows they may reach. A statement can only name a table through one of
 // these functions.
 
+import error
+import json { Json }
 import keys
-import sql
+import sql { Row }
 import server/auth
-import server/http { Staff }
+import server/db { Tx }
+import server/http { SignedIn, Staff }
 import server/tables
+import server/verbs
 
 // ## Callers
 
-// In order of rank, since the library knows a role by its number.
+// The library knows a role by its position, and takes the last to be its `Staff`.
 pub type Role = advertiser | route_worker | warehouse | manager
+pub Role is Json
+pub Role is Row
 
-pub type Manager = Staff<Text>
-
+// The migration that creates the table adds this account, which is a manager's.
 const admin_id: Str = "1"
 
+data TokenOwner is Row { id: Int, role: Role }
+
+// The admin's token is a setting. Every other is stored, as its hash.
 pub fn sign_in(request: http.SignInRequest, admin_token: keys.Key) -> auth.SignIn<Text> {
   proof = auth.verify_key("ADMIN_TOKEN", request.bearer(), admin_token) catch e {
     return auth.key_unavailable(e)
   }
 
-  auth.by_proof_lookup(proof, _ => :found(copy admin_id, Int(Role.manager)))
+  if proof is not none {
+    return auth.by_proof_lookup(proof, _ => :found(copy admin_id, Int(Role.manager)))
+  }
+
+  auth.by_hash(request.bearer(), hash => {
+    owner = Accounts.whole().find_by_token<TokenOwner>("token_hash", hash) else return :unknown
+    :found("{owner.id}", Int(owner.role))
+  })
+}
+
+fn account_id(caller: SignedIn<Text>) -> Int {
+  caller.id.to_int() else panic("sign_in gives each caller their account's id")
+}
+
+pub type Manager = Staff<Text>
+
+// Whose rows a caller may read: one client's, or everyone's if `client_id` is none.
+pub type Reach { client_id: Int? }
+
+// Anyone who's signed in. An advertiser reaches only their own client's rows.
+pub check Viewer { pub readonly reach: Reach }
+
+pub Viewer is verbs.Caller<Text> {
+  checks = ["own_client"]
+  fn admit(take by: SignedIn<Text>, _given: (), edit tx: Tx) -> Viewer {
+    if by.role != Int(Role.advertiser) { return Viewer { reach: Reach { client_id: none } } }
+    client_id = tx.one<Int>("""
+      select client_id from {Accounts.rows()} where id = {account_id(by)} and client_id is not null
+      """)
+      else fail error.forbidden()
+    Viewer { reach: Reach { client_id } }
+  }
 }
 
 // ## Tables
 
+pub type Accounts {}
+Accounts is tables.Shared { name = "account" }
+
 pub type Clients {}
 Clients is tables.Shared { name = "client" }
 
+// ## What each role may see
+
+pub fn Reach.clients(self) -> sql.Rows<Clients> {
+  rows = Clients.rows().read_only()
+  if @client_id is some(id) { rows.where("id = {id}") } else { rows }
+}
+
 // ## What each role may change
 
-pub fn managed_clients(_: Manager) -> sql.Writable<Clients, sql.Everyone> { Clients.rows() }
+pub type Changeable<T> = sql.Writable<T, sql.Everyone>
+
+pub fn managed_accounts(_: Manager) -> Changeable<Accounts> { Accounts.rows() }
+
+pub fn managed_clients(_: Manager) -> Changeable<Clients> { Clients.rows() }

@@ -1,12 +1,23 @@
 // What the routes have in common.
+import error
 import json { Json }
 import sql { Row }
+import server/db { Tx }
 import server/http { Created }
+import server/owned
 import server/row
 
 pub type Name = Text where 1 <= it.char_count() <= 200
+
+// Reads a list's `after` and `limit` from the query string.
+pub type Paging = owned.Wanted<200>
 
 // The reply to a request that adds a row.
 pub data Added is Json, Row { id: Int }
 
 pub fn created(take inserted: Added?) -> Created<Added> { Created(row.required(inserted)) }
+
+// Fails with 404 unless one of `rows` has this id.
+pub fn must_exist(edit tx: Tx, rows: any sql.Readable, id: Int) {
+  _ = error.found(tx.find<Added>(rows, id))
+}

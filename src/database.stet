@@ -12,5 +12,18 @@ pub Migrations is db.Schema {
     db.app_id("daf64737e9efb672"),
     idempotency_sql.create_table,
     db.step("create_client", "create table client (id bigserial primary key, name text not null)"),
+    db.step(
+      "create_account",
+      """
+        create table account (
+          id bigserial primary key,
+          name text not null,
+          role text not null,
+          client_id bigint references client,
+          token_hash bytea unique,
+          check ((role = 'advertiser') = (client_id is not null)));
+        insert into account (name, role) values ('admin', 'manager')
+        """,
+    ),
   ]
 }

@@ -1,5 +1,6 @@
 // Helpers for the tests that run the real server beside an empty database, on a simulated network
 // and clock. The clock starts on 2027-03-01.
+import json
 import keys { FakeKeys }
 import server/db { Schema }
 import server/scenarios { Reply, TestClient, as_user }
@@ -21,3 +22,28 @@ pub fn with_token(name: Str, token: Str) -> TestClient {
 }
 
 pub fn admin() -> TestClient { with_token("admin", admin_token) }
+
+// Sends a request that has to add a row, and returns the row's id.
+pub fn add(client: TestClient, path: Str, body: Str) -> Int {
+  reply = client.post(path, body)
+  expect reply.status() == 201
+  reply.int_at("id")
+}
+
+fn sign_in_as(name: Str, account_id: Int) -> TestClient {
+  with_token(name, admin().post("/accounts/{account_id}/token", "").text_at("token"))
+}
+
+pub fn add_employee(name: Str, role: Str) -> TestClient {
+  body = json.object().put("name", name).put("role", role).finish()
+  sign_in_as(name, add(admin(), "/accounts", body))
+}
+
+pub fn add_client(name: Str) -> Int {
+  add(admin(), "/clients", json.object().put("name", name).finish())
+}
+
+pub fn add_advertiser(name: Str, client_id: Int) -> TestClient {
+  body = json.object().put("name", name).put("role", "advertiser").put("client_id", client_id)
+  sign_in_as(name, add(admin(), "/accounts", body.finish()))
+}
