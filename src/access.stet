@@ -63,6 +63,21 @@ pub Viewer is verbs.Caller<Text> {
   }
 }
 
+// Someone who works in the warehouse, or a manager.
+pub check Storekeeper { pub readonly reach: Reach }
+
+pub Storekeeper is verbs.Caller<Text> {
+  checks = ["not_advertiser", "not_route_worker"]
+  fn admit(take by: SignedIn<Text>, _given: (), edit _tx: verbs.NoDatabase) -> Storekeeper {
+    Storekeeper { reach: reach_of_employee(by, [:warehouse, :manager]) }
+  }
+}
+
+fn reach_of_employee(caller: SignedIn<Text>, allowed: [Role]) -> Reach {
+  if not allowed.any(role => Int(role) == caller.role) { fail error.forbidden() }
+  Reach { client_id: none }
+}
+
 // ## Tables
 
 pub type Accounts {}
@@ -71,11 +86,28 @@ Accounts is tables.Shared { name = "account" }
 pub type Clients {}
 Clients is tables.Shared { name = "client" }
 
+pub type Brochures {}
+Brochures is tables.Shared { name = "brochure" }
+
+pub type Editions {}
+Editions is tables.Shared { name = "edition" }
+
 // ## What each role may see
 
 pub fn Reach.clients(self) -> sql.Rows<Clients> {
   rows = Clients.rows().read_only()
   if @client_id is some(id) { rows.where("id = {id}") } else { rows }
+}
+
+pub fn Reach.brochures(self) -> sql.Rows<Brochures> {
+  rows = Brochures.rows().read_only()
+  if @client_id is some(id) { rows.where("client_id = {id}") } else { rows }
+}
+
+pub fn Reach.editions(self) -> sql.Rows<Editions> {
+  rows = Editions.rows().read_only()
+  if @client_id is none { return rows }
+  rows.where("brochure_id in (select brochure.id from {@brochures()})")
 }
 
 // ## What each role may change
@@ -85,3 +117,7 @@ pub type Changeable<T> = sql.Writable<T, sql.Everyone>
 pub fn managed_accounts(_: Manager) -> Changeable<Accounts> { Accounts.rows() }
 
 pub fn managed_clients(_: Manager) -> Changeable<Clients> { Clients.rows() }
+
+pub fn managed_brochures(_: Manager) -> Changeable<Brochures> { Brochures.rows() }
+
+pub fn Storekeeper.editions(self) -> Changeable<Editions> { Editions.rows() }

@@ -25,5 +25,23 @@ pub Migrations is db.Schema {
         insert into account (name, role) values ('admin', 'manager')
         """,
     ),
+    db.step(
+      "create_brochure_and_edition",
+      """
+        create table brochure (
+          id bigserial primary key,
+          client_id bigint not null references client,
+          title text not null,
+          reprint_lead_days bigint not null);
+        create index on brochure (client_id, id);
+        create table edition (
+          id bigserial primary key,
+          brochure_id bigint not null references brochure,
+          name text not null,
+          bundle_size bigint not null check (bundle_size > 0),
+          withdrawn_on date,
+          unique (brochure_id, name))
+        """,
+    ),
   ]
 }

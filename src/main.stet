@@ -5,17 +5,21 @@ import cores
 import keys
 import settings
 import system
+import tzdata
+import zone
 import server/config
 import server/db { Db, Tx }
 import server/http
 import ./access { Role }
 import ./accounts
+import ./brochures
 import ./clients
 import ./database
 
 fn add_routes(edit router: http.Router<Text>) {
   clients.add_routes(edit router)
   accounts.add_routes(edit router)
+  brochures.add_routes(edit router)
   router.health("/healthz", () => true)
 }
 
@@ -28,6 +32,9 @@ fn main() {
   if not keys.has_min_size(admin_token, 16) {
     fail config.invalid("ADMIN_TOKEN", "it's under 16 bytes, so it could be guessed")
   }
+
+  time_zone = settings.parsed("TIME_ZONE", tzdata.load, "a name such as Europe/Lisbon")
+    else zone.Zone.new_utc()
 
   http_config = http.Config { max_body: 65_536, staff_role: Int(Role.manager) }
 
@@ -43,7 +50,7 @@ fn main() {
   // connections. Each has its own copy of anything that's created inside this call
   // (`stet doc SERVICE.cores`).
   cores.each(config.core_count(port), _ => {
-    with Db = opened {
+    with Db = opened, settings.Given = settings.give(copy time_zone) {
       http.serve(
         host,
         port,

@@ -15,7 +15,9 @@ pub fn test_keys() -> FakeKeys {
   FakeKeys.with_keys([("DATABASE_URL", "".bytes), ("ADMIN_TOKEN", admin_token.bytes)])
 }
 
-pub fn with_server(scene: fn()) { test_db.run(main.main, database.Migrations.steps, scene) }
+pub fn with_server(settings: [Str] = [], scene: fn()) {
+  test_db.run(main.main, database.Migrations.steps, settings: settings, scene)
+}
 
 pub fn with_token(name: Str, token: Str) -> TestClient {
   as_user(name).with_header("authorization", "Bearer {token}")
@@ -46,4 +48,13 @@ pub fn add_client(name: Str) -> Int {
 pub fn add_advertiser(name: Str, client_id: Int) -> TestClient {
   body = json.object().put("name", name).put("role", "advertiser").put("client_id", client_id)
   sign_in_as(name, add(admin(), "/accounts", body.finish()))
+}
+
+pub fn add_brochure(client_id: Int, title: Str) -> Int {
+  add(admin(), "/brochures", json.object().put("client_id", client_id).put("title", title).finish())
+}
+
+pub fn add_edition(brochure_id: Int, name: Str, bundle_size: Int = 25) -> Int {
+  body = json.object().put("name", name).put("bundle_size", bundle_size).finish()
+  add(admin(), "/brochures/{brochure_id}/editions", body)
 }

@@ -1,0 +1,20 @@
+// The network's dates, which are those of the time zone in TIME_ZONE.
+import error
+import settings
+import time { Date }
+import zone { Zone }
+
+// A date from a request. An earlier year is a slip, and would earn centuries of credit.
+pub type GivenDate = Date where it.year >= 2000
+
+pub fn today() -> Date { settings.Given<Zone>.get().to_local(Clock.now()).date }
+
+// The day on which something happened, which is today unless the request says otherwise.
+pub fn day_of_event(given: GivenDate?) -> Date {
+  day = given else return today()
+  if day > today() {
+    fail error.bad_request("that day hasn't come yet", code: "future_day")
+  }
+
+  day
+}
