@@ -92,6 +92,9 @@ Brochures is tables.Shared { name = "brochure" }
 pub type Editions {}
 Editions is tables.Shared { name = "edition" }
 
+pub type StockDays {}
+StockDays is tables.Shared { name = "stock_day" }
+
 // ## What each role may see
 
 pub fn Reach.clients(self) -> sql.Rows<Clients> {
@@ -110,6 +113,12 @@ pub fn Reach.editions(self) -> sql.Rows<Editions> {
   rows.where("brochure_id in (select brochure.id from {@brochures()})")
 }
 
+pub fn Reach.stock_days(self) -> sql.Rows<StockDays> {
+  rows = StockDays.rows().read_only()
+  if @client_id is none { return rows }
+  rows.where("edition_id in (select edition.id from {@editions()})")
+}
+
 // ## What each role may change
 
 pub type Changeable<T> = sql.Writable<T, sql.Everyone>
@@ -121,3 +130,5 @@ pub fn managed_clients(_: Manager) -> Changeable<Clients> { Clients.rows() }
 pub fn managed_brochures(_: Manager) -> Changeable<Brochures> { Brochures.rows() }
 
 pub fn Storekeeper.editions(self) -> Changeable<Editions> { Editions.rows() }
+
+pub fn Storekeeper.stock_days(self) -> Changeable<StockDays> { StockDays.rows() }

@@ -43,5 +43,18 @@ pub Migrations is db.Schema {
           unique (brochure_id, name))
         """,
     ),
+    db.step(
+      "create_stock_day",
+      """
+        create table stock_day (
+          edition_id bigint not null references edition,
+          day date not null,
+          received bigint not null,
+          written_off bigint not null,
+          delivered bigint not null,
+          returned bigint not null,
+          primary key (edition_id, day))
+        """,
+    ),
   ]
 }

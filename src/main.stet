@@ -15,11 +15,13 @@ import ./accounts
 import ./brochures
 import ./clients
 import ./database
+import ./stock
 
 fn add_routes(edit router: http.Router<Text>) {
   clients.add_routes(edit router)
   accounts.add_routes(edit router)
   brochures.add_routes(edit router)
+  stock.add_routes(edit router)
   router.health("/healthz", () => true)
 }
 

@@ -58,3 +58,12 @@ pub fn add_edition(brochure_id: Int, name: Str, bundle_size: Int = 25) -> Int {
   body = json.object().put("name", name).put("bundle_size", bundle_size).finish()
   add(admin(), "/brochures/{brochure_id}/editions", body)
 }
+
+pub fn receive(edition_id: Int, day: Str, copies: Int) {
+  body = json.object().put("day", day).put("copies", copies).finish()
+  expect admin().post("/editions/{edition_id}/receipts", body).status() == 204
+}
+
+pub fn in_stock(edition_id: Int) -> Int {
+  admin().get("/editions/{edition_id}/stock").int_at("items.0.in_stock")
+}

@@ -1,0 +1,107 @@
+// What comes into stock and what leaves it. Stock is every copy that the network holds outside the
+// racks, whether it's in the warehouse or in a van.
+import error
+import json { Json }
+import sql { Row }
+import time { Date }
+import server/db { Page, Tx }
+import server/http
+import server/verbs { Verbs }
+import ./access { Changeable, StockDays, Storekeeper, Viewer }
+import ./api { Paging }
+import ./calendar { GivenDate }
+import ./rules/ledger { Move }
+
+pub fn add_routes(edit router: http.Router<Text>) {
+  router.query("GET /editions/:id/stock", list_days)
+  router.change("POST /editions/:id/receipts", receive)
+  router.change("POST /editions/:id/write-offs", write_off)
+}
+
+// The copies of an edition that moved on one day.
+pub data Entry {
+  edition_id: Int,
+  day: Date,
+  received: Int = 0,
+  written_off: Int = 0,
+  delivered: Int = 0,
+  returned: Int = 0,
+}
+
+fn Entry.change(self) -> Int { @received - @written_off - @delivered + @returned }
+
+data DayChange is Row { day: Date, change: Int }
+
+// An edition's moves, with all those before `first` added into that day's.
+pub fn moves_from(
+  edit tx: Tx,
+  days: sql.Rows<StockDays>,
+  edition_id: Int,
+  first: Date,
+) -> List<Move> {
+  changes = tx.all<DayChange>("""
+    select greatest(day, {first}) as day,
+      sum(received - written_off - delivered + returned)::bigint as change
+    from {days} where edition_id = {edition_id} group by 1
+    """)
+  changes.map(each => Move { day: each.day.day_number(), change: each.change })
+}
+
+// Every change to the stock goes through here.
+pub fn record(edit tx: Tx, days: Changeable<StockDays>, entry: Entry) {
+  moves = moves_from(edit tx, days.read_only(), entry.edition_id, entry.day)
+  if not ledger.has_room_for(moves, Move { day: entry.day.day_number(), change: entry.change() }) {
+    fail error.conflict(
+      "that would leave edition {entry.edition_id} with less than no stock, then or on a later day",
+      code: "not_enough_stock",
+    )
+  }
+
+  tx.execute("""
+    insert into {days} (edition_id, day, received, written_off, delivered, returned)
+    values ({entry.edition_id}, {entry.day}, {entry.received}, {entry.written_off},
+      {entry.delivered}, {entry.returned})
+    on conflict (edition_id, day) do update set
+      received = stock_day.received + excluded.received,
+      written_off = stock_day.written_off + excluded.written_off,
+      delivered = stock_day.delivered + excluded.delivered,
+      returned = stock_day.returned + excluded.returned
+    """)
+}
+
+data StockDay is Json, Row {
+  day: Date,
+  received: Int,
+  written_off: Int,
+  delivered: Int,
+  returned: Int,
+  in_stock: Int,
+}
+
+// The latest day comes first.
+fn list_days(viewer: Viewer, edit tx: Tx, id: Int, paging: Paging) -> Page<StockDay> {
+  api.must_exist(edit tx, viewer.reach.editions(), id)
+  days: sql.Rows<StockDay> = """
+    select day, received, written_off, delivered, returned,
+      (sum(received - written_off - delivered + returned) over (order by day))::bigint as in_stock
+    from {viewer.reach.stock_days()} where edition_id = {id}
+    """
+  tx.page<StockDay>(days, "day desc", paging.page())
+}
+
+type Quantity = Int where 1 <= it <= 100_000_000
+
+data Batch is Json { copies: Quantity, day: GivenDate? = none }
+
+fn receive(keeper: Storekeeper, edit tx: Tx, id: Int, batch: Batch) {
+  day = calendar.day_of_event(batch.day)
+  api.must_exist(edit tx, keeper.editions(), id)
+  record(edit tx, keeper.stock_days(), Entry { edition_id: id, day, received: batch.copies })
+}
+
+// For copies that the warehouse throws away, loses or sends back to the client.
+fn write_off(keeper: Storekeeper, edit tx: Tx, id: Int, batch: Batch) {
+  day = calendar.day_of_event(batch.day)
+  api.must_exist(edit tx, keeper.editions(), id)
+  record(edit tx, keeper.stock_days(), Entry { edition_id: id, day, written_off: batch.copies })
+}
