@@ -63,6 +63,16 @@ pub Viewer is verbs.Caller<Text> {
   }
 }
 
+// Anyone who works for the network.
+pub check Employee { pub readonly reach: Reach }
+
+pub Employee is verbs.Caller<Text> {
+  checks = ["not_advertiser"]
+  fn admit(take by: SignedIn<Text>, _given: (), edit _tx: verbs.NoDatabase) -> Employee {
+    Employee { reach: reach_of_employee(by, [:route_worker, :warehouse, :manager]) }
+  }
+}
+
 // Someone who works in the warehouse, or a manager.
 pub check Storekeeper { pub readonly reach: Reach }
 
@@ -95,6 +105,12 @@ Editions is tables.Shared { name = "edition" }
 pub type StockDays {}
 StockDays is tables.Shared { name = "stock_day" }
 
+pub type Routes {}
+Routes is tables.Shared { name = "route" }
+
+pub type Racks {}
+Racks is tables.Shared { name = "rack" }
+
 // ## What each role may see
 
 pub fn Reach.clients(self) -> sql.Rows<Clients> {
@@ -119,6 +135,10 @@ pub fn Reach.stock_days(self) -> sql.Rows<StockDays> {
   rows.where("edition_id in (select edition.id from {@editions()})")
 }
 
+pub fn Employee.routes(self) -> sql.Rows<Routes> { Routes.rows().read_only() }
+
+pub fn Employee.racks(self) -> sql.Rows<Racks> { Racks.rows().read_only() }
+
 // ## What each role may change
 
 pub type Changeable<T> = sql.Writable<T, sql.Everyone>
@@ -128,6 +148,10 @@ pub fn managed_accounts(_: Manager) -> Changeable<Accounts> { Accounts.rows() }
 pub fn managed_clients(_: Manager) -> Changeable<Clients> { Clients.rows() }
 
 pub fn managed_brochures(_: Manager) -> Changeable<Brochures> { Brochures.rows() }
+
+pub fn managed_routes(_: Manager) -> Changeable<Routes> { Routes.rows() }
+
+pub fn managed_racks(_: Manager) -> Changeable<Racks> { Racks.rows() }
 
 pub fn Storekeeper.editions(self) -> Changeable<Editions> { Editions.rows() }
 

@@ -56,5 +56,16 @@ pub Migrations is db.Schema {
           primary key (edition_id, day))
         """,
     ),
+    db.step(
+      "create_route_and_rack",
+      """
+        create table route (id bigserial primary key, name text not null);
+        create table rack (
+          id bigserial primary key,
+          route_id bigint not null references route,
+          location text not null);
+        create index on rack (route_id, id)
+        """,
+    ),
   ]
 }

@@ -15,6 +15,7 @@ import ./accounts
 import ./brochures
 import ./clients
 import ./database
+import ./racks
 import ./stock
 
 fn add_routes(edit router: http.Router<Text>) {
@@ -22,6 +23,7 @@ fn add_routes(edit router: http.Router<Text>) {
   accounts.add_routes(edit router)
   brochures.add_routes(edit router)
   stock.add_routes(edit router)
+  racks.add_routes(edit router)
   router.health("/healthz", () => true)
 }
 

@@ -67,3 +67,11 @@ pub fn receive(edition_id: Int, day: Str, copies: Int) {
 pub fn in_stock(edition_id: Int) -> Int {
   admin().get("/editions/{edition_id}/stock").int_at("items.0.in_stock")
 }
+
+pub fn add_route(name: Str) -> Int {
+  add(admin(), "/routes", json.object().put("name", name).finish())
+}
+
+pub fn add_rack(route_id: Int, location: Str) -> Int {
+  add(admin(), "/racks", json.object().put("route_id", route_id).put("location", location).finish())
+}
