@@ -10,6 +10,7 @@ import server/db { Tx }
 import server/http { SignedIn, Staff }
 import server/tables
 import server/verbs
+import ./api
 
 // ## Callers
 
@@ -55,11 +56,31 @@ pub Viewer is verbs.Caller<Text> {
   checks = ["own_client"]
   fn admit(take by: SignedIn<Text>, _given: (), edit tx: Tx) -> Viewer {
     if by.role != Int(Role.advertiser) { return Viewer { reach: Reach { client_id: none } } }
-    client_id = tx.one<Int>("""
-      select client_id from {Accounts.rows()} where id = {account_id(by)} and client_id is not null
-      """)
-      else fail error.forbidden()
-    Viewer { reach: Reach { client_id } }
+    Viewer { reach: Reach { client_id: own_client(by, edit tx) } }
+  }
+}
+
+fn own_client(advertiser: SignedIn<Text>, edit tx: Tx) -> Int {
+  id = account_id(advertiser)
+  tx.one<Int>("select client_id from {Accounts.rows()} where id = {id} and client_id is not null")
+    else fail error.forbidden()
+}
+
+// Someone who may see the money of the client in the path: a manager, or one of its advertisers.
+// Either of them reaches only that client's rows.
+pub check ClientReader { pub readonly reach: Reach }
+
+data OfClient { client_id: Int }
+
+pub ClientReader is verbs.Caller<Text> {
+  checks = ["own_client", "not_route_worker", "not_warehouse"]
+  fn admit(take by: SignedIn<Text>, given: OfClient, edit tx: Tx) -> ClientReader {
+    if by.role != Int(Role.manager) {
+      if own_client(by, edit tx) != given.client_id { fail error.not_found() }
+    }
+
+    api.must_exist(edit tx, Clients.rows(), given.client_id)
+    ClientReader { reach: Reach { client_id: given.client_id } }
   }
 }
 
@@ -111,6 +132,9 @@ Routes is tables.Shared { name = "route" }
 pub type Racks {}
 Racks is tables.Shared { name = "rack" }
 
+pub type Bookings {}
+Bookings is tables.Shared { name = "booking" }
+
 // ## What each role may see
 
 pub fn Reach.clients(self) -> sql.Rows<Clients> {
@@ -139,6 +163,12 @@ pub fn Employee.routes(self) -> sql.Rows<Routes> { Routes.rows().read_only() }
 
 pub fn Employee.racks(self) -> sql.Rows<Racks> { Racks.rows().read_only() }
 
+pub fn Reach.bookings(self) -> sql.Rows<Bookings> {
+  rows = Bookings.rows().read_only()
+  if @client_id is none { return rows }
+  rows.where("brochure_id in (select brochure.id from {@brochures()})")
+}
+
 // ## What each role may change
 
 pub type Changeable<T> = sql.Writable<T, sql.Everyone>
@@ -152,6 +182,8 @@ pub fn managed_brochures(_: Manager) -> Changeable<Brochures> { Brochures.rows()
 pub fn managed_routes(_: Manager) -> Changeable<Routes> { Routes.rows() }
 
 pub fn managed_racks(_: Manager) -> Changeable<Racks> { Racks.rows() }
+
+pub fn managed_bookings(_: Manager) -> Changeable<Bookings> { Bookings.rows() }
 
 pub fn Storekeeper.editions(self) -> Changeable<Editions> { Editions.rows() }
 

@@ -67,5 +67,25 @@ pub Migrations is db.Schema {
         create index on rack (route_id, id)
         """,
     ),
+    db.step(
+      "create_booking",
+      """
+        create table booking (
+          id bigserial primary key,
+          brochure_id bigint not null references brochure,
+          rack_id bigint not null references rack,
+          pocket bigint not null,
+          capacity bigint not null,
+          daily_fee_cents bigint not null,
+          starts_on date not null,
+          ends_on date check (ends_on >= starts_on),
+          constraint pocket_sold_once exclude using gist (
+            int8range(rack_id, rack_id, '[]') with =,
+            int8range(pocket, pocket, '[]') with =,
+            daterange(starts_on, ends_on, '[]') with &&));
+        create index on booking (brochure_id, id);
+        create index on booking (rack_id, pocket)
+        """,
+    ),
   ]
 }

@@ -12,6 +12,7 @@ import server/db { Db, Tx }
 import server/http
 import ./access { Role }
 import ./accounts
+import ./bookings
 import ./brochures
 import ./clients
 import ./database
@@ -24,6 +25,7 @@ fn add_routes(edit router: http.Router<Text>) {
   brochures.add_routes(edit router)
   stock.add_routes(edit router)
   racks.add_routes(edit router)
+  bookings.add_routes(edit router)
   router.health("/healthz", () => true)
 }
 

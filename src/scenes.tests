@@ -75,3 +75,15 @@ pub fn add_route(name: Str) -> Int {
 pub fn add_rack(route_id: Int, location: Str) -> Int {
   add(admin(), "/racks", json.object().put("route_id", route_id).put("location", location).finish())
 }
+
+// The pocket holds 100 copies, and costs 30 cents a day.
+pub fn booking_body(brochure_id: Int, rack_id: Int, pocket: Int, starts_on: Str) -> Text {
+  json.object()
+    .put("brochure_id", brochure_id)
+    .put("rack_id", rack_id)
+    .put("pocket", pocket)
+    .put("capacity", 100)
+    .put("daily_fee_cents", 30)
+    .put("starts_on", starts_on)
+    .finish()
+}

@@ -1,0 +1,81 @@
+// A booking puts one brochure in one pocket of a rack, for a daily fee. The database refuses two
+// that share a pocket on any day, and the reply is then a 409.
+import error
+import json { Json }
+import sql { Row }
+import time { Date }
+import server/db { Page, Tx }
+import server/http { Created }
+import server/verbs { Verbs }
+import ./access { ClientReader, Manager }
+import ./api { Added, Paging }
+import ./calendar { GivenDate }
+
+pub fn add_routes(edit router: http.Router<Text>) {
+  router.query("GET /clients/:client_id/bookings", list_bookings)
+  router.change("POST /bookings", book)
+  router.change("PUT /bookings/:id/end", set_end)
+  router.change("DELETE /bookings/:id", cancel)
+}
+
+type PocketNumber = Int where 1 <= it <= 1000
+pub type Capacity = Int where 1 <= it <= 100_000
+pub type Fee = Int where 0 <= it <= 100_000_000
+
+// Its first and last days are both paid for.
+pub data Booking {
+  id: Int,
+  brochure_id: Int,
+  rack_id: Int,
+  pocket: Int,
+  capacity: Capacity,
+  daily_fee_cents: Fee,
+  starts_on: Date,
+  ends_on: Date?,
+}
+
+pub Booking is Json
+pub Booking is Row
+
+fn list_bookings(reader: ClientReader, edit tx: Tx, paging: Paging) -> Page<Booking> {
+  tx.page<Booking>(reader.reach.bookings(), "id", paging.page())
+}
+
+data NewBooking is Json {
+  brochure_id: Int,
+  rack_id: Int,
+  pocket: PocketNumber,
+  capacity: Capacity,
+  daily_fee_cents: Fee,
+  starts_on: GivenDate,
+  ends_on: GivenDate? = none,
+}
+
+fn check_order(starts_on: Date, ends_on: Date) {
+  error.check(starts_on <= ends_on, "a booking can't end before it starts")
+}
+
+fn book(manager: Manager, edit tx: Tx, new: NewBooking) -> Created<Added> {
+  if new.ends_on is some(ends_on) { check_order(new.starts_on, ends_on) }
+  api.must_exist(edit tx, access.managed_brochures(manager), new.brochure_id)
+  api.must_exist(edit tx, access.managed_racks(manager), new.rack_id)
+  api.created(tx.execute_one<Added>("""
+    insert into {access.managed_bookings(manager)}
+      (brochure_id, rack_id, pocket, capacity, daily_fee_cents, starts_on, ends_on)
+    values ({new.brochure_id}, {new.rack_id}, {new.pocket}, {new.capacity}, {new.daily_fee_cents},
+      {new.starts_on}, {new.ends_on})
+    returning id
+    """))
+}
+
+data End is Json { ends_on: GivenDate }
+
+fn set_end(manager: Manager, edit tx: Tx, id: Int, end: End) {
+  bookings = access.managed_bookings(manager)
+  check_order(error.found(tx.find<Booking>(bookings, id)).starts_on, end.ends_on)
+  tx.must_change("update {bookings} set ends_on = {end.ends_on} where id = {id}")
+}
+
+fn cancel(manager: Manager, edit tx: Tx, id: Int) {
+  tx.must_change("delete from {access.managed_bookings(manager)} where id = {id}")
+}
