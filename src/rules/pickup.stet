@@ -1,0 +1,112 @@
+// What a route worker's count says about a pocket since the last visit: how many copies the public
+// took, how fast, and how long the pocket stood empty.
+import json { Json }
+import sql { Row }
+
+pub type Copies = Int where 0 <= it <= 100_000
+
+// What a worker found and did with one edition in one pocket. Copies that are `returned` go back
+// into stock, as when their edition is withdrawn or their booking has ended.
+pub data Line {
+  edition_id: Int,
+  found: Copies,
+  thrown_away: Copies = 0,
+  returned: Copies = 0,
+  added: Copies = 0,
+} where thrown_away + returned <= found, "can't remove more copies than were found"
+
+pub Line is Json
+pub Line is Row
+
+pub fn Line.left_behind(self) -> Size { @found - @thrown_away - @returned + @added }
+
+pub type SomeDays = Size where it >= 1
+
+// The public took this many copies in this many days. Days without stock aren't among them.
+pub data Rate { copies: Size, days: SomeDays }
+
+pub data Count {
+  found: Size,
+  thrown_away: Size,
+  returned: Size,
+  added: Size,
+  left_behind: Size,
+  taken: Size,
+  empty_days: Size,         // These are the days just before the visit.
+  stocked_days: SomeDays?,  // None if the count says nothing about the rate.
+}
+
+// Works out a visit's count. The last visit left `opening` copies, `days` ago, and `usual` is the
+// pocket's rate until then.
+pub fn count(opening: Size, days: Size, usual: Rate?, lines: [Line]) -> Count {
+  claim result.found == lines.sum(line => line.found)
+  claim result.thrown_away == lines.sum(line => line.thrown_away)
+  claim result.returned == lines.sum(line => line.returned)
+  claim result.added == lines.sum(line => line.added)
+  claim result.left_behind == result.found - result.thrown_away - result.returned + result.added
+  claim result.taken == max(opening - result.found, 0)
+
+  // No copy is counted twice. One that's removed isn't taken now, and isn't left for the next visit
+  // to count as taken. The only copies from nowhere are those that the worker really found.
+  claim result.taken + result.thrown_away + result.returned + result.left_behind
+    == max(opening, result.found) + result.added
+
+  // A pocket that still has copies never counts as empty, and one that never had any always does.
+  claim result.empty_days <= days
+  claim if result.found > 0 { result.empty_days == 0 }
+  claim if result.found == 0 and opening == 0 { result.empty_days == days }
+
+  // Empty days never drag the rate down.
+  claim if result.stocked_days is some(stocked) { stocked + result.empty_days == days }
+
+  var found = 0, thrown_away = 0, returned = 0, added = 0
+  for line in lines {
+    found += line.found
+    thrown_away += line.thrown_away
+    returned += line.returned
+    added += line.added
+  }
+
+  stocked = if found > 0 { days } else { days_until_empty(opening, days, usual) }
+
+  // More copies than were left means a miscount, or that someone else has filled the pocket.
+  shows_rate = opening > 0 and found <= opening
+  Count {
+    found,
+    thrown_away,
+    returned,
+    added,
+    left_behind: found - thrown_away - returned + added,
+    taken: max(opening - found, 0),
+    empty_days: days - stocked,
+    stocked_days: if shows_rate { SomeDays.of(stocked) } else { none },
+  }
+}
+
+// Estimates how many of its `days` a pocket that was found empty had copies on. The day on which
+// the last copy went is one of them.
+fn days_until_empty(opening: Size, days: Size, usual: Rate?) -> Size {
+  claim result <= days
+  claim (result == 0) == (opening == 0 or days == 0)
+
+  // If the usual rate explains the empty pocket, it ran out just when that rate says.
+  claim if opening > 0 and usual is some(rate) and rate.copies * days >= opening * rate.days {
+    (result - 1) * rate.copies < opening * rate.days <= result * rate.copies
+  }
+
+  // Otherwise it's a guess, and at most half of the days count as empty.
+  claim if opening > 0 and not (usual is some(rate) and rate.copies * days >= opening * rate.days) {
+    2 * result >= days
+  }
+
+  if opening == 0 { return 0 }
+  rate = usual else return days.ceil_div(2)
+
+  // These are both in copies times `rate.days`, to keep them whole.
+  (supply, demand) = (opening * rate.days, rate.copies * days)
+  if demand >= supply { return supply.ceil_div(rate.copies) }
+
+  // Demand has risen. The less of it the old rate explains, the less that tells us, so the estimate
+  // slides from the day of the visit back to the halfway point.
+  (days * (supply + demand)).ceil_div(2 * supply)
+}
