@@ -104,6 +104,17 @@ pub Storekeeper is verbs.Caller<Text> {
   }
 }
 
+// A route worker, or a manager. Workers cover for each other, so they may visit any rack.
+pub check RouteWorker { pub readonly reach: Reach, pub readonly account_id: Int }
+
+pub RouteWorker is verbs.Caller<Text> {
+  checks = ["not_advertiser", "not_warehouse"]
+  fn admit(take by: SignedIn<Text>, _given: (), edit _tx: verbs.NoDatabase) -> RouteWorker {
+    reach = reach_of_employee(by, [:route_worker, :manager])
+    RouteWorker { reach, account_id: account_id(by) }
+  }
+}
+
 fn reach_of_employee(caller: SignedIn<Text>, allowed: [Role]) -> Reach {
   if not allowed.any(role => Int(role) == caller.role) { fail error.forbidden() }
   Reach { client_id: none }
@@ -135,6 +146,15 @@ Racks is tables.Shared { name = "rack" }
 pub type Bookings {}
 Bookings is tables.Shared { name = "booking" }
 
+pub type Visits {}
+Visits is tables.Shared { name = "visit" }
+
+pub type PocketCounts {}
+PocketCounts is tables.Shared { name = "pocket_count" }
+
+pub type EditionCounts {}
+EditionCounts is tables.Shared { name = "edition_count" }
+
 // ## What each role may see
 
 pub fn Reach.clients(self) -> sql.Rows<Clients> {
@@ -161,12 +181,28 @@ pub fn Reach.stock_days(self) -> sql.Rows<StockDays> {
 
 pub fn Employee.routes(self) -> sql.Rows<Routes> { Routes.rows().read_only() }
 
-pub fn Employee.racks(self) -> sql.Rows<Racks> { Racks.rows().read_only() }
-
 pub fn Reach.bookings(self) -> sql.Rows<Bookings> {
   rows = Bookings.rows().read_only()
   if @client_id is none { return rows }
   rows.where("brochure_id in (select brochure.id from {@brochures()})")
+}
+
+pub fn Reach.racks(self) -> sql.Rows<Racks> {
+  rows = Racks.rows().read_only()
+  if @client_id is none { return rows }
+  rows.where("id in (select booking.rack_id from {@bookings()})")
+}
+
+pub fn Reach.pocket_counts(self) -> sql.Rows<PocketCounts> {
+  rows = PocketCounts.rows().read_only()
+  if @client_id is none { return rows }
+  rows.where("booking_id in (select booking.id from {@bookings()})")
+}
+
+pub fn Reach.edition_counts(self) -> sql.Rows<EditionCounts> {
+  rows = EditionCounts.rows().read_only()
+  if @client_id is none { return rows }
+  rows.where("booking_id in (select booking.id from {@bookings()})")
 }
 
 // ## What each role may change
@@ -188,3 +224,11 @@ pub fn managed_bookings(_: Manager) -> Changeable<Bookings> { Bookings.rows() }
 pub fn Storekeeper.editions(self) -> Changeable<Editions> { Editions.rows() }
 
 pub fn Storekeeper.stock_days(self) -> Changeable<StockDays> { StockDays.rows() }
+
+pub fn RouteWorker.stock_days(self) -> Changeable<StockDays> { StockDays.rows() }
+
+pub fn RouteWorker.visits(self) -> Changeable<Visits> { Visits.rows() }
+
+pub fn RouteWorker.pocket_counts(self) -> Changeable<PocketCounts> { PocketCounts.rows() }
+
+pub fn RouteWorker.edition_counts(self) -> Changeable<EditionCounts> { EditionCounts.rows() }

@@ -6,7 +6,7 @@ import time { Date }
 import server/db { Page, Tx }
 import server/http { Created }
 import server/verbs { Verbs }
-import ./access { Manager, Storekeeper, Viewer }
+import ./access { Manager, Reach, Storekeeper, Viewer }
 import ./api { Added, Name, Paging }
 import ./calendar { GivenDate }
 
@@ -41,7 +41,14 @@ fn add_brochure(manager: Manager, edit tx: Tx, new: NewBrochure) -> Created<Adde
 
 type BundleSize = Int where 1 <= it <= 100_000
 
-data Edition is Json, Row { id: Int, name: Text, bundle_size: BundleSize, withdrawn_on: Date? }
+pub data Edition { id: Int, name: Text, bundle_size: BundleSize, withdrawn_on: Date? }
+Edition is Json
+Edition is Row
+
+// The oldest comes first.
+pub fn editions_of(edit tx: Tx, reach: Reach, brochure_id: Int) -> List<Edition> {
+  tx.all<Edition>("select * from {reach.editions()} where brochure_id = {brochure_id} order by id")
+}
 
 fn list_editions(viewer: Viewer, edit tx: Tx, id: Int, paging: Paging) -> Page<Edition> {
   api.must_exist(edit tx, viewer.reach.brochures(), id)

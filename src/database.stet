@@ -87,5 +87,40 @@ pub Migrations is db.Schema {
         create index on booking (rack_id, pocket)
         """,
     ),
+    db.step(
+      "create_visit_and_counts",
+      """
+        create table visit (
+          id bigserial primary key,
+          rack_id bigint not null references rack,
+          day date not null,
+          account_id bigint not null references account);
+        create index on visit (rack_id, day, id);
+        create table pocket_count (
+          booking_id bigint not null references booking,
+          day date not null,
+          visit_id bigint not null references visit on delete cascade,
+          found bigint not null,
+          thrown_away bigint not null,
+          returned bigint not null,
+          added bigint not null,
+          left_behind bigint not null,
+          taken bigint not null,
+          empty_days bigint not null,
+          stocked_days bigint,
+          primary key (booking_id, day));
+        create index on pocket_count (visit_id);
+        create table edition_count (
+          booking_id bigint not null,
+          day date not null,
+          edition_id bigint not null references edition,
+          found bigint not null,
+          thrown_away bigint not null,
+          returned bigint not null,
+          added bigint not null,
+          primary key (booking_id, day, edition_id),
+          foreign key (booking_id, day) references pocket_count on delete cascade)
+        """,
+    ),
   ]
 }

@@ -18,6 +18,7 @@ import ./clients
 import ./database
 import ./racks
 import ./stock
+import ./visits
 
 fn add_routes(edit router: http.Router<Text>) {
   clients.add_routes(edit router)
@@ -26,6 +27,7 @@ fn add_routes(edit router: http.Router<Text>) {
   stock.add_routes(edit router)
   racks.add_routes(edit router)
   bookings.add_routes(edit router)
+  visits.add_routes(edit router)
   router.health("/healthz", () => true)
 }
 

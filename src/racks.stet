@@ -32,7 +32,7 @@ data Rack is Json, Row { id: Int, route_id: Int, location: Text }
 data Filter is http.Query { route_id: Int? = none }
 
 fn list_racks(employee: Employee, filter: Filter, paging: Paging) -> Page<Rack> {
-  var racks = employee.racks()
+  var racks = employee.reach.racks()
   if filter.route_id is some(id) { racks = racks.where("route_id = {id}") }
   db.page<Rack>(racks, "id", paging.page())
 }

@@ -7,6 +7,7 @@ import server/scenarios { Reply, TestClient, as_user }
 import server/test_db
 import ./database
 import ./main
+import ./rules/pickup { Copies, Line }
 
 const admin_token: Str = "the admin's token for tests"
 
@@ -86,4 +87,44 @@ pub fn booking_body(brochure_id: Int, rack_id: Int, pocket: Int, starts_on: Str)
     .put("daily_fee_cents", 30)
     .put("starts_on", starts_on)
     .finish()
+}
+
+pub fn withdraw(edition_id: Int, day: Str) {
+  body = json.object().put("day", day).finish()
+  expect admin().post("/editions/{edition_id}/withdrawal", body).status() == 204
+}
+
+// A booked pocket.
+pub data Spot { route: Int, rack: Int, booking: Int }
+
+// Books a pocket in a new rack, on a new route, from 2027-01-01.
+pub fn add_spot(brochure_id: Int, location: Str) -> Spot {
+  route = add_route("To {location}")
+  rack = add_rack(route, location)
+  body = booking_body(brochure_id, rack, 1, "2027-01-01")
+  Spot { route, rack, booking: add(admin(), "/bookings", body) }
+}
+
+pub fn Spot.visit(self, day: Str, lines: [Line], worker: TestClient? = none) -> Reply {
+  pocket = json.object().put("booking_id", @booking).put("editions", lines).finish()
+  (worker else admin()).post("/racks/{@rack}/visits", "\{\"day\":\"{day}\",\"pockets\":[{pocket}]}")
+}
+
+pub fn Spot.record(self, day: Str, lines: [Line]) { expect @visit(day, lines).status() == 201 }
+
+// A client with one brochure in two racks. Its edition comes in bundles of 25.
+pub data Zoo { client: Int, brochure: Int, edition: Int, hotel: Spot, station: Spot }
+
+// The copies arrive on 2027-01-01.
+pub fn set_up_zoo(copies: Int) -> Zoo {
+  client = add_client("Zoo")
+  brochure = add_brochure(client, "Zoo map")
+  edition = add_edition(brochure, "Spring")
+  receive(edition, "2027-01-01", copies)
+  (hotel, station) = (add_spot(brochure, "Grand Hotel"), add_spot(brochure, "Station"))
+  Zoo { client, brochure, edition, hotel, station }
+}
+
+pub fn Zoo.line(self, found: Copies, added: Copies = 0) -> Line {
+  Line { edition_id: @edition, found, added }
 }

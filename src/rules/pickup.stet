@@ -36,6 +36,8 @@ pub data Count {
   stocked_days: SomeDays?,  // None if the count says nothing about the rate.
 }
 
+pub Count is Row
+
 // Works out a visit's count. The last visit left `opening` copies, `days` ago, and `usual` is the
 // pocket's rate until then.
 pub fn count(opening: Size, days: Size, usual: Rate?, lines: [Line]) -> Count {

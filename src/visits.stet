@@ -1,0 +1,141 @@
+// Route workers record what they find, add and remove at a rack.
+import error
+import json { Json }
+import sql { Row }
+import time { Date }
+import server/db { Tx }
+import server/http { Created }
+import server/row
+import server/verbs { Verbs }
+import ./access { RouteWorker }
+import ./api
+import ./brochures { Edition }
+import ./calendar { GivenDate }
+import ./pockets { Pocket }
+import ./rules/pickup { Count, Line }
+import ./stock
+
+pub fn add_routes(edit router: http.Router<Text>) {
+  router.change("POST /racks/:id/visits", record_visit)
+}
+
+type Lines = List<Line> where it.size <= 20
+
+// `editions` is empty for a pocket that was last left empty, is still empty and gets nothing.
+data NewCount is Json { booking_id: Int, editions: Lines }
+
+type NewCounts = List<NewCount> where 1 <= it.size <= 1000
+
+data NewVisit is Json { day: GivenDate? = none, pockets: NewCounts }
+
+data SavedCount is Row { booking_id: Int, day: Date, visit_id: Int, count: Count }
+data SavedLine is Row { booking_id: Int, day: Date, line: Line }
+
+data Finding is Json { booking_id: Int, taken: Int, empty_days: Int, left_behind: Int }
+data Recorded is Json { id: Int, pockets: List<Finding> }
+
+fn record_visit(worker: RouteWorker, edit tx: Tx, id: Int, visit: NewVisit) -> Created<Recorded> {
+  day = calendar.day_of_event(visit.day)
+  booking_ids = visit.pockets.map(new => new.booking_id)
+  error.check(are_distinct(booking_ids), "a booking is listed twice")
+  api.must_exist(edit tx, worker.reach.racks(), id)
+  visited = worker.reach.bookings().where("rack_id = {id} and id = any({booking_ids})")
+  known = pockets.load(edit tx, worker.reach, visited)
+
+  visit_id = row.required(tx.execute_one<Int>("""
+    insert into {worker.visits()} (rack_id, day, account_id)
+    values ({id}, {day}, {worker.account_id}) returning id
+    """))
+
+  var counts = List<SavedCount>(), lines = List<SavedLine>()
+  for new in visit.pockets {
+    pocket = known.first_where(each => each.booking.id == new.booking_id)
+      else fail error.not_found("booking {new.booking_id} isn't in this rack")
+    editions = brochures.editions_of(edit tx, worker.reach, pocket.booking.brochure_id)
+    check_day(pocket, day)
+    check_lines(pocket, day, editions, new.editions)
+
+    days = time.days_between(pocket.unseen_since(), day)
+    count = pickup.count(pocket.left_behind(), days, pocket.rate, new.editions)
+    counts.push(SavedCount { booking_id: new.booking_id, day, visit_id, count })
+    for line in new.editions {
+      lines.push(SavedLine { booking_id: new.booking_id, day, line })
+    }
+  }
+
+  _ = tx.insert_all(worker.pocket_counts(), counts)
+  _ = tx.insert_all(worker.edition_counts(), lines)
+  for entry in stock_entries(day, lines.map(saved => saved.line)) {
+    stock.record(edit tx, worker.stock_days(), entry)
+  }
+
+  Created(Recorded { id: visit_id, pockets: counts.map(saved => saved.finding()) })
+}
+
+fn SavedCount.finding(self) -> Finding {
+  Finding {
+    booking_id: @booking_id,
+    taken: @count.taken,
+    empty_days: @count.empty_days,
+    left_behind: @count.left_behind,
+  }
+}
+
+fn are_distinct(ids: [Int]) -> Bool { Set.of(ids).size == ids.size }
+
+// Each count is worked out from the one before it, so they have to come in order.
+fn check_day(pocket: Pocket, day: Date) {
+  id = pocket.booking.id
+  if day < pocket.booking.starts_on {
+    fail error.conflict("booking {id} hadn't started", code: "not_started")
+  }
+
+  if pocket.counted_on is some(latest) and day <= latest {
+    fail error.conflict("booking {id} has a count on that day or later", code: "already_counted")
+  }
+}
+
+fn check_lines(pocket: Pocket, day: Date, editions: [Edition], lines: [Line]) {
+  id = pocket.booking.id
+  error.check(are_distinct(lines.map(line => line.edition_id)), "booking {id} repeats an edition")
+
+  // If a worker could pull an edition out and not mention it, it would count as taken.
+  for held in pocket.contents {
+    if not lines.any(line => line.edition_id == held.edition_id) {
+      fail error.conflict(
+        "say how many copies of edition {held.edition_id} were found for booking {id}",
+        code: "uncounted_edition",
+      )
+    }
+  }
+
+  for line in lines {
+    edition = editions.first_where(each => each.id == line.edition_id)
+      else fail error.not_found("booking {id}'s brochure has no edition {line.edition_id}")
+    if line.added == 0 { continue }
+
+    // On the day itself, the visit may have come first.
+    if edition.withdrawn_on is some(withdrawn_on) and day > withdrawn_on {
+      fail error.conflict("edition {edition.id} had been withdrawn", code: "withdrawn")
+    }
+
+    if pocket.booking.ends_on is some(ends_on) and day > ends_on {
+      fail error.conflict("booking {id} had ended, so nothing can be added", code: "ended")
+    }
+  }
+}
+
+// There's one for each edition that moved, so copies can go from one pocket to another.
+fn stock_entries(day: Date, lines: [Line]) -> List<stock.Entry> {
+  var entries = Map<Int, stock.Entry>()
+  for line in lines {
+    if line.added == 0 and line.returned == 0 { continue }
+    edition_id = line.edition_id
+    edit entry = entries.get_or_insert(edition_id, stock.Entry { edition_id, day })
+    entry.delivered += line.added
+    entry.returned += line.returned
+  }
+
+  // Visits that change the same rows in the same order can't deadlock.
+  entries.values().sorted_by(entry => entry.edition_id)
+}

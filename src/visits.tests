@@ -1,0 +1,108 @@
+import keys
+import tasks
+import server/scenarios
+import ./scenes { add_edition, add_employee, admin, in_stock, set_up_zoo, with_server }
+
+with scenarios, Keys, KeyChecks = scenes.test_keys()
+
+test "visits follow a pocket from full to empty, and move the stock" {
+  with_server(() => {
+    zoo = set_up_zoo(copies: 1000)
+    first = zoo.hotel.visit("2027-01-04", [zoo.line(found: 0, added: 100)])
+    expect first.json_at("pockets")
+      == `[{"booking_id":1,"taken":0,"empty_days":3,"left_behind":100}]`
+
+    second = zoo.hotel.visit("2027-01-14", [Line { ..zoo.line(found: 50), thrown_away: 10 }])
+    expect second.int_at("pockets.0.taken") == 50 and second.int_at("pockets.0.left_behind") == 40
+
+    // At five a day, the 40 copies lasted eight days.
+    third = zoo.hotel.visit("2027-01-28", [zoo.line(found: 0, added: 25)])
+    expect third.int_at("pockets.0.taken") == 40 and third.int_at("pockets.0.empty_days") == 6
+
+    // Those six empty days haven't lowered the rate.
+    expect zoo.hotel.visit("2027-02-11", [zoo.line(found: 0)]).int_at("pockets.0.empty_days") == 9
+    expect zoo.hotel.visit("2027-02-18", []).int_at("pockets.0.empty_days") == 7
+    expect in_stock(zoo.edition) == 875
+  })
+}
+
+test "a withdrawn edition has to be counted out, and can't be added" {
+  with_server(() => {
+    zoo = set_up_zoo(copies: 1000)
+    zoo.hotel.record("2027-01-01", [zoo.line(found: 0, added: 100)])
+    summer = add_edition(zoo.brochure, "Summer")
+    scenes.receive(summer, "2027-01-05", 500)
+    scenes.withdraw(zoo.edition, "2027-01-05")
+
+    new = Line { edition_id: summer, found: 0, added: 75 }
+    expect zoo.hotel.visit("2027-01-11", [new]).text_at("code") == "uncounted_edition"
+    expect zoo.hotel.visit("2027-01-11", [zoo.line(80, added: 1)]).text_at("code") == "withdrawn"
+    swapped = zoo.hotel.visit("2027-01-11", [Line { ..zoo.line(found: 80), returned: 80 }, new])
+    expect swapped.int_at("pockets.0.taken") == 20
+    expect in_stock(zoo.edition) == 980 and in_stock(summer) == 425
+
+    later = zoo.hotel.visit("2027-01-21", [Line { edition_id: summer, found: 75 }])
+    expect later.int_at("pockets.0.taken") == 0
+  })
+}
+
+test "a visit that can't be right is refused, and saves nothing" {
+  with_server(() => {
+    zoo = set_up_zoo(copies: 100)
+    fill = zoo.line(found: 0, added: 50)
+    zoo.hotel.record("2027-01-10", [fill])
+    expect admin().put("/bookings/1/end", `{"ends_on":"2027-01-31"}`).status() == 204
+    for (day, added, code) in [
+      ("2026-12-31", 1, "not_started"),
+      ("2027-01-09", 1, "already_counted"),
+      ("2027-01-10", 1, "already_counted"),
+      ("2027-01-20", 51, "not_enough_stock"),
+      ("2027-02-01", 1, "ended"),
+      ("2027-03-02", 0, "future_day"),
+    ] {
+      expect zoo.hotel.visit(day, [zoo.line(found: 0, added: added)]).text_at("code") == code
+    }
+
+    other = add_edition(scenes.add_brochure(zoo.client, "Zoo shop"), "Spring")
+    expect zoo.hotel.visit("2027-01-20", [fill, Line { edition_id: other, found: 1 }]).status()
+      == 404
+    expect zoo.hotel.visit("2027-01-20", [fill, fill]).status() == 400
+    expect scenes.Spot { ..zoo.hotel, rack: zoo.station.rack }.visit("2027-01-20", [fill]).status()
+      == 404
+    for pockets in [
+      `[]`,
+      `[{"booking_id":2,"editions":[]},{"booking_id":2,"editions":[]}]`,
+      `[{"booking_id":2,"editions":[{"edition_id":1,"found":5,"thrown_away":3,"returned":3}]}]`,
+      `[{"booking_id":2,"editions":[{"edition_id":1,"found":0,"added":-1}]}]`,
+    ] {
+      expect admin().post("/racks/2/visits", "\{\"pockets\":{pockets}}").status() == 400
+    }
+
+    expect in_stock(zoo.edition) == 50
+    expect zoo.hotel.visit("2027-02-01", [zoo.line(found: 20)]).int_at("pockets.0.taken") == 30
+  })
+}
+
+test "route workers record visits, and the warehouse doesn't" {
+  with_server(() => {
+    zoo = set_up_zoo(copies: 100)
+    expect zoo.hotel.visit("2027-01-10", [], add_employee("wanda", "warehouse")).status() == 403
+    expect zoo.hotel.visit("2027-01-10", [], add_employee("wes", "route_worker")).status() == 201
+  })
+}
+
+test "visits at the same time can't count a pocket twice, or both deliver the last copies" {
+  with_server(() => {
+    zoo = set_up_zoo(copies: 100)
+    twins =
+      tasks.map_index(2, _ => zoo.hotel.visit("2027-01-05", [zoo.line(0, added: 20)]).status())
+    expect twins.sorted() == [201, 409] and in_stock(zoo.edition) == 80
+
+    spots = [zoo.hotel, zoo.station]
+    rivals = tasks.map_index(2, i => {
+      spots[i].visit("2027-01-1{i}", [zoo.line(found: 0, added: 60)]).status()
+    })
+
+    expect rivals.sorted() == [201, 409] and in_stock(zoo.edition) == 20
+  })
+}
