@@ -105,13 +105,13 @@ pub Storekeeper is verbs.Caller<Text> {
 }
 
 // A route worker, or a manager. Workers cover for each other, so they may visit any rack.
-pub check RouteWorker { pub readonly reach: Reach, pub readonly account_id: Int }
+pub check RouteWorker { pub readonly reach: Reach, pub readonly account_id: Int, is_manager: Bool }
 
 pub RouteWorker is verbs.Caller<Text> {
   checks = ["not_advertiser", "not_warehouse"]
   fn admit(take by: SignedIn<Text>, _given: (), edit _tx: verbs.NoDatabase) -> RouteWorker {
     reach = reach_of_employee(by, [:route_worker, :manager])
-    RouteWorker { reach, account_id: account_id(by) }
+    RouteWorker { reach, account_id: account_id(by), is_manager: by.role == Int(Role.manager) }
   }
 }
 
@@ -205,6 +205,8 @@ pub fn Reach.edition_counts(self) -> sql.Rows<EditionCounts> {
   rows.where("booking_id in (select booking.id from {@bookings()})")
 }
 
+pub fn Employee.visits(self) -> sql.Rows<Visits> { Visits.rows().read_only() }
+
 // ## What each role may change
 
 pub type Changeable<T> = sql.Writable<T, sql.Everyone>
@@ -227,7 +229,10 @@ pub fn Storekeeper.stock_days(self) -> Changeable<StockDays> { StockDays.rows() 
 
 pub fn RouteWorker.stock_days(self) -> Changeable<StockDays> { StockDays.rows() }
 
-pub fn RouteWorker.visits(self) -> Changeable<Visits> { Visits.rows() }
+// A worker may only undo their own visits.
+pub fn RouteWorker.visits(self) -> Changeable<Visits> {
+  if @is_manager { Visits.rows() } else { Visits.rows().where("account_id = {@account_id}") }
+}
 
 pub fn RouteWorker.pocket_counts(self) -> Changeable<PocketCounts> { PocketCounts.rows() }
 

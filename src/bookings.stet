@@ -76,6 +76,7 @@ fn set_end(manager: Manager, edit tx: Tx, id: Int, end: End) {
   tx.must_change("update {bookings} set ends_on = {end.ends_on} where id = {id}")
 }
 
+// For a booking that was a mistake. Once it has been counted, a foreign key refuses this with 409.
 fn cancel(manager: Manager, edit tx: Tx, id: Int) {
   tx.must_change("delete from {access.managed_bookings(manager)} where id = {id}")
 }

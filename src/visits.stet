@@ -3,12 +3,12 @@ import error
 import json { Json }
 import sql { Row }
 import time { Date }
-import server/db { Tx }
+import server/db { Page, Tx }
 import server/http { Created }
 import server/row
 import server/verbs { Verbs }
-import ./access { RouteWorker }
-import ./api
+import ./access { Employee, Reach, RouteWorker }
+import ./api { Paging }
 import ./brochures { Edition }
 import ./calendar { GivenDate }
 import ./pockets { Pocket }
@@ -17,7 +17,12 @@ import ./stock
 
 pub fn add_routes(edit router: http.Router<Text>) {
   router.change("POST /racks/:id/visits", record_visit)
+  router.query("GET /racks/:id/visits", list_visits)
+  router.query("GET /visits/:id", show_visit)
+  router.change("DELETE /visits/:id", undo_visit)
 }
+
+// ## Recording a visit
 
 type Lines = List<Line> where it.size <= 20
 
@@ -138,4 +143,66 @@ fn stock_entries(day: Date, lines: [Line]) -> List<stock.Entry> {
 
   // Visits that change the same rows in the same order can't deadlock.
   entries.values().sorted_by(entry => entry.edition_id)
+}
+
+// ## Reviewing and undoing visits
+
+data Visit is Json, Row { id: Int, rack_id: Int, day: Date, account_id: Int }
+
+// The latest comes first.
+fn list_visits(employee: Employee, edit tx: Tx, id: Int, paging: Paging) -> Page<Visit> {
+  api.must_exist(edit tx, employee.reach.racks(), id)
+  tx.page<Visit>(employee.visits().where("rack_id = {id}"), "day desc, id desc", paging.page())
+}
+
+data CountView is Json { booking_id: Int, taken: Int, empty_days: Int, editions: List<Line> }
+data VisitView is Json { visit: Visit, pockets: List<CountView> }
+
+fn show_visit(employee: Employee, edit tx: Tx, id: Int) -> VisitView {
+  visit = error.found(tx.find<Visit>(employee.visits(), id))
+  lines = lines_of(edit tx, employee.reach, id)
+  counts = tx.all<SavedCount>(
+    "select * from {employee.reach.pocket_counts()} where visit_id = {id} order by booking_id"
+  )
+
+  VisitView {
+    visit,
+    pockets: counts.map(saved => CountView {
+      booking_id: saved.booking_id,
+      taken: saved.count.taken,
+      empty_days: saved.count.empty_days,
+      editions: lines.filter(each => each.booking_id == saved.booking_id).map(each => each.line),
+    }),
+  }
+}
+
+fn lines_of(edit tx: Tx, reach: Reach, visit_id: Int) -> List<SavedLine> {
+  tx.all<SavedLine>("""
+    select edition_count.* from {reach.edition_counts()}
+    join {reach.pocket_counts()} using (booking_id, day)
+    where visit_id = {visit_id} order by edition_id
+    """)
+}
+
+// This is how a mistake is corrected. Later counts were worked out from this visit's, so they have
+// to be undone first.
+fn undo_visit(worker: RouteWorker, edit tx: Tx, id: Int) {
+  visit = error.found(tx.find<Visit>(worker.visits(), id))
+  counts = worker.pocket_counts()
+  later_visit = tx.one<Int>("""
+    select later.visit_id from {counts} own
+    join {counts} later on later.booking_id = own.booking_id and later.day > own.day
+    where own.visit_id = {id} order by later.day desc limit 1
+    """)
+  if later_visit is some(later) {
+    fail error.conflict("visit {later} has to be undone first", code: "visited_since")
+  }
+
+  lines = lines_of(edit tx, worker.reach, id).map(saved => saved.line)
+  for entry in stock_entries(visit.day, lines) {
+    reversed = stock.Entry { ..entry, delivered: -entry.delivered, returned: -entry.returned }
+    stock.record(edit tx, worker.stock_days(), reversed)
+  }
+
+  tx.delete(worker.visits(), visit)
 }

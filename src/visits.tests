@@ -106,3 +106,38 @@ test "visits at the same time can't count a pocket twice, or both deliver the la
     expect rivals.sorted() == [201, 409] and in_stock(zoo.edition) == 20
   })
 }
+
+test "a worker undoes their own latest visit, and the stock and the rate go back" {
+  with_server(() => {
+    zoo = set_up_zoo(copies: 1000)
+    (wes, will) = (add_employee("wes", "route_worker"), add_employee("will", "route_worker"))
+    first = zoo.hotel.visit("2027-01-01", [zoo.line(found: 0, added: 100)], wes).int_at("id")
+    slip = Line { ..zoo.line(found: 5, added: 500), returned: 2 }
+    second = zoo.hotel.visit("2027-01-11", [slip], wes).int_at("id")
+    expect will.get("/racks/{zoo.hotel.rack}/visits").int_at("items.0.id") == second
+    shown = will.get("/visits/{second}")
+    expect shown.int_at("visit.account_id") == 2 and shown.int_at("pockets.0.taken") == 95
+    expect shown.json_at("pockets.0.editions") == json.encode([slip])
+
+    expect wes.delete("/visits/{first}").text_at("code") == "visited_since"
+    expect will.delete("/visits/{second}").status() == 404
+    expect admin().delete("/bookings/{zoo.hotel.booking}").status() == 409
+    expect wes.delete("/visits/{second}").status() == 204
+    expect wes.delete("/visits/{second}").status() == 404
+    expect in_stock(zoo.edition) == 900
+
+    expect zoo.hotel.visit("2027-01-11", [zoo.line(found: 50)]).int_at("pockets.0.taken") == 50
+    expect zoo.hotel.visit("2027-01-25", [zoo.line(found: 0)]).int_at("pockets.0.empty_days") == 4
+  })
+}
+
+test "a visit can't be undone once the copies that it brought back have gone out again" {
+  with_server(() => {
+    zoo = set_up_zoo(copies: 100)
+    zoo.hotel.record("2027-01-01", [zoo.line(found: 0, added: 100)])
+    pulled = zoo.hotel.visit("2027-01-02", [Line { ..zoo.line(found: 90), returned: 90 }])
+    zoo.station.record("2027-01-03", [zoo.line(found: 0, added: 1)])
+    expect admin().delete("/visits/{pulled.int_at("id")}").text_at("code") == "not_enough_stock"
+    expect in_stock(zoo.edition) == 89
+  })
+}
