@@ -1,0 +1,113 @@
+// How many copies the pockets will need, and how one brochure's stock is shared among the routes.
+import ./pickup { Rate }
+
+// The copies that a pocket will have room for, `days` after it was left with `usable` ones.
+pub fn room_after(capacity: Size, usable: Size, days: Size, rate: Rate?) -> Size {
+  claim max(capacity - usable, 0) <= result <= capacity
+
+  expected_taken = match rate {
+    some(known) => (known.copies * days).ceil_div(known.days)
+    none => if days == 0 { 0 } else { usable }  // For all we know, it'll be empty.
+  }
+
+  max(capacity - max(usable - expected_taken, 0), 0)
+}
+
+pub type BundleSize = Int where 1 <= it <= 100_000
+
+// An edition's stock.
+pub data Supply { edition_id: Int, bundle_size: BundleSize, in_stock: Size, is_withdrawn: Bool }
+
+// How many bundles of one edition each route gets.
+pub type Allotment { pub readonly supply: Supply, pub readonly bundles: List<Size> }
+  claim not @supply.is_withdrawn
+  claim @bundles.sum() * @supply.bundle_size <= @supply.in_stock
+
+pub fn Allotment.copies(self, route: Size) -> Size {
+  claim result % @supply.bundle_size == 0 and result / @supply.bundle_size == @bundles[route]
+
+  @bundles[route] * @supply.bundle_size
+}
+
+spec fn Allotment.uses_every_bundle(self) -> Bool {
+  (@bundles.sum() + 1) * @supply.bundle_size > @supply.in_stock
+}
+
+pub data Plan { allotments: List<Allotment>, short_by: List<Size> }
+
+// `needs` has the copies that each route needs. Editions are used up in the order given.
+pub fn pack(supplies: [Supply], needs: [Size]) -> Plan {
+  claim result.allotments.map(each => each.supply) == supplies.filter(each => not each.is_withdrawn)
+  claim result.short_by.size == needs.size
+
+  // A route only goes short if there isn't a whole bundle left to give it.
+  claim every route in 0..needs.size {
+    if result.short_by[route] > 0 {
+      every each in result.allotments { each.uses_every_bundle() }
+    }
+  }
+
+  var allotments = List<Allotment>(), short_by: List<Size> = copy needs
+  for at, supply in supplies {
+    invariant allotments.map(each => each.supply)
+      == supplies[..at].filter(each => not each.is_withdrawn)
+    invariant short_by.size == needs.size
+    invariant every route in 0..needs.size {
+      if short_by[route] > 0 {
+        every each in allotments { each.uses_every_bundle() }
+      }
+    }
+
+    if not supply.is_withdrawn { allotments.push(allot(supply, edit short_by)) }
+  }
+
+  Plan { allotments, short_by }
+}
+
+// Gives out one edition, and takes what each route gets off its need.
+fn allot(supply: Supply, edit needs: List<Size>) -> Allotment {
+  proved require not supply.is_withdrawn
+  claim result.supply == supply
+  claim result.bundles.size == needs.size == (old needs).size
+  claim every route in 0..needs.size {
+    needs[route] == max((old needs)[route] - result.bundles[route] * supply.bundle_size, 0)
+  }
+
+  claim every route in 0..needs.size {
+    if needs[route] > 0 { result.uses_every_bundle() }
+  }
+
+  // No route carries a bundle that it could do without.
+  claim every route in 0..needs.size {
+    (result.bundles[route] - 1) * supply.bundle_size < (old needs)[route]
+  }
+
+  wanted: List<Size> = needs.map(need => need.ceil_div(supply.bundle_size))
+  bundles = share(supply.in_stock / supply.bundle_size, wanted)
+  needs =
+    List.filled_by(needs.size, route => max(needs[route] - bundles[route] * supply.bundle_size, 0))
+  Allotment { supply, bundles }
+}
+
+// If there aren't enough bundles, each route gets about the same part of what it wants.
+fn share(available: Size, wanted: [Size]) -> List<Size> {
+  claim result.size == wanted.size
+  claim result.sum() == min(available, wanted.sum())
+  claim every route in 0..wanted.size { result[route] <= wanted[route] }
+  claim if available >= wanted.sum() { result == wanted }
+
+  if available >= wanted.sum() { return wanted }
+  var shares = List<Size>(), left: Int = available, still_wanted: Int = wanted.sum()
+  for at, want in wanted {
+    invariant still_wanted == wanted[at..].sum() and 0 <= left <= still_wanted
+    invariant shares.size == at and shares.sum() + left == available
+    invariant every route in 0..at { shares[route] <= wanted[route] }
+
+    given = if want == 0 { 0 } else { (left * want).ceil_div(still_wanted) }
+    shares.push(given)
+    left -= given
+    still_wanted -= want
+  }
+
+  shares
+}
