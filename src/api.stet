@@ -21,3 +21,6 @@ pub fn created(take inserted: Added?) -> Created<Added> { Created(row.required(i
 pub fn must_exist(edit tx: Tx, rows: any sql.Readable, id: Int) {
   _ = error.found(tx.find<Added>(rows, id))
 }
+
+// For a route whose work grows with the whole network, or with years of a client's visits.
+pub const heavy_read = http.Options { cpu: 5s, time_limit: 60s }

@@ -37,6 +37,8 @@ pub data Booking {
 pub Booking is Json
 pub Booking is Row
 
+pub fn Booking.runs_on(self, day: Date) -> Bool { @starts_on <= day <= (@ends_on else day) }
+
 fn list_bookings(reader: ClientReader, edit tx: Tx, paging: Paging) -> Page<Booking> {
   tx.page<Booking>(reader.reach.bookings(), "id", paging.page())
 }

@@ -9,6 +9,7 @@ import server/verbs { Verbs }
 import ./access { Manager, Reach, Storekeeper, Viewer }
 import ./api { Added, Name, Paging }
 import ./calendar { GivenDate }
+import ./rules/packing { BundleSize }
 
 pub fn add_routes(edit router: http.Router<Text>) {
   router.query("GET /brochures", list_brochures)
@@ -38,8 +39,6 @@ fn add_brochure(manager: Manager, edit tx: Tx, new: NewBrochure) -> Created<Adde
     values ({new.client_id}, {new.title}, {new.reprint_lead_days}) returning id
     """))
 }
-
-type BundleSize = Int where 1 <= it <= 100_000
 
 pub data Edition { id: Int, name: Text, bundle_size: BundleSize, withdrawn_on: Date? }
 Edition is Json

@@ -17,6 +17,7 @@ import ./brochures
 import ./clients
 import ./database
 import ./racks
+import ./rounds
 import ./stock
 import ./visits
 
@@ -28,6 +29,7 @@ fn add_routes(edit router: http.Router<Text>) {
   racks.add_routes(edit router)
   bookings.add_routes(edit router)
   visits.add_routes(edit router)
+  rounds.add_routes(edit router)
   router.health("/healthz", () => true)
 }
 

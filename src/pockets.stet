@@ -5,6 +5,7 @@ import time { Date }
 import server/db { Tx }
 import ./access { Bookings, Reach }
 import ./bookings { Booking }
+import ./rules/packing
 import ./rules/pickup { Rate, SomeDays }
 
 // A pocket's rate comes from this many of its latest counts, so that it follows the seasons.
@@ -26,6 +27,22 @@ pub fn Pocket.left_behind(self) -> Size { @contents.sum(held => held.copies) }
 
 // The day since which nobody has looked. A booking begins with an empty pocket.
 pub fn Pocket.unseen_since(self) -> Date { @counted_on else @booking.starts_on }
+
+pub type PerDay = Decimal(2)
+
+pub fn Pocket.copies_per_day(self) -> PerDay? {
+  @rate.map(rate => PerDay.units(rate.copies * 100).div(rate.days, :half_up))
+}
+
+// What it'll take to fill the pocket on a day from today on. Withdrawn copies will be pulled out.
+pub fn Pocket.copies_needed(self, day: Date) -> Size {
+  if not @booking.runs_on(day) { return 0 }
+  usable = @contents.sum(held => if held.is_withdrawn { 0 } else { held.copies })
+
+  // The latest count can be tomorrow's, if TIME_ZONE has been moved west.
+  days = max(time.days_between(@unseen_since(), day), 0)
+  packing.room_after(@booking.capacity, usable, days, @rate)
+}
 
 data PocketRow is Row {
   booking: Booking,

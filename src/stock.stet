@@ -7,10 +7,11 @@ import time { Date }
 import server/db { Page, Tx }
 import server/http
 import server/verbs { Verbs }
-import ./access { Changeable, StockDays, Storekeeper, Viewer }
+import ./access { Changeable, Reach, StockDays, Storekeeper, Viewer }
 import ./api { Paging }
 import ./calendar { GivenDate }
 import ./rules/ledger { Move }
+import ./rules/packing { Supply }
 
 pub fn add_routes(edit router: http.Router<Text>) {
   router.query("GET /editions/:id/stock", list_days)
@@ -30,6 +31,8 @@ pub data Entry {
 
 fn Entry.change(self) -> Int { @received - @written_off - @delivered + @returned }
 
+const net_change: Sql = "received - written_off - delivered + returned"
+
 data DayChange is Row { day: Date, change: Int }
 
 // An edition's moves, with all those before `first` added into that day's.
@@ -41,10 +44,26 @@ pub fn moves_from(
 ) -> List<Move> {
   changes = tx.all<DayChange>("""
     select greatest(day, {first}) as day,
-      sum(received - written_off - delivered + returned)::bigint as change
+      sum({net_change})::bigint as change
     from {days} where edition_id = {edition_id} group by 1
     """)
   changes.map(each => Move { day: each.day.day_number(), change: each.change })
+}
+
+pub data Stocked { brochure_id: Int, title: Text, name: Text, supply: Supply }
+Stocked is Row
+
+// Each brochure's editions with their stock now, oldest first.
+pub fn by_brochure(edit tx: Tx, reach: Reach) -> Map<Int, List<Stocked>> {
+  editions = tx.all<Stocked>("""
+    select brochure_id, title, name, edition.id as edition_id, bundle_size,
+      withdrawn_on is not null as is_withdrawn,
+      coalesce((select sum({net_change}) from {reach.stock_days()} where edition_id = edition.id), 0)
+        ::bigint as in_stock
+    from {reach.editions()} join {reach.brochures()} on brochure.id = edition.brochure_id
+    order by edition.id
+    """)
+  editions.group_by(edition => edition.brochure_id)
 }
 
 // Every change to the stock goes through here.
@@ -83,7 +102,7 @@ fn list_days(viewer: Viewer, edit tx: Tx, id: Int, paging: Paging) -> Page<Stock
   api.must_exist(edit tx, viewer.reach.editions(), id)
   days: sql.Rows<StockDay> = """
     select day, received, written_off, delivered, returned,
-      (sum(received - written_off - delivered + returned) over (order by day))::bigint as in_stock
+      (sum({net_change}) over (order by day))::bigint as in_stock
     from {viewer.reach.stock_days()} where edition_id = {id}
     """
   tx.page<StockDay>(days, "day desc", paging.page())

@@ -1,4 +1,5 @@
 // How many copies the pockets will need, and how one brochure's stock is shared among the routes.
+import sql { Row }
 import ./pickup { Rate }
 
 // The copies that a pocket will have room for, `days` after it was left with `usable` ones.
@@ -17,6 +18,7 @@ pub type BundleSize = Int where 1 <= it <= 100_000
 
 // An edition's stock.
 pub data Supply { edition_id: Int, bundle_size: BundleSize, in_stock: Size, is_withdrawn: Bool }
+pub Supply is Row
 
 // How many bundles of one edition each route gets.
 pub type Allotment { pub readonly supply: Supply, pub readonly bundles: List<Size> }

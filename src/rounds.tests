@@ -1,0 +1,95 @@
+import keys
+import server/scenarios
+import ./rules/pickup
+import ./scenes { Zoo, add_advertiser, add_edition, admin, set_up_zoo, with_server }
+
+with scenarios, Keys, KeyChecks = scenes.test_keys()
+
+// The hotel's pocket loses two copies a day, and the station's five. Both were filled on the 21st,
+// and 270 copies have been delivered.
+fn busy_zoo(copies: Int) -> Zoo {
+  zoo = set_up_zoo(copies)
+  for (spot, taken) in [(zoo.hotel, 20), (zoo.station, 50)] {
+    spot.record("2027-02-11", [zoo.line(found: 0, added: 100)])
+    spot.record("2027-02-21", [zoo.line(found: 100 - taken, added: taken)])
+  }
+
+  zoo
+}
+
+// Each route's items and shortages, in a few words.
+fn packed(query: Str) -> List<Text> {
+  routes = json.decode<PackingLists>(admin().get("/packing-lists{query}").body).routes
+  routes.map(list => {
+    items = list.items.map(item => "{item.bundles} {item.edition} = {item.copies}")
+    (items + list.shortages.map(shortage => "{shortage.copies} short")).join(", ")
+  })
+}
+
+test "a packing list refills what will have been taken by its day, in whole bundles" {
+  with_server(() => {
+    zoo = busy_zoo(copies: 1000)
+    expect packed("") == ["1 Spring = 25", "2 Spring = 50"]
+    expect packed("?day=2027-03-06") == ["2 Spring = 50", "3 Spring = 75"]
+    expect packed("?day=9999-12-31") == ["4 Spring = 100", "4 Spring = 100"]
+    expect admin().get("/packing-lists?day=2027-02-28").status() == 400
+    expect admin().get("/packing-lists?route_id=9").status() == 404
+    expect add_advertiser("zoe", zoo.client).get("/packing-lists").status() == 403
+
+    expect admin().put("/bookings/1/end", `{"ends_on":"2027-03-05"}`).status() == 204
+    expect packed("?day=2027-03-06") == ["3 Spring = 75"]
+  })
+}
+
+test "routes that are packed one at a time aren't promised the same bundles" {
+  with_server(() => {
+    zoo = busy_zoo(copies: 270 + 60)
+    expect packed("?route_id={zoo.hotel.route}") == ["1 Spring = 25"]
+    expect packed("?route_id={zoo.station.route}") == ["1 Spring = 25, 15 short"]
+  })
+}
+
+test "a withdrawn edition is never packed, and the pockets that hold it are refilled in full" {
+  with_server(() => {
+    zoo = busy_zoo(copies: 1000)
+    scenes.withdraw(zoo.edition, "2027-03-01")
+    expect packed("") == ["100 short", "100 short"]
+    scenes.receive(add_edition(zoo.brochure, "Summer", bundle_size: 40), "2027-03-01", 1000)
+    expect packed("") == ["3 Summer = 120", "3 Summer = 120"]
+
+    rack = admin().get("/racks/{zoo.hotel.rack}/pockets")
+    expect rack.json_at("pockets.0.contents")
+      == `[{"edition_id":1,"copies":100,"is_withdrawn":true}]`
+  })
+}
+
+test "a rack lists a booking that has ended until its copies are counted out" {
+  with_server(() => {
+    zoo = busy_zoo(copies: 1000)
+    path = "/racks/{zoo.hotel.rack}/pockets"
+    expect admin().get(path).json_at("pockets.0.copies_per_day") == "2.00"
+    expect admin().get(path).int_at("pockets.0.copies_needed") == 16
+
+    expect admin().put("/bookings/1/end", `{"ends_on":"2027-02-28"}`).status() == 204
+    expect admin().get(path).json_at("pockets.0.has_ended") == "true"
+    expect admin().get(path).int_at("pockets.0.copies_needed") == 0
+    zoo.hotel.record("2027-03-01", [pickup.Line { ..zoo.line(found: 84), returned: 84 }])
+    expect admin().get(path).int_at("pockets.size") == 0
+  })
+}
+
+test "a pocket's rate comes from its last six counts" {
+  with_server(() => {
+    zoo = set_up_zoo(copies: 1000)
+    path = "/racks/{zoo.hotel.rack}/pockets"
+    zoo.hotel.record("2027-01-10", [zoo.line(found: 0, added: 100)])
+    zoo.hotel.record("2027-01-11", [zoo.line(found: 39, added: 61)])
+    for day in 12..=16 {
+      zoo.hotel.record("2027-01-{day}", [zoo.line(found: 99, added: 1)])
+    }
+
+    expect admin().get(path).json_at("pockets.0.copies_per_day") == "11.00"
+    zoo.hotel.record("2027-01-17", [zoo.line(found: 99)])
+    expect admin().get(path).json_at("pockets.0.copies_per_day") == "1.00"
+  })
+}
