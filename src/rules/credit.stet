@@ -1,0 +1,112 @@
+// Which of a pocket's empty days earn a credit.
+import time { DayNumber }
+import ./ledger { Move }
+import ./packing { BundleSize }
+
+// The days from `first` to `last`, including both. There are none if `last` is the earlier.
+pub data Span { first: DayNumber, last: DayNumber }
+
+spec fn Span.covers(self, day: Int) -> Bool { @first <= day <= @last }
+
+spec fn Span.days(self) -> List<Int> { range_list(@first, @last + 1) }
+
+pub data EditionHistory { bundle_size: BundleSize, withdrawn_on: DayNumber?, moves: List<Move> }
+
+// The network could deliver if it ended the day with a whole bundle that wasn't withdrawn.
+spec fn could_deliver(editions: [EditionHistory], day: Int) -> Bool {
+  any edition in editions {
+    not (edition.withdrawn_on is some(withdrawn_on) and withdrawn_on <= day)
+      and ledger.held(edition.moves, day) >= edition.bundle_size
+  }
+}
+
+// Whether a brochure could be delivered on each day of a period. All of its pockets share this.
+pub type Availability { period: Span, editions: List<EditionHistory>, by_day: List<Bool> }
+  claim @by_day.size == max(@period.last + 1 - @period.first, 0)
+  claim every at, is_available in @by_day {
+    is_available == could_deliver(@editions, @period.first + at)
+  }
+
+pub fn Availability.new(period: Span, take editions: List<EditionHistory>) -> Availability {
+  claim result.period == period and result.editions == old editions
+
+  var by_day = List<Bool>()
+  for at in 0..max(period.last + 1 - period.first, 0) {
+    invariant by_day.size == at
+    invariant every done in 0..at { by_day[done] == could_deliver(editions, period.first + done) }
+
+    day = period.first + at
+    by_day.push(editions.any(edition => {
+      day < (edition.withdrawn_on else Int.max_value())
+        and ledger.on_hand(edition.moves, day) >= edition.bundle_size
+    }))
+  }
+
+  Availability { period, editions, by_day }
+}
+
+pub data Credit { empty_days: Size, credited_days: Size, cents: Int }
+
+spec fn was_missed(day: Int, paid: Span, empty: [Span]) -> Bool {
+  paid.covers(day) and any gap in empty { gap.covers(day) }
+}
+
+// The credit in this period for a pocket that was `paid` for, and stood `empty` at these times.
+pub fn Availability.credit(self, paid: Span, daily_fee_cents: Size, empty: [Span]) -> Credit {
+  claim result.empty_days == @period.days().count(day => was_missed(day, paid, empty))
+  claim result.credited_days == @period.days().count(day => {
+    was_missed(day, paid, empty) and could_deliver(@editions, day)
+  })
+
+  claim result.cents == result.credited_days * daily_fee_cents
+
+  // Nobody gets back more than they paid, or is charged for an empty pocket.
+  claim 0 <= result.cents <= max(paid.last + 1 - paid.first, 0) * daily_fee_cents
+
+  is_empty = mark_days(@period, empty)
+  var empty_days = 0, credited_days = 0
+  for at, is_available in @by_day {
+    invariant empty_days == range_list(@period.first, @period.first + at)
+      .count(day => { was_missed(day, paid, empty) })
+
+    invariant credited_days == range_list(@period.first, @period.first + at).count(day => {
+      was_missed(day, paid, empty) and could_deliver(@editions, day)
+    })
+
+    invariant 0 <= credited_days <= max(min(paid.last + 1, @period.first + at) - paid.first, 0)
+
+    if is_empty[at] and paid.first <= @period.first + at <= paid.last {
+      empty_days += 1
+      if is_available { credited_days += 1 }
+    }
+  }
+
+  Credit { empty_days, credited_days, cents: credited_days * daily_fee_cents }
+}
+
+// Whether each day of the period is in any of the spans.
+fn mark_days(period: Span, spans: [Span]) -> List<Bool> {
+  claim result.size == max(period.last + 1 - period.first, 0)
+  claim every at, is_marked in result {
+    is_marked == any span in spans { span.covers(period.first + at) }
+  }
+
+  var marks = List.filled(max(period.last + 1 - period.first, 0), false)
+  for done, span in spans {
+    invariant marks.size == max(period.last + 1 - period.first, 0)
+    invariant every at, is_marked in marks {
+      is_marked == any earlier in spans[..done] { earlier.covers(period.first + at) }
+    }
+
+    mark_span(edit marks, span.first - period.first, span.last + 1 - period.first)
+  }
+
+  marks
+}
+
+fn mark_span(edit marks: List<Bool>, from: Int, to: Int) {
+  claim marks.size == (old marks).size
+  claim every at, is_marked in marks { is_marked == ((old marks)[at] or from <= at < to) }
+
+  for at in max(from, 0)..min(to, marks.size) { marks[at] = true }
+}

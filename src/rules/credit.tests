@@ -1,0 +1,40 @@
+fn span(first: DayNumber, last: DayNumber) -> Span { Span { first, last } }
+
+// A bundle or more is in stock from day 10 to 19, and again from 30 until it's withdrawn on 40.
+const spring = EditionHistory {
+  bundle_size: 25,
+  withdrawn_on: 40,
+  moves: [Move { day: 10, change: 25 }, Move { day: 20, change: -1 }, Move { day: 30, change: 99 }],
+}
+
+test "empty days earn a credit only while there's a bundle that isn't withdrawn" {
+  availability = Availability(span(0, 99), [spring])
+  expect availability.credit(span(0, 99), 30, [span(0, 49)])
+    == Credit { empty_days: 50, credited_days: 20, cents: 600 }
+
+  credited = [9, 10, 19, 20, 29, 30, 39, 40].filter(day => {
+    availability.credit(span(0, 99), 30, [span(day, day)]).credited_days == 1
+  })
+
+  expect credited == [10, 19, 30, 39]
+}
+
+test "any edition will do, but loose copies of two don't make a bundle" {
+  summer = EditionHistory {
+    bundle_size: 50,
+    withdrawn_on: none,
+    moves: [Move { day: 20, change: 49 }, Move { day: 45, change: 1 }],
+  }
+
+  availability = Availability(span(0, 99), [spring, summer])
+  expect availability.credit(span(0, 99), 1, [span(20, 29), span(40, 49)]).credited_days == 5
+}
+
+test "a day is credited once, and only if it's paid for and in the period" {
+  whole = Availability(span(0, 99), [spring])
+  expect whole.credit(span(0, 99), 1, [span(12, 15), span(10, 13), span(19, 18)]).cents == 6
+  expect whole.credit(span(12, 14), 1, [span(0, 99)]).cents == 3
+  expect Availability(span(15, 31), [spring]).credit(span(0, 99), 1, [span(0, 99)]).cents == 7
+  expect Availability(span(15, 3), [spring]).credit(span(0, 99), 1, [span(0, 99)]).cents == 0
+  expect Availability(span(0, 99), []).credit(span(0, 99), 1, [span(0, 99)]).cents == 0
+}
