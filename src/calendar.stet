@@ -4,8 +4,10 @@ import settings
 import time { Date }
 import zone { Zone }
 
+pub const earliest = Date { year: 2000, month: 1, day: 1 }
+
 // A date from a request. An earlier year is a slip, and would earn centuries of credit.
-pub type GivenDate = Date where it.year >= 2000
+pub type GivenDate = Date where it.year >= earliest.year
 
 pub fn today() -> Date { settings.Given<Zone>.get().to_local(Clock.now()).date }
 

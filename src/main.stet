@@ -17,6 +17,7 @@ import ./brochures
 import ./clients
 import ./database
 import ./racks
+import ./reports
 import ./rounds
 import ./stock
 import ./visits
@@ -30,6 +31,7 @@ fn add_routes(edit router: http.Router<Text>) {
   bookings.add_routes(edit router)
   visits.add_routes(edit router)
   rounds.add_routes(edit router)
+  reports.add_routes(edit router)
   router.health("/healthz", () => true)
 }
 

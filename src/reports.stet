@@ -1,0 +1,186 @@
+// What an advertiser sees: the copies taken at each location, and the credit for empty days.
+import error
+import json { Json }
+import sql { Row }
+import time { Date }
+import server/db { Tx }
+import server/http
+import server/verbs { Verbs }
+import ./access { ClientReader, Reach }
+import ./api
+import ./brochures { Brochure }
+import ./calendar { GivenDate }
+import ./pockets { Pocket }
+import ./rules/credit { Availability, Credit, EditionHistory, Span }
+import ./stock
+
+pub fn add_routes(edit router: http.Router<Text>) {
+  router.with(api.heavy_read, group => group.query("GET /clients/:client_id/report", show_report))
+}
+
+data Figures {
+  taken: Int = 0,
+  thrown_away: Int = 0,
+  returned: Int = 0,
+  empty_days: Int = 0,
+  credited_days: Int = 0,
+  credit_cents: Int = 0,
+}
+
+fn total(parts: [Figures]) -> Figures {
+  Figures {
+    taken: parts.sum(part => part.taken),
+    thrown_away: parts.sum(part => part.thrown_away),
+    returned: parts.sum(part => part.returned),
+    empty_days: parts.sum(part => part.empty_days),
+    credited_days: parts.sum(part => part.credited_days),
+    credit_cents: parts.sum(part => part.credit_cents),
+  }
+}
+
+data Location { rack_id: Int, location: Text, figures: Figures }
+data BrochureReport { brochure_id: Int, title: Text, total: Figures, locations: List<Location> }
+data Report is Json { from: Date?, to: Date, total: Figures, brochures: List<BrochureReport> }
+
+data Wanted is http.Query { from: GivenDate? = none, to: GivenDate? = none }
+
+// Both days are included.
+data Period { from: Date, to: Date }
+
+fn show_report(reader: ClientReader, edit tx: Tx, wanted: Wanted) -> Report {
+  today = calendar.today()
+  to: Date = wanted.to else today
+  period = Period { from: wanted.from else calendar.earliest, to }
+  error.check(period.from <= period.to, "the period ends before it begins")
+
+  reports = tx.all<Brochure>("select * from {reader.reach.brochures()} order by id")
+    .map(brochure => report_on(edit tx, reader.reach, brochure, period, today))
+  Report {
+    from: wanted.from,
+    to,
+    total: total(reports.map(each => each.total)),
+    brochures: reports,
+  }
+}
+
+fn report_on(
+  edit tx: Tx,
+  reach: Reach,
+  brochure: Brochure,
+  period: Period,
+  today: Date,
+) -> BrochureReport {
+  booked = pockets.load(edit tx, reach, reach.bookings().where("brochure_id = {brochure.id}"))
+  locations = by_location(edit tx, reach, brochure.id, booked, period, today)
+  BrochureReport {
+    brochure_id: brochure.id,
+    title: brochure.title,
+    total: total(locations.map(each => each.figures)),
+    locations,
+  }
+}
+
+fn by_location(
+  edit tx: Tx,
+  reach: Reach,
+  brochure_id: Int,
+  booked: [Pocket],
+  period: Period,
+  today: Date,
+) -> List<Location> {
+  // No pocket can have been empty outside these days.
+  first_start = booked.map(pocket => pocket.booking.starts_on).min() else return []
+  possible = Period { from: max(period.from, first_start), to: min(period.to, today) }
+  availability = load_availability(edit tx, reach, brochure_id, possible)
+  counted = load_counted(edit tx, reach, brochure_id, period)
+  gaps = load_gaps(edit tx, reach, brochure_id, period)
+
+  var locations = Map<Int, Location>()
+  for pocket in booked {
+    booking = pocket.booking
+    was_booked = booking.starts_on <= period.to and period.from <= (booking.ends_on else period.to)
+    if not was_booked and not counted.has(booking.id) { continue }
+
+    earned = credit_for(pocket, gaps.get(booking.id) else [], availability, today)
+    figures = Figures {
+      ..(counted.get(booking.id) else Figures {}),
+      empty_days: earned.empty_days,
+      credited_days: earned.credited_days,
+      credit_cents: earned.cents,
+    }
+
+    edit location = locations.get_or_insert(booking.rack_id, Location {
+      rack_id: booking.rack_id,
+      location: pocket.location,
+      figures: Figures {},
+    })
+
+    location.figures = total([location.figures, figures])
+  }
+
+  locations.values()
+}
+
+fn credit_for(pocket: Pocket, gaps: [Gap], availability: Availability, today: Date) -> Credit {
+  var empty = gaps.map(gap => days_before(gap.found_on, gap.empty_days))
+
+  // A pocket that was left empty is known to be empty still, so its credit needn't wait for a
+  // visit.
+  if pocket.left_behind() == 0 {
+    empty.push(days_before(today, time.days_between(pocket.unseen_since(), today)))
+  }
+
+  booking = pocket.booking
+  paid = span_of(Period { from: booking.starts_on, to: booking.ends_on else today })
+  availability.credit(paid, booking.daily_fee_cents, empty)
+}
+
+fn days_before(day: Date, count: Int) -> Span {
+  Span { first: day.day_number() - count, last: day.day_number() - 1 }
+}
+
+fn span_of(period: Period) -> Span {
+  Span { first: period.from.day_number(), last: period.to.day_number() }
+}
+
+fn load_availability(edit tx: Tx, reach: Reach, brochure_id: Int, period: Period) -> Availability {
+  editions = brochures.editions_of(edit tx, reach, brochure_id).map(edition => EditionHistory {
+    bundle_size: edition.bundle_size,
+    withdrawn_on: edition.withdrawn_on.map(day => day.day_number()),
+    moves: stock.moves_from(edit tx, reach.stock_days(), edition.id, period.from),
+  })
+
+  Availability(span_of(period), editions)
+}
+
+data Counted is Row { booking_id: Int, taken: Int, thrown_away: Int, returned: Int }
+
+// The copies of each booking that visits in the period counted.
+fn load_counted(edit tx: Tx, reach: Reach, brochure_id: Int, period: Period) -> Map<Int, Figures> {
+  sums = tx.all<Counted>("""
+    select booking_id, sum(taken)::bigint as taken, sum(thrown_away)::bigint as thrown_away,
+      sum(returned)::bigint as returned
+    from {reach.pocket_counts()} join {reach.bookings()} on booking.id = booking_id
+    where brochure_id = {brochure_id} and day between {period.from} and {period.to}
+    group by booking_id
+    """)
+  Map.of(sums, sum => {
+    (
+      sum.booking_id,
+      Figures { taken: sum.taken, thrown_away: sum.thrown_away, returned: sum.returned },
+    )
+  })
+}
+
+data Gap is Row { booking_id: Int, found_on: Date, empty_days: Int }
+
+// Each booking's empty spells that reach into the period, even if a later visit found them.
+fn load_gaps(edit tx: Tx, reach: Reach, brochure_id: Int, period: Period) -> Map<Int, List<Gap>> {
+  gaps = tx.all<Gap>("""
+    select booking_id, day as found_on, empty_days
+    from {reach.pocket_counts()} join {reach.bookings()} on booking.id = booking_id
+    where brochure_id = {brochure_id} and empty_days > 0
+      and day > {period.from} and day - empty_days::int <= {period.to}
+    """)
+  gaps.group_by(gap => gap.booking_id)
+}
