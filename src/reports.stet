@@ -1,4 +1,5 @@
-// What an advertiser sees: the copies taken at each location, and the credit for empty days.
+// What an advertiser sees: the copies taken at each location, the credit for empty days, and when
+// to reprint.
 import error
 import json { Json }
 import sql { Row }
@@ -11,8 +12,9 @@ import ./api
 import ./brochures { Brochure }
 import ./calendar { GivenDate }
 import ./pockets { Pocket }
+import ./reprints { Outlook }
 import ./rules/credit { Availability, Credit, EditionHistory, Span }
-import ./stock
+import ./stock { Stocked }
 
 pub fn add_routes(edit router: http.Router<Text>) {
   router.with(api.heavy_read, group => group.query("GET /clients/:client_id/report", show_report))
@@ -39,7 +41,15 @@ fn total(parts: [Figures]) -> Figures {
 }
 
 data Location { rack_id: Int, location: Text, figures: Figures }
-data BrochureReport { brochure_id: Int, title: Text, total: Figures, locations: List<Location> }
+
+data BrochureReport {
+  brochure_id: Int,
+  title: Text,
+  stock: Outlook,
+  total: Figures,
+  locations: List<Location>,
+}
+
 data Report is Json { from: Date?, to: Date, total: Figures, brochures: List<BrochureReport> }
 
 data Wanted is http.Query { from: GivenDate? = none, to: GivenDate? = none }
@@ -53,8 +63,12 @@ fn show_report(reader: ClientReader, edit tx: Tx, wanted: Wanted) -> Report {
   period = Period { from: wanted.from else calendar.earliest, to }
   error.check(period.from <= period.to, "the period ends before it begins")
 
+  editions = stock.by_brochure(edit tx, reader.reach)
   reports = tx.all<Brochure>("select * from {reader.reach.brochures()} order by id")
-    .map(brochure => report_on(edit tx, reader.reach, brochure, period, today))
+    .map(brochure => {
+      report_on(edit tx, reader.reach, brochure, editions.get(brochure.id) else [], period, today)
+    })
+
   Report {
     from: wanted.from,
     to,
@@ -67,14 +81,17 @@ fn report_on(
   edit tx: Tx,
   reach: Reach,
   brochure: Brochure,
+  editions: [Stocked],
   period: Period,
   today: Date,
 ) -> BrochureReport {
   booked = pockets.load(edit tx, reach, reach.bookings().where("brochure_id = {brochure.id}"))
   locations = by_location(edit tx, reach, brochure.id, booked, period, today)
+  supplies = editions.map(edition => edition.supply)
   BrochureReport {
     brochure_id: brochure.id,
     title: brochure.title,
+    stock: reprints.outlook(supplies, booked, brochure.reprint_lead_days, today),
     total: total(locations.map(each => each.figures)),
     locations,
   }

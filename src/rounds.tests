@@ -1,21 +1,9 @@
 import keys
 import server/scenarios
 import ./rules/pickup
-import ./scenes { Zoo, add_advertiser, add_edition, admin, set_up_zoo, with_server }
+import ./scenes { add_advertiser, add_edition, admin, busy_zoo, set_up_zoo, with_server }
 
 with scenarios, Keys, KeyChecks = scenes.test_keys()
-
-// The hotel's pocket loses two copies a day, and the station's five. Both were filled on the 21st,
-// and 270 copies have been delivered.
-fn busy_zoo(copies: Int) -> Zoo {
-  zoo = set_up_zoo(copies)
-  for (spot, taken) in [(zoo.hotel, 20), (zoo.station, 50)] {
-    spot.record("2027-02-11", [zoo.line(found: 0, added: 100)])
-    spot.record("2027-02-21", [zoo.line(found: 100 - taken, added: taken)])
-  }
-
-  zoo
-}
 
 // Each route's items and shortages, in a few words.
 fn packed(query: Str) -> List<Text> {

@@ -128,3 +128,15 @@ pub fn set_up_zoo(copies: Int) -> Zoo {
 pub fn Zoo.line(self, found: Copies, added: Copies = 0) -> Line {
   Line { edition_id: @edition, found, added }
 }
+
+// The hotel's pocket loses two copies a day, and the station's five. Both were filled on the 21st,
+// and 270 copies have been delivered.
+pub fn busy_zoo(copies: Int) -> Zoo {
+  zoo = set_up_zoo(copies)
+  for (spot, taken) in [(zoo.hotel, 20), (zoo.station, 50)] {
+    spot.record("2027-02-11", [zoo.line(found: 0, added: 100)])
+    spot.record("2027-02-21", [zoo.line(found: 100 - taken, added: taken)])
+  }
+
+  zoo
+}
