@@ -1,0 +1,159 @@
+#!/usr/bin/env python3
+"""Runs the built program for a network of 200 racks, with eight workers recording at once.
+
+It plays the public a day at a time, so it knows what was really taken and which days were really
+empty, and holds the reports to that. RACKS and ROUNDS make the network larger.
+"""
+import http.client, json, os, random, subprocess, threading, time
+from concurrent.futures import ThreadPoolExecutor
+from datetime import datetime, timedelta, timezone
+
+RACKS, ROUNDS = int(os.environ.get("RACKS", 200)), int(os.environ.get("ROUNDS", 4))
+POCKETS, BROCHURES, CLIENTS, ROUTES = 15, 40, 10, 8
+CAPACITY, BUNDLE, FEE, PRINT_RUN = 100, 25, 30, 5_000_000
+TOKEN = "the admin's token for this script"
+local = threading.local()
+
+
+def call(method, path, body=None, expected=(200, 201, 204)):
+    if not hasattr(local, "connection"):
+        local.connection = http.client.HTTPConnection("127.0.0.1", int(os.environ["PORT"]))
+    headers = {"authorization": f"Bearer {TOKEN}", "content-type": "application/json"}
+    local.connection.request(method, path, None if body is None else json.dumps(body), headers)
+    reply = local.connection.getresponse()
+    text = reply.read()
+    assert reply.status in expected, (method, path, reply.status, text)
+    return json.loads(text) if text.startswith(b"{") else None
+
+
+def add(path, **body):
+    return call("POST", path, body)["id"]
+
+
+def timed(what, work):
+    began = time.monotonic()
+    result = work()
+    print(f"{what}: {time.monotonic() - began:.2f} s", flush=True)
+    return result
+
+
+def in_parallel(work, items):
+    with ThreadPoolExecutor(8) as pool:
+        return list(pool.map(work, items))
+
+
+class Pocket:
+    def __init__(self, number, brochure, per_day):
+        self.number, self.brochure, self.per_day = number, brochure, per_day
+        self.copies = self.taken = self.thrown_away = self.delivered = self.empty_days = 0
+
+    def pass_day(self):
+        self.empty_days += self.copies == 0
+        taken = min(self.per_day, self.copies)
+        self.copies -= taken
+        self.taken += taken
+
+    def refill(self, edition):
+        found, thrown_away = self.copies, min(self.copies, 2)
+        added = CAPACITY - found + thrown_away
+        self.copies = CAPACITY
+        self.thrown_away += thrown_away
+        self.delivered += added
+        line = dict(edition_id=edition, found=found, thrown_away=thrown_away, added=added)
+        return dict(booking_id=self.booking, editions=[line])
+
+
+def check_network():
+    # No pocket runs out in the first, short gap, so every rate is known before it's needed.
+    gaps = [0, 3] + [14] * (ROUNDS - 2)
+    day = datetime.now(timezone.utc).date() - timedelta(sum(gaps) + 7)
+    start, chance = str(day), random.Random(1)
+
+    clients = [add("/clients", name=f"Client {n}") for n in range(CLIENTS)]
+    routes = [add("/routes", name=f"Route {n}") for n in range(ROUTES)]
+    edition_of = {}
+    for n in range(BROCHURES):
+        brochure = add("/brochures", client_id=clients[n % CLIENTS], title=f"Brochure {n}")
+        edition = add(f"/brochures/{brochure}/editions", name="First", bundle_size=BUNDLE)
+        call("POST", f"/editions/{edition}/receipts", dict(day=start, copies=PRINT_RUN))
+        edition_of[brochure] = edition
+
+    racks = {}
+    for n in range(RACKS):
+        rack = add("/racks", route_id=routes[n % ROUTES], location=f"Hotel {n}")
+        shown = chance.sample(list(edition_of), POCKETS)
+        racks[rack] = [Pocket(at + 1, each, chance.randint(0, 20)) for at, each in enumerate(shown)]
+    pockets = [pocket for rack in racks.values() for pocket in rack]
+
+    def book(rack):
+        for pocket in racks[rack]:
+            pocket.booking = add(
+                "/bookings", brochure_id=pocket.brochure, rack_id=rack, pocket=pocket.number,
+                capacity=CAPACITY, daily_fee_cents=FEE, starts_on=start)
+
+    def visit(rack):
+        counts = [pocket.refill(edition_of[pocket.brochure]) for pocket in racks[rack]]
+        call("POST", f"/racks/{rack}/visits", dict(day=str(day), pockets=counts))
+
+    timed(f"{len(pockets)} bookings", lambda: in_parallel(book, racks))
+    for gap in gaps:
+        for pocket in pockets:
+            for _ in range(gap):
+                pocket.pass_day()
+        day += timedelta(gap)
+        timed(f"{RACKS} visits", lambda: in_parallel(visit, racks))
+
+    local.connection.close()  # It has been idle, and opens again when it's next used.
+    for brochure, edition in edition_of.items():
+        delivered = sum(pocket.delivered for pocket in pockets if pocket.brochure == brochure)
+        latest = call("GET", f"/editions/{edition}/stock")["items"][0]
+        assert latest["in_stock"] == PRINT_RUN - delivered, (edition, latest)
+
+    reports = timed(
+        f"{CLIENTS} reports", lambda: [call("GET", f"/clients/{id}/report") for id in clients])
+    reported = {
+        (place["rack_id"], brochure["brochure_id"]): place["figures"]
+        for report in reports for brochure in report["brochures"] for place in brochure["locations"]
+    }
+    assert len(reported) == len(pockets)
+    for rack in racks:
+        for pocket in racks[rack]:
+            assert reported[rack, pocket.brochure] == dict(
+                taken=pocket.taken, thrown_away=pocket.thrown_away, returned=0,
+                empty_days=pocket.empty_days, credited_days=pocket.empty_days,
+                credit_cents=pocket.empty_days * FEE), vars(pocket)
+
+    lists = timed("packing lists", lambda: call("GET", f"/packing-lists?day={day + timedelta(14)}"))
+    needs = {}
+    for n, rack in enumerate(racks.values()):
+        for pocket in rack:
+            key = (routes[n % ROUTES], pocket.brochure)
+            needs[key] = needs.get(key, 0) + min(pocket.per_day * 14, CAPACITY)
+    packed = {
+        (route["route_id"], item["brochure_id"]): item["copies"]
+        for route in lists["routes"] for item in route["items"]
+    }
+    for key, need in needs.items():
+        copies = packed.get(key, 0)
+        assert copies % BUNDLE == 0 and need <= copies < need + BUNDLE, (key, need, copies)
+
+
+def wait_until_up():
+    for _ in range(300):
+        try:
+            return call("GET", "/healthz")
+        except OSError:
+            local.connection.close()
+            time.sleep(0.1)
+    raise SystemExit("the server didn't start")
+
+
+with open("server.log", "w") as log:
+    settings = dict(os.environ, ADMIN_TOKEN=TOKEN)
+    server = subprocess.Popen([os.environ["PROGRAM"]], env=settings, stdout=log, stderr=log)
+try:
+    wait_until_up()
+    check_network()
+finally:
+    server.terminate()
+    server.wait()
