@@ -16,10 +16,14 @@ import ./rules/pickup { Count, Line }
 import ./stock
 
 pub fn add_routes(edit router: http.Router<Text>) {
-  router.change("POST /racks/:id/visits", record_visit)
   router.query("GET /racks/:id/visits", list_visits)
-  router.query("GET /visits/:id", show_visit)
-  router.change("DELETE /visits/:id", undo_visit)
+
+  // These are enough for the largest visit that NewVisit allows.
+  router.with(http.Options { max_body: 4_000_000, cpu: 5s }, group => {
+    group.change("POST /racks/:id/visits", record_visit)
+    group.query("GET /visits/:id", show_visit)
+    group.change("DELETE /visits/:id", undo_visit)
+  })
 }
 
 // ## Recording a visit

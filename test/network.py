@@ -15,14 +15,14 @@ TOKEN = "the admin's token for this script"
 local = threading.local()
 
 
-def call(method, path, body=None, expected=(200, 201, 204)):
+def call(method, path, body=None):
     if not hasattr(local, "connection"):
         local.connection = http.client.HTTPConnection("127.0.0.1", int(os.environ["PORT"]))
     headers = {"authorization": f"Bearer {TOKEN}", "content-type": "application/json"}
     local.connection.request(method, path, None if body is None else json.dumps(body), headers)
     reply = local.connection.getresponse()
     text = reply.read()
-    assert reply.status in expected, (method, path, reply.status, text)
+    assert reply.status in (200, 201, 204), (method, path, reply.status, text)
     return json.loads(text) if text.startswith(b"{") else None
 
 
@@ -138,6 +138,40 @@ def check_network():
         assert copies % BUNDLE == 0 and need <= copies < need + BUNDLE, (key, need, copies)
 
 
+def check_largest_visit():
+    """Every number is at its limit, and the dates are as far apart as they can be."""
+    start, most, fee = "2000-01-01", 100_000, 100_000_000
+    client, route = add("/clients", name="Largest"), add("/routes", name="Largest")
+    rack = add("/racks", route_id=route, location="Airport")
+    brochure = add("/brochures", client_id=client, title="Largest")
+    editions = [add(f"/brochures/{brochure}/editions", name=str(n), bundle_size=1) for n in range(20)]
+    for edition in editions * 2:
+        call("POST", f"/editions/{edition}/receipts", dict(day=start, copies=100_000_000))
+    bookings = [
+        add("/bookings", brochure_id=brochure, rack_id=rack, pocket=n + 1, capacity=most,
+            daily_fee_cents=fee, starts_on=start, ends_on="9999-12-31")
+        for n in range(1000)
+    ]
+
+    def visit(day, **counts):
+        lines = [dict(edition_id=edition, **counts) for edition in editions]
+        pockets = [dict(booking_id=booking, editions=lines) for booking in bookings]
+        return timed("the largest visit", lambda: add(f"/racks/{rack}/visits", day=day, pockets=pockets))
+
+    visit(start, found=most, thrown_away=most // 2, returned=most // 2, added=most)
+    visit("2000-01-02", found=0, added=most)
+    last = visit("2025-01-02", found=0, added=0)
+    report = timed("its report", lambda: call("GET", f"/clients/{client}/report?to=2025-01-01"))
+    assert report["total"]["taken"] == 1000 * 20 * most
+    assert report["total"]["credit_cents"] == 1000 * 9131 * fee
+    assert len(timed("showing it", lambda: call("GET", f"/visits/{last}"))["pockets"]) == 1000
+    timed("undoing it", lambda: call("DELETE", f"/visits/{last}"))
+    assert len(call("GET", f"/racks/{rack}/pockets")["pockets"]) == 1000
+    lists = call("GET", f"/packing-lists?day=9999-12-31&route_id={route}")
+    # Each edition has enough left to fill half of the pockets.
+    assert [item["bundles"] for item in lists["routes"][0]["items"]] == [500 * most] * 2
+
+
 def wait_until_up():
     for _ in range(300):
         try:
@@ -154,6 +188,7 @@ with open("server.log", "w") as log:
 try:
     wait_until_up()
     check_network()
+    check_largest_visit()
 finally:
     server.terminate()
     server.wait()
