@@ -35,12 +35,19 @@ spec fn Allotment.uses_every_bundle(self) -> Bool {
   (@bundles.sum() + 1) * @supply.bundle_size > @supply.in_stock
 }
 
+spec fn sent_to(route: Int, allotments: [Allotment]) -> Int {
+  allotments.sum(each => (each.bundles.get(route) else 0) * each.supply.bundle_size)
+}
+
 pub data Plan { allotments: List<Allotment>, short_by: List<Size> }
 
 // `needs` has the copies that each route needs. Editions are used up in the order given.
 pub fn pack(supplies: [Supply], needs: [Size]) -> Plan {
   claim result.allotments.map(each => each.supply) == supplies.filter(each => not each.is_withdrawn)
   claim result.short_by.size == needs.size
+  claim every route in 0..needs.size {
+    result.short_by[route] == max(needs[route] - sent_to(route, result.allotments), 0)
+  }
 
   // A route only goes short if there isn't a whole bundle left to give it.
   claim every route in 0..needs.size {
@@ -54,6 +61,10 @@ pub fn pack(supplies: [Supply], needs: [Size]) -> Plan {
     invariant allotments.map(each => each.supply)
       == supplies[..at].filter(each => not each.is_withdrawn)
     invariant short_by.size == needs.size
+    invariant every route in 0..needs.size {
+      short_by[route] == max(needs[route] - sent_to(route, allotments), 0)
+    }
+
     invariant every route in 0..needs.size {
       if short_by[route] > 0 {
         every each in allotments { each.uses_every_bundle() }

@@ -18,8 +18,6 @@ pub data Line {
 pub Line is Json
 pub Line is Row
 
-pub fn Line.left_behind(self) -> Size { @found - @thrown_away - @returned + @added }
-
 pub type SomeDays = Size where it >= 1
 
 // The public took this many copies in this many days. Days without stock aren't among them.
@@ -57,6 +55,9 @@ pub fn count(opening: Size, days: Size, usual: Rate?, lines: [Line]) -> Count {
   claim result.empty_days <= days
   claim if result.found > 0 { result.empty_days == 0 }
   claim if result.found == 0 and opening == 0 { result.empty_days == days }
+  claim if result.found == 0 {
+    result.empty_days + days_until_empty(opening, days, usual) == days
+  }
 
   // Empty days never drag the rate down.
   claim if result.stocked_days is some(stocked) { stocked + result.empty_days == days }
