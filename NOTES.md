@@ -14,3 +14,32 @@
 6. An advertiser sees only their own figures, and can't change anything.
 
 ## Other rules
+**Days**
+- A visit counts as happening at the start of its day. Today is never an empty day yet.
+- Nothing can be recorded for a future day, and no date may be before 2000.
+- An edition is unavailable from the day it's withdrawn, which can't be undone. A visit on that same day may still add it, since the visit may have come first. A new edition doesn't withdraw the old one.
+
+**Bookings**
+- A booking pays for its first and last days. It begins with an empty pocket and no rate, even if the same brochure was there before, so renew one by moving its end.
+- A booking can be deleted only until it has been counted.
+
+**Visits**
+- Any route worker may visit any rack, and may count just some of its pockets.
+- A pocket has at most one count a day, and they have to be recorded in date order, from the booking's first day on. After its last day, copies can be counted and removed but not added.
+- A count has to list each edition that was last left in the pocket, even if none was found.
+- If a worker finds more than was left, that's accepted. Nothing counts as taken, no day counts as empty, and the rate doesn't change. A pocket may be filled past its capacity.
+- A visit is refused if it delivers copies that weren't in stock, on its day or on a later one.
+- A visit can be undone by its worker or a manager, if none of its pockets has been counted since and the copies that it returned haven't been used.
+- A visit has up to 1,000 pockets, with up to 20 editions in each and 100,000 copies in any one figure.
+
+**Stock and packing**
+- Stock includes what's in the vans. Loose copies of an edition are taken to be bundled again.
+- A mistaken receipt is corrected by a write-off on the same day, and the other way round.
+- A packing list fills each pocket that's booked on the round's day. A pocket with no rate yet is expected to be empty, and withdrawn copies in one are expected to be pulled out.
+- The oldest edition is packed first. If stock is short, routes get bundles in proportion to their needs, and the rounding favors routes with older racks.
+
+**Reports**
+- Copies count in the period of the visit that counted them. Empty days count in the period in which they fell.
+- A pocket that was left empty, or has never been filled, earns its credit day by day. One that was left with copies earns none until a visit finds it empty.
+- The stock figures and the reprint date are as of today, whatever the period. A reprint that's overdue is dated today. There's no date if the stock will outlast the bookings or ten years.
+- For the reprint date, a pocket with no rate is taken to be like the average of the brochure's other current pockets.

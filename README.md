@@ -1,3 +1,82 @@
 # Brochures in the Racks
 
-An HTTP service on Postgres that follows advertisers' brochures into hotel and station racks, estimates the days that each pocket stood empty, and credits clients for the display that they missed.
+An HTTP service on Postgres that follows advertisers' brochures into hotel and station racks. From route workers' counts it estimates how fast each pocket empties and how many days it stood empty. It builds packing lists for the next round, and shows each advertiser the copies taken by location, a reprint date and their credit. NOTES.md has the open questions and the finer rules.
+
+## Running it
+
+    stet build
+    export ADMIN_TOKEN=$(openssl rand -hex 16)
+    kit/bin/with-database tmp/main &
+
+That uses a development database, so Postgres 14 or later has to be installed. To use your own, set `DATABASE_URL` and run `tmp/main`. It listens on `HOST` and `PORT` (127.0.0.1:8080), and answers to the names in `HOSTS`. Set `TIME_ZONE`, as in `Europe/Lisbon`, unless the network's days are UTC's.
+
+Once it's listening:
+
+    api() { curl -s "127.0.0.1:8080$1" -H "Authorization: Bearer $ADMIN_TOKEN" ${2:+--json "$2"}; echo; }
+    api /clients '{"name": "City Zoo"}'
+    api /brochures '{"client_id": 1, "title": "Zoo map"}'
+    api /brochures/1/editions '{"name": "Spring", "bundle_size": 25}'
+    api /editions/1/receipts '{"day": "2026-05-01", "copies": 2000}'
+    api /routes '{"name": "Coast"}'
+    api /racks '{"route_id": 1, "location": "Grand Hotel"}'
+    api /bookings '{"brochure_id": 1, "rack_id": 1, "pocket": 1, "capacity": 100, "daily_fee_cents": 30, "starts_on": "2026-05-01"}'
+    api /racks/1/visits '{"day": "2026-05-01", "pockets": [{"booking_id": 1, "editions": [{"edition_id": 1, "found": 0, "added": 100}]}]}'
+    api /racks/1/visits '{"day": "2026-05-11", "pockets": [{"booking_id": 1, "editions": [{"edition_id": 1, "found": 50, "thrown_away": 10}]}]}'
+    api /racks/1/visits '{"day": "2026-05-25", "pockets": [{"booking_id": 1, "editions": [{"edition_id": 1, "found": 0, "added": 100}]}]}'
+    api /clients/1/report
+    api /packing-lists
+
+The public took five a day, so the 40 copies left on May 11 lasted eight days. The report shows 90 copies taken, six empty days and a credit of 180 cents.
+
+## Routes
+
+Every route but `/healthz` takes a bearer token. An account's `role` is `manager`, `warehouse`, `route_worker` or `advertiser`, and `ADMIN_TOKEN` is a manager's. A manager may use every route. A `?` marks a field that may be left out, and a `day` is today by default.
+
+| Who | Route | Body or query |
+|-|-|-|
+| Manager | `GET`, `POST /accounts` | `name`, `role`, and an advertiser's `client_id` |
+| | `POST`, `DELETE /accounts/:id/token` | Issues a new token, or revokes it |
+| | `POST /clients`, `POST /routes` | `name` |
+| | `POST /brochures` | `client_id`, `title`, `reprint_lead_days?` (21) |
+| | `POST /racks`, `PUT /racks/:id` | `route_id`, `location` |
+| | `POST /bookings` | `brochure_id`, `rack_id`, `pocket`, `capacity`, `daily_fee_cents`, `starts_on`, `ends_on?` |
+| | `PUT /bookings/:id/end` | `ends_on` |
+| | `DELETE /bookings/:id` | |
+| Warehouse | `POST /brochures/:id/editions` | `name`, `bundle_size` |
+| | `POST /editions/:id/receipts`, `/editions/:id/write-offs` | `copies`, `day?` |
+| | `POST /editions/:id/withdrawal` | `day?` |
+| Route worker | `POST /racks/:id/visits` | `day?`, and `pockets`, each with `booking_id` and `editions`. Each edition has `edition_id`, `found`, `thrown_away?`, `returned?` (to stock) and `added?` |
+| | `DELETE /visits/:id` | Undoes a mistake |
+| Any employee | `GET /packing-lists` | `day?`, `route_id?` |
+| | `GET /racks/:id/pockets` | What each pocket was left with, its rate and its need |
+| | `GET /routes`, `/racks`, `/racks/:id/visits`, `/visits/:id` | `/racks` takes `route_id?` |
+| Advertiser | `GET /clients/:id/report` | `from?`, `to?`, both included |
+| | `GET /clients/:id/bookings` | |
+| Anyone signed in | `GET /clients`, `/brochures`, `/brochures/:id/editions`, `/editions/:id/stock` | An advertiser sees only their own |
+
+A list has `items`, and a `next` to pass as `after` if there are more. A write that's sent again with the same `Idempotency-Key` header is done once, apart from issuing a token.
+
+## How it estimates
+
+- **Copies taken** are those left at one visit, less those found at the next.
+- **A pocket's rate** is the copies taken over its last six measured gaps between visits, divided by the days on which it had stock. Empty days are left out, so they don't drag it down.
+- **A pocket that's found empty** ran out when its rate says it would. With no rate, it ran out halfway. If the rate is too slow to explain it, the estimate slides from the day of the visit toward halfway. A pocket that's found empty at every visit never shows its true rate, so visit it sooner once.
+- **The credit** is the daily fee for each empty, booked day that ended with a whole bundle of the brochure in stock and not withdrawn.
+- **The reprint date** is the day on which the stock will no longer fill the booked pockets, less the brochure's lead time.
+
+## What's proved and what's tested
+
+The proofs are about the functions in src/rules/. Loading their inputs from the database, saving their answers and putting them in replies is only tested.
+
+| Rule | Proved | Only tested |
+|-|-|-|
+| Removed copies aren't taken | A count's copies taken are what was left less what was found, and never below zero. Copies thrown away or returned are neither taken nor left behind | That each count starts from the last one, and that a worker can't leave an edition out |
+| Empty days | A pocket found with copies has none, and one left and found empty has all. One whose rate explains it ran out just when that says, and otherwise at most half of the days are empty | Working out the rate, and the slide toward halfway |
+| Credits | Of the days estimated to be empty, exactly those that were paid for and deliverable are credited, once each, and the credit is never more than the fees for the booked days | Turning counts into empty spells, and the totals |
+| Packing lists | What a route is allotted is whole bundles, of no withdrawn edition, and the routes together get no more than is in stock. None goes short while a bundle is left | The pockets' needs, and the fairness of the shares |
+| Stock | A change passes the check exactly when it leaves no day from its own on below zero | That every change is checked, even when several come at once |
+| One booking to a pocket, and one count to a day | | Database constraints refuse a second |
+| Advertisers see only their own, and change nothing | | Every route is tried as another advertiser |
+| The reprint date | | It's compared with a day-by-day model |
+
+test/network.py also runs the built program against a simulated public, and holds the reports to what really happened. With 800 racks, 12,000 pockets and three years of visits, the packing lists took half a second, and a client's report less.
