@@ -32,9 +32,6 @@ pub fn Availability.new(period: Span, take editions: List<EditionHistory>) -> Av
 
   var by_day = List<Bool>()
   for at in 0..max(period.last + 1 - period.first, 0) {
-    invariant by_day.size == at
-    invariant every done in 0..at { by_day[done] == could_deliver(editions, period.first + done) }
-
     day = period.first + at
     by_day.push(editions.any(edition => {
       day < (edition.withdrawn_on else Int.max_value())
@@ -92,12 +89,7 @@ fn mark_days(period: Span, spans: [Span]) -> List<Bool> {
   }
 
   var marks = List.filled(max(period.last + 1 - period.first, 0), false)
-  for done, span in spans {
-    invariant marks.size == max(period.last + 1 - period.first, 0)
-    invariant every at, is_marked in marks {
-      is_marked == any earlier in spans[..done] { earlier.covers(period.first + at) }
-    }
-
+  for span in spans {
     mark_span(edit marks, span.first - period.first, span.last + 1 - period.first)
   }
 

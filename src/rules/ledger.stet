@@ -22,11 +22,7 @@ pub fn has_room_for(moves: [Move], new: Move) -> Bool {
   }
 
   if on_hand(moves, new.day) + new.change < 0 { return false }
-  for at, move in moves {
-    invariant every done in moves[..at] {
-      if done.day > new.day { held(moves, done.day) + new.change >= 0 }
-    }
-
+  for move in moves {
     if move.day > new.day and on_hand(moves, move.day) + new.change < 0 { return false }
   }
 

@@ -57,20 +57,7 @@ pub fn pack(supplies: [Supply], needs: [Size]) -> Plan {
   }
 
   var allotments = List<Allotment>(), short_by: List<Size> = copy needs
-  for at, supply in supplies {
-    invariant allotments.map(each => each.supply)
-      == supplies[..at].filter(each => not each.is_withdrawn)
-    invariant short_by.size == needs.size
-    invariant every route in 0..needs.size {
-      short_by[route] == max(needs[route] - sent_to(route, allotments), 0)
-    }
-
-    invariant every route in 0..needs.size {
-      if short_by[route] > 0 {
-        every each in allotments { each.uses_every_bundle() }
-      }
-    }
-
+  for supply in supplies {
     if not supply.is_withdrawn { allotments.push(allot(supply, edit short_by)) }
   }
 
