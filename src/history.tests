@@ -1,0 +1,252 @@
+// Records drawn histories in both the server and the model. The server has to accept exactly the
+// steps that the model does, and then give the same answers.
+import json { Json }
+import keys
+import random
+import sim
+import time { Date }
+import server/scenarios { Reply }
+import ./model { Batch, Booking, Count, Edition, Figures, Line, Network, Visit, today }
+import ./scenes { add, admin, with_server }
+
+with scenarios, Keys, KeyChecks = scenes.test_keys()
+
+fn date(day: Int) -> Date {
+  Date { year: 2026, month: 12, day: 1 }.plus_days(day) else panic("it's within a few years")
+}
+
+// ## The network
+
+// Brochures 1 and 2 are the first client's, and 3 is the second's. Each rack has its own route.
+const owners = [1, 1, 2]
+const racks = [1, 2]
+
+const editions: List<Edition> = [
+  Edition { id: 1, brochure: 1, bundle_size: 10 },
+  Edition { id: 2, brochure: 1, bundle_size: 4 },
+  Edition { id: 3, brochure: 2, bundle_size: 15 },
+  Edition { id: 4, brochure: 3, bundle_size: 6 },
+]
+
+const bookings: List<Booking> = [
+  Booking { id: 1, brochure: 1, rack: 1, capacity: 20, fee: 30, starts_on: 0 },
+  Booking { id: 2, brochure: 1, rack: 1, capacity: 9, fee: 7, starts_on: 12, ends_on: 70 },
+  Booking { id: 3, brochure: 3, rack: 1, capacity: 15, fee: 1000, starts_on: 2 },
+  Booking { id: 4, brochure: 1, rack: 2, capacity: 30, fee: 11, starts_on: 3 },
+  Booking { id: 5, brochure: 2, rack: 2, capacity: 12, fee: 100, starts_on: 0, ends_on: 110 },
+  Booking { id: 6, brochure: 1, rack: 2, capacity: 8, fee: 5, starts_on: 95 },
+]
+
+// There's enough stock for a few visits, so that some pockets are filled and some can't be.
+fn set_up() -> Network {
+  for name in ["Zoo", "Museum"] { _ = scenes.add_client(name) }
+  for client in owners { _ = scenes.add_brochure(client, "Guide") }
+  for rack in racks {
+    _ = scenes.add_rack(scenes.add_route("Route {rack}"), "Hotel {rack}")
+  }
+
+  for booking in bookings {
+    body = json.object()
+      .put("brochure_id", booking.brochure)
+      .put("rack_id", booking.rack)
+      .put("pocket", booking.id)
+      .put("capacity", booking.capacity)
+      .put("daily_fee_cents", booking.fee)
+      .put("starts_on", date(booking.starts_on))
+      .put("ends_on", booking.ends_on.map(day => date(day)))
+    _ = add(admin(), "/bookings", body.finish())
+  }
+
+  var network = Network { editions, bookings }
+  for edition in editions {
+    _ = scenes.add_edition(edition.brochure, "Edition {edition.id}", edition.bundle_size)
+    scenes.receive(edition.id, "{date(0)}", 40)
+    network.batches.push(Batch { edition: edition.id, day: 0, received: 40 })
+  }
+
+  network
+}
+
+// ## Steps
+
+type Step = receive | write_off | withdraw | move_end | visit | undo
+
+const steps: List<Step> = [:receive, :receive, :write_off, :write_off, :withdraw, :move_end, :undo]
+  + [:visit, :visit, :visit, :visit, :visit, :visit, :visit, :visit]
+
+// One history, and its next choices.
+type Run { network: Network, rng: random.Rng }
+
+fn Run.below(edit self, limit: Int) -> Int { @rng.below(limit) }
+
+// Expects the server to have refused a step for this reason, or else for overdrawing the stock. If
+// neither applies, the network becomes `after`.
+fn Run.settle(edit self, reply: Reply, take after: Network, refusal: Str? = none) {
+  if refusal is some(code) {
+    expect reply.text_at("code") == code
+  } else if after.is_ever_overdrawn() {
+    expect reply.text_at("code") == "not_enough_stock"
+  } else {
+    expect reply.status() is 201 | 204
+    @network = after
+  }
+}
+
+fn Run.take_step(edit self) {
+  var after = copy @network
+  (edition, day) = (@below(editions.size), @below(today + 1))
+  dated = json.object().put("day", date(day))
+  match steps[@below(steps.size)] {
+    :receive => {
+      received = 1 + @below(40)
+      after.batches.push(Batch { edition: edition + 1, day, received })
+      body = dated.put("copies", received).finish()
+      @settle(admin().post("/editions/{edition + 1}/receipts", body), after)
+    }
+    :write_off => {
+      // It's often within a copy of all that can be spared, or of leaving one bundle.
+      spare = after.stock_by_day(edition + 1)[day..].min() else panic("today is among them")
+      kept = [0, editions[edition].bundle_size, @below(30)][@below(3)]
+      written_off = max(spare - kept + @below(3) - 1, 1)
+      after.batches.push(Batch { edition: edition + 1, day, written_off })
+      body = dated.put("copies", written_off).finish()
+      @settle(admin().post("/editions/{edition + 1}/write-offs", body), after)
+    }
+    :withdraw => {
+      was_withdrawn = after.editions[edition].withdrawn_on is not none
+      after.editions[edition].withdrawn_on = day
+      reply = admin().post("/editions/{edition + 1}/withdrawal", dated.finish())
+      @settle(reply, after, if was_withdrawn { "withdrawn" } else { none })
+    }
+    :move_end => {
+      at = @below(bookings.size)
+      ends_on = bookings[at].starts_on + @below(130)
+      after.bookings[at].ends_on = ends_on
+      body = json.object().put("ends_on", date(ends_on)).finish()
+      @settle(admin().put("/bookings/{at + 1}/end", body), after)
+    }
+    :visit => @visit()
+    :undo => @undo()
+  }
+}
+
+fn Run.undo(edit self) {
+  var after = copy @network
+  if after.visits.is_empty() { return }
+  undone = after.visits.remove(max(after.visits.size - 1 - @below(3), 0))
+  is_counted_since = after.visits.any(other => {
+    other.day > undone.day
+      and other.counts.any(count => undone.counts.any(own => own.booking_id == count.booking_id))
+  })
+
+  reply = admin().delete("/visits/{undone.id}")
+  @settle(reply, after, if is_counted_since { "visited_since" } else { none })
+}
+
+data NewVisit is Json { day: Date, pockets: List<Count> }
+
+// It's usually after the rack's last visit, and counts most of the pockets.
+fn Run.visit(edit self) {
+  rack = racks[@below(racks.size)]
+  latest = @network.visits.filter(each => each.rack == rack).map(each => each.day).max() else 0
+  day = (latest + @below(16) - 1).clamp(0, today)
+  var counts = List<Count>()
+  for booking in copy @network.bookings {
+    is_counted = if day < booking.starts_on { @below(30) == 0 } else { @below(5) > 0 }
+    if booking.rack == rack and is_counted { counts.push(@count(booking, day)) }
+  }
+
+  if counts.is_empty() { return }
+  reply =
+    admin().post("/racks/{rack}/visits", json.encode(NewVisit { day: date(day), pockets: counts }))
+  var after = copy @network
+  id = if reply.status() == 201 { reply.int_at("id") } else { 0 }
+  after.visits.push(Visit { id, rack, day, counts })
+  refusal = counts.filter_map(count => @network.refusal_of(day, count)).first()
+  @settle(reply, after, refusal)
+}
+
+// Many pockets are found empty, and a few have gained copies. A worker seldom makes a mistake.
+fn Run.count(edit self, booking: Booking, day: Int) -> Count {
+  contents = @network.pocket(booking).contents
+  is_empty = @below(5) < 2
+  var lines = List<Line>()
+  for edition in @network.editions.filter(each => each.brochure == booking.brochure) {
+    left = contents.get(edition.id) else 0
+    if @below(if left == 0 { 3 } else { 40 }) == 0 { continue }
+    found = if is_empty { 0 } else { @below(left + 2) }
+    thrown_away = if @below(3) == 0 { @below(found + 1) } else { 0 }
+    returned = if @below(3) == 0 { @below(found - thrown_away + 1) } else { 0 }
+    may_add = booking.is_paid_on(day) and day <= (edition.withdrawn_on else day)
+    in_stock = @network.stock_by_day(edition.id)[day]
+    adds = if may_add and in_stock > 0 { @below(4) > 0 } else { @below(20) == 0 }
+    added = if adds { 1 + @below(min(in_stock, 12) + 1) } else { 0 }
+    lines.push(Line { edition_id: edition.id, found, thrown_away, returned, added })
+  }
+
+  Count { booking_id: booking.id, editions: lines }
+}
+
+// ## Answers
+
+data StockDay is Json { day: Date, in_stock: Int }
+data StockDays is Json { items: List<StockDay> }
+
+fn check_stock(network: Network) {
+  for edition in editions {
+    listed =
+      json.decode<StockDays>(admin().get("/editions/{edition.id}/stock?limit=200").body).items
+    for day, copies in network.stock_by_day(edition.id) {
+      on = date(day)
+      expect listed.first_where(each => each.day <= on)?.in_stock == copies
+    }
+  }
+}
+
+data Location { rack_id: Int, figures: Figures }
+data BrochureReport { brochure_id: Int, total: Figures, locations: List<Location> }
+data Report is Json { total: Figures, brochures: List<BrochureReport> }
+
+fn expected_report(network: Network, client: Int, from: Int, to: Int) -> Report {
+  var brochures = List<BrochureReport>()
+  for at, owner in owners {
+    if owner != client { continue }
+    booked = network.bookings.filter(each => each.brochure == at + 1)
+    locations = racks.filter_map(rack => {
+      figures = try network.figures(booked.filter(each => each.rack == rack), from, to)
+      Location { rack_id: rack, figures }
+    })
+
+    total = network.figures(booked, from, to) else Figures {}
+    brochures.push(BrochureReport { brochure_id: at + 1, total, locations })
+  }
+
+  own = network.bookings.filter(each => owners[each.brochure - 1] == client)
+  Report { total: network.figures(own, from, to) else Figures {}, brochures }
+}
+
+fn check_report(network: Network, client: Int, from: Int, to: Int) {
+  reply = admin().get("/clients/{client}/report?from={date(from)}&to={date(to)}")
+  expect json.decode<Report>(reply.body) == expected_report(network, client, from, to)
+}
+
+// Checks the whole period, and then each side of a cut in it and a few days after that cut.
+fn Run.check(edit self) {
+  check_stock(@network)
+  for client in [1, 2] { check_report(@network, client, 0, today + 10) }
+  cut = @below(today + 1)
+  for (from, to) in [(0, cut), (cut + 1, today + 1), (cut, cut + @below(8))] {
+    check_report(@network, 1, from, to)
+  }
+}
+
+test "the server agrees with a day-by-day model, whatever is recorded" (seed: sim.Seed) {
+  set_time_limit(120s)
+  with_server(() => {
+    var run = Run { network: set_up(), rng: random.new(seed) }
+    for _ in 0..4 {
+      for _ in 0..15 { run.take_step() }
+      run.check()
+    }
+  })
+}

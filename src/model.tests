@@ -1,0 +1,199 @@
+// A slow, plain version of the service, written from NOTES.md and README.md. It keeps only what was
+// recorded, and works out everything else a day at a time. It mustn't use the service's own code.
+
+// Days are counted from 2026-12-01, so a scene's today, 2027-03-01, is day 90.
+pub const today = 90
+
+pub data Edition { id: Int, brochure: Int, bundle_size: Int, withdrawn_on: Int? = none }
+
+pub data Booking {
+  id: Int,
+  brochure: Int,
+  rack: Int,
+  capacity: Int,
+  fee: Int,
+  starts_on: Int,
+  ends_on: Int? = none,
+}
+
+// A receipt or a write-off.
+pub data Batch { edition: Int, day: Int, received: Int = 0, written_off: Int = 0 }
+
+pub data Line { edition_id: Int, found: Int, thrown_away: Int, returned: Int, added: Int }
+
+pub data Count { booking_id: Int, editions: List<Line> }
+
+pub data Visit { id: Int, rack: Int, day: Int, counts: List<Count> }
+
+pub data Network {
+  editions: List<Edition>,
+  bookings: List<Booking>,
+  batches: List<Batch> = [],
+  visits: List<Visit> = [],
+}
+
+pub fn Booking.is_paid_on(self, day: Int) -> Bool {
+  day >= @starts_on and not (@ends_on is some(last) and day > last)
+}
+
+// ## Stock
+
+// An edition's stock at the end of each day up to today.
+pub fn Network.stock_by_day(self, edition: Int) -> List<Int> {
+  var stock = List<Int>(), copies = 0
+  for day in 0..=today {
+    for batch in @batches {
+      if batch.day == day and batch.edition == edition {
+        copies += batch.received - batch.written_off
+      }
+    }
+
+    for visit in @visits {
+      if visit.day != day { continue }
+      for line in visit.counts.flat_map(count => count.editions) {
+        if line.edition_id == edition { copies += line.returned - line.added }
+      }
+    }
+
+    stock.push(copies)
+  }
+
+  stock
+}
+
+pub fn Network.is_ever_overdrawn(self) -> Bool {
+  @editions.any(edition => @stock_by_day(edition.id).any(copies => copies < 0))
+}
+
+fn Network.deliverable_days(self, brochure: Int) -> Set<Int> {
+  var days = Set<Int>()
+  for edition in @editions.filter(each => each.brochure == brochure) {
+    for day, copies in @stock_by_day(edition.id) {
+      is_withdrawn = edition.withdrawn_on is some(withdrawn_on) and withdrawn_on <= day
+      if copies >= edition.bundle_size and not is_withdrawn { days.add(day) }
+    }
+  }
+
+  days
+}
+
+// ## Pockets
+
+// The public took `copies` in `days` on which there were some.
+pub data Rate { copies: Int, days: Int }
+
+data Finding { day: Int, taken: Int, lines: List<Line> }
+
+pub data Pocket {
+  counted_on: Int? = none,
+  contents: Map<Int, Int> = Map(),  // The copies that were left of each edition.
+  measured: List<Rate> = [],
+  findings: List<Finding> = [],
+  empty_on: Set<Int> = Set(),
+}
+
+pub fn Pocket.rate(self) -> Rate? {
+  recent = @measured.last_items(6)
+  if recent.is_empty() { return none }
+  Rate { copies: recent.sum(each => each.copies), days: recent.sum(each => each.days) }
+}
+
+// On how many of its `days` a pocket that was left with `copies`, and found empty, had any.
+fn days_stocked(copies: Int, days: Int, known: Rate?) -> Int {
+  if copies == 0 { return 0 }
+  rate = known else Rate { copies: 0, days: 1 }
+  for day in 1..=days {
+    if day * rate.copies >= copies * rate.days { return day }
+  }
+
+  // It lasted the first half, and as much of the second as the rate explains of its copies.
+  var day = 0
+  while (2 * day - days) * copies * rate.days < days * days * rate.copies { day += 1 }
+  day
+}
+
+// Goes through a booking's days in order.
+pub fn Network.pocket(self, booking: Booking) -> Pocket {
+  var pocket = Pocket {}
+  for day in booking.starts_on..=today {
+    for visit in @visits {
+      if visit.day != day { continue }
+      count = visit.counts.first_where(each => each.booking_id == booking.id) else continue
+      pocket.count(day, day - (pocket.counted_on else booking.starts_on), count.editions)
+    }
+  }
+
+  if pocket.contents.is_empty() {
+    for day in (pocket.counted_on else booking.starts_on)..today { pocket.empty_on.add(day) }
+  }
+
+  pocket
+}
+
+fn Pocket.count(edit self, day: Int, days_unseen: Int, lines: [Line]) {
+  (left, found) = (@contents.values().sum(), lines.sum(line => line.found))
+  stocked = if found > 0 { days_unseen } else { days_stocked(left, days_unseen, @rate()) }
+  for empty in (day - days_unseen + stocked)..day { @empty_on.add(empty) }
+  if left > 0 and found <= left { @measured.push(Rate { copies: left - found, days: stocked }) }
+  @findings.push(Finding { day, taken: if found > left { 0 } else { left - found }, lines })
+
+  @counted_on = day
+  @contents = Map()
+  for line in lines {
+    kept = line.found - (line.thrown_away + line.returned)
+    if kept + line.added > 0 { @contents[line.edition_id] = kept + line.added }
+  }
+}
+
+// Why a count on this day has to be refused, apart from the stock.
+pub fn Network.refusal_of(self, day: Int, count: Count) -> Text? {
+  booking = @bookings[count.booking_id - 1]
+  pocket = @pocket(booking)
+  if day < booking.starts_on { return "not_started" }
+  if pocket.counted_on is some(latest) and latest >= day { return "already_counted" }
+  listed = count.editions.map(line => line.edition_id)
+  if pocket.contents.keys().any(id => not listed.has(id)) { return "uncounted_edition" }
+  for line in count.editions.filter(each => each.added > 0) {
+    if day > (@editions[line.edition_id - 1].withdrawn_on else day) { return "withdrawn" }
+    if not booking.is_paid_on(day) { return "ended" }
+  }
+
+  none
+}
+
+// ## Reports
+
+pub data Figures {
+  taken: Int = 0,
+  thrown_away: Int = 0,
+  returned: Int = 0,
+  empty_days: Int = 0,
+  credited_days: Int = 0,
+  credit_cents: Int = 0,
+}
+
+// Returns none if the period has neither a booked day nor a count of any of these bookings.
+pub fn Network.figures(self, bookings: [Booking], from: Int, to: Int) -> Figures? {
+  var figures = Figures {}, is_listed = false
+  for booking in bookings {
+    (pocket, deliverable) = (@pocket(booking), @deliverable_days(booking.brochure))
+    for day in from..=to {
+      if pocket.findings.first_where(each => each.day == day) is some(finding) {
+        is_listed = true
+        figures.taken += finding.taken
+        figures.thrown_away += finding.lines.sum(line => line.thrown_away)
+        figures.returned += finding.lines.sum(line => line.returned)
+      }
+
+      if not booking.is_paid_on(day) { continue }
+      is_listed = true
+      if not pocket.empty_on.has(day) { continue }
+      figures.empty_days += 1
+      if not deliverable.has(day) { continue }
+      figures.credited_days += 1
+      figures.credit_cents += booking.fee
+    }
+  }
+
+  if is_listed { figures } else { none }
+}
