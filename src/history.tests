@@ -230,9 +230,61 @@ fn check_report(network: Network, client: Int, from: Int, to: Int) {
   expect json.decode<Report>(reply.body) == expected_report(network, client, from, to)
 }
 
-// Checks the whole period, and then each side of a cut in it and a few days after that cut.
+data Outlook is Json { runs_out_on: Date?, reprint_on: Date? }
+
+// Each brochure has the usual lead time, which is 21 days.
+fn check_reprints(network: Network) {
+  for (brochure, client, at) in [(1, 1, 0), (2, 1, 1), (3, 2, 0)] {
+    shown = admin().get("/clients/{client}/report?to={date(0)}").json_at("brochures.{at}.stock")
+    runs_out_on = network.runs_out_on(brochure)
+    expect json.decode<Outlook>(shown) == Outlook {
+      runs_out_on: runs_out_on.map(day => date(day)),
+      reprint_on: runs_out_on.map(day => date(max(day - 21, today))),
+    }
+  }
+}
+
+data Item { brochure_id: Int, edition_id: Int, bundles: Int, copies: Int }
+data Shortage { brochure_id: Int, copies: Int }
+data PackingList { route_id: Int, items: List<Item> = [], shortages: List<Shortage> = [] }
+data PackingLists is Json { routes: List<PackingList> }
+
+fn check_packing(network: Network, day: Int) {
+  lists = json.decode<PackingLists>(admin().get("/packing-lists?day={date(day)}").body).routes
+  var with_bundles_left = Set<Int>()
+  for edition in network.editions {
+    items = lists.flat_map(list => list.items).filter(item => item.edition_id == edition.id)
+    for item in items {
+      expect item.brochure_id == edition.brochure
+      expect item.bundles > 0 and item.copies == item.bundles * edition.bundle_size
+      expect not with_bundles_left.has(edition.brochure)  // An older edition goes first.
+    }
+
+    unpacked = network.bundles_of(edition) - items.sum(item => item.bundles)
+    expect unpacked >= 0
+    if unpacked > 0 { with_bundles_left.add(edition.brochure) }
+  }
+
+  for rack in racks {
+    list = lists.first_where(each => each.route_id == rack) else PackingList { route_id: rack }
+    for brochure in 1..=owners.size {
+      booked = network.bookings.filter(each => each.rack == rack and each.brochure == brochure)
+      items = list.items.filter(item => item.brochure_id == brochure)
+      missing = booked.sum(booking => network.need(booking, day)) - items.sum(item => item.copies)
+      shortages = list.shortages.filter(each => each.brochure_id == brochure)
+      expect shortages.sum(each => each.copies) == max(missing, 0)
+      if missing > 0 { expect not with_bundles_left.has(brochure) }
+      if items.last() is some(last) { expect -missing < editions[last.edition_id - 1].bundle_size }
+    }
+  }
+}
+
+// Reports are checked for the whole period, each side of a cut in it, and a few days after that
+// cut.
 fn Run.check(edit self) {
   check_stock(@network)
+  check_reprints(@network)
+  for day in [today, today + @below(30)] { check_packing(@network, day) }
   for client in [1, 2] { check_report(@network, client, 0, today + 10) }
   cut = @below(today + 1)
   for (from, to) in [(0, cut), (cut + 1, today + 1), (cut, cut + @below(8))] {

@@ -197,3 +197,60 @@ pub fn Network.figures(self, bookings: [Booking], from: Int, to: Int) -> Figures
 
   if is_listed { figures } else { none }
 }
+
+// ## Packing and reprints
+
+// The whole bundles of an edition that can be packed now.
+pub fn Network.bundles_of(self, edition: Edition) -> Int {
+  if edition.withdrawn_on is not none { return 0 }
+  @stock_by_day(edition.id)[today] / edition.bundle_size
+}
+
+// The copies that it'll take to fill a pocket on a day from today on.
+pub fn Network.need(self, booking: Booking, day: Int) -> Int {
+  if not booking.is_paid_on(day) { return 0 }
+  pocket = @pocket(booking)
+  days = day - (pocket.counted_on else day)
+  var left = @editions.sum(edition => {
+    if edition.withdrawn_on is none { pocket.contents.get(edition.id) else 0 } else { 0 }
+  })
+
+  // Copies go one at a time, as soon as the rate has reached any part of one.
+  rate = pocket.rate() else Rate { copies: left, days: 1 }
+  var taken = 0
+  while left > 0 and taken * rate.days < days * rate.copies {
+    taken += 1
+    left -= 1
+  }
+
+  max(booking.capacity - left, 0)
+}
+
+// The first day on which a brochure's stock won't fill its pockets. Rates are in thousandths.
+pub fn Network.runs_out_on(self, brochure: Int) -> Int? {
+  current =
+    @bookings.filter(each => each.brochure == brochure and (each.ends_on else today) >= today)
+  paces = current.map(booking => {
+    @pocket(booking).rate().map(rate => (1000 * rate.copies).ceil_div(rate.days))
+  })
+
+  known = paces.filter_map(pace => pace)
+  var left = 1000 * @editions.sum(edition => {
+    if edition.brochure == brochure { @bundles_of(edition) * edition.bundle_size } else { 0 }
+  })
+
+  for day in today..=today + 3653 {
+    for at, booking in current {
+      if not booking.is_paid_on(day) { continue }
+      left -= if day == today or day == booking.starts_on {
+        1000 * @need(booking, day)
+      } else {
+        paces[at] else known.sum().ceil_div(max(known.size, 1))
+      }
+    }
+
+    if left < 0 { return day }
+  }
+
+  none
+}
