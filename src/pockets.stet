@@ -6,7 +6,7 @@ import server/db { Tx }
 import ./access { Bookings, Reach }
 import ./bookings { Booking }
 import ./rules/packing
-import ./rules/pickup { Rate, SomeDays }
+import ./rules/pickup { Line, Rate, SomeDays }
 
 // A pocket's rate comes from this many of its latest counts, so that it follows the seasons.
 const counts_in_rate = 6
@@ -19,11 +19,10 @@ pub data Pocket {
   route_id: Int,
   location: Text,
   counted_on: Date?,
+  left_behind: Size,
   contents: List<Held>,
   rate: Rate?,
 }
-
-pub fn Pocket.left_behind(self) -> Size { @contents.sum(held => held.copies) }
 
 // The day since which nobody has looked. A booking begins with an empty pocket.
 pub fn Pocket.unseen_since(self) -> Date { @counted_on else @booking.starts_on }
@@ -49,22 +48,24 @@ data PocketRow is Row {
   route_id: Int,
   location: Text,
   counted_on: Date?,
+  left_behind: Size,
   rate_copies: Size,
   rate_days: Size,
 }
 
-data HeldRow is Row { booking_id: Int, edition_id: Int, copies: Size, is_withdrawn: Bool }
+data LatestLine is Row { booking_id: Int, line: Line, is_withdrawn: Bool }
 
 // Returns the pockets of these bookings, in order of rack and pocket.
 pub fn load(edit tx: Tx, reach: Reach, wanted: sql.Rows<Bookings>) -> List<Pocket> {
   counts = reach.pocket_counts()
   rows = tx.all<PocketRow>("""
     select booking.*, rack.route_id, rack.location, latest.day as counted_on,
+      coalesce(latest.left_behind, 0) as left_behind,
       coalesce(rate.copies, 0)::bigint as rate_copies, coalesce(rate.days, 0)::bigint as rate_days
     from {wanted}
     join {reach.racks()} on rack.id = booking.rack_id
     left join lateral (
-      select day from {counts} where booking_id = booking.id order by day desc limit 1
+      select day, left_behind from {counts} where booking_id = booking.id order by day desc limit 1
     ) latest on true
     cross join lateral (
       select sum(taken) as copies, sum(stocked_days) as days from (
@@ -82,32 +83,33 @@ pub fn load(edit tx: Tx, reach: Reach, wanted: sql.Rows<Bookings>) -> List<Pocke
     route_id: row.route_id,
     location: row.location,
     counted_on: row.counted_on,
+    left_behind: row.left_behind,
     contents: contents.get(row.booking.id) else [],
     rate: SomeDays.of(row.rate_days).map(days => Rate { copies: row.rate_copies, days }),
   })
 }
 
 fn load_contents(edit tx: Tx, reach: Reach, wanted: sql.Rows<Bookings>) -> Map<Int, List<Held>> {
-  rows = tx.all<HeldRow>("""
-    select booking.id as booking_id, held.edition_id, held.copies,
-      edition.withdrawn_on is not null as is_withdrawn
+  rows = tx.all<LatestLine>("""
+    select line.*, edition.withdrawn_on is not null as is_withdrawn
     from {wanted}
     cross join lateral (
       select day from {reach.pocket_counts()} where booking_id = booking.id
       order by day desc limit 1
     ) latest
     cross join lateral (
-      select edition_id, found - thrown_away - returned + added as copies
-      from {reach.edition_counts()} where booking_id = booking.id and day = latest.day
+      select * from {reach.edition_counts()} where booking_id = booking.id and day = latest.day
       order by edition_id
-    ) held
-    join {reach.editions()} on edition.id = held.edition_id
-    where held.copies > 0 order by held.edition_id
+    ) line
+    join {reach.editions()} on edition.id = line.edition_id
+    order by line.edition_id
     """)
 
   var contents = Map<Int, List<Held>>()
   for row in rows {
-    held = Held { edition_id: row.edition_id, copies: row.copies, is_withdrawn: row.is_withdrawn }
+    copies = row.line.left_behind()
+    if copies == 0 { continue }
+    held = Held { edition_id: row.line.edition_id, copies, is_withdrawn: row.is_withdrawn }
     contents.get_or_insert(row.booking_id, []).push(held)
   }
 

@@ -143,7 +143,7 @@ fn credit_for(pocket: Pocket, gaps: [Gap], availability: Availability, today: Da
 
   // A pocket that was left empty is known to be empty still, so its credit needn't wait for a
   // visit.
-  if pocket.left_behind() == 0 {
+  if pocket.left_behind == 0 {
     empty.push(days_before(today, time.days_between(pocket.unseen_since(), today)))
   }
 

@@ -65,7 +65,7 @@ fn record_visit(worker: RouteWorker, edit tx: Tx, id: Int, visit: NewVisit) -> C
     check_lines(pocket, day, editions, new.editions)
 
     days = time.days_between(pocket.unseen_since(), day)
-    count = pickup.count(pocket.left_behind(), days, pocket.rate, new.editions)
+    count = pickup.count(pocket.left_behind, days, pocket.rate, new.editions)
     counts.push(SavedCount { booking_id: new.booking_id, day, visit_id, count })
     for line in new.editions {
       lines.push(SavedLine { booking_id: new.booking_id, day, line })

@@ -18,6 +18,8 @@ pub data Line {
 pub Line is Json
 pub Line is Row
 
+pub fn Line.left_behind(self) -> Size { @found - @thrown_away - @returned + @added }
+
 pub type SomeDays = Size where it >= 1
 
 // The public took this many copies in this many days. Days without stock aren't among them.
@@ -44,6 +46,7 @@ pub fn count(opening: Size, days: Size, usual: Rate?, lines: [Line]) -> Count {
   claim result.returned == lines.sum(line => line.returned)
   claim result.added == lines.sum(line => line.added)
   claim result.left_behind == result.found - result.thrown_away - result.returned + result.added
+  claim result.left_behind == lines.sum(line => line.left_behind())
   claim result.taken == max(opening - result.found, 0)
 
   // No copy is counted twice. One that's removed isn't taken now, and isn't left for the next visit
