@@ -1,5 +1,6 @@
 // The tables. Every statement in the program is checked against them when it's tested.
 import server/db
+import server/db_rules
 import server/idempotency_sql
 
 pub type Migrations {}
@@ -122,5 +123,57 @@ pub Migrations is db.Schema {
           foreign key (booking_id, day) references pocket_count on delete cascade)
         """,
     ),
+
+    // The rules below are checked before each commit, whichever route or program made the change.
+    // The handlers refuse a bad request first, so a broken rule is a bug, and gets a 500.
+    db.step(
+      "check_edition_count",
+      """
+        alter table edition_count add constraint removes_only_what_was_found
+          check (least(thrown_away, returned, added) >= 0 and thrown_away + returned <= found)
+        """,
+    ),
+    db.step(
+      "check_pocket_count",
+      """
+        alter table pocket_count
+          add constraint leaves_what_was_not_removed
+            check (left_behind = found - thrown_away - returned + added),
+          add constraint empty_only_if_found_empty check (empty_days = 0 or found = 0)
+        """,
+    ),
+    db_rules.always(
+      "count_is_the_sum_of_its_lines",
+      "pocket_count",
+      """
+        (select pocket_count.found = coalesce(sum(found), 0)
+          and pocket_count.thrown_away = coalesce(sum(thrown_away), 0)
+          and pocket_count.returned = coalesce(sum(returned), 0)
+          and pocket_count.added = coalesce(sum(added), 0)
+        from edition_count where booking_id = pocket_count.booking_id and day = pocket_count.day)
+        """,
+    ),
+
+    // A count is checked against the one before it only as it's added, since `always` would read
+    // all of a booking's counts at each visit. So counts can only come and go at the end.
+    db_rules.on_insert(
+      "count_starts_from_the_last",
+      "pocket_count",
+      """
+        new.taken = greatest(coalesce((
+          select left_behind from pocket_count where booking_id = new.booking_id and day < new.day
+          order by day desc limit 1), 0) - new.found, 0)
+        and not exists (
+          select 1 from pocket_count where booking_id = new.booking_id and day > new.day)
+        """,
+    ),
+    db_rules.on_delete(
+      "only_the_last_count_is_undone",
+      "pocket_count",
+      """
+        not exists (select 1 from pocket_count where booking_id = old.booking_id and day > old.day)
+        """,
+    ),
+    db_rules.on_update("count_is_final", "pocket_count", "false"),
   ]
 }

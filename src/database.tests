@@ -1,0 +1,81 @@
+// These write to the tables as a faulty route or another program would.
+import keys
+import sql
+import server/scenarios
+import server/test_db
+import ./rules/pickup { Line }
+import ./scenes { set_up_zoo, with_server }
+
+with scenarios, Keys, KeyChecks = scenes.test_keys()
+
+// Runs the statements in one transaction, and returns why it was refused, or else "saved".
+fn outcome(statements: [Sql]) -> Text {
+  with db.Pool = db.new_pool(), db.Db = test_db.of_scene() {
+    db.transaction(tx => {
+      for statement in statements { tx.execute(db.unchecked(statement)) }
+    }) catch e {
+      return "{e.detail()}"
+    }
+  }
+
+  "saved"
+}
+
+fn breaks(rule: Str, statement: Sql) -> Bool { outcome([statement]).contains(rule) }
+
+// The hotel's pocket is booking 1. It was left with 100 copies, and then with 40.
+fn count_twice() {
+  zoo = set_up_zoo(copies: 1000)
+  zoo.hotel.record("2027-01-01", [zoo.line(found: 0, added: 100)])
+  zoo.hotel.record("2027-01-11", [Line { ..zoo.line(found: 50), thrown_away: 4, returned: 6 }])
+}
+
+// A count of that pocket, in which nothing is added or removed.
+data Forged {
+  day: Text = "2027-01-21",
+  found: Int = 30,
+  taken: Int = 10,
+  left_behind: Int = 30,
+  empty_days: Int = 0,
+}
+
+fn Forged.outcome(self) -> Text {
+  outcome([
+    "insert into visit values (99, 1, {@day}::text::date, 1)",
+    """
+      insert into pocket_count values
+        (1, {@day}::text::date, 99, {@found}, 0, 0, 0, {@left_behind}, {@taken}, {@empty_days}, null)
+      """,
+    "insert into edition_count values (1, {@day}::text::date, 1, {@found}, 0, 0, 0)",
+  ])
+}
+
+test "a count can't be saved unless it follows from the one before it" {
+  with_server(() => {
+    count_twice()
+    for (forged, rule) in [
+      (Forged { taken: 14 }, "count_starts_from_the_last"),  // with the 4 that were thrown away
+      (Forged { taken: 16 }, "count_starts_from_the_last"),  // with the 6 that were returned
+      (Forged { taken: 9 }, "count_starts_from_the_last"),
+      (Forged { day: "2027-01-05", taken: 70 }, "count_starts_from_the_last"),
+      (Forged { left_behind: 31 }, "leaves_what_was_not_removed"),
+      (Forged { empty_days: 1 }, "empty_only_if_found_empty"),
+      (Forged { day: "2027-01-11" }, "pocket_count_pkey"),
+    ] {
+      expect forged.outcome().contains(rule)
+    }
+
+    expect Forged {}.outcome() == "saved"
+  })
+}
+
+test "a saved count can't part from its lines, or be changed under a later one" {
+  with_server(() => {
+    count_twice()
+    expect breaks("count_is_the_sum_of_its_lines", "update edition_count set thrown_away = 0")
+    expect breaks("count_is_the_sum_of_its_lines", "update edition_count set found = found + 1")
+    expect breaks("removes_only_what_was_found", "update edition_count set thrown_away = 45")
+    expect breaks("count_is_final", "update pocket_count set taken = taken + thrown_away")
+    expect breaks("only_the_last_count_is_undone", "delete from visit where id = 1")
+  })
+}
