@@ -44,9 +44,21 @@ pub data Edition { id: Int, name: Text, bundle_size: BundleSize, withdrawn_on: D
 Edition is Json
 Edition is Row
 
-// The oldest comes first.
-pub fn editions_of(edit tx: Tx, reach: Reach, brochure_id: Int) -> List<Edition> {
-  tx.all<Edition>("select * from {reach.editions()} where brochure_id = {brochure_id} order by id")
+data OfBrochure is Row { brochure_id: Int, edition: Edition }
+
+// Each brochure's editions, oldest first.
+pub fn editions_of(edit tx: Tx, reach: Reach, brochure_ids: [Int]) -> Map<Int, List<Edition>> {
+  rows = tx.all<OfBrochure>("""
+    select * from {reach.editions()}
+    where brochure_id = any((select {brochure_ids}::bigint[])::bigint[]) order by id
+    """)
+
+  var editions = Map<Int, List<Edition>>()
+  for row in rows {
+    editions.get_or_insert(row.brochure_id, []).push(row.edition)
+  }
+
+  editions
 }
 
 fn list_editions(viewer: Viewer, edit tx: Tx, id: Int, paging: Paging) -> Page<Edition> {

@@ -161,13 +161,16 @@ fn span_of(period: Period) -> Span {
 }
 
 fn load_availability(edit tx: Tx, reach: Reach, brochure_id: Int, period: Period) -> Availability {
-  editions = brochures.editions_of(edit tx, reach, brochure_id).map(edition => EditionHistory {
+  editions = brochures.editions_of(edit tx, reach, [brochure_id]).get(brochure_id) else []
+  ids = editions.map(edition => edition.id)
+  moves = stock.moves_from(edit tx, reach.stock_days(), ids, period.from)
+  histories = editions.map(edition => EditionHistory {
     bundle_size: edition.bundle_size,
     withdrawn_on: edition.withdrawn_on.map(day => day.day_number()),
-    moves: stock.moves_from(edit tx, reach.stock_days(), edition.id, period.from),
+    moves: moves.get(edition.id) else [],
   })
 
-  Availability(span_of(period), editions)
+  Availability(span_of(period), histories)
 }
 
 data Counted is Row { booking_id: Int, taken: Int, thrown_away: Int, returned: Int }

@@ -29,25 +29,33 @@ pub data Entry {
   returned: Int = 0,
 }
 
+Entry is Row
+
 fn Entry.change(self) -> Int { @received - @written_off - @delivered + @returned }
 
 const net_change: Sql = "received - written_off - delivered + returned"
 
-data DayChange is Row { day: Date, change: Int }
+data DayChange is Row { edition_id: Int, day: Date, change: Int }
 
-// An edition's moves, with all those before `first` added into that day's.
+// Each edition's moves, with all those before `first` added into that day's.
 pub fn moves_from(
   edit tx: Tx,
   days: sql.Rows<StockDays>,
-  edition_id: Int,
+  edition_ids: [Int],
   first: Date,
-) -> List<Move> {
+) -> Map<Int, List<Move>> {
   changes = tx.all<DayChange>("""
-    select greatest(day, {first}) as day,
-      sum({net_change})::bigint as change
-    from {days} where edition_id = {edition_id} group by 1
+    select edition_id, greatest(day, {first}) as day, sum({net_change})::bigint as change
+    from {days} where edition_id = any((select {edition_ids}::bigint[])::bigint[]) group by 1, 2
     """)
-  changes.map(each => Move { day: each.day.day_number(), change: each.change })
+
+  var moves = Map<Int, List<Move>>()
+  for each in changes {
+    move = Move { day: each.day.day_number(), change: each.change }
+    moves.get_or_insert(each.edition_id, []).push(move)
+  }
+
+  moves
 }
 
 pub data Stocked { brochure_id: Int, title: Text, name: Text, supply: Supply }
@@ -67,20 +75,24 @@ pub fn by_brochure(edit tx: Tx, reach: Reach) -> Map<Int, List<Stocked>> {
 }
 
 // Every change to the stock goes through here.
-pub fn record(edit tx: Tx, days: Changeable<StockDays>, entry: Entry) {
-  moves = moves_from(edit tx, days.read_only(), entry.edition_id, entry.day)
-  if not ledger.has_room_for(moves, Move { day: entry.day.day_number(), change: entry.change() }) {
-    fail error.conflict(
-      "that would leave edition {entry.edition_id} with less than no stock, then or on a later day",
-      code: "not_enough_stock",
-    )
+pub fn record(edit tx: Tx, days: Changeable<StockDays>, entries: [Entry]) {
+  // Each entry is checked by itself, so two can't be of the same edition.
+  require Set.of(entries.map(entry => entry.edition_id)).size == entries.size
+
+  first = entries.map(entry => entry.day).min() else return
+  moves = moves_from(edit tx, days.read_only(), entries.map(entry => entry.edition_id), first)
+  for entry in entries {
+    new = Move { day: entry.day.day_number(), change: entry.change() }
+    if not ledger.has_room_for(moves.get(entry.edition_id) else [], new) {
+      fail error.conflict(
+        "that would leave edition {entry.edition_id} with less than no stock, then or on a later day",
+        code: "not_enough_stock",
+      )
+    }
   }
 
-  tx.execute("""
-    insert into {days} (edition_id, day, received, written_off, delivered, returned)
-    values ({entry.edition_id}, {entry.day}, {entry.received}, {entry.written_off},
-      {entry.delivered}, {entry.returned})
-    on conflict (edition_id, day) do update set
+  _ = tx.insert_all(days, entries, on_conflict: """
+    (edition_id, day) do update set
       received = stock_day.received + excluded.received,
       written_off = stock_day.written_off + excluded.written_off,
       delivered = stock_day.delivered + excluded.delivered,
@@ -115,12 +127,12 @@ data Batch is Json { copies: Quantity, day: GivenDate? = none }
 fn receive(keeper: Storekeeper, edit tx: Tx, id: Int, batch: Batch) {
   day = calendar.day_of_event(batch.day)
   api.must_exist(edit tx, keeper.editions(), id)
-  record(edit tx, keeper.stock_days(), Entry { edition_id: id, day, received: batch.copies })
+  record(edit tx, keeper.stock_days(), [Entry { edition_id: id, day, received: batch.copies }])
 }
 
 // For copies that the warehouse throws away, loses or sends back to the client.
 fn write_off(keeper: Storekeeper, edit tx: Tx, id: Int, batch: Batch) {
   day = calendar.day_of_event(batch.day)
   api.must_exist(edit tx, keeper.editions(), id)
-  record(edit tx, keeper.stock_days(), Entry { edition_id: id, day, written_off: batch.copies })
+  record(edit tx, keeper.stock_days(), [Entry { edition_id: id, day, written_off: batch.copies }])
 }

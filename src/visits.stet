@@ -50,6 +50,8 @@ fn record_visit(worker: RouteWorker, edit tx: Tx, id: Int, visit: NewVisit) -> C
   api.must_exist(edit tx, worker.reach.racks(), id)
   visited = worker.reach.bookings().where("rack_id = {id} and id = any({booking_ids})")
   known = pockets.load(edit tx, worker.reach, visited)
+  brochure_ids = known.map(pocket => pocket.booking.brochure_id)
+  editions = brochures.editions_of(edit tx, worker.reach, brochure_ids)
 
   visit_id = row.required(tx.execute_one<Int>("""
     insert into {worker.visits()} (rack_id, day, account_id)
@@ -60,9 +62,8 @@ fn record_visit(worker: RouteWorker, edit tx: Tx, id: Int, visit: NewVisit) -> C
   for new in visit.pockets {
     pocket = known.first_where(each => each.booking.id == new.booking_id)
       else fail error.not_found("booking {new.booking_id} isn't in this rack")
-    editions = brochures.editions_of(edit tx, worker.reach, pocket.booking.brochure_id)
     check_day(pocket, day)
-    check_lines(pocket, day, editions, new.editions)
+    check_lines(pocket, day, editions.get(pocket.booking.brochure_id) else [], new.editions)
 
     days = time.days_between(pocket.unseen_since(), day)
     count = pickup.count(pocket.left_behind, days, pocket.rate, new.editions)
@@ -74,10 +75,7 @@ fn record_visit(worker: RouteWorker, edit tx: Tx, id: Int, visit: NewVisit) -> C
 
   _ = tx.insert_all(worker.pocket_counts(), counts)
   _ = tx.insert_all(worker.edition_counts(), lines)
-  for entry in stock_entries(day, lines.map(saved => saved.line)) {
-    stock.record(edit tx, worker.stock_days(), entry)
-  }
-
+  stock.record(edit tx, worker.stock_days(), stock_entries(day, lines.map(saved => saved.line)))
   Created(Recorded { id: visit_id, pockets: counts.map(saved => saved.finding()) })
 }
 
@@ -203,10 +201,10 @@ fn undo_visit(worker: RouteWorker, edit tx: Tx, id: Int) {
   }
 
   lines = lines_of(edit tx, worker.reach, id).map(saved => saved.line)
-  for entry in stock_entries(visit.day, lines) {
-    reversed = stock.Entry { ..entry, delivered: -entry.delivered, returned: -entry.returned }
-    stock.record(edit tx, worker.stock_days(), reversed)
-  }
+  reversed = stock_entries(visit.day, lines).map(entry => {
+    stock.Entry { ..entry, delivered: -entry.delivered, returned: -entry.returned }
+  })
 
+  stock.record(edit tx, worker.stock_days(), reversed)
   tx.delete(worker.visits(), visit)
 }
