@@ -175,5 +175,44 @@ pub Migrations is db.Schema {
         """,
     ),
     db_rules.on_update("count_is_final", "pocket_count", "false"),
+
+    db_rules.always(
+      "stock_is_never_below_zero",
+      "edition",
+      """
+        0 <= (
+          select coalesce(min(days.in_stock), 0) from (
+            select sum(received - written_off - delivered + returned) over (order by day) as in_stock
+            from stock_day where edition_id = edition.id
+          ) days)
+        """,
+    ),
+    db.step(
+      "index_edition_count_by_day",
+      """
+        create index concurrently if not exists edition_count_by_day
+        on edition_count (edition_id, day)
+        """,
+    ),
+    db_rules.always(
+      "stock_moves_as_visits_say",
+      "stock_day",
+      """
+        (select stock_day.delivered = coalesce(sum(added), 0)
+          and stock_day.returned = coalesce(sum(returned), 0)
+        from edition_count where edition_id = stock_day.edition_id and day = stock_day.day)
+        """,
+    ),
+
+    // The rule above says nothing about a day that has no row.
+    db_rules.always(
+      "visits_move_the_stock",
+      "edition_count",
+      """
+        (added = 0 and returned = 0) or exists (
+          select 1 from stock_day
+          where edition_id = edition_count.edition_id and day = edition_count.day)
+        """,
+    ),
   ]
 }

@@ -79,3 +79,38 @@ test "a saved count can't part from its lines, or be changed under a later one" 
     expect breaks("only_the_last_count_is_undone", "delete from visit where id = 1")
   })
 }
+
+test "no write leaves the stock below zero on any day" {
+  with_server(() => {
+    count_twice()
+    scenes.receive(1, "2027-02-01", 500)
+    rule = "stock_is_never_below_zero"
+    expect breaks(rule, "insert into stock_day values (1, '2026-12-31', 0, 1, 0, 0)")
+    expect breaks(rule, "insert into stock_day values (1, '2027-01-05', 0, 901, 0, 0)")
+    expect breaks(rule, "update stock_day set received = 99 where day = '2027-01-01'")
+    expect outcome(["insert into stock_day values (1, '2027-01-05', 0, 900, 0, 0)"]) == "saved"
+    expect outcome(["insert into stock_day values (1, '2027-02-02', 0, 7, 0, 0)"]) == "saved"
+    expect breaks(rule, "delete from stock_day where day = '2027-02-01'")
+  })
+}
+
+test "the stock's deliveries and returns are exactly those of the saved visits" {
+  with_server(() => {
+    count_twice()
+    rule = "stock_moves_as_visits_say"
+    expect breaks(rule, "update stock_day set delivered = 2 * delivered")
+    expect breaks(rule, "update stock_day set returned = 0")
+    expect breaks(rule, "insert into stock_day values (1, '2027-02-01', 0, 0, 0, 1)")
+    expect breaks(rule, "delete from visit where id = 2")
+    expect breaks("visits_move_the_stock", "delete from stock_day where day = '2027-01-11'")
+    expect outcome(["delete from visit where id = 2", "update stock_day set returned = 0"])
+      == "saved"
+  })
+}
+
+test "no write sells a pocket twice" {
+  with_server(() => {
+    count_twice()
+    expect breaks("pocket_sold_once", "update booking set rack_id = 1")
+  })
+}
