@@ -82,6 +82,15 @@ fn allot(supply: Supply, edit needs: List<Size>) -> Allotment {
     (result.bundles[route] - 1) * supply.bundle_size < (old needs)[route]
   }
 
+  // If any route goes short, each has its part of the bundles, going by how many it needed.
+  claim every route in 0..needs.size {
+    spec wanted = (old needs).map(need => need.ceil_div(supply.bundle_size))
+    spec available = supply.in_stock / supply.bundle_size
+    if available < wanted.sum() {
+      is_fair(result.bundles[route], available, wanted[route], wanted.sum())
+    }
+  }
+
   wanted: List<Size> = needs.map(need => need.ceil_div(supply.bundle_size))
   bundles = share(supply.in_stock / supply.bundle_size, wanted)
   needs =
@@ -89,25 +98,40 @@ fn allot(supply: Supply, edit needs: List<Size>) -> Allotment {
   Allotment { supply, bundles }
 }
 
-// If there aren't enough bundles, each route gets about the same part of what it wants.
+// If there aren't enough bundles, each route is within one of its exact part of them.
 fn share(available: Size, wanted: [Size]) -> List<Size> {
   claim result.size == wanted.size
   claim result.sum() == min(available, wanted.sum())
   claim every route in 0..wanted.size { result[route] <= wanted[route] }
   claim if available >= wanted.sum() { result == wanted }
+  claim every route in 0..wanted.size {
+    if available < wanted.sum() {
+      is_fair(result[route], available, wanted[route], wanted.sum())
+    }
+  }
 
-  if available >= wanted.sum() { return wanted }
-  var shares = List<Size>(), left: Int = available, still_wanted: Int = wanted.sum()
+  total = wanted.sum()
+  if available >= total { return wanted }
+
+  // It's the running total that's rounded up, so the roundings can't pile up against the last
+  // routes.
+  var shares = List<Size>(), extra = 0
   for at, want in wanted {
-    invariant still_wanted == wanted[at..].sum() and 0 <= left <= still_wanted
-    invariant shares.size == at and shares.sum() + left == available
-    invariant every route in 0..at { shares[route] <= wanted[route] }
+    invariant shares.size == at and 0 <= extra < total
+    invariant shares.sum() * total == available * wanted[..at].sum() + extra
+    invariant every route in 0..at {
+      shares[route] <= wanted[route] and is_fair(shares[route], available, wanted[route], total)
+    }
 
-    given = if want == 0 { 0 } else { (left * want).ceil_div(still_wanted) }
+    given = (available * want - extra).ceil_div(total)
     shares.push(given)
-    left -= given
-    still_wanted -= want
+    extra += given * total - available * want
   }
 
   shares
+}
+
+// Whether `given` is less than one away from `available * wanted / all_wanted`.
+spec fn is_fair(given: Int, available: Int, wanted: Int, all_wanted: Int) -> Bool {
+  (given - 1) * all_wanted < available * wanted < (given + 1) * all_wanted
 }

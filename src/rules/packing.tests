@@ -19,6 +19,11 @@ test "scarce bundles are shared in proportion, and loose copies stay behind" {
   expect plan.allotments[0].bundles == [1, 0, 3] and plan.short_by == [25, 0, 75]
 }
 
+test "many small routes can't round a large one out of its share" {
+  needs: List<Size> = [25, 25, 25, 25, 25, 25, 25, 25, 200]
+  expect pack([edition(1, 25, 200)], needs).allotments[0].bundles == [1, 0, 1, 0, 1, 0, 1, 0, 4]
+}
+
 test "the older edition goes first, unless it's withdrawn" {
   (spring, summer) = (edition(1, 25, 50), edition(2, 40, 400))
   expect pack([spring, summer], [100]).allotments.map(each => each.copies(0)) == [50, 80]
