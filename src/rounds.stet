@@ -10,7 +10,7 @@ import ./access { Employee }
 import ./api
 import ./calendar { GivenDate }
 import ./pockets { Held, PerDay, Pocket }
-import ./rules/packing
+import ./rules/packing { Allotment }
 import ./stock { Stocked }
 
 pub fn add_routes(edit router: http.Router<Text>) {
@@ -120,22 +120,39 @@ fn pack_brochure(
   plan = packing.pack(editions.map(edition => edition.supply), needs.values())
   for at, route_id in needs.keys() {
     edit list = lists.get_or_insert(route_id, PackingList { route_id })
-    for allotment in plan.allotments {
-      if allotment.bundles[at] == 0 { continue }
-      edition = editions.first_where(each => each.supply == allotment.supply)
-        else panic("only the editions that were offered are packed")
-      list.items.push(Item {
-        brochure_id,
-        title: edition.title,
-        edition_id: allotment.supply.edition_id,
-        edition: edition.name,
-        bundles: allotment.bundles[at],
-        copies: allotment.copies(at),
-      })
-    }
-
+    list.items.append(items_for(at, plan.allotments, editions))
     if plan.short_by[at] > 0 {
       list.shortages.push(Shortage { brochure_id, copies: plan.short_by[at] })
     }
   }
+}
+
+// What a route's list says of one brochure.
+fn items_for(route: Size, allotments: [Allotment], editions: [Stocked]) -> List<Item> {
+  claim result.sum(item => item.copies) == packing.sent_to(route, allotments)
+  claim every item in result {
+    any edition in editions {
+      item.edition_id == edition.supply.edition_id
+        and item.edition == edition.name
+        and not edition.supply.is_withdrawn
+        and item.copies == item.bundles * edition.supply.bundle_size
+    }
+  }
+
+  var items = List<Item>()
+  for allotment in allotments {
+    if allotment.bundles[route] == 0 { continue }
+    edition = editions.first_where(each => each.supply == allotment.supply)
+      else panic("only the editions that were offered are packed")
+    items.push(Item {
+      brochure_id: edition.brochure_id,
+      title: edition.title,
+      edition_id: allotment.supply.edition_id,
+      edition: edition.name,
+      bundles: allotment.bundles[route],
+      copies: allotment.copies(route),
+    })
+  }
+
+  items
 }

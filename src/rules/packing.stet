@@ -5,6 +5,16 @@ import ./pickup { Rate }
 // The copies that a pocket will have room for, `days` after it was left with `usable` ones.
 pub fn room_after(capacity: Size, usable: Size, days: Size, rate: Rate?) -> Size {
   claim max(capacity - usable, 0) <= result <= capacity
+  claim if rate is none {
+    result == if days == 0 { max(capacity - usable, 0) } else { capacity }
+  }
+
+  // It's enough to fill the pocket, and one copy fewer wouldn't be.
+  claim if rate is some(known) {
+    spec replaced = usable + result - capacity
+    (result == capacity or replaced * known.days >= known.copies * days)
+      and (result == 0 or (replaced - 1) * known.days < known.copies * days)
+  }
 
   expected_taken = match rate {
     some(known) => (known.copies * days).ceil_div(known.days)
@@ -35,8 +45,16 @@ spec fn Allotment.uses_every_bundle(self) -> Bool {
   (@bundles.sum() + 1) * @supply.bundle_size > @supply.in_stock
 }
 
-spec fn sent_to(route: Int, allotments: [Allotment]) -> Int {
+pub spec fn sent_to(route: Int, allotments: [Allotment]) -> Int {
   allotments.sum(each => (each.bundles.get(route) else 0) * each.supply.bundle_size)
+}
+
+// Either the route gets nothing, or it has a bundle without which it would go short.
+spec fn has_no_spare_bundle(route: Int, need: Int, allotments: [Allotment]) -> Bool {
+  sent = sent_to(route, allotments)
+  sent == 0 or any each in allotments {
+    (each.bundles.get(route) else 0) > 0 and sent - each.supply.bundle_size < need
+  }
 }
 
 pub data Plan { allotments: List<Allotment>, short_by: List<Size> }
@@ -53,6 +71,19 @@ pub fn pack(supplies: [Supply], needs: [Size]) -> Plan {
   claim every route in 0..needs.size {
     if result.short_by[route] > 0 {
       every each in result.allotments { each.uses_every_bundle() }
+    }
+  }
+
+  // A route gets under a bundle more than it needs, so one that needs nothing gets nothing.
+  claim every each in result.allotments { each.bundles.size == needs.size }
+  claim every route in 0..needs.size { has_no_spare_bundle(route, needs[route], result.allotments) }
+
+  // An edition is only packed once those before it have been used up.
+  claim every later, each in result.allotments {
+    every earlier in 0..later {
+      every route in 0..needs.size {
+        if each.bundles[route] > 0 { result.allotments[earlier].uses_every_bundle() }
+      }
     }
   }
 
