@@ -42,4 +42,4 @@
 - Copies count in the period of the visit that counted them. Empty days count in the period in which they fell.
 - A pocket that was left empty, or has never been filled, earns its credit day by day. One that was left with copies earns none until a visit finds it empty.
 - The stock figures and the reprint date are as of today, whatever the period. A reprint that's overdue is dated today. There's no date if the stock will outlast the bookings or ten years.
-- For the reprint date, a pocket with no rate is taken to be like the average of the brochure's other current pockets.
+- For the reprint date, a pocket with no rate is taken to be like the average of the brochure's other current pockets. Rates are rounded up to a thousandth of a copy a day.

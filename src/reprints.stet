@@ -11,6 +11,27 @@ pub data Outlook { in_stock: Int, runs_out_on: Date?, reprint_on: Date? }
 pub Outlook is Json { writes_null = true }
 
 pub fn outlook(supplies: [Supply], booked: [Pocket], lead_days: LeadDays, today: Date) -> Outlook {
+  claim result.in_stock == supplies.sum(each => {
+    if each.is_withdrawn { 0 } else { each.in_stock / each.bundle_size * each.bundle_size }
+  })
+
+  claim forecast.is_first_short_day(
+    result.runs_out_on.map(day => time.days_between(today, day)),
+    result.in_stock,
+    booked.filter_map(pocket => demand_of(pocket, today)),
+  )
+
+  // A client whose stock will run out is always told, and the printer gets all of its lead time or
+  // else all that's left.
+  claim match (result.reprint_on, result.runs_out_on) {
+    (some(reprint_on), some(runs_out_on)) => {
+      time.days_between(reprint_on, runs_out_on)
+        == min(lead_days, time.days_between(today, runs_out_on))
+    }
+    (none, none) => true
+    else => false
+  }
+
   in_stock = supplies.sum(supply => {
     if supply.is_withdrawn { 0 } else { supply.in_stock - supply.in_stock % supply.bundle_size }
   })
@@ -19,9 +40,15 @@ pub fn outlook(supplies: [Supply], booked: [Pocket], lead_days: LeadDays, today:
     else return Outlook { in_stock, runs_out_on: none, reprint_on: none }
   Outlook {
     in_stock,
-    runs_out_on: today.plus_days(days),
-    reprint_on: today.plus_days(max(days - lead_days, 0)),
+    runs_out_on: days_after(today, days),
+    reprint_on: days_after(today, max(days - lead_days, 0)),
   }
+}
+
+fn days_after(today: Date, days: Size) -> Date {
+  claim time.days_between(today, result) == days
+
+  today.plus_days(days) else panic("it isn't yet ten years before the calendar ends")
 }
 
 // Returns none if the booking has ended.
