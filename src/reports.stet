@@ -9,6 +9,7 @@ import server/http
 import server/verbs { Verbs }
 import ./access { ClientReader, Reach }
 import ./api
+import ./bookings { Booking }
 import ./brochures { Brochure }
 import ./calendar { GivenDate }
 import ./pockets { Pocket }
@@ -138,18 +139,65 @@ fn by_location(
   locations.values()
 }
 
+spec fn was_paid_for(day: Int, booking: Booking) -> Bool {
+  booking.starts_on.day_number() <= day
+    and not (booking.ends_on is some(ends_on) and ends_on.day_number() < day)
+}
+
+// A visit has found that the pocket was empty that day, or it was left empty and not visited since.
+spec fn stood_empty(day: Int, pocket: Pocket, gaps: [Gap]) -> Bool {
+  (pocket.left_behind == 0
+      and (pocket.counted_on else pocket.booking.starts_on).day_number() <= day)
+    or any gap in gaps { 1 <= gap.found_on.day_number() - day <= gap.empty_days }
+}
+
+spec fn is_empty_day(day: Int, pocket: Pocket, gaps: [Gap], today: Date) -> Bool {
+  day < today.day_number() and was_paid_for(day, pocket.booking) and stood_empty(day, pocket, gaps)
+}
+
 fn credit_for(pocket: Pocket, gaps: [Gap], availability: Availability, today: Date) -> Credit {
-  var empty = gaps.map(gap => days_before(gap.found_on, gap.empty_days))
+  spec days = availability.days()
+  claim result.empty_days == days.count(day => is_empty_day(day, pocket, gaps, today))
+  claim result.credited_days == days.count(day => {
+    is_empty_day(day, pocket, gaps, today) and availability.could_deliver_on(day)
+  })
+
+  claim result.cents == result.credited_days * pocket.booking.daily_fee_cents
+
+  (paid, empty) = (paid_so_far(pocket.booking, today), empty_spells(pocket, gaps, today))
+  prove every day: Int {
+    credit.was_missed(day, paid, empty) == is_empty_day(day, pocket, gaps, today)
+  }
+
+  availability.credit(paid, pocket.booking.daily_fee_cents, empty)
+}
+
+// Today isn't over, even if TIME_ZONE has been moved west and the latest count is tomorrow's.
+fn paid_so_far(booking: Booking, today: Date) -> Span {
+  claim every day: Int {
+    result.covers(day) == (day < today.day_number() and was_paid_for(day, booking))
+  }
+
+  last = min((booking.ends_on else today).day_number(), today.day_number() - 1)
+  Span { first: booking.starts_on.day_number(), last }
+}
+
+fn empty_spells(pocket: Pocket, gaps: [Gap], today: Date) -> List<Span> {
+  claim every day: Int {
+    if day < today.day_number() {
+      (any spell in result { spell.covers(day) }) == stood_empty(day, pocket, gaps)
+    }
+  }
+
+  var spells = gaps.map(gap => days_before(gap.found_on, gap.empty_days))
 
   // A pocket that was left empty is known to be empty still, so its credit needn't wait for a
   // visit.
   if pocket.left_behind == 0 {
-    empty.push(days_before(today, time.days_between(pocket.unseen_since(), today)))
+    spells.push(days_before(today, time.days_between(pocket.unseen_since(), today)))
   }
 
-  booking = pocket.booking
-  paid = span_of(Period { from: booking.starts_on, to: booking.ends_on else today })
-  availability.credit(paid, booking.daily_fee_cents, empty)
+  spells
 }
 
 fn days_before(day: Date, count: Int) -> Span {

@@ -1,5 +1,5 @@
 import keys
-import server/scenarios
+import server/scenarios { kill, start }
 import ./rules/pickup { Line }
 import ./scenes { Zoo, add_advertiser, add_edition, admin, set_up_zoo, with_server }
 
@@ -105,5 +105,15 @@ test "a pocket that nobody fills earns credit up to yesterday, and a visit doesn
     expect hotel().credited_days == 59 + 2
     zoo.hotel.record("2027-03-01", [zoo.line(found: 0, added: 50)])
     expect hotel().credited_days == 59 + 2
+  })
+}
+
+test "today earns no credit, even if the time zone has moved and a count is tomorrow's" {
+  with_server(() => {
+    set_up_zoo(copies: 1000).hotel.record("2027-03-01", [])
+    expect hotel().credited_days == 59
+    kill()
+    start(["TIME_ZONE=Pacific/Pago_Pago"])
+    expect "{report().to}" == "2027-02-28" and hotel().credited_days == 58
   })
 }

@@ -6,7 +6,7 @@ import ./packing { BundleSize }
 // The days from `first` to `last`, including both. There are none if `last` is the earlier.
 pub data Span { first: DayNumber, last: DayNumber }
 
-spec fn Span.covers(self, day: Int) -> Bool { @first <= day <= @last }
+pub spec fn Span.covers(self, day: Int) -> Bool { @first <= day <= @last }
 
 spec fn Span.days(self) -> List<Int> { range_list(@first, @last + 1) }
 
@@ -42,9 +42,13 @@ pub fn Availability.new(period: Span, take editions: List<EditionHistory>) -> Av
   Availability { period, editions, by_day }
 }
 
+pub spec fn Availability.days(self) -> List<Int> { @period.days() }
+
+pub spec fn Availability.could_deliver_on(self, day: Int) -> Bool { could_deliver(@editions, day) }
+
 pub data Credit { empty_days: Size, credited_days: Size, cents: Int }
 
-spec fn was_missed(day: Int, paid: Span, empty: [Span]) -> Bool {
+pub spec fn was_missed(day: Int, paid: Span, empty: [Span]) -> Bool {
   paid.covers(day) and any gap in empty { gap.covers(day) }
 }
 
