@@ -103,6 +103,12 @@ fn check_day(pocket: Pocket, day: Date) {
 }
 
 fn check_lines(pocket: Pocket, day: Date, editions: [Edition], lines: [Line]) {
+  claim if succeeds {
+    every held in pocket.contents {
+      any line in lines { line.edition_id == held.edition_id }
+    }
+  }
+
   id = pocket.booking.id
   error.check(are_distinct(lines.map(line => line.edition_id)), "booking {id} repeats an edition")
 

@@ -141,3 +141,31 @@ test "a visit can't be undone once the copies that it brought back have gone out
     expect in_stock(zoo.edition) == 89
   })
 }
+
+test "a visit that's sent again is counted once, whatever failed the first time" {
+  with_server(() => {
+    zoo = set_up_zoo(copies: 100)
+    send = [zoo.line(found: 0, added: 60)]
+    _ = simulate(() => zoo.hotel.visit("2027-01-05", send))
+    again = zoo.hotel.visit("2027-01-05", send)
+    expect again.status() == 201 or again.text_at("code") == "already_counted"
+    expect admin().get("/racks/{zoo.hotel.rack}/visits").int_at("items.size") == 1
+    expect in_stock(zoo.edition) == 40
+  })
+}
+
+test "if a visit is undone as the next is recorded, that one starts from what's really saved" {
+  with_server(() => {
+    zoo = set_up_zoo(copies: 100)
+    zoo.hotel.record("2027-01-01", [zoo.line(found: 0, added: 100)])
+    zoo.hotel.record("2027-01-11", [Line { ..zoo.line(found: 50), returned: 20 }])
+    statuses = simulate(only: [], () => tasks.map_index(3, i => {
+      if i < 2 { return admin().delete("/visits/2").status() }
+      zoo.hotel.visit("2027-01-21", [zoo.line(found: 10)]).status()
+    }))
+
+    taken = admin().get("/clients/1/report").int_at("total.taken")
+    expect (statuses.sorted(), taken, in_stock(zoo.edition))
+      == if statuses.has(204) { ([201, 204, 404], 90, 0) } else { ([201, 409, 409], 70, 20) }
+  })
+}
