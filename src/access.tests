@@ -2,6 +2,7 @@ import keys
 import server/access_test { Customer }
 import server/request_search
 import server/scenarios
+import server/test_db
 import ./rules/pickup { Line }
 import ./scenes { add_advertiser, add_employee, admin, with_server }
 
@@ -17,6 +18,11 @@ fn set_up_customer(name: Str) -> Customer {
   scenes.receive(edition, "2027-01-{day}", 500)
   spot = scenes.add_spot(brochure, "{name}'s hotel")
   spot.record("2027-02-{day}", [Line { edition_id: edition, found: 0, added: 50 }])
+
+  // Generated requests start from these. This visit is undone, so that it works if it's sent again.
+  line = Line { edition_id: edition, found: 20, thrown_away: 1, returned: 1, added: 1 }
+  visit = spot.visit("2027-02-{client + 10}", [line]).int_at("id")
+  expect admin().delete("/visits/{visit}").status() == 204
 
   advertiser = add_advertiser(name, client)
   for path in [
@@ -45,15 +51,50 @@ fn set_up_customer(name: Str) -> Customer {
   }
 }
 
+// What the saved visits did with copies, apart from the set-up's.
+fn moves_since_set_up() -> List<Text> {
+  test_db.rows("""
+    select move from edition_count,
+      lateral (values ('added', added), ('returned', returned), ('thrown_away', thrown_away))
+        moves (move, copies)
+    where copies > 0 and day > '2027-02-10'
+    """)
+    .filter_map(row => row[0])
+}
+
 // This finds each route by itself, including any that's added later.
 test "each route keeps advertisers apart, and none lets them change anything" {
   set_time_limit(5m)
-  access_test.run(scene => with_server(scene), set_up_customer)
+  access_test.run(
+    scene => with_server(scene),
+    name => {
+      for role in ["route_worker", "warehouse", "manager"] {
+        _ = add_employee("{name}-{role}", role)
+      }
+
+      set_up_customer(name)
+    },
+  )
 }
 
-test "no run of requests gets a 500" (seed: request_search.Seed) {
+// Each seed starts some 80 servers however few requests it sends, so a few long ones cost less.
+type FewSeeds = request_search.Seed where it < 32
+
+// A request that broke one of the database's rules would get a 500.
+test "no run of requests gets a 500" (seed: FewSeeds) {
   set_time_limit(5m)
-  request_search.run(scene => with_server(scene), seed, set_up_customer)
+  var moves = Set<Text>()
+  request_search.run(
+    scene => with_server(() => {
+      scene()
+      moves.extend(moves_since_set_up())
+    }),
+    seed,
+    set_up_customer,
+    requests: 3000,
+  )
+
+  expect moves.keys().sorted() == ["added", "returned", "thrown_away"]
 }
 
 test "each kind of employee is refused the others' work" {
