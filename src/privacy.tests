@@ -1,0 +1,111 @@
+// The Zoo and the Museum share a rack. Each test plays two worlds that differ only in the Museum's
+// affairs, and fails if anything that the Zoo's advertiser is sent differs.
+import json
+import keys
+import server/scenarios { Reply, anonymous }
+import server/two_worlds
+import ./rules/pickup { Copies, Line }
+import ./scenes { Spot, Zoo, add, add_advertiser, admin, with_server }
+
+with scenarios, Keys, KeyChecks = scenes.test_keys()
+
+data Affairs {
+  copies: Int = 500,
+  fee: Int = 30,
+  found: Copies = 40,
+  thrown_away: Copies = 0,
+  is_withdrawn: Bool = false,
+  ends_on: Text = "2027-12-31",
+}
+
+fn count_of(booking: Int, line: Line) -> Text {
+  json.object().put("booking_id", booking).put("editions", [line]).finish()
+}
+
+// The same visits count both clients' pockets. The Zoo's is measured, and then found empty.
+fn share_rack(zoo: Zoo, brochure: Int, affairs: Affairs) -> Reply {
+  edition = scenes.add_edition(brochure, "Spring")
+  scenes.receive(edition, "2027-01-01", affairs.copies)
+  terms = json.object()
+    .put("brochure_id", brochure)
+    .put("rack_id", zoo.hotel.rack)
+    .put("pocket", 2)
+    .put("capacity", 100)
+    .put("daily_fee_cents", affairs.fee)
+    .put("starts_on", "2027-01-01")
+    .put("ends_on", affairs.ends_on)
+  booking = add(admin(), "/bookings", terms.finish())
+
+  (found, thrown_away) = (affairs.found, affairs.thrown_away)
+  for (day, ours, theirs) in [
+    ("2027-01-03", zoo.line(0, added: 100), Line { edition_id: edition, found: 0, added: 100 }),
+    ("2027-01-13", zoo.line(50), Line { edition_id: edition, found, thrown_away }),
+    ("2027-02-10", zoo.line(0, added: 20), Line { edition_id: edition, found: 0 }),
+  ] {
+    pockets = "[{count_of(booking, theirs)},{count_of(zoo.hotel.booking, ours)}]"
+    _ = add(admin(), "/racks/{zoo.hotel.rack}/visits", "\{\"day\":\"{day}\",\"pockets\":{pockets}}")
+  }
+
+  if affairs.is_withdrawn { scenes.withdraw(edition, "2027-01-20") }
+  admin().get("/clients/2/report")
+}
+
+const reads: List<Text> = [
+  "/clients/1/report?from=2027-01-10&to=2027-01-31",
+  "/clients/2/report?from=2027-01-10&to=2027-01-31",
+  "/clients/1/bookings?limit=1",
+  "/editions/1/stock?limit=1",
+  "/editions/2/stock?limit=1",
+]
+
+test "an advertiser's replies are the same whatever another client's stock, fees and counts are" {
+  set_time_limit(120s)
+  other = each(
+    Affairs { copies: 100, fee: 9000, found: 0 },
+    Affairs { found: 99, thrown_away: 7, is_withdrawn: true, ends_on: "2027-01-31" },
+  )
+
+  two_worlds.run(
+    scene => with_server(scene),
+    worlds => {
+      // The Zoo has under a bundle left while its pocket is empty, so others' stock would earn it
+      // credit.
+      zoo = scenes.set_up_zoo(copies: 120)
+      museum = scenes.add_client("Museum")
+      brochure = scenes.add_brochure(museum, "Museum guide")
+      _ = worlds.secretly_either(
+        owner: add_advertiser("max", museum),
+        outsiders: [add_advertiser("zoe", zoo.client), anonymous()],
+        () => share_rack(zoo, brochure, Affairs {}),
+        () => share_rack(zoo, brochure, other),
+      )
+
+      worlds.also_get(reads)
+    },
+  )
+}
+
+test "an advertiser can't tell whether another client is in their rack at all" {
+  set_time_limit(120s)
+  two_worlds.run(
+    scene => with_server(scene),
+    worlds => {
+      zoo = scenes.busy_zoo(copies: 280)
+      museum = scenes.add_client("Museum")
+      _ = worlds.secretly(
+        owner: add_advertiser("max", museum),
+        outsiders: [add_advertiser("zoe", zoo.client), anonymous()],
+        () => {
+          brochure = scenes.add_brochure(museum, "Museum guide")
+          edition = scenes.add_edition(brochure, "Spring")
+          scenes.receive(edition, "2027-01-01", 500)
+          terms = scenes.booking_body(brochure, zoo.hotel.rack, 2, "2027-01-01")
+          spot = Spot { ..zoo.hotel, booking: add(admin(), "/bookings", terms) }
+          spot.visit("2027-02-25", [Line { edition_id: edition, found: 0, added: 100 }])
+        },
+      )
+
+      worlds.also_get(reads)
+    },
+  )
+}
