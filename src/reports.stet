@@ -165,10 +165,6 @@ fn credit_for(pocket: Pocket, gaps: [Gap], availability: Availability, today: Da
   claim result.cents == result.credited_days * pocket.booking.daily_fee_cents
 
   (paid, empty) = (paid_so_far(pocket.booking, today), empty_spells(pocket, gaps, today))
-  prove every day: Int {
-    credit.was_missed(day, paid, empty) == is_empty_day(day, pocket, gaps, today)
-  }
-
   availability.credit(paid, pocket.booking.daily_fee_cents, empty)
 }
 

@@ -48,7 +48,7 @@ pub spec fn Availability.could_deliver_on(self, day: Int) -> Bool { could_delive
 
 pub data Credit { empty_days: Size, credited_days: Size, cents: Int }
 
-pub spec fn was_missed(day: Int, paid: Span, empty: [Span]) -> Bool {
+spec fn was_missed(day: Int, paid: Span, empty: [Span]) -> Bool {
   paid.covers(day) and any gap in empty { gap.covers(day) }
 }
 

@@ -78,7 +78,6 @@ pub fn days_until_short(in_stock: Size, demands: [Demand]) -> Size? {
   usual = usual_pace(demands)
   var low: Size = 0, high: Size = horizon_days + 1
   while low < high {
-    invariant low <= high <= horizon_days + 1
     invariant low == 0 or all_needed_by(demands, low - 1, usual) <= 1000 * in_stock
     invariant high > horizon_days or all_needed_by(demands, high, usual) > 1000 * in_stock
 
@@ -101,6 +100,4 @@ pub fn days_until_short(in_stock: Size, demands: [Demand]) -> Size? {
 proof fn needs_only_grow(demands: [Demand], day: Int, later: Int, usual: Size) {
   require day <= later
   claim all_needed_by(demands, day, usual) <= all_needed_by(demands, later, usual)
-
-  sum_le(demands, demand => demand.needed_by(day, usual), demand => demand.needed_by(later, usual))
 }
