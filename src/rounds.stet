@@ -131,6 +131,12 @@ fn pack_brochure(
 fn items_for(route: Size, allotments: [Allotment], editions: [Stocked]) -> List<Item> {
   claim result.sum(item => item.copies) == packing.sent_to(route, allotments)
   claim every item in result {
+    any each in allotments {
+      item.edition_id == each.supply.edition_id and each.bundles.get(route) == some(item.bundles)
+    }
+  }
+
+  claim every item in result {
     any edition in editions {
       item.edition_id == edition.supply.edition_id
         and item.edition == edition.name
