@@ -35,7 +35,7 @@
 **Stock and packing**
 - Stock includes what's in the vans. Loose copies of an edition are taken to be bundled again.
 - A mistaken receipt is corrected by a write-off on the same day, and the other way round.
-- A packing list fills each pocket that's booked on the round's day. A pocket with no rate yet is expected to be empty, and withdrawn copies in one are expected to be pulled out.
+- A packing list fills each pocket that's booked on the round's day. A pocket with no rate yet is expected to be empty by the day after its last count, and withdrawn copies in one are expected to be pulled out.
 - The oldest edition is packed first. If stock is short, each route gets its part of an edition's bundles, in proportion to how many it needs and to within one, and the rounding favors routes with older racks.
 
 **Reports**

@@ -64,19 +64,28 @@ A list has `items`, and a `next` to pass as `after` if there are more. A write t
 - **The credit** is the daily fee for each empty, booked day that ended with a whole bundle of the brochure in stock and not withdrawn.
 - **The reprint date** is the day on which the stock will no longer fill the booked pockets, less the brochure's lead time.
 
-## What's proved and what's tested
+## What's proved, checked and tested
 
-The proofs are about the functions in src/rules/. Loading their inputs from the database, saving their answers and putting them in replies is only tested.
+- **Proved** is about the calculations, for every call that returns. No proof covers a SQL statement or a whole route, so loading a calculation's inputs and putting its answer in a reply is only tested.
+- **Checked** means that Postgres refuses any commit that would break the rule, whichever route or program makes it. These are the constraints and rules in src/database.stet.
 
-| Rule | Proved | Only tested |
-|-|-|-|
-| Removed copies aren't taken | A count's copies taken are what was left less what was found, and never below zero. Copies thrown away or returned are neither taken nor left behind | That each count starts from the last one, and that a worker can't leave an edition out |
-| Empty days | A pocket found with copies has none, and one left and found empty has all. One whose rate explains it ran out just when that says, and otherwise at most half of the days are empty | Working out the rate, and the slide toward halfway |
-| Credits | Of the days estimated to be empty, exactly those that were paid for and deliverable are credited, once each, and the credit is never more than the fees for the booked days | Turning counts into empty spells, and the totals |
-| Packing lists | What a route is allotted is whole bundles, of no withdrawn edition, and the routes together get no more than is in stock. None goes short while a bundle is left | The pockets' needs, and the fairness of the shares |
-| Stock | A change passes the check exactly when it leaves no day from its own on below zero | That every change is checked, even when several come at once |
-| One booking to a pocket, and one count to a day | | Database constraints refuse a second |
-| Advertisers see only their own, and change nothing | | Every route is tried as another advertiser |
-| The reprint date | | It's compared with a day-by-day model |
+| Rule | Proved | Checked at each commit | Only tested |
+|-|-|-|-|
+| Removed copies aren't taken | A count's copies taken are what was left less what was found, and never below zero. Copies thrown away or returned are neither taken nor left behind. What's left of the editions adds up to what's left in the pocket. A count that leaves out an edition which the pocket holds doesn't pass its check | A count is the sum of its editions' lines. A new one comes after the booking's last, and takes what that one left less what's found. A count can't be edited, and only the last can be deleted | Finding which editions a pocket holds, and adding up a report |
+| Empty days | A pocket found with copies has none, and one left and found empty has all. One whose rate explains it ran out just when that says, and otherwise at most half of the days are empty | A pocket found with copies has none | Working out the rate, and the slide toward halfway |
+| Credits | Given a pocket's counts and the stock's history, a day earns the daily fee, once, exactly if it's over, was paid for, stood empty, and ended with a whole bundle that wasn't withdrawn. The credit is never more than the fees for the booked days | | Loading the counts and the history for a period, and the totals |
+| Packing lists | A list's items are whole bundles, of no withdrawn edition, and the routes together get no more than is in stock. None goes short while a bundle is left, or gets a whole bundle more than it needs. Older editions are used up first. When one edition's bundles are too few, each route is within one of its exact share. Given a pocket's usable copies and rate, its need is just what will fill it | | Which pockets and copies count toward a route's need, and gathering the items and shortages into lists |
+| Stock | A change passes the handlers' check exactly when it leaves no day from its own on below zero | No edition is below zero on any day. Each day's copies delivered and returned are exactly those of the saved visits | That a refusal is a 409, and that a receipt which is sent again under its key counts once |
+| One booking to a pocket, and one count to a day | | A second is refused | |
+| The reprint date | Given what each pocket will use, the stock runs out on the first day that its whole, unwithdrawn bundles won't fill them, or not within ten years. The reprint date is the lead time before that, or today if that has passed. Rates are never rounded down | | Turning bookings into what each pocket will use |
+| Advertisers see only their own, and change nothing | | | Every route is tried as another advertiser. An advertiser's replies are the same, byte for byte, in scenes that differ in the stock, fees and counts of a client who shares their rack |
 
-test/network.py also runs the built program against a simulated public, and holds the reports to what really happened. With 800 racks, 12,000 pockets and three years of visits, the packing lists took half a second, and a client's report less.
+Ids are given out in order, so the gaps in an advertiser's own show how many clients, brochures, editions, racks and bookings others have.
+
+These tests cover what lies between the proofs:
+- src/history.tests records drawn histories, with late receipts, write-offs, withdrawals, moved ends and undone visits. The server has to accept just the steps that a day-by-day model does, and agree with it on the stock, reports for parts of the period, packing lists and reprint dates.
+- src/database.tests tries to break each of the database's rules above, by plain SQL.
+- src/access.tests sends generated requests to every route, including any that's added later, and fails on a 500. A request that broke one of the rules across rows would get one.
+- test/network.py runs the built program against a simulated public, and holds the reports to what really happened.
+
+With 800 racks, 12,000 pockets and three years of visits, the packing lists took half a second, and a client's report less. With 800 racks and eight workers at once, it records about 50 visits of 15 pockets a second. The database's rules take about a third of that time.

@@ -80,7 +80,7 @@ test "each route keeps advertisers apart, and none lets them change anything" {
 // Each seed starts some 80 servers however few requests it sends, so a few long ones cost less.
 type FewSeeds = request_search.Seed where it < 32
 
-// A request that broke one of the database's rules would get a 500.
+// A request that broke one of the database's rules across rows would get a 500.
 test "no run of requests gets a 500" (seed: FewSeeds) {
   set_time_limit(5m)
   var moves = Set<Text>()

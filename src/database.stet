@@ -125,7 +125,7 @@ pub Migrations is db.Schema {
     ),
 
     // The rules below are checked before each commit, whichever route or program made the change.
-    // The handlers refuse a bad request first, so a broken rule is a bug, and gets a 500.
+    // The handlers refuse a bad request first, so a request that breaks one has met a bug.
     db.step(
       "check_edition_count",
       """
