@@ -74,7 +74,7 @@ A list has `items`, and a `next` to pass as `after` if there are more. A write t
 | Removed copies aren't taken | A count's copies taken are what was left less what was found, and never below zero. Copies thrown away or returned are neither taken nor left behind. What's left of the editions adds up to what's left in the pocket. A count that leaves out an edition which the pocket holds doesn't pass its check | A count is the sum of its editions' lines. A new one comes after the booking's last, and takes what that one left less what's found. A count can't be edited, and only the last can be deleted | Finding which editions a pocket holds, and adding up a report |
 | Empty days | A pocket found with copies has none, and one left and found empty has all. One whose rate explains it ran out just when that says, and otherwise at most half of the days are empty | A pocket found with copies has none | Working out the rate, and the slide toward halfway |
 | Credits | Given a pocket's counts and the stock's history, a day earns the daily fee, once, exactly if it's over, was paid for, stood empty, and ended with a whole bundle that wasn't withdrawn. The credit is never more than the fees for the booked days | | Loading the counts and the history for a period, and the totals |
-| Packing lists | A list's items are whole bundles, of no withdrawn edition, and the routes together get no more than is in stock. None goes short while a bundle is left, or gets a whole bundle more than it needs. Older editions are used up first. When one edition's bundles are too few, each route is within one of its exact share. Given a pocket's usable copies and rate, its need is just what will fill it | | Which pockets and copies count toward a route's need, and gathering the items and shortages into lists |
+| Packing lists | A list's items are whole bundles, of no withdrawn edition, and the routes together get no more than is in stock. None goes short while a bundle is left, and what one gets beyond its need is less than its largest bundle. Older editions are used up first. When one edition's bundles are too few, each route is within one of its exact share. Given a pocket's usable copies and rate, its need is just what will fill it | | Which pockets and copies count toward a route's need, and gathering the items and shortages into lists |
 | Stock | A change passes the handlers' check exactly when it leaves no day from its own on below zero | No edition is below zero on any day. Each day's copies delivered and returned are exactly those of the saved visits | That a refusal is a 409, and that a receipt which is sent again under its key counts once |
 | One booking to a pocket, and one count to a day | | A second is refused | |
 | The reprint date | Given what each pocket will use, the stock runs out on the first day that its whole, unwithdrawn bundles won't fill them, or not within ten years. The reprint date is the lead time before that, or today if that has passed. Rates are never rounded down | | Turning bookings into what each pocket will use |

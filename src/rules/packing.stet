@@ -50,7 +50,7 @@ pub spec fn sent_to(route: Int, allotments: [Allotment]) -> Int {
 }
 
 // Either the route gets nothing, or it has a bundle without which it would go short.
-spec fn has_no_spare_bundle(route: Int, need: Int, allotments: [Allotment]) -> Bool {
+spec fn is_within_a_bundle(route: Int, need: Int, allotments: [Allotment]) -> Bool {
   sent = sent_to(route, allotments)
   sent == 0 or any each in allotments {
     (each.bundles.get(route) else 0) > 0 and sent - each.supply.bundle_size < need
@@ -76,7 +76,7 @@ pub fn pack(supplies: [Supply], needs: [Size]) -> Plan {
 
   // A route gets under a bundle more than it needs, so one that needs nothing gets nothing.
   claim every each in result.allotments { each.bundles.size == needs.size }
-  claim every route in 0..needs.size { has_no_spare_bundle(route, needs[route], result.allotments) }
+  claim every route in 0..needs.size { is_within_a_bundle(route, needs[route], result.allotments) }
 
   // An edition is only packed once those before it have been used up.
   claim every later, each in result.allotments {
