@@ -26,6 +26,23 @@ test "visits follow a pocket from full to empty, and move the stock" {
   })
 }
 
+// The public takes 20 a day, so 90 to 100 copies last five days of each week.
+test "a pocket that's found empty week after week keeps its rate, and its credit" {
+  with_server(() => {
+    zoo = set_up_zoo(copies: 2000)
+    zoo.hotel.record("2027-01-01", [zoo.line(found: 0, added: 100)])
+    zoo.hotel.record("2027-01-03", [zoo.line(found: 60, added: 40)])
+    weeks = ["01-10", "01-17", "01-24", "01-31", "02-07", "02-14", "02-21", "02-28"]
+    for at, day in weeks {
+      zoo.hotel.record("2027-{day}", [zoo.line(found: 0, added: [90, 100, 95][at % 3])])
+    }
+
+    report = admin().get("/clients/1/report")
+    expect report.int_at("brochures.0.locations.0.figures.credited_days") == 2 * weeks.size
+    expect admin().get("/racks/1/pockets").json_at("pockets.0.copies_per_day") == "20.00"
+  })
+}
+
 test "a withdrawn edition has to be counted out, and can't be added" {
   with_server(() => {
     zoo = set_up_zoo(copies: 1000)
