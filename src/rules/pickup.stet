@@ -62,8 +62,14 @@ pub fn count(opening: Size, days: Size, usual: Rate?, lines: [Line]) -> Count {
     result.empty_days + days_until_empty(opening, days, usual) == days
   }
 
-  // Empty days never drag the rate down.
+  // Empty days aren't part of a rate, and a pocket that has only lost copies always gives one.
   claim if result.stocked_days is some(stocked) { stocked + result.empty_days == days }
+  claim if 0 < result.found <= opening and days > 0 { result.stocked_days is not none }
+
+  // An empty pocket is no sign that the public has slowed down.
+  claim if result.found == 0 and result.stocked_days is some(stocked) and usual is some(rate) {
+    result.taken * rate.days >= rate.copies * stocked
+  }
 
   var found = 0, thrown_away = 0, returned = 0, added = 0
   for line in lines {
