@@ -59,7 +59,7 @@ A list has `items`, and a `next` to pass as `after` if there are more. A write t
 ## How it estimates
 
 - **Copies taken** are those left at one visit, less those found at the next.
-- **A pocket's rate** is the copies taken over its last six measured gaps between visits, divided by the days on which it had stock. Empty days are left out, so they don't drag it down.
+- **A pocket's rate** is the copies taken over its last six measured gaps between visits, divided by the days on which it had stock. Empty days are left out, and so is a gap that ended empty just as the rate said it would, so neither drags it down.
 - **A pocket that's found empty** ran out when its rate says it would. With no rate, it ran out halfway. If the rate is too slow to explain it, the estimate slides from the day of the visit toward halfway. A pocket that's found empty at every visit never shows its true rate, so visit it sooner once.
 - **The credit** is the daily fee for each empty, booked day that ended with a whole bundle of the brochure in stock and not withdrawn.
 - **The reprint date** is the day on which the stock will no longer fill the booked pockets, less the brochure's lead time.

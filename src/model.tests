@@ -134,7 +134,12 @@ fn Pocket.count(edit self, day: Int, days_unseen: Int, lines: [Line]) {
   (left, found) = (@contents.values().sum(), lines.sum(line => line.found))
   stocked = if found > 0 { days_unseen } else { days_stocked(left, days_unseen, @rate()) }
   for empty in (day - days_unseen + stocked)..day { @empty_on.add(empty) }
-  if left > 0 and found <= left { @measured.push(Rate { copies: left - found, days: stocked }) }
+  is_news =
+    found > 0 or not (@rate() is some(rate) and left * rate.days <= days_unseen * rate.copies)
+  if left > 0 and found <= left and is_news {
+    @measured.push(Rate { copies: left - found, days: stocked })
+  }
+
   @findings.push(Finding { day, taken: if found > left { 0 } else { left - found }, lines })
 
   @counted_on = day

@@ -25,6 +25,8 @@ pub type SomeDays = Size where it >= 1
 // The public took this many copies in this many days. Days without stock aren't among them.
 pub data Rate { copies: Size, days: SomeDays }
 
+fn Rate.uses_up(self, copies: Size, days: Size) -> Bool { @copies * days >= copies * @days }
+
 pub data Count {
   found: Size,
   thrown_away: Size,
@@ -81,8 +83,10 @@ pub fn count(opening: Size, days: Size, usual: Rate?, lines: [Line]) -> Count {
 
   stocked = if found > 0 { days } else { days_until_empty(opening, days, usual) }
 
-  // More copies than were left means a miscount, or that someone else has filled the pocket.
-  shows_rate = opening > 0 and found <= opening
+  // If the usual rate explains an empty pocket, `stocked` is just that rate's own answer, rounded
+  // up. More copies than were left means a miscount, or that someone else has filled the pocket.
+  was_expected = found == 0 and usual is some(rate) and rate.uses_up(opening, days)
+  shows_rate = opening > 0 and found <= opening and not was_expected
   Count {
     found,
     thrown_away,
@@ -116,7 +120,7 @@ fn days_until_empty(opening: Size, days: Size, usual: Rate?) -> Size {
 
   // These are both in copies times `rate.days`, to keep them whole.
   (supply, demand) = (opening * rate.days, rate.copies * days)
-  if demand >= supply { return supply.ceil_div(rate.copies) }
+  if rate.uses_up(opening, days) { return supply.ceil_div(rate.copies) }
 
   // Demand has risen. The less of it the old rate explains, the less that tells us, so the estimate
   // slides from the day of the visit back to the halfway point.

@@ -17,7 +17,7 @@ test "a pocket that's found empty ran out when its usual rate says" {
   expect count(51, 14, five_a_day, finding(0)).empty_days == 3
   expect count(70, 14, five_a_day, finding(0)).empty_days == 0
   expect count(50, 14, five_a_day, finding(1)).empty_days == 0
-  expect count(50, 14, five_a_day, finding(0)).stocked_days == 10
+  expect count(50, 14, five_a_day, finding(0)).stocked_days is none
 }
 
 test "the less the usual rate explains, the nearer to halfway a pocket ran out" {
@@ -26,6 +26,11 @@ test "the less the usual rate explains, the nearer to halfway a pocket ran out" 
   expect count(50, 14, Rate { copies: 0, days: 30 }, finding(0)).empty_days == 7
   expect count(50, 14, none, finding(0)).empty_days == 7
   expect count(50, 1, none, finding(0)).empty_days == 0
+}
+
+test "an empty pocket that the usual rate doesn't explain gives a faster one" {
+  expect count(140, 14, five_a_day, finding(0)) is Count { taken: 140, stocked_days: some(11), .. }
+  expect count(50, 14, none, finding(0)) is Count { taken: 50, stocked_days: some(7), .. }
 }
 
 test "a pocket that was left empty, or has gained copies, says nothing about the rate" {
