@@ -63,6 +63,25 @@ test "a withdrawn edition has to be counted out, and can't be added" {
   })
 }
 
+test "when a pocket changes hands, the last client's copies have to be counted out" {
+  with_server(() => {
+    zoo = set_up_zoo(copies: 1000)
+    zoo.hotel.record("2027-01-01", [zoo.line(found: 0, added: 100)])
+    expect admin().put("/bookings/1/end", `{"ends_on":"2027-01-10"}`).status() == 204
+    guide = scenes.add_brochure(scenes.add_client("Museum"), "Museum guide")
+    fill = Line { edition_id: add_edition(guide, "First"), found: 0, added: 50 }
+    scenes.receive(fill.edition_id, "2027-01-01", 500)
+    body = scenes.booking_body(guide, zoo.hotel.rack, 1, "2027-01-11")
+    museum = scenes.Spot { ..zoo.hotel, booking: scenes.add(admin(), "/bookings", body) }
+
+    refused = museum.visit("2027-01-11", [fill])
+    expect refused.status() == 409 and refused.text_at("code") == "uncounted_booking"
+    zoo.hotel.record("2027-01-11", [Line { ..zoo.line(found: 80), thrown_away: 80 }])
+    museum.record("2027-01-11", [fill])
+    expect admin().get("/clients/1/report").int_at("total.taken") == 20
+  })
+}
+
 test "a visit that can't be right is refused, and saves nothing" {
   with_server(() => {
     zoo = set_up_zoo(copies: 100)
