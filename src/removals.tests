@@ -1,0 +1,116 @@
+// Plays the public and a careless worker at one rack, and so knows what was really taken. The
+// worker throws away whatever they've forgotten to mention, unless the server makes them count it.
+import json { Json }
+import keys
+import random
+import sim
+import server/scenarios { Reply }
+import ./rules/pickup { Line }
+import ./scenes { add, admin, with_server }
+
+with scenarios, Keys, KeyChecks = scenes.test_keys()
+
+// Days are those of January. Each client has one brochure, whose id is the same as theirs.
+data Booking { id: Int, client: Int, pocket: Int, first: Int, last: Int }
+
+// One pocket changes hands and comes back, and the other is renewed.
+const bookings: List<Booking> = [
+  Booking { id: 1, client: 1, pocket: 1, first: 1, last: 4 },
+  Booking { id: 2, client: 2, pocket: 1, first: 5, last: 8 },
+  Booking { id: 3, client: 1, pocket: 1, first: 9, last: 12 },
+  Booking { id: 4, client: 2, pocket: 2, first: 1, last: 6 },
+  Booking { id: 5, client: 2, pocket: 2, first: 7, last: 12 },
+]
+
+fn date(day: Int) -> Text { "2027-01-{day.zero_pad(2)}" }
+
+// The copies of one edition that are in a pocket for one booking.
+data Pile { booking: Booking, edition: Int, copies: Int = 0, taken: Int = 0 }
+
+fn set_up() -> List<Pile> {
+  rack = scenes.add_rack(scenes.add_route("Coast"), "Grand Hotel")
+  var editions = Map<Int, List<Int>>()
+  for name in ["Zoo", "Museum"] {
+    brochure = scenes.add_brochure(scenes.add_client(name), "Guide")
+    editions[brochure] = [scenes.add_edition(brochure, "A"), scenes.add_edition(brochure, "B")]
+    for edition in editions[brochure] { scenes.receive(edition, date(1), 1000) }
+  }
+
+  var piles = List<Pile>()
+  for booking in bookings {
+    body = scenes.booking_body(booking.client, rack, booking.pocket, date(booking.first))
+    end = json.object().put("ends_on", date(booking.last)).finish()
+    expect admin().put("/bookings/{add(admin(), "/bookings", body)}/end", end).status() == 204
+    for edition in editions[booking.client] { piles.push(Pile { booking, edition }) }
+  }
+
+  piles
+}
+
+// What the worker does with the pile at this place in the list.
+data Handled { at: Int, booking_id: Int, line: Line }
+
+data Count { booking_id: Int, editions: List<Line> }
+data Visit is Json { day: Text, pockets: List<Count> }
+
+fn send(day: Int, handled: [Handled]) -> Reply {
+  pockets = handled
+    .group_by(each => each.booking_id)
+    .map((booking_id, own) => { Count { booking_id, editions: own.map(each => each.line) } })
+
+  admin().post("/racks/1/visits", json.encode(Visit { day: date(day), pockets }))
+}
+
+fn visit_pocket(edit piles: List<Pile>, pocket: Int, day: Int, edit rng: random.Rng) {
+  var handled = List<Handled>()
+  for at, pile in piles {
+    if pile.booking.pocket != pocket or pile.booking.first > day { continue }
+    thrown_away = [0, pile.copies, rng.below(pile.copies + 1)][rng.below(3)]
+    added = if day <= pile.booking.last { 10 * rng.below(3) } else { 0 }
+    line = Line { edition_id: pile.edition, found: pile.copies, thrown_away, added }
+    handled.push(Handled { at, booking_id: pile.booking.id, line })
+  }
+
+  var mentioned = List<Handled>()
+  for each in handled {
+    if rng.below(3) > 0 { mentioned.push(each) }
+  }
+
+  if mentioned.is_empty() or send(day, mentioned).status() == 409 {
+    expect send(day, handled).status() == 201
+    mentioned = copy handled
+  }
+
+  for each in handled {
+    piles[each.at].copies = if mentioned.has(each) { each.line.left_behind() } else { 0 }
+  }
+}
+
+test "whatever a worker forgets to mention, only the public's copies count as taken" (
+  seed: sim.Seed,
+) {
+  set_time_limit(120s)
+  with_server(() => {
+    var piles = set_up(), rng = random.new(seed)
+    for day in 1..=12 {
+      visit_pocket(edit piles, 1 + rng.below(2), day, edit rng)
+      for edit pile in piles {
+        taken = min(rng.below(5), pile.copies)
+        pile.copies -= taken
+        pile.taken += taken
+      }
+    }
+
+    var everything = List<Handled>()
+    for at, pile in piles {
+      line = Line { edition_id: pile.edition, found: pile.copies }
+      everything.push(Handled { at, booking_id: pile.booking.id, line })
+    }
+
+    expect send(13, everything).status() == 201
+    for client in [1, 2] {
+      expect admin().get("/clients/{client}/report").int_at("total.taken")
+        == piles.sum(pile => if pile.booking.client == client { pile.taken } else { 0 })
+    }
+  })
+}
