@@ -25,11 +25,11 @@
 
 **Visits**
 - Any route worker may visit any rack, and may count just some of its pockets.
-- A pocket has at most one count a day, and they have to be recorded in date order, from the booking's first day on. After its last day, copies can be counted and removed but not added.
-- A count has to list each edition that was last left in the pocket, even if none was found.
+- A booking has at most one count a day, and they have to be recorded in date order, from its first day on. After its last day, copies can be counted and removed but not added.
+- A count has to list each edition that was last left in the pocket, even if none was found. If another booking's copies were left there, as when a pocket changes hands, the visit has to count that booking too, unless it has a count on that day or later.
 - If a worker finds more than was left, that's accepted. Nothing counts as taken, no day counts as empty, and the rate doesn't change. A pocket may be filled past its capacity.
 - A visit is refused if it delivers copies that weren't in stock, on its day or on a later one.
-- A visit can be undone by its worker or a manager, if none of its pockets has been counted since and the copies that it returned haven't been used.
+- A visit can be undone by its worker or a manager, if none of its bookings has been counted since and the copies that it returned haven't been used.
 - A visit has up to 1,000 pockets, with up to 20 editions in each and 100,000 copies in any one figure.
 
 **Stock and packing**

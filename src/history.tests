@@ -29,12 +29,41 @@ const editions: List<Edition> = [
 ]
 
 const bookings: List<Booking> = [
-  Booking { id: 1, brochure: 1, rack: 1, capacity: 20, fee: 30, starts_on: 0 },
-  Booking { id: 2, brochure: 1, rack: 1, capacity: 9, fee: 7, starts_on: 12, ends_on: 70 },
-  Booking { id: 3, brochure: 3, rack: 1, capacity: 15, fee: 1000, starts_on: 2 },
-  Booking { id: 4, brochure: 1, rack: 2, capacity: 30, fee: 11, starts_on: 3 },
-  Booking { id: 5, brochure: 2, rack: 2, capacity: 12, fee: 100, starts_on: 0, ends_on: 110 },
-  Booking { id: 6, brochure: 1, rack: 2, capacity: 8, fee: 5, starts_on: 95 },
+  Booking { id: 1, brochure: 1, rack: 1, pocket: 1, capacity: 20, fee: 30, starts_on: 0 },
+  Booking {
+    id: 2,
+    brochure: 1,
+    rack: 1,
+    pocket: 2,
+    capacity: 9,
+    fee: 7,
+    starts_on: 12,
+    ends_on: 70,
+  },
+  Booking { id: 3, brochure: 3, rack: 1, pocket: 3, capacity: 15, fee: 1000, starts_on: 2 },
+  Booking { id: 4, brochure: 1, rack: 2, pocket: 4, capacity: 30, fee: 11, starts_on: 3 },
+  Booking {
+    id: 5,
+    brochure: 2,
+    rack: 2,
+    pocket: 5,
+    capacity: 12,
+    fee: 100,
+    starts_on: 0,
+    ends_on: 110,
+  },
+  Booking { id: 6, brochure: 1, rack: 2, pocket: 6, capacity: 8, fee: 5, starts_on: 95 },
+  Booking {
+    id: 7,
+    brochure: 3,
+    rack: 2,
+    pocket: 7,
+    capacity: 6,
+    fee: 3,
+    starts_on: 0,
+    ends_on: 29,
+  },
+  Booking { id: 8, brochure: 2, rack: 2, pocket: 7, capacity: 6, fee: 2, starts_on: 30 },
 ]
 
 // There's enough stock for a few visits, so that some pockets are filled and some can't be.
@@ -49,7 +78,7 @@ fn set_up() -> Network {
     body = json.object()
       .put("brochure_id", booking.brochure)
       .put("rack_id", booking.rack)
-      .put("pocket", booking.id)
+      .put("pocket", booking.pocket)
       .put("capacity", booking.capacity)
       .put("daily_fee_cents", booking.fee)
       .put("starts_on", date(booking.starts_on))
@@ -123,7 +152,10 @@ fn Run.take_step(edit self) {
       ends_on = bookings[at].starts_on + @below(130)
       after.bookings[at].ends_on = ends_on
       body = json.object().put("ends_on", date(ends_on)).finish()
-      @settle(admin().put("/bookings/{at + 1}/end", body), after)
+      reply = admin().put("/bookings/{at + 1}/end", body)
+      is_sold =
+        after.sharers_of(bookings[at]).any(each => after.bookings[at].is_paid_on(each.starts_on))
+      if is_sold { expect reply.status() == 409 } else { @settle(reply, after) }
     }
     :visit => @visit()
     :undo => @undo()
@@ -162,7 +194,7 @@ fn Run.visit(edit self) {
   var after = copy @network
   id = if reply.status() == 201 { reply.int_at("id") } else { 0 }
   after.visits.push(Visit { id, rack, day, counts })
-  refusal = counts.filter_map(count => @network.refusal_of(day, count)).first()
+  refusal = counts.filter_map(count => @network.refusal_of(day, count, counts)).first()
   @settle(reply, after, refusal)
 }
 

@@ -10,6 +10,7 @@ pub data Booking {
   id: Int,
   brochure: Int,
   rack: Int,
+  pocket: Int,
   capacity: Int,
   fee: Int,
   starts_on: Int,
@@ -34,6 +35,13 @@ pub data Network {
 
 pub fn Booking.is_paid_on(self, day: Int) -> Bool {
   day >= @starts_on and not (@ends_on is some(last) and day > last)
+}
+
+// The other bookings of the same pocket.
+pub fn Network.sharers_of(self, booking: Booking) -> List<Booking> {
+  @bookings.filter(each => {
+    each.id != booking.id and each.rack == booking.rack and each.pocket == booking.pocket
+  })
 }
 
 // ## Stock
@@ -150,8 +158,8 @@ fn Pocket.count(edit self, day: Int, days_unseen: Int, lines: [Line]) {
   }
 }
 
-// Why a count on this day has to be refused, apart from the stock.
-pub fn Network.refusal_of(self, day: Int, count: Count) -> Text? {
+// Why one of a visit's counts has to be refused, apart from the stock.
+pub fn Network.refusal_of(self, day: Int, count: Count, visit: [Count]) -> Text? {
   booking = @bookings[count.booking_id - 1]
   pocket = @pocket(booking)
   if day < booking.starts_on { return "not_started" }
@@ -161,6 +169,13 @@ pub fn Network.refusal_of(self, day: Int, count: Count) -> Text? {
   for line in count.editions.filter(each => each.added > 0) {
     if day > (@editions[line.edition_id - 1].withdrawn_on else day) { return "withdrawn" }
     if not booking.is_paid_on(day) { return "ended" }
+  }
+
+  for sharer in @sharers_of(booking) {
+    shared = @pocket(sharer)
+    is_counted = visit.any(each => each.booking_id == sharer.id)
+      or shared.findings.any(each => each.day >= day)
+    if not is_counted and not shared.contents.is_empty() { return "uncounted_booking" }
   }
 
   none

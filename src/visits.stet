@@ -7,7 +7,7 @@ import server/db { Page, Tx }
 import server/http { Created }
 import server/row
 import server/verbs { Verbs }
-import ./access { Employee, Reach, RouteWorker }
+import ./access { Bookings, Employee, Reach, RouteWorker }
 import ./api { Paging }
 import ./brochures { Edition }
 import ./calendar { GivenDate }
@@ -48,8 +48,7 @@ fn record_visit(worker: RouteWorker, edit tx: Tx, id: Int, visit: NewVisit) -> C
   booking_ids = visit.pockets.map(new => new.booking_id)
   error.check(are_distinct(booking_ids), "a booking is listed twice")
   api.must_exist(edit tx, worker.reach.racks(), id)
-  visited = worker.reach.bookings().where("rack_id = {id} and id = any({booking_ids})")
-  known = pockets.load(edit tx, worker.reach, visited)
+  known = pockets.load(edit tx, worker.reach, sharing_pockets(worker.reach, id, booking_ids))
   brochure_ids = known.map(pocket => pocket.booking.brochure_id)
   editions = brochures.editions_of(edit tx, worker.reach, brochure_ids)
 
@@ -64,6 +63,7 @@ fn record_visit(worker: RouteWorker, edit tx: Tx, id: Int, visit: NewVisit) -> C
       else fail error.not_found("booking {new.booking_id} isn't in this rack")
     check_day(pocket, day)
     check_lines(pocket, day, editions.get(pocket.booking.brochure_id) else [], new.editions)
+    check_other_bookings(pocket, day, known, booking_ids)
 
     days = time.days_between(pocket.unseen_since(), day)
     count = pickup.count(pocket.left_behind, days, pocket.rate, new.editions)
@@ -77,6 +77,14 @@ fn record_visit(worker: RouteWorker, edit tx: Tx, id: Int, visit: NewVisit) -> C
   _ = tx.insert_all(worker.edition_counts(), lines)
   stock.record(edit tx, worker.stock_days(), stock_entries(day, lines.map(saved => saved.line)))
   Created(Recorded { id: visit_id, pockets: counts.map(saved => saved.finding()) })
+}
+
+// These bookings of a rack, and any others of the same pockets.
+fn sharing_pockets(reach: Reach, rack_id: Int, booking_ids: [Int]) -> sql.Rows<Bookings> {
+  reach.bookings().where("""
+    rack_id = {rack_id} and pocket in (
+      select listed.pocket from {reach.bookings()} listed where listed.id = any({booking_ids}))
+    """)
 }
 
 fn SavedCount.finding(self) -> Finding {
@@ -134,6 +142,19 @@ fn check_lines(pocket: Pocket, day: Date, editions: [Edition], lines: [Line]) {
 
     if pocket.booking.ends_on is some(ends_on) and day > ends_on {
       fail error.conflict("booking {id} had ended, so nothing can be added", code: "ended")
+    }
+  }
+}
+
+// Likewise when a pocket changes hands: the last booking's copies can't be pulled out unmentioned.
+fn check_other_bookings(pocket: Pocket, day: Date, in_rack: [Pocket], listed_ids: [Int]) {
+  for other in in_rack {
+    if other.booking.pocket != pocket.booking.pocket or other.left_behind == 0 { continue }
+    if other.unseen_since() < day and not listed_ids.has(other.booking.id) {
+      fail error.conflict(
+        "booking {other.booking.id} was left with copies in pocket {other.booking.pocket}, so count it too",
+        code: "uncounted_booking",
+      )
     }
   }
 }
