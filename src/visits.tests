@@ -76,9 +76,14 @@ test "when a pocket changes hands, the last client's copies have to be counted o
 
     refused = museum.visit("2027-01-11", [fill])
     expect refused.status() == 409 and refused.text_at("code") == "uncounted_booking"
-    zoo.hotel.record("2027-01-11", [Line { ..zoo.line(found: 80), thrown_away: 80 }])
+    zoo.hotel.record("2027-01-11", [Line { ..zoo.line(found: 80), thrown_away: 70 }])
     museum.record("2027-01-11", [fill])
     expect admin().get("/clients/1/report").int_at("total.taken") == 20
+
+    // The pocket now holds both brochures, so neither can be counted alone.
+    for (spot, line) in [(museum, Line { ..fill, found: 40 }), (zoo.hotel, zoo.line(found: 5))] {
+      expect spot.visit("2027-01-12", [line]).text_at("code") == "uncounted_booking"
+    }
   })
 }
 
