@@ -19,6 +19,16 @@ test "only a manager hands out tokens, and a token ends when it's replaced or re
   })
 }
 
+test "the admin's token is a setting, so a request to revoke or replace it is refused" {
+  with_server(() => {
+    for reply in [admin().delete("/accounts/1/token"), admin().post("/accounts/1/token", "")] {
+      expect reply.status() == 409 and reply.text_at("code") == "admin_token"
+    }
+
+    expect admin().get("/accounts").status() == 200
+  })
+}
+
 test "an advertiser's account belongs to one client, and sees no other" {
   with_server(() => {
     (_, museum) = (add_client("Zoo"), add_client("Museum"))
