@@ -29,6 +29,25 @@ test "the admin's token is a setting, so a request to revoke or replace it is re
   })
 }
 
+test "a token stops working exactly when a manager is told that it's revoked or replaced" {
+  with_server(() => {
+    holders = [
+      admin(),
+      add_advertiser("zoe", add_client("Zoo")),
+      add_employee("wes", "route_worker"),
+      add_employee("wanda", "warehouse"),
+      add_employee("meg", "manager"),
+    ]
+
+    (manager, method) = (add_employee("max", "manager"), each("DELETE", "POST"))
+    expect manager.get("/accounts").int_at("items.size") == holders.size + 1
+    for at, holder in holders {
+      is_done = manager.call(method, "/accounts/{at + 1}/token", "").status() is 201 | 204
+      expect holder.get("/clients").status() == if is_done { 401 } else { 200 }
+    }
+  })
+}
+
 test "an advertiser's account belongs to one client, and sees no other" {
   with_server(() => {
     (_, museum) = (add_client("Zoo"), add_client("Museum"))
