@@ -30,12 +30,12 @@ The public took five a day, so the 40 copies left on May 11 lasted eight days. T
 
 ## Routes
 
-Every route but `/healthz` takes a bearer token. An account's `role` is `manager`, `warehouse`, `route_worker` or `advertiser`, and `ADMIN_TOKEN` is a manager's. A manager may use every route. A `?` marks a field that may be left out, and a `day` is today by default.
+Every route but `/healthz` takes a bearer token. An account's `role` is `manager`, `warehouse`, `route_worker` or `advertiser`, and `ADMIN_TOKEN` is the token of account 1, a manager's. To end that one, change the setting and restart. A manager may use every route. A `?` marks a field that may be left out, and a `day` is today by default.
 
 | Who | Route | Body or query |
 |-|-|-|
 | Manager | `GET`, `POST /accounts` | `name`, `role`, and an advertiser's `client_id` |
-| | `POST`, `DELETE /accounts/:id/token` | Issues a new token, or revokes it |
+| | `POST`, `DELETE /accounts/:id/token` | Issues a new token, or revokes it. Account 1 gets a 409 |
 | | `POST /clients`, `POST /routes` | `name` |
 | | `POST /brochures` | `client_id`, `title`, `reprint_lead_days?` (21) |
 | | `POST /racks`, `PUT /racks/:id` | `route_id`, `location` |

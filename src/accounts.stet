@@ -38,8 +38,18 @@ fn add_account(manager: Manager, edit tx: Tx, new: NewAccount) -> Created<Added>
     """))
 }
 
+fn check_token_is_stored(id: Int) {
+  if id == access.admin_id {
+    fail error.conflict(
+      "to end the admin's token, change ADMIN_TOKEN and restart",
+      code: "admin_token",
+    )
+  }
+}
+
 // The account's last token stops working.
 fn replace_token(manager: Manager, edit tx: Tx, id: Int) -> http.Response {
+  check_token_is_stored(id)
   token = auth.new_token()
   tx.must_change(
     "update {access.managed_accounts(manager)} set token_hash = {token.hash} where id = {id}"
@@ -48,5 +58,6 @@ fn replace_token(manager: Manager, edit tx: Tx, id: Int) -> http.Response {
 }
 
 fn revoke_token(manager: Manager, edit tx: Tx, id: Int) {
+  check_token_is_stored(id)
   tx.must_change("update {access.managed_accounts(manager)} set token_hash = null where id = {id}")
 }

@@ -214,5 +214,15 @@ pub Migrations is db.Schema {
           where edition_id = edition_count.edition_id and day = edition_count.day)
         """,
     ),
+
+    // The admin's token is a setting, so no route would revoke a stored one.
+    db.step(
+      "admin_has_no_stored_token",
+      """
+        update account set token_hash = null where id = 1;
+        alter table account add constraint admin_has_no_stored_token
+          check (id <> 1 or token_hash is null)
+        """,
+    ),
   ]
 }
