@@ -3,7 +3,11 @@
 ## Open questions about the spec
 - **When are brochures "available to deliver"?** We take it to be when the day ends with at least one whole bundle of an edition of that pocket's brochure that isn't withdrawn. Loose copies short of a bundle can't be packed, so they don't count, and nor do the client's other brochures. One bundle is enough to make every empty pocket of that brochure earn a credit.
 - **What is an empty day worth?** We credit the booking's daily fee. The service works credits out from the records, and issues no invoices, so a late or undone record can change a past period's credit.
-- **Is a pocket that holds only a withdrawn edition empty?** We say no. It earns no credit, and what the public takes from it counts as taken. The copies that a worker pulls out never do.
+- **Is a pocket that holds only a withdrawn edition empty?** We say no. It earns no credit, and what the public takes from it counts as taken. The copies that a worker pulls out never do. The spec could also mean that no copy counts as taken once its edition is withdrawn.
+- **Should a renewal carry its copies and rate over?** It doesn't, and a new booking is the only way to change a fee or a capacity. So a renewed pocket that's still full earns a credit until a worker moves its copies to the new booking. The alternative is to let a booking's fee change from a given day.
+- **What is the reprint date of a brochure with no rate?** There's none, unless the stock won't fill its pockets once, and that looks the same as stock that will last. It happens to a new brochure, and to one whose bookings have all been replaced, as for a new season. We could use the ended bookings' rates, or say that it's unknown.
+- **How much should be credited for a pocket that's always found empty?** With no rate it's half of the days, and with a rate that's just too slow it's none, however often that's repeated. Either may be far too little. We could take each further empty visit as a sign of a faster rate.
+- **Should a worker be believed who finds more than was left?** They are, without limit. One stray copy cancels the whole credit of a pocket that was left empty. Stray copies of one edition hide what was taken of another, and returning them adds stock that was never received, which can earn credits. We could refuse or flag such a count.
 
 ## Rules that must always hold
 1. Copies that were thrown away or withdrawn are never counted as taken by the public.
@@ -17,7 +21,7 @@
 **Days**
 - A visit counts as happening at the start of its day. Today is never an empty day yet.
 - Nothing can be recorded for a future day, and no date may be before 2000.
-- An edition is unavailable from the day it's withdrawn, which can't be undone. A visit on that same day may still add it, since the visit may have come first. A new edition doesn't withdraw the old one.
+- An edition is unavailable from the day it's withdrawn, which can't be undone. A visit on that same day may still add it, since the visit may have come first. A withdrawal may be dated before visits that added the edition, and then cancels the credits that its stock had earned since. A new edition doesn't withdraw the old one.
 
 **Bookings**
 - A booking pays for its first and last days. It begins with an empty pocket and no rate, even if the same brochure was there before, so renew one by moving its end.
@@ -41,5 +45,5 @@
 **Reports**
 - Copies count in the period of the visit that counted them. Empty days count in the period in which they fell.
 - A pocket that was left empty, or has never been filled, earns its credit day by day. One that was left with copies earns none until a visit finds it empty.
-- The stock figures and the reprint date are as of today, whatever the period. A reprint that's overdue is dated today. There's no date if the stock will outlast the bookings or ten years.
+- The stock figures and the reprint date are as of today, whatever the period, and count only whole bundles that aren't withdrawn. A reprint that's overdue is dated today. There's no date if the stock will outlast the bookings or ten years.
 - For the reprint date, a pocket with no rate is taken to be like the average of the brochure's other current pockets. Rates are rounded up to a thousandth of a copy a day.

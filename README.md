@@ -54,13 +54,13 @@ Every route but `/healthz` takes a bearer token. An account's `role` is `manager
 | | `GET /clients/:id/bookings` | |
 | Anyone signed in | `GET /clients`, `/brochures`, `/brochures/:id/editions`, `/editions/:id/stock` | An advertiser sees only their own |
 
-A list has `items`, and a `next` to pass as `after` if there are more. A write that's sent again with the same `Idempotency-Key` header is done once, apart from issuing a token.
+A list has `items`, and a `next` to pass as `after` if there are more. A write that's sent again with the same `Idempotency-Key` header within a day is done once, apart from issuing a token.
 
 ## How it estimates
 
 - **Copies taken** are those left at one visit, less those found at the next.
 - **A pocket's rate** is the copies taken over its last six measured gaps between visits, divided by the days on which it had stock. Empty days are left out, and so is a gap that ended empty just as the rate said it would, so neither drags it down.
-- **A pocket that's found empty** ran out when its rate says it would. With no rate, it ran out halfway. If the rate is too slow to explain it, the estimate slides from the day of the visit toward halfway. A pocket that's found empty at every visit never shows its true rate, so visit it sooner once.
+- **A pocket that's found empty** ran out when its rate says it would. With no rate, it ran out halfway. If the rate is too slow to explain it, the estimate slides from the day of the visit toward halfway. A pocket that's found empty at every visit never shows its true rate. Each visit that comes while it still has copies brings the rate closer.
 - **The credit** is the daily fee for each empty, booked day that ended with a whole bundle of the brochure in stock and not withdrawn.
 - **The reprint date** is the day on which the stock will no longer fill the booked pockets, less the brochure's lead time.
 
@@ -71,21 +71,22 @@ A list has `items`, and a `next` to pass as `after` if there are more. A write t
 
 | Rule | Proved | Checked at each commit | Only tested |
 |-|-|-|-|
-| Removed copies aren't taken | A count's copies taken are what was left less what was found, and never below zero. Copies thrown away or returned are neither taken nor left behind. What's left of the editions adds up to what's left in the pocket. A count that leaves out an edition which the pocket holds doesn't pass its check | A count is the sum of its editions' lines. A new one comes after the booking's last, and takes what that one left less what's found. A count can't be edited, and only the last can be deleted | Finding which editions a pocket holds, and adding up a report |
-| Empty days | A pocket found with copies has none, and one left and found empty has all. One whose rate explains it ran out just when that says, and otherwise at most half of the days are empty | A pocket found with copies has none | Working out the rate, and the slide toward halfway |
+| Removed copies aren't taken | A count's copies taken are what was left less what was found, and never below zero. Copies thrown away or returned are neither taken nor left behind. What's left of the editions adds up to what's left in the pocket. A count that leaves out an edition which its booking holds doesn't pass its check | A count is the sum of its editions' lines. A new one comes after the booking's last, and takes what that one left less what's found. A count can't be edited, and only the last can be deleted | Finding which editions a booking holds, that another booking's copies in the same pocket have to be counted, and adding up a report |
+| Empty days | A pocket found with copies has none, and one left and found empty has all. One whose rate explains it ran out just when that says, and otherwise at most half of the days are empty. A gap that ended empty is never measured as slower than the pocket's rate | A pocket found with copies has none | Averaging the gaps into a rate, and the slide toward halfway |
 | Credits | Given a pocket's counts and the stock's history, a day earns the daily fee, once, exactly if it's over, was paid for, stood empty, and ended with a whole bundle that wasn't withdrawn. The credit is never more than the fees for the booked days | | Loading the counts and the history for a period, and the totals |
-| Packing lists | A list's items are whole bundles, of no withdrawn edition, and the routes together get no more than is in stock. None goes short while a bundle is left, and what one gets beyond its need is less than its largest bundle. Older editions are used up first. When one edition's bundles are too few, each route is within one of its exact share. Given a pocket's usable copies and rate, its need is just what will fill it | | Which pockets and copies count toward a route's need, and gathering the items and shortages into lists |
+| Packing lists | A list's items are whole bundles, of no withdrawn edition, and the routes together get no more than is in stock. None goes short while a bundle is left, and what one gets beyond its need is less than its largest bundle. Older editions are used up first. Sharing out an edition whose bundles are too few leaves each route within one of its exact share. Given a pocket's usable copies and rate, its need is just what will fill it | | Which pockets and copies count toward a route's need, that each edition goes through that sharing, and gathering the items and shortages into lists |
 | Stock | A change passes the handlers' check exactly when it leaves no day from its own on below zero | No edition is below zero on any day. Each day's copies delivered and returned are exactly those of the saved visits | That a refusal is a 409, and that a receipt which is sent again under its key counts once |
 | One booking to a pocket, and one count to a day | | A second is refused | |
-| The reprint date | Given what each pocket will use, the stock runs out on the first day that its whole, unwithdrawn bundles won't fill them, or not within ten years. The reprint date is the lead time before that, or today if that has passed. Rates are never rounded down | | Turning bookings into what each pocket will use |
+| The reprint date | Given what each pocket will use, the stock runs out on the first day that its whole, unwithdrawn bundles won't fill them, or not within ten years. The reprint date is the lead time before that, or today if that has passed. Rates are never rounded down. If none of the brochure's current pockets has a rate, only their next filling counts | | Turning bookings into what each pocket will use |
 | Advertisers see only their own, and change nothing | | | Every route is tried as another advertiser. An advertiser's replies are the same, byte for byte, in scenes that differ in the stock, fees and counts of a client who shares their rack |
 
 Ids are given out in order, so the gaps in an advertiser's own show how many clients, brochures, editions, racks and bookings others have.
 
 These tests cover what lies between the proofs:
 - src/history.tests records drawn histories, with late receipts, write-offs, withdrawals, moved ends and undone visits. The server has to accept just the steps that a day-by-day model does, and agree with it on the stock, reports for parts of the period, packing lists and reprint dates.
+- src/removals.tests has a worker forget editions and bookings at random, as pockets change hands. The reports have to show just what the public took.
 - src/database.tests tries to break each of the database's rules above, by plain SQL.
 - src/access.tests sends generated requests to every route, including any that's added later, and fails on a 500. A request that broke one of the rules across rows would get one.
 - test/network.py runs the built program against a simulated public, and holds the reports to what really happened.
 
-With 800 racks, 12,000 pockets and three years of visits, the packing lists took half a second, and a client's report less. With 800 racks and eight workers at once, it records about 50 visits of 15 pockets a second. The database's rules take about a third of that time.
+With 800 racks, 12,000 pockets and three years of visits, the packing lists took half a second. A client's report took about 35 ms for each brochure with 40 pockets, so a second for 30 of them. With 800 racks and eight workers at once, it records about 50 visits of 15 pockets a second. The database's rules take about a third of that time.

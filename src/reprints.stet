@@ -21,8 +21,8 @@ pub fn outlook(supplies: [Supply], booked: [Pocket], lead_days: LeadDays, today:
     booked.filter_map(pocket => demand_of(pocket, today)),
   )
 
-  // A client whose stock will run out is always told, and the printer gets all of its lead time or
-  // else all that's left.
+  // If there's a day on which it runs out, the printer gets all of its lead time or else all that's
+  // left.
   claim match (result.reprint_on, result.runs_out_on) {
     (some(reprint_on), some(runs_out_on)) => {
       time.days_between(reprint_on, runs_out_on)
