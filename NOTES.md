@@ -1,16 +1,12 @@
 # Notes
 
 ## Open questions about the spec
-- **When are brochures "available to deliver"?** We take it to be when the day ends with at least one whole bundle of an edition of that pocket's brochure that isn't withdrawn. Loose copies short of a bundle can't be packed, so they don't count, and nor do the client's other brochures. One bundle is enough to make every empty pocket of that brochure earn a credit.
-- **What is an empty day worth?** We credit the booking's daily fee. The service works credits out from the records, and issues no invoices, so a late or undone record can change a past period's credit.
-- **Is a pocket that holds only a withdrawn edition empty?** We say no. It earns no credit, and what the public takes from it counts as taken. The copies that a worker pulls out never do. The spec could also mean that no copy counts as taken once its edition is withdrawn.
 - **Should a renewal carry its copies and rate over?** It doesn't, and a new booking is the only way to change a fee or a capacity. So a renewed pocket that's still full earns a credit until a worker moves its copies to the new booking. The alternative is to let a booking's fee change from a given day.
 - **What is the reprint date of a brochure with no rate?** There's none, unless the stock won't fill its pockets once, and that looks the same as stock that will last. It happens to a new brochure, and to one whose bookings have all been replaced, as for a new season. We could use the ended bookings' rates, or say that it's unknown.
 - **How much should be credited for a pocket that's always found empty?** With no rate it's half of the days, and with a rate that's just too slow it's none, however often that's repeated. Either may be far too little. We could take each further empty visit as a sign of a faster rate.
-- **Should a worker be believed who finds more than was left?** They are, without limit. One stray copy cancels the whole credit of a pocket that was left empty. Stray copies of one edition hide what was taken of another, and returning them adds stock that was never received, which can earn credits. We could refuse or flag such a count.
 
 ## Rules that must always hold
-1. Copies that were thrown away or withdrawn are never counted as taken by the public.
+1. Copies that a worker throws away or pulls out, as when they're withdrawn, are never counted as taken by the public.
 2. I'm credited for an empty day only if I paid for that day and the network had my brochure to deliver. Each such day is credited, and only once.
 3. A packing list has only whole bundles, never a withdrawn edition, and never more than is in stock.
 4. The stock of an edition is never below zero on any day, and no visit is counted twice.
@@ -31,7 +27,8 @@
 - Any route worker may visit any rack, and may count just some of its pockets.
 - A booking has at most one count a day, and they have to be recorded in date order, from its first day on. After its last day, copies can be counted and removed but not added.
 - A count has to list each edition that was last left in the pocket, even if none was found. If another booking's copies were left there, as when a pocket changes hands, the visit has to count that booking too, unless it has a count on that day or later.
-- If a worker finds more than was left, that's accepted. Nothing counts as taken, no day counts as empty, and the rate doesn't change. A pocket may be filled past its capacity.
+- A worker who finds more than was left is believed, without limit. Nothing counts as taken, no day counts as empty, and the rate doesn't change. A pocket may be filled past its capacity.
+- A pocket that holds only a withdrawn edition isn't empty, and what the public takes from it counts as taken. Copies that a worker pulls out never do.
 - A visit is refused if it delivers copies that weren't in stock, on its day or on a later one.
 - A visit can be undone by its worker or a manager, if none of its bookings has been counted since and the copies that it returned haven't been used.
 - A visit has up to 1,000 pockets, with up to 20 editions in each and 100,000 copies in any one figure.
@@ -43,6 +40,8 @@
 - The oldest edition is packed first. If stock is short, each route gets its part of an edition's bundles, in proportion to how many it needs and to within one, and the rounding favors routes with older racks.
 
 **Reports**
+- A brochure is available on a day that ends with one whole bundle of an edition that isn't withdrawn. Loose copies don't count, and nor do the client's other brochures. One bundle is enough for all of its empty pockets.
+- An empty day is worth its fee. Credits are worked out from the records, and there are no invoices, so a late or undone record can change a past period's credit.
 - Copies count in the period of the visit that counted them. Empty days count in the period in which they fell.
 - A pocket that was left empty, or has never been filled, earns its credit day by day. One that was left with copies earns none until a visit finds it empty.
 - The stock figures and the reprint date are as of today, whatever the period, and count only whole bundles that aren't withdrawn. A reprint that's overdue is dated today. There's no date if the stock will outlast the bookings or ten years.
