@@ -2,6 +2,7 @@
 // and clock. The clock starts on 2027-03-01.
 import json
 import keys { FakeKeys }
+import time { Date }
 import server/db { Schema }
 import server/scenarios { Reply, TestClient, as_user }
 import server/test_db
@@ -139,4 +140,75 @@ pub fn busy_zoo(copies: Int) -> Zoo {
   }
 
   zoo
+}
+
+// The date this many days after a scene's today.
+pub fn in_days(days: Int) -> Date {
+  Date { year: 2027, month: 3, day: 1 }.plus_days(days) else panic("it's within a few years")
+}
+
+pub fn move_end(booking_id: Int, day: Int) -> Reply {
+  admin().put("/bookings/{booking_id}/end", json.object().put("ends_on", in_days(day)).finish())
+}
+
+pub fn set_fee(booking_id: Int, from: Int, cents: Int) -> Reply {
+  body = json.object().put("from", in_days(from)).put("daily_fee_cents", cents).finish()
+  admin().post("/bookings/{booking_id}/fees", body)
+}
+
+pub fn set_capacity(booking_id: Int, capacity: Int) -> Reply {
+  admin().put("/bookings/{booking_id}/capacity", json.object().put("capacity", capacity).finish())
+}
+
+// A client with one brochure, and a rack on a route of its own. Its days are counted from today.
+pub data Ferry { client: Int, brochure: Int, edition: Int, route: Int, rack: Int }
+
+// Nothing is booked yet. 2,000 copies came on day -100, in bundles of 25.
+pub fn set_up_ferry() -> Ferry {
+  client = add_client("Ferry")
+  brochure = add_brochure(client, "Timetable")
+  edition = add_edition(brochure, "Winter")
+  receive(edition, "{in_days(-100)}", 2000)
+  route = add_route("Harbor")
+  Ferry { client, brochure, edition, route, rack: add_rack(route, "Pier") }
+}
+
+// The pocket holds 100 copies, and costs 30 cents a day.
+pub fn Ferry.try_booking(self, from: Int, to: Int? = none, pocket: Int = 1) -> Reply {
+  body = json.object()
+    .put("brochure_id", @brochure)
+    .put("rack_id", @rack)
+    .put("pocket", pocket)
+    .put("capacity", 100)
+    .put("daily_fee_cents", 30)
+    .put("starts_on", in_days(from))
+    .put("ends_on", to.map(day => in_days(day)))
+  admin().post("/bookings", body.finish())
+}
+
+pub fn Ferry.book(self, from: Int = -100, to: Int? = none, pocket: Int = 1) -> Spot {
+  Spot { route: @route, rack: @rack, booking: @try_booking(from, to, pocket).int_at("id") }
+}
+
+// Brings the pocket to 100 copies, and returns the empty days that the visit found.
+pub fn Ferry.fill(self, spot: Spot, day: Int, found: Copies = 0) -> Int {
+  line = Line { edition_id: @edition, found, added: 100 - found }
+  spot.visit("{in_days(day)}", [line]).int_at("pockets.0.empty_days")
+}
+
+pub fn Ferry.report(self, query: Str = "") -> Reply {
+  admin().get("/clients/{@client}/report{query}")
+}
+
+// The copies taken, the empty days, the credited days and the credit in cents.
+pub fn Ferry.totals(self, query: Str = "") -> List<Int> {
+  report = @report(query)
+  ["taken", "empty_days", "credited_days", "credit_cents"].map(name => {
+    report.int_at("total.{name}")
+  })
+}
+
+// A field of the rack's first pocket.
+pub fn Ferry.pocket(self, field: Str) -> Text {
+  admin().get("/racks/{@rack}/pockets").json_at("pockets.0.{field}")
 }
