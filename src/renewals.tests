@@ -1,7 +1,11 @@
 // A booking that carries on under new terms is the same pocket, with the same copies in it.
+import json { Json }
 import keys
+import random
+import sim
 import server/scenarios
-import ./scenes { admin, move_end, set_capacity, set_fee, set_up_ferry, with_server }
+import ./rules/pickup { Copies }
+import ./scenes { Ferry, Spot, admin, move_end, set_capacity, set_fee, set_up_ferry, with_server }
 
 with scenarios, Keys, KeyChecks = scenes.test_keys()
 
@@ -26,5 +30,51 @@ test "a stocked pocket that's renewed earns no credit, and keeps its copies and 
 
     expect set_capacity(spot.booking, 150).status() == 204
     expect ferry.pocket("copies_needed") == "62" and bundles_packed() == 3
+  })
+}
+
+// Tries to carry on from `day` under a second booking, either at once or by closing a gap. If the
+// server refuses, the manager carries on with the first.
+fn renew(ferry: Ferry, spot: Spot, day: Int, leaves_gap: Bool) {
+  expect move_end(spot.booking, if leaves_gap { day - 2 } else { day - 1 }).status() == 204
+  second = ferry.try_booking(from: day)
+  if second.status() == 201 {
+    if move_end(spot.booking, day - 1).status() == 204 { return }
+    expect admin().delete("/bookings/{second.int_at("id")}").status() == 204
+  }
+
+  expect move_end(spot.booking, 365).status() == 204
+}
+
+// All that's known of the pocket, apart from its price and its need.
+fn display(ferry: Ferry) -> (List<Int>, List<PocketView>) {
+  rack = json.decode<RackView>(admin().get("/racks/{ferry.rack}/pockets").body)
+  (copy ferry.totals()[..3], rack.pockets)
+}
+
+data Held { copies: Int }
+data PocketView { contents: List<Held>, copies_per_day: json.RawJson? }
+data RackView is Json { pockets: List<PocketView> }
+
+// Two clients' pockets get the same visits. Only one of them is ever renewed.
+test "renewals, fees and capacities never change the copies taken, the empty days or a rate" (
+  seed: sim.Seed,
+) {
+  set_time_limit(120s)
+  with_server(() => {
+    (renewed, twin) = (set_up_ferry(), set_up_ferry())
+    (spot, twin_spot) = (renewed.book(), twin.book())
+    var rng = random.new(seed), day = -100
+    for _ in 0..6 {
+      found: Copies = if rng.below(2) == 0 { 0 } else { rng.below(100) }
+      expect renewed.fill(spot, day, found) == twin.fill(twin_spot, day, found)
+      day += 2 + rng.below(14)
+
+      renew(renewed, spot, day, leaves_gap: rng.below(2) == 0)
+      expect display(renewed) == display(twin)
+      expect set_fee(spot.booking, from: rng.below(120) - 100, cents: rng.below(90)).status() == 204
+      expect set_capacity(spot.booking, 1 + rng.below(200)).status() == 204
+      expect display(renewed) == display(twin)
+    }
   })
 }
