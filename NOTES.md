@@ -7,7 +7,7 @@
 
 ## Rules that must always hold
 1. Copies that a worker throws away or pulls out, as when they're withdrawn, are never counted as taken by the public.
-2. I'm credited for an empty day only if I paid for that day and the network had my brochure to deliver. Each such day is credited, and only once.
+2. I'm credited for an empty day only if I paid for that day and the network had my brochure to deliver. Each such day earns the fee that held on that day, once.
 3. A packing list has only whole bundles, never a withdrawn edition, and never more than is in stock.
 4. The stock of an edition is never below zero on any day, and no visit is counted twice.
 5. A pocket is never sold to two clients for the same day.
@@ -21,7 +21,8 @@
 
 **Bookings**
 - A booking pays for its first and last days. It begins with an empty pocket and no rate, even if the same brochure was there before, so renew one by moving its end.
-- A booking can be deleted only until it has been counted.
+- A changed fee holds from its day, past or future, until the next change, so it can change a past period's credit. A second change for the same day replaces the first. A change can't be dated before the booking starts. One after its end is kept, in case the end moves.
+- A booking can be deleted only until it has been counted. Its fee changes go with it.
 
 **Visits**
 - Any route worker may visit any rack, and may count just some of its pockets.

@@ -41,6 +41,7 @@ Every route but `/healthz` takes a bearer token. An account's `role` is `manager
 | | `POST /racks`, `PUT /racks/:id` | `route_id`, `location` |
 | | `POST /bookings` | `brochure_id`, `rack_id`, `pocket`, `capacity`, `daily_fee_cents`, `starts_on`, `ends_on?` |
 | | `PUT /bookings/:id/end` | `ends_on` |
+| | `POST /bookings/:id/fees` | `from`, `daily_fee_cents` |
 | | `DELETE /bookings/:id` | |
 | Warehouse | `POST /brochures/:id/editions` | `name`, `bundle_size` |
 | | `POST /editions/:id/receipts`, `/editions/:id/write-offs` | `copies`, `day?` |
@@ -51,7 +52,7 @@ Every route but `/healthz` takes a bearer token. An account's `role` is `manager
 | | `GET /racks/:id/pockets` | What each pocket was left with, its rate and its need |
 | | `GET /routes`, `/racks`, `/racks/:id/visits`, `/visits/:id` | `/racks` takes `route_id?` |
 | Advertiser | `GET /clients/:id/report` | `from?`, `to?`, both included |
-| | `GET /clients/:id/bookings` | |
+| | `GET /clients/:id/bookings` | Each has its `daily_fee_cents` as booked, and its `fee_changes` by date |
 | Anyone signed in | `GET /clients`, `/brochures`, `/brochures/:id/editions`, `/editions/:id/stock` | An advertiser sees only their own |
 
 A list has `items`, and a `next` to pass as `after` if there are more. A write that's sent again with the same `Idempotency-Key` header within a day is done once, apart from issuing a token.
@@ -62,7 +63,7 @@ A list has `items`, and a `next` to pass as `after` if there are more. A write t
 - **A pocket's rate** is the copies taken over its last six measured gaps between visits, divided by the days on which it had stock. Empty days are left out, and so is a gap that ended empty just as the rate said it would, so neither drags it down.
 - **A pocket that's found empty** ran out when its rate says it would. With no rate, it ran out halfway. If the rate is too slow to explain it, the estimate slides from the day of the visit toward halfway. A pocket that's found empty at every visit never shows its true rate. Each visit that comes while it still has copies brings the rate closer.
 - **A worker who finds more than was left** is believed, so a miscount or a stray copy can change credits and stock. One copy found in a pocket that was left empty cancels that gap's whole credit. Stray copies of one edition hide what was taken of another. Returning them adds stock that was never received, which can be packed and can earn credits. Undo the visit to correct it.
-- **The credit** is the daily fee for each empty, booked day that ended with a whole bundle of the brochure in stock and not withdrawn.
+- **The credit** is that day's fee for each empty, booked day that ended with a whole bundle of the brochure in stock and not withdrawn.
 - **The reprint date** is the day on which the stock will no longer fill the booked pockets, less the brochure's lead time.
 
 ## What's proved, checked and tested

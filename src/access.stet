@@ -146,6 +146,9 @@ Racks is tables.Shared { name = "rack" }
 pub type Bookings {}
 Bookings is tables.Shared { name = "booking" }
 
+pub type FeeChanges {}
+FeeChanges is tables.Shared { name = "fee_change" }
+
 pub type Visits {}
 Visits is tables.Shared { name = "visit" }
 
@@ -187,6 +190,12 @@ pub fn Reach.bookings(self) -> sql.Rows<Bookings> {
   rows.where("brochure_id in (select brochure.id from {@brochures()})")
 }
 
+pub fn Reach.fee_changes(self) -> sql.Rows<FeeChanges> {
+  rows = FeeChanges.rows().read_only()
+  if @client_id is none { return rows }
+  rows.where("booking_id in (select booking.id from {@bookings()})")
+}
+
 pub fn Reach.racks(self) -> sql.Rows<Racks> {
   rows = Racks.rows().read_only()
   if @client_id is none { return rows }
@@ -222,6 +231,8 @@ pub fn managed_routes(_: Manager) -> Changeable<Routes> { Routes.rows() }
 pub fn managed_racks(_: Manager) -> Changeable<Racks> { Racks.rows() }
 
 pub fn managed_bookings(_: Manager) -> Changeable<Bookings> { Bookings.rows() }
+
+pub fn managed_fee_changes(_: Manager) -> Changeable<FeeChanges> { FeeChanges.rows() }
 
 pub fn Storekeeper.editions(self) -> Changeable<Editions> { Editions.rows() }
 

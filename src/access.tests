@@ -19,6 +19,8 @@ fn set_up_customer(name: Str) -> Customer {
   spot = scenes.add_spot(brochure, "{name}'s hotel")
   spot.record("2027-02-{day}", [Line { edition_id: edition, found: 0, added: 50 }])
 
+  expect scenes.set_fee(spot.booking, from: -50 + client, cents: 40).status() == 204
+
   // Generated requests start from these. This visit is undone, so that it works if it's sent again.
   line = Line { edition_id: edition, found: 20, thrown_away: 1, returned: 1, added: 1 }
   visit = spot.visit("2027-02-{client + 10}", [line]).int_at("id")
@@ -111,6 +113,7 @@ test "each kind of employee is refused the others' work" {
       ("POST", "/racks"),
       ("POST", "/bookings"),
       ("PUT", "/bookings/1/end"),
+      ("POST", "/bookings/1/fees"),
       ("DELETE", "/bookings/1"),
     ] {
       for employee in [worker, keeper] { expect employee.call(method, path, "").status() == 403 }

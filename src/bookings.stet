@@ -1,13 +1,14 @@
 // A booking puts one brochure in one pocket of a rack, for a daily fee. The database refuses two
 // that share a pocket on any day, and the reply is then a 409.
 import error
+import format { Flat }
 import json { Json }
 import sql { Row }
 import time { Date }
 import server/db { Page, Tx }
 import server/http { Created }
 import server/verbs { Verbs }
-import ./access { ClientReader, Manager }
+import ./access { ClientReader, Manager, Reach }
 import ./api { Added, Paging }
 import ./calendar { GivenDate }
 
@@ -15,6 +16,7 @@ pub fn add_routes(edit router: http.Router<Text>) {
   router.query("GET /clients/:client_id/bookings", list_bookings)
   router.change("POST /bookings", book)
   router.change("PUT /bookings/:id/end", set_end)
+  router.change("POST /bookings/:id/fees", change_fee)
   router.change("DELETE /bookings/:id", cancel)
 }
 
@@ -22,7 +24,7 @@ type PocketNumber = Int where 1 <= it <= 1000
 pub type Capacity = Int where 1 <= it <= 100_000
 pub type Fee = Int where 0 <= it <= 100_000_000
 
-// Its first and last days are both paid for.
+// Its first and last days are both paid for. `daily_fee_cents` holds until its first FeeChange.
 pub data Booking {
   id: Int,
   brochure_id: Int,
@@ -39,8 +41,34 @@ pub Booking is Row
 
 pub fn Booking.runs_on(self, day: Date) -> Bool { @starts_on <= day <= (@ends_on else day) }
 
-fn list_bookings(reader: ClientReader, edit tx: Tx, paging: Paging) -> Page<Booking> {
-  tx.page<Booking>(reader.reach.bookings(), "id", paging.page())
+// The fee holds from that day until the booking's next change.
+pub data FeeChange { from: GivenDate, daily_fee_cents: Fee }
+FeeChange is Json
+FeeChange is Row { from as "starts_on" }
+
+data SavedFee is Row { booking_id: Int, change: FeeChange }
+
+// Each booking's changes, by date.
+pub fn fee_changes_of(edit tx: Tx, reach: Reach, booking_ids: [Int]) -> Map<Int, List<FeeChange>> {
+  rows = tx.all<SavedFee>("""
+    select * from {reach.fee_changes()} where booking_id = any({booking_ids}) order by starts_on
+    """)
+
+  var changes = Map<Int, List<FeeChange>>()
+  for row in rows { changes.get_or_insert(row.booking_id, []).push(row.change) }
+  changes
+}
+
+data BookingView is Json { booking: Flat<Booking>, fee_changes: List<FeeChange> }
+
+fn list_bookings(reader: ClientReader, edit tx: Tx, paging: Paging) -> Page<BookingView> {
+  page = tx.page<Booking>(reader.reach.bookings(), "id", paging.page())
+  changes = fee_changes_of(edit tx, reader.reach, page.items.map(booking => booking.id))
+  items = page.items.map(booking => {
+    BookingView { booking: Flat(booking), fee_changes: changes.get(booking.id) else [] }
+  })
+
+  Page { items, next: page.next }
 }
 
 data NewBooking is Json {
@@ -76,6 +104,17 @@ fn set_end(manager: Manager, edit tx: Tx, id: Int, end: End) {
   bookings = access.managed_bookings(manager)
   check_order(error.found(tx.find<Booking>(bookings, id)).starts_on, end.ends_on)
   tx.must_change("update {bookings} set ends_on = {end.ends_on} where id = {id}")
+}
+
+// A change after the booking's end is kept, in case the end moves.
+fn change_fee(manager: Manager, edit tx: Tx, id: Int, change: FeeChange) {
+  booking = error.found(tx.find<Booking>(access.managed_bookings(manager), id))
+  error.check(booking.starts_on <= change.from, "a fee can't change before its booking starts")
+  tx.execute("""
+    insert into {access.managed_fee_changes(manager)} (booking_id, starts_on, daily_fee_cents)
+    values ({id}, {change.from}, {change.daily_fee_cents})
+    on conflict (booking_id, starts_on) do update set daily_fee_cents = excluded.daily_fee_cents
+    """)
 }
 
 // For a booking that was a mistake. Once it has been counted, a foreign key refuses this with 409.

@@ -2,7 +2,8 @@ import keys
 import tasks
 import server/scenarios { Reply }
 import ./scenes {
-  add_advertiser, add_brochure, add_client, add_employee, add_rack, add_route, admin, with_server,
+  add_advertiser, add_brochure, add_client, add_employee, add_rack, add_route, admin, in_days,
+  move_end, set_fee, set_up_ferry, with_server,
 }
 
 with scenarios, Keys, KeyChecks = scenes.test_keys()
@@ -59,5 +60,52 @@ test "only a manager and the client see what the client pays" {
     expect admin().get("/clients/3/bookings").status() == 404
     expect add_employee("wes", "route_worker").get("/clients/1/bookings").status() == 403
     expect add_employee("wanda", "warehouse").get("/clients/1/bookings").status() == 403
+  })
+}
+
+test "a fee holds from its day until the next change, and a second for that day replaces it" {
+  with_server(() => {
+    ferry = set_up_ferry()
+    id = ferry.book(from: -10).booking
+    expect admin().get("/clients/1/bookings").json_at("items.0.fee_changes") == "[]"
+    for (from, cents) in [(-2, 0), (-4, 50), (-4, 40)] {
+      expect set_fee(id, from, cents).status() == 204
+    }
+
+    expect ferry.totals() == [0, 10, 10, 260]
+    expect ferry.totals("?from={in_days(-5)}&to={in_days(-3)}") == [0, 3, 3, 110]
+    listed = admin().get("/clients/1/bookings")
+    expect listed.int_at("items.0.daily_fee_cents") == 30
+    expect listed.json_at("items.0.fee_changes")
+      == `[{"from":"2027-02-25","daily_fee_cents":40},{"from":"2027-02-27","daily_fee_cents":0}]`
+    expect admin().delete("/bookings/{id}").status() == 204
+  })
+}
+
+test "a fee can't change before its booking starts, and a change after its end is kept" {
+  with_server(() => {
+    ferry = set_up_ferry()
+    id = ferry.book(to: -50).booking
+    expect set_fee(id, from: -101, cents: 40).status() == 400
+    for cents in [-1, 100_000_001] { expect set_fee(id, from: -40, cents: cents).status() == 400 }
+    expect set_fee(id + 1, from: -40, cents: 40).status() == 404
+    expect set_fee(id, from: -40, cents: 1000).status() == 204
+    expect ferry.totals() == [0, 51, 51, 51 * 30]
+
+    expect set_fee(id, from: -100, cents: 1).status() == 204
+    expect move_end(id, -39).status() == 204
+    expect ferry.totals() == [0, 62, 62, 60 + 2 * 1000]
+  })
+}
+
+test "when two fees are set for a day at once, one of them holds" {
+  with_server(() => {
+    ferry = set_up_ferry()
+    id = ferry.book(from: -1).booking
+    expect tasks.map_index(2, i => set_fee(id, from: -1, cents: 40 + i).status()) == [204, 204]
+    listed = admin().get("/clients/1/bookings")
+    cents = listed.int_at("items.0.fee_changes.0.daily_fee_cents")
+    expect listed.int_at("items.0.fee_changes.size") == 1 and cents is 40 | 41
+    expect ferry.totals() == [0, 1, 1, cents]
   })
 }

@@ -224,5 +224,15 @@ pub Migrations is db.Schema {
           check (id <> 1 or token_hash is null)
         """,
     ),
+    db.step(
+      "create_fee_change",
+      """
+        create table fee_change (
+          booking_id bigint not null references booking on delete cascade,
+          starts_on date not null,
+          daily_fee_cents bigint not null,
+          primary key (booking_id, starts_on))
+        """,
+    ),
   ]
 }

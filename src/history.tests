@@ -98,9 +98,10 @@ fn set_up() -> Network {
 
 // ## Steps
 
-type Step = receive | write_off | withdraw | move_end | visit | undo
+type Step = receive | write_off | withdraw | move_end | change_fee | visit | undo
 
 const steps: List<Step> = [:receive, :receive, :write_off, :write_off, :withdraw, :move_end, :undo]
+  + [:change_fee, :change_fee]
   + [:visit, :visit, :visit, :visit, :visit, :visit, :visit, :visit]
 
 // One history, and its next choices.
@@ -156,6 +157,17 @@ fn Run.take_step(edit self) {
       is_sold =
         after.sharers_of(bookings[at]).any(each => after.bookings[at].is_paid_on(each.starts_on))
       if is_sold { expect reply.status() == 409 } else { @settle(reply, after) }
+    }
+    :change_fee => {
+      // Days are ten apart, so that some changes replace others.
+      (at, from, cents) = (@below(bookings.size), 10 * @below(11), @below(500))
+      after.bookings[at].fee_changes[from] = cents
+      reply = scenes.set_fee(at + 1, from - today, cents)
+      if from < bookings[at].starts_on {
+        expect reply.status() == 400
+      } else {
+        @settle(reply, after)
+      }
     }
     :visit => @visit()
     :undo => @undo()
@@ -329,7 +341,7 @@ test "the server agrees with a day-by-day model, whatever is recorded" (seed: si
   with_server(() => {
     var run = Run { network: set_up(), rng: random.new(seed) }
     for _ in 0..4 {
-      for _ in 0..15 { run.take_step() }
+      for _ in 0..17 { run.take_step() }
       run.check()
     }
   })

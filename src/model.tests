@@ -15,6 +15,7 @@ pub data Booking {
   fee: Int,
   starts_on: Int,
   ends_on: Int? = none,
+  fee_changes: Map<Int, Int> = Map(),  // The new fee, by its first day.
 }
 
 // A receipt or a write-off.
@@ -35,6 +36,12 @@ pub data Network {
 
 pub fn Booking.is_paid_on(self, day: Int) -> Bool {
   day >= @starts_on and not (@ends_on is some(last) and day > last)
+}
+
+fn Booking.fee_on(self, day: Int) -> Int {
+  var fee = @fee
+  for earlier in @starts_on..=day { fee = @fee_changes.get(earlier) else fee }
+  fee
 }
 
 // The other bookings of the same pocket.
@@ -211,7 +218,7 @@ pub fn Network.figures(self, bookings: [Booking], from: Int, to: Int) -> Figures
       figures.empty_days += 1
       if not deliverable.has(day) { continue }
       figures.credited_days += 1
-      figures.credit_cents += booking.fee
+      figures.credit_cents += booking.fee_on(day)
     }
   }
 

@@ -35,6 +35,7 @@ fn share_rack(zoo: Zoo, brochure: Int, affairs: Affairs) -> Reply {
     .put("starts_on", "2027-01-01")
     .put("ends_on", affairs.ends_on)
   booking = add(admin(), "/bookings", terms.finish())
+  expect scenes.set_fee(booking, from: -40, cents: affairs.fee + 1).status() == 204
 
   (found, thrown_away) = (affairs.found, affairs.thrown_away)
   for (day, ours, theirs) in [

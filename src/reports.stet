@@ -9,12 +9,12 @@ import server/http
 import server/verbs { Verbs }
 import ./access { ClientReader, Reach }
 import ./api
-import ./bookings { Booking }
+import ./bookings { Booking, FeeChange }
 import ./brochures { Brochure }
 import ./calendar { GivenDate }
 import ./pockets { Pocket }
 import ./reprints { Outlook }
-import ./rules/credit { Availability, Credit, EditionHistory, Span }
+import ./rules/credit { Availability, Credit, EditionHistory, Fees, NewFee, Span }
 import ./stock { Stocked }
 
 pub fn add_routes(edit router: http.Router<Text>) {
@@ -112,6 +112,7 @@ fn by_location(
   availability = load_availability(edit tx, reach, brochure_id, possible)
   counted = load_counted(edit tx, reach, brochure_id, period)
   gaps = load_gaps(edit tx, reach, brochure_id, period)
+  fee_changes = bookings.fee_changes_of(edit tx, reach, booked.map(pocket => pocket.booking.id))
 
   var locations = Map<Int, Location>()
   for pocket in booked {
@@ -119,7 +120,8 @@ fn by_location(
     was_booked = booking.starts_on <= period.to and period.from <= (booking.ends_on else period.to)
     if not was_booked and not counted.has(booking.id) { continue }
 
-    earned = credit_for(pocket, gaps.get(booking.id) else [], availability, today)
+    fees = fees_of(booking, fee_changes.get(booking.id) else [])
+    earned = credit_for(pocket, fees, gaps.get(booking.id) else [], availability, today)
     figures = Figures {
       ..(counted.get(booking.id) else Figures {}),
       empty_days: earned.empty_days,
@@ -139,6 +141,16 @@ fn by_location(
   locations.values()
 }
 
+fn fees_of(booking: Booking, changes: [FeeChange]) -> Fees {
+  Fees {
+    booked: booking.daily_fee_cents,
+    changes: changes.map(each => NewFee {
+      from: each.from.day_number(),
+      cents: each.daily_fee_cents,
+    }),
+  }
+}
+
 spec fn was_paid_for(day: Int, booking: Booking) -> Bool {
   booking.starts_on.day_number() <= day
     and not (booking.ends_on is some(ends_on) and ends_on.day_number() < day)
@@ -155,17 +167,26 @@ spec fn is_empty_day(day: Int, pocket: Pocket, gaps: [Gap], today: Date) -> Bool
   day < today.day_number() and was_paid_for(day, pocket.booking) and stood_empty(day, pocket, gaps)
 }
 
-fn credit_for(pocket: Pocket, gaps: [Gap], availability: Availability, today: Date) -> Credit {
+fn credit_for(
+  pocket: Pocket,
+  fees: Fees,
+  gaps: [Gap],
+  availability: Availability,
+  today: Date,
+) -> Credit {
   spec days = availability.days()
   claim result.empty_days == days.count(day => is_empty_day(day, pocket, gaps, today))
   claim result.credited_days == days.count(day => {
     is_empty_day(day, pocket, gaps, today) and availability.could_deliver_on(day)
   })
 
-  claim result.cents == result.credited_days * pocket.booking.daily_fee_cents
+  claim result.cents == days.sum(day => {
+    is_credited = is_empty_day(day, pocket, gaps, today) and availability.could_deliver_on(day)
+    if is_credited { fees.on(day) } else { 0 }
+  })
 
   (paid, empty) = (paid_so_far(pocket.booking, today), empty_spells(pocket, gaps, today))
-  availability.credit(paid, pocket.booking.daily_fee_cents, empty)
+  availability.credit(paid, fees, empty)
 }
 
 // Today isn't over, even if TIME_ZONE has been moved west and the latest count is tomorrow's.

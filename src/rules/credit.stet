@@ -1,4 +1,4 @@
-// Which of a pocket's empty days earn a credit.
+// Which of a pocket's empty days earn a credit, and how much.
 import time { DayNumber }
 import ./ledger { Move }
 import ./packing { BundleSize }
@@ -46,6 +46,26 @@ pub spec fn Availability.days(self) -> List<Int> { @period.days() }
 
 pub spec fn Availability.could_deliver_on(self, day: Int) -> Bool { could_deliver(@editions, day) }
 
+pub data NewFee { from: DayNumber, cents: Size }
+
+// A booking's daily fee as it was booked, and its changes by date.
+pub data Fees { booked: Size, changes: List<NewFee> }
+  where every at in 1..changes.size { changes[at - 1].from < changes[at].from }
+
+pub fn Fees.on(self, day: Int) -> Size {
+  claim if @changes.all(change => day < change.from) { result == @booked }
+
+  // A change holds from its own day until the next.
+  claim every change in @changes {
+    if change.from <= day and not @changes.any(next => change.from < next.from <= day) {
+      result == change.cents
+    }
+  }
+
+  begun = @changes.partition_point(change => change.from <= day)
+  if begun == 0 { @booked } else { @changes[begun - 1].cents }
+}
+
 pub data Credit { empty_days: Size, credited_days: Size, cents: Int }
 
 spec fn was_missed(day: Int, paid: Span, empty: [Span]) -> Bool {
@@ -53,19 +73,21 @@ spec fn was_missed(day: Int, paid: Span, empty: [Span]) -> Bool {
 }
 
 // The credit in this period for a pocket that was `paid` for, and stood `empty` at these times.
-pub fn Availability.credit(self, paid: Span, daily_fee_cents: Size, empty: [Span]) -> Credit {
+pub fn Availability.credit(self, paid: Span, fees: Fees, empty: [Span]) -> Credit {
   claim result.empty_days == @period.days().count(day => was_missed(day, paid, empty))
   claim result.credited_days == @period.days().count(day => {
     was_missed(day, paid, empty) and could_deliver(@editions, day)
   })
 
-  claim result.cents == result.credited_days * daily_fee_cents
+  claim result.cents == @period.days().sum(day => {
+    if was_missed(day, paid, empty) and could_deliver(@editions, day) { fees.on(day) } else { 0 }
+  })
 
   // Nobody gets back more than they paid, or is charged for an empty pocket.
-  claim 0 <= result.cents <= max(paid.last + 1 - paid.first, 0) * daily_fee_cents
+  claim 0 <= result.cents <= paid.days().sum(day => fees.on(day))
 
   is_empty = mark_days(@period, empty)
-  var empty_days = 0, credited_days = 0
+  var empty_days = 0, credited_days = 0, cents = 0
   for at, is_available in @by_day {
     invariant empty_days == range_list(@period.first, @period.first + at)
       .count(day => { was_missed(day, paid, empty) })
@@ -78,11 +100,14 @@ pub fn Availability.credit(self, paid: Span, daily_fee_cents: Size, empty: [Span
 
     if is_empty[at] and paid.first <= @period.first + at <= paid.last {
       empty_days += 1
-      if is_available { credited_days += 1 }
+      if is_available {
+        credited_days += 1
+        cents += fees.on(@period.first + at)
+      }
     }
   }
 
-  Credit { empty_days, credited_days, cents: credited_days * daily_fee_cents }
+  Credit { empty_days, credited_days, cents }
 }
 
 // Whether each day of the period is in any of the spans.

@@ -1,5 +1,7 @@
 fn span(first: DayNumber, last: DayNumber) -> Span { Span { first, last } }
 
+fn flat(cents: Size) -> Fees { Fees { booked: cents, changes: [] } }
+
 // A bundle or more is in stock from day 10 to 19, and again from 30 until it's withdrawn on 40.
 const spring = EditionHistory {
   bundle_size: 25,
@@ -9,11 +11,11 @@ const spring = EditionHistory {
 
 test "empty days earn a credit only while there's a bundle that isn't withdrawn" {
   availability = Availability(span(0, 99), [spring])
-  expect availability.credit(span(0, 99), 30, [span(0, 49)])
+  expect availability.credit(span(0, 99), flat(30), [span(0, 49)])
     == Credit { empty_days: 50, credited_days: 20, cents: 600 }
 
   credited = [9, 10, 19, 20, 29, 30, 39, 40].filter(day => {
-    availability.credit(span(0, 99), 30, [span(day, day)]).credited_days == 1
+    availability.credit(span(0, 99), flat(30), [span(day, day)]).credited_days == 1
   })
 
   expect credited == [10, 19, 30, 39]
@@ -27,14 +29,22 @@ test "any edition will do, but loose copies of two don't make a bundle" {
   }
 
   availability = Availability(span(0, 99), [spring, summer])
-  expect availability.credit(span(0, 99), 1, [span(20, 29), span(40, 49)]).credited_days == 5
+  expect availability.credit(span(0, 99), flat(1), [span(20, 29), span(40, 49)]).credited_days == 5
 }
 
 test "a day is credited once, and only if it's paid for and in the period" {
   whole = Availability(span(0, 99), [spring])
-  expect whole.credit(span(0, 99), 1, [span(12, 15), span(10, 13), span(19, 18)]).cents == 6
-  expect whole.credit(span(12, 14), 1, [span(0, 99)]).cents == 3
-  expect Availability(span(15, 31), [spring]).credit(span(0, 99), 1, [span(0, 99)]).cents == 7
-  expect Availability(span(15, 3), [spring]).credit(span(0, 99), 1, [span(0, 99)]).cents == 0
-  expect Availability(span(0, 99), []).credit(span(0, 99), 1, [span(0, 99)]).cents == 0
+  expect whole.credit(span(0, 99), flat(1), [span(12, 15), span(10, 13), span(19, 18)]).cents == 6
+  expect whole.credit(span(12, 14), flat(1), [span(0, 99)]).cents == 3
+  expect Availability(span(15, 31), [spring]).credit(span(0, 99), flat(1), [span(0, 99)]).cents == 7
+  expect Availability(span(15, 3), [spring]).credit(span(0, 99), flat(1), [span(0, 99)]).cents == 0
+  expect Availability(span(0, 99), []).credit(span(0, 99), flat(1), [span(0, 99)]).cents == 0
+}
+
+test "each credited day earns the fee that held on it" {
+  changes: List<NewFee> = [NewFee { from: 12, cents: 100 }, NewFee { from: 25, cents: 10_000 }]
+  fees = Fees { booked: 1, changes }
+  expect [11, 12, 24, 25].map(day => fees.on(day)) == [1, 100, 100, 10_000]
+  expect Availability(span(0, 99), [spring]).credit(span(0, 99), fees, [span(0, 32)])
+    == Credit { empty_days: 33, credited_days: 13, cents: 30_802 }
 }
