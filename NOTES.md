@@ -12,6 +12,7 @@
 4. The stock of an edition is never below zero on any day, and no visit is counted twice.
 5. A pocket is never sold to two clients for the same day.
 6. An advertiser sees only their own figures, and can't change anything.
+7. Changing a fee or a capacity never changes the copies taken, the empty days or a rate.
 
 ## Other rules
 **Days**

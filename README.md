@@ -42,6 +42,7 @@ Every route but `/healthz` takes a bearer token. An account's `role` is `manager
 | | `POST /bookings` | `brochure_id`, `rack_id`, `pocket`, `capacity`, `daily_fee_cents`, `starts_on`, `ends_on?` |
 | | `PUT /bookings/:id/end` | `ends_on` |
 | | `POST /bookings/:id/fees` | `from`, `daily_fee_cents` |
+| | `PUT /bookings/:id/capacity` | `capacity`, which applies at once |
 | | `DELETE /bookings/:id` | |
 | Warehouse | `POST /brochures/:id/editions` | `name`, `bundle_size` |
 | | `POST /editions/:id/receipts`, `/editions/:id/write-offs` | `copies`, `day?` |

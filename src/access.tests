@@ -114,6 +114,7 @@ test "each kind of employee is refused the others' work" {
       ("POST", "/bookings"),
       ("PUT", "/bookings/1/end"),
       ("POST", "/bookings/1/fees"),
+      ("PUT", "/bookings/1/capacity"),
       ("DELETE", "/bookings/1"),
     ] {
       for employee in [worker, keeper] { expect employee.call(method, path, "").status() == 403 }

@@ -17,6 +17,7 @@ pub fn add_routes(edit router: http.Router<Text>) {
   router.change("POST /bookings", book)
   router.change("PUT /bookings/:id/end", set_end)
   router.change("POST /bookings/:id/fees", change_fee)
+  router.change("PUT /bookings/:id/capacity", set_capacity)
   router.change("DELETE /bookings/:id", cancel)
 }
 
@@ -115,6 +116,13 @@ fn change_fee(manager: Manager, edit tx: Tx, id: Int, change: FeeChange) {
     values ({id}, {change.from}, {change.daily_fee_cents})
     on conflict (booking_id, starts_on) do update set daily_fee_cents = excluded.daily_fee_cents
     """)
+}
+
+data NewCapacity is Json { capacity: Capacity }
+
+fn set_capacity(manager: Manager, edit tx: Tx, id: Int, new: NewCapacity) {
+  bookings = access.managed_bookings(manager)
+  tx.must_change("update {bookings} set capacity = {new.capacity} where id = {id}")
 }
 
 // For a booking that was a mistake. Once it has been counted, a foreign key refuses this with 409.

@@ -109,3 +109,35 @@ test "when two fees are set for a day at once, one of them holds" {
     expect ferry.totals() == [0, 1, 1, cents]
   })
 }
+
+test "a new capacity applies at once, within the limits of a booking's" {
+  with_server(() => {
+    ferry = set_up_ferry()
+    (id, other) = (ferry.book().booking, ferry.book(pocket: 2).booking)
+    for capacity in [1, 100_000] {
+      expect scenes.set_capacity(id, capacity).status() == 204
+      expect ferry.pocket("copies_needed") == "{capacity}"
+    }
+
+    for capacity in [0, 100_001] { expect scenes.set_capacity(id, capacity).status() == 400 }
+    expect scenes.set_capacity(other + 1, 50).status() == 404
+    listed = admin().get("/clients/1/bookings")
+    expect listed.int_at("items.0.capacity") == 100_000 and listed.int_at("items.1.capacity") == 100
+  })
+}
+
+test "only a manager changes a fee or a capacity" {
+  with_server(() => {
+    ferry = set_up_ferry()
+    id = ferry.book().booking
+    for caller in [
+      add_employee("wes", "route_worker"),
+      add_employee("wanda", "warehouse"),
+      add_advertiser("fay", ferry.client),
+    ] {
+      fee = `{"from":"2027-01-01","daily_fee_cents":40}`
+      expect caller.post("/bookings/{id}/fees", fee).status() == 403
+      expect caller.put("/bookings/{id}/capacity", `{"capacity":50}`).status() == 403
+    }
+  })
+}

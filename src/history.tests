@@ -98,10 +98,10 @@ fn set_up() -> Network {
 
 // ## Steps
 
-type Step = receive | write_off | withdraw | move_end | change_fee | visit | undo
+type Step = receive | write_off | withdraw | move_end | change_fee | resize | visit | undo
 
 const steps: List<Step> = [:receive, :receive, :write_off, :write_off, :withdraw, :move_end, :undo]
-  + [:change_fee, :change_fee]
+  + [:change_fee, :change_fee, :resize]
   + [:visit, :visit, :visit, :visit, :visit, :visit, :visit, :visit]
 
 // One history, and its next choices.
@@ -168,6 +168,11 @@ fn Run.take_step(edit self) {
       } else {
         @settle(reply, after)
       }
+    }
+    :resize => {
+      (at, capacity) = (@below(bookings.size), 1 + @below(40))
+      after.bookings[at].capacity = capacity
+      @settle(scenes.set_capacity(at + 1, capacity), after)
     }
     :visit => @visit()
     :undo => @undo()
@@ -341,7 +346,7 @@ test "the server agrees with a day-by-day model, whatever is recorded" (seed: si
   with_server(() => {
     var run = Run { network: set_up(), rng: random.new(seed) }
     for _ in 0..4 {
-      for _ in 0..17 { run.take_step() }
+      for _ in 0..18 { run.take_step() }
       run.check()
     }
   })
