@@ -1,7 +1,6 @@
 # Notes
 
 ## Open questions about the spec
-- **Should a renewal carry its copies and rate over?** It doesn't, and a new booking is the only way to change a fee or a capacity. So a renewed pocket that's still full earns a credit until a worker moves its copies to the new booking. The alternative is to let a booking's fee change from a given day.
 - **What is the reprint date of a brochure with no rate?** There's none, unless the stock won't fill its pockets once, and that looks the same as stock that will last. It happens to a new brochure, and to one whose bookings have all been replaced, as for a new season. We could use the ended bookings' rates, or say that it's unknown.
 - **How much should be credited for a pocket that's always found empty?** With no rate it's half of the days, and with a rate that's just too slow it's none, however often that's repeated. Either may be far too little. We could take each further empty visit as a sign of a faster rate.
 
@@ -21,7 +20,8 @@
 - An edition is unavailable from the day it's withdrawn, which can't be undone. A visit on that same day may still add it, since the visit may have come first. A withdrawal may be dated before visits that added the edition, and then cancels the credits that its stock had earned since. A new edition doesn't withdraw the old one.
 
 **Bookings**
-- A booking pays for its first and last days. It begins with an empty pocket and no rate, even if the same brochure was there before, so renew one by moving its end.
+- A booking pays for its first and last days. It begins with an empty pocket and no rate.
+- A new booking gets 409 `renewal` if it directly follows or precedes one of the same brochure in the same pocket, with no day between. So does moving an end to the day before such a booking. Saved pairs stay as they are, and sending the end that one already has isn't a move.
 - A changed fee holds from its day, past or future, until the next change, so it can change a past period's credit. A second change for the same day replaces the first. A change can't be dated before the booking starts. One after its end is kept, in case the end moves.
 - A booking can be deleted only until it has been counted. Its fee changes go with it.
 

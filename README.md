@@ -58,6 +58,8 @@ Every route but `/healthz` takes a bearer token. An account's `role` is `manager
 
 A list has `items`, and a `next` to pass as `after` if there are more. A write that's sent again with the same `Idempotency-Key` header within a day is done once, apart from issuing a token.
 
+To renew a booking, move its end, and change its fee or capacity if need be. Its pocket then keeps its copies and its rate. A second booking of the same brochure in that pocket, with no day between, gets 409 `renewal`. A booking after a lapse still starts empty and with no rate, so it earns credit until a worker fills it, even if the last one's copies are still there.
+
 ## How it estimates
 
 - **Copies taken** are those left at one visit, less those found at the next.

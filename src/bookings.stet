@@ -8,7 +8,7 @@ import time { Date }
 import server/db { Page, Tx }
 import server/http { Created }
 import server/verbs { Verbs }
-import ./access { ClientReader, Manager, Reach }
+import ./access { Bookings, Changeable, ClientReader, Manager, Reach }
 import ./api { Added, Paging }
 import ./calendar { GivenDate }
 
@@ -86,10 +86,25 @@ fn check_order(starts_on: Date, ends_on: Date) {
   error.check(starts_on <= ends_on, "a booking can't end before it starts")
 }
 
+// A booking begins with an empty pocket and no rate. So if it carried straight on from another of
+// the same brochure, it would earn credit for a pocket that's full.
+fn refuse_renewal(edit tx: Tx, adjoining: Changeable<Bookings>) {
+  id = tx.one<Int>("select id from {adjoining} order by starts_on limit 1") else return
+  fail error.conflict(
+    "booking {id} has this brochure in this pocket, with no day between. To renew, keep one booking: move its end with PUT /bookings/:id/end, and change its terms with POST /bookings/:id/fees or PUT /bookings/:id/capacity",
+    code: "renewal",
+  )
+}
+
 fn book(manager: Manager, edit tx: Tx, new: NewBooking) -> Created<Added> {
   if new.ends_on is some(ends_on) { check_order(new.starts_on, ends_on) }
   api.must_exist(edit tx, access.managed_brochures(manager), new.brochure_id)
   api.must_exist(edit tx, access.managed_racks(manager), new.rack_id)
+  refuse_renewal(edit tx, access.managed_bookings(manager).where("""
+    brochure_id = {new.brochure_id} and rack_id = {new.rack_id} and pocket = {new.pocket}
+      and (ends_on + 1 = {new.starts_on} or starts_on - 1 = {new.ends_on})
+    """))
+
   api.created(tx.execute_one<Added>("""
     insert into {access.managed_bookings(manager)}
       (brochure_id, rack_id, pocket, capacity, daily_fee_cents, starts_on, ends_on)
@@ -103,7 +118,16 @@ data End is Json { ends_on: GivenDate }
 
 fn set_end(manager: Manager, edit tx: Tx, id: Int, end: End) {
   bookings = access.managed_bookings(manager)
-  check_order(error.found(tx.find<Booking>(bookings, id)).starts_on, end.ends_on)
+  booking = error.found(tx.find<Booking>(bookings, id))
+  check_order(booking.starts_on, end.ends_on)
+
+  // This moves nothing, so it isn't refused even in a saved pair with no day between.
+  if booking.ends_on == end.ends_on { return }
+  refuse_renewal(edit tx, bookings.where("""
+    brochure_id = {booking.brochure_id} and rack_id = {booking.rack_id}
+      and pocket = {booking.pocket} and starts_on - 1 = {end.ends_on}
+    """))
+
   tx.must_change("update {bookings} set ends_on = {end.ends_on} where id = {id}")
 }
 

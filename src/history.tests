@@ -7,7 +7,7 @@ import sim
 import time { Date }
 import server/scenarios { Reply }
 import ./model { Batch, Booking, Count, Edition, Figures, Line, Network, Visit, today }
-import ./scenes { add, admin, with_server }
+import ./scenes { admin, with_server }
 
 with scenarios, Keys, KeyChecks = scenes.test_keys()
 
@@ -66,6 +66,18 @@ const bookings: List<Booking> = [
   Booking { id: 8, brochure: 2, rack: 2, pocket: 7, capacity: 6, fee: 2, starts_on: 30 },
 ]
 
+fn try_booking(booking: Booking) -> Reply {
+  body = json.object()
+    .put("brochure_id", booking.brochure)
+    .put("rack_id", booking.rack)
+    .put("pocket", booking.pocket)
+    .put("capacity", booking.capacity)
+    .put("daily_fee_cents", booking.fee)
+    .put("starts_on", date(booking.starts_on))
+    .put("ends_on", booking.ends_on.map(day => date(day)))
+  admin().post("/bookings", body.finish())
+}
+
 // There's enough stock for a few visits, so that some pockets are filled and some can't be.
 fn set_up() -> Network {
   for name in ["Zoo", "Museum"] { _ = scenes.add_client(name) }
@@ -74,17 +86,7 @@ fn set_up() -> Network {
     _ = scenes.add_rack(scenes.add_route("Route {rack}"), "Hotel {rack}")
   }
 
-  for booking in bookings {
-    body = json.object()
-      .put("brochure_id", booking.brochure)
-      .put("rack_id", booking.rack)
-      .put("pocket", booking.pocket)
-      .put("capacity", booking.capacity)
-      .put("daily_fee_cents", booking.fee)
-      .put("starts_on", date(booking.starts_on))
-      .put("ends_on", booking.ends_on.map(day => date(day)))
-    _ = add(admin(), "/bookings", body.finish())
-  }
+  for booking in bookings { expect try_booking(booking).int_at("id") == booking.id }
 
   var network = Network { editions, bookings }
   for edition in editions {
@@ -98,10 +100,10 @@ fn set_up() -> Network {
 
 // ## Steps
 
-type Step = receive | write_off | withdraw | move_end | change_fee | resize | visit | undo
+type Step = receive | write_off | withdraw | book | move_end | change_fee | resize | visit | undo
 
 const steps: List<Step> = [:receive, :receive, :write_off, :write_off, :withdraw, :move_end, :undo]
-  + [:change_fee, :change_fee, :resize]
+  + [:book, :book, :move_end, :change_fee, :change_fee, :resize]
   + [:visit, :visit, :visit, :visit, :visit, :visit, :visit, :visit]
 
 // One history, and its next choices.
@@ -148,16 +150,8 @@ fn Run.take_step(edit self) {
       reply = admin().post("/editions/{edition + 1}/withdrawal", dated.finish())
       @settle(reply, after, if was_withdrawn { "withdrawn" } else { none })
     }
-    :move_end => {
-      at = @below(bookings.size)
-      ends_on = bookings[at].starts_on + @below(130)
-      after.bookings[at].ends_on = ends_on
-      body = json.object().put("ends_on", date(ends_on)).finish()
-      reply = admin().put("/bookings/{at + 1}/end", body)
-      is_sold =
-        after.sharers_of(bookings[at]).any(each => after.bookings[at].is_paid_on(each.starts_on))
-      if is_sold { expect reply.status() == 409 } else { @settle(reply, after) }
-    }
+    :book => @book()
+    :move_end => @move_end()
     :change_fee => {
       // Days are ten apart, so that some changes replace others.
       (at, from, cents) = (@below(bookings.size), 10 * @below(11), @below(500))
@@ -176,6 +170,61 @@ fn Run.take_step(edit self) {
     }
     :visit => @visit()
     :undo => @undo()
+  }
+}
+
+// It's in a booked pocket, and within a day of directly following or preceding that booking.
+fn Run.book(edit self) {
+  var after = copy @network
+  beside = after.bookings[@below(after.bookings.size)]
+  (days, between) = (@below(30), @below(3) - 1)
+  starts_on = match beside.ends_on {
+    some(last) => last + 1 + between
+    none => beside.starts_on - 1 - between - days
+  }
+
+  brochure = if @below(3) > 0 { beside.brochure } else { 1 + @below(owners.size) }
+  new = Booking {
+    ..beside,
+    id: 0,
+    brochure,
+    starts_on,
+    ends_on: starts_on + days,
+    fee_changes: Map(),
+  }
+
+  reply = try_booking(new)
+  after.bookings.push(Booking {
+    ..new,
+    id: if reply.status() == 201 { reply.int_at("id") } else { 0 },
+  })
+
+  @settle_dates(reply, after, after.bookings.size - 1)
+}
+
+// It's often within a day of the pocket's next booking.
+fn Run.move_end(edit self) {
+  var after = copy @network
+  at = @below(after.bookings.size)
+  booking = after.bookings[at]
+  starts = after.sharers_of(booking).map(each => each.starts_on)
+  ends_on = if starts.filter(day => day > booking.starts_on).min() is some(next) and @below(3) > 0 {
+    max(next - @below(3), booking.starts_on)
+  } else {
+    booking.starts_on + @below(130)
+  }
+
+  after.bookings[at].ends_on = ends_on
+  @settle_dates(scenes.move_end(booking.id, ends_on - today), after, at)
+}
+
+fn Run.settle_dates(edit self, reply: Reply, take after: Network, at: Int) {
+  if after.is_renewal(after.bookings[at]) {
+    @settle(reply, after, "renewal")
+  } else if after.is_sold_twice(after.bookings[at]) {
+    expect reply.status() == 409 and not reply.contains("renewal")
+  } else {
+    @settle(reply, after)
   }
 }
 
@@ -346,7 +395,7 @@ test "the server agrees with a day-by-day model, whatever is recorded" (seed: si
   with_server(() => {
     var run = Run { network: set_up(), rng: random.new(seed) }
     for _ in 0..4 {
-      for _ in 0..18 { run.take_step() }
+      for _ in 0..21 { run.take_step() }
       run.check()
     }
   })

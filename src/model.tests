@@ -51,6 +51,20 @@ pub fn Network.sharers_of(self, booking: Booking) -> List<Booking> {
   })
 }
 
+pub fn Network.is_sold_twice(self, booking: Booking) -> Bool {
+  @sharers_of(booking).any(each => {
+    each.is_paid_on(booking.starts_on) or booking.is_paid_on(each.starts_on)
+  })
+}
+
+// Whether it directly follows or precedes a booking of the same brochure in the same pocket.
+pub fn Network.is_renewal(self, booking: Booking) -> Bool {
+  @sharers_of(booking).any(each => {
+    each.brochure == booking.brochure
+      and (each.ends_on == booking.starts_on - 1 or booking.ends_on == each.starts_on - 1)
+  })
+}
+
 // ## Stock
 
 // An edition's stock at the end of each day up to today.
@@ -167,7 +181,7 @@ fn Pocket.count(edit self, day: Int, days_unseen: Int, lines: [Line]) {
 
 // Why one of a visit's counts has to be refused, apart from the stock.
 pub fn Network.refusal_of(self, day: Int, count: Count, visit: [Count]) -> Text? {
-  booking = @bookings[count.booking_id - 1]
+  booking = @bookings.first_where(each => each.id == count.booking_id) else panic("it was booked")
   pocket = @pocket(booking)
   if day < booking.starts_on { return "not_started" }
   if pocket.counted_on is some(latest) and latest >= day { return "already_counted" }

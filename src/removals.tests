@@ -6,14 +6,14 @@ import random
 import sim
 import server/scenarios { Reply }
 import ./rules/pickup { Line }
-import ./scenes { add, admin, with_server }
+import ./scenes { admin, with_server }
 
 with scenarios, Keys, KeyChecks = scenes.test_keys()
 
 // Days are those of January. Each client has one brochure, whose id is the same as theirs.
 data Booking { id: Int, client: Int, pocket: Int, first: Int, last: Int }
 
-// One pocket changes hands and comes back, and the other is renewed.
+// One pocket changes hands and comes back, and the other has a saved renewal.
 const bookings: List<Booking> = [
   Booking { id: 1, client: 1, pocket: 1, first: 1, last: 4 },
   Booking { id: 2, client: 2, pocket: 1, first: 5, last: 8 },
@@ -38,9 +38,13 @@ fn set_up() -> List<Pile> {
 
   var piles = List<Pile>()
   for booking in bookings {
-    body = scenes.booking_body(booking.client, rack, booking.pocket, date(booking.first))
-    end = json.object().put("ends_on", date(booking.last)).finish()
-    expect admin().put("/bookings/{add(admin(), "/bookings", body)}/end", end).status() == 204
+    scenes.save_booking(
+      booking.client,
+      rack,
+      booking.pocket,
+      date(booking.first),
+      date(booking.last),
+    )
     for edition in editions[booking.client] { piles.push(Pile { booking, edition }) }
   }
 

@@ -3,9 +3,12 @@ import json { Json }
 import keys
 import random
 import sim
-import server/scenarios
+import tasks
+import server/scenarios { Reply }
 import ./rules/pickup { Copies }
-import ./scenes { Ferry, Spot, admin, move_end, set_capacity, set_fee, set_up_ferry, with_server }
+import ./scenes {
+  Ferry, Spot, admin, in_days, move_end, set_capacity, set_fee, set_up_ferry, with_server,
+}
 
 with scenarios, Keys, KeyChecks = scenes.test_keys()
 
@@ -30,6 +33,53 @@ test "a stocked pocket that's renewed earns no credit, and keeps its copies and 
 
     expect set_capacity(spot.booking, 150).status() == 204
     expect ferry.pocket("copies_needed") == "62" and bundles_packed() == 3
+  })
+}
+
+fn is_renewal(reply: Reply) -> Bool { reply.status() == 409 and reply.text_at("code") == "renewal" }
+
+test "two bookings of a brochure in a pocket need a day between them" {
+  with_server(() => {
+    ferry = set_up_ferry()
+    first = ferry.book(to: -50).booking
+    refused = ferry.try_booking(from: -110, to: -101)
+    expect is_renewal(refused) and refused.contains("/bookings/:id/fees")
+    expect ferry.try_booking(from: -48).status() == 201
+    expect is_renewal(move_end(first, -49))
+
+    // Another brochure, pocket or rack is no renewal.
+    other = Ferry { ..ferry, brochure: scenes.add_brochure(ferry.client, "Fares") }
+    expect other.try_booking(from: -49, to: -49).status() == 201
+    elsewhere = Ferry { ..ferry, rack: scenes.add_rack(ferry.route, "Quay") }
+    for spot in [ferry.book(from: -49, pocket: 2), elsewhere.book(from: -49)] {
+      expect move_end(spot.booking, -49).status() == 204
+    }
+  })
+}
+
+test "a saved pair with no day between stays as it is" {
+  with_server(() => {
+    ferry = set_up_ferry()
+    first = ferry.book(to: -11).booking
+    scenes.save_booking(ferry.brochure, ferry.rack, 1, "{in_days(-10)}", "{in_days(5)}")
+    expect move_end(first, -11).status() == 204 and move_end(first + 1, 30).status() == 204
+    expect ferry.totals() == [0, 100, 100, 3000]
+    expect move_end(first, -12).status() == 204 and is_renewal(move_end(first, -11))
+  })
+}
+
+test "two requests at once can't make a renewal between them" {
+  with_server(() => {
+    ferry = set_up_ferry()
+    first = ferry.book(to: -50).booking
+    moves_end = each(false, true)
+    replies = simulate(only: [], () => tasks.map_index(2, i => {
+      if i == 0 { return ferry.try_booking(from: -10) }
+      if moves_end { move_end(first, -11) } else { ferry.try_booking(from: -20, to: -11) }
+    }))
+
+    expect replies.count(reply => is_renewal(reply)) == 1
+    expect replies.count(reply => reply.status() is 201 | 204) == 1
   })
 }
 

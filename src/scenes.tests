@@ -90,6 +90,18 @@ pub fn booking_body(brochure_id: Int, rack_id: Int, pocket: Int, starts_on: Str)
     .finish()
 }
 
+// Saves such a booking without asking the server, which would refuse a renewal.
+pub fn save_booking(brochure_id: Int, rack_id: Int, pocket: Int, starts_on: Str, ends_on: Str) {
+  with db.Pool = db.new_pool(), db.Db = test_db.of_scene() {
+    _ = db.execute(db.unchecked("""
+      insert into booking
+        (brochure_id, rack_id, pocket, capacity, daily_fee_cents, starts_on, ends_on)
+      values ({brochure_id}, {rack_id}, {pocket}, 100, 30, {starts_on}::text::date,
+        {ends_on}::text::date)
+      """))
+  }
+}
+
 pub fn withdraw(edition_id: Int, day: Str) {
   body = json.object().put("day", day).finish()
   expect admin().post("/editions/{edition_id}/withdrawal", body).status() == 204
