@@ -1,7 +1,9 @@
 import keys
 import tasks
 import server/scenarios
-import ./scenes { add_edition, add_employee, admin, in_stock, set_up_zoo, with_server }
+import ./scenes {
+  add_edition, add_employee, admin, in_stock, set_up_ferry, set_up_zoo, with_server,
+}
 
 with scenarios, Keys, KeyChecks = scenes.test_keys()
 
@@ -40,6 +42,37 @@ test "a pocket that's found empty week after week keeps its rate, and its credit
     report = admin().get("/clients/1/report")
     expect report.int_at("brochures.0.locations.0.figures.credited_days") == 2 * weeks.size
     expect admin().get("/racks/1/pockets").json_at("pockets.0.copies_per_day") == "20.00"
+  })
+}
+
+test "a pocket that runs out twice running is empty for a third of the gap, and its rate rises" {
+  with_server(() => {
+    ferry = set_up_ferry()
+    spot = ferry.book()
+    _ = ferry.fill(spot, -100)
+    _ = ferry.fill(spot, -93, found: 2)
+    expect ferry.pocket("copies_per_day") == "14.00"
+    for (day, empty_days, rate) in [(-86, 0, "14.14"), (-79, 2, "15.68"), (-72, 2, "16.58")] {
+      expect ferry.fill(spot, day) == empty_days and ferry.pocket("copies_per_day") == rate
+    }
+
+    expect ferry.totals() == [398, 4, 4, 120]
+
+    // A visit that finds copies ends the run.
+    _ = ferry.fill(spot, -65, found: 16)
+    expect ferry.fill(spot, -58) == 0 and ferry.pocket("copies_per_day") == "15.55"
+  })
+}
+
+test "an estimate of more than a third stands, and leaves the rate alone" {
+  with_server(() => {
+    ferry = set_up_ferry()
+    spot = ferry.book()
+    _ = ferry.fill(spot, -100)
+    _ = ferry.fill(spot, -98, found: 50)
+    for day in [-91, -84] {
+      expect ferry.fill(spot, day) == 3 and ferry.pocket("copies_per_day") == "25.00"
+    }
   })
 }
 
