@@ -111,7 +111,7 @@ fn Network.deliverable_days(self, brochure: Int) -> Set<Int> {
 // The public took `copies` in `days` on which there were some.
 pub data Rate { copies: Int, days: Int }
 
-data Finding { day: Int, taken: Int, lines: List<Line> }
+data Finding { day: Int, taken: Int, ran_out: Bool, lines: List<Line> }
 
 pub data Pocket {
   counted_on: Int? = none,
@@ -161,15 +161,29 @@ pub fn Network.pocket(self, booking: Booking) -> Pocket {
 
 fn Pocket.count(edit self, day: Int, days_unseen: Int, lines: [Line]) {
   (left, found) = (@contents.values().sum(), lines.sum(line => line.found))
-  stocked = if found > 0 { days_unseen } else { days_stocked(left, days_unseen, @rate()) }
-  for empty in (day - days_unseen + stocked)..day { @empty_on.add(empty) }
-  is_news =
+  var stocked = if found > 0 { days_unseen } else { days_stocked(left, days_unseen, @rate()) }
+  var is_news =
     found > 0 or not (@rate() is some(rate) and left * rate.days <= days_unseen * rate.copies)
+  ran_out = left > 0 and found == 0
+  if ran_out and @findings.last() is some(previous) and previous.ran_out {
+    // Days are made empty until one more would be over a third.
+    while 3 * (days_unseen - stocked + 1) <= days_unseen {
+      stocked -= 1
+      is_news = true
+    }
+  }
+
+  for empty in (day - days_unseen + stocked)..day { @empty_on.add(empty) }
   if left > 0 and found <= left and is_news {
     @measured.push(Rate { copies: left - found, days: stocked })
   }
 
-  @findings.push(Finding { day, taken: if found > left { 0 } else { left - found }, lines })
+  @findings.push(Finding {
+    day,
+    taken: if found > left { 0 } else { left - found },
+    ran_out,
+    lines,
+  })
 
   @counted_on = day
   @contents = Map()

@@ -1,8 +1,10 @@
 import keys
+import random
+import sim
 import tasks
 import server/scenarios
 import ./scenes {
-  add_edition, add_employee, admin, in_stock, set_up_ferry, set_up_zoo, with_server,
+  add_edition, add_employee, admin, in_days, in_stock, set_up_ferry, set_up_zoo, with_server,
 }
 
 with scenarios, Keys, KeyChecks = scenes.test_keys()
@@ -72,6 +74,27 @@ test "an estimate of more than a third stands, and leaves the rate alone" {
     _ = ferry.fill(spot, -98, found: 50)
     for day in [-91, -84] {
       expect ferry.fill(spot, day) == 3 and ferry.pocket("copies_per_day") == "25.00"
+    }
+  })
+}
+
+// The first gap gives a rate at which the pocket lasts ten days or more.
+test "whatever its rate, a pocket that keeps running out is credited a third of each later gap" (
+  seed: sim.Seed,
+) {
+  set_time_limit(120s)
+  with_server(() => {
+    ferry = set_up_ferry()
+    spot = ferry.book()
+    var rng = random.new(seed), day = -90
+    _ = ferry.fill(spot, -100)
+    _ = ferry.fill(spot, day, found: 1 + rng.below(40))
+    for at in 0..7 {
+      days = 1 + rng.below(12)
+      _ = ferry.fill(spot, day + days)
+      credited = ferry.totals("?from={in_days(day)}")[2]
+      expect credited < days and (at == 0 or credited >= days / 3)
+      day += days
     }
   })
 }
