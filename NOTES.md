@@ -2,7 +2,6 @@
 
 ## Open questions about the spec
 - **What is the reprint date of a brochure with no rate?** There's none, unless the stock won't fill its pockets once, and that looks the same as stock that will last. It happens to a new brochure, and to one whose bookings have all been replaced, as for a new season. We could use the ended bookings' rates, or say that it's unknown.
-- **How much should be credited for a pocket that's always found empty?** With no rate it's half of the days, and with a rate that's just too slow it's none, however often that's repeated. Either may be far too little. We could take each further empty visit as a sign of a faster rate.
 
 ## Rules that must always hold
 1. Copies that a worker throws away or pulls out, as when they're withdrawn, are never counted as taken by the public.
@@ -30,6 +29,8 @@
 - A booking has at most one count a day, and they have to be recorded in date order, from its first day on. After its last day, copies can be counted and removed but not added.
 - A count has to list each edition that was last left in the pocket, even if none was found. If another booking's copies were left there, as when a pocket changes hands, the visit has to count that booking too, unless it has a count on that day or later.
 - A worker who finds more than was left is believed, without limit. Nothing counts as taken, no day counts as empty, and the rate doesn't change. A pocket may be filled past its capacity.
+- A pocket ran out in a gap if it was left with copies and found with none. If it also ran out in that booking's previous gap, at least a third of this gap's days, rounded down, are empty. A larger estimate stands. A gap whose estimate this raises counts toward the rate, with its other days as stocked.
+- Saved counts are never recomputed, but any of them can be the previous gap.
 - A pocket that holds only a withdrawn edition isn't empty, and what the public takes from it counts as taken. Copies that a worker pulls out never do.
 - A visit is refused if it delivers copies that weren't in stock, on its day or on a later one.
 - A visit can be undone by its worker or a manager, if none of its bookings has been counted since and the copies that it returned haven't been used.

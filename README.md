@@ -63,8 +63,9 @@ To renew a booking, move its end, and change its fee or capacity if need be. Its
 ## How it estimates
 
 - **Copies taken** are those left at one visit, less those found at the next.
-- **A pocket's rate** is the copies taken over its last six measured gaps between visits, divided by the days on which it had stock. Empty days are left out, and so is a gap that ended empty just as the rate said it would, so neither drags it down.
-- **A pocket that's found empty** ran out when its rate says it would. With no rate, it ran out halfway. If the rate is too slow to explain it, the estimate slides from the day of the visit toward halfway. A pocket that's found empty at every visit never shows its true rate. Each visit that comes while it still has copies brings the rate closer.
+- **A pocket's rate** is the copies taken over its last six measured gaps between visits, divided by the days on which it had stock. Empty days are left out, and so is a gap whose empty days came from the rate alone, so neither drags it down.
+- **A pocket that's found empty** ran out when its rate says it would. With no rate, it ran out halfway. If the rate is too slow to explain it, the estimate slides from the day of the visit toward halfway.
+- **A pocket that runs out in two gaps running** is empty for at least a third of the second, rounded down. If that raises the estimate, the gap counts toward the rate, with its other days as stocked. This is a guess, which can be too high or too low: a pocket that's always found empty never shows its true rate. Each visit that comes while it still has copies brings the rate closer.
 - **A worker who finds more than was left** is believed, so a miscount or a stray copy can change credits and stock. One copy found in a pocket that was left empty cancels that gap's whole credit. Stray copies of one edition hide what was taken of another. Returning them adds stock that was never received, which can be packed and can earn credits. Undo the visit to correct it.
 - **The credit** is that day's fee for each empty, booked day that ended with a whole bundle of the brochure in stock and not withdrawn.
 - **The reprint date** is the day on which the stock will no longer fill the booked pockets, less the brochure's lead time.

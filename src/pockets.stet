@@ -20,6 +20,7 @@ pub data Pocket {
   location: Text,
   counted_on: Date?,
   left_behind: Size,
+  ran_out: Bool,  // Its latest count found none of the copies that it had been left with.
   contents: List<Held>,
   rate: Rate?,
 }
@@ -49,6 +50,7 @@ data PocketRow is Row {
   location: Text,
   counted_on: Date?,
   left_behind: Size,
+  ran_out: Bool,
   rate_copies: Size,
   rate_days: Size,
 }
@@ -61,11 +63,13 @@ pub fn load(edit tx: Tx, reach: Reach, wanted: sql.Rows<Bookings>) -> List<Pocke
   rows = tx.all<PocketRow>("""
     select booking.*, rack.route_id, rack.location, latest.day as counted_on,
       coalesce(latest.left_behind, 0) as left_behind,
+      coalesce(latest.found = 0 and latest.taken > 0, false) as ran_out,
       coalesce(rate.copies, 0)::bigint as rate_copies, coalesce(rate.days, 0)::bigint as rate_days
     from {wanted}
     join {reach.racks()} on rack.id = booking.rack_id
     left join lateral (
-      select day, left_behind from {counts} where booking_id = booking.id order by day desc limit 1
+      select day, found, taken, left_behind from {counts} where booking_id = booking.id
+      order by day desc limit 1
     ) latest on true
     cross join lateral (
       select sum(taken) as copies, sum(stocked_days) as days from (
@@ -84,6 +88,7 @@ pub fn load(edit tx: Tx, reach: Reach, wanted: sql.Rows<Bookings>) -> List<Pocke
     location: row.location,
     counted_on: row.counted_on,
     left_behind: row.left_behind,
+    ran_out: row.ran_out,
     contents: contents.get(row.booking.id) else [],
     rate: SomeDays.of(row.rate_days).map(days => Rate { copies: row.rate_copies, days }),
   })

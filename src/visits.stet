@@ -66,7 +66,7 @@ fn record_visit(worker: RouteWorker, edit tx: Tx, id: Int, visit: NewVisit) -> C
     check_other_bookings(pocket, day, known, booking_ids)
 
     days = time.days_between(pocket.unseen_since(), day)
-    count = pickup.count(pocket.left_behind, days, pocket.rate, new.editions)
+    count = pickup.count(pocket.left_behind, days, pocket.rate, new.editions, pocket.ran_out)
     counts.push(SavedCount { booking_id: new.booking_id, day, visit_id, count })
     for line in new.editions {
       lines.push(SavedLine { booking_id: new.booking_id, day, line })

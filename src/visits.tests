@@ -78,6 +78,22 @@ test "an estimate of more than a third stands, and leaves the rate alone" {
   })
 }
 
+test "a pocket didn't run out in a gap that it began empty, or whose visit was undone" {
+  with_server(() => {
+    ferry = set_up_ferry()
+    spot = ferry.book()
+    _ = ferry.fill(spot, -100)
+    _ = ferry.fill(spot, -93, found: 2)
+    undone = spot.visit("{in_days(-86)}", [Line { edition_id: ferry.edition, found: 0 }])
+    expect admin().delete("/visits/{undone.int_at("id")}").status() == 204
+
+    // It runs out, and is left empty.
+    ran_out = spot.visit("{in_days(-86)}", [Line { edition_id: ferry.edition, found: 0 }])
+    expect ran_out.int_at("pockets.0.empty_days") == 0
+    expect [-79, -72, -65].map(day => ferry.fill(spot, day)) == [7, 0, 2]
+  })
+}
+
 // The first gap gives a rate at which the pocket lasts ten days or more.
 test "whatever its rate, a pocket that keeps running out is credited a third of each later gap" (
   seed: sim.Seed,

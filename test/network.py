@@ -2,7 +2,8 @@
 """Runs the built program for a network of 200 racks, with eight workers recording at once.
 
 It plays the public a day at a time, so it knows what was really taken and which days were really
-empty, and holds the reports to that. RACKS and ROUNDS make the network larger.
+empty, and holds the reports to that. The one exception is the rule that a pocket which runs out
+twice running is empty for at least a third of the gap. RACKS and ROUNDS make the network larger.
 """
 import http.client, json, os, random, subprocess, threading, time
 from concurrent.futures import ThreadPoolExecutor
@@ -46,12 +47,17 @@ class Pocket:
     def __init__(self, number, brochure, per_day):
         self.number, self.brochure, self.per_day = number, brochure, per_day
         self.copies = self.taken = self.thrown_away = self.delivered = self.empty_days = 0
+        self.ran_out = False
 
-    def pass_day(self):
-        self.empty_days += self.copies == 0
-        taken = min(self.per_day, self.copies)
-        self.copies -= taken
-        self.taken += taken
+    def pass_days(self, days):
+        left, empty_days = self.copies, 0
+        for _ in range(days):
+            empty_days += self.copies == 0
+            taken = min(self.per_day, self.copies)
+            self.copies -= taken
+            self.taken += taken
+        had_run_out, self.ran_out = self.ran_out, left > 0 and self.copies == 0
+        self.empty_days += max(empty_days, days // 3 if had_run_out and self.ran_out else 0)
 
     def refill(self, edition):
         found, thrown_away = self.copies, min(self.copies, 2)
@@ -98,8 +104,7 @@ def check_network():
     timed(f"{len(pockets)} bookings", lambda: in_parallel(book, racks))
     for gap in gaps:
         for pocket in pockets:
-            for _ in range(gap):
-                pocket.pass_day()
+            pocket.pass_days(gap)
         day += timedelta(gap)
         timed(f"{RACKS} visits", lambda: in_parallel(visit, racks))
 

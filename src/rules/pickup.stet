@@ -41,8 +41,15 @@ pub data Count {
 pub Count is Row
 
 // Works out a visit's count. The last visit left `opening` copies, `days` ago, and `usual` is the
-// pocket's rate until then.
-pub fn count(opening: Size, days: Size, usual: Rate?, lines: [Line]) -> Count {
+// pocket's rate until then. `had_run_out` says whether the gap before this one began with copies
+// and ended with none.
+pub fn count(
+  opening: Size,
+  days: Size,
+  usual: Rate?,
+  lines: [Line],
+  had_run_out: Bool = false,
+) -> Count {
   claim result.found == lines.sum(line => line.found)
   claim result.thrown_away == lines.sum(line => line.thrown_away)
   claim result.returned == lines.sum(line => line.returned)
@@ -60,9 +67,18 @@ pub fn count(opening: Size, days: Size, usual: Rate?, lines: [Line]) -> Count {
   claim result.empty_days <= days
   claim if result.found > 0 { result.empty_days == 0 }
   claim if result.found == 0 and opening == 0 { result.empty_days == days }
+
+  // One that runs out twice running is empty for at least a third of the gap, whatever its rate.
+  // That's the only change to the estimate, and a gap whose estimate it raises is measured.
+  spec estimate = days - days_until_empty(opening, days, usual)
   claim if result.found == 0 {
-    result.empty_days + days_until_empty(opening, days, usual) == days
+    result.empty_days == if had_run_out { max(estimate, days / 3) } else { estimate }
   }
+
+  claim if result.found == 0 and result.empty_days > estimate { result.stocked_days is not none }
+
+  // A pocket that was left with copies is never empty for the whole gap.
+  claim if opening > 0 and days > 0 { result.empty_days < days }
 
   // Empty days aren't part of a rate, and a pocket that has only lost copies always gives one.
   claim if result.stocked_days is some(stocked) { stocked + result.empty_days == days }
@@ -81,11 +97,15 @@ pub fn count(opening: Size, days: Size, usual: Rate?, lines: [Line]) -> Count {
     added += line.added
   }
 
-  stocked = if found > 0 { days } else { days_until_empty(opening, days, usual) }
+  estimated = if found > 0 { days } else { days_until_empty(opening, days, usual) }
 
-  // If the usual rate explains an empty pocket, `stocked` is just that rate's own answer, rounded
+  // Counts can't say when a pocket ran out, but one that keeps doing so is busier than its rate.
+  stocked = if found == 0 and had_run_out { min(estimated, days - days / 3) } else { estimated }
+
+  // If the usual rate explains an empty pocket, `estimated` is just that rate's own answer, rounded
   // up. More copies than were left means a miscount, or that someone else has filled the pocket.
-  was_expected = found == 0 and usual is some(rate) and rate.uses_up(opening, days)
+  was_expected =
+    found == 0 and stocked == estimated and usual is some(rate) and rate.uses_up(opening, days)
   shows_rate = opening > 0 and found <= opening and not was_expected
   Count {
     found,

@@ -42,6 +42,17 @@ test "a pocket that was left empty, or has gained copies, says nothing about the
   }
 }
 
+test "a pocket that runs out again is empty for a third of the gap, unless the estimate is more" {
+  again = [(70, 14), (55, 14), (50, 14), (45, 14), (700, 14), (15, 3), (10, 2), (0, 14)].map(
+    ((left, days)) => count(left, days, five_a_day, finding(0), had_run_out: true)
+  )
+  expect again.map(each => each.empty_days) == [4, 4, 4, 5, 6, 1, 0, 14]
+
+  // A gap that the rate explains is measured only if its estimate was raised.
+  expect again.map(each => each.stocked_days) == [10, 10, none, none, 8, 2, none, none]
+  expect count(70, 14, five_a_day, finding(1), had_run_out: true).empty_days == 0
+}
+
 type Small = Int where 1 <= it <= 200
 
 test "with steady demand, the estimate is what really happened" (
