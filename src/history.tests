@@ -328,7 +328,7 @@ fn check_report(network: Network, client: Int, from: Int, to: Int) {
   expect json.decode<Report>(reply.body) == expected_report(network, client, from, to)
 }
 
-data Outlook is Json { runs_out_on: Date?, reprint_on: Date? }
+data Outlook is Json { runs_out_on: Date?, reprint_on: Date?, forecast: Text }
 
 // Each brochure has the usual lead time, which is 21 days.
 fn check_reprints(network: Network) {
@@ -338,6 +338,7 @@ fn check_reprints(network: Network) {
     expect json.decode<Outlook>(shown) == Outlook {
       runs_out_on: runs_out_on.map(day => date(day)),
       reprint_on: runs_out_on.map(day => date(max(day - 21, today))),
+      forecast: network.forecast(brochure),
     }
   }
 }

@@ -281,15 +281,18 @@ pub fn Network.need(self, booking: Booking, day: Int) -> Int {
   max(booking.capacity - left, 0)
 }
 
-// The first day on which a brochure's stock won't fill its pockets. Rates are in thousandths.
-pub fn Network.runs_out_on(self, brochure: Int) -> Int? {
-  current =
-    @bookings.filter(each => each.brochure == brochure and (each.ends_on else today) >= today)
-  paces = current.map(booking => {
-    @pocket(booking).rate().map(rate => (1000 * rate.copies).ceil_div(rate.days))
-  })
+// In thousandths of a copy a day.
+fn Network.pace(self, booking: Booking) -> Int? {
+  @pocket(booking).rate().map(rate => (1000 * rate.copies).ceil_div(rate.days))
+}
 
-  known = paces.filter_map(pace => pace)
+// The first day on which a brochure's stock won't fill its pockets.
+pub fn Network.runs_out_on(self, brochure: Int) -> Int? {
+  own = @bookings.filter(each => each.brochure == brochure)
+  current = own.filter(each => (each.ends_on else today) >= today)
+  paces = current.map(booking => @pace(booking))
+  var known = paces.filter_map(pace => pace)
+  if known.is_empty() { known = own.filter_map(booking => @pace(booking)) }
   var left = 1000 * @editions.sum(edition => {
     if edition.brochure == brochure { @bundles_of(edition) * edition.bundle_size } else { 0 }
   })
@@ -308,4 +311,11 @@ pub fn Network.runs_out_on(self, brochure: Int) -> Int? {
   }
 
   none
+}
+
+pub fn Network.forecast(self, brochure: Int) -> Text {
+  if @runs_out_on(brochure) is not none { return "runs_out" }
+  own = @bookings.filter(each => each.brochure == brochure)
+  if own.all(each => (each.ends_on else today) < today) { return "lasts" }
+  if own.any(each => @pocket(each).rate() is not none) { "lasts" } else { "unknown" }
 }

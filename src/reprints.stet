@@ -6,9 +6,15 @@ import ./pockets { Pocket }
 import ./rules/forecast { Demand }
 import ./rules/packing { Supply }
 
+pub type Forecast = runs_out | unknown | lasts
+
 // `in_stock` has only what can be packed, which is whole bundles that aren't withdrawn.
-pub data Outlook { in_stock: Int, runs_out_on: Date?, reprint_on: Date? }
+pub data Outlook { in_stock: Int, runs_out_on: Date?, reprint_on: Date?, forecast: Forecast }
 pub Outlook is Json { writes_null = true }
+
+spec fn has_ended(pocket: Pocket, today: Date) -> Bool {
+  pocket.booking.ends_on is some(ends_on) and ends_on < today
+}
 
 pub fn outlook(supplies: [Supply], booked: [Pocket], lead_days: LeadDays, today: Date) -> Outlook {
   claim result.in_stock == supplies.sum(each => {
@@ -32,16 +38,24 @@ pub fn outlook(supplies: [Supply], booked: [Pocket], lead_days: LeadDays, today:
     else => false
   }
 
+  // Nobody is told that stock will last for booked pockets when there's no rate to go on.
+  spec is_blind =
+    booked.any(pocket => not has_ended(pocket, today)) and booked.all(pocket => pocket.rate is none)
+  claim if is_blind { result.forecast != :lasts }
+  claim (result.forecast == :runs_out) == (result.runs_out_on is not none)
+  claim if result.forecast == :unknown { is_blind }
+
   in_stock = supplies.sum(supply => {
     if supply.is_withdrawn { 0 } else { supply.in_stock - supply.in_stock % supply.bundle_size }
   })
 
   days = forecast.days_until_short(in_stock, booked.filter_map(pocket => demand_of(pocket, today)))
-    else return Outlook { in_stock, runs_out_on: none, reprint_on: none }
+    else return Outlook { in_stock, runs_out_on: none, reprint_on: none, forecast: :lasts }
   Outlook {
     in_stock,
     runs_out_on: days_after(today, days),
     reprint_on: days_after(today, max(days - lead_days, 0)),
+    forecast: :runs_out,
   }
 }
 

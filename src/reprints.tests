@@ -7,7 +7,7 @@ with scenarios, Keys, KeyChecks = scenes.test_keys()
 
 fn reported() -> Text {
   seen = json.decode<Outlook>(admin().get("/clients/1/report").json_at("brochures.0.stock"))
-  runs_out_on = seen.runs_out_on else return "{seen.in_stock} will last"
+  runs_out_on = seen.runs_out_on else return "{seen.in_stock} {seen.forecast.name}"
   "{seen.in_stock} run out on {runs_out_on}, so reprint on {seen.reprint_on else runs_out_on}"
 }
 
@@ -27,7 +27,7 @@ test "the reprint date follows the bookings as they end and begin" {
     zoo = busy_zoo(copies: 1000)
     expect admin().put("/bookings/1/end", `{"ends_on":"2027-02-28"}`).status() == 204
     expect admin().put("/bookings/2/end", `{"ends_on":"2027-03-31"}`).status() == 204
-    expect reported() == "725 will last"
+    expect reported() == "725 lasts"
 
     // The station uses 190. The new pocket takes 100, and then five a day as the station's did.
     _ = scenes.add(admin(), "/bookings", scenes.booking_body(1, zoo.hotel.rack, 1, "2027-06-01"))
