@@ -1,7 +1,6 @@
 # Notes
 
 ## Open questions about the spec
-- **What is the reprint date of a brochure with no rate?** There's none, unless the stock won't fill its pockets once, and that looks the same as stock that will last. It happens to a new brochure, and to one whose bookings have all been replaced, as for a new season. We could use the ended bookings' rates, or say that it's unknown.
 
 ## Rules that must always hold
 1. Copies that a worker throws away or pulls out, as when they're withdrawn, are never counted as taken by the public.
@@ -11,6 +10,7 @@
 5. A pocket is never sold to two clients for the same day.
 6. An advertiser sees only their own figures, and can't change anything.
 7. Changing a fee or a capacity never changes the copies taken, the empty days or a rate.
+8. I'm never told that stock will last for booked pockets when there's no rate to go on.
 
 ## Other rules
 **Days**
@@ -48,4 +48,4 @@
 - Copies count in the period of the visit that counted them. Empty days count in the period in which they fell.
 - A pocket that was left empty, or has never been filled, earns its credit day by day. One that was left with copies earns none until a visit finds it empty.
 - The stock figures and the reprint date are as of today, whatever the period, and count only whole bundles that aren't withdrawn. A reprint that's overdue is dated today. There's no date if the stock will outlast the bookings or ten years.
-- For the reprint date, a pocket with no rate is taken to be like the average of the brochure's other current pockets. Rates are rounded up to a thousandth of a copy a day.
+- For the reprint date, a pocket with no rate is taken to be like the average of the brochure's other current or future bookings. If none of those has a rate, it's like the average of the ended ones that do. Each rate, and the average, is rounded up to a thousandth of a copy a day. Packing uses neither average.

@@ -68,7 +68,8 @@ To renew a booking, move its end, and change its fee or capacity if need be. Its
 - **A pocket that runs out in two gaps running** is empty for at least a third of the second, rounded down. If that raises the estimate, the gap counts toward the rate, with its other days as stocked. This is a guess, which can be too high or too low: a pocket that's always found empty never shows its true rate. Each visit that comes while it still has copies brings the rate closer.
 - **A worker who finds more than was left** is believed, so a miscount or a stray copy can change credits and stock. One copy found in a pocket that was left empty cancels that gap's whole credit. Stray copies of one edition hide what was taken of another. Returning them adds stock that was never received, which can be packed and can earn credits. Undo the visit to correct it.
 - **The credit** is that day's fee for each empty, booked day that ended with a whole bundle of the brochure in stock and not withdrawn.
-- **The reprint date** is the day on which the stock will no longer fill the booked pockets, less the brochure's lead time.
+- **The reprint date** is the day on which the stock will no longer fill the booked pockets, less the brochure's lead time. If none of its current or future bookings has a rate, the average of its ended bookings' rates is used.
+- **The `forecast`** in a report's `stock` is `runs_out` when there's a date. It's `unknown` when there's no date, some booking hasn't ended, and none of the brochure's bookings has a rate. Otherwise it's `lasts`.
 
 ## What's proved, checked and tested
 

@@ -42,6 +42,8 @@ pub Booking is Row
 
 pub fn Booking.runs_on(self, day: Date) -> Bool { @starts_on <= day <= (@ends_on else day) }
 
+pub fn Booking.ended_before(self, day: Date) -> Bool { (@ends_on else day) < day }
+
 // The fee holds from that day until the booking's next change.
 pub data FeeChange { from: GivenDate, daily_fee_cents: Fee }
 FeeChange is Json

@@ -6,6 +6,7 @@ import ./pockets { Pocket }
 import ./rules/forecast { Demand }
 import ./rules/packing { Supply }
 
+// It's `unknown` if there's no date, but pockets are booked and there's no rate to go on.
 pub type Forecast = runs_out | unknown | lasts
 
 // `in_stock` has only what can be packed, which is whole bundles that aren't withdrawn.
@@ -25,6 +26,7 @@ pub fn outlook(supplies: [Supply], booked: [Pocket], lead_days: LeadDays, today:
     result.runs_out_on.map(day => time.days_between(today, day)),
     result.in_stock,
     booked.filter_map(pocket => demand_of(pocket, today)),
+    booked.filter_map(pocket => if has_ended(pocket, today) { pocket.rate } else { none }),
   )
 
   // If there's a day on which it runs out, the printer gets all of its lead time or else all that's
@@ -49,8 +51,20 @@ pub fn outlook(supplies: [Supply], booked: [Pocket], lead_days: LeadDays, today:
     if supply.is_withdrawn { 0 } else { supply.in_stock - supply.in_stock % supply.bundle_size }
   })
 
-  days = forecast.days_until_short(in_stock, booked.filter_map(pocket => demand_of(pocket, today)))
-    else return Outlook { in_stock, runs_out_on: none, reprint_on: none, forecast: :lasts }
+  demands = booked.filter_map(pocket => demand_of(pocket, today))
+  ended =
+    booked.filter_map(pocket => if pocket.booking.ended_before(today) { pocket.rate } else { none })
+  days = forecast.days_until_short(in_stock, demands, ended) else {
+    is_known = booked.all(pocket => pocket.booking.ended_before(today))
+      or booked.any(pocket => pocket.rate is not none)
+    return Outlook {
+      in_stock,
+      runs_out_on: none,
+      reprint_on: none,
+      forecast: if is_known { :lasts } else { :unknown },
+    }
+  }
+
   Outlook {
     in_stock,
     runs_out_on: days_after(today, days),

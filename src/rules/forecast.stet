@@ -9,28 +9,34 @@ const horizon_days = 3653
 // or for good if that's none.
 pub data Demand { starts_in: Size, days: Size?, to_fill: Size, rate: Rate? }
 
-// A Demand's rate in thousandths of a copy per day.
-fn Demand.pace(self) -> Size? {
-  claim (result is none) == (@rate is none)
-
+// A rate in thousandths of a copy per day.
+fn pace_of(rate: Rate) -> Size {
   // It's rounded up, so that a reprint is never late because of it, and by under a thousandth.
-  claim if result is some(pace) and @rate is some(rate) {
-    (pace - 1) * rate.days < 1000 * rate.copies <= pace * rate.days
-  }
+  claim (result - 1) * rate.days < 1000 * rate.copies <= result * rate.days
 
-  @rate.map(rate => (rate.copies * 1000).ceil_div(rate.days))
+  (rate.copies * 1000).ceil_div(rate.days)
 }
 
-// The pace of a pocket that has no rate yet, which is the average of the others', rounded up.
-fn usual_pace(demands: [Demand]) -> Size {
-  spec paces = demands.filter_map(demand => demand.pace())
+fn Demand.pace(self) -> Size? {
+  claim (result is none) == (@rate is none)
+  claim if @rate is some(rate) { result == pace_of(rate) }
+
+  @rate.map(rate => pace_of(rate))
+}
+
+// The pace of a pocket that has no rate yet, which is the average of the others', rounded up. If
+// none of them has one, it's the average of the bookings that have `ended`.
+fn usual_pace(demands: [Demand], ended: [Rate]) -> Size {
+  spec current = demands.filter_map(demand => demand.pace())
+  spec paces = if current.is_empty() { ended.map(rate => pace_of(rate)) } else { current }
   claim if paces.is_empty() {
     result == 0
   } else {
     (result - 1) * paces.size < paces.sum() <= result * paces.size
   }
 
-  known = demands.filter_map(demand => demand.pace())
+  var known = demands.filter_map(demand => demand.pace())
+  if known.is_empty() { known = ended.map(rate => pace_of(rate)) }
   if known.is_empty() { 0 } else { known.sum().ceil_div(known.size) }
 }
 
@@ -47,8 +53,8 @@ spec fn all_needed_by(demands: [Demand], day: Int, usual: Int) -> Int {
 
 // Whether `day` is the first on which the stock won't fill the pockets. If it's none, there's no
 // such day in the next ten years.
-pub spec fn is_first_short_day(day: Int?, in_stock: Int, demands: [Demand]) -> Bool {
-  usual = usual_pace(demands)
+pub spec fn is_first_short_day(day: Int?, in_stock: Int, demands: [Demand], ended: [Rate]) -> Bool {
+  usual = usual_pace(demands, ended)
   (every earlier in 0..(day else 3654) {
     all_needed_by(demands, earlier, usual) <= 1000 * in_stock
   })
@@ -70,12 +76,12 @@ fn used_after(demands: [Demand], days: Size, usual: Size) -> Int {
 }
 
 // In how many days the stock first won't fill the pockets. Returns none if it'll outlast the
-// bookings or the horizon.
-pub fn days_until_short(in_stock: Size, demands: [Demand]) -> Size? {
-  claim is_first_short_day(result, in_stock, demands)
+// bookings or the horizon. `ended` has the rates of the brochure's past bookings.
+pub fn days_until_short(in_stock: Size, demands: [Demand], ended: [Rate] = []) -> Size? {
+  claim is_first_short_day(result, in_stock, demands, ended)
   claim (result else 0) <= 3653
 
-  usual = usual_pace(demands)
+  usual = usual_pace(demands, ended)
   var low: Size = 0, high: Size = horizon_days + 1
   while low < high {
     invariant low == 0 or all_needed_by(demands, low - 1, usual) <= 1000 * in_stock

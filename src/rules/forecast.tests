@@ -14,6 +14,19 @@ test "a pocket with no rate is like the others" {
   expect days_until_short(90, [unmeasured]) is none
 }
 
+test "the ended bookings' rates are averaged only if no other pocket has one" {
+  unmeasured = Demand { ..steady(0), rate: none }
+  ended = [Rate { copies: 2, days: 1 }, Rate { copies: 400, days: 100 }]
+  expect days_until_short(90, [unmeasured], ended) == 31
+  expect days_until_short(90, [steady(1), unmeasured], ended) == 46
+  expect days_until_short(90, [steady(0), unmeasured], ended) is none
+  expect days_until_short(90, [], ended) is none
+
+  // A third is rounded up to 334 thousandths, and its average with 1,001 is rounded up to 668.
+  thirds = [Rate { copies: 1, days: 3 }, Rate { copies: 1001, days: 1000 }]
+  expect days_until_short(2003, [unmeasured], thirds) == 2999
+}
+
 test "only booked days use stock" {
   expect days_until_short(70, [Demand { ..steady(7), days: 10 }]) is none
   expect days_until_short(70, [Demand { ..steady(7), starts_in: 30, to_fill: 56 }]) == 33
