@@ -7,7 +7,7 @@ twice running is empty for at least a third of the gap. RACKS and ROUNDS make th
 """
 import http.client, json, os, random, subprocess, threading, time
 from concurrent.futures import ThreadPoolExecutor
-from datetime import datetime, timedelta, timezone
+from datetime import date, datetime, timedelta, timezone
 
 RACKS, ROUNDS = int(os.environ.get("RACKS", 200)), int(os.environ.get("ROUNDS", 4))
 POCKETS, BROCHURES, CLIENTS, ROUTES = 15, 40, 10, 8
@@ -177,6 +177,32 @@ def check_largest_visit():
     assert [item["bundles"] for item in lists["routes"][0]["items"]] == [500 * most] * 2
 
 
+def check_most_fees():
+    """A pocket that's never filled has had a new fee on each day since the earliest."""
+    first, today = date(2000, 1, 1), datetime.now(timezone.utc).date()
+    fees = {str(first + timedelta(n)): 100_000_000 - n for n in range((today - first).days)}
+    client, route = add("/clients", name="Fees"), add("/routes", name="Fees")
+    brochure = add("/brochures", client_id=client, title="Fees")
+    edition = add(f"/brochures/{brochure}/editions", name="First", bundle_size=1)
+    call("POST", f"/editions/{edition}/receipts", dict(day=str(first), copies=1))
+    booking = add(
+        "/bookings", brochure_id=brochure, rack_id=add("/racks", route_id=route, location="Pier"),
+        pocket=1, capacity=1, daily_fee_cents=0, starts_on=str(first))
+
+    def set_fee(day):
+        call("POST", f"/bookings/{booking}/fees", {"from": day, "daily_fee_cents": fees[day]})
+
+    timed(f"{len(fees)} fee changes", lambda: in_parallel(set_fee, fees))
+    local.connection.close()
+    call("PUT", f"/bookings/{booking}/capacity", dict(capacity=100_000))
+    report = timed("their report", lambda: call("GET", f"/clients/{client}/report?to={max(fees)}"))
+    assert report["total"]["credit_cents"] == sum(fees.values())
+    [listed] = timed("their list", lambda: call("GET", f"/clients/{client}/bookings"))["items"]
+    assert [tuple(change.values()) for change in listed["fee_changes"]] == list(fees.items())
+    assert listed["capacity"] == 100_000
+    call("DELETE", f"/bookings/{booking}")
+
+
 def wait_until_up():
     for _ in range(300):
         try:
@@ -194,6 +220,7 @@ try:
     wait_until_up()
     check_network()
     check_largest_visit()
+    check_most_fees()
 finally:
     server.terminate()
     server.wait()
