@@ -182,7 +182,7 @@ fn credit_for(
 
   claim result.cents == days.sum(day => {
     is_credited = is_empty_day(day, pocket, gaps, today) and availability.could_deliver_on(day)
-    if is_credited { fees.on(day) } else { 0 }
+    if is_credited { fees.held_on(day) } else { 0 }
   })
 
   (paid, empty) = (paid_so_far(pocket.booking, today), empty_spells(pocket, gaps, today))

@@ -52,7 +52,12 @@ pub data NewFee { from: DayNumber, cents: Size }
 pub data Fees { booked: Size, changes: List<NewFee> }
   where every at in 1..changes.size { changes[at - 1].from < changes[at].from }
 
-pub fn Fees.on(self, day: Int) -> Size {
+pub spec fn Fees.held_on(self, day: Int) -> Int {
+  @changes.last_where(change => change.from <= day)?.cents else @booked
+}
+
+fn Fees.on(self, day: Int) -> Size {
+  claim result == @held_on(day)
   claim if @changes.all(change => day < change.from) { result == @booked }
 
   // A change holds from its own day until the next.
@@ -80,11 +85,15 @@ pub fn Availability.credit(self, paid: Span, fees: Fees, empty: [Span]) -> Credi
   })
 
   claim result.cents == @period.days().sum(day => {
-    if was_missed(day, paid, empty) and could_deliver(@editions, day) { fees.on(day) } else { 0 }
+    if was_missed(day, paid, empty) and could_deliver(@editions, day) {
+      fees.held_on(day)
+    } else {
+      0
+    }
   })
 
   // Nobody gets back more than they paid, or is charged for an empty pocket.
-  claim 0 <= result.cents <= paid.days().sum(day => fees.on(day))
+  claim 0 <= result.cents <= paid.days().sum(day => fees.held_on(day))
 
   is_empty = mark_days(@period, empty)
   var empty_days = 0, credited_days = 0, cents = 0
@@ -96,7 +105,10 @@ pub fn Availability.credit(self, paid: Span, fees: Fees, empty: [Span]) -> Credi
       was_missed(day, paid, empty) and could_deliver(@editions, day)
     })
 
-    invariant 0 <= credited_days <= max(min(paid.last + 1, @period.first + at) - paid.first, 0)
+    invariant 0
+      <= cents
+      <= range_list(paid.first, min(paid.last + 1, @period.first + at))
+        .sum(day => fees.held_on(day))
 
     if is_empty[at] and paid.first <= @period.first + at <= paid.last {
       empty_days += 1
