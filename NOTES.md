@@ -1,6 +1,7 @@
 # Notes
 
 ## Open questions about the spec
+- **How should a booking be made to start earlier?** A booking that ends the day before it is refused as a renewal, and no route moves a start. Until it has been counted, it can be deleted and booked again. After that, the earlier days can only be booked with a day between. We could let a start move.
 
 ## Rules that must always hold
 1. Copies that a worker throws away or pulls out, as when they're withdrawn, are never counted as taken by the public.
@@ -15,7 +16,7 @@
 ## Other rules
 **Days**
 - A visit counts as happening at the start of its day. Today is never an empty day yet.
-- Nothing can be recorded for a future day, and no date may be before 2000.
+- No visit, receipt, write-off or withdrawal can be recorded for a future day, and no date may be before 2000.
 - An edition is unavailable from the day it's withdrawn, which can't be undone. A visit on that same day may still add it, since the visit may have come first. A withdrawal may be dated before visits that added the edition, and then cancels the credits that its stock had earned since. A new edition doesn't withdraw the old one.
 
 **Bookings**

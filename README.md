@@ -79,21 +79,24 @@ To renew a booking, move its end, and change its fee or capacity if need be. Its
 | Rule | Proved | Checked at each commit | Only tested |
 |-|-|-|-|
 | Removed copies aren't taken | A count's copies taken are what was left less what was found, and never below zero. Copies thrown away or returned are neither taken nor left behind. What's left of the editions adds up to what's left in the pocket. A count that leaves out an edition which its booking holds doesn't pass its check | A count is the sum of its editions' lines. A new one comes after the booking's last, and takes what that one left less what's found. A count can't be edited, and only the last can be deleted | Finding which editions a booking holds, that another booking's copies in the same pocket have to be counted, and adding up a report |
-| Empty days | A pocket found with copies has none, and one left and found empty has all. One whose rate explains it ran out just when that says, and otherwise at most half of the days are empty. A gap that ended empty is never measured as slower than the pocket's rate | A pocket found with copies has none | Averaging the gaps into a rate, and the slide toward halfway |
-| Credits | Given a pocket's counts and the stock's history, a day earns the daily fee, once, exactly if it's over, was paid for, stood empty, and ended with a whole bundle that wasn't withdrawn. The credit is never more than the fees for the booked days | | Loading the counts and the history for a period, and the totals |
+| Empty days | A pocket found with copies has none, and one left and found empty has all. One whose rate explains it is estimated to have run out just when that says, and otherwise at most half of the days are empty. If it ran out in the previous gap too, it has that estimate or a third of the days, whichever is more, and a gap whose estimate was raised is measured. A pocket that was left with copies is never empty for a whole gap. A gap that ended empty is never measured as slower than the pocket's rate | A pocket found with copies has none | Finding whether the previous gap ran out, averaging the gaps into a rate, and the slide toward halfway |
+| Credits | Given a pocket's counts, its fees and the stock's history, a day earns the fee that held on it, once, exactly if it's over, was paid for, stood empty, and ended with a whole bundle that wasn't withdrawn. That's the fee of the latest change on or before that day, or else as booked. The credit is never more than the fees for the booked days | | Saving and loading the fees, loading the counts and the history for a period, and the totals |
+| Renewals | | | That a second booking with no day between is refused, and that changing a fee or a capacity leaves the copies taken, the empty days and the rate alone |
 | Packing lists | A list's items are whole bundles, of no withdrawn edition, and the routes together get no more than is in stock. None goes short while a bundle is left, and what one gets beyond its need is less than its largest bundle. Older editions are used up first. Sharing out an edition whose bundles are too few leaves each route within one of its exact share. Given a pocket's usable copies and rate, its need is just what will fill it | | Which pockets and copies count toward a route's need, that each edition goes through that sharing, and gathering the items and shortages into lists |
 | Stock | A change passes the handlers' check exactly when it leaves no day from its own on below zero | No edition is below zero on any day. Each day's copies delivered and returned are exactly those of the saved visits | That a refusal is a 409, and that a receipt which is sent again under its key counts once |
 | One booking to a pocket, and one count to a day | | A second is refused | |
-| The reprint date | Given what each pocket will use, the stock runs out on the first day that its whole, unwithdrawn bundles won't fill them, or not within ten years. The reprint date is the lead time before that, or today if that has passed. Rates are never rounded down. If none of the brochure's current pockets has a rate, only their next filling counts | | Turning bookings into what each pocket will use |
+| The reprint date | Given what each pocket will use, the stock runs out on the first day that its whole, unwithdrawn bundles won't fill them, or not within ten years. The reprint date is the lead time before that, or today if that has passed. Rates are never rounded down. A pocket with no rate is like the average of the current and future ones, or else of the ended ones. If none has a rate, only the next filling counts | | Turning bookings into what each pocket will use |
+| The forecast | Given a brochure's bookings and their rates, it's `runs_out` exactly when there's a date. With no date, it's `unknown` exactly when some booking hasn't ended and none has a rate | | Loading the bookings and their rates |
 | Advertisers see only their own, and change nothing | | | Every route is tried as another advertiser. An advertiser's replies are the same, byte for byte, in scenes that differ in the stock, fees and counts of a client who shares their rack |
 
 Ids are given out in order, so the gaps in an advertiser's own show how many clients, brochures, editions, racks and bookings others have.
 
 These tests cover what lies between the proofs:
-- src/history.tests records drawn histories, with late receipts, write-offs, withdrawals, moved ends and undone visits. The server has to accept just the steps that a day-by-day model does, and agree with it on the stock, reports for parts of the period, packing lists and reprint dates.
+- src/history.tests records drawn histories, with late receipts, write-offs, withdrawals, new bookings, moved ends, changed fees and capacities, and undone visits. The server has to accept just the steps that a day-by-day model does, and agree with it on the stock, reports for parts of the period, packing lists, reprint dates and forecasts.
+- src/renewals.tests gives two pockets the same drawn visits, and renews one of them at random. Their copies taken, empty days and rates have to stay the same.
 - src/removals.tests has a worker forget editions and bookings at random, as pockets change hands. The reports have to show just what the public took.
 - src/database.tests tries to break each of the database's rules above, by plain SQL.
 - src/access.tests sends generated requests to every route, including any that's added later, and fails on a 500. A request that broke one of the rules across rows would get one.
-- test/network.py runs the built program against a simulated public, and holds the reports to what really happened.
+- test/network.py runs the built program against a simulated public, and holds the reports to what really happened, apart from the third of a gap that's guessed when a pocket keeps running out.
 
 With 800 racks, 12,000 pockets and three years of visits, the packing lists took half a second. A client's report took about 35 ms for each brochure with 40 pockets, so a second for 30 of them. With 800 racks and eight workers at once, it records about 50 visits of 15 pockets a second. The database's rules take about a third of that time.
