@@ -1,7 +1,7 @@
 # Notes
 
 ## Open questions about the spec
-- **How should a booking be made to start earlier?** A booking that ends the day before it is refused as a renewal, and no route moves a start. Until it has been counted, it can be deleted and booked again. After that, the earlier days can only be booked with a day between. We could let a start move.
+None.
 
 ## Rules that must always hold
 1. Copies that a worker throws away or pulls out, as when they're withdrawn, are never counted as taken by the public.
@@ -12,6 +12,9 @@
 6. An advertiser sees only their own figures, and can't change anything.
 7. Changing a fee or a capacity never changes the copies taken, the empty days or a rate.
 8. I'm never told that stock will last for booked pockets when there's no rate to go on.
+9. An issued statement never changes or disappears.
+10. When a statement is issued, my statements add up to exactly the fees less the credits that the records then give for the days they cover. No day is billed or credited twice, or missed.
+11. A booking's start never moves.
 
 ## Other rules
 **Days**
@@ -45,8 +48,16 @@
 
 **Reports**
 - A brochure is available on a day that ends with one whole bundle of an edition that isn't withdrawn. Loose copies don't count, and nor do the client's other brochures. One bundle is enough for all of its empty pockets.
-- An empty day is worth its fee. Credits are worked out from the records, and there are no invoices, so a late or undone record can change a past period's credit.
+- An empty day is worth its fee. A report is worked out from the records, whatever has been billed, so a late or undone record can change a past period's credit.
 - Copies count in the period of the visit that counted them. Empty days count in the period in which they fell.
 - A pocket that was left empty, or has never been filled, earns its credit day by day. One that was left with copies earns none until a visit finds it empty.
 - The stock figures and the reprint date are as of today, whatever the period, and count only whole bundles that aren't withdrawn. A reprint that's overdue is dated today. There's no date if the stock will outlast the bookings or ten years.
 - For the reprint date, a pocket with no rate is taken to be like the average of the brochure's other current or future bookings. If none of those has a rate, it's like the average of the ended ones that do. Each rate, and the average, is rounded up to a thousandth of a copy a day. Packing uses neither average.
+
+**Statements**
+- A client's first statement needs `from`. Earlier days were settled by hand, and are never billed or corrected. Each later one starts the day after the last, and they're numbered from 1 with no gaps. One with nothing on it can be issued.
+- A missing first `from`, a `from` after `through`, or a `through` that's today or later gets 400, even if it's out of sequence too. Otherwise a later statement with any other `from`, or a `through` before its first day, gets 409 `out_of_sequence`.
+- There's a line for each booking with a day in the period, even at no fee. Its fee is for every booked day, stocked or not, and its credit is the report's.
+- Billing a period doesn't stop anything in it from being recorded, changed, undone or deleted. The next statement has a correction for each earlier statement and booking whose four figures now differ from what's been stated, even if no money does.
+- Titles and locations are as on the day of issue, and a new name alone is no correction. A deleted booking keeps those of its latest line or correction.
+- Month end issues all of its statements or none. It skips a client whose statement would have no lines and no corrections, so that client's next one covers those days too. It never issues a first statement.
