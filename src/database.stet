@@ -234,5 +234,6 @@ pub Migrations is db.Schema {
           primary key (booking_id, starts_on))
         """,
     ),
+    db_rules.on_update("booking_start_never_moves", "booking", "new.starts_on = old.starts_on"),
   ]
 }

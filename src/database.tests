@@ -114,3 +114,15 @@ test "no write sells a pocket twice" {
     expect breaks("pocket_sold_once", "update booking set rack_id = 1")
   })
 }
+
+test "no write moves a booking's start" {
+  with_server(() => {
+    count_twice()
+    for days in [-1, 1] {
+      moved: Sql = "update booking set starts_on = starts_on + {days}::int"
+      expect breaks("booking_start_never_moves", moved)
+    }
+
+    expect outcome(["update booking set ends_on = starts_on + 90"]) == "saved"
+  })
+}
