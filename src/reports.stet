@@ -9,12 +9,13 @@ import server/http
 import server/verbs { Verbs }
 import ./access { ClientReader, Reach }
 import ./api
-import ./bookings { Booking, FeeChange }
+import ./bookings
 import ./brochures { Brochure }
 import ./calendar { GivenDate }
+import ./credits { Period }
 import ./pockets { Pocket }
 import ./reprints { Outlook }
-import ./rules/credit { Availability, Credit, EditionHistory, Fees, NewFee, Span }
+import ./rules/credit { Availability }
 import ./stock { Stocked }
 
 pub fn add_routes(edit router: http.Router<Text>) {
@@ -54,9 +55,6 @@ data BrochureReport {
 data Report is Json { from: Date?, to: Date, total: Figures, brochures: List<BrochureReport> }
 
 data Wanted is http.Query { from: GivenDate? = none, to: GivenDate? = none }
-
-// Both days are included.
-data Period { from: Date, to: Date }
 
 fn show_report(reader: ClientReader, edit tx: Tx, wanted: Wanted) -> Report {
   today = calendar.today()
@@ -109,9 +107,11 @@ fn by_location(
   // No pocket can have been empty outside these days.
   first_start = booked.map(pocket => pocket.booking.starts_on).min() else return []
   possible = Period { from: max(period.from, first_start), to: min(period.to, today) }
-  availability = load_availability(edit tx, reach, brochure_id, possible)
+  histories = credits.load_histories(edit tx, reach, [brochure_id], possible.from)
+  availability = Availability(possible.span(), histories.get(brochure_id) else [])
   counted = load_counted(edit tx, reach, brochure_id, period)
-  gaps = load_gaps(edit tx, reach, brochure_id, period)
+  own = reach.bookings().where("brochure_id = {brochure_id}")
+  gaps = credits.load_gaps(edit tx, reach, own, period)
   fee_changes = bookings.fee_changes_of(edit tx, reach, booked.map(pocket => pocket.booking.id))
 
   var locations = Map<Int, Location>()
@@ -120,8 +120,8 @@ fn by_location(
     was_booked = booking.starts_on <= period.to and period.from <= (booking.ends_on else period.to)
     if not was_booked and not counted.has(booking.id) { continue }
 
-    fees = fees_of(booking, fee_changes.get(booking.id) else [])
-    earned = credit_for(pocket, fees, gaps.get(booking.id) else [], availability, today)
+    fees = credits.fees_of(booking, fee_changes.get(booking.id) else [])
+    earned = credits.credit_for(pocket, fees, gaps.get(booking.id) else [], availability, today)
     figures = Figures {
       ..(counted.get(booking.id) else Figures {}),
       empty_days: earned.empty_days,
@@ -141,103 +141,6 @@ fn by_location(
   locations.values()
 }
 
-fn fees_of(booking: Booking, changes: [FeeChange]) -> Fees {
-  Fees {
-    booked: booking.daily_fee_cents,
-    changes: changes.map(each => NewFee {
-      from: each.from.day_number(),
-      cents: each.daily_fee_cents,
-    }),
-  }
-}
-
-spec fn was_paid_for(day: Int, booking: Booking) -> Bool {
-  booking.starts_on.day_number() <= day
-    and not (booking.ends_on is some(ends_on) and ends_on.day_number() < day)
-}
-
-// A visit has found that the pocket was empty that day, or it was left empty and not visited since.
-spec fn stood_empty(day: Int, pocket: Pocket, gaps: [Gap]) -> Bool {
-  (pocket.left_behind == 0
-      and (pocket.counted_on else pocket.booking.starts_on).day_number() <= day)
-    or any gap in gaps { 1 <= gap.found_on.day_number() - day <= gap.empty_days }
-}
-
-spec fn is_empty_day(day: Int, pocket: Pocket, gaps: [Gap], today: Date) -> Bool {
-  day < today.day_number() and was_paid_for(day, pocket.booking) and stood_empty(day, pocket, gaps)
-}
-
-fn credit_for(
-  pocket: Pocket,
-  fees: Fees,
-  gaps: [Gap],
-  availability: Availability,
-  today: Date,
-) -> Credit {
-  spec days = availability.days()
-  claim result.empty_days == days.count(day => is_empty_day(day, pocket, gaps, today))
-  claim result.credited_days == days.count(day => {
-    is_empty_day(day, pocket, gaps, today) and availability.could_deliver_on(day)
-  })
-
-  claim result.cents == days.sum(day => {
-    is_credited = is_empty_day(day, pocket, gaps, today) and availability.could_deliver_on(day)
-    if is_credited { fees.held_on(day) } else { 0 }
-  })
-
-  (paid, empty) = (paid_so_far(pocket.booking, today), empty_spells(pocket, gaps, today))
-  availability.credit(paid, fees, empty)
-}
-
-// Today isn't over, even if TIME_ZONE has been moved west and the latest count is tomorrow's.
-fn paid_so_far(booking: Booking, today: Date) -> Span {
-  claim every day: Int {
-    result.covers(day) == (day < today.day_number() and was_paid_for(day, booking))
-  }
-
-  last = min((booking.ends_on else today).day_number(), today.day_number() - 1)
-  Span { first: booking.starts_on.day_number(), last }
-}
-
-fn empty_spells(pocket: Pocket, gaps: [Gap], today: Date) -> List<Span> {
-  claim every day: Int {
-    if day < today.day_number() {
-      (any spell in result { spell.covers(day) }) == stood_empty(day, pocket, gaps)
-    }
-  }
-
-  var spells = gaps.map(gap => days_before(gap.found_on, gap.empty_days))
-
-  // A pocket that was left empty is known to be empty still, so its credit needn't wait for a
-  // visit.
-  if pocket.left_behind == 0 {
-    spells.push(days_before(today, time.days_between(pocket.unseen_since(), today)))
-  }
-
-  spells
-}
-
-fn days_before(day: Date, count: Int) -> Span {
-  Span { first: day.day_number() - count, last: day.day_number() - 1 }
-}
-
-fn span_of(period: Period) -> Span {
-  Span { first: period.from.day_number(), last: period.to.day_number() }
-}
-
-fn load_availability(edit tx: Tx, reach: Reach, brochure_id: Int, period: Period) -> Availability {
-  editions = brochures.editions_of(edit tx, reach, [brochure_id]).get(brochure_id) else []
-  ids = editions.map(edition => edition.id)
-  moves = stock.moves_from(edit tx, reach.stock_days(), ids, period.from)
-  histories = editions.map(edition => EditionHistory {
-    bundle_size: edition.bundle_size,
-    withdrawn_on: edition.withdrawn_on.map(day => day.day_number()),
-    moves: moves.get(edition.id) else [],
-  })
-
-  Availability(span_of(period), histories)
-}
-
 data Counted is Row { booking_id: Int, taken: Int, thrown_away: Int, returned: Int }
 
 // The copies of each booking that visits in the period counted.
@@ -255,17 +158,4 @@ fn load_counted(edit tx: Tx, reach: Reach, brochure_id: Int, period: Period) -> 
       Figures { taken: sum.taken, thrown_away: sum.thrown_away, returned: sum.returned },
     )
   })
-}
-
-data Gap is Row { booking_id: Int, found_on: Date, empty_days: Int }
-
-// Each booking's empty spells that reach into the period, even if a later visit found them.
-fn load_gaps(edit tx: Tx, reach: Reach, brochure_id: Int, period: Period) -> Map<Int, List<Gap>> {
-  gaps = tx.all<Gap>("""
-    select booking_id, day as found_on, empty_days
-    from {reach.pocket_counts()} join {reach.bookings()} on booking.id = booking_id
-    where brochure_id = {brochure_id} and empty_days > 0
-      and day > {period.from} and day - empty_days::int <= {period.to}
-    """)
-  gaps.group_by(gap => gap.booking_id)
 }

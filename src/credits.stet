@@ -1,0 +1,136 @@
+// What a booking is credited for its empty days, and the records that this is worked out from.
+import sql { Row }
+import time { Date }
+import server/db { Tx }
+import ./access { Bookings, Reach }
+import ./bookings { Booking, FeeChange }
+import ./brochures
+import ./pockets { Pocket }
+import ./rules/credit { Availability, Credit, EditionHistory, Fees, NewFee, Span }
+import ./stock
+
+// Both days are included.
+pub data Period { from: Date, to: Date }
+
+pub fn Period.span(self) -> Span { Span { first: @from.day_number(), last: @to.day_number() } }
+
+pub fn fees_of(booking: Booking, changes: [FeeChange]) -> Fees {
+  Fees {
+    booked: booking.daily_fee_cents,
+    changes: changes.map(each => NewFee {
+      from: each.from.day_number(),
+      cents: each.daily_fee_cents,
+    }),
+  }
+}
+
+spec fn was_paid_for(day: Int, booking: Booking) -> Bool {
+  booking.starts_on.day_number() <= day
+    and not (booking.ends_on is some(ends_on) and ends_on.day_number() < day)
+}
+
+// A visit has found that the pocket was empty that day, or it was left empty and not visited since.
+spec fn stood_empty(day: Int, pocket: Pocket, gaps: [Gap]) -> Bool {
+  (pocket.left_behind == 0
+      and (pocket.counted_on else pocket.booking.starts_on).day_number() <= day)
+    or any gap in gaps { 1 <= gap.found_on.day_number() - day <= gap.empty_days }
+}
+
+spec fn is_empty_day(day: Int, pocket: Pocket, gaps: [Gap], today: Date) -> Bool {
+  day < today.day_number() and was_paid_for(day, pocket.booking) and stood_empty(day, pocket, gaps)
+}
+
+pub fn credit_for(
+  pocket: Pocket,
+  fees: Fees,
+  gaps: [Gap],
+  availability: Availability,
+  today: Date,
+) -> Credit {
+  spec days = availability.days()
+  claim result.empty_days == days.count(day => is_empty_day(day, pocket, gaps, today))
+  claim result.credited_days == days.count(day => {
+    is_empty_day(day, pocket, gaps, today) and availability.could_deliver_on(day)
+  })
+
+  claim result.cents == days.sum(day => {
+    is_credited = is_empty_day(day, pocket, gaps, today) and availability.could_deliver_on(day)
+    if is_credited { fees.held_on(day) } else { 0 }
+  })
+
+  (paid, empty) = (paid_so_far(pocket.booking, today), empty_spells(pocket, gaps, today))
+  availability.credit(paid, fees, empty)
+}
+
+// Today isn't over, even if TIME_ZONE has been moved west and the latest count is tomorrow's.
+fn paid_so_far(booking: Booking, today: Date) -> Span {
+  claim every day: Int {
+    result.covers(day) == (day < today.day_number() and was_paid_for(day, booking))
+  }
+
+  last = min((booking.ends_on else today).day_number(), today.day_number() - 1)
+  Span { first: booking.starts_on.day_number(), last }
+}
+
+fn empty_spells(pocket: Pocket, gaps: [Gap], today: Date) -> List<Span> {
+  claim every day: Int {
+    if day < today.day_number() {
+      (any spell in result { spell.covers(day) }) == stood_empty(day, pocket, gaps)
+    }
+  }
+
+  var spells = gaps.map(gap => days_before(gap.found_on, gap.empty_days))
+
+  // A pocket that was left empty is known to be empty still, so its credit needn't wait for a
+  // visit.
+  if pocket.left_behind == 0 {
+    spells.push(days_before(today, time.days_between(pocket.unseen_since(), today)))
+  }
+
+  spells
+}
+
+fn days_before(day: Date, count: Int) -> Span {
+  Span { first: day.day_number() - count, last: day.day_number() - 1 }
+}
+
+// The stock of each brochure's editions, which is right for any day from `first` on.
+pub fn load_histories(
+  edit tx: Tx,
+  reach: Reach,
+  brochure_ids: [Int],
+  first: Date,
+) -> Map<Int, List<EditionHistory>> {
+  editions = brochures.editions_of(edit tx, reach, brochure_ids)
+  ids = editions.values().flat_map(own => own.map(edition => edition.id))
+  moves = stock.moves_from(edit tx, reach.stock_days(), ids, first)
+
+  var histories = Map<Int, List<EditionHistory>>()
+  for brochure_id, own in editions {
+    histories[brochure_id] = own.map(edition => EditionHistory {
+      bundle_size: edition.bundle_size,
+      withdrawn_on: edition.withdrawn_on.map(day => day.day_number()),
+      moves: moves.get(edition.id) else [],
+    })
+  }
+
+  histories
+}
+
+pub data Gap { booking_id: Int, found_on: Date, empty_days: Int }
+Gap is Row
+
+// Each booking's empty spells that reach into the period, even if a later visit found them.
+pub fn load_gaps(
+  edit tx: Tx,
+  reach: Reach,
+  wanted: sql.Rows<Bookings>,
+  period: Period,
+) -> Map<Int, List<Gap>> {
+  gaps = tx.all<Gap>("""
+    select booking_id, day as found_on, empty_days
+    from {reach.pocket_counts()} join {wanted} on booking.id = booking_id
+    where empty_days > 0 and day > {period.from} and day - empty_days::int <= {period.to}
+    """)
+  gaps.group_by(gap => gap.booking_id)
+}
