@@ -1,4 +1,4 @@
-// What a booking is credited for its empty days, and the records that this is worked out from.
+// What a booking is charged and credited, and the records that this is worked out from.
 import sql { Row }
 import time { Date }
 import server/db { Tx }
@@ -6,6 +6,7 @@ import ./access { Bookings, Reach }
 import ./bookings { Booking, FeeChange }
 import ./brochures
 import ./pockets { Pocket }
+import ./rules/billing { Figures }
 import ./rules/credit { Availability, Credit, EditionHistory, Fees, NewFee, Span }
 import ./stock
 
@@ -60,6 +61,24 @@ pub fn credit_for(
 
   (paid, empty) = (paid_so_far(pocket.booking, today), empty_spells(pocket, gaps, today))
   availability.credit(paid, fees, empty)
+}
+
+// What the records give for a booking in the period of `availability`. Its credit is the report's.
+pub fn figures_for(
+  pocket: Pocket,
+  fees: Fees,
+  gaps: [Gap],
+  availability: Availability,
+  today: Date,
+) -> Figures {
+  charge = availability.charge(paid_so_far(pocket.booking, today), fees)
+  earned = credit_for(pocket, fees, gaps, availability, today)
+  Figures {
+    booked_days: charge.booked_days,
+    fee_cents: charge.cents,
+    credited_days: earned.credited_days,
+    credit_cents: earned.cents,
+  }
 }
 
 // Today isn't over, even if TIME_ZONE has been moved west and the latest count is tomorrow's.

@@ -1,4 +1,4 @@
-// Which of a pocket's empty days earn a credit, and how much.
+// What a pocket's days cost, which of its empty days earn a credit, and how much.
 import time { DayNumber }
 import ./ledger { Move }
 import ./packing { BundleSize }
@@ -69,6 +69,26 @@ fn Fees.on(self, day: Int) -> Size {
 
   begun = @changes.partition_point(change => change.from <= day)
   if begun == 0 { @booked } else { @changes[begun - 1].cents }
+}
+
+pub data Charge { booked_days: Size, cents: Int }
+
+// What the days of this period cost that were `paid` for, whether or not the pocket was stocked.
+pub fn Availability.charge(self, paid: Span, fees: Fees) -> Charge {
+  claim result.booked_days == @period.days().count(day => paid.covers(day))
+  claim result.cents == @period.days().sum(day => {
+    if paid.covers(day) { fees.held_on(day) } else { 0 }
+  })
+
+  var booked_days = 0, cents = 0
+  for day in @period.first..@period.last + 1 {
+    if paid.first <= day <= paid.last {
+      booked_days += 1
+      cents += fees.on(day)
+    }
+  }
+
+  Charge { booked_days, cents }
 }
 
 pub data Credit { empty_days: Size, credited_days: Size, cents: Int }

@@ -48,3 +48,13 @@ test "each credited day earns the fee that held on it" {
   expect Availability(span(0, 99), [spring]).credit(span(0, 99), fees, [span(0, 32)])
     == Credit { empty_days: 33, credited_days: 13, cents: 30_802 }
 }
+
+test "each paid day of the period is charged the fee that held on it, stocked or not" {
+  changes: List<NewFee> = [NewFee { from: 12, cents: 100 }, NewFee { from: 14, cents: 0 }]
+  fees = Fees { booked: 1, changes }
+  period = Availability(span(10, 19), [])
+  expect period.charge(span(0, 99), fees) == Charge { booked_days: 10, cents: 202 }
+  expect period.charge(span(11, 12), fees) == Charge { booked_days: 2, cents: 101 }
+  expect period.charge(span(19, 30), fees) == Charge { booked_days: 1, cents: 0 }
+  expect period.charge(span(20, 30), fees) == Charge { booked_days: 0, cents: 0 }
+}
