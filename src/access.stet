@@ -49,6 +49,8 @@ pub type Manager = Staff<Text>
 // Whose rows a caller may read: one client's, or everyone's if `client_id` is none.
 pub type Reach { client_id: Int? }
 
+pub fn reach_of_manager(_: Manager) -> Reach { Reach { client_id: none } }
+
 // Anyone who's signed in. An advertiser reaches only their own client's rows.
 pub check Viewer { pub readonly reach: Reach }
 
@@ -68,7 +70,7 @@ fn own_client(advertiser: SignedIn<Text>, edit tx: Tx) -> Int {
 
 // Someone who may see the money of the client in the path: a manager, or one of its advertisers.
 // Either of them reaches only that client's rows.
-pub check ClientReader { pub readonly reach: Reach }
+pub check ClientReader { pub readonly reach: Reach, client_id: Int }
 
 data OfClient { client_id: Int }
 
@@ -80,7 +82,7 @@ pub ClientReader is verbs.Caller<Text> {
     }
 
     api.must_exist(edit tx, Clients.rows(), given.client_id)
-    ClientReader { reach: Reach { client_id: given.client_id } }
+    ClientReader { reach: Reach { client_id: given.client_id }, client_id: given.client_id }
   }
 }
 
@@ -158,6 +160,12 @@ PocketCounts is tables.Shared { name = "pocket_count" }
 pub type EditionCounts {}
 EditionCounts is tables.Shared { name = "edition_count" }
 
+pub type Statements {}
+Statements is tables.Shared { name = "statement" }
+
+pub type StatementLines {}
+StatementLines is tables.Shared { name = "statement_line" }
+
 // ## What each role may see
 
 pub fn Reach.clients(self) -> sql.Rows<Clients> {
@@ -216,6 +224,14 @@ pub fn Reach.edition_counts(self) -> sql.Rows<EditionCounts> {
 
 pub fn Employee.visits(self) -> sql.Rows<Visits> { Visits.rows().read_only() }
 
+pub fn ClientReader.statements(self) -> sql.Rows<Statements> {
+  Statements.rows().read_only().where("client_id = {@client_id}")
+}
+
+pub fn ClientReader.statement_lines(self) -> sql.Rows<StatementLines> {
+  StatementLines.rows().read_only().where("client_id = {@client_id}")
+}
+
 // ## What each role may change
 
 pub type Changeable<T> = sql.Writable<T, sql.Everyone>
@@ -233,6 +249,10 @@ pub fn managed_racks(_: Manager) -> Changeable<Racks> { Racks.rows() }
 pub fn managed_bookings(_: Manager) -> Changeable<Bookings> { Bookings.rows() }
 
 pub fn managed_fee_changes(_: Manager) -> Changeable<FeeChanges> { FeeChanges.rows() }
+
+pub fn managed_statements(_: Manager) -> Changeable<Statements> { Statements.rows() }
+
+pub fn managed_statement_lines(_: Manager) -> Changeable<StatementLines> { StatementLines.rows() }
 
 pub fn Storekeeper.editions(self) -> Changeable<Editions> { Editions.rows() }
 

@@ -27,9 +27,13 @@ fn set_up_customer(name: Str) -> Customer {
   expect admin().delete("/visits/{visit}").status() == 204
 
   advertiser = add_advertiser(name, client)
+  expect scenes.issue(client, through: -40 + client, from: -59 + client).status() == 201
+  expect scenes.draft(client, through: -30 + client, from: -39 + client).status() == 200
   for path in [
     "/clients/{client}/report",
     "/clients/{client}/bookings",
+    "/clients/{client}/statements",
+    "/clients/{client}/statements/1",
     "/editions/{edition}/stock",
   ] {
     expect advertiser.get(path).status() == 200
@@ -45,7 +49,8 @@ fn set_up_customer(name: Str) -> Customer {
       "/racks/*",
       "/routes/*",
       "/visits/*",
-      "POST /clients",
+      "/clients/:client_id/draft-statement",
+      "POST /clients/*",
       "POST /brochures/*",
       "POST /editions/*",
     ],

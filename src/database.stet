@@ -235,5 +235,37 @@ pub Migrations is db.Schema {
         """,
     ),
     db_rules.on_update("booking_start_never_moves", "booking", "new.starts_on = old.starts_on"),
+
+    // A line's `period` is the number of the statement whose days it's about, so one that's less
+    // than `number` marks a correction. Lines outlive a deleted booking, so that has no foreign
+    // key.
+    db.step(
+      "create_statement",
+      """
+        create table statement (
+          client_id bigint not null references client,
+          number bigint not null,
+          issued_on date not null,
+          starts_on date not null,
+          ends_on date not null check (starts_on <= ends_on and ends_on < issued_on),
+          line_count bigint not null,
+          total_cents bigint not null,
+          primary key (client_id, number));
+        create table statement_line (
+          client_id bigint not null,
+          number bigint not null,
+          period bigint not null check (period between 1 and number),
+          booking_id bigint not null,
+          title text not null,
+          location text not null,
+          pocket bigint not null,
+          booked_days bigint not null,
+          fee_cents bigint not null,
+          credited_days bigint not null,
+          credit_cents bigint not null,
+          primary key (client_id, number, period, booking_id),
+          foreign key (client_id, number) references statement)
+        """,
+    ),
   ]
 }

@@ -19,6 +19,7 @@ import ./database
 import ./racks
 import ./reports
 import ./rounds
+import ./statements
 import ./stock
 import ./visits
 
@@ -32,6 +33,7 @@ fn add_routes(edit router: http.Router<Text>) {
   visits.add_routes(edit router)
   rounds.add_routes(edit router)
   reports.add_routes(edit router)
+  statements.add_routes(edit router)
   router.health("/healthz", () => true)
 }
 

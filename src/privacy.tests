@@ -48,6 +48,10 @@ fn share_rack(zoo: Zoo, brochure: Int, affairs: Affairs) -> Reply {
   }
 
   if affairs.is_withdrawn { scenes.withdraw(edition, "2027-01-20") }
+  for client in [2, 1] {
+    expect scenes.issue(client, through: -1, from: -59).status() == 201
+  }
+
   admin().get("/clients/2/report")
 }
 
@@ -55,6 +59,8 @@ const reads: List<Text> = [
   "/clients/1/report?from=2027-01-10&to=2027-01-31",
   "/clients/2/report?from=2027-01-10&to=2027-01-31",
   "/clients/1/bookings?limit=1",
+  "/clients/1/statements/1",
+  "/clients/2/statements/1",
   "/editions/1/stock?limit=1",
   "/editions/2/stock?limit=1",
 ]

@@ -176,13 +176,13 @@ pub fn set_capacity(booking_id: Int, capacity: Int) -> Reply {
 pub data Ferry { client: Int, brochure: Int, edition: Int, route: Int, rack: Int }
 
 // Nothing is booked yet. 2,000 copies came on day -100, in bundles of 25.
-pub fn set_up_ferry() -> Ferry {
+pub fn set_up_ferry(location: Str = "Pier", has_copies: Bool = true) -> Ferry {
   client = add_client("Ferry")
   brochure = add_brochure(client, "Timetable")
   edition = add_edition(brochure, "Winter")
-  receive(edition, "{in_days(-100)}", 2000)
+  if has_copies { receive(edition, "{in_days(-100)}", 2000) }
   route = add_route("Harbor")
-  Ferry { client, brochure, edition, route, rack: add_rack(route, "Pier") }
+  Ferry { client, brochure, edition, route, rack: add_rack(route, location) }
 }
 
 // The pocket holds 100 copies, and costs 30 cents a day.
@@ -223,4 +223,14 @@ pub fn Ferry.totals(self, query: Str = "") -> List<Int> {
 // A field of the rack's first pocket.
 pub fn Ferry.pocket(self, field: Str) -> Text {
   admin().get("/racks/{@rack}/pockets").json_at("pockets.0.{field}")
+}
+
+pub fn issue(client_id: Int, through: Int, from: Int? = none) -> Reply {
+  body = json.object().put("through", in_days(through)).put("from", from.map(day => in_days(day)))
+  admin().post("/clients/{client_id}/statements", body.finish())
+}
+
+pub fn draft(client_id: Int, through: Int, from: Int? = none) -> Reply {
+  start = if from is some(day) { "&from={in_days(day)}" } else { "" }
+  admin().get("/clients/{client_id}/draft-statement?through={in_days(through)}{start}")
 }

@@ -50,3 +50,11 @@ pub data Figures {
 
 pub Figures is Json
 pub Figures is Row
+
+// A booking's figures for the days of the statement whose number is `period`.
+pub data Entry { period: Int, booking_id: Int, figures: Figures }
+pub Entry is Row
+
+pub fn total_cents(entries: [Entry]) -> Int {
+  entries.sum(entry => entry.figures.fee_cents - entry.figures.credit_cents)
+}

@@ -1,0 +1,117 @@
+// Works out what clients' next statements would say. Nothing here saves anything.
+import json { Json }
+import sql { Row }
+import time { Date }
+import server/db { Tx }
+import ./access { Manager }
+import ./bookings { FeeChange }
+import ./brochures { Brochure }
+import ./credits { Gap, Period }
+import ./pockets { Pocket }
+import ./rules/billing { Entry, Figures }
+import ./rules/credit { Availability, EditionHistory }
+
+pub data Summary {
+  client_id: Int,
+  number: Int,
+  issued_on: Date,
+  from: Date,
+  through: Date,
+  total_cents: Int,
+}
+
+pub Summary is Json
+
+pub Summary is Row {
+  from as "starts_on"
+  through as "ends_on"
+}
+
+// What a statement calls a booking.
+pub data Label { title: Text, location: Text, pocket: Int }
+pub Label is Json
+pub Label is Row
+
+pub data Line { entry: Entry, label: Label }
+pub Line is Row
+
+// Its lines are in order of booking.
+pub data Statement { summary: Summary, lines: List<Line> }
+
+// The periods of a client's statements in order, and the period of the next.
+pub data Plan { client_id: Int, billed: List<Period>, next: Period }
+
+// Returns a statement for each plan. It takes the same few queries however many there are.
+pub fn work_out(edit tx: Tx, manager: Manager, plans: [Plan], today: Date) -> List<Statement> {
+  records = load(edit tx, manager, plans)
+  plans.map(plan => {
+    entries = records.due(plan, today).sorted_by(entry => entry.booking_id)
+    summary = Summary {
+      client_id: plan.client_id,
+      number: plan.billed.size + 1,
+      issued_on: today,
+      from: plan.next.from,
+      through: plan.next.to,
+      total_cents: billing.total_cents(entries),
+    }
+
+    lines = entries.map(entry => Line { entry, label: records.labels[entry.booking_id] })
+    Statement { summary, lines }
+  })
+}
+
+// Each of these is kept by the id of the client, brochure or booking that it belongs to.
+type Records {
+  brochures: Map<Int, List<Brochure>>,
+  pockets: Map<Int, List<Pocket>>,
+  histories: Map<Int, List<EditionHistory>>,
+  gaps: Map<Int, List<Gap>>,
+  fee_changes: Map<Int, List<FeeChange>>,
+  labels: Map<Int, Label>,
+}
+
+fn load(edit tx: Tx, manager: Manager, plans: [Plan]) -> Records {
+  reach = access.reach_of_manager(manager)
+  client_ids = plans.map(plan => plan.client_id)
+  whole = Period {
+    from: plans.map(plan => plan.next.from).min() else panic("there's a plan"),
+    to: plans.map(plan => plan.next.to).max() else panic("there's a plan"),
+  }
+
+  own = tx.all<Brochure>("select * from {reach.brochures()} where client_id = any({client_ids})")
+  titles = Map.of(own, brochure => (brochure.id, copy brochure.title))
+  wanted = reach.bookings().where("brochure_id = any({titles.keys()})")
+  booked = pockets.load(edit tx, reach, wanted)
+  labels = Map.of(booked, pocket => {
+    (booking, location) = (pocket.booking, pocket.location)
+    (booking.id, Label { title: titles[booking.brochure_id], location, pocket: booking.pocket })
+  })
+
+  Records {
+    brochures: own.group_by(brochure => brochure.client_id),
+    pockets: booked.group_by(pocket => pocket.booking.brochure_id),
+    histories: credits.load_histories(edit tx, reach, titles.keys(), whole.from),
+    gaps: credits.load_gaps(edit tx, reach, wanted, whole),
+    fee_changes: bookings.fee_changes_of(edit tx, reach, labels.keys()),
+    labels,
+  }
+}
+
+// What the records now give for each of the client's bookings that has a day in the period.
+fn Records.due(self, plan: Plan, today: Date) -> List<Entry> {
+  var due = List<Entry>()
+  for brochure in @brochures.get(plan.client_id) else [] {
+    booked = @pockets.get(brochure.id) else continue
+    availability = Availability(plan.next.span(), @histories.get(brochure.id) else [])
+    for pocket in booked {
+      id = pocket.booking.id
+      fees = credits.fees_of(pocket.booking, @fee_changes.get(id) else [])
+      figures = credits.figures_for(pocket, fees, @gaps.get(id) else [], availability, today)
+      if figures.booked_days > 0 {
+        due.push(Entry { period: plan.billed.size + 1, booking_id: id, figures })
+      }
+    }
+  }
+
+  due
+}

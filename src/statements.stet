@@ -1,0 +1,128 @@
+// Issues clients' statements and shows them. One that's been issued is only ever read back.
+import error
+import format { Flat }
+import json { Json }
+import sql { Row }
+import time { Date }
+import server/db { Page, Tx }
+import server/http { Created }
+import server/row_ids
+import server/verbs { Verbs }
+import ./access { ClientReader, Manager }
+import ./api { Paging }
+import ./calendar { GivenDate }
+import ./credits { Period }
+import ./drafts { Label, Line, Plan, Statement, Summary }
+import ./rules/billing { Figures, Refusal }
+
+pub fn add_routes(edit router: http.Router<Text>) {
+  router.query("GET /clients/:client_id/statements", list_statements)
+  router.with(api.heavy_read, group => {
+    group.query("GET /clients/:client_id/statements/:number", show_statement)
+    group.query("GET /clients/:client_id/draft-statement", show_draft)
+    group.change("POST /clients/:client_id/statements", issue)
+  })
+}
+
+// ## Reading
+
+data LineView { booking_id: Int, label: Flat<Label>, figures: Flat<Figures> }
+
+data StatementView is Json { summary: Flat<Summary>, lines: List<LineView> }
+
+// A statement is never deleted, so a repeated request may always be shown its text.
+StatementView is row_ids.Searchable { skip summary, lines }
+
+fn view(statement: Statement) -> StatementView {
+  StatementView {
+    summary: Flat(statement.summary),
+    lines: statement.lines.map(line => LineView {
+      booking_id: line.entry.booking_id,
+      label: Flat(copy line.label),
+      figures: Flat(line.entry.figures),
+    }),
+  }
+}
+
+fn list_statements(reader: ClientReader, edit tx: Tx, paging: Paging) -> Page<Summary> {
+  tx.page<Summary>(reader.statements(), "number", paging.page())
+}
+
+fn show_statement(reader: ClientReader, edit tx: Tx, number: Int) -> StatementView {
+  summary =
+    error.found(tx.one<Summary>("select * from {reader.statements()} where number = {number}"))
+  lines = tx.all<Line>(
+    "select * from {reader.statement_lines()} where number = {number} order by period, booking_id"
+  )
+
+  view(Statement { summary, lines })
+}
+
+// ## Issuing
+
+data Wanted is Json { through: GivenDate, from: GivenDate? = none }
+data DraftQuery is http.Query { through: GivenDate, from: GivenDate? = none }
+
+fn show_draft(manager: Manager, edit tx: Tx, client_id: Int, query: DraftQuery) -> StatementView {
+  view(draft(edit tx, manager, client_id, Wanted { through: query.through, from: query.from }))
+}
+
+fn issue(manager: Manager, edit tx: Tx, client_id: Int, wanted: Wanted) -> Created<StatementView> {
+  statement = draft(edit tx, manager, client_id, wanted)
+  save(edit tx, manager, [statement])
+  Created(view(statement))
+}
+
+fn draft(edit tx: Tx, manager: Manager, client_id: Int, wanted: Wanted) -> Statement {
+  today = calendar.today()
+  api.must_exist(edit tx, access.managed_clients(manager), client_id)
+  billed = tx.all<Summary>(
+    "select * from {access.managed_statements(manager)} where client_id = {client_id} order by number"
+  )
+
+  drafts.work_out(edit tx, manager, [plan_for(client_id, billed, wanted, today)], today).remove(0)
+}
+
+fn plan_for(client_id: Int, billed: [Summary], wanted: Wanted, today: Date) -> Plan {
+  days = billing.next_days(
+    billed.last().map(last => last.through.day_number()),
+    wanted.from.map(from => from.day_number()),
+    wanted.through.day_number(),
+    today.day_number(),
+  ) catch refusal {
+    fail refuse(refusal)
+  }
+
+  Plan {
+    client_id,
+    billed: billed.map(each => Period { from: each.from, to: each.through }),
+    next: Period { from: Date.from_day_number(days.first), to: Date.from_day_number(days.last) },
+  }
+}
+
+fn refuse(refusal: Refusal) -> error.Error {
+  match refusal {
+    :not_over => error.bad_request("a statement can only cover days before today")
+    :backwards => error.bad_request("the period ends before it begins")
+    :needs_from => error.bad_request("a client's first statement needs `from`")
+    :out_of_sequence => error.conflict(
+      "a statement has to start the day after the client's last one ends",
+      code: "out_of_sequence",
+    )
+  }
+}
+
+data SavedSummary is Row { summary: Summary, line_count: Int }
+data SavedLine is Row { client_id: Int, number: Int, line: Line }
+
+// If two requests race for a number, one of them is run again, and then sees the other's statement.
+fn save(edit tx: Tx, manager: Manager, statements: [Statement]) {
+  summaries =
+    statements.map(each => SavedSummary { summary: each.summary, line_count: each.lines.size })
+  lines = statements.flat_map(each => each.lines.map(line => {
+    SavedLine { client_id: each.summary.client_id, number: each.summary.number, line }
+  }))
+
+  _ = tx.insert_all(access.managed_statements(manager), summaries)
+  _ = tx.insert_all(access.managed_statement_lines(manager), lines)
+}
