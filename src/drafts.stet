@@ -35,17 +35,20 @@ pub Label is Row
 pub data Line { entry: Entry, label: Label }
 pub Line is Row
 
-// Its lines are in order of booking.
+// `lines` is in order of period and then booking, so it begins with the corrections.
 pub data Statement { summary: Summary, lines: List<Line> }
 
 // The periods of a client's statements in order, and the period of the next.
 pub data Plan { client_id: Int, billed: List<Period>, next: Period }
 
+fn Plan.periods(self) -> List<Period> { @billed + [@next] }
+
 // Returns a statement for each plan. It takes the same few queries however many there are.
 pub fn work_out(edit tx: Tx, manager: Manager, plans: [Plan], today: Date) -> List<Statement> {
   records = load(edit tx, manager, plans)
   plans.map(plan => {
-    entries = records.due(plan, today).sorted_by(entry => entry.booking_id)
+    stated = records.stated.get(plan.client_id) else []
+    entries = billing.outstanding(records.due(plan, today), stated.map(each => each.entry))
     summary = Summary {
       client_id: plan.client_id,
       number: plan.billed.size + 1,
@@ -60,6 +63,9 @@ pub fn work_out(edit tx: Tx, manager: Manager, plans: [Plan], today: Date) -> Li
   })
 }
 
+data Stated is Row { client_id: Int, entry: Entry }
+data LastLabel is Row { booking_id: Int, label: Label }
+
 // Each of these is kept by the id of the client, brochure or booking that it belongs to.
 type Records {
   brochures: Map<Int, List<Brochure>>,
@@ -68,13 +74,14 @@ type Records {
   gaps: Map<Int, List<Gap>>,
   fee_changes: Map<Int, List<FeeChange>>,
   labels: Map<Int, Label>,
+  stated: Map<Int, List<Stated>>,
 }
 
 fn load(edit tx: Tx, manager: Manager, plans: [Plan]) -> Records {
   reach = access.reach_of_manager(manager)
   client_ids = plans.map(plan => plan.client_id)
   whole = Period {
-    from: plans.map(plan => plan.next.from).min() else panic("there's a plan"),
+    from: plans.map(plan => plan.periods()[0].from).min() else panic("there's a plan"),
     to: plans.map(plan => plan.next.to).max() else panic("there's a plan"),
   }
 
@@ -82,10 +89,23 @@ fn load(edit tx: Tx, manager: Manager, plans: [Plan]) -> Records {
   titles = Map.of(own, brochure => (brochure.id, copy brochure.title))
   wanted = reach.bookings().where("brochure_id = any({titles.keys()})")
   booked = pockets.load(edit tx, reach, wanted)
-  labels = Map.of(booked, pocket => {
+  var labels = Map.of(booked, pocket => {
     (booking, location) = (pocket.booking, pocket.location)
     (booking.id, Label { title: titles[booking.brochure_id], location, pocket: booking.pocket })
   })
+
+  lines = access.managed_statement_lines(manager).where("client_id = any({client_ids})")
+  deleted = tx.all<LastLabel>("""
+    select distinct on (booking_id) booking_id, title, location, pocket from {lines}
+    where not exists (select 1 from {reach.bookings()} where booking.id = statement_line.booking_id)
+    order by booking_id, number desc
+    """)
+  for each in deleted { labels[each.booking_id] = each.label }
+
+  stated = tx.all<Stated>("""
+    select client_id, period, booking_id, booked_days, fee_cents, credited_days, credit_cents
+    from {lines}
+    """)
 
   Records {
     brochures: own.group_by(brochure => brochure.client_id),
@@ -94,21 +114,24 @@ fn load(edit tx: Tx, manager: Manager, plans: [Plan]) -> Records {
     gaps: credits.load_gaps(edit tx, reach, wanted, whole),
     fee_changes: bookings.fee_changes_of(edit tx, reach, labels.keys()),
     labels,
+    stated: stated.group_by(each => each.client_id),
   }
 }
 
-// What the records now give for each of the client's bookings that has a day in the period.
+// What the records now give for each period, for each of the client's bookings with a day in it.
 fn Records.due(self, plan: Plan, today: Date) -> List<Entry> {
   var due = List<Entry>()
   for brochure in @brochures.get(plan.client_id) else [] {
     booked = @pockets.get(brochure.id) else continue
-    availability = Availability(plan.next.span(), @histories.get(brochure.id) else [])
+    editions = @histories.get(brochure.id) else []
+    by_period = plan.periods().map(period => Availability(period.span(), editions))
     for pocket in booked {
       id = pocket.booking.id
       fees = credits.fees_of(pocket.booking, @fee_changes.get(id) else [])
-      figures = credits.figures_for(pocket, fees, @gaps.get(id) else [], availability, today)
-      if figures.booked_days > 0 {
-        due.push(Entry { period: plan.billed.size + 1, booking_id: id, figures })
+      gaps = @gaps.get(id) else []
+      for at, availability in by_period {
+        figures = credits.figures_for(pocket, fees, gaps, availability, today)
+        if figures.booked_days > 0 { due.push(Entry { period: at + 1, booking_id: id, figures }) }
       }
     }
   }

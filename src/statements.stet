@@ -26,22 +26,31 @@ pub fn add_routes(edit router: http.Router<Text>) {
 
 // ## Reading
 
-data LineView { booking_id: Int, label: Flat<Label>, figures: Flat<Figures> }
+data LineView { corrects: Int?, booking_id: Int, label: Flat<Label>, figures: Flat<Figures> }
 
-data StatementView is Json { summary: Flat<Summary>, lines: List<LineView> }
+data StatementView is Json {
+  summary: Flat<Summary>,
+  lines: List<LineView>,
+  corrections: List<LineView>,
+}
 
 // A statement is never deleted, so a repeated request may always be shown its text.
-StatementView is row_ids.Searchable { skip summary, lines }
+StatementView is row_ids.Searchable { skip summary, lines, corrections }
 
 fn view(statement: Statement) -> StatementView {
-  StatementView {
-    summary: Flat(statement.summary),
-    lines: statement.lines.map(line => LineView {
-      booking_id: line.entry.booking_id,
-      label: Flat(copy line.label),
-      figures: Flat(line.entry.figures),
-    }),
+  var shown = StatementView { summary: Flat(statement.summary), lines: [], corrections: [] }
+  for Line { entry, label } in statement.lines {
+    is_correction = entry.period < statement.summary.number
+    edit list = if is_correction { shown.corrections } else { shown.lines }
+    list.push(LineView {
+      corrects: if is_correction { entry.period } else { none },
+      booking_id: entry.booking_id,
+      label: Flat(label),
+      figures: Flat(entry.figures),
+    })
   }
+
+  shown
 }
 
 fn list_statements(reader: ClientReader, edit tx: Tx, paging: Paging) -> Page<Summary> {

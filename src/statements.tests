@@ -2,6 +2,7 @@
 import keys
 import tasks
 import server/scenarios { Reply }
+import ./rules/pickup
 import ./scenes { Ferry, Spot, add_advertiser, add_employee, admin, in_days, with_server }
 
 with scenarios, Keys, KeyChecks = scenes.test_keys()
@@ -46,6 +47,23 @@ fn lines_of(reply: Reply) -> List<Text> {
   List.filled_by(reply.int_at("lines.size"), at => figures_at(reply, "lines.{at}"))
 }
 
+fn corrections_of(reply: Reply) -> List<Text> {
+  List.filled_by(reply.int_at("corrections.size"), at => {
+    "{reply.int_at("corrections.{at}.corrects")} by {figures_at(reply, "corrections.{at}")}"
+  })
+}
+
+fn expect_stated(reply: Reply, lines: [Text], corrections: [Text], total: Int) {
+  expect lines_of(reply) == lines
+  expect corrections_of(reply) == corrections
+  expect reply.int_at("total_cents") == total
+}
+
+fn Ferry.rename_rack(self, location: Str) {
+  body = json.object().put("route_id", @route).put("location", location).finish()
+  expect admin().put("/racks/{@rack}", body).status() == 204
+}
+
 test "a statement has a line for each booking with a day in its period, by id" {
   with_server(() => {
     ferry = scenes.set_up_ferry("Grand Hotel")
@@ -66,7 +84,8 @@ test "a statement has a line for each booking with a day in its period, by id" {
         `,"pocket":9,"booked_days":1,"fee_cents":30,"credited_days":1,"credit_cents":30},`,
         `{"booking_id":4,`,
         label,
-        `,"pocket":6,"booked_days":1,"fee_cents":0,"credited_days":0,"credit_cents":0}]}`,
+        `,"pocket":6,"booked_days":1,"fee_cents":0,"credited_days":0,"credit_cents":0}],`,
+        `"corrections":[]}`,
       ].join("")
   })
 }
@@ -151,5 +170,107 @@ test "a statement that's sent again under its key is issued once, whatever faile
     again = manager.post("/clients/1/statements", body)
     expect again.status() == 201 and again.body == ferry.statement(1).body
     expect lines_of(again) == ["(31, 930, 0, 0)"] and ferry.listed_totals() == [930]
+  })
+}
+
+test "late and undone visits and a changed fee are corrected, and earlier statements stay" {
+  with_server(() => {
+    (ferry, spot) = fill_hotel()
+    spot.record("{in_days(-90)}", [pickup.Line { edition_id: ferry.edition, found: 50 }])
+    expect_stated(scenes.draft(1, through: -71, from: -100), ["(30, 900, 0, 0)"], [], total: 900)
+    expect ferry.listed_totals().is_empty()
+    first = ferry.bill(through: -71, from: -100)
+    expect_stated(first, ["(30, 900, 0, 0)"], [], total: 900)
+    expect first.int_at("number") == 1 and first.text_at("issued_on") == "{in_days(0)}"
+
+    _ = ferry.fill(spot, -60)
+    second = ferry.bill(through: -41)
+    expect second.text_at("from") == "{in_days(-70)}"
+    expect_stated(second, ["(30, 900, 10, 300)"], ["1 by (0, 0, 10, 300)"], total: 300)
+    expect ferry.statement(1).body == first.body
+
+    expect admin().delete("/visits/3").status() == 204
+    expect scenes.set_fee(spot.booking, from: -75, cents: 40).status() == 204
+    ferry.rename_rack("Palace Hotel")
+    third = ferry.bill(through: -31)
+    corrections: List<Text> = ["1 by (0, 50, -10, -300)", "2 by (0, 300, -10, -300)"]
+    expect_stated(third, ["(10, 400, 0, 0)"], corrections, total: 1350)
+    for path in ["lines.0", "corrections.0", "corrections.1"] {
+      expect third.text_at("{path}.location") == "Palace Hotel"
+    }
+
+    for number, issued in [first, second] {
+      expect issued.text_at("lines.0.location") == "Grand Hotel"
+      expect ferry.statement(number + 1).body == issued.body
+    }
+
+    expect_stated(ferry.bill(through: -30), ["(1, 40, 0, 0)"], [], total: 40)
+    expect ferry.listed_totals() == [900, 300, 1350, 40]
+  })
+}
+
+test "a late withdrawal takes back credit, but none from before the first statement" {
+  with_server(() => {
+    (ferry, _) = book_hotel()
+    expect_stated(ferry.bill(through: -61, from: -80), ["(20, 600, 20, 600)"], [], total: 0)
+    scenes.withdraw(ferry.edition, "{in_days(-90)}")
+    second = ferry.bill(through: -51)
+    expect_stated(second, ["(10, 300, 0, 0)"], ["1 by (0, 0, -20, -600)"], total: 900)
+  })
+}
+
+test "days that are no longer booked are refunded, and an empty statement can be issued" {
+  with_server(() => {
+    (ferry, spot) = fill_hotel()
+    expect ferry.bill(through: -71, from: -100).int_at("total_cents") == 900
+    expect scenes.move_end(spot.booking, -81).status() == 204
+    expect_stated(ferry.bill(through: -41), [], ["1 by (-10, -300, 0, 0)"], total: -300)
+    expect_stated(ferry.bill(through: -40), [], [], total: 0)
+  })
+}
+
+test "a deleted booking is refunded, and one that's made late is billed" {
+  with_server(() => {
+    (ferry, spot) = book_hotel(has_copies: false)
+    expect_stated(ferry.bill(through: -71, from: -100), ["(30, 900, 0, 0)"], [], total: 900)
+    expect admin().delete("/bookings/{spot.booking}").status() == 204
+    ferry.rename_rack("Palace Hotel")
+    terms = scenes.booking_body(ferry.brochure, ferry.rack, 1, "{in_days(-80)}")
+    new = scenes.add(admin(), "/bookings", terms.replace(`_cents":30`, `_cents":50`))
+
+    second = ferry.bill(through: -61)
+    corrections: List<Text> = ["1 by (-30, -900, 0, 0)", "1 by (10, 500, 0, 0)"]
+    expect_stated(second, ["(10, 500, 0, 0)"], corrections, total: 100)
+    for (path, booking, location) in [
+      ("lines.0", new, "Palace Hotel"),
+      ("corrections.0", spot.booking, "Grand Hotel"),
+      ("corrections.1", new, "Palace Hotel"),
+    ] {
+      expect second.int_at("{path}.booking_id") == booking
+      expect second.text_at("{path}.location") == location
+    }
+
+    expect_stated(ferry.bill(through: -60), ["(1, 50, 0, 0)"], [], total: 50)
+  })
+}
+
+test "a deleted booking keeps the location of its latest correction, for every period" {
+  with_server(() => {
+    (ferry, spot) = book_hotel(has_copies: false)
+    _ = ferry.bill(through: -91, from: -100)
+    _ = ferry.bill(through: -81)
+    expect scenes.move_end(spot.booking, -81).status() == 204
+    for (from, cents) in [(-100, 20), (-90, 30)] { _ = scenes.set_fee(spot.booking, from, cents) }
+    ferry.rename_rack("Palace Hotel")
+    expect_stated(ferry.bill(through: -80), [], ["1 by (0, -100, 0, 0)"], total: -100)
+
+    ferry.rename_rack("Ritz")
+    expect_stated(ferry.bill(through: -79), [], [], total: 0)
+    expect admin().delete("/bookings/{spot.booking}").status() == 204
+    refund = ferry.bill(through: -78)
+    expect_stated(refund, [], ["1 by (-10, -200, 0, 0)", "2 by (-10, -300, 0, 0)"], total: -500)
+    for at in 0..2 {
+      expect refund.text_at("corrections.{at}.location") == "Palace Hotel"
+    }
   })
 }

@@ -58,3 +58,30 @@ pub Entry is Row
 pub fn total_cents(entries: [Entry]) -> Int {
   entries.sum(entry => entry.figures.fee_cents - entry.figures.credit_cents)
 }
+
+// What has to be stated now, so that with all that's been `stated` it comes to what's `due`.
+// Nothing has been stated for a new period, so this gives its lines as well as the corrections.
+pub fn outstanding(due: [Entry], stated: [Entry]) -> List<Entry> {
+  var balances = Map<(Int, Int), Figures>()
+  for entry in due {
+    balances.get_or_insert(entry.key(), Figures {}).add(entry.figures, times: 1)
+  }
+
+  for entry in stated {
+    balances.get_or_insert(entry.key(), Figures {}).add(entry.figures, times: -1)
+  }
+
+  balances
+    .map((key, figures) => Entry { period: key.0, booking_id: key.1, figures })
+    .filter(entry => entry.figures != Figures {})
+    .sorted_by(entry => entry.key())
+}
+
+fn Entry.key(self) -> (Int, Int) { (@period, @booking_id) }
+
+fn Figures.add(edit self, other: Figures, times: Int) {
+  @booked_days += times * other.booked_days
+  @fee_cents += times * other.fee_cents
+  @credited_days += times * other.credited_days
+  @credit_cents += times * other.credit_cents
+}

@@ -16,3 +16,16 @@ test "a later statement starts the day after the last" {
   expect next_days(39, from: 40, through: 39, today: 100) fails :backwards
   expect next_days(39, from: 41, through: 100, today: 100) fails :not_over
 }
+
+fn booked(period: Int, booking_id: Int, days: Int, fee_cents: Int = 0) -> Entry {
+  Entry { period, booking_id, figures: Figures { booked_days: days, fee_cents } }
+}
+
+test "what's outstanding is each difference from all that's been stated, in order" {
+  due = [booked(3, 1, 5), booked(2, 9, 7), booked(2, 1, 30, 900), booked(1, 1, 28)]
+  stated = [booked(1, 2, 4), booked(1, 1, 30), booked(2, 1, 30, 800), booked(1, 1, -2)]
+  now = outstanding(due, stated)
+  expect now == [booked(1, 2, -4), booked(2, 1, 0, 100), booked(2, 9, 7), booked(3, 1, 5)]
+  expect outstanding(due, now + stated).is_empty()
+  expect outstanding([], []).is_empty()
+}
