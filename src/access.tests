@@ -48,6 +48,7 @@ fn set_up_customer(name: Str) -> Customer {
       "/packing-lists",
       "/racks/*",
       "/routes/*",
+      "/statements",
       "/visits/*",
       "/clients/:client_id/draft-statement",
       "POST /clients/*",

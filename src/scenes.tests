@@ -234,3 +234,7 @@ pub fn draft(client_id: Int, through: Int, from: Int? = none) -> Reply {
   start = if from is some(day) { "&from={in_days(day)}" } else { "" }
   admin().get("/clients/{client_id}/draft-statement?through={in_days(through)}{start}")
 }
+
+pub fn close_month(through: Int) -> Reply {
+  admin().post("/statements", json.object().put("through", in_days(through)).finish())
+}

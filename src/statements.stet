@@ -21,6 +21,7 @@ pub fn add_routes(edit router: http.Router<Text>) {
     group.query("GET /clients/:client_id/statements/:number", show_statement)
     group.query("GET /clients/:client_id/draft-statement", show_draft)
     group.change("POST /clients/:client_id/statements", issue)
+    group.change("POST /statements", close_month)
   })
 }
 
@@ -85,11 +86,17 @@ fn issue(manager: Manager, edit tx: Tx, client_id: Int, wanted: Wanted) -> Creat
 fn draft(edit tx: Tx, manager: Manager, client_id: Int, wanted: Wanted) -> Statement {
   today = calendar.today()
   api.must_exist(edit tx, access.managed_clients(manager), client_id)
-  billed = tx.all<Summary>(
-    "select * from {access.managed_statements(manager)} where client_id = {client_id} order by number"
-  )
-
+  billed = summaries_of(edit tx, manager, [client_id]).get(client_id) else []
   drafts.work_out(edit tx, manager, [plan_for(client_id, billed, wanted, today)], today).remove(0)
+}
+
+// Each client's statements, oldest first.
+fn summaries_of(edit tx: Tx, manager: Manager, client_ids: [Int]) -> Map<Int, List<Summary>> {
+  summaries = tx.all<Summary>("""
+    select * from {access.managed_statements(manager)} where client_id = any({client_ids})
+    order by client_id, number
+    """)
+  summaries.group_by(summary => summary.client_id)
 }
 
 fn plan_for(client_id: Int, billed: [Summary], wanted: Wanted, today: Date) -> Plan {
@@ -134,4 +141,49 @@ fn save(edit tx: Tx, manager: Manager, statements: [Statement]) {
 
   _ = tx.insert_all(access.managed_statements(manager), summaries)
   _ = tx.insert_all(access.managed_statement_lines(manager), lines)
+}
+
+// ## Month end
+
+// Enough that many small clients take few queries, without holding all of their records at once.
+const clients_at_once = 50
+
+data MonthEnd is Json { through: GivenDate }
+
+data Issued { client_id: Int, number: Int, total_cents: Int }
+data Closed is Json { issued: List<Issued>, needs_first: List<Int> }
+
+fn close_month(manager: Manager, edit tx: Tx, month: MonthEnd) -> Closed {
+  today = calendar.today()
+  if month.through >= today { fail refuse(:not_over) }
+  behind = tx.all<Int>("""
+    select client_id from {access.managed_statements(manager)}
+    group by client_id having max(ends_on) < {month.through} order by client_id
+    """)
+
+  var issued = List<Issued>()
+  for client_ids in behind.chunks(clients_at_once) {
+    billed = summaries_of(edit tx, manager, client_ids)
+    plans = client_ids.map(id => plan_for(id, billed[id], Wanted { through: month.through }, today))
+    statements =
+      drafts.work_out(edit tx, manager, plans, today).filter(each => not each.lines.is_empty())
+    save(edit tx, manager, statements)
+    for each in statements {
+      Summary { client_id, number, total_cents, .. } = each.summary
+      issued.push(Issued { client_id, number, total_cents })
+    }
+  }
+
+  Closed { issued, needs_first: never_billed(edit tx, manager, month.through) }
+}
+
+// The clients who have no statement, and a booking that starts by that day.
+fn never_billed(edit tx: Tx, manager: Manager, day: Date) -> List<Int> {
+  reach = access.reach_of_manager(manager)
+  tx.all<Int>("""
+    select client_id from {reach.brochures()}
+    where id in (select booking.brochure_id from {reach.bookings()} where booking.starts_on <= {day})
+    except select client_id from {access.managed_statements(manager)}
+    order by client_id
+    """)
 }

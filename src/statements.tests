@@ -2,6 +2,7 @@
 import keys
 import tasks
 import server/scenarios { Reply }
+import server/test_db
 import ./rules/pickup
 import ./scenes { Ferry, Spot, add_advertiser, add_employee, admin, in_days, with_server }
 
@@ -157,6 +158,7 @@ test "an advertiser reads their own statements, and only a manager issues or dra
     for caller in [own, rival, employees[0], employees[1]] {
       expect caller.get("/clients/1/draft-statement?through=2027-02-01").status() == 403
       expect caller.post("/clients/1/statements", `{"through":"2027-02-01"}`).status() == 403
+      expect caller.post("/statements", `{"through":"2027-02-01"}`).status() == 403
     }
   })
 }
@@ -272,5 +274,77 @@ test "a deleted booking keeps the location of its latest correction, for every p
     for at in 0..2 {
       expect refund.text_at("corrections.{at}.location") == "Palace Hotel"
     }
+  })
+}
+
+// ## Month end
+
+test "month end issues each next statement that has something on it" {
+  with_server(() => {
+    ((a, _), (b, b_spot), _) = (fill_hotel(), fill_hotel(), fill_hotel())
+    _ = scenes.add_client("D")
+    expect scenes.move_end(b_spot.booking, -71).status() == 204
+    for ferry in [a, b] { _ = ferry.bill(through: -71, from: -100) }
+
+    drafted = scenes.draft(a.client, through: -41)
+    closed = scenes.close_month(-41)
+    expect closed.status() == 200
+    expect closed.body
+      == `{"issued":[{"client_id":1,"number":2,"total_cents":900}],"needs_first":[3]}`
+    expect a.statement(2).body == drafted.body
+    expect scenes.close_month(-41).body == `{"issued":[],"needs_first":[3]}`
+
+    expect scenes.set_fee(b_spot.booking, from: -80, cents: 20).status() == 204
+    expect scenes.close_month(-41).json_at("issued")
+      == `[{"client_id":2,"number":2,"total_cents":-100}]`
+    expect b.statement(2).text_at("from") == "{in_days(-70)}"
+    expect scenes.close_month(0).status() == 400
+  })
+}
+
+test "month end goes by what a statement has on it and not its total, and by bookings' starts" {
+  with_server(() => {
+    (credited, _) = book_hotel()
+    expect credited.bill(through: -71, from: -100).int_at("total_cents") == 0
+    for from in [-40, -41] { _ = scenes.set_up_ferry().book(from) }
+    expect scenes.close_month(-41).body
+      == `{"issued":[{"client_id":1,"number":2,"total_cents":0}],"needs_first":[3]}`
+    expect scenes.close_month(-101).body == `{"issued":[],"needs_first":[]}`
+  })
+}
+
+fn bill_two_clients() -> List<Ferry> {
+  List.filled_by(2, _ => {
+    (ferry, _) = fill_hotel()
+    _ = ferry.bill(through: -71, from: -100)
+    ferry
+  })
+}
+
+test "month end issues all of its statements or none, whatever fails" {
+  with_server(() => {
+    ferries = bill_two_clients()
+    _ = simulate(() => scenes.close_month(-41))
+    expect test_db.rows("select client_id from statement where number = 2").size is 0 | 2
+    expect scenes.close_month(-41).status() == 200
+    for ferry in ferries { expect ferry.listed_totals() == [900, 900] }
+  })
+}
+
+test "when month ends, a single statement and a new fee race, each day is billed once" {
+  with_server(() => {
+    ferries = bill_two_clients()
+    replies = simulate(only: [], () => tasks.map_index(4, i => match i {
+      0 | 1 => scenes.close_month(-41)
+      2 => scenes.issue(ferries[1].client, through: -41)
+      else => scenes.set_fee(1, from: -100, cents: 40)
+    }))
+
+    expect [0, 1, 3].map(at => replies[at].status()) == [200, 200, 204]
+    by_month_end = replies[..2].sum(reply => reply.int_at("issued.size"))
+    expect (by_month_end, replies[2].status()) is (1, 201) | (2, 409)
+    expect scenes.close_month(-40).int_at("issued.size") == 2
+    expect ferries[0].listed_totals().sum() == 61 * 40
+    expect ferries[1].listed_totals() == [900, 900, 30]
   })
 }
