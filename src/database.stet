@@ -267,5 +267,30 @@ pub Migrations is db.Schema {
           foreign key (client_id, number) references statement)
         """,
     ),
+    db_rules.on_update("statement_is_final", "statement", "false"),
+    db_rules.on_delete("statement_is_kept", "statement", "false"),
+    db_rules.on_update("statement_line_is_final", "statement_line", "false"),
+    db_rules.on_delete("statement_line_is_kept", "statement_line", "false"),
+    db_rules.on_insert(
+      "statement_follows_the_last",
+      "statement",
+      """
+        new.number = 1 or exists (
+          select 1 from statement
+          where client_id = new.client_id and number = new.number - 1
+            and ends_on + 1 = new.starts_on)
+        """,
+    ),
+
+    // The count stops a line from being added later, even one that leaves the total as it is.
+    db_rules.always(
+      "statement_is_the_sum_of_its_lines",
+      "statement",
+      """
+        (select statement.line_count = count(*)
+          and statement.total_cents = coalesce(sum(fee_cents - credit_cents), 0)
+        from statement_line where client_id = statement.client_id and number = statement.number)
+        """,
+    ),
   ]
 }

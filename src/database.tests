@@ -126,3 +126,52 @@ test "no write moves a booking's start" {
     expect outcome(["update booking set ends_on = starts_on + 90"]) == "saved"
   })
 }
+
+// Statement 1 is for January, with a line for each of the two bookings.
+fn bill_january() {
+  count_twice()
+  expect scenes.issue(1, through: -29, from: -59).int_at("lines.size") == 2
+}
+
+test "no write changes or removes an issued statement" {
+  with_server(() => {
+    bill_january()
+    expect breaks("statement_is_final", "update statement set issued_on = issued_on + 1")
+    expect breaks("statement_line_is_final", "update statement_line set location = 'Ritz'")
+    expect breaks("statement_line_is_kept", "delete from statement_line where booking_id = 2")
+    expect breaks(
+      "statement_is_the_sum_of_its_lines",
+      "insert into statement_line values (1, 1, 1, 3, 'Zoo map', 'Ritz', 1, 1, 0, 0, 0)",
+    )
+
+    expect scenes.issue(scenes.add_client("Museum"), through: -29, from: -59).status() == 201
+    expect breaks("statement_is_kept", "delete from statement where client_id = 2")
+  })
+}
+
+fn forge_statement(number: Int, from: Str, total: Int = 0) -> Text {
+  outcome([
+    """
+      insert into statement
+      values (1, {number}, '2027-03-01', {from}::text::date, '2027-02-28', 0, {total})
+      """,
+  ])
+}
+
+test "a statement can't be saved unless it follows the last and adds up" {
+  with_server(() => {
+    bill_january()
+    for (number, from) in [
+      (2, "2027-01-31"),
+      (2, "2027-02-02"),
+      (3, "2027-02-01"),
+      (0, "2026-01-01"),
+    ] {
+      expect forge_statement(number, from).contains("statement_follows_the_last")
+    }
+
+    expect forge_statement(1, "2027-02-01").contains("statement_pkey")
+    expect forge_statement(2, "2027-02-01", total: 1).contains("statement_is_the_sum_of_its_lines")
+    expect forge_statement(2, "2027-02-01") == "saved"
+  })
+}
