@@ -5,42 +5,14 @@ It plays the public a day at a time, so it knows what was really taken and which
 empty, and holds the reports to that. The one exception is the rule that a pocket which runs out
 twice running is empty for at least a third of the gap. RACKS and ROUNDS make the network larger.
 """
-import http.client, json, os, random, subprocess, threading, time
-from concurrent.futures import ThreadPoolExecutor
+import os, random
 from datetime import date, datetime, timedelta, timezone
+
+from service import add, call, in_parallel, local, running_server, timed
 
 RACKS, ROUNDS = int(os.environ.get("RACKS", 200)), int(os.environ.get("ROUNDS", 4))
 POCKETS, BROCHURES, CLIENTS, ROUTES = 15, 40, 10, 8
 CAPACITY, BUNDLE, FEE, PRINT_RUN = 100, 25, 30, 5_000_000
-TOKEN = "the admin's token for this script"
-local = threading.local()
-
-
-def call(method, path, body=None):
-    if not hasattr(local, "connection"):
-        local.connection = http.client.HTTPConnection("127.0.0.1", int(os.environ["PORT"]))
-    headers = {"authorization": f"Bearer {TOKEN}", "content-type": "application/json"}
-    local.connection.request(method, path, None if body is None else json.dumps(body), headers)
-    reply = local.connection.getresponse()
-    text = reply.read()
-    assert reply.status in (200, 201, 204), (method, path, reply.status, text)
-    return json.loads(text) if text.startswith(b"{") else None
-
-
-def add(path, **body):
-    return call("POST", path, body)["id"]
-
-
-def timed(what, work):
-    began = time.monotonic()
-    result = work()
-    print(f"{what}: {time.monotonic() - began:.2f} s", flush=True)
-    return result
-
-
-def in_parallel(work, items):
-    with ThreadPoolExecutor(8) as pool:
-        return list(pool.map(work, items))
 
 
 class Pocket:
@@ -203,24 +175,7 @@ def check_most_fees():
     call("DELETE", f"/bookings/{booking}")
 
 
-def wait_until_up():
-    for _ in range(300):
-        try:
-            return call("GET", "/healthz")
-        except OSError:
-            local.connection.close()
-            time.sleep(0.1)
-    raise SystemExit("the server didn't start")
-
-
-with open("server.log", "w") as log:
-    settings = dict(os.environ, ADMIN_TOKEN=TOKEN)
-    server = subprocess.Popen([os.environ["PROGRAM"]], env=settings, stdout=log, stderr=log)
-try:
-    wait_until_up()
+with running_server():
     check_network()
     check_largest_visit()
     check_most_fees()
-finally:
-    server.terminate()
-    server.wait()
