@@ -122,9 +122,15 @@ fn load(edit tx: Tx, manager: Manager, plans: [Plan]) -> Records {
 fn Records.due(self, plan: Plan, today: Date) -> List<Entry> {
   var due = List<Entry>()
   for brochure in @brochures.get(plan.client_id) else [] {
-    booked = @pockets.get(brochure.id) else continue
+    booked = @pockets.get(brochure.id) else []
     editions = @histories.get(brochure.id) else []
-    by_period = plan.periods().map(period => Availability(period.span(), editions))
+
+    // A first statement may begin years before any booking.
+    first_start = booked.map(pocket => pocket.booking.starts_on).min() else continue
+    by_period = plan.periods().map(period => {
+      Availability(Period { ..period, from: max(period.from, first_start) }.span(), editions)
+    })
+
     for pocket in booked {
       id = pocket.booking.id
       fees = credits.fees_of(pocket.booking, @fee_changes.get(id) else [])

@@ -6,6 +6,7 @@ import sql { Row }
 import time { Date }
 import server/db { Page, Tx }
 import server/http { Created }
+import server/row
 import server/row_ids
 import server/verbs { Verbs }
 import ./access { ClientReader, Manager }
@@ -15,13 +16,17 @@ import ./credits { Period }
 import ./drafts { Label, Line, Plan, Statement, Summary }
 import ./rules/billing { Figures, Refusal }
 
+// A statement can correct every line of every earlier one, which for the whole network is some
+// 150,000 lines for each year.
+const limits = http.Options { cpu: 60s, time_limit: 10m, memory: 2 << 30 }
+
 pub fn add_routes(edit router: http.Router<Text>) {
   router.query("GET /clients/:client_id/statements", list_statements)
-  router.with(api.heavy_read, group => {
+  router.with(limits, group => {
     group.query("GET /clients/:client_id/statements/:number", show_statement)
     group.query("GET /clients/:client_id/draft-statement", show_draft)
     group.change("POST /clients/:client_id/statements", issue)
-    group.change("POST /statements", close_month)
+    group.change_after("POST /statements", prepare_month, close_month)
   })
 }
 
@@ -153,28 +158,66 @@ data MonthEnd is Json { through: GivenDate }
 data Issued { client_id: Int, number: Int, total_cents: Int }
 data Closed is Json { issued: List<Issued>, needs_first: List<Int> }
 
-fn close_month(manager: Manager, edit tx: Tx, month: MonthEnd) -> Closed {
+// What month end would do, as of a moment when `issued_before` statements had been issued.
+data Month {
+  through: GivenDate,
+  issued_before: Int,
+  statements: List<Statement>,
+  needs_first: List<Int>,
+}
+
+// This takes seconds, so it reads a snapshot. Postgres would keep every visit's locks for as long
+// as a serializable transaction was open, and can run out of room for them.
+fn prepare_month(manager: Manager, take _key: http.CallKey, wanted: MonthEnd) -> Month {
+  db.snapshot(tx => draft_month(edit tx, manager, wanted.through))
+}
+
+// A record that has changed since the snapshot is like any late one, and is corrected next time.
+// But a statement that's been issued since may have billed the same days.
+fn close_month(manager: Manager, edit tx: Tx, prepared: Month) -> Closed {
+  if count_issued(edit tx, manager) == prepared.issued_before {
+    save_month(edit tx, manager, prepared)
+  } else {
+    save_month(edit tx, manager, draft_month(edit tx, manager, prepared.through))
+  }
+}
+
+fn save_month(edit tx: Tx, manager: Manager, month: Month) -> Closed {
+  save(edit tx, manager, month.statements)
+  issued = month.statements.map(each => {
+    Summary { client_id, number, total_cents, .. } = each.summary
+    Issued { client_id, number, total_cents }
+  })
+
+  Closed { issued, needs_first: month.needs_first }
+}
+
+fn count_issued(edit tx: Tx, manager: Manager) -> Int {
+  row.required(tx.one<Int>("select count(*) from {access.managed_statements(manager)}"))
+}
+
+fn draft_month(edit tx: Tx, manager: Manager, through: GivenDate) -> Month {
   today = calendar.today()
-  if month.through >= today { fail refuse(:not_over) }
+  if through >= today { fail refuse(:not_over) }
   behind = tx.all<Int>("""
     select client_id from {access.managed_statements(manager)}
-    group by client_id having max(ends_on) < {month.through} order by client_id
+    group by client_id having max(ends_on) < {through} order by client_id
     """)
 
-  var issued = List<Issued>()
+  var statements = List<Statement>()
   for client_ids in behind.chunks(clients_at_once) {
     billed = summaries_of(edit tx, manager, client_ids)
-    plans = client_ids.map(id => plan_for(id, billed[id], Wanted { through: month.through }, today))
-    statements =
-      drafts.work_out(edit tx, manager, plans, today).filter(each => not each.lines.is_empty())
-    save(edit tx, manager, statements)
-    for each in statements {
-      Summary { client_id, number, total_cents, .. } = each.summary
-      issued.push(Issued { client_id, number, total_cents })
-    }
+    plans = client_ids.map(id => plan_for(id, billed[id], Wanted { through }, today))
+    statements.append(drafts.work_out(edit tx, manager, plans, today))
   }
 
-  Closed { issued, needs_first: never_billed(edit tx, manager, month.through) }
+  statements.retain(each => not each.lines.is_empty())
+  Month {
+    through,
+    issued_before: count_issued(edit tx, manager),
+    statements,
+    needs_first: never_billed(edit tx, manager, through),
+  }
 }
 
 // The clients who have no statement, and a booking that starts by that day.
