@@ -2,8 +2,9 @@
 """Runs the built program for a network of 200 racks, with eight workers recording at once.
 
 It plays the public a day at a time, so it knows what was really taken and which days were really
-empty, and holds the reports to that. The one exception is the rule that a pocket which runs out
-twice running is empty for at least a third of the gap. RACKS and ROUNDS make the network larger.
+empty, and holds the reports and statements to that. The one exception is the rule that a pocket
+which runs out twice running is empty for at least a third of the gap. RACKS and ROUNDS make the
+network larger.
 """
 import os, random
 from datetime import date, datetime, timedelta, timezone
@@ -100,6 +101,21 @@ def check_network():
                 empty_days=pocket.empty_days, credited_days=pocket.empty_days,
                 credit_cents=pocket.empty_days * FEE), vars(pocket)
 
+    for client in clients:
+        call("POST", f"/clients/{client}/statements", {"from": start, "through": start})
+    last = str(day - timedelta(1))
+    closed = timed("month end", lambda: call("POST", "/statements", dict(through=last)))
+    assert [each["client_id"] for each in closed["issued"]] == clients
+    billed = {pocket.booking: [] for pocket in pockets}
+    for client in clients:
+        for number in (1, 2):
+            statement = call("GET", f"/clients/{client}/statements/{number}")
+            assert statement["corrections"] == []
+            for line in statement["lines"]:
+                billed[line["booking_id"]].append(line["fee_cents"] - line["credit_cents"])
+    for pocket in pockets:
+        assert sum(billed[pocket.booking]) == (sum(gaps) - pocket.empty_days) * FEE, vars(pocket)
+
     lists = timed("packing lists", lambda: call("GET", f"/packing-lists?day={day + timedelta(14)}"))
     needs = {}
     for n, rack in enumerate(racks.values()):
@@ -142,7 +158,14 @@ def check_largest_visit():
     assert report["total"]["taken"] == 1000 * 20 * most
     assert report["total"]["credit_cents"] == 1000 * 9131 * fee
     assert len(timed("showing it", lambda: call("GET", f"/visits/{last}"))["pockets"]) == 1000
+    statements = f"/clients/{client}/statements"
+    period = {"from": start, "through": "2025-01-01"}
+    first = timed("its statement", lambda: call("POST", statements, period))
+    assert first["total_cents"] == 1000 * 2 * fee
+    assert {(line["booked_days"], line["credit_cents"]) for line in first["lines"]} == {(9133, 9131 * fee)}
     timed("undoing it", lambda: call("DELETE", f"/visits/{last}"))
+    second = timed("correcting it", lambda: call("POST", statements, dict(through="2025-01-02")))
+    assert first["total_cents"] + second["total_cents"] == 1000 * 9134 * fee
     assert len(call("GET", f"/racks/{rack}/pockets")["pockets"]) == 1000
     lists = call("GET", f"/packing-lists?day=9999-12-31&route_id={route}")
     # Each edition has enough left to fill half of the pockets.
@@ -172,6 +195,10 @@ def check_most_fees():
     [listed] = timed("their list", lambda: call("GET", f"/clients/{client}/bookings"))["items"]
     assert [tuple(change.values()) for change in listed["fee_changes"]] == list(fees.items())
     assert listed["capacity"] == 100_000
+    period = {"from": str(first), "through": max(fees)}
+    statement = timed("their statement", lambda: call("POST", f"/clients/{client}/statements", period))
+    [line] = statement["lines"]
+    assert line["fee_cents"] == line["credit_cents"] == sum(fees.values())
     call("DELETE", f"/bookings/{booking}")
 
 
