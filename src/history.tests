@@ -81,14 +81,18 @@ fn try_booking(booking: Booking) -> Reply {
 // There's enough stock for a few visits, so that some pockets are filled and some can't be.
 fn set_up() -> Network {
   for name in ["Zoo", "Museum"] { _ = scenes.add_client(name) }
-  for client in owners { _ = scenes.add_brochure(client, "Guide") }
+  var network = Network { editions, bookings }
+  for at, client in owners {
+    title = "Guide {at + 1}"
+    network.brochures[scenes.add_brochure(client, title)] = model.Brochure { client, title }
+  }
+
   for rack in racks {
     _ = scenes.add_rack(scenes.add_route("Route {rack}"), "Hotel {rack}")
+    network.locations[rack] = "Hotel {rack}"
   }
 
   for booking in bookings { expect try_booking(booking).int_at("id") == booking.id }
-
-  var network = Network { editions, bookings }
   for edition in editions {
     _ = scenes.add_edition(edition.brochure, "Edition {edition.id}", edition.bundle_size)
     scenes.receive(edition.id, "{date(0)}", 40)
@@ -398,6 +402,133 @@ test "the server agrees with a day-by-day model, whatever is recorded" (seed: si
     for _ in 0..4 {
       for _ in 0..21 { run.take_step() }
       run.check()
+    }
+  })
+}
+
+// ## Statements
+
+data Statement is Json {
+  client_id: Int,
+  number: Int,
+  issued_on: Date,
+  from: Date,
+  through: Date,
+  lines: List<model.Item>,
+  corrections: List<model.Item>,
+  total_cents: Int,
+}
+
+fn check_statement(reply: Reply, expected: model.Statement) {
+  expect json.decode_strict<Statement>(reply.body) == Statement {
+    client_id: expected.client,
+    number: expected.number,
+    issued_on: date(today),
+    from: date(expected.from),
+    through: date(expected.through),
+    lines: expected.lines,
+    corrections: expected.corrections,
+    total_cents: expected.total(),
+  }
+}
+
+// This leaves the model's corrections out of it, and takes the credit from the server's report.
+fn check_balance(network: Network, client: Int) {
+  own = network.statements_of(client)
+  (from, through) = (own[0].from, own[own.size - 1].through)
+  fees = network.bookings_of(client).sum(booking => network.line(booking, from, through).fee_cents)
+  report = admin().get("/clients/{client}/report?from={date(from)}&to={date(through)}")
+  listed = admin().get("/clients/{client}/statements?limit=200")
+  totals = List.filled_by(own.size, at => listed.int_at("items.{at}.total_cents"))
+  expect totals.sum() == fees - report.int_at("total.credit_cents")
+}
+
+// A later statement's `from` is usually left out or right, and its `through` is sometimes too
+// early.
+fn Run.bill(edit self) {
+  client = 1 + @below(2)
+  next = @network.statements_of(client).last().map(last => last.through + 1)
+  first = next else @below(30) - 5
+  from = [none, some(first), some(first), some(first + @below(3) - 1)][@below(4)]
+  through = first + @below(20) - 2
+  given = from.map(day => day - today)
+  drafted = scenes.draft(client, through - today, given)
+  reply = scenes.issue(client, through - today, given)
+  expect drafted.body == reply.body
+  if through >= today or (from else through) > through or (from is none and next is none) {
+    expect reply.status() == 400
+  } else if next is some(day) and ((from else day) != day or through < day) {
+    expect reply.text_at("code") == "out_of_sequence"
+  } else {
+    statement = @network.statement(client, from else first, through)
+    check_statement(reply, statement)
+    @network.statements.push(statement)
+    check_balance(@network, client)
+  }
+}
+
+data Issued { client_id: Int, number: Int, total_cents: Int }
+data Closed is Json { issued: List<Issued> = [], needs_first: List<Int> = [] }
+
+fn Run.close_month(edit self, through: Int) {
+  var expected = Closed {}
+  for client in [1, 2] {
+    last = @network.statements_of(client).last() else {
+      has_begun = @network.bookings_of(client).any(booking => booking.starts_on <= through)
+      if has_begun { expected.needs_first.push(client) }
+      continue
+    }
+
+    if last.through >= through { continue }
+    statement = @network.statement(client, last.through + 1, through)
+    if statement.lines.is_empty() and statement.corrections.is_empty() { continue }
+    number = statement.number
+    expected.issued.push(Issued { client_id: client, number, total_cents: statement.total() })
+    @network.statements.push(statement)
+  }
+
+  expect json.decode<Closed>(scenes.close_month(through - today).body) == expected
+  for issued in expected.issued { check_balance(@network, issued.client_id) }
+}
+
+fn Run.rename(edit self) {
+  (rack, location) = (racks[@below(racks.size)], "Hotel {@below(1000)}")
+  body = json.object().put("route_id", rack).put("location", location).finish()
+  expect admin().put("/racks/{rack}", body).status() == 204
+  @network.locations[rack] = location
+}
+
+// The other steps need the first bookings, so this is one that a step made.
+fn Run.cancel(edit self) {
+  if @network.bookings.size == bookings.size { return }
+  var after = copy @network
+  id = after.bookings.remove(bookings.size + @below(after.bookings.size - bookings.size)).id
+  reply = admin().delete("/bookings/{id}")
+  if after.visits.any(visit => visit.counts.any(count => count.booking_id == id)) {
+    expect reply.status() == 409
+  } else {
+    @settle(reply, after)
+  }
+}
+
+test "statements agree with the model and never change, whatever is recorded late" (
+  seed: sim.Seed,
+) {
+  set_time_limit(120s)
+  with_server(() => {
+    var run = Run { network: set_up(), rng: random.new(seed) }
+    for round in 0..12 {
+      for _ in 0..4 { run.take_step() }
+      run.book()
+      run.rename()
+      run.bill()
+      if run.below(2) == 0 { run.cancel() }
+      if run.below(3) == 0 { run.close_month(6 * round + run.below(10)) }
+    }
+
+    run.close_month(today - 1)
+    for each in run.network.statements {
+      check_statement(admin().get("/clients/{each.client}/statements/{each.number}"), each)
     }
   })
 }

@@ -27,11 +27,16 @@ pub data Count { booking_id: Int, editions: List<Line> }
 
 pub data Visit { id: Int, rack: Int, day: Int, counts: List<Count> }
 
+pub data Brochure { client: Int, title: Text }
+
 pub data Network {
+  brochures: Map<Int, Brochure> = Map(),
+  locations: Map<Int, Text> = Map(),  // By rack.
   editions: List<Edition>,
   bookings: List<Booking>,
   batches: List<Batch> = [],
   visits: List<Visit> = [],
+  statements: List<Statement> = [],
 }
 
 pub fn Booking.is_paid_on(self, day: Int) -> Bool {
@@ -251,6 +256,95 @@ pub fn Network.figures(self, bookings: [Booking], from: Int, to: Int) -> Figures
   }
 
   if is_listed { figures } else { none }
+}
+
+// ## Statements
+
+// A line, or a correction.
+pub data Item {
+  corrects: Int? = none,
+  booking_id: Int,
+  title: Text,
+  location: Text,
+  pocket: Int,
+  booked_days: Int = 0,
+  fee_cents: Int = 0,
+  credited_days: Int = 0,
+  credit_cents: Int = 0,
+}
+
+pub data Statement {
+  client: Int,
+  number: Int,
+  from: Int,
+  through: Int,
+  lines: List<Item>,
+  corrections: List<Item> = [],
+}
+
+pub fn Statement.total(self) -> Int {
+  (@lines + @corrections).sum(item => item.fee_cents - item.credit_cents)
+}
+
+pub fn Network.statements_of(self, client: Int) -> List<Statement> {
+  @statements.filter(each => each.client == client)
+}
+
+pub fn Network.bookings_of(self, client: Int) -> List<Booking> {
+  @bookings.filter(each => @brochures[each.brochure].client == client)
+}
+
+// What the records now give for a booking on these days.
+pub fn Network.line(self, booking: Booking, from: Int, through: Int) -> Item {
+  report = @figures([booking], from, through) else Figures {}
+  var item = Item {
+    booking_id: booking.id,
+    title: @brochures[booking.brochure].title,
+    location: @locations[booking.rack],
+    pocket: booking.pocket,
+    credited_days: report.credited_days,
+    credit_cents: report.credit_cents,
+  }
+
+  for day in from..=through {
+    if not booking.is_paid_on(day) { continue }
+    item.booked_days += 1
+    item.fee_cents += booking.fee_on(day)
+  }
+
+  item
+}
+
+// The client's next statement, if it covers these days.
+pub fn Network.statement(self, client: Int, from: Int, through: Int) -> Statement {
+  (earlier, own) = (@statements_of(client), @bookings_of(client))
+  lines = own.map(booking => @line(booking, from, through)).filter(item => item.booked_days > 0)
+  var statement = Statement { client, number: earlier.size + 1, from, through, lines }
+  said = earlier.flat_map(each => each.lines + each.corrections)
+  ids = Set.of(own.map(booking => booking.id) + said.map(item => item.booking_id)).keys().sorted()
+  for past in earlier {
+    about_it = past.lines + said.filter(item => item.corrects == past.number)
+    for id in ids {
+      var item = if own.first_where(each => each.id == id) is some(booking) {
+        @line(booking, past.from, past.through)
+      } else {
+        last = said.last_where(each => each.booking_id == id) else panic("it was stated")
+        Item { booking_id: id, title: last.title, location: last.location, pocket: last.pocket }
+      }
+
+      for stated in about_it.filter(each => each.booking_id == id) {
+        item.booked_days -= stated.booked_days
+        item.fee_cents -= stated.fee_cents
+        item.credited_days -= stated.credited_days
+        item.credit_cents -= stated.credit_cents
+      }
+
+      differences = [item.booked_days, item.fee_cents, item.credited_days, item.credit_cents]
+      if differences != [0; 4] { statement.corrections.push(Item { ..item, corrects: past.number }) }
+    }
+  }
+
+  statement
 }
 
 // ## Packing and reprints
