@@ -63,6 +63,10 @@ pub fn credit_for(
   availability.credit(paid, fees, empty)
 }
 
+spec fn is_billable(day: Int, booking: Booking, today: Date) -> Bool {
+  day < today.day_number() and was_paid_for(day, booking)
+}
+
 // What the records give for a booking in the period of `availability`. Its credit is the report's.
 pub fn figures_for(
   pocket: Pocket,
@@ -71,6 +75,19 @@ pub fn figures_for(
   availability: Availability,
   today: Date,
 ) -> Figures {
+  spec days = availability.days()
+  claim result.booked_days == days.count(day => is_billable(day, pocket.booking, today))
+  claim result.fee_cents == days.sum(day => {
+    if is_billable(day, pocket.booking, today) { fees.held_on(day) } else { 0 }
+  })
+
+  claim result.credited_days == credit_for(pocket, fees, gaps, availability, today).credited_days
+  claim result.credit_cents == credit_for(pocket, fees, gaps, availability, today).cents
+
+  // No period's credit is more than its own fee.
+  claim 0 <= result.credit_cents <= result.fee_cents
+  claim result.credited_days <= result.booked_days
+
   charge = availability.charge(paid_so_far(pocket.booking, today), fees)
   earned = credit_for(pocket, fees, gaps, availability, today)
   Figures {

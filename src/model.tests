@@ -340,7 +340,9 @@ pub fn Network.statement(self, client: Int, from: Int, through: Int) -> Statemen
       }
 
       differences = [item.booked_days, item.fee_cents, item.credited_days, item.credit_cents]
-      if differences != [0; 4] { statement.corrections.push(Item { ..item, corrects: past.number }) }
+      if differences != [0; 4] {
+        statement.corrections.push(Item { ..item, corrects: past.number })
+      }
     }
   }
 

@@ -55,33 +55,114 @@ pub Figures is Row
 pub data Entry { period: Int, booking_id: Int, figures: Figures }
 pub Entry is Row
 
-pub fn total_cents(entries: [Entry]) -> Int {
+spec fn net(entries: [Entry]) -> Int {
   entries.sum(entry => entry.figures.fee_cents - entry.figures.credit_cents)
+}
+
+pub fn total_cents(entries: [Entry]) -> Int {
+  claim result == net(entries)
+
+  entries.sum(entry => entry.figures.fee_cents - entry.figures.credit_cents)
+}
+
+spec type Figure = booked_days | fee_cents | credited_days | credit_cents
+
+spec fn Figures.get(self, figure: Figure) -> Int {
+  match figure {
+    :booked_days => @booked_days
+    :fee_cents => @fee_cents
+    :credited_days => @credited_days
+    :credit_cents => @credit_cents
+  }
+}
+
+// What the entries come to, in one figure of one booking for one period.
+spec fn sum_for(entries: [Entry], key: (Int, Int), figure: Figure) -> Int {
+  entries.sum(entry => if (entry.period, entry.booking_id) == key {
+    entry.figures.get(figure)
+  } else {
+    0
+  })
 }
 
 // What has to be stated now, so that with all that's been `stated` it comes to what's `due`.
 // Nothing has been stated for a new period, so this gives its lines as well as the corrections.
 pub fn outstanding(due: [Entry], stated: [Entry]) -> List<Entry> {
-  var balances = Map<(Int, Int), Figures>()
-  for entry in due {
-    balances.get_or_insert(entry.key(), Figures {}).add(entry.figures, times: 1)
+  claim every key: (Int, Int), figure: Figure {
+    sum_for(result, key, figure) == sum_for(due, key, figure) - sum_for(stated, key, figure)
   }
 
-  for entry in stated {
-    balances.get_or_insert(entry.key(), Figures {}).add(entry.figures, times: -1)
-  }
+  claim every entry in result { entry.figures != Figures {} }
+  claim is_in_order(result)
 
-  balances
-    .map((key, figures) => Entry { period: key.0, booking_id: key.1, figures })
+  // Whatever was stated before, the client ends up paying just what's due.
+  claim net(stated) + net(result) == net(due)
+
+  taken_back = stated.map(entry => Entry { ..entry, figures: entry.figures.negated() })
+  merged((due + taken_back).sorted_by(entry => entry.key()))
     .filter(entry => entry.figures != Figures {})
-    .sorted_by(entry => entry.key())
+}
+
+// Adds together the entries that have the same key.
+fn merged(entries: [Entry]) -> List<Entry> {
+  proved require every i in 0..entries.size, j in i..entries.size {
+    entries[i].key() <= entries[j].key()
+  }
+
+  claim every key: (Int, Int), figure: Figure {
+    sum_for(result, key, figure) == sum_for(entries, key, figure)
+  }
+
+  claim is_in_order(result)
+  claim net(result) == net(entries)
+
+  var sums = List<Entry>()
+  for at, entry in entries {
+    invariant every key: (Int, Int), figure: Figure {
+      sum_for(sums, key, figure) == sum_for(entries[..at], key, figure)
+    }
+
+    invariant net(sums) == net(entries[..at])
+    invariant is_in_order(sums)
+    invariant if at == 0 {
+      sums.is_empty()
+    } else {
+      sums.size > 0 and sums[sums.size - 1].key() == entries[at - 1].key()
+    }
+
+    if sums.last() is some(last) and last.key() == entry.key() {
+      sums[sums.size - 1].figures = last.figures.plus(entry.figures)
+    } else {
+      sums.push(entry)
+    }
+  }
+
+  sums
+}
+
+// By period and then booking, with no two entries for the same.
+spec fn is_in_order(entries: [Entry]) -> Bool {
+  every i in 0..entries.size, j in i + 1..entries.size {
+    (entries[i].period, entries[i].booking_id) < (entries[j].period, entries[j].booking_id)
+  }
 }
 
 fn Entry.key(self) -> (Int, Int) { (@period, @booking_id) }
 
-fn Figures.add(edit self, other: Figures, times: Int) {
-  @booked_days += times * other.booked_days
-  @fee_cents += times * other.fee_cents
-  @credited_days += times * other.credited_days
-  @credit_cents += times * other.credit_cents
+fn Figures.plus(self, other: Figures) -> Figures {
+  Figures {
+    booked_days: @booked_days + other.booked_days,
+    fee_cents: @fee_cents + other.fee_cents,
+    credited_days: @credited_days + other.credited_days,
+    credit_cents: @credit_cents + other.credit_cents,
+  }
+}
+
+fn Figures.negated(self) -> Figures {
+  Figures {
+    booked_days: -@booked_days,
+    fee_cents: -@fee_cents,
+    credited_days: -@credited_days,
+    credit_cents: -@credit_cents,
+  }
 }
