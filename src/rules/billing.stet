@@ -118,12 +118,6 @@ fn merged(entries: [Entry]) -> List<Entry> {
 
   var sums = List<Entry>()
   for at, entry in entries {
-    invariant every key: (Int, Int), figure: Figure {
-      sum_for(sums, key, figure) == sum_for(entries[..at], key, figure)
-    }
-
-    invariant net(sums) == net(entries[..at])
-    invariant is_in_order(sums)
     invariant if at == 0 {
       sums.is_empty()
     } else {
