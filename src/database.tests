@@ -146,6 +146,10 @@ test "no write changes or removes an issued statement" {
 
     expect scenes.issue(scenes.add_client("Museum"), through: -29, from: -59).status() == 201
     expect breaks("statement_is_kept", "delete from statement where client_id = 2")
+
+    // This refusal doesn't name a rule.
+    expect outcome(["truncate statement, statement_line"]) == "it failed"
+    expect test_db.rows("select booking_id from statement_line").size == 2
   })
 }
 
