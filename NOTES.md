@@ -1,7 +1,7 @@
 # Notes
 
 ## Open questions about the spec
-None.
+- Should a report's `empty_days` leave out the days on which the rack was closed? The ticket for closures doesn't say, so it still counts them. They earn no credit either way, by rule 2, since they aren't paid for.
 
 ## Rules that must always hold
 1. Copies that a worker throws away or pulls out, as when they're withdrawn, are never counted as taken by the public.
@@ -15,6 +15,8 @@ None.
 9. An issued statement never changes or disappears.
 10. When a statement is issued, my statements add up to exactly the fees less the credits that the records then give for the days they cover. No day is billed or credited twice, or missed.
 11. A booking's start never moves.
+12. I'm never charged for a day on which the rack was closed, once my statements have caught up.
+13. Once a closure is deleted, I owe just what I would have if it had never been recorded.
 
 ## Other rules
 **Days**
@@ -23,10 +25,15 @@ None.
 - An edition is unavailable from the day it's withdrawn, which can't be undone. A visit on that same day may still add it, since the visit may have come first. A withdrawal may be dated before visits that added the edition, and then cancels the credits that its stock had earned since. A new edition doesn't withdraw the old one.
 
 **Bookings**
-- A booking pays for its first and last days. It begins with an empty pocket and no rate.
+- A booking pays for its first and last days, unless the rack is closed on them. It begins with an empty pocket and no rate.
 - A new booking gets 409 `renewal` if it directly follows or precedes one of the same brochure in the same pocket, with no day between. So does moving an end to the day before such a booking. Saved pairs stay as they are, and sending the end that one already has isn't a move.
 - A changed fee holds from its day, past or future, until the next change, so it can change a past period's credit. A second change for the same day replaces the first. A change can't be dated before the booking starts. One after its end is kept, in case the end moves.
 - A booking can be deleted only until it has been counted. Its fee changes go with it.
+
+**Closures**
+- A day is closed if any of the rack's closures covers it, for every booking in the rack, including ones made later.
+- A closed day isn't paid for, so it earns no credit, in a statement or a report. A closure that's added or deleted late can change a past period's credit as well as its fee.
+- An advertiser may list all of a rack's closures if they have any booking in it, even one that has ended or hasn't begun.
 
 **Visits**
 - Any route worker may visit any rack, and may count just some of its pockets.
@@ -43,7 +50,7 @@ None.
 **Stock and packing**
 - Stock includes what's in the vans. Loose copies of an edition are taken to be bundled again.
 - A mistaken receipt is corrected by a write-off on the same day, and the other way round.
-- A packing list fills each pocket that's booked on the round's day. A pocket with no rate yet is expected to be empty by the day after its last count, and withdrawn copies in one are expected to be pulled out.
+- A packing list fills each pocket that's booked on the round's day, unless its rack is closed that day. A route whose racks are all closed is listed with nothing on it, like one whose pockets are full. A pocket with no rate yet is expected to be empty by the day after its last count, and withdrawn copies in one are expected to be pulled out.
 - The oldest edition is packed first. If stock is short, each route gets its part of an edition's bundles, in proportion to how many it needs and to within one, and the rounding favors routes with older racks.
 
 **Reports**
@@ -57,7 +64,7 @@ None.
 **Statements**
 - A client's first statement needs `from`. Earlier days were settled by hand, and are never billed or corrected. Each later one starts the day after the last, and they're numbered from 1 with no gaps. One with nothing on it can be issued.
 - A missing first `from`, a `from` after `through`, or a `through` that's today or later gets 400, even if it's out of sequence too. Otherwise a later statement with any other `from`, or a `through` before its first day, gets 409 `out_of_sequence`.
-- There's a line for each booking with a day in the period, even at no fee. Its fee is for every booked day, stocked or not, and its credit is the report's.
+- There's a line for each booking with a day in the period that isn't closed, even at no fee. Its `booked_days` and its fee are for every such day, stocked or not, and its credit is the report's.
 - Billing a period doesn't stop anything in it from being recorded, changed, undone or deleted. The next statement has a correction for each earlier statement and booking whose four figures now differ from what's been stated, even if no money does.
 - Titles and locations are as on the day of issue, and a new name alone is no correction. A deleted booking keeps those of its latest line or correction.
 - Month end issues all of its statements or none. It skips a client whose statement would have no lines and no corrections, so that client's next one covers those days too. It never issues a first statement. Anything that's recorded while it runs may be left for the next statement to correct.
