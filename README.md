@@ -59,6 +59,8 @@ Every route but `/healthz` takes a bearer token. An account's `role` is `manager
 | | `POST /clients`, `POST /routes` | `name` |
 | | `POST /brochures` | `client_id`, `title`, `reprint_lead_days?` (21) |
 | | `POST /racks`, `PUT /racks/:id` | `route_id`, `location` |
+| | `POST /racks/:id/closures` | `from`, `through`. Both are included, and may be past or future |
+| | `DELETE /closures/:id` | Takes one back |
 | | `POST /bookings` | `brochure_id`, `rack_id`, `pocket`, `capacity`, `daily_fee_cents`, `starts_on`, `ends_on?` |
 | | `PUT /bookings/:id/end` | `ends_on` |
 | | `POST /bookings/:id/fees` | `from`, `daily_fee_cents` |
@@ -79,6 +81,7 @@ Every route but `/healthz` takes a bearer token. An account's `role` is `manager
 | | `GET /clients/:id/bookings` | Each has its `daily_fee_cents` as booked, and its `fee_changes` by date |
 | | `GET /clients/:id/statements`, `/clients/:id/statements/:number` | The list is oldest first, and leaves out `lines` and `corrections` |
 | Anyone signed in | `GET /clients`, `/brochures`, `/brochures/:id/editions`, `/editions/:id/stock` | An advertiser sees only their own |
+| | `GET /racks/:id/closures` | By id. An advertiser needs a booking in the rack |
 
 A list has `items`, and a `next` to pass as `after` if there are more. A write that's sent again with the same `Idempotency-Key` header within a day is done once, apart from issuing a token. If its reply was over 1 MiB, as a statement of some 6,000 lines is, the repeat gets 409 `already_done`.
 
@@ -117,7 +120,7 @@ To renew a booking, move its end, and change its fee or capacity if need be. Its
 | The forecast | Given a brochure's bookings and their rates, it's `runs_out` exactly when there's a date. With no date, it's `unknown` exactly when some booking hasn't ended and none has a rate | | Loading the bookings and their rates |
 | Advertisers see only their own, and change nothing | | | Every route is tried as another advertiser. An advertiser's replies are the same, byte for byte, in scenes that differ in the stock, fees and counts of a client who shares their rack |
 
-Ids are given out in order, so the gaps in an advertiser's own show how many clients, brochures, editions, racks and bookings others have.
+Ids are given out in order, so the gaps in an advertiser's own show how many clients, brochures, editions, racks, closures and bookings others have.
 
 These tests cover what lies between the proofs:
 - src/history.tests records drawn histories, with late receipts, write-offs, withdrawals, new bookings, moved ends, changed fees and capacities, and undone visits. The server has to accept just the steps that a day-by-day model does, and agree with it on the stock, reports for parts of the period, packing lists, reprint dates and forecasts. A second test there also deletes bookings, renames racks and issues statements in between. Each statement has to be the model's, and a client's together have to come to the fees less the report's credit.

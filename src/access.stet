@@ -145,6 +145,9 @@ Routes is tables.Shared { name = "route" }
 pub type Racks {}
 Racks is tables.Shared { name = "rack" }
 
+pub type Closures {}
+Closures is tables.Shared { name = "closure" }
+
 pub type Bookings {}
 Bookings is tables.Shared { name = "booking" }
 
@@ -210,6 +213,12 @@ pub fn Reach.racks(self) -> sql.Rows<Racks> {
   rows.where("id in (select booking.rack_id from {@bookings()})")
 }
 
+pub fn Reach.closures(self) -> sql.Rows<Closures> {
+  rows = Closures.rows().read_only()
+  if @client_id is none { return rows }
+  rows.where("rack_id in (select booking.rack_id from {@bookings()})")
+}
+
 pub fn Reach.pocket_counts(self) -> sql.Rows<PocketCounts> {
   rows = PocketCounts.rows().read_only()
   if @client_id is none { return rows }
@@ -245,6 +254,8 @@ pub fn managed_brochures(_: Manager) -> Changeable<Brochures> { Brochures.rows()
 pub fn managed_routes(_: Manager) -> Changeable<Routes> { Routes.rows() }
 
 pub fn managed_racks(_: Manager) -> Changeable<Racks> { Racks.rows() }
+
+pub fn managed_closures(_: Manager) -> Changeable<Closures> { Closures.rows() }
 
 pub fn managed_bookings(_: Manager) -> Changeable<Bookings> { Bookings.rows() }
 

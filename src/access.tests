@@ -20,6 +20,7 @@ fn set_up_customer(name: Str) -> Customer {
   spot.record("2027-02-{day}", [Line { edition_id: edition, found: 0, added: 50 }])
 
   expect scenes.set_fee(spot.booking, from: -50 + client, cents: 40).status() == 204
+  _ = scenes.close_rack(spot.rack, from: -45 + client, through: -35 + client)
 
   // Generated requests start from these. This visit is undone, so that it works if it's sent again.
   line = Line { edition_id: edition, found: 20, thrown_away: 1, returned: 1, added: 1 }
@@ -35,6 +36,7 @@ fn set_up_customer(name: Str) -> Customer {
     "/clients/{client}/statements",
     "/clients/{client}/statements/1",
     "/editions/{edition}/stock",
+    "/racks/{spot.rack}/closures",
   ] {
     expect advertiser.get(path).status() == 200
   }
@@ -45,8 +47,13 @@ fn set_up_customer(name: Str) -> Customer {
     staff_only: [
       "/accounts/*",
       "/bookings/*",
+      "/closures/*",
       "/packing-lists",
-      "/racks/*",
+      "/racks",
+      "/racks/:id",
+      "/racks/:id/pockets",
+      "/racks/:id/visits",
+      "POST /racks/*",
       "/routes/*",
       "/statements",
       "/visits/*",

@@ -292,5 +292,16 @@ pub Migrations is db.Schema {
         from statement_line where client_id = statement.client_id and number = statement.number)
         """,
     ),
+    db.step(
+      "create_closure",
+      """
+        create table closure (
+          id bigserial primary key,
+          rack_id bigint not null references rack,
+          starts_on date not null,
+          ends_on date not null check (starts_on <= ends_on));
+        create index on closure (rack_id, id)
+        """,
+    ),
   ]
 }

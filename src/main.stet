@@ -15,6 +15,7 @@ import ./accounts
 import ./bookings
 import ./brochures
 import ./clients
+import ./closures
 import ./database
 import ./racks
 import ./reports
@@ -29,6 +30,7 @@ fn add_routes(edit router: http.Router<Text>) {
   brochures.add_routes(edit router)
   stock.add_routes(edit router)
   racks.add_routes(edit router)
+  closures.add_routes(edit router)
   bookings.add_routes(edit router)
   visits.add_routes(edit router)
   rounds.add_routes(edit router)

@@ -172,6 +172,17 @@ pub fn set_capacity(booking_id: Int, capacity: Int) -> Reply {
   admin().put("/bookings/{booking_id}/capacity", json.object().put("capacity", capacity).finish())
 }
 
+pub fn closure_body(from: Int, through: Int) -> Text {
+  json.object().put("from", in_days(from)).put("through", in_days(through)).finish()
+}
+
+// Returns the closure's id.
+pub fn close_rack(rack_id: Int, from: Int, through: Int) -> Int {
+  add(admin(), "/racks/{rack_id}/closures", closure_body(from, through))
+}
+
+pub fn delete_closure(id: Int) { expect admin().delete("/closures/{id}").status() == 204 }
+
 // A client with one brochure, and a rack on a route of its own. Its days are counted from today.
 pub data Ferry { client: Int, brochure: Int, edition: Int, route: Int, rack: Int }
 
