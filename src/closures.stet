@@ -6,9 +6,11 @@ import time { Date }
 import server/db { Page, Tx }
 import server/http { Created }
 import server/verbs { Verbs }
-import ./access { Manager, Viewer }
+import ./access { Manager, Reach, Viewer }
 import ./api { Added, Paging }
 import ./calendar { GivenDate }
+import ./credits { Period }
+import ./rules/credit { Span }
 
 pub fn add_routes(edit router: http.Router<Text>) {
   router.query("GET /racks/:id/closures", list_closures)
@@ -43,4 +45,27 @@ fn add_closure(manager: Manager, edit tx: Tx, id: Int, new: NewClosure) -> Creat
 
 fn take_back(manager: Manager, edit tx: Tx, id: Int) {
   tx.must_change("delete from {access.managed_closures(manager)} where id = {id}")
+}
+
+data Spell is Row { rack_id: Int, first_day: Date, last_day: Date }
+
+// When each of these racks is closed, which is right for any day of the period. Closures that
+// overlap are joined, so that going through a rack's spans meets each day once.
+pub fn load(edit tx: Tx, reach: Reach, rack_ids: [Int], period: Period) -> Map<Int, List<Span>> {
+  spells = tx.all<Spell>("""
+    select rack_id, lower(days) as first_day, upper(days) - 1 as last_day from (
+      select rack_id, unnest(range_agg(daterange(starts_on, ends_on, '[]'))) as days
+      from {reach.closures()}
+      where rack_id = any({rack_ids}) and starts_on <= {period.to} and ends_on >= {period.from}
+      group by rack_id
+    ) joined
+    """)
+
+  var closed = Map<Int, List<Span>>()
+  for spell in spells {
+    days = Period { from: spell.first_day, to: spell.last_day }
+    closed.get_or_insert(spell.rack_id, []).push(days.span())
+  }
+
+  closed
 }

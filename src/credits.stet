@@ -25,9 +25,13 @@ pub fn fees_of(booking: Booking, changes: [FeeChange]) -> Fees {
   }
 }
 
-spec fn was_paid_for(day: Int, booking: Booking) -> Bool {
+spec fn was_booked(day: Int, booking: Booking) -> Bool {
   booking.starts_on.day_number() <= day
     and not (booking.ends_on is some(ends_on) and ends_on.day_number() < day)
+}
+
+spec fn was_closed(day: Int, closed: [Span]) -> Bool {
+  any span in closed { span.covers(day) }
 }
 
 // A visit has found that the pocket was empty that day, or it was left empty and not visited since.
@@ -38,11 +42,12 @@ spec fn stood_empty(day: Int, pocket: Pocket, gaps: [Gap]) -> Bool {
 }
 
 spec fn is_empty_day(day: Int, pocket: Pocket, gaps: [Gap], today: Date) -> Bool {
-  day < today.day_number() and was_paid_for(day, pocket.booking) and stood_empty(day, pocket, gaps)
+  day < today.day_number() and was_booked(day, pocket.booking) and stood_empty(day, pocket, gaps)
 }
 
 pub fn credit_for(
   pocket: Pocket,
+  closed: [Span],
   fees: Fees,
   gaps: [Gap],
   availability: Availability,
@@ -51,45 +56,54 @@ pub fn credit_for(
   spec days = availability.days()
   claim result.empty_days == days.count(day => is_empty_day(day, pocket, gaps, today))
   claim result.credited_days == days.count(day => {
-    is_empty_day(day, pocket, gaps, today) and availability.could_deliver_on(day)
+    is_empty_day(day, pocket, gaps, today)
+      and not was_closed(day, closed)
+      and availability.could_deliver_on(day)
   })
 
   claim result.cents == days.sum(day => {
-    is_credited = is_empty_day(day, pocket, gaps, today) and availability.could_deliver_on(day)
+    is_credited = is_empty_day(day, pocket, gaps, today)
+      and not was_closed(day, closed)
+      and availability.could_deliver_on(day)
     if is_credited { fees.held_on(day) } else { 0 }
   })
 
-  (paid, empty) = (paid_so_far(pocket.booking, today), empty_spells(pocket, gaps, today))
-  availability.credit(paid, fees, empty)
+  (booked, empty) = (booked_so_far(pocket.booking, today), empty_spells(pocket, gaps, today))
+  availability.credit(booked, closed, fees, empty)
 }
 
-spec fn is_billable(day: Int, booking: Booking, today: Date) -> Bool {
-  day < today.day_number() and was_paid_for(day, booking)
+spec fn is_billable(day: Int, booking: Booking, closed: [Span], today: Date) -> Bool {
+  day < today.day_number() and was_booked(day, booking) and not was_closed(day, closed)
 }
 
 // What the records give for a booking in the period of `availability`. Its credit is the report's.
 pub fn figures_for(
   pocket: Pocket,
+  closed: [Span],
   fees: Fees,
   gaps: [Gap],
   availability: Availability,
   today: Date,
 ) -> Figures {
   spec days = availability.days()
-  claim result.booked_days == days.count(day => is_billable(day, pocket.booking, today))
+  claim result.booked_days == days.count(day => is_billable(day, pocket.booking, closed, today))
   claim result.fee_cents == days.sum(day => {
-    if is_billable(day, pocket.booking, today) { fees.held_on(day) } else { 0 }
+    if is_billable(day, pocket.booking, closed, today) { fees.held_on(day) } else { 0 }
   })
 
-  claim result.credited_days == credit_for(pocket, fees, gaps, availability, today).credited_days
-  claim result.credit_cents == credit_for(pocket, fees, gaps, availability, today).cents
+  claim result.credited_days
+    == credit_for(pocket, closed, fees, gaps, availability, today).credited_days
+  claim result.credit_cents == credit_for(pocket, closed, fees, gaps, availability, today).cents
 
   // No period's credit is more than its own fee.
   claim 0 <= result.credit_cents <= result.fee_cents
   claim result.credited_days <= result.booked_days
 
-  charge = availability.charge(paid_so_far(pocket.booking, today), fees)
-  earned = credit_for(pocket, fees, gaps, availability, today)
+  // A rack that was closed throughout neither costs nor earns anything.
+  claim if days.all(day => was_closed(day, closed)) { result == Figures {} }
+
+  charge = availability.charge(booked_so_far(pocket.booking, today), closed, fees)
+  earned = credit_for(pocket, closed, fees, gaps, availability, today)
   Figures {
     booked_days: charge.booked_days,
     fee_cents: charge.cents,
@@ -99,9 +113,9 @@ pub fn figures_for(
 }
 
 // Today isn't over, even if TIME_ZONE has been moved west and the latest count is tomorrow's.
-fn paid_so_far(booking: Booking, today: Date) -> Span {
+fn booked_so_far(booking: Booking, today: Date) -> Span {
   claim every day: Int {
-    result.covers(day) == (day < today.day_number() and was_paid_for(day, booking))
+    result.covers(day) == (day < today.day_number() and was_booked(day, booking))
   }
 
   last = min((booking.ends_on else today).day_number(), today.day_number() - 1)

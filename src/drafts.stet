@@ -6,10 +6,11 @@ import server/db { Tx }
 import ./access { Manager }
 import ./bookings { FeeChange }
 import ./brochures { Brochure }
+import ./closures
 import ./credits { Gap, Period }
 import ./pockets { Pocket }
 import ./rules/billing { Entry, Figures }
-import ./rules/credit { Availability, EditionHistory }
+import ./rules/credit { Availability, EditionHistory, Span }
 
 pub data Summary {
   client_id: Int,
@@ -66,11 +67,12 @@ pub fn work_out(edit tx: Tx, manager: Manager, plans: [Plan], today: Date) -> Li
 data Stated is Row { client_id: Int, entry: Entry }
 data LastLabel is Row { booking_id: Int, label: Label }
 
-// Each of these is kept by the id of the client, brochure or booking that it belongs to.
+// Each of these is kept by the id of the client, brochure, rack or booking that it belongs to.
 type Records {
   brochures: Map<Int, List<Brochure>>,
   pockets: Map<Int, List<Pocket>>,
   histories: Map<Int, List<EditionHistory>>,
+  closed: Map<Int, List<Span>>,
   gaps: Map<Int, List<Gap>>,
   fee_changes: Map<Int, List<FeeChange>>,
   labels: Map<Int, Label>,
@@ -111,6 +113,7 @@ fn load(edit tx: Tx, manager: Manager, plans: [Plan]) -> Records {
     brochures: own.group_by(brochure => brochure.client_id),
     pockets: booked.group_by(pocket => pocket.booking.brochure_id),
     histories: credits.load_histories(edit tx, reach, titles.keys(), whole.from),
+    closed: closures.load(edit tx, reach, booked.map(pocket => pocket.booking.rack_id), whole),
     gaps: credits.load_gaps(edit tx, reach, wanted, whole),
     fee_changes: bookings.fee_changes_of(edit tx, reach, labels.keys()),
     labels,
@@ -118,7 +121,7 @@ fn load(edit tx: Tx, manager: Manager, plans: [Plan]) -> Records {
   }
 }
 
-// What the records now give for each period, for each of the client's bookings with a day in it.
+// What the records now give for each period, for each booking with a day to pay for in it.
 fn Records.due(self, plan: Plan, today: Date) -> List<Entry> {
   var due = List<Entry>()
   for brochure in @brochures.get(plan.client_id) else [] {
@@ -134,9 +137,10 @@ fn Records.due(self, plan: Plan, today: Date) -> List<Entry> {
     for pocket in booked {
       id = pocket.booking.id
       fees = credits.fees_of(pocket.booking, @fee_changes.get(id) else [])
+      closed = @closed.get(pocket.booking.rack_id) else []
       gaps = @gaps.get(id) else []
       for at, availability in by_period {
-        figures = credits.figures_for(pocket, fees, gaps, availability, today)
+        figures = credits.figures_for(pocket, closed, fees, gaps, availability, today)
         if figures.booked_days > 0 { due.push(Entry { period: at + 1, booking_id: id, figures }) }
       }
     }

@@ -12,6 +12,7 @@ import ./api
 import ./bookings
 import ./brochures { Brochure }
 import ./calendar { GivenDate }
+import ./closures
 import ./credits { Period }
 import ./pockets { Pocket }
 import ./reprints { Outlook }
@@ -113,6 +114,8 @@ fn by_location(
   own = reach.bookings().where("brochure_id = {brochure_id}")
   gaps = credits.load_gaps(edit tx, reach, own, period)
   fee_changes = bookings.fee_changes_of(edit tx, reach, booked.map(pocket => pocket.booking.id))
+  closed_by_rack =
+    closures.load(edit tx, reach, booked.map(pocket => pocket.booking.rack_id), period)
 
   var locations = Map<Int, Location>()
   for pocket in booked {
@@ -121,7 +124,9 @@ fn by_location(
     if not was_booked and not counted.has(booking.id) { continue }
 
     fees = credits.fees_of(booking, fee_changes.get(booking.id) else [])
-    earned = credits.credit_for(pocket, fees, gaps.get(booking.id) else [], availability, today)
+    closed = closed_by_rack.get(booking.rack_id) else []
+    earned =
+      credits.credit_for(pocket, closed, fees, gaps.get(booking.id) else [], availability, today)
     figures = Figures {
       ..(counted.get(booking.id) else Figures {}),
       empty_days: earned.empty_days,

@@ -348,3 +348,111 @@ test "when month ends, a single statement and a new fee race, each day is billed
     expect ferries[1].listed_totals() == [900, 900, 30]
   })
 }
+
+// ## Closures
+
+// Another booking of the same brochure, in a new rack on the same route.
+fn Ferry.fill_station(self) {
+  station = Ferry { ..self, rack: scenes.add_rack(@route, "Station") }
+  _ = station.fill(station.book(), -100)
+}
+
+test "a closed day isn't charged, for any booking in that rack and none in another" {
+  with_server(() => {
+    (ferry, _) = fill_hotel()
+    ferry.fill_station()
+    _ = scenes.close_rack(ferry.rack, from: -90, through: -81)
+    other = Ferry { ..scenes.set_up_ferry(), rack: ferry.rack }
+    spot = other.book(pocket: 2)
+    expect scenes.set_fee(spot.booking, from: -100, cents: 50).status() == 204
+    _ = other.fill(spot, -100)
+
+    lines: List<Text> = ["(20, 600, 0, 0)", "(30, 900, 0, 0)"]
+    expect_stated(ferry.bill(through: -71, from: -100), lines, [], total: 1500)
+    expect_stated(other.bill(through: -71, from: -100), ["(20, 1000, 0, 0)"], [], total: 1000)
+  })
+}
+
+test "a day stays closed while any closure covers it" {
+  with_server(() => {
+    (ferry, spot) = fill_hotel()
+    first = scenes.close_rack(ferry.rack, from: -90, through: -81)
+    second = scenes.close_rack(ferry.rack, from: -85, through: -76)
+    expect scenes.set_fee(spot.booking, from: -78, cents: 40).status() == 204
+    expect lines_of(scenes.draft(ferry.client, through: -71, from: -100)) == ["(15, 500, 0, 0)"]
+
+    scenes.delete_closure(first)
+    expect lines_of(scenes.draft(ferry.client, through: -71, from: -100)) == ["(20, 650, 0, 0)"]
+    listed = admin().get("/racks/{ferry.rack}/closures")
+    expect listed.int_at("items.size") == 1 and listed.int_at("items.0.id") == second
+  })
+}
+
+test "a closure that's added or deleted for billed days is corrected" {
+  with_server(() => {
+    (ferry, _) = fill_hotel()
+    first = ferry.bill(through: -71, from: -100)
+    expect first.int_at("total_cents") == 900
+    closure = scenes.close_rack(ferry.rack, from: -75, through: -61)
+    second = ferry.bill(through: -41)
+    expect_stated(second, ["(20, 600, 0, 0)"], ["1 by (-5, -150, 0, 0)"], total: 450)
+
+    scenes.delete_closure(closure)
+    corrections: List<Text> = ["1 by (5, 150, 0, 0)", "2 by (10, 300, 0, 0)"]
+    expect_stated(ferry.bill(through: -31), ["(10, 300, 0, 0)"], corrections, total: 750)
+    expect ferry.statement(1).body == first.body and ferry.statement(2).body == second.body
+  })
+}
+
+test "a booking whose days are all closed has no line, so month end skips its client" {
+  with_server(() => {
+    (ferry, _) = fill_hotel()
+    _ = ferry.bill(through: -71, from: -100)
+    _ = scenes.close_rack(ferry.rack, from: -70, through: -41)
+    expect_stated(scenes.draft(ferry.client, through: -41), [], [], total: 0)
+    expect scenes.close_month(-41).json_at("issued") == "[]"
+
+    expect scenes.close_month(-40).json_at("issued")
+      == `[{"client_id":1,"number":2,"total_cents":30}]`
+    expect ferry.statement(2).text_at("from") == "{in_days(-70)}"
+    expect_stated(ferry.statement(2), ["(1, 30, 0, 0)"], [], total: 30)
+  })
+}
+
+test "an empty day earns no credit while it's closed, in a statement or a report" {
+  with_server(() => {
+    (ferry, _) = book_hotel()
+    period = "?from={in_days(-100)}&to={in_days(-71)}"
+    part = scenes.close_rack(ferry.rack, from: -90, through: -81)
+    expect_stated(ferry.bill(through: -71, from: -100), ["(20, 600, 20, 600)"], [], total: 0)
+    expect ferry.totals(period) == [0, 30, 20, 600]
+    own = add_advertiser("fay", ferry.client).get("/clients/{ferry.client}/report{period}")
+    expect own.body == ferry.report(period).body
+
+    body = `{"from":"2000-01-01","through":"9999-12-31"}`
+    always = scenes.add(admin(), "/racks/{ferry.rack}/closures", body)
+    expect_stated(ferry.bill(through: -61), [], ["1 by (-20, -600, -20, -600)"], total: 0)
+    expect ferry.totals() == [0, 100, 0, 0]
+
+    for closure in [part, always] { scenes.delete_closure(closure) }
+    corrections: List<Text> = ["1 by (30, 900, 30, 900)", "2 by (10, 300, 10, 300)"]
+    expect_stated(ferry.bill(through: -60), ["(1, 30, 1, 30)"], corrections, total: 0)
+    expect ferry.totals() == [0, 100, 100, 3000]
+  })
+}
+
+test "when month end races with closures that come and go, the next statement catches up" {
+  with_server(() => {
+    ferries = bill_two_clients()
+    closure = scenes.close_rack(ferries[1].rack, from: -75, through: -61)
+    replies = simulate(only: [], () => tasks.map_index(3, i => match i {
+      0 => scenes.close_month(-41)
+      1 => admin().post("/racks/{ferries[0].rack}/closures", scenes.closure_body(-75, -61))
+      else => admin().delete("/closures/{closure}")
+    }))
+
+    expect replies.map(reply => reply.status()) == [200, 201, 204]
+    expect scenes.close_month(-40).int_at("issued.size") == 2
+    expect ferries.map(ferry => ferry.listed_totals().sum()) == [46 * 30, 61 * 30]
+  })
+}

@@ -73,16 +73,22 @@ fn Fees.on(self, day: Int) -> Size {
 
 pub data Charge { booked_days: Size, cents: Int }
 
-// What the days of this period cost that were `paid` for, whether or not the pocket was stocked.
-pub fn Availability.charge(self, paid: Span, fees: Fees) -> Charge {
-  claim result.booked_days == @period.days().count(day => paid.covers(day))
+// A booked day is paid for unless the rack was closed, whether or not the pocket was stocked.
+spec fn was_paid_for(day: Int, booked: Span, closed: [Span]) -> Bool {
+  booked.covers(day) and not (any closure in closed { closure.covers(day) })
+}
+
+// What the days of this period cost that were `booked`, in a rack that was `closed` at these times.
+pub fn Availability.charge(self, booked: Span, closed: [Span], fees: Fees) -> Charge {
+  claim result.booked_days == @period.days().count(day => was_paid_for(day, booked, closed))
   claim result.cents == @period.days().sum(day => {
-    if paid.covers(day) { fees.held_on(day) } else { 0 }
+    if was_paid_for(day, booked, closed) { fees.held_on(day) } else { 0 }
   })
 
+  is_closed = mark_days(@period, closed)
   var booked_days = 0, cents = 0
   for day in @period.first..@period.last + 1 {
-    if paid.first <= day <= paid.last {
+    if booked.first <= day <= booked.last and not is_closed[day - @period.first] {
       booked_days += 1
       cents += fees.on(day)
     }
@@ -93,19 +99,30 @@ pub fn Availability.charge(self, paid: Span, fees: Fees) -> Charge {
 
 pub data Credit { empty_days: Size, credited_days: Size, cents: Int }
 
-spec fn was_missed(day: Int, paid: Span, empty: [Span]) -> Bool {
-  paid.covers(day) and any gap in empty { gap.covers(day) }
+spec fn was_missed(day: Int, booked: Span, empty: [Span]) -> Bool {
+  booked.covers(day) and any gap in empty { gap.covers(day) }
 }
 
-// The credit in this period for a pocket that was `paid` for, and stood `empty` at these times.
-pub fn Availability.credit(self, paid: Span, fees: Fees, empty: [Span]) -> Credit {
-  claim result.empty_days == @period.days().count(day => was_missed(day, paid, empty))
+// The credit in this period for a pocket that was `booked`, and stood `empty` at these times. It
+// can be empty while its rack is `closed`, but then there's no fee to give back.
+pub fn Availability.credit(
+  self,
+  booked: Span,
+  closed: [Span],
+  fees: Fees,
+  empty: [Span],
+) -> Credit {
+  claim result.empty_days == @period.days().count(day => was_missed(day, booked, empty))
   claim result.credited_days == @period.days().count(day => {
-    was_missed(day, paid, empty) and could_deliver(@editions, day)
+    was_missed(day, booked, empty)
+      and was_paid_for(day, booked, closed)
+      and could_deliver(@editions, day)
   })
 
   claim result.cents == @period.days().sum(day => {
-    if was_missed(day, paid, empty) and could_deliver(@editions, day) {
+    if was_missed(day, booked, empty)
+        and was_paid_for(day, booked, closed)
+        and could_deliver(@editions, day) {
       fees.held_on(day)
     } else {
       0
@@ -113,26 +130,30 @@ pub fn Availability.credit(self, paid: Span, fees: Fees, empty: [Span]) -> Credi
   })
 
   // Nobody gets back more than they paid, or is charged for an empty pocket.
-  claim 0 <= result.cents <= paid.days().sum(day => fees.held_on(day))
+  claim 0 <= result.cents <= booked.days().sum(day => {
+    if was_paid_for(day, booked, closed) { fees.held_on(day) } else { 0 }
+  })
 
-  is_empty = mark_days(@period, empty)
+  (is_empty, is_closed) = (mark_days(@period, empty), mark_days(@period, closed))
   var empty_days = 0, credited_days = 0, cents = 0
   for at, is_available in @by_day {
     invariant empty_days == range_list(@period.first, @period.first + at)
-      .count(day => { was_missed(day, paid, empty) })
+      .count(day => { was_missed(day, booked, empty) })
 
     invariant credited_days == range_list(@period.first, @period.first + at).count(day => {
-      was_missed(day, paid, empty) and could_deliver(@editions, day)
+      was_missed(day, booked, empty)
+        and was_paid_for(day, booked, closed)
+        and could_deliver(@editions, day)
     })
 
     invariant 0
       <= cents
-      <= range_list(paid.first, min(paid.last + 1, @period.first + at))
-        .sum(day => fees.held_on(day))
+      <= range_list(booked.first, min(booked.last + 1, @period.first + at))
+        .sum(day => if was_paid_for(day, booked, closed) { fees.held_on(day) } else { 0 })
 
-    if is_empty[at] and paid.first <= @period.first + at <= paid.last {
+    if is_empty[at] and booked.first <= @period.first + at <= booked.last {
       empty_days += 1
-      if is_available {
+      if is_available and not is_closed[at] {
         credited_days += 1
         cents += fees.on(@period.first + at)
       }
