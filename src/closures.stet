@@ -69,3 +69,11 @@ pub fn load(edit tx: Tx, reach: Reach, rack_ids: [Int], period: Period) -> Map<I
 
   closed
 }
+
+pub fn racks_closed_on(edit tx: Tx, reach: Reach, day: Date) -> Set<Int> {
+  Set.of(
+    tx.all<Int>(
+      "select distinct rack_id from {reach.closures()} where {day} between starts_on and ends_on"
+    )
+  )
+}

@@ -1,6 +1,7 @@
 // Days are counted from today.
 import keys
 import server/scenarios
+import ./rules/pickup { Line }
 import ./scenes { add_advertiser, add_employee, admin, close_rack, closure_body, with_server }
 
 with scenarios, Keys, KeyChecks = scenes.test_keys()
@@ -62,5 +63,23 @@ test "a rack's closures may overlap, and are listed by id in pages" {
     expect [0, 1].map(at => first.int_at("items.{at}.id")) == [2, 3]
     expect admin().get("{path}?after={first.text_at("next")}").json_at("items")
       == `[{"id":4,"from":"2027-03-06","through":"2027-03-10"}]`
+  })
+}
+
+test "visits, copies taken, the rack view and the reprint date take no account of a closure" {
+  with_server(() => {
+    ferry = scenes.set_up_ferry("Grand Hotel")
+    spot = ferry.book()
+    _ = ferry.fill(spot, -100)
+    closure = close_rack(ferry.rack, from: -90, through: 0)
+    visit = spot.visit("{scenes.in_days(-85)}", [Line { edition_id: ferry.edition, found: 70 }])
+    expect visit.status() == 201 and visit.int_at("pockets.0.taken") == 30
+    expect ferry.pocket("copies_per_day") == "2.00" and ferry.pocket("copies_needed") == "100"
+
+    report = ferry.report()
+    expect report.int_at("total.taken") == 30
+    expect report.text_at("brochures.0.stock.forecast") == "runs_out"
+    scenes.delete_closure(closure)
+    expect ferry.report().body == report.body
   })
 }

@@ -9,6 +9,7 @@ import server/verbs { Verbs }
 import ./access { Employee }
 import ./api
 import ./calendar { GivenDate }
+import ./closures
 import ./pockets { Held, PerDay, Pocket }
 import ./rules/packing { Allotment }
 import ./stock { Stocked }
@@ -87,7 +88,8 @@ fn show_packing_lists(employee: Employee, edit tx: Tx, round: Round) -> PackingL
 
   running =
     employee.reach.bookings().where("starts_on <= {day} and (ends_on is null or ends_on >= {day})")
-  needs = needs_by_brochure(pockets.load(edit tx, employee.reach, running), day)
+  closed_racks = closures.racks_closed_on(edit tx, employee.reach, day)
+  needs = needs_by_brochure(pockets.load(edit tx, employee.reach, running), closed_racks, day)
   editions = stock.by_brochure(edit tx, employee.reach)
 
   var lists = Map<Int, PackingList>()
@@ -100,12 +102,17 @@ fn show_packing_lists(employee: Employee, edit tx: Tx, round: Round) -> PackingL
   PackingLists { day, routes: asked_for.sorted_by(list => list.route_id) }
 }
 
-// The copies that are needed, by brochure and then by route.
-fn needs_by_brochure(booked: [Pocket], day: Date) -> Map<Int, Map<Int, Size>> {
+// The copies that are needed, by brochure and then by route. A closed rack needs none.
+fn needs_by_brochure(
+  booked: [Pocket],
+  closed_racks: Set<Int>,
+  day: Date,
+) -> Map<Int, Map<Int, Size>> {
   var needs = Map<Int, Map<Int, Size>>()
   for pocket in booked {
+    need = if closed_racks.has(pocket.booking.rack_id) { 0 } else { pocket.copies_needed(day) }
     edit by_route = needs.get_or_insert(pocket.booking.brochure_id, Map())
-    by_route.get_or_insert(pocket.route_id, 0) += pocket.copies_needed(day)
+    by_route.get_or_insert(pocket.route_id, 0) += need
   }
 
   needs

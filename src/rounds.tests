@@ -51,6 +51,37 @@ test "a withdrawn edition is never packed, and the pockets that hold it are refi
   })
 }
 
+test "a rack that's closed on the round's day adds no bundles and no shortage" {
+  with_server(() => {
+    hotel = scenes.set_up_ferry("Grand Hotel")
+    station = scenes.Ferry { ..hotel, rack: scenes.add_rack(hotel.route, "Station") }
+    for ferry in [hotel, station] { _ = ferry.fill(ferry.book(), -100) }
+    _ = scenes.close_rack(hotel.rack, from: 3, through: 7)
+    for (day, list) in [
+      (2, "8 Winter = 200"),
+      (3, "4 Winter = 100"),
+      (7, "4 Winter = 100"),
+      (8, "8 Winter = 200"),
+    ] {
+      expect packed("?day={scenes.in_days(day)}") == [list]
+    }
+
+    expect admin().post("/editions/{hotel.edition}/write-offs", `{"copies":1700}`).status() == 204
+    expect packed("?day={scenes.in_days(7)}") == ["4 Winter = 100"]
+    expect packed("?day={scenes.in_days(8)}") == ["4 Winter = 100, 100 short"]
+  })
+}
+
+test "a route whose racks are all closed has an empty list, and leaves the stock to the others" {
+  with_server(() => {
+    zoo = busy_zoo(copies: 270 + 60)
+    closure = scenes.close_rack(zoo.hotel.rack, from: 0, through: 0)
+    expect packed("") == ["", "2 Spring = 50"]
+    scenes.delete_closure(closure)
+    expect packed("") == ["1 Spring = 25", "1 Spring = 25, 15 short"]
+  })
+}
+
 test "a rack lists a booking that has ended until its copies are counted out" {
   with_server(() => {
     zoo = busy_zoo(copies: 1000)
