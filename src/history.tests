@@ -245,6 +245,19 @@ fn Run.undo(edit self) {
   @settle(reply, after, if is_counted_since { "visited_since" } else { none })
 }
 
+// Adds a closure, which often overlaps or adjoins another and may be in the future, or deletes one.
+fn Run.change_closures(edit self) {
+  if @below(5) < @network.closures.size {
+    scenes.delete_closure(@network.closures.remove(@below(@network.closures.size)).id)
+    return
+  }
+
+  (rack, from) = (racks[@below(racks.size)], 5 * @below(23) - 5)
+  through = from + 5 * @below(6) + [0, 3, 4][@below(3)]
+  id = scenes.close_rack(rack, from - today, through - today)
+  @network.closures.push(model.Closure { id, rack, from, through })
+}
+
 data NewVisit is Json { day: Date, pockets: List<Count> }
 
 // It's usually after the rack's last visit, and counts most of the pockets.
@@ -279,7 +292,7 @@ fn Run.count(edit self, booking: Booking, day: Int) -> Count {
     found = if is_empty { 0 } else { @below(left + 2) }
     thrown_away = if @below(3) == 0 { @below(found + 1) } else { 0 }
     returned = if @below(3) == 0 { @below(found - thrown_away + 1) } else { 0 }
-    may_add = booking.is_paid_on(day) and day <= (edition.withdrawn_on else day)
+    may_add = booking.is_booked_on(day) and day <= (edition.withdrawn_on else day)
     in_stock = @network.stock_by_day(edition.id)[day]
     adds = if may_add and in_stock > 0 { @below(4) > 0 } else { @below(20) == 0 }
     added = if adds { 1 + @below(min(in_stock, 12) + 1) } else { 0 }
@@ -373,7 +386,13 @@ fn check_packing(network: Network, day: Int) {
     for brochure in 1..=owners.size {
       booked = network.bookings.filter(each => each.rack == rack and each.brochure == brochure)
       items = list.items.filter(item => item.brochure_id == brochure)
-      missing = booked.sum(booking => network.need(booking, day)) - items.sum(item => item.copies)
+      need = if network.is_closed(rack, day) {
+        0
+      } else {
+        booked.sum(booking => network.need(booking, day))
+      }
+
+      missing = need - items.sum(item => item.copies)
       shortages = list.shortages.filter(each => each.brochure_id == brochure)
       expect shortages.sum(each => each.copies) == max(missing, 0)
       if missing > 0 { expect not with_bundles_left.has(brochure) }
@@ -401,6 +420,7 @@ test "the server agrees with a day-by-day model, whatever is recorded" (seed: si
     var run = Run { network: set_up(), rng: random.new(seed) }
     for _ in 0..4 {
       for _ in 0..21 { run.take_step() }
+      for _ in 0..2 { run.change_closures() }
       run.check()
     }
   })
@@ -521,6 +541,7 @@ test "statements agree with the model and never change, whatever is recorded lat
       for _ in 0..4 { run.take_step() }
       run.book()
       run.rename()
+      run.change_closures()
       run.bill()
       if run.below(2) == 0 { run.cancel() }
       if run.below(3) == 0 { run.close_month(6 * round + run.below(10)) }

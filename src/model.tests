@@ -27,6 +27,8 @@ pub data Count { booking_id: Int, editions: List<Line> }
 
 pub data Visit { id: Int, rack: Int, day: Int, counts: List<Count> }
 
+pub data Closure { id: Int, rack: Int, from: Int, through: Int }
+
 pub data Brochure { client: Int, title: Text }
 
 pub data Network {
@@ -34,13 +36,18 @@ pub data Network {
   locations: Map<Int, Text> = Map(),  // By rack.
   editions: List<Edition>,
   bookings: List<Booking>,
+  closures: List<Closure> = [],
   batches: List<Batch> = [],
   visits: List<Visit> = [],
   statements: List<Statement> = [],
 }
 
-pub fn Booking.is_paid_on(self, day: Int) -> Bool {
+pub fn Booking.is_booked_on(self, day: Int) -> Bool {
   day >= @starts_on and not (@ends_on is some(last) and day > last)
+}
+
+pub fn Network.is_closed(self, rack: Int, day: Int) -> Bool {
+  @closures.any(each => each.rack == rack and day >= each.from and day <= each.through)
 }
 
 fn Booking.fee_on(self, day: Int) -> Int {
@@ -58,7 +65,7 @@ pub fn Network.sharers_of(self, booking: Booking) -> List<Booking> {
 
 pub fn Network.is_sold_twice(self, booking: Booking) -> Bool {
   @sharers_of(booking).any(each => {
-    each.is_paid_on(booking.starts_on) or booking.is_paid_on(each.starts_on)
+    each.is_booked_on(booking.starts_on) or booking.is_booked_on(each.starts_on)
   })
 }
 
@@ -208,7 +215,7 @@ pub fn Network.refusal_of(self, day: Int, count: Count, visit: [Count]) -> Text?
   if pocket.contents.keys().any(id => not listed.has(id)) { return "uncounted_edition" }
   for line in count.editions.filter(each => each.added > 0) {
     if day > (@editions[line.edition_id - 1].withdrawn_on else day) { return "withdrawn" }
-    if not booking.is_paid_on(day) { return "ended" }
+    if not booking.is_booked_on(day) { return "ended" }
   }
 
   for sharer in @sharers_of(booking) {
@@ -245,11 +252,11 @@ pub fn Network.figures(self, bookings: [Booking], from: Int, to: Int) -> Figures
         figures.returned += finding.lines.sum(line => line.returned)
       }
 
-      if not booking.is_paid_on(day) { continue }
+      if not booking.is_booked_on(day) { continue }
       is_listed = true
       if not pocket.empty_on.has(day) { continue }
       figures.empty_days += 1
-      if not deliverable.has(day) { continue }
+      if not deliverable.has(day) or @is_closed(booking.rack, day) { continue }
       figures.credited_days += 1
       figures.credit_cents += booking.fee_on(day)
     }
@@ -307,7 +314,7 @@ pub fn Network.line(self, booking: Booking, from: Int, through: Int) -> Item {
   }
 
   for day in from..=through {
-    if not booking.is_paid_on(day) { continue }
+    if not booking.is_booked_on(day) or @is_closed(booking.rack, day) { continue }
     item.booked_days += 1
     item.fee_cents += booking.fee_on(day)
   }
@@ -359,7 +366,7 @@ pub fn Network.bundles_of(self, edition: Edition) -> Int {
 
 // The copies that it'll take to fill a pocket on a day from today on.
 pub fn Network.need(self, booking: Booking, day: Int) -> Int {
-  if not booking.is_paid_on(day) { return 0 }
+  if not booking.is_booked_on(day) { return 0 }
   pocket = @pocket(booking)
   days = day - (pocket.counted_on else day)
   var left = @editions.sum(edition => {
@@ -395,7 +402,7 @@ pub fn Network.runs_out_on(self, brochure: Int) -> Int? {
 
   for day in today..=today + 3653 {
     for at, booking in current {
-      if not booking.is_paid_on(day) { continue }
+      if not booking.is_booked_on(day) { continue }
       left -= if day == today or day == booking.starts_on {
         1000 * @need(booking, day)
       } else {
