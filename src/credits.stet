@@ -76,6 +76,24 @@ spec fn is_billable(day: Int, booking: Booking, closed: [Span], today: Date) -> 
   day < today.day_number() and was_booked(day, booking) and not was_closed(day, closed)
 }
 
+// An open day costs its fee, unless the pocket was empty and the network could have filled it.
+spec fn owed_for(
+  day: Int,
+  pocket: Pocket,
+  closed: [Span],
+  fees: Fees,
+  gaps: [Gap],
+  availability: Availability,
+  today: Date,
+) -> Int {
+  was_let_down = stood_empty(day, pocket, gaps) and availability.could_deliver_on(day)
+  if is_billable(day, pocket.booking, closed, today) and not was_let_down {
+    fees.held_on(day)
+  } else {
+    0
+  }
+}
+
 // What the records give for a booking in the period of `availability`. Its credit is the report's.
 pub fn figures_for(
   pocket: Pocket,
@@ -94,6 +112,8 @@ pub fn figures_for(
   claim result.credited_days
     == credit_for(pocket, closed, fees, gaps, availability, today).credited_days
   claim result.credit_cents == credit_for(pocket, closed, fees, gaps, availability, today).cents
+  claim result.fee_cents - result.credit_cents
+    == days.sum(day => owed_for(day, pocket, closed, fees, gaps, availability, today))
 
   // No period's credit is more than its own fee.
   claim 0 <= result.credit_cents <= result.fee_cents
@@ -110,6 +130,26 @@ pub fn figures_for(
     credited_days: earned.credited_days,
     credit_cents: earned.cents,
   }
+}
+
+// Whatever the pocket's records say, closing its rack on more days never costs the client more.
+// These sums are what `figures_for` is proved to come to.
+pub proof fn closing_never_costs_more(
+  pocket: Pocket,
+  before: [Span],
+  after: [Span],
+  fees: Fees,
+  gaps: [Gap],
+  availability: Availability,
+  today: Date,
+) {
+  require every day: Int {
+    if was_closed(day, before) { was_closed(day, after) }
+  }
+
+  spec days = availability.days()
+  claim days.sum(day => owed_for(day, pocket, after, fees, gaps, availability, today))
+    <= days.sum(day => owed_for(day, pocket, before, fees, gaps, availability, today))
 }
 
 // Today isn't over, even if TIME_ZONE has been moved west and the latest count is tomorrow's.
