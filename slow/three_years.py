@@ -1,5 +1,6 @@
 #!/usr/bin/env python3
 """Closes three years of months for 12,000 pockets, and then corrects every one of them.
+Last, it closes every rack for three winters that have been billed.
 
 Every pocket is found empty at each fortnightly visit, which is the most that month end has to read.
 CLIENTS and BROCHURES share the pockets out. Run it on an empty database, after `stet build`:
@@ -15,7 +16,8 @@ from service import call, in_parallel, local, running_server, timed
 
 CLIENTS, BROCHURES = int(os.environ.get("CLIENTS", 100)), int(os.environ.get("BROCHURES", 300))
 RACKS, POCKETS, MONTHS, DAYS, FEE = 800, 12_000, 36, 30, 30
-VISITS, EMPTY_DAYS = (MONTHS + 3) * DAYS // 14 + 2, 4
+VISITS, EMPTY_DAYS = (MONTHS + 4) * DAYS // 14 + 2, 4
+WINTERS = [(1, 3), (13, 15), (25, 27)]  # The first and last month of each.
 START = datetime.now(timezone.utc).date() - timedelta(VISITS * 14)
 
 
@@ -117,6 +119,17 @@ def check_three_years():
 
     month += 1
     assert close(month, "the month after") == POCKETS * (FEE + 1) * stocked_days(month, month)
+
+    def close_rack(rack):
+        for first, last in WINTERS:
+            days = {"from": str(START + timedelta((first - 1) * DAYS)), "through": last_day(last)}
+            call("POST", f"/racks/{rack}/closures", days)
+
+    in_parallel(close_rack, range(1, RACKS + 1))
+    month += 1
+    total = close(month, "a month that takes back every rack's winters")
+    closed = sum(stocked_days(first, last) for first, last in WINTERS)
+    assert total == POCKETS * (FEE + 1) * (stocked_days(month, month) - closed)
 
 
 with running_server():

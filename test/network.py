@@ -202,7 +202,49 @@ def check_most_fees():
     call("DELETE", f"/bookings/{booking}")
 
 
+def check_most_closures():
+    """A full rack has been closed on every other day since the earliest, and then always."""
+    first, today, fee = date(2000, 1, 1), datetime.now(timezone.utc).date(), 100_000_000
+    days = [str(first + timedelta(n)) for n in range((today - first).days)]
+    client, route = add("/clients", name="Closures"), add("/routes", name="Closures")
+    rack = add("/racks", route_id=route, location="Ski Lodge")
+    brochure = add("/brochures", client_id=client, title="Closures")
+    edition = add(f"/brochures/{brochure}/editions", name="First", bundle_size=1)
+    call("POST", f"/editions/{edition}/receipts", dict(day=days[0], copies=1000))
+    for n in range(1000):
+        add("/bookings", brochure_id=brochure, rack_id=rack, pocket=n + 1, capacity=1,
+            daily_fee_cents=fee, starts_on=days[0])
+
+    def close(spans):
+        def send(span):
+            return call("POST", f"/racks/{rack}/closures", {"from": span[0], "through": span[1]})
+
+        added = timed(f"{len(spans)} closures", lambda: in_parallel(send, spans))
+        local.connection.close()
+        return added
+
+    def check(open_days, bundles):
+        period = f"from={days[0]}&through={days[-1]}"
+        draft = timed("their draft", lambda: call("GET", f"/clients/{client}/draft-statement?{period}"))
+        figures = [(line["booked_days"], line["fee_cents"], line["credit_cents"]) for line in draft["lines"]]
+        assert figures == ([(open_days, open_days * fee, open_days * fee)] * 1000 if open_days else [])
+        report = timed("their report", lambda: call("GET", f"/clients/{client}/report?to={days[-1]}"))
+        assert report["total"]["credit_cents"] == 1000 * open_days * fee
+        lists = timed("their list", lambda: call("GET", f"/packing-lists?day=9999-12-31&route_id={route}"))
+        assert [item["bundles"] for item in lists["routes"][0]["items"]] == bundles
+
+    close([(day, day) for day in days[::2]])
+    check(len(days) // 2, [1000])
+    always = close([(days[0], "9999-12-31")] * 1000)
+    check(0, [])
+    in_parallel(lambda closure: call("DELETE", f"/closures/{closure['id']}"), always)
+    local.connection.close()
+    check(len(days) // 2, [1000])
+    assert len(call("GET", f"/racks/{rack}/closures?limit=200")["items"]) == 200
+
+
 with running_server():
     check_network()
     check_largest_visit()
     check_most_fees()
+    check_most_closures()
