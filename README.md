@@ -48,6 +48,17 @@ Statement 1 stays as it was. Statement 2 has June's line for 600 cents, and a co
 
 So its total is 530. Month end's reply lists what it `issued`, and `needs_first` has the clients who still need a first statement.
 
+## Closing a rack
+
+The hotel turns out to have been shut for the last ten days of June, and all of July:
+
+    api /racks/1/closures '{"from": "2026-06-21", "through": "2026-07-31"}'
+    api /clients/1/statements '{"through": "2026-07-31"}'
+
+Statement 3 has no line for July, and takes back ten days and 200 cents of June's. A closed day isn't charged for any booking in the rack, and so it earns no credit either, in a statement or a report. Deleting the closure would bill those days again. A rack that's closed on a round's day adds nothing to the packing lists.
+
+Bookings keep their dates, fees and pockets, and a visit can still be recorded on a closed day. Copies taken, empty days, rates, the rack view and the reprint date take no account of closures.
+
 ## Routes
 
 Every route but `/healthz` takes a bearer token. An account's `role` is `manager`, `warehouse`, `route_worker` or `advertiser`, and `ADMIN_TOKEN` is the token of account 1, a manager's. To end that one, change the setting and restart. A manager may use every route. A `?` marks a field that may be left out, and a `day` is today by default.
@@ -94,7 +105,7 @@ To renew a booking, move its end, and change its fee or capacity if need be. Its
 - **A pocket that's found empty** ran out when its rate says it would. With no rate, it ran out halfway. If the rate is too slow to explain it, the estimate slides from the day of the visit toward halfway.
 - **A pocket that runs out in two gaps running** is empty for at least a third of the second, rounded down. If that raises the estimate, the gap counts toward the rate, with its other days as stocked. This is a guess, which can be too high or too low: a pocket that's always found empty never shows its true rate. Each visit that comes while it still has copies brings the rate closer.
 - **A worker who finds more than was left** is believed, so a miscount or a stray copy can change credits and stock. One copy found in a pocket that was left empty cancels that gap's whole credit. Stray copies of one edition hide what was taken of another. Returning them adds stock that was never received, which can be packed and can earn credits. Undo the visit to correct it.
-- **The credit** is that day's fee for each empty, booked day that ended with a whole bundle of the brochure in stock and not withdrawn.
+- **The credit** is that day's fee for each empty, booked day on which the rack was open, and that ended with a whole bundle of the brochure in stock and not withdrawn.
 - **The reprint date** is the day on which the stock will no longer fill the booked pockets, less the brochure's lead time. If none of its current or future bookings has a rate, the average of its ended bookings' rates is used.
 - **The `forecast`** in a report's `stock` is `runs_out` when there's a date. It's `unknown` when there's no date, some booking hasn't ended, and none of the brochure's bookings has a rate. Otherwise it's `lasts`.
 
@@ -107,13 +118,14 @@ To renew a booking, move its end, and change its fee or capacity if need be. Its
 |-|-|-|-|
 | Removed copies aren't taken | A count's copies taken are what was left less what was found, and never below zero. Copies thrown away or returned are neither taken nor left behind. What's left of the editions adds up to what's left in the pocket. A count that leaves out an edition which its booking holds doesn't pass its check | A count is the sum of its editions' lines. A new one comes after the booking's last, and takes what that one left less what's found. A count can't be edited, and only the last can be deleted | Finding which editions a booking holds, that another booking's copies in the same pocket have to be counted, and adding up a report |
 | Empty days | A pocket found with copies has none, and one left and found empty has all. One whose rate explains it is estimated to have run out just when that says, and otherwise at most half of the days are empty. If it ran out in the previous gap too, it has that estimate or a third of the days, whichever is more, and a gap whose estimate was raised is measured. A pocket that was left with copies is never empty for a whole gap. A gap that ended empty is never measured as slower than the pocket's rate | A pocket found with copies has none | Finding whether the previous gap ran out, averaging the gaps into a rate, and the slide toward halfway |
-| Credits | Given a pocket's counts, its fees and the stock's history, a day earns the fee that held on it, once, exactly if it's over, was paid for, stood empty, and ended with a whole bundle that wasn't withdrawn. That's the fee of the latest change on or before that day, or else as booked. The credit is never more than the fees for the booked days | | Saving and loading the fees, loading the counts and the history for a period, and the totals |
+| Credits | Given a pocket's counts, its fees, its rack's closed days and the stock's history, a day earns the fee that held on it, once, exactly if it's over, was booked, wasn't closed, stood empty, and ended with a whole bundle that wasn't withdrawn. That's the fee of the latest change on or before that day, or else as booked. The credit is never more than the fees for the booked days that weren't closed | | Saving and loading the fees, loading the counts and the history for a period, and the totals |
 | A statement's days | Given where the last one ended, the next covers exactly the days from there through the one that's asked for, all before today. It's refused exactly when NOTES.md says | A client's statements are numbered from 1 with no gaps, and each starts the day after the last | Which refusal it gets, including when requests race. Which clients month end bills, and that it bills all of them or none |
-| Statements add up | Given a pocket's records, its fee for a period is the sum of the fees that held on its booked days, and its credit is the report's and no more than that fee. Given what's due and what's been stated, the lines and corrections are exactly the differences that aren't zero, one for each period and booking, in order. With the earlier ones, they total just what's due | A statement's total is the fees less the credits of its lines and corrections | Loading the records and what's been stated, going through every booking and period, the titles and locations, and that a draft is the same as what's issued |
+| Statements add up | Given a pocket's records, its fee for a period is the sum of the fees that held on its booked days that weren't closed, and its credit is the report's and no more than that fee. Given what's due and what's been stated, the lines and corrections are exactly the differences that aren't zero, one for each period and booking, in order. With the earlier ones, they total just what's due | A statement's total is the fees less the credits of its lines and corrections | Loading the records and what's been stated, going through every booking and period, the titles and locations, and that a draft is the same as what's issued |
+| Closed days aren't charged | Given a rack's closed days, none of them is in a booking's `booked_days`, fee or credit, and every other booked day that's over is charged. Closing more days never raises what's owed for a period. A day that was billed before it closed is taken back, as in the row above | A closure doesn't end before it starts | Finding a rack's closed days from its closures, that a deleted one leaves no trace in what's owed, and that a booking with no open day has no line |
 | An issued statement never changes | | It and its lines can't be updated or deleted, and no line can be added to it | That it reads back as it was issued |
 | A booking's start never moves | | An update that moves it is refused | |
 | Renewals | | | That a second booking with no day between is refused, and that changing a fee or a capacity leaves the copies taken, the empty days and the rate alone |
-| Packing lists | A list's items are whole bundles, of no withdrawn edition, and the routes together get no more than is in stock. None goes short while a bundle is left, and what one gets beyond its need is less than its largest bundle. Older editions are used up first. Sharing out an edition whose bundles are too few leaves each route within one of its exact share. Given a pocket's usable copies and rate, its need is just what will fill it | | Which pockets and copies count toward a route's need, that each edition goes through that sharing, and gathering the items and shortages into lists |
+| Packing lists | A list's items are whole bundles, of no withdrawn edition, and the routes together get no more than is in stock. None goes short while a bundle is left, and what one gets beyond its need is less than its largest bundle. Older editions are used up first. Sharing out an edition whose bundles are too few leaves each route within one of its exact share. Given a pocket's usable copies and rate, its need is just what will fill it | | Which pockets and copies count toward a route's need, that a closed rack's don't, that each edition goes through that sharing, and gathering the items and shortages into lists |
 | Stock | A change passes the handlers' check exactly when it leaves no day from its own on below zero | No edition is below zero on any day. Each day's copies delivered and returned are exactly those of the saved visits | That a refusal is a 409, and that a receipt which is sent again under its key counts once |
 | One booking to a pocket, and one count to a day | | A second is refused | |
 | The reprint date | Given what each pocket will use, the stock runs out on the first day that its whole, unwithdrawn bundles won't fill them, or not within ten years. The reprint date is the lead time before that, or today if that has passed. Rates are never rounded down. A pocket with no rate is like the average of the current and future ones, or else of the ended ones. If none has a rate, only the next filling counts | | Turning bookings into what each pocket will use |
@@ -123,14 +135,14 @@ To renew a booking, move its end, and change its fee or capacity if need be. Its
 Ids are given out in order, so the gaps in an advertiser's own show how many clients, brochures, editions, racks, closures and bookings others have.
 
 These tests cover what lies between the proofs:
-- src/history.tests records drawn histories, with late receipts, write-offs, withdrawals, new bookings, moved ends, changed fees and capacities, and undone visits. The server has to accept just the steps that a day-by-day model does, and agree with it on the stock, reports for parts of the period, packing lists, reprint dates and forecasts. A second test there also deletes bookings, renames racks and issues statements in between. Each statement has to be the model's, and a client's together have to come to the fees less the report's credit.
+- src/history.tests records drawn histories, with late receipts, write-offs, withdrawals, new bookings, moved ends, changed fees and capacities, undone visits, and closures that are added and deleted. The server has to accept just the steps that a day-by-day model does, and agree with it on the stock, reports for parts of the period, packing lists, reprint dates and forecasts. A second test there also deletes bookings, renames racks and issues statements in between. Each statement has to be the model's, and a client's together have to come to the fees less the report's credit.
 - src/renewals.tests gives two pockets the same drawn visits, and renews one of them at random. Their copies taken, empty days and rates have to stay the same.
 - src/removals.tests has a worker forget editions and bookings at random, as pockets change hands. The reports have to show just what the public took.
 - src/database.tests tries to break each of the database's rules above, by plain SQL.
 - src/access.tests sends generated requests to every route, including any that's added later, and fails on a 500. A request that broke one of the rules across rows would get one.
 - test/network.py runs the built program against a simulated public, and holds the reports and statements to what really happened, apart from the third of a gap that's guessed when a pocket keeps running out.
-- slow/three_years.py closes three years of months for 12,000 pockets, and then corrects every line. It takes two minutes, so `stet test` doesn't run it, and its top says how to.
+- slow/three_years.py closes three years of months for 12,000 pockets, and then corrects every line, and closes every rack for three winters. It takes two minutes, so `stet test` doesn't run it, and its top says how to.
 
 With 800 racks, 12,000 pockets and three years of visits, the packing lists took half a second. A client's report took about 35 ms for each brochure with 40 pockets, so a second for 30 of them. With 800 racks and eight workers at once, it records about 50 visits of 15 pockets a second. The database's rules take about a third of that time.
 
-Month end checks every earlier statement again, so it slows as they pile up. For those pockets and 100 clients it took under a second at first, 1.3 s after three years, and 8 s when it had to correct every line. With 12,000 clients it took 7 s.
+Month end checks every earlier statement again, so it slows as they pile up. For those pockets and 100 clients it took under a second at first, 1.3 s after three years, and 8 s when it had to correct every line. With 12,000 clients it took 7 s. With 100 again, taking back three winters for every rack took 4 s.
