@@ -111,26 +111,74 @@ To renew a booking, move its end, and change its fee or capacity if need be. Its
 
 ## What's proved, checked and tested
 
-- **Proved** is about the calculations, for every call that returns. No proof covers a SQL statement or a whole route, so loading a calculation's inputs and putting its answer in a reply is only tested.
-- **Checked** means that Postgres refuses any commit that would break the rule, whichever route or program makes it. These are the constraints and rules in src/database.stet.
+- **Proved** means that a calculation follows the rule whenever it gives an answer, for the records that it's given. No proof covers SQL or a whole route. So for every rule below, loading the right records, saving the answer and putting it in a reply are only tested.
+- **Checked** means that Postgres refuses any commit that would break the rule, whichever route or program makes it. These rules are in src/database.stet.
 
-| Rule | Proved | Checked at each commit | Only tested |
-|-|-|-|-|
-| Removed copies aren't taken | A count's copies taken are what was left less what was found, and never below zero. Copies thrown away or returned are neither taken nor left behind. What's left of the editions adds up to what's left in the pocket. A count that leaves out an edition which its booking holds doesn't pass its check | A count is the sum of its editions' lines. A new one comes after the booking's last, and takes what that one left less what's found. A count can't be edited, and only the last can be deleted | Finding which editions a booking holds, that another booking's copies in the same pocket have to be counted, and adding up a report |
-| Empty days | A pocket found with copies has none, and one left and found empty has all. One whose rate explains it is estimated to have run out just when that says, and otherwise at most half of the days are empty. If it ran out in the previous gap too, it has that estimate or a third of the days, whichever is more, and a gap whose estimate was raised is measured. A pocket that was left with copies is never empty for a whole gap. A gap that ended empty is never measured as slower than the pocket's rate | A pocket found with copies has none | Finding whether the previous gap ran out, averaging the gaps into a rate, and the slide toward halfway |
-| Credits | Given a pocket's counts, its fees, its rack's closed days and the stock's history, a day earns the fee that held on it, once, exactly if it's over, was booked, wasn't closed, stood empty, and ended with a whole bundle that wasn't withdrawn. That's the fee of the latest change on or before that day, or else as booked. The credit is never more than the fees for the booked days that weren't closed | | Saving and loading the fees, loading the counts and the history for a period, and the totals |
-| A statement's days | Given where the last one ended, the next covers exactly the days from there through the one that's asked for, all before today. It's refused exactly when NOTES.md says | A client's statements are numbered from 1 with no gaps, and each starts the day after the last | Which refusal it gets, including when requests race. Which clients month end bills, and that it bills all of them or none |
-| Statements add up | Given a pocket's records, its fee for a period is the sum of the fees that held on its booked days that weren't closed, and its credit is the report's and no more than that fee. Given what's due and what's been stated, the lines and corrections are exactly the differences that aren't zero, one for each period and booking, in order. With the earlier ones, they total just what's due | A statement's total is the fees less the credits of its lines and corrections | Loading the records and what's been stated, going through every booking and period, the titles and locations, and that a draft is the same as what's issued |
-| Closed days aren't charged | Given a rack's closed days, none of them is in a booking's `booked_days`, fee or credit, and every other booked day that's over is charged. Closing more days never raises what's owed for a period. A day that was billed before it closed is taken back, as in the row above | A closure doesn't end before it starts | Finding a rack's closed days from its closures, that a deleted one leaves no trace in what's owed, and that a booking with no open day has no line |
-| An issued statement never changes | | It and its lines can't be updated or deleted, and no line can be added to it | That it reads back as it was issued |
-| A booking's start never moves | | An update that moves it is refused | |
-| Renewals | | | That a second booking with no day between is refused, and that changing a fee or a capacity leaves the copies taken, the empty days and the rate alone |
-| Packing lists | A list's items are whole bundles, of no withdrawn edition, and the routes together get no more than is in stock. None goes short while a bundle is left, and what one gets beyond its need is less than its largest bundle. Older editions are used up first. Sharing out an edition whose bundles are too few leaves each route within one of its exact share. Given a pocket's usable copies and rate, its need is just what will fill it | | Which pockets and copies count toward a route's need, that a closed rack's don't, that each edition goes through that sharing, and gathering the items and shortages into lists |
-| Stock | A change passes the handlers' check exactly when it leaves no day from its own on below zero | No edition is below zero on any day. Each day's copies delivered and returned are exactly those of the saved visits | That a refusal is a 409, and that a receipt which is sent again under its key counts once |
-| One booking to a pocket, and one count to a day | | A second is refused | |
-| The reprint date | Given what each pocket will use, the stock runs out on the first day that its whole, unwithdrawn bundles won't fill them, or not within ten years. The reprint date is the lead time before that, or today if that has passed. Rates are never rounded down. A pocket with no rate is like the average of the current and future ones, or else of the ended ones. If none has a rate, only the next filling counts | | Turning bookings into what each pocket will use |
-| The forecast | Given a brochure's bookings and their rates, it's `runs_out` exactly when there's a date. With no date, it's `unknown` exactly when some booking hasn't ended and none has a rate | | Loading the bookings and their rates |
-| Advertisers see only their own, and change nothing | | | Every route is tried as another advertiser. An advertiser's replies are the same, byte for byte, in scenes that differ in the stock, fees and counts of a client who shares their rack |
+A *count* is what one visit recorded for one booking, and a *gap* is the days between two of its counts.
+
+**Removed copies aren't taken**
+- Proved: The copies taken are those left last time less those found, and never below zero. Copies thrown away or returned are neither taken nor left behind. What's left of each edition adds up to what's left in the pocket. A count is refused if it leaves out an edition that was left in the pocket.
+- Checked: A count is the sum of its editions' figures. It comes after the booking's last count, and its copies taken are what that one left less what's found. A count can't be edited, and only the last can be deleted.
+- Only tested: That another booking's copies in the same pocket have to be counted too, and adding up a report.
+
+**Empty days**
+
+What's proved is that the estimate follows these rules. Nobody knows when a pocket really ran out.
+- Proved: A pocket that's found with copies had no empty days. One that was left empty and found empty was empty for the whole gap, and one that was left with copies never was.
+- Proved: If its rate explains an empty pocket, it ran out just when the rate says. Otherwise it was empty for at most half of the gap.
+- Proved: If it ran out in the previous gap too, its empty days are that estimate or a third of the gap, rounded down, whichever is more. If the third is more, the gap counts toward the rate.
+- Proved: Finding a pocket empty never records a slower rate for that gap than the pocket already had.
+- Checked: A pocket that's found with copies had no empty days.
+- Only tested: How many days were empty when there's no rate, or it's too slow to explain an empty pocket. Whether the previous gap ran out, and averaging the gaps into a rate.
+
+**Credits**
+- Proved: A day earns a credit exactly when it's over, it was booked, the rack was open, the pocket counts as empty, and the day ended with a whole bundle in stock that wasn't withdrawn.
+- Proved: It earns that day's fee, once. That's the fee of the latest change on or before the day, or else the fee as booked. A booking's credit is never more than its fees.
+- Only tested: The totals over several bookings.
+
+**Statements cover each day once**
+- Proved: A statement runs from the day after the last one through the day that's asked for, which is before today. Its dates are refused exactly when NOTES.md says.
+- Checked: A client's statements are numbered from 1 with none missing, and each starts the day after the last.
+- Only tested: Which error a refusal gets, including when requests race. Which clients month end bills, and that it bills all of them or none.
+
+**Statements add up**
+- Proved: A booking's fee for a period is the sum of the fees for its booked days on which the rack was open. Its credit is worked out as above, and is no more than that fee.
+- Proved: Given what's due, a statement's lines and corrections are exactly the differences from what earlier statements said. There's one for each period and booking that differs, in order. All of the statements together total just what's due.
+- Checked: A statement's total is the fees less the credits of its lines and corrections.
+- Only tested: That what's due takes in every booking and every earlier period, and so that a late record gets its correction. That a statement's credit matches the report's, the titles and locations, and that a draft is the same as what's issued.
+
+**Closed days aren't charged**
+- Proved: No closed day is in a booking's `booked_days`, fee or credit, and every other booked day that's over is charged. Closing more days never raises what's owed for a period.
+- Checked: A closure doesn't end before it starts.
+- Only tested: Finding a rack's closed days from its closures. That the next statement takes back a day that was billed before it was closed, that a deleted closure leaves no trace in what's owed, and that a booking with no open day has no line.
+
+**An issued statement never changes**
+- Checked: It and its lines can't be updated or deleted, and no line can be added to it.
+- Only tested: That it reads back as it was issued.
+
+**Bookings**
+- Checked: A pocket has at most one booking on any day, and a booking has at most one count a day. A booking's start never moves.
+- Only tested: That a second booking of the same brochure and pocket is refused if there's no day between. That changing a fee or a capacity leaves the copies taken, the empty days and the rate alone.
+
+**Packing lists**
+- Proved: A list has only whole bundles and no withdrawn edition, and the routes together get no more than is in stock. No route goes short while a bundle is left. What a route gets beyond its need is less than its largest bundle.
+- Proved: Each edition is used up before the next is started. Sharing out too few bundles leaves each route within one bundle of its exact share.
+- Proved: A pocket's need is just what will fill it, going by its usable copies and its rate.
+- Only tested: Which pockets and copies count toward a route's need, and that a closed rack's don't. That the oldest edition comes first, that every edition is shared out that way, and gathering the items and shortages into lists.
+
+**Stock**
+- Proved: The calculation allows a change to an edition's stock exactly when the stock stays at zero or more, on that day and every later one.
+- Checked: No edition is below zero on any day. Each day's copies delivered and returned are exactly those of the saved visits.
+- Only tested: That a refusal is a 409, and that a receipt which is sent again under its key counts once.
+
+**The reprint date and the forecast**
+- Proved: Given what each pocket will use, the stock runs out on the first day that its whole, unwithdrawn bundles won't fill the pockets. There's no date if that's over ten years off. The reprint date is the lead time before it, or today if that has passed.
+- Proved: For this date, rates are rounded up. A pocket with no rate gets the average of the current and future bookings' rates, or else of the ended ones'. If no booking has a rate, only each pocket's next filling counts.
+- Proved: The forecast is `runs_out` exactly when there's a date. With no date, it's `unknown` exactly when some booking hasn't ended and none has a rate.
+- Only tested: Working out what each pocket will use from its booking: whether it's current or future, its days, its first filling and its rate.
+
+**Advertisers see only their own, and change nothing**
+- Only tested: Every route is tried as another advertiser. An advertiser's replies stay the same, byte for byte, when a client who shares their rack has different stock, fees and counts.
 
 Ids are given out in order, so the gaps in an advertiser's own show how many clients, brochures, editions, racks, closures and bookings others have.
 
