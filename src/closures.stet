@@ -50,7 +50,7 @@ fn take_back(manager: Manager, edit tx: Tx, id: Int) {
 data Spell is Row { rack_id: Int, first_day: Date, last_day: Date }
 
 // When each of these racks is closed, which is right for any day of the period. Closures that
-// overlap are joined, so that going through a rack's spans meets each day once.
+// overlap are joined, so that going through a rack's spans meets each day once, in order.
 pub fn load(edit tx: Tx, reach: Reach, rack_ids: [Int], period: Period) -> Map<Int, List<Span>> {
   spells = tx.all<Spell>("""
     select rack_id, lower(days) as first_day, upper(days) - 1 as last_day from (
@@ -59,6 +59,7 @@ pub fn load(edit tx: Tx, reach: Reach, rack_ids: [Int], period: Period) -> Map<I
       where rack_id = any({rack_ids}) and starts_on <= {period.to} and ends_on >= {period.from}
       group by rack_id
     ) joined
+    order by first_day
     """)
 
   var closed = Map<Int, List<Span>>()

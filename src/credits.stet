@@ -15,6 +15,10 @@ pub data Period { from: Date, to: Date }
 
 pub fn Period.span(self) -> Span { Span { first: @from.day_number(), last: @to.day_number() } }
 
+pub fn Period.has_day_of(self, booking: Booking) -> Bool {
+  booking.starts_on <= @to and not booking.ended_before(@from)
+}
+
 pub fn fees_of(booking: Booking, changes: [FeeChange]) -> Fees {
   Fees {
     booked: booking.daily_fee_cents,
@@ -211,6 +215,7 @@ pub data Gap { booking_id: Int, found_on: Date, empty_days: Int }
 Gap is Row
 
 // Each booking's empty spells that reach into the period, even if a later visit found them.
+// They're in order.
 pub fn load_gaps(
   edit tx: Tx,
   reach: Reach,
@@ -221,6 +226,13 @@ pub fn load_gaps(
     select booking_id, day as found_on, empty_days
     from {reach.pocket_counts()} join {wanted} on booking.id = booking_id
     where empty_days > 0 and day > {period.from} and day - empty_days::int <= {period.to}
+    order by booking.id, day
     """)
   gaps.group_by(gap => gap.booking_id)
+}
+
+// Those of a booking's gaps that reach into these days.
+pub fn gaps_in(gaps: [Gap], days: Span) -> [Gap] {
+  later = gaps[gaps.partition_point(gap => gap.found_on.day_number() <= days.first)..]
+  later[..later.partition_point(gap => gap.found_on.day_number() - gap.empty_days <= days.last)]
 }

@@ -303,5 +303,12 @@ pub Migrations is db.Schema {
         create index on closure (rack_id, id)
         """,
     ),
+    db.step(
+      "index_statement_line_by_booking",
+      """
+        create index concurrently if not exists statement_line_by_booking
+        on statement_line (booking_id)
+        """,
+    ),
   ]
 }

@@ -4,13 +4,13 @@ import sql { Row }
 import time { Date }
 import server/db { Tx }
 import ./access { Manager }
-import ./bookings { FeeChange }
+import ./bookings
 import ./brochures { Brochure }
 import ./closures
 import ./credits { Gap, Period }
 import ./pockets { Pocket }
 import ./rules/billing { Entry, Figures }
-import ./rules/credit { Availability, EditionHistory, Span }
+import ./rules/credit { Availability, EditionHistory, Fees, Span }
 
 pub data Summary {
   client_id: Int,
@@ -44,103 +44,152 @@ pub data Plan { client_id: Int, billed: List<Period>, next: Period }
 
 fn Plan.periods(self) -> List<Period> { @billed + [@next] }
 
-// Returns a statement for each plan. It takes the same few queries however many there are.
+// A transaction that goes 3 s without a statement is rolled back, and so is any other that's kept
+// waiting on the same core. So however long the history, it's read and worked out a little at a
+// time.
+const bookings_at_once = 250
+
+// Returns a statement for each plan.
 pub fn work_out(edit tx: Tx, manager: Manager, plans: [Plan], today: Date) -> List<Statement> {
-  records = load(edit tx, manager, plans)
+  var lines = Map.of(plans, plan => (plan.client_id, List<Line>()))
+  for booking_ids in bookings_of(edit tx, manager, lines.keys()).chunks(bookings_at_once) {
+    records = load(edit tx, manager, plans, booking_ids)
+    for plan in plans {
+      lines[plan.client_id].append(records.outstanding(plan, today))
+    }
+  }
+
   plans.map(plan => {
-    stated = records.stated.get(plan.client_id) else []
-    entries = billing.outstanding(records.due(plan, today), stated.map(each => each.entry))
+    own = lines[plan.client_id].sorted_by(line => (line.entry.period, line.entry.booking_id))
     summary = Summary {
       client_id: plan.client_id,
       number: plan.billed.size + 1,
       issued_on: today,
       from: plan.next.from,
       through: plan.next.to,
-      total_cents: billing.total_cents(entries),
+      total_cents: billing.total_cents(own.map(line => line.entry)),
     }
 
-    lines = entries.map(entry => Line { entry, label: records.labels[entry.booking_id] })
-    Statement { summary, lines }
+    Statement { summary, lines: own }
   })
+}
+
+// The ids of these clients' bookings, a brochure at a time, and then of any that were billed and
+// have been deleted.
+fn bookings_of(edit tx: Tx, manager: Manager, client_ids: [Int]) -> List<Int> {
+  reach = access.reach_of_manager(manager)
+  kept = tx.all<List<Int>>("""
+    select array_agg(booking.id order by booking.id)
+    from {reach.bookings()} join {reach.brochures()} on brochure.id = brochure_id
+    where client_id = any({client_ids}) group by client_id, brochure_id
+    order by client_id, brochure_id
+    """)
+
+  deleted = tx.all<Int>("""
+    select distinct booking_id from {access.managed_statement_lines(manager)}
+    where client_id = any({client_ids})
+      and not exists (select 1 from {reach.bookings()} where booking.id = statement_line.booking_id)
+    """)
+  kept.flat_map(ids => ids) + deleted
 }
 
 data Stated is Row { client_id: Int, entry: Entry }
 data LastLabel is Row { booking_id: Int, label: Label }
 
-// Each of these is kept by the id of the client, brochure, rack or booking that it belongs to.
+// What's known of some bookings. Each of these is kept by the id of the client, brochure, rack or
+// booking that it belongs to.
 type Records {
   brochures: Map<Int, List<Brochure>>,
   pockets: Map<Int, List<Pocket>>,
   histories: Map<Int, List<EditionHistory>>,
   closed: Map<Int, List<Span>>,
   gaps: Map<Int, List<Gap>>,
-  fee_changes: Map<Int, List<FeeChange>>,
+  fees: Map<Int, Fees>,
   labels: Map<Int, Label>,
   stated: Map<Int, List<Stated>>,
 }
 
-fn load(edit tx: Tx, manager: Manager, plans: [Plan]) -> Records {
+fn load(edit tx: Tx, manager: Manager, plans: [Plan], booking_ids: [Int]) -> Records {
   reach = access.reach_of_manager(manager)
-  client_ids = plans.map(plan => plan.client_id)
   whole = Period {
-    from: plans.map(plan => plan.periods()[0].from).min() else panic("there's a plan"),
+    from: plans.map(plan => (plan.billed.first() else plan.next).from).min()
+      else panic("there's a plan"),
     to: plans.map(plan => plan.next.to).max() else panic("there's a plan"),
   }
 
-  own = tx.all<Brochure>("select * from {reach.brochures()} where client_id = any({client_ids})")
-  titles = Map.of(own, brochure => (brochure.id, copy brochure.title))
-  wanted = reach.bookings().where("brochure_id = any({titles.keys()})")
+  wanted = reach.bookings().where("id = any((select {booking_ids}::bigint[])::bigint[])")
   booked = pockets.load(edit tx, reach, wanted)
+  own = tx.all<Brochure>(
+    "select * from {reach.brochures()} where id in (select booking.brochure_id from {wanted})"
+  )
+
+  titles = Map.of(own, brochure => (brochure.id, copy brochure.title))
   var labels = Map.of(booked, pocket => {
     (booking, location) = (pocket.booking, pocket.location)
     (booking.id, Label { title: titles[booking.brochure_id], location, pocket: booking.pocket })
   })
 
-  lines = access.managed_statement_lines(manager).where("client_id = any({client_ids})")
+  lines = access.managed_statement_lines(manager)
   deleted = tx.all<LastLabel>("""
     select distinct on (booking_id) booking_id, title, location, pocket from {lines}
-    where not exists (select 1 from {reach.bookings()} where booking.id = statement_line.booking_id)
+    where booking_id = any({booking_ids.filter(id => not labels.has(id))})
     order by booking_id, number desc
     """)
   for each in deleted { labels[each.booking_id] = each.label }
 
   stated = tx.all<Stated>("""
     select client_id, period, booking_id, booked_days, fee_cents, credited_days, credit_cents
-    from {lines}
+    from {lines} where booking_id = any((select {booking_ids}::bigint[])::bigint[])
     """)
 
+  fee_changes = bookings.fee_changes_of(edit tx, reach, booking_ids)
   Records {
     brochures: own.group_by(brochure => brochure.client_id),
     pockets: booked.group_by(pocket => pocket.booking.brochure_id),
     histories: credits.load_histories(edit tx, reach, titles.keys(), whole.from),
     closed: closures.load(edit tx, reach, booked.map(pocket => pocket.booking.rack_id), whole),
     gaps: credits.load_gaps(edit tx, reach, wanted, whole),
-    fee_changes: bookings.fee_changes_of(edit tx, reach, labels.keys()),
+    fees: Map.of(booked, pocket => {
+      booking = pocket.booking
+      (booking.id, credits.fees_of(booking, fee_changes.get(booking.id) else []))
+    }),
     labels,
     stated: stated.group_by(each => each.client_id),
   }
 }
 
-// What the records now give for each period, for each booking with a day to pay for in it.
+// What the client's next statement has to say about these bookings.
+fn Records.outstanding(self, plan: Plan, today: Date) -> List<Line> {
+  stated = (@stated.get(plan.client_id) else []).map(each => each.entry)
+  billing.outstanding(@due(plan, today), stated)
+    .map(entry => Line { entry, label: @labels[entry.booking_id] })
+}
+
+// What the records now give for each period, for each booking with a day to pay for in it. The work
+// for a booking is in proportion to its own days, and not to the length of its client's history.
 fn Records.due(self, plan: Plan, today: Date) -> List<Entry> {
   var due = List<Entry>()
   for brochure in @brochures.get(plan.client_id) else [] {
-    booked = @pockets.get(brochure.id) else []
     editions = @histories.get(brochure.id) else []
-
-    // A first statement may begin years before any booking.
-    first_start = booked.map(pocket => pocket.booking.starts_on).min() else continue
-    by_period = plan.periods().map(period => {
-      Availability(Period { ..period, from: max(period.from, first_start) }.span(), editions)
-    })
-
-    for pocket in booked {
-      id = pocket.booking.id
-      fees = credits.fees_of(pocket.booking, @fee_changes.get(id) else [])
-      closed = @closed.get(pocket.booking.rack_id) else []
-      gaps = @gaps.get(id) else []
-      for at, availability in by_period {
-        figures = credits.figures_for(pocket, closed, fees, gaps, availability, today)
+    booked = @pockets[brochure.id]
+    for at, period in plan.periods() {
+      // A first statement may begin years before any booking.
+      first_start = booked
+          .filter_map(pocket => if period.has_day_of(pocket.booking) {
+            pocket.booking.starts_on
+          } else {
+            none
+          })
+          .min()
+        else continue
+      days = Period { ..period, from: max(period.from, first_start) }.span()
+      availability = Availability(days, copy editions)
+      for pocket in booked {
+        if not period.has_day_of(pocket.booking) { continue }
+        id = pocket.booking.id
+        closed = credit.spans_in(@closed.get(pocket.booking.rack_id) else [], days)
+        gaps = credits.gaps_in(@gaps.get(id) else [], days)
+        figures = credits.figures_for(pocket, closed, @fees[id], gaps, availability, today)
         if figures.booked_days > 0 { due.push(Entry { period: at + 1, booking_id: id, figures }) }
       }
     }

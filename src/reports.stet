@@ -120,8 +120,7 @@ fn by_location(
   var locations = Map<Int, Location>()
   for pocket in booked {
     booking = pocket.booking
-    was_booked = booking.starts_on <= period.to and period.from <= (booking.ends_on else period.to)
-    if not was_booked and not counted.has(booking.id) { continue }
+    if not period.has_day_of(booking) and not counted.has(booking.id) { continue }
 
     fees = credits.fees_of(booking, fee_changes.get(booking.id) else [])
     closed = closed_by_rack.get(booking.rack_id) else []

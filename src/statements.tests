@@ -349,6 +349,30 @@ test "when month ends, a single statement and a new fee race, each day is billed
   })
 }
 
+// Bookings are worked out a few hundred at a time.
+test "a statement of many bookings has each once and in order, and so have its corrections" {
+  with_server(() => {
+    ferry = scenes.set_up_ferry(has_copies: false)
+    brochures = [ferry.brochure, scenes.add_brochure(ferry.client, "Fares")]
+    for at in 0..260 {
+      scenes.save_booking(brochures[at % 2], ferry.rack, at + 1, "{in_days(-100)}", "{in_days(0)}")
+    }
+
+    expect ferry.bill(through: -91, from: -100).int_at("total_cents") == 260 * 300
+    expect admin().delete("/bookings/1").status() == 204
+    _ = scenes.close_rack(ferry.rack, from: -100, through: -100)
+    second = json.decode<Listed>(ferry.bill(through: -90).body)
+    expect second.lines == List.filled_by(259, at => Fee { booking_id: at + 2, fee_cents: 30 })
+    expect second.corrections == List.filled_by(260, at => Fee {
+      booking_id: at + 1,
+      fee_cents: if at == 0 { -300 } else { -30 },
+    })
+  })
+}
+
+data Fee { booking_id: Int, fee_cents: Int }
+data Listed is Json { lines: List<Fee>, corrections: List<Fee> }
+
 // ## Closures
 
 // Another booking of the same brochure, in a new rack on the same route.

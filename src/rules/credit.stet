@@ -10,6 +10,12 @@ pub spec fn Span.covers(self, day: Int) -> Bool { @first <= day <= @last }
 
 spec fn Span.days(self) -> List<Int> { range_list(@first, @last + 1) }
 
+// Those of the spans that have any of these days. They have to be in order, and not overlap.
+pub fn spans_in(spans: [Span], days: Span) -> [Span] {
+  later = spans[spans.partition_point(span => span.last < days.first)..]
+  later[..later.partition_point(span => span.first <= days.last)]
+}
+
 pub data EditionHistory { bundle_size: BundleSize, withdrawn_on: DayNumber?, moves: List<Move> }
 
 // The network could deliver if it ended the day with a whole bundle that wasn't withdrawn.
