@@ -25,7 +25,7 @@ pub fn add_routes(edit router: http.Router<Text>) {
   router.with(limits, group => {
     group.query("GET /clients/:client_id/statements/:number", show_statement)
     group.query("GET /clients/:client_id/draft-statement", show_draft)
-    group.change("POST /clients/:client_id/statements", issue)
+    group.change_after("POST /clients/:client_id/statements", prepare, issue)
     group.change_after("POST /statements", prepare_month, close_month)
   })
 }
@@ -82,8 +82,25 @@ fn show_draft(manager: Manager, edit tx: Tx, client_id: Int, query: DraftQuery) 
   view(draft(edit tx, manager, client_id, Wanted { through: query.through, from: query.from }))
 }
 
-fn issue(manager: Manager, edit tx: Tx, client_id: Int, wanted: Wanted) -> Created<StatementView> {
-  statement = draft(edit tx, manager, client_id, wanted)
+data Prepared { wanted: Wanted, statement: Statement }
+
+// This can take many seconds, so it reads a snapshot. Postgres would keep every visit's locks for
+// as long as a serializable transaction was open, and can run out of room for them.
+fn prepare(manager: Manager, take _key: http.CallKey, client_id: Int, wanted: Wanted) -> Prepared {
+  Prepared { wanted, statement: db.snapshot(tx => draft(edit tx, manager, client_id, wanted)) }
+}
+
+// A record that has changed since the snapshot is like any late one, and is corrected next time.
+// But a statement that's been issued since may have billed the same days.
+fn issue(manager: Manager, edit tx: Tx, prepared: Prepared) -> Created<StatementView> {
+  summary = prepared.statement.summary
+  billed = summaries_of(edit tx, manager, [summary.client_id]).get(summary.client_id) else []
+  statement = if summary.number == billed.size + 1 {
+    prepared.statement
+  } else {
+    draft(edit tx, manager, summary.client_id, prepared.wanted)
+  }
+
   save(edit tx, manager, [statement])
   Created(view(statement))
 }
@@ -166,19 +183,20 @@ data Month {
   needs_first: List<Int>,
 }
 
-// This takes seconds, so it reads a snapshot. Postgres would keep every visit's locks for as long
-// as a serializable transaction was open, and can run out of room for them.
+// As for one statement, the long work is done in a snapshot.
 fn prepare_month(manager: Manager, take _key: http.CallKey, wanted: MonthEnd) -> Month {
-  db.snapshot(tx => draft_month(edit tx, manager, wanted.through))
+  db.snapshot(tx => draft_month(edit tx, manager, wanted.through, []))
 }
 
-// A record that has changed since the snapshot is like any late one, and is corrected next time.
-// But a statement that's been issued since may have billed the same days.
 fn close_month(manager: Manager, edit tx: Tx, prepared: Month) -> Closed {
   if count_issued(edit tx, manager) == prepared.issued_before {
     save_month(edit tx, manager, prepared)
   } else {
-    save_month(edit tx, manager, draft_month(edit tx, manager, prepared.through))
+    save_month(
+      edit tx,
+      manager,
+      draft_month(edit tx, manager, prepared.through, prepared.statements),
+    )
   }
 }
 
@@ -196,7 +214,8 @@ fn count_issued(edit tx: Tx, manager: Manager) -> Int {
   row.required(tx.one<Int>("select count(*) from {access.managed_statements(manager)}"))
 }
 
-fn draft_month(edit tx: Tx, manager: Manager, through: GivenDate) -> Month {
+// Any of the `prepared` statements that's still its client's next isn't worked out again.
+fn draft_month(edit tx: Tx, manager: Manager, through: GivenDate, prepared: [Statement]) -> Month {
   today = calendar.today()
   if through >= today { fail refuse(:not_over) }
   behind = tx.all<Int>("""
@@ -204,14 +223,23 @@ fn draft_month(edit tx: Tx, manager: Manager, through: GivenDate) -> Month {
     group by client_id having max(ends_on) < {through} order by client_id
     """)
 
+  by_number = Map.of(prepared, each => ((each.summary.client_id, each.summary.number), copy each))
   var statements = List<Statement>()
   for client_ids in behind.chunks(clients_at_once) {
     billed = summaries_of(edit tx, manager, client_ids)
-    plans = client_ids.map(id => plan_for(id, billed[id], Wanted { through }, today))
+    var plans = List<Plan>()
+    for id in client_ids {
+      match by_number.get((id, billed[id].size + 1)) {
+        some(statement) => statements.push(statement)
+        none => plans.push(plan_for(id, billed[id], Wanted { through }, today))
+      }
+    }
+
     statements.append(drafts.work_out(edit tx, manager, plans, today))
   }
 
   statements.retain(each => not each.lines.is_empty())
+  statements.sort_by(each => each.summary.client_id)
   Month {
     through,
     issued_before: count_issued(edit tx, manager),

@@ -349,6 +349,29 @@ test "when month ends, a single statement and a new fee race, each day is billed
   })
 }
 
+test "a statement that's issued while another is being worked out isn't billed again" {
+  with_server(() => {
+    ferries = bill_two_clients()
+    is_month_end = each(false, true)
+    replies = simulate(only: [], () => tasks.map_index(2, i => {
+      if i == 0 { return scenes.issue(ferries[0].client, through: -61) }
+      if is_month_end {
+        scenes.close_month(-41)
+      } else {
+        scenes.issue(ferries[0].client, through: -41)
+      }
+    }))
+
+    expect replies[1].status() == if is_month_end { 200 } else { 201 }
+    expect ferries[0].listed_totals()
+      == if replies[0].status() == 201 { [900, 300, 600] } else { [900, 900] }
+    if is_month_end {
+      expect [0, 1].map(at => replies[1].int_at("issued.{at}.client_id")) == [1, 2]
+      expect ferries[1].listed_totals() == [900, 900]
+    }
+  })
+}
+
 // Bookings are worked out a few hundred at a time.
 test "a statement of many bookings has each once and in order, and so have its corrections" {
   with_server(() => {
