@@ -79,11 +79,14 @@ fn record_visit(worker: RouteWorker, edit tx: Tx, id: Int, visit: NewVisit) -> C
   Created(Recorded { id: visit_id, pockets: counts.map(saved => saved.finding()) })
 }
 
-// These bookings of a rack, and any others of the same pockets.
+// These bookings of a rack, and any others that were last left with copies in the same pockets.
 fn sharing_pockets(reach: Reach, rack_id: Int, booking_ids: [Int]) -> sql.Rows<Bookings> {
   reach.bookings().where("""
     rack_id = {rack_id} and pocket in (
       select listed.pocket from {reach.bookings()} listed where listed.id = any({booking_ids}))
+      and (id = any({booking_ids}) or 0 < (
+        select left_behind from {reach.pocket_counts()} latest where latest.booking_id = booking.id
+        order by latest.day desc limit 1))
     """)
 }
 
