@@ -67,4 +67,5 @@
 - There's a line for each booking with a day in the period that isn't closed, even at no fee. Its `booked_days` and its fee are for every such day, stocked or not, and its credit is the report's.
 - Billing a period doesn't stop anything in it from being recorded, changed, undone or deleted. The next statement has a correction for each earlier statement and booking whose four figures now differ from what's been stated, even if no money does.
 - Titles and locations are as on the day of issue, and a new name alone is no correction. A deleted booking keeps those of its latest line or correction.
-- Month end issues all of its statements or none. It skips a client whose statement would have no lines and no corrections, so that client's next one covers those days too. It never issues a first statement. Anything that's recorded while it runs may be left for the next statement to correct.
+- Month end issues all of its statements or none. It skips a client whose statement would have no lines and no corrections, so that client's next one covers those days too. It never issues a first statement.
+- Anything that's recorded while a statement is being worked out may be left for the next to correct.

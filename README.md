@@ -143,9 +143,9 @@ What's proved is that the estimate follows these rules. Nobody knows when a pock
 
 **Statements add up**
 - Proved: A booking's fee for a period is the sum of the fees for its booked days on which the rack was open. Its credit is worked out as above, and is no more than that fee.
-- Proved: Given what's due, a statement's lines and corrections are exactly the differences from what earlier statements said. There's one for each period and booking that differs, in order. All of the statements together total just what's due.
+- Proved: Given what's due for some bookings, their lines and corrections are exactly the differences from what earlier statements said. There's one for each period and booking that differs. With those statements, they total just what's due.
 - Checked: A statement's total is the fees less the credits of its lines and corrections.
-- Only tested: That what's due takes in every booking and every earlier period, and so that a late record gets its correction. That a statement's credit matches the report's, the titles and locations, and that a draft is the same as what's issued.
+- Only tested: That what's due takes in every booking and every earlier period, and so that a late record gets its correction. Finding a period's gaps and closures, and putting the bookings' lines together in order. That a statement's credit matches the report's, the titles and locations, and that a draft is the same as what's issued.
 
 **Closed days aren't charged**
 - Proved: No closed day is in a booking's `booked_days`, fee or credit, and every other booked day that's over is charged. Closing more days never raises what's owed for a period.
@@ -189,8 +189,16 @@ These tests cover what lies between the proofs:
 - src/database.tests tries to break each of the database's rules above, by plain SQL.
 - src/access.tests sends generated requests to every route, including any that's added later, and fails on a 500. A request that broke one of the rules across rows would get one.
 - test/network.py runs the built program against a simulated public, and holds the reports and statements to what really happened, apart from the third of a gap that's guessed when a pocket keeps running out.
+- test/billing.py bills small networks with 26 years of visits, statements and bookings, by each route, while workers record visits. slow/long_history.py does that for the histories below.
 - slow/three_years.py closes three years of months for 12,000 pockets, and then corrects every line, and closes every rack for three winters. It takes two minutes, so `stet test` doesn't run it, and its top says how to.
 
 With 800 racks, 12,000 pockets and three years of visits, the packing lists took half a second. A client's report took about 35 ms for each brochure with 40 pockets, so a second for 30 of them. With 800 racks and eight workers at once, it records about 50 visits of 15 pockets a second. The database's rules take about a third of that time.
 
-Month end checks every earlier statement again, so it slows as they pile up. For those pockets and 100 clients it took under a second at first, 1.3 s after three years, and 8 s when it had to correct every line. With 12,000 clients it took 7 s. With 100 again, taking back three winters for every rack took 4 s.
+Month end checks every earlier statement again, so it slows as they pile up. The largest histories tried both had those pockets, visited every 14 days and billed every 30:
+
+| History | Month end |
+|-|-|
+| Ten years, with one booking in each pocket and 20 clients: 3.1 million counts and 1.4 million statement lines | 11 s |
+| Five years, with a new booking in each pocket every 30 days and 30 clients: 732,000 bookings | 25 s |
+
+Eight workers' visits all succeeded while those ran.

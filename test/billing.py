@@ -29,7 +29,7 @@ def check(history):
 
 for clients, month_days, booking_days in [
     (1, 5, 10_000),  # Each booking has many visits and many statements.
-    (1, 30, 5),  # Each statement has many bookings.
+    (1, 30, 15),  # Each statement has many bookings.
     (3, 5, 20),  # There are many of both.
 ]:
     with new_server():
