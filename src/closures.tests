@@ -1,8 +1,10 @@
 // Days are counted from today.
 import keys
-import server/scenarios
-import ./rules/pickup { Line }
-import ./scenes { add_advertiser, add_employee, admin, close_rack, closure_body, with_server }
+import server/scenarios { Reply }
+import ./rules/pickup { Copies, Line }
+import ./scenes {
+  Ferry, Spot, add_advertiser, add_employee, admin, close_rack, closure_body, in_days, with_server,
+}
 
 with scenarios, Keys, KeyChecks = scenes.test_keys()
 
@@ -66,20 +68,91 @@ test "a rack's closures may overlap, and are listed by id in pages" {
   })
 }
 
-test "visits, copies taken, the rack view and the reprint date take no account of a closure" {
-  with_server(() => {
-    ferry = scenes.set_up_ferry("Grand Hotel")
-    spot = ferry.book()
-    _ = ferry.fill(spot, -100)
-    closure = close_rack(ferry.rack, from: -90, through: 0)
-    visit = spot.visit("{scenes.in_days(-85)}", [Line { edition_id: ferry.edition, found: 70 }])
-    expect visit.status() == 201 and visit.int_at("pockets.0.taken") == 30
-    expect ferry.pocket("copies_per_day") == "2.00" and ferry.pocket("copies_needed") == "100"
+// ## Estimates
 
-    report = ferry.report()
-    expect report.int_at("total.taken") == 30
-    expect report.text_at("brochures.0.stock.forecast") == "runs_out"
+// The pocket was filled on day -100.
+fn fill_hotel(copies: Int = 2000) -> (Ferry, Spot) {
+  ferry = scenes.set_up_ferry("Grand Hotel", has_copies: false)
+  scenes.receive(ferry.edition, "{in_days(-100)}", copies)
+  spot = ferry.book()
+  _ = ferry.fill(spot, -100)
+  (ferry, spot)
+}
+
+fn Ferry.find(self, spot: Spot, day: Int, found: Copies) -> Reply {
+  spot.visit("{in_days(day)}", [Line { edition_id: @edition, found }])
+}
+
+fn bundles_for(day: Int) -> Int {
+  admin().get("/packing-lists?day={in_days(day)}").int_at("routes.0.items.0.bundles")
+}
+
+fn Ferry.expect_outlook(self, rate: Str, need: Int, bundles: Int, reprint_in: Int) {
+  expect @pocket("copies_per_day") == rate and @pocket("copies_needed") == "{need}"
+  expect bundles_for(0) == bundles
+  expect @report().text_at("brochures.0.stock.reprint_on") == "{in_days(reprint_in)}"
+}
+
+test "a closure doesn't drag the rate down, until it's deleted" {
+  with_server(() => {
+    (ferry, spot) = fill_hotel()
+    _ = ferry.fill(spot, -90, found: 50)
+    closure = close_rack(ferry.rack, from: -90, through: -31)
+    expect ferry.find(spot, -30, found: 100).status() == 201
+    ferry.expect_outlook("5.00", need: 100, bundles: 4, reprint_in: 330)
+
     scenes.delete_closure(closure)
-    expect ferry.report().body == report.body
+    ferry.expect_outlook("0.71", need: 22, bundles: 1, reprint_in: 2536)
+  })
+}
+
+test "a pocket whose only gap was closed has no rate" {
+  with_server(() => {
+    (ferry, spot) = fill_hotel(copies: 200)
+    _ = close_rack(ferry.rack, from: -100, through: -31)
+    expect ferry.find(spot, -30, found: 100).status() == 201
+    expect not admin().get("/racks/{ferry.rack}/pockets").contains("copies_per_day")
+    expect bundles_for(0) == 4
+    expect ferry.report().text_at("brochures.0.stock.forecast") == "unknown"
+  })
+}
+
+test "a visit on a closed day counts what was taken, and the need waits for open days" {
+  with_server(() => {
+    (ferry, spot) = fill_hotel()
+    _ = close_rack(ferry.rack, from: -90, through: 0)
+    expect ferry.find(spot, -85, found: 70).int_at("pockets.0.taken") == 30
+    expect ferry.pocket("copies_per_day") == "3.00" and ferry.pocket("copies_needed") == "30"
+    expect ferry.totals() == [30, 0, 0, 0]
+    expect [7, 8].map(day => bundles_for(day)) == [2, 3]
+  })
+}
+
+test "a pocket with no rate is expected to be empty once an open day has passed" {
+  with_server(() => {
+    (ferry, spot) = fill_hotel()
+    _ = close_rack(ferry.rack, from: -100, through: 4)
+    expect ferry.find(spot, -30, found: 80).int_at("pockets.0.taken") == 20
+    expect ferry.pocket("copies_needed") == "20"
+    expect [5, 6].map(day => bundles_for(day)) == [1, 4]
+  })
+}
+
+fn empty_days_of(visit_id: Int) -> Int {
+  admin().get("/visits/{visit_id}").int_at("pockets.0.empty_days")
+}
+
+test "a closure doesn't inflate the credit" {
+  with_server(() => {
+    (ferry, spot) = fill_hotel()
+    _ = ferry.fill(spot, -90, found: 50)
+    closure = close_rack(ferry.rack, from: -90, through: -22)
+    visit = ferry.find(spot, 0, found: 0)
+    expect ferry.totals() == [150, 1, 1, 30]
+    expect visit.int_at("pockets.0.taken") == 100 and visit.int_at("pockets.0.empty_days") == 1
+    expect empty_days_of(visit.int_at("id")) == 1
+
+    scenes.delete_closure(closure)
+    expect ferry.totals() == [150, 70, 70, 2100] and empty_days_of(visit.int_at("id")) == 70
   })
 }

@@ -466,20 +466,39 @@ test "a booking whose days are all closed has no line, so month end skips its cl
   })
 }
 
+test "a closure changes the estimate for a later gap, and the next statement corrects that" {
+  with_server(() => {
+    (ferry, spot) = fill_hotel()
+    _ = ferry.fill(spot, -90, found: 50)
+    line = pickup.Line { edition_id: ferry.edition, found: 100, thrown_away: 50 }
+    spot.record("{in_days(-40)}", [line])
+    expect ferry.fill(spot, -10) == 7
+    expect_stated(ferry.bill(through: -10, from: -100), ["(91, 2730, 7, 210)"], [], total: 2520)
+
+    closure = scenes.close_rack(ferry.rack, from: -90, through: -41)
+    expect admin().get("/visits/4").int_at("pockets.0.empty_days") == 20
+    lines: List<Text> = ["(1, 30, 0, 0)"]
+    expect_stated(ferry.bill(through: -9), lines, ["1 by (-50, -1500, 13, 390)"], total: -1860)
+
+    scenes.delete_closure(closure)
+    expect_stated(ferry.bill(through: -8), lines, ["1 by (50, 1500, -13, -390)"], total: 1920)
+  })
+}
+
 test "an empty day earns no credit while it's closed, in a statement or a report" {
   with_server(() => {
     (ferry, _) = book_hotel()
     period = "?from={in_days(-100)}&to={in_days(-71)}"
     part = scenes.close_rack(ferry.rack, from: -90, through: -81)
     expect_stated(ferry.bill(through: -71, from: -100), ["(20, 600, 20, 600)"], [], total: 0)
-    expect ferry.totals(period) == [0, 30, 20, 600]
+    expect ferry.totals(period) == [0, 20, 20, 600]
     own = add_advertiser("fay", ferry.client).get("/clients/{ferry.client}/report{period}")
     expect own.body == ferry.report(period).body
 
     body = `{"from":"2000-01-01","through":"9999-12-31"}`
     always = scenes.add(admin(), "/racks/{ferry.rack}/closures", body)
     expect_stated(ferry.bill(through: -61), [], ["1 by (-20, -600, -20, -600)"], total: 0)
-    expect ferry.totals() == [0, 100, 0, 0]
+    expect ferry.totals() == [0, 0, 0, 0]
 
     for closure in [part, always] { scenes.delete_closure(closure) }
     corrections: List<Text> = ["1 by (30, 900, 30, 900)", "2 by (10, 300, 10, 300)"]
