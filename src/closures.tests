@@ -1,5 +1,8 @@
 // Days are counted from today.
 import keys
+import random
+import sim
+import tasks
 import server/scenarios { Reply }
 import ./rules/pickup { Copies, Line }
 import ./scenes {
@@ -154,5 +157,83 @@ test "a closure doesn't inflate the credit" {
 
     scenes.delete_closure(closure)
     expect ferry.totals() == [150, 70, 70, 2100] and empty_days_of(visit.int_at("id")) == 70
+  })
+}
+
+// What a client sees of their one pocket, and what they owe through yesterday.
+fn Ferry.outcome(self) -> (List<Int>, List<Text>, Int) {
+  shown = [
+    @pocket("copies_per_day"),
+    @pocket("copies_needed"),
+    @report().json_at("brochures.0.stock"),
+  ]
+  (@totals(), copy shown, scenes.draft(@client, through: -1, from: -100).int_at("total_cents"))
+}
+
+data Closed { from: Int, through: Int }
+
+fn draw_closure(edit rng: random.Rng) -> Closed {
+  from = rng.below(100) - 95
+  Closed { from, through: from + rng.below(20) }
+}
+
+fn open_days_since(day: Int, closures: [Closed]) -> Int {
+  List.filled_by(-day, at => day + at).count(each => {
+    not closures.any(closed => closed.from <= each <= closed.through)
+  })
+}
+
+// Three pockets get the same counts. One rack's closures are recorded first. Another's are recorded
+// among the visits or after them, beside one that's deleted. The third rack is never closed, and
+// has its visits on a calendar from which the closed days have been cut out.
+test "closed days are as if they never happened, whenever they're recorded" (seed: sim.Seed) {
+  set_time_limit(120s)
+  with_server(() => {
+    var rng = random.new(seed)
+    closures = List.filled_by(3, _ => draw_closure(edit rng))
+    (early, late, twin) = (scenes.set_up_ferry(), scenes.set_up_ferry(), scenes.set_up_ferry())
+    spots = [early.book(), late.book(), twin.book(from: -open_days_since(-100, closures))]
+    for ferry in [early, late, twin] { scenes.receive(ferry.edition, "{in_days(-100)}", 10_000) }
+    for closed in closures { _ = close_rack(early.rack, closed.from, closed.through) }
+    slip = draw_closure(edit rng)
+    mistake = close_rack(late.rack, slip.from, slip.through)
+
+    var day = -100, last_twin_day = -101, unrecorded = copy closures
+    while day <= 0 {
+      // The twin can't be counted twice in a day.
+      twin_day = -open_days_since(day, closures)
+      if twin_day > last_twin_day {
+        found: Copies = if day == -100 or rng.below(3) > 0 { 0 } else { rng.below(100) }
+        expect early.fill(spots[0], day, found) == twin.fill(spots[2], twin_day, found)
+        _ = late.fill(spots[1], day, found)
+        last_twin_day = twin_day
+      }
+
+      if rng.below(5) == 0 and unrecorded.pop() is some(closed) {
+        _ = close_rack(late.rack, closed.from, closed.through)
+      }
+
+      day += 1 + rng.below(16)
+    }
+
+    for closed in unrecorded { _ = close_rack(late.rack, closed.from, closed.through) }
+    scenes.delete_closure(mistake)
+    expect early.outcome() == twin.outcome()
+    expect late.outcome() == twin.outcome()
+  })
+}
+
+test "a visit that races with closures ends up with the estimate for those that remain" {
+  with_server(() => {
+    (ferry, spot) = fill_hotel()
+    _ = ferry.fill(spot, -90, found: 50)
+    mistake = close_rack(ferry.rack, from: -95, through: -10)
+    statuses = simulate(only: [], () => tasks.map_index(3, i => match i {
+      0 => ferry.find(spot, 0, found: 0).status()
+      1 => admin().post("/racks/{ferry.rack}/closures", closure_body(-90, -22)).status()
+      else => admin().delete("/closures/{mistake}").status()
+    }))
+
+    expect statuses == [201, 201, 204] and ferry.totals() == [150, 1, 1, 30]
   })
 }

@@ -279,6 +279,9 @@ fn Run.visit(edit self) {
   after.visits.push(Visit { id, rack, day, counts })
   refusal = counts.filter_map(count => @network.refusal_of(day, count, counts)).first()
   @settle(reply, after, refusal)
+  if reply.status() == 201 {
+    check_visit(reply, @network, Visit { id, rack, day, counts })
+  }
 }
 
 // Many pockets are found empty, and a few have gained copies. A worker seldom makes a mistake.
@@ -316,6 +319,21 @@ fn check_stock(network: Network) {
       expect listed.first_where(each => each.day <= on)?.in_stock == copies
     }
   }
+}
+
+data Estimate { booking_id: Int, taken: Int, empty_days: Int }
+data Estimates is Json { pockets: List<Estimate> }
+
+// The reply may be to recording the visit, or to reading it.
+fn check_visit(reply: Reply, network: Network, visit: Visit) {
+  expected = network.bookings.filter_map(booking => {
+    if not visit.counts.any(count => count.booking_id == booking.id) { return none }
+    findings = network.pocket(booking).findings
+    finding = try findings.first_where(each => each.day == visit.day)
+    Estimate { booking_id: booking.id, taken: finding.taken, empty_days: finding.empty_days }
+  })
+
+  expect json.decode<Estimates>(reply.body).pockets == expected
 }
 
 data Location { rack_id: Int, figures: Figures }
@@ -405,6 +423,10 @@ fn check_packing(network: Network, day: Int) {
 // cut.
 fn Run.check(edit self) {
   check_stock(@network)
+  for visit in @network.visits {
+    check_visit(admin().get("/visits/{visit.id}"), @network, visit)
+  }
+
   check_reprints(@network)
   for day in [today, today + @below(30)] { check_packing(@network, day) }
   for client in [1, 2] { check_report(@network, client, 0, today + 10) }

@@ -50,6 +50,16 @@ pub fn Network.is_closed(self, rack: Int, day: Int) -> Bool {
   @closures.any(each => each.rack == rack and day >= each.from and day <= each.through)
 }
 
+// The days on which the rack was open, from `first` until the day before `end`.
+pub fn Network.open_days(self, rack: Int, first: Int, end: Int) -> List<Int> {
+  var days = List<Int>()
+  for day in first..end {
+    if not @is_closed(rack, day) { days.push(day) }
+  }
+
+  days
+}
+
 fn Booking.fee_on(self, day: Int) -> Int {
   var fee = @fee
   for earlier in @starts_on..=day { fee = @fee_changes.get(earlier) else fee }
@@ -123,7 +133,7 @@ fn Network.deliverable_days(self, brochure: Int) -> Set<Int> {
 // The public took `copies` in `days` on which there were some.
 pub data Rate { copies: Int, days: Int }
 
-data Finding { day: Int, taken: Int, ran_out: Bool, lines: List<Line> }
+pub data Finding { day: Int, taken: Int, empty_days: Int, ran_out: Bool, lines: List<Line> }
 
 pub data Pocket {
   counted_on: Int? = none,
@@ -160,18 +170,21 @@ pub fn Network.pocket(self, booking: Booking) -> Pocket {
     for visit in @visits {
       if visit.day != day { continue }
       count = visit.counts.first_where(each => each.booking_id == booking.id) else continue
-      pocket.count(day, day - (pocket.counted_on else booking.starts_on), count.editions)
+      gap = @open_days(booking.rack, pocket.counted_on else booking.starts_on, day)
+      pocket.count(day, gap, count.editions)
     }
   }
 
   if pocket.contents.is_empty() {
-    for day in (pocket.counted_on else booking.starts_on)..today { pocket.empty_on.add(day) }
+    pocket.empty_on.extend(@open_days(booking.rack, pocket.counted_on else booking.starts_on, today))
   }
 
   pocket
 }
 
-fn Pocket.count(edit self, day: Int, days_unseen: Int, lines: [Line]) {
+// `gap` has the open days since the last count.
+fn Pocket.count(edit self, day: Int, gap: [Int], lines: [Line]) {
+  days_unseen = gap.size
   (left, found) = (@contents.values().sum(), lines.sum(line => line.found))
   var stocked = if found > 0 { days_unseen } else { days_stocked(left, days_unseen, @rate()) }
   var is_news =
@@ -185,14 +198,15 @@ fn Pocket.count(edit self, day: Int, days_unseen: Int, lines: [Line]) {
     }
   }
 
-  for empty in (day - days_unseen + stocked)..day { @empty_on.add(empty) }
-  if left > 0 and found <= left and is_news {
+  @empty_on.extend(gap[stocked..])
+  if left > 0 and found <= left and is_news and not gap.is_empty() {
     @measured.push(Rate { copies: left - found, days: stocked })
   }
 
   @findings.push(Finding {
     day,
     taken: if found > left { 0 } else { left - found },
+    empty_days: gap[stocked..].size,
     ran_out,
     lines,
   })
@@ -368,7 +382,7 @@ pub fn Network.bundles_of(self, edition: Edition) -> Int {
 pub fn Network.need(self, booking: Booking, day: Int) -> Int {
   if not booking.is_booked_on(day) { return 0 }
   pocket = @pocket(booking)
-  days = day - (pocket.counted_on else day)
+  days = @open_days(booking.rack, pocket.counted_on else day, day).size
   var left = @editions.sum(edition => {
     if edition.withdrawn_on is none { pocket.contents.get(edition.id) else 0 } else { 0 }
   })
