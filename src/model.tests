@@ -176,7 +176,9 @@ pub fn Network.pocket(self, booking: Booking) -> Pocket {
   }
 
   if pocket.contents.is_empty() {
-    pocket.empty_on.extend(@open_days(booking.rack, pocket.counted_on else booking.starts_on, today))
+    pocket.empty_on.extend(
+      @open_days(booking.rack, pocket.counted_on else booking.starts_on, today)
+    )
   }
 
   pocket

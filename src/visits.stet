@@ -12,7 +12,7 @@ import ./api { Paging }
 import ./brochures { Edition }
 import ./calendar { GivenDate }
 import ./pockets { Pocket }
-import ./rules/pickup { Count, Line }
+import ./rules/pickup { Count, Estimate, Line }
 import ./stock
 
 pub fn add_routes(edit router: http.Router<Text>) {
@@ -37,7 +37,14 @@ type NewCounts = List<NewCount> where 1 <= it.size <= 1000
 
 data NewVisit is Json { day: GivenDate? = none, pockets: NewCounts }
 
-data SavedCount is Row { booking_id: Int, day: Date, visit_id: Int, count: Count }
+data SavedCount is Row {
+  booking_id: Int,
+  day: Date,
+  visit_id: Int,
+  count: Count,
+  estimate: Estimate,
+}
+
 data SavedLine is Row { booking_id: Int, day: Date, line: Line }
 
 data Finding is Json { booking_id: Int, taken: Int, empty_days: Int, left_behind: Int }
@@ -66,8 +73,9 @@ fn record_visit(worker: RouteWorker, edit tx: Tx, id: Int, visit: NewVisit) -> C
     check_other_bookings(pocket, day, known, booking_ids)
 
     days = time.days_between(pocket.unseen_since(), day)
-    count = pickup.count(pocket.left_behind, days, pocket.rate, new.editions, pocket.ran_out)
-    counts.push(SavedCount { booking_id: new.booking_id, day, visit_id, count })
+    count = pickup.count(pocket.left_behind, new.editions)
+    estimate = pickup.estimate(pocket.left_behind, count.found, days, pocket.rate, pocket.ran_out)
+    counts.push(SavedCount { booking_id: new.booking_id, day, visit_id, count, estimate })
     for line in new.editions {
       lines.push(SavedLine { booking_id: new.booking_id, day, line })
     }
@@ -94,7 +102,7 @@ fn SavedCount.finding(self) -> Finding {
   Finding {
     booking_id: @booking_id,
     taken: @count.taken,
-    empty_days: @count.empty_days,
+    empty_days: @estimate.empty_days,
     left_behind: @count.left_behind,
   }
 }
@@ -202,7 +210,7 @@ fn show_visit(employee: Employee, edit tx: Tx, id: Int) -> VisitView {
     pockets: counts.map(saved => CountView {
       booking_id: saved.booking_id,
       taken: saved.count.taken,
-      empty_days: saved.count.empty_days,
+      empty_days: saved.estimate.empty_days,
       editions: lines.filter(each => each.booking_id == saved.booking_id).map(each => each.line),
     }),
   }

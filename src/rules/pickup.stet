@@ -34,22 +34,12 @@ pub data Count {
   added: Size,
   left_behind: Size,
   taken: Size,
-  empty_days: Size,         // These are the days just before the visit.
-  stocked_days: SomeDays?,  // None if the count says nothing about the rate.
 }
 
 pub Count is Row
 
-// Works out a visit's count. The last visit left `opening` copies, `days` ago, and `usual` is the
-// pocket's rate until then. `had_run_out` says whether the gap before this one began with copies
-// and ended with none.
-pub fn count(
-  opening: Size,
-  days: Size,
-  usual: Rate?,
-  lines: [Line],
-  had_run_out: Bool = false,
-) -> Count {
+// Adds up a visit's count. The last visit left `opening` copies.
+pub fn count(opening: Size, lines: [Line]) -> Count {
   claim result.found == lines.sum(line => line.found)
   claim result.thrown_away == lines.sum(line => line.thrown_away)
   claim result.returned == lines.sum(line => line.returned)
@@ -63,38 +53,65 @@ pub fn count(
   claim result.taken + result.thrown_away + result.returned + result.left_behind
     == max(opening, result.found) + result.added
 
-  // A pocket that still has copies never counts as empty, and one that never had any always does.
-  claim result.empty_days <= days
-  claim if result.found > 0 { result.empty_days == 0 }
-  claim if result.found == 0 and opening == 0 { result.empty_days == days }
-
-  // One that runs out twice running is empty for at least a third of the gap, whatever its rate.
-  // That's the only change to the estimate, and a gap whose estimate it raises is measured.
-  spec estimate = days - days_until_empty(opening, days, usual)
-  claim if result.found == 0 {
-    result.empty_days == if had_run_out { max(estimate, days / 3) } else { estimate }
-  }
-
-  claim if result.found == 0 and result.empty_days > estimate { result.stocked_days is not none }
-
-  // A pocket that was left with copies is never empty for the whole gap.
-  claim if opening > 0 and days > 0 { result.empty_days < days }
-
-  // Empty days aren't part of a rate, and a pocket that has only lost copies always gives one.
-  claim if result.stocked_days is some(stocked) { stocked + result.empty_days == days }
-  claim if 0 < result.found <= opening and days > 0 { result.stocked_days is not none }
-
-  // An empty pocket is no sign that the public has slowed down.
-  claim if result.found == 0 and result.stocked_days is some(stocked) and usual is some(rate) {
-    result.taken * rate.days >= rate.copies * stocked
-  }
-
   var found = 0, thrown_away = 0, returned = 0, added = 0
   for line in lines {
     found += line.found
     thrown_away += line.thrown_away
     returned += line.returned
     added += line.added
+  }
+
+  Count {
+    found,
+    thrown_away,
+    returned,
+    added,
+    left_behind: found - thrown_away - returned + added,
+    taken: max(opening - found, 0),
+  }
+}
+
+pub data Estimate {
+  empty_days: Size,         // These are the last of the gap's days.
+  stocked_days: SomeDays?,  // None if the gap says nothing about the rate.
+}
+
+pub Estimate is Row
+
+// What happened in a gap of so many `days`, which began with `opening` copies and ended with those
+// that were `found`. `usual` is the pocket's rate until then. `had_run_out` says whether the gap
+// before this one began with copies and ended with none.
+pub fn estimate(
+  opening: Size,
+  found: Size,
+  days: Size,
+  usual: Rate?,
+  had_run_out: Bool = false,
+) -> Estimate {
+  // A pocket that still has copies never counts as empty, and one that never had any always does.
+  claim result.empty_days <= days
+  claim if found > 0 { result.empty_days == 0 }
+  claim if found == 0 and opening == 0 { result.empty_days == days }
+
+  // One that runs out twice running is empty for at least a third of the gap, whatever its rate.
+  // That's the only change to the estimate, and a gap whose estimate it raises is measured.
+  spec by_rate = days - days_until_empty(opening, days, usual)
+  claim if found == 0 {
+    result.empty_days == if had_run_out { max(by_rate, days / 3) } else { by_rate }
+  }
+
+  claim if found == 0 and result.empty_days > by_rate { result.stocked_days is not none }
+
+  // A pocket that was left with copies is never empty for the whole gap.
+  claim if opening > 0 and days > 0 { result.empty_days < days }
+
+  // Empty days aren't part of a rate, and a pocket that has only lost copies always gives one.
+  claim if result.stocked_days is some(stocked) { stocked + result.empty_days == days }
+  claim if 0 < found <= opening and days > 0 { result.stocked_days is not none }
+
+  // An empty pocket is no sign that the public has slowed down.
+  claim if found == 0 and result.stocked_days is some(stocked) and usual is some(rate) {
+    opening * rate.days >= rate.copies * stocked
   }
 
   estimated = if found > 0 { days } else { days_until_empty(opening, days, usual) }
@@ -107,13 +124,7 @@ pub fn count(
   was_expected =
     found == 0 and stocked == estimated and usual is some(rate) and rate.uses_up(opening, days)
   shows_rate = opening > 0 and found <= opening and not was_expected
-  Count {
-    found,
-    thrown_away,
-    returned,
-    added,
-    left_behind: found - thrown_away - returned + added,
-    taken: max(opening - found, 0),
+  Estimate {
     empty_days: days - stocked,
     stocked_days: if shows_rate { SomeDays.of(stocked) } else { none },
   }
