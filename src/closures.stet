@@ -10,7 +10,7 @@ import ./access { Manager, Reach, Viewer }
 import ./api { Added, Paging }
 import ./calendar { GivenDate }
 import ./credits { Period }
-import ./rules/credit { Span }
+import ./rules/opening { Closed }
 
 pub fn add_routes(edit router: http.Router<Text>) {
   router.query("GET /racks/:id/closures", list_closures)
@@ -51,7 +51,7 @@ data Spell is Row { rack_id: Int, first_day: Date, last_day: Date }
 
 // When each of these racks is closed, which is right for any day of the period. Closures that
 // overlap are joined, so that going through a rack's spans meets each day once, in order.
-pub fn load(edit tx: Tx, reach: Reach, rack_ids: [Int], period: Period) -> Map<Int, List<Span>> {
+pub fn load(edit tx: Tx, reach: Reach, rack_ids: [Int], period: Period) -> Map<Int, Closed> {
   spells = tx.all<Spell>("""
     select rack_id, lower(days) as first_day, upper(days) - 1 as last_day from (
       select rack_id, unnest(range_agg(daterange(starts_on, ends_on, '[]'))) as days
@@ -62,13 +62,19 @@ pub fn load(edit tx: Tx, reach: Reach, rack_ids: [Int], period: Period) -> Map<I
     order by first_day
     """)
 
-  var closed = Map<Int, List<Span>>()
-  for spell in spells {
-    days = Period { from: spell.first_day, to: spell.last_day }
-    closed.get_or_insert(spell.rack_id, []).push(days.span())
+  var closed = Map<Int, Closed>()
+  for rack_id, own in spells.group_by(spell => spell.rack_id) {
+    spans = own.map(spell => Period { from: spell.first_day, to: spell.last_day }.span())
+    closed[rack_id] = Closed { spans }
   }
 
   closed
+}
+
+// This is right for any day up to `last`.
+pub fn of_rack(edit tx: Tx, reach: Reach, rack_id: Int, last: Date) -> Closed {
+  period = Period { from: calendar.earliest, to: last }
+  load(edit tx, reach, [rack_id], period).get(rack_id) else opening.always_open
 }
 
 pub fn racks_closed_on(edit tx: Tx, reach: Reach, day: Date) -> Set<Int> {

@@ -170,14 +170,14 @@ fn Ferry.outcome(self) -> (List<Int>, List<Text>, Int) {
   (@totals(), copy shown, scenes.draft(@client, through: -1, from: -100).int_at("total_cents"))
 }
 
-data Closed { from: Int, through: Int }
+data Shut { from: Int, through: Int }
 
-fn draw_closure(edit rng: random.Rng) -> Closed {
+fn draw_closure(edit rng: random.Rng) -> Shut {
   from = rng.below(100) - 95
-  Closed { from, through: from + rng.below(20) }
+  Shut { from, through: from + rng.below(20) }
 }
 
-fn open_days_since(day: Int, closures: [Closed]) -> Int {
+fn open_days_since(day: Int, closures: [Shut]) -> Int {
   List.filled_by(-day, at => day + at).count(each => {
     not closures.any(closed => closed.from <= each <= closed.through)
   })

@@ -42,11 +42,11 @@ spec fn was_closed(day: Int, closed: [Span]) -> Bool {
 spec fn stood_empty(day: Int, pocket: Pocket, gaps: [Gap]) -> Bool {
   (pocket.left_behind == 0
       and (pocket.counted_on else pocket.booking.starts_on).day_number() <= day)
-    or any gap in gaps { 1 <= gap.found_on.day_number() - day <= gap.empty_days }
+    or any gap in gaps { 1 <= gap.found_on.day_number() - day <= gap.days_back }
 }
 
-spec fn is_empty_day(day: Int, pocket: Pocket, gaps: [Gap], today: Date) -> Bool {
-  day < today.day_number() and was_booked(day, pocket.booking) and stood_empty(day, pocket, gaps)
+spec fn is_empty_day(day: Int, pocket: Pocket, closed: [Span], gaps: [Gap], today: Date) -> Bool {
+  is_billable(day, pocket.booking, closed, today) and stood_empty(day, pocket, gaps)
 }
 
 pub fn credit_for(
@@ -58,17 +58,14 @@ pub fn credit_for(
   today: Date,
 ) -> Credit {
   spec days = availability.days()
-  claim result.empty_days == days.count(day => is_empty_day(day, pocket, gaps, today))
+  claim result.empty_days == days.count(day => is_empty_day(day, pocket, closed, gaps, today))
   claim result.credited_days == days.count(day => {
-    is_empty_day(day, pocket, gaps, today)
-      and not was_closed(day, closed)
-      and availability.could_deliver_on(day)
+    is_empty_day(day, pocket, closed, gaps, today) and availability.could_deliver_on(day)
   })
 
   claim result.cents == days.sum(day => {
-    is_credited = is_empty_day(day, pocket, gaps, today)
-      and not was_closed(day, closed)
-      and availability.could_deliver_on(day)
+    is_credited =
+      is_empty_day(day, pocket, closed, gaps, today) and availability.could_deliver_on(day)
     if is_credited { fees.held_on(day) } else { 0 }
   })
 
@@ -173,7 +170,7 @@ fn empty_spells(pocket: Pocket, gaps: [Gap], today: Date) -> List<Span> {
     }
   }
 
-  var spells = gaps.map(gap => days_before(gap.found_on, gap.empty_days))
+  var spells = gaps.map(gap => days_before(gap.found_on, gap.days_back))
 
   // A pocket that was left empty is known to be empty still, so its credit needn't wait for a
   // visit.
@@ -211,7 +208,8 @@ pub fn load_histories(
   histories
 }
 
-pub data Gap { booking_id: Int, found_on: Date, empty_days: Int }
+// The pocket had no copies from `days_back` days before a visit found it empty.
+pub data Gap { booking_id: Int, found_on: Date, days_back: Int }
 Gap is Row
 
 // Each booking's empty spells that reach into the period, even if a later visit found them.
@@ -223,7 +221,7 @@ pub fn load_gaps(
   period: Period,
 ) -> Map<Int, List<Gap>> {
   gaps = tx.all<Gap>("""
-    select booking_id, day as found_on, empty_days
+    select booking_id, day as found_on, empty_days as days_back
     from {reach.pocket_counts()} join {wanted} on booking.id = booking_id
     where empty_days > 0 and day > {period.from} and day - empty_days::int <= {period.to}
     order by booking.id, day
@@ -234,5 +232,5 @@ pub fn load_gaps(
 // Those of a booking's gaps that reach into these days.
 pub fn gaps_in(gaps: [Gap], days: Span) -> [Gap] {
   later = gaps[gaps.partition_point(gap => gap.found_on.day_number() <= days.first)..]
-  later[..later.partition_point(gap => gap.found_on.day_number() - gap.empty_days <= days.last)]
+  later[..later.partition_point(gap => gap.found_on.day_number() - gap.days_back <= days.last)]
 }

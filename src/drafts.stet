@@ -10,7 +10,8 @@ import ./closures
 import ./credits { Gap, Period }
 import ./pockets { Pocket }
 import ./rules/billing { Entry, Figures }
-import ./rules/credit { Availability, EditionHistory, Fees, Span }
+import ./rules/credit { Availability, EditionHistory, Fees }
+import ./rules/opening { Closed }
 
 pub data Summary {
   client_id: Int,
@@ -102,7 +103,7 @@ type Records {
   brochures: Map<Int, List<Brochure>>,
   pockets: Map<Int, List<Pocket>>,
   histories: Map<Int, List<EditionHistory>>,
-  closed: Map<Int, List<Span>>,
+  closed: Map<Int, Closed>,
   gaps: Map<Int, List<Gap>>,
   fees: Map<Int, Fees>,
   labels: Map<Int, Label>,
@@ -187,7 +188,8 @@ fn Records.due(self, plan: Plan, today: Date) -> List<Entry> {
       for pocket in booked {
         if not period.has_day_of(pocket.booking) { continue }
         id = pocket.booking.id
-        closed = credit.spans_in(@closed.get(pocket.booking.rack_id) else [], days)
+        rack = @closed.get(pocket.booking.rack_id) else opening.always_open
+        closed = rack.between(days.first, days.last + 1)
         gaps = credits.gaps_in(@gaps.get(id) else [], days)
         figures = credits.figures_for(pocket, closed, @fees[id], gaps, availability, today)
         if figures.booked_days > 0 { due.push(Entry { period: at + 1, booking_id: id, figures }) }

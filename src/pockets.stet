@@ -5,6 +5,7 @@ import time { Date }
 import server/db { Tx }
 import ./access { Bookings, Reach }
 import ./bookings { Booking }
+import ./rules/opening { Closed }
 import ./rules/packing
 import ./rules/pickup { Line, Rate, SomeDays }
 
@@ -27,6 +28,11 @@ pub data Pocket {
 
 // The day since which nobody has looked. A booking begins with an empty pocket.
 pub fn Pocket.unseen_since(self) -> Date { @counted_on else @booking.starts_on }
+
+// The days from then until the day before this one, on which its rack is open.
+pub fn Pocket.open_days_until(self, day: Date, closed: Closed) -> Size {
+  closed.open_days(@unseen_since().day_number(), day.day_number())
+}
 
 pub type PerDay = Decimal(2)
 

@@ -123,7 +123,7 @@ fn by_location(
     if not period.has_day_of(booking) and not counted.has(booking.id) { continue }
 
     fees = credits.fees_of(booking, fee_changes.get(booking.id) else [])
-    closed = closed_by_rack.get(booking.rack_id) else []
+    closed = closed_by_rack.get(booking.rack_id)?.spans else []
     earned =
       credits.credit_for(pocket, closed, fees, gaps.get(booking.id) else [], availability, today)
     figures = Figures {

@@ -11,8 +11,11 @@ import ./access { Bookings, Employee, Reach, RouteWorker }
 import ./api { Paging }
 import ./brochures { Edition }
 import ./calendar { GivenDate }
+import ./closures
+import ./estimates
 import ./pockets { Pocket }
-import ./rules/pickup { Count, Estimate, Line }
+import ./rules/opening { Closed }
+import ./rules/pickup { Count, Line }
 import ./stock
 
 pub fn add_routes(edit router: http.Router<Text>) {
@@ -42,7 +45,7 @@ data SavedCount is Row {
   day: Date,
   visit_id: Int,
   count: Count,
-  estimate: Estimate,
+  estimate: estimates.Saved,
 }
 
 data SavedLine is Row { booking_id: Int, day: Date, line: Line }
@@ -58,6 +61,7 @@ fn record_visit(worker: RouteWorker, edit tx: Tx, id: Int, visit: NewVisit) -> C
   known = pockets.load(edit tx, worker.reach, sharing_pockets(worker.reach, id, booking_ids))
   brochure_ids = known.map(pocket => pocket.booking.brochure_id)
   editions = brochures.editions_of(edit tx, worker.reach, brochure_ids)
+  closed = closures.of_rack(edit tx, worker.reach, id, day)
 
   visit_id = row.required(tx.execute_one<Int>("""
     insert into {worker.visits()} (rack_id, day, account_id)
@@ -72,10 +76,17 @@ fn record_visit(worker: RouteWorker, edit tx: Tx, id: Int, visit: NewVisit) -> C
     check_lines(pocket, day, editions.get(pocket.booking.brochure_id) else [], new.editions)
     check_other_bookings(pocket, day, known, booking_ids)
 
-    days = time.days_between(pocket.unseen_since(), day)
+    days = pocket.open_days_until(day, closed)
     count = pickup.count(pocket.left_behind, new.editions)
     estimate = pickup.estimate(pocket.left_behind, count.found, days, pocket.rate, pocket.ran_out)
-    counts.push(SavedCount { booking_id: new.booking_id, day, visit_id, count, estimate })
+    counts.push(SavedCount {
+      booking_id: new.booking_id,
+      day,
+      visit_id,
+      count,
+      estimate: estimates.Saved.of(estimate, closed, day),
+    })
+
     for line in new.editions {
       lines.push(SavedLine { booking_id: new.booking_id, day, line })
     }
@@ -84,7 +95,7 @@ fn record_visit(worker: RouteWorker, edit tx: Tx, id: Int, visit: NewVisit) -> C
   _ = tx.insert_all(worker.pocket_counts(), counts)
   _ = tx.insert_all(worker.edition_counts(), lines)
   stock.record(edit tx, worker.stock_days(), stock_entries(day, lines.map(saved => saved.line)))
-  Created(Recorded { id: visit_id, pockets: counts.map(saved => saved.finding()) })
+  Created(Recorded { id: visit_id, pockets: counts.map(saved => saved.finding(closed)) })
 }
 
 // These bookings of a rack, and any others that were last left with copies in the same pockets.
@@ -98,11 +109,11 @@ fn sharing_pockets(reach: Reach, rack_id: Int, booking_ids: [Int]) -> sql.Rows<B
     """)
 }
 
-fn SavedCount.finding(self) -> Finding {
+fn SavedCount.finding(self, closed: Closed) -> Finding {
   Finding {
     booking_id: @booking_id,
     taken: @count.taken,
-    empty_days: @estimate.empty_days,
+    empty_days: @estimate.empty_days(closed, @day),
     left_behind: @count.left_behind,
   }
 }
@@ -201,6 +212,7 @@ data VisitView is Json { visit: Visit, pockets: List<CountView> }
 fn show_visit(employee: Employee, edit tx: Tx, id: Int) -> VisitView {
   visit = error.found(tx.find<Visit>(employee.visits(), id))
   lines = lines_of(edit tx, employee.reach, id)
+  closed = closures.of_rack(edit tx, employee.reach, visit.rack_id, visit.day)
   counts = tx.all<SavedCount>(
     "select * from {employee.reach.pocket_counts()} where visit_id = {id} order by booking_id"
   )
@@ -210,7 +222,7 @@ fn show_visit(employee: Employee, edit tx: Tx, id: Int) -> VisitView {
     pockets: counts.map(saved => CountView {
       booking_id: saved.booking_id,
       taken: saved.count.taken,
-      empty_days: saved.estimate.empty_days,
+      empty_days: saved.estimate.empty_days(closed, saved.day),
       editions: lines.filter(each => each.booking_id == saved.booking_id).map(each => each.line),
     }),
   }

@@ -10,12 +10,6 @@ pub spec fn Span.covers(self, day: Int) -> Bool { @first <= day <= @last }
 
 spec fn Span.days(self) -> List<Int> { range_list(@first, @last + 1) }
 
-// Those of the spans that have any of these days. They have to be in order, and not overlap.
-pub fn spans_in(spans: [Span], days: Span) -> [Span] {
-  later = spans[spans.partition_point(span => span.last < days.first)..]
-  later[..later.partition_point(span => span.first <= days.last)]
-}
-
 pub data EditionHistory { bundle_size: BundleSize, withdrawn_on: DayNumber?, moves: List<Move> }
 
 // The network could deliver if it ended the day with a whole bundle that wasn't withdrawn.
@@ -105,12 +99,12 @@ pub fn Availability.charge(self, booked: Span, closed: [Span], fees: Fees) -> Ch
 
 pub data Credit { empty_days: Size, credited_days: Size, cents: Int }
 
-spec fn was_missed(day: Int, booked: Span, empty: [Span]) -> Bool {
-  booked.covers(day) and any gap in empty { gap.covers(day) }
+spec fn was_missed(day: Int, booked: Span, closed: [Span], empty: [Span]) -> Bool {
+  was_paid_for(day, booked, closed) and any gap in empty { gap.covers(day) }
 }
 
-// The credit in this period for a pocket that was `booked`, and stood `empty` at these times. It
-// can be empty while its rack is `closed`, but then there's no fee to give back.
+// The credit in this period for a pocket that was `booked`, and stood `empty` at these times. A
+// day on which its rack was `closed` isn't an empty day.
 pub fn Availability.credit(
   self,
   booked: Span,
@@ -118,17 +112,13 @@ pub fn Availability.credit(
   fees: Fees,
   empty: [Span],
 ) -> Credit {
-  claim result.empty_days == @period.days().count(day => was_missed(day, booked, empty))
+  claim result.empty_days == @period.days().count(day => was_missed(day, booked, closed, empty))
   claim result.credited_days == @period.days().count(day => {
-    was_missed(day, booked, empty)
-      and was_paid_for(day, booked, closed)
-      and could_deliver(@editions, day)
+    was_missed(day, booked, closed, empty) and could_deliver(@editions, day)
   })
 
   claim result.cents == @period.days().sum(day => {
-    if was_missed(day, booked, empty)
-        and was_paid_for(day, booked, closed)
-        and could_deliver(@editions, day) {
+    if was_missed(day, booked, closed, empty) and could_deliver(@editions, day) {
       fees.held_on(day)
     } else {
       0
@@ -144,12 +134,10 @@ pub fn Availability.credit(
   var empty_days = 0, credited_days = 0, cents = 0
   for at, is_available in @by_day {
     invariant empty_days == range_list(@period.first, @period.first + at)
-      .count(day => { was_missed(day, booked, empty) })
+      .count(day => { was_missed(day, booked, closed, empty) })
 
     invariant credited_days == range_list(@period.first, @period.first + at).count(day => {
-      was_missed(day, booked, empty)
-        and was_paid_for(day, booked, closed)
-        and could_deliver(@editions, day)
+      was_missed(day, booked, closed, empty) and could_deliver(@editions, day)
     })
 
     invariant 0
@@ -157,9 +145,9 @@ pub fn Availability.credit(
       <= range_list(booked.first, min(booked.last + 1, @period.first + at))
         .sum(day => if was_paid_for(day, booked, closed) { fees.held_on(day) } else { 0 })
 
-    if is_empty[at] and booked.first <= @period.first + at <= booked.last {
+    if is_empty[at] and not is_closed[at] and booked.first <= @period.first + at <= booked.last {
       empty_days += 1
-      if is_available and not is_closed[at] {
+      if is_available {
         credited_days += 1
         cents += fees.on(@period.first + at)
       }

@@ -63,10 +63,10 @@ test "each paid day of the period is charged the fee that held on it, stocked or
   expect period.charge(span(20, 30), [], fees) == Charge { booked_days: 0, cents: 0 }
 }
 
-test "a closed day is neither charged nor credited, however many closures cover it" {
+test "a closed day is neither charged, empty nor credited, however many closures cover it" {
   period = Availability(span(5, 24), [spring])
   closed = [span(14, 16), span(22, 500), span(-9, 5), span(12, 15), span(12, 15)]
   expect period.charge(span(0, 99), closed, flat(30)) == Charge { booked_days: 11, cents: 330 }
   expect period.credit(span(0, 99), closed, flat(30), [span(0, 99)])
-    == Credit { empty_days: 20, credited_days: 5, cents: 150 }
+    == Credit { empty_days: 11, credited_days: 5, cents: 150 }
 }

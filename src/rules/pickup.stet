@@ -72,15 +72,13 @@ pub fn count(opening: Size, lines: [Line]) -> Count {
 }
 
 pub data Estimate {
-  empty_days: Size,         // These are the last of the gap's days.
+  empty_days: Size,         // These are the last of the gap's open days.
   stocked_days: SomeDays?,  // None if the gap says nothing about the rate.
 }
 
-pub Estimate is Row
-
-// What happened in a gap of so many `days`, which began with `opening` copies and ended with those
-// that were `found`. `usual` is the pocket's rate until then. `had_run_out` says whether the gap
-// before this one began with copies and ended with none.
+// What happened in a gap of so many open `days`, which began with `opening` copies and ended with
+// those that were `found`. `usual` is the pocket's rate until then. `had_run_out` says whether the
+// gap before this one began with copies and ended with none.
 pub fn estimate(
   opening: Size,
   found: Size,
