@@ -10,6 +10,7 @@ import ./access { Manager, Reach, Viewer }
 import ./api { Added, Paging }
 import ./calendar { GivenDate }
 import ./credits { Period }
+import ./pockets { Pocket }
 import ./rules/opening { Closed }
 
 pub fn add_routes(edit router: http.Router<Text>) {
@@ -77,10 +78,8 @@ pub fn of_rack(edit tx: Tx, reach: Reach, rack_id: Int, last: Date) -> Closed {
   load(edit tx, reach, [rack_id], period).get(rack_id) else opening.always_open
 }
 
-pub fn racks_closed_on(edit tx: Tx, reach: Reach, day: Date) -> Set<Int> {
-  Set.of(
-    tx.all<Int>(
-      "select distinct rack_id from {reach.closures()} where {day} between starts_on and ends_on"
-    )
-  )
+// When these pockets' racks are closed, which is right from each one's last count up to `last`.
+pub fn since_counted(edit tx: Tx, reach: Reach, booked: [Pocket], last: Date) -> Map<Int, Closed> {
+  from = booked.map(pocket => min(pocket.unseen_since(), last)).min() else return Map()
+  load(edit tx, reach, booked.map(pocket => pocket.booking.rack_id), Period { from, to: last })
 }

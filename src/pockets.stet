@@ -41,13 +41,10 @@ pub fn Pocket.copies_per_day(self) -> PerDay? {
 }
 
 // What it'll take to fill the pocket on a day from today on. Withdrawn copies will be pulled out.
-pub fn Pocket.copies_needed(self, day: Date) -> Size {
+pub fn Pocket.copies_needed(self, day: Date, closed: Closed) -> Size {
   if not @booking.runs_on(day) { return 0 }
   usable = @contents.sum(held => if held.is_withdrawn { 0 } else { held.copies })
-
-  // The latest count can be tomorrow's, if TIME_ZONE has been moved west.
-  days = max(time.days_between(@unseen_since(), day), 0)
-  packing.room_after(@booking.capacity, usable, days, @rate)
+  packing.room_after(@booking.capacity, usable, @open_days_until(day, closed), @rate)
 }
 
 data PocketRow is Row {

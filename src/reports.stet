@@ -88,10 +88,11 @@ fn report_on(
   booked = pockets.load(edit tx, reach, reach.bookings().where("brochure_id = {brochure.id}"))
   locations = by_location(edit tx, reach, brochure.id, booked, period, today)
   supplies = editions.map(edition => edition.supply)
+  closed_by_rack = closures.since_counted(edit tx, reach, booked, today)
   BrochureReport {
     brochure_id: brochure.id,
     title: brochure.title,
-    stock: reprints.outlook(supplies, booked, brochure.reprint_lead_days, today),
+    stock: reprints.outlook(supplies, booked, closed_by_rack, brochure.reprint_lead_days, today),
     total: total(locations.map(each => each.figures)),
     locations,
   }

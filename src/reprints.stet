@@ -4,6 +4,7 @@ import time { Date }
 import ./brochures { LeadDays }
 import ./pockets { Pocket }
 import ./rules/forecast { Demand }
+import ./rules/opening { Closed }
 import ./rules/packing { Supply }
 
 // It's `unknown` if there's no date, but pockets are booked and there's no rate to go on.
@@ -17,7 +18,15 @@ spec fn has_ended(pocket: Pocket, today: Date) -> Bool {
   pocket.booking.ends_on is some(ends_on) and ends_on < today
 }
 
-pub fn outlook(supplies: [Supply], booked: [Pocket], lead_days: LeadDays, today: Date) -> Outlook {
+// Closures only matter for what each pocket needs now. From today on, every day is taken to be
+// open.
+pub fn outlook(
+  supplies: [Supply],
+  booked: [Pocket],
+  closed_by_rack: Map<Int, Closed>,
+  lead_days: LeadDays,
+  today: Date,
+) -> Outlook {
   claim result.in_stock == supplies.sum(each => {
     if each.is_withdrawn { 0 } else { each.in_stock / each.bundle_size * each.bundle_size }
   })
@@ -25,7 +34,7 @@ pub fn outlook(supplies: [Supply], booked: [Pocket], lead_days: LeadDays, today:
   claim forecast.is_first_short_day(
     result.runs_out_on.map(day => time.days_between(today, day)),
     result.in_stock,
-    booked.filter_map(pocket => demand_of(pocket, today)),
+    booked.filter_map(pocket => demand_of(pocket, closed_by_rack, today)),
     booked.filter_map(pocket => if has_ended(pocket, today) { pocket.rate } else { none }),
   )
 
@@ -51,7 +60,7 @@ pub fn outlook(supplies: [Supply], booked: [Pocket], lead_days: LeadDays, today:
     if supply.is_withdrawn { 0 } else { supply.in_stock - supply.in_stock % supply.bundle_size }
   })
 
-  demands = booked.filter_map(pocket => demand_of(pocket, today))
+  demands = booked.filter_map(pocket => demand_of(pocket, closed_by_rack, today))
   ended =
     booked.filter_map(pocket => if pocket.booking.ended_before(today) { pocket.rate } else { none })
   days = forecast.days_until_short(in_stock, demands, ended) else {
@@ -80,13 +89,14 @@ fn days_after(today: Date, days: Size) -> Date {
 }
 
 // Returns none if the booking has ended.
-fn demand_of(pocket: Pocket, today: Date) -> Demand? {
+fn demand_of(pocket: Pocket, closed_by_rack: Map<Int, Closed>, today: Date) -> Demand? {
   first = max(pocket.booking.starts_on, today)
   if not pocket.booking.runs_on(first) { return none }
+  closed = closed_by_rack.get(pocket.booking.rack_id) else opening.always_open
   Demand {
     starts_in: time.days_between(today, first),
     days: pocket.booking.ends_on.map(last => Size(time.days_between(first, last))),
-    to_fill: pocket.copies_needed(first),
+    to_fill: pocket.copies_needed(first, closed),
     rate: pocket.rate,
   }
 }

@@ -11,6 +11,7 @@ import ./api
 import ./calendar { GivenDate }
 import ./closures
 import ./pockets { Held, PerDay, Pocket }
+import ./rules/opening { Closed }
 import ./rules/packing { Allotment }
 import ./stock { Stocked }
 
@@ -44,6 +45,7 @@ fn show_rack(employee: Employee, edit tx: Tx, id: Int) -> RackView {
   started = employee.reach.bookings().where("rack_id = {id} and starts_on <= {today}")
   to_count = pockets.load(edit tx, employee.reach, started)
     .filter(pocket => pocket.booking.runs_on(today) or pocket.left_behind > 0)
+  closed = closures.of_rack(edit tx, employee.reach, id, today)
 
   RackView {
     pockets: to_count.map(pocket => PocketView {
@@ -55,7 +57,7 @@ fn show_rack(employee: Employee, edit tx: Tx, id: Int) -> RackView {
       counted_on: pocket.counted_on,
       contents: pocket.contents,
       copies_per_day: pocket.copies_per_day(),
-      copies_needed: pocket.copies_needed(today),
+      copies_needed: pocket.copies_needed(today, closed),
     }),
   }
 }
@@ -88,8 +90,9 @@ fn show_packing_lists(employee: Employee, edit tx: Tx, round: Round) -> PackingL
 
   running =
     employee.reach.bookings().where("starts_on <= {day} and (ends_on is null or ends_on >= {day})")
-  closed_racks = closures.racks_closed_on(edit tx, employee.reach, day)
-  needs = needs_by_brochure(pockets.load(edit tx, employee.reach, running), closed_racks, day)
+  booked = pockets.load(edit tx, employee.reach, running)
+  needs =
+    needs_by_brochure(booked, closures.since_counted(edit tx, employee.reach, booked, day), day)
   editions = stock.by_brochure(edit tx, employee.reach)
 
   var lists = Map<Int, PackingList>()
@@ -105,12 +108,13 @@ fn show_packing_lists(employee: Employee, edit tx: Tx, round: Round) -> PackingL
 // The copies that are needed, by brochure and then by route. A closed rack needs none.
 fn needs_by_brochure(
   booked: [Pocket],
-  closed_racks: Set<Int>,
+  closed_by_rack: Map<Int, Closed>,
   day: Date,
 ) -> Map<Int, Map<Int, Size>> {
   var needs = Map<Int, Map<Int, Size>>()
   for pocket in booked {
-    need = if closed_racks.has(pocket.booking.rack_id) { 0 } else { pocket.copies_needed(day) }
+    closed = closed_by_rack.get(pocket.booking.rack_id) else opening.always_open
+    need = if closed.is_open_on(day.day_number()) { pocket.copies_needed(day, closed) } else { 0 }
     edit by_route = needs.get_or_insert(pocket.booking.brochure_id, Map())
     by_route.get_or_insert(pocket.route_id, 0) += need
   }

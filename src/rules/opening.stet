@@ -20,6 +20,12 @@ pub fn Closed.between(self, first: Int, end: Int) -> [Span] {
   later[..later.partition_point(span => span.first < end)]
 }
 
+pub fn Closed.is_open_on(self, day: Int) -> Bool {
+  claim result == @was_open(day)
+
+  @between(day, day + 1).is_empty()
+}
+
 // How many days were open from `first` until the day before `end`.
 pub fn Closed.open_days(self, first: Int, end: Int) -> Size {
   claim result == range_list(first, end).count(day => @was_open(day))
@@ -36,7 +42,7 @@ pub fn Closed.days_back(self, end: DayNumber, open_days: Size) -> Size {
   var first: Int = end, open = 0
   while open < open_days {
     first -= 1
-    open += @open_days(first, first + 1)
+    if @is_open_on(first) { open += 1 }
   }
 
   end - first

@@ -2,7 +2,8 @@
 import sql { Row }
 import ./pickup { Rate }
 
-// The copies that a pocket will have room for, `days` after it was left with `usable` ones.
+// The copies that a pocket will have room for, so many open `days` after it was left with `usable`
+// ones.
 pub fn room_after(capacity: Size, usable: Size, days: Size, rate: Rate?) -> Size {
   claim max(capacity - usable, 0) <= result <= capacity
   claim if rate is none {
