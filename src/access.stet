@@ -261,6 +261,8 @@ pub fn managed_bookings(_: Manager) -> Changeable<Bookings> { Bookings.rows() }
 
 pub fn managed_fee_changes(_: Manager) -> Changeable<FeeChanges> { FeeChanges.rows() }
 
+pub fn managed_pocket_counts(_: Manager) -> Changeable<PocketCounts> { PocketCounts.rows() }
+
 pub fn managed_statements(_: Manager) -> Changeable<Statements> { Statements.rows() }
 
 pub fn managed_statement_lines(_: Manager) -> Changeable<StatementLines> { StatementLines.rows() }

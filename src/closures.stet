@@ -10,13 +10,18 @@ import ./access { Manager, Reach, Viewer }
 import ./api { Added, Paging }
 import ./calendar { GivenDate }
 import ./credits { Period }
+import ./estimates
 import ./pockets { Pocket }
 import ./rules/opening { Closed }
 
 pub fn add_routes(edit router: http.Router<Text>) {
   router.query("GET /racks/:id/closures", list_closures)
-  router.change("POST /racks/:id/closures", add_closure)
-  router.change("DELETE /closures/:id", take_back)
+
+  // These go through every count that the rack has had.
+  router.with(http.Options { cpu: 5s, time_limit: 10m }, group => {
+    group.change("POST /racks/:id/closures", add_closure)
+    group.change("DELETE /closures/:id", take_back)
+  })
 }
 
 // Both days are included.
@@ -38,14 +43,19 @@ data NewClosure is Json { from: GivenDate, through: GivenDate }
 fn add_closure(manager: Manager, edit tx: Tx, id: Int, new: NewClosure) -> Created<Added> {
   error.check(new.from <= new.through, "a closure can't end before it starts")
   api.must_exist(edit tx, access.managed_racks(manager), id)
-  api.created(tx.execute_one<Added>("""
+  added = tx.execute_one<Added>("""
     insert into {access.managed_closures(manager)} (rack_id, starts_on, ends_on)
     values ({id}, {new.from}, {new.through}) returning id
-    """))
+    """)
+
+  estimates.redo(edit tx, manager, id)
+  api.created(added)
 }
 
 fn take_back(manager: Manager, edit tx: Tx, id: Int) {
-  tx.must_change("delete from {access.managed_closures(manager)} where id = {id}")
+  closures = access.managed_closures(manager)
+  rack_id = tx.execute_one<Int>("delete from {closures} where id = {id} returning rack_id")
+  estimates.redo(edit tx, manager, error.found(rack_id))
 }
 
 data Spell is Row { rack_id: Int, first_day: Date, last_day: Date }

@@ -310,5 +310,18 @@ pub Migrations is db.Schema {
         on statement_line (booking_id)
         """,
     ),
+
+    // A closure changes a count's estimate, and nothing else about it.
+    db_rules.on_update(
+      "only_the_estimate_changes",
+      "pocket_count",
+      """
+        new.booking_id = old.booking_id and new.day = old.day and new.visit_id = old.visit_id
+          and new.found = old.found and new.thrown_away = old.thrown_away
+          and new.returned = old.returned and new.added = old.added
+          and new.left_behind = old.left_behind and new.taken = old.taken
+        """,
+    ),
+    db_rules.drop("count_is_final"),
   ]
 }

@@ -75,8 +75,28 @@ test "a saved count can't part from its lines, or be changed under a later one" 
     expect breaks("count_is_the_sum_of_its_lines", "update edition_count set thrown_away = 0")
     expect breaks("count_is_the_sum_of_its_lines", "update edition_count set found = found + 1")
     expect breaks("removes_only_what_was_found", "update edition_count set thrown_away = 45")
-    expect breaks("count_is_final", "update pocket_count set taken = taken + thrown_away")
     expect breaks("only_the_last_count_is_undone", "delete from visit where id = 1")
+  })
+}
+
+test "only a saved count's estimate can be changed" {
+  with_server(() => {
+    count_twice()
+    rule = "only_the_estimate_changes"
+    expect breaks(rule, "update pocket_count set taken = taken + thrown_away")
+    expect breaks(rule, "update pocket_count set visit_id = 1")
+
+    // Each of these leaves the count equal to its lines.
+    expect outcome([
+      "update pocket_count set thrown_away = 0, left_behind = found - returned + added",
+      "update edition_count set thrown_away = 0",
+    ]).contains(rule)
+    expect outcome([
+      "update pocket_count set found = 1, left_behind = 101 where found = 0",
+      "update edition_count set found = 1 where found = 0",
+    ]).contains(rule)
+
+    expect outcome(["update pocket_count set stocked_days = 5 where taken > 0"]) == "saved"
   })
 }
 

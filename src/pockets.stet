@@ -10,7 +10,7 @@ import ./rules/packing
 import ./rules/pickup { Line, Rate, SomeDays }
 
 // A pocket's rate comes from this many of its latest counts, so that it follows the seasons.
-const counts_in_rate = 6
+pub const counts_in_rate = 6
 
 // The copies of one edition that were left in a pocket.
 pub data Held is Json { edition_id: Int, copies: Size, is_withdrawn: Bool }

@@ -12,10 +12,10 @@ import ./api { Paging }
 import ./brochures { Edition }
 import ./calendar { GivenDate }
 import ./closures
-import ./estimates
+import ./estimates { SavedCount }
 import ./pockets { Pocket }
 import ./rules/opening { Closed }
-import ./rules/pickup { Count, Line }
+import ./rules/pickup { Line }
 import ./stock
 
 pub fn add_routes(edit router: http.Router<Text>) {
@@ -39,14 +39,6 @@ data NewCount is Json { booking_id: Int, editions: Lines }
 type NewCounts = List<NewCount> where 1 <= it.size <= 1000
 
 data NewVisit is Json { day: GivenDate? = none, pockets: NewCounts }
-
-data SavedCount is Row {
-  booking_id: Int,
-  day: Date,
-  visit_id: Int,
-  count: Count,
-  estimate: estimates.Saved,
-}
 
 data SavedLine is Row { booking_id: Int, day: Date, line: Line }
 
@@ -95,7 +87,7 @@ fn record_visit(worker: RouteWorker, edit tx: Tx, id: Int, visit: NewVisit) -> C
   _ = tx.insert_all(worker.pocket_counts(), counts)
   _ = tx.insert_all(worker.edition_counts(), lines)
   stock.record(edit tx, worker.stock_days(), stock_entries(day, lines.map(saved => saved.line)))
-  Created(Recorded { id: visit_id, pockets: counts.map(saved => saved.finding(closed)) })
+  Created(Recorded { id: visit_id, pockets: counts.map(saved => finding_of(saved, closed)) })
 }
 
 // These bookings of a rack, and any others that were last left with copies in the same pockets.
@@ -109,12 +101,12 @@ fn sharing_pockets(reach: Reach, rack_id: Int, booking_ids: [Int]) -> sql.Rows<B
     """)
 }
 
-fn SavedCount.finding(self, closed: Closed) -> Finding {
+fn finding_of(saved: SavedCount, closed: Closed) -> Finding {
   Finding {
-    booking_id: @booking_id,
-    taken: @count.taken,
-    empty_days: @estimate.empty_days(closed, @day),
-    left_behind: @count.left_behind,
+    booking_id: saved.booking_id,
+    taken: saved.count.taken,
+    empty_days: saved.estimate.empty_days(closed, saved.day),
+    left_behind: saved.count.left_behind,
   }
 }
 
