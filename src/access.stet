@@ -160,6 +160,9 @@ Visits is tables.Shared { name = "visit" }
 pub type PocketCounts {}
 PocketCounts is tables.Shared { name = "pocket_count" }
 
+pub type EarlyEstimates {}
+EarlyEstimates is tables.Shared { name = "early_estimate" }
+
 pub type EditionCounts {}
 EditionCounts is tables.Shared { name = "edition_count" }
 
@@ -230,6 +233,8 @@ pub fn Reach.edition_counts(self) -> sql.Rows<EditionCounts> {
   if @client_id is none { return rows }
   rows.where("booking_id in (select booking.id from {@bookings()})")
 }
+
+pub fn early_estimates(_: Manager) -> sql.Rows<EarlyEstimates> { EarlyEstimates.rows().read_only() }
 
 pub fn Employee.visits(self) -> sql.Rows<Visits> { Visits.rows().read_only() }
 

@@ -311,6 +311,24 @@ pub Migrations is db.Schema {
         """,
     ),
 
+    // The rules for a pocket that ran out have changed over time, so these estimates can't be
+    // worked out again when a closure is deleted. None of them took any account of closures. A
+    // visit's id is never used again, so the rows of one that's undone do no harm.
+    db.step(
+      "keep_early_estimates",
+      """
+        create table early_estimate (
+          booking_id bigint not null,
+          visit_id bigint not null,
+          empty_days bigint not null,
+          stocked_days bigint);
+        insert into early_estimate
+        select booking_id, visit_id, empty_days, stocked_days from pocket_count
+        where found = 0 and taken > 0;
+        alter table early_estimate add primary key (booking_id, visit_id)
+        """,
+    ),
+
     // A closure changes a count's estimate, and nothing else about it.
     db_rules.on_update(
       "only_the_estimate_changes",

@@ -33,6 +33,7 @@ pub SavedCount is Row
 const bookings_at_once = 50
 
 data Counted is Row { id: Int, starts_on: Date, last_day: Date }
+data Early is Row { booking_id: Int, visit_id: Int, estimate: Estimate }
 
 // Each estimate feeds the rate for the next, so every count in the rack is gone through again.
 pub fn redo(edit tx: Tx, manager: Manager, rack_id: Int) {
@@ -48,15 +49,18 @@ pub fn redo(edit tx: Tx, manager: Manager, rack_id: Int) {
   last_day = counted.map(booking => booking.last_day).max() else return
   closed = closures.of_rack(edit tx, reach, rack_id, last_day)
   for batch in counted.chunks(bookings_at_once) {
-    saved = tx.all<SavedCount>("""
-      select * from {counts} where booking_id = any({batch.map(booking => booking.id)}) order by day
-      """)
+    ids = batch.map(booking => booking.id)
+    saved = tx.all<SavedCount>("select * from {counts} where booking_id = any({ids}) order by day")
       .group_by(each => each.booking_id)
+    early = tx.all<Early>(
+      "select * from {access.early_estimates(manager)} where booking_id = any({ids})"
+    ).group_by(each => each.booking_id)
 
     var changed = List<SavedCount>()
     for booking in batch {
       own = saved[booking.id]
-      for at, estimate in estimate_all(booking.starts_on, own, closed) {
+      by_visit = Map.of(early.get(booking.id) else [], each => (each.visit_id, each.estimate))
+      for at, estimate in estimate_all(booking.starts_on, own, by_visit, closed) {
         if estimate != own[at].estimate { changed.push(SavedCount { ..own[at], estimate }) }
       }
     }
@@ -69,23 +73,42 @@ pub fn redo(edit tx: Tx, manager: Manager, rack_id: Int) {
 }
 
 // What each of a booking's counts would have got, had these closures been recorded before them all.
-fn estimate_all(starts_on: Date, counts: [SavedCount], closed: Closed) -> List<Saved> {
-  var estimates = List<Saved>(), measured = List<Rate>()
+// An `early` estimate, by its visit's id, may have been made under rules that have since changed.
+// So it stands unless the closures reach its gap or its rate, and comes back once they no longer
+// do.
+fn estimate_all(
+  starts_on: Date,
+  counts: [SavedCount],
+  early: Map<Int, Estimate>,
+  closed: Closed,
+) -> List<Saved> {
+  var estimates = List<Saved>(), measured = List<Rate>(), measured_if_open = List<Rate>()
   var since = starts_on, left = 0, had_run_out = false
-  for SavedCount { day, count, .. } in counts {
-    days = closed.open_days(since.day_number(), day.day_number())
-    estimate = pickup.estimate(left, count.found, days, rate_of(measured), had_run_out)
-    estimates.push(Saved.of(estimate, closed, day))
-    if estimate.stocked_days is some(stocked) {
-      measured.push(Rate { copies: count.taken, days: stocked })
+  for SavedCount { day, visit_id, count, .. } in counts {
+    days = time.days_between(since, day)
+    open_days = closed.open_days(since.day_number(), day.day_number())
+    (rate, rate_if_open) = (rate_of(measured), rate_of(measured_if_open))
+    if_open =
+      early.get(visit_id) else pickup.estimate(left, count.found, days, rate_if_open, had_run_out)
+    estimate = if open_days == days and rate == rate_if_open {
+      if_open
+    } else {
+      pickup.estimate(left, count.found, open_days, rate, had_run_out)
     }
 
+    estimates.push(Saved.of(estimate, closed, day))
+    measure(edit measured, count, estimate)
+    measure(edit measured_if_open, count, if_open)
     had_run_out = left > 0 and count.found == 0
     since = day
     left = count.left_behind
   }
 
   estimates
+}
+
+fn measure(edit measured: List<Rate>, count: Count, estimate: Estimate) {
+  if estimate.stocked_days is some(days) { measured.push(Rate { copies: count.taken, days }) }
 }
 
 // This is the rate that `pockets.load` has the database add up.

@@ -76,6 +76,8 @@ pub data Estimate {
   stocked_days: SomeDays?,  // None if the gap says nothing about the rate.
 }
 
+pub Estimate is Row
+
 // What happened in a gap of so many open `days`, which began with `opening` copies and ended with
 // those that were `found`. `usual` is the pocket's rate until then. `had_run_out` says whether the
 // gap before this one began with copies and ended with none.
