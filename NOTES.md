@@ -1,7 +1,7 @@
 # Notes
 
 ## Open questions about the spec
-- Should a report's `empty_days` leave out the days on which the rack was closed? The ticket for closures doesn't say, so it still counts them. They earn no credit either way, by rule 2, since they aren't paid for.
+- Should a gap with no open day interrupt a run of empty visits? The ticket only says that it has no empty days and gives no rate. So it's still the next gap's "previous gap", and it ran out if it was left with copies and found with none.
 
 ## Rules that must always hold
 1. Copies that a worker throws away or pulls out, as when they're withdrawn, are never counted as taken by the public.
@@ -17,6 +17,8 @@
 11. A booking's start never moves.
 12. I'm never charged for a day on which the rack was closed, once my statements have caught up.
 13. Once a closure is deleted, I owe just what I would have if it had never been recorded.
+14. What I owe is the same whether a closure was recorded before or after the visits.
+15. A closure never changes what workers recorded or the copies taken, and a closed day is never an empty day.
 
 ## Other rules
 **Days**
@@ -33,6 +35,7 @@
 **Closures**
 - A day is closed if any of the rack's closures covers it, for every booking in the rack, including ones made later.
 - A closed day isn't paid for, so it earns no credit, in a statement or a report. A closure that's added or deleted late can change a past period's credit as well as its fee.
+- A rack whose closures were saved before estimates allowed for them keeps its estimates, less the closed days, until one is next added or deleted.
 - An advertiser may list all of a rack's closures if they have any booking in it, even one that has ended or hasn't begun.
 
 **Visits**
@@ -40,8 +43,8 @@
 - A booking has at most one count a day, and they have to be recorded in date order, from its first day on. After its last day, copies can be counted and removed but not added.
 - A count has to list each edition that was last left in the pocket, even if none was found. If another booking's copies were left there, as when a pocket changes hands, the visit has to count that booking too, unless it has a count on that day or later.
 - A worker who finds more than was left is believed, without limit. Nothing counts as taken, no day counts as empty, and the rate doesn't change. A pocket may be filled past its capacity.
-- A pocket ran out in a gap if it was left with copies and found with none. If it also ran out in that booking's previous gap, at least a third of this gap's days, rounded down, are empty. A larger estimate stands. A gap whose estimate this raises counts toward the rate, with its other days as stocked.
-- Saved counts are never recomputed, but any of them can be the previous gap.
+- A pocket ran out in a gap if it was left with copies and found with none. If it also ran out in that booking's previous gap, at least a third of this gap's open days, rounded down, are empty. A larger estimate stands. A gap whose estimate this raises counts toward the rate, with its other open days as stocked.
+- An estimate that was made under older rules stands, and its gap can be the previous one. Today's rules replace it only for as long as a closure falls in its gap or changes the rate that it starts from.
 - A pocket that holds only a withdrawn edition isn't empty, and what the public takes from it counts as taken. Copies that a worker pulls out never do.
 - A visit is refused if it delivers copies that weren't in stock, on its day or on a later one.
 - A visit can be undone by its worker or a manager, if none of its bookings has been counted since and the copies that it returned haven't been used.
@@ -50,7 +53,7 @@
 **Stock and packing**
 - Stock includes what's in the vans. Loose copies of an edition are taken to be bundled again.
 - A mistaken receipt is corrected by a write-off on the same day, and the other way round.
-- A packing list fills each pocket that's booked on the round's day, unless its rack is closed that day. A route whose racks are all closed is listed with nothing on it, like one whose pockets are full. A pocket with no rate yet is expected to be empty by the day after its last count, and withdrawn copies in one are expected to be pulled out.
+- A packing list fills each pocket that's booked on the round's day, unless its rack is closed that day. A route whose racks are all closed is listed with nothing on it, like one whose pockets are full. A pocket with no rate yet is expected to be empty once an open day has passed since its last count, and withdrawn copies in one are expected to be pulled out.
 - The oldest edition is packed first. If stock is short, each route gets its part of an edition's bundles, in proportion to how many it needs and to within one, and the rounding favors routes with older racks.
 
 **Reports**

@@ -57,7 +57,7 @@ The hotel turns out to have been shut for the last ten days of June, and all of 
 
 Statement 3 has no line for July, and takes back ten days and 200 cents of June's. A closed day isn't charged for any booking in the rack, and so it earns no credit either, in a statement or a report. Deleting the closure would bill those days again. A rack that's closed on a round's day adds nothing to the packing lists.
 
-Bookings keep their dates, fees and pockets, and a visit can still be recorded on a closed day. Copies taken, empty days, rates, the rack view and the reprint date take no account of closures.
+Bookings keep their dates, fees and pockets, and a visit can still be recorded on a closed day. Rates, empty days and needs go by open days. So adding or deleting a closure changes the estimates for visits that are already recorded, and the next statement corrects for that too. What workers recorded, and the copies taken, never change.
 
 ## Routes
 
@@ -101,12 +101,14 @@ To renew a booking, move its end, and change its fee or capacity if need be. Its
 ## How it estimates
 
 - **Copies taken** are those left at one visit, less those found at the next.
+- **A gap's days** are those between two visits on which the rack was open, and its empty days are the last of them. A gap with no open day has no empty days and doesn't count toward a rate, though its missing copies count as taken.
 - **A pocket's rate** is the copies taken over its last six measured gaps between visits, divided by the days on which it had stock. Empty days are left out, and so is a gap whose empty days came from the rate alone, so neither drags it down.
 - **A pocket that's found empty** ran out when its rate says it would. With no rate, it ran out halfway. If the rate is too slow to explain it, the estimate slides from the day of the visit toward halfway.
 - **A pocket that runs out in two gaps running** is empty for at least a third of the second, rounded down. If that raises the estimate, the gap counts toward the rate, with its other days as stocked. This is a guess, which can be too high or too low: a pocket that's always found empty never shows its true rate. Each visit that comes while it still has copies brings the rate closer.
 - **A worker who finds more than was left** is believed, so a miscount or a stray copy can change credits and stock. One copy found in a pocket that was left empty cancels that gap's whole credit. Stray copies of one edition hide what was taken of another. Returning them adds stock that was never received, which can be packed and can earn credits. Undo the visit to correct it.
+- **A pocket's need** is what will fill it, if it has lost copies at its rate on each open day since its last count.
 - **The credit** is that day's fee for each empty, booked day on which the rack was open, and that ended with a whole bundle of the brochure in stock and not withdrawn.
-- **The reprint date** is the day on which the stock will no longer fill the booked pockets, less the brochure's lead time. If none of its current or future bookings has a rate, the average of its ended bookings' rates is used.
+- **The reprint date** is the day on which the stock will no longer fill the booked pockets, less the brochure's lead time. It starts from today's needs, and takes every day from then on to be open. If none of its current or future bookings has a rate, the average of its ended bookings' rates is used.
 - **The `forecast`** in a report's `stock` is `runs_out` when there's a date. It's `unknown` when there's no date, some booking hasn't ended, and none of the brochure's bookings has a rate. Otherwise it's `lasts`.
 
 ## What's proved, checked and tested
