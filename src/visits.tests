@@ -2,9 +2,11 @@ import keys
 import random
 import sim
 import tasks
-import server/scenarios
+import server/scenarios { Reply }
+import ./rules/pickup { Copies }
 import ./scenes {
-  add_edition, add_employee, admin, in_days, in_stock, set_up_ferry, set_up_zoo, with_server,
+  Ferry, Spot, add_edition, add_employee, admin, in_days, in_stock, set_up_ferry, set_up_zoo,
+  with_server,
 }
 
 with scenarios, Keys, KeyChecks = scenes.test_keys()
@@ -135,6 +137,13 @@ test "a withdrawn edition has to be counted out, and can't be added" {
   })
 }
 
+// One visit that counts several bookings of a rack, with a line for each.
+fn visit_together(day: Str, counts: [(Spot, Line)]) -> Reply {
+  pockets = counts.map(((spot, line)) => NewCount { booking_id: spot.booking, editions: [line] })
+  body = json.object().put("day", day).put("pockets", pockets).finish()
+  admin().post("/racks/{counts[0].0.rack}/visits", body)
+}
+
 test "when a pocket changes hands, the last client's copies have to be counted out" {
   with_server(() => {
     zoo = set_up_zoo(copies: 1000)
@@ -148,14 +157,72 @@ test "when a pocket changes hands, the last client's copies have to be counted o
 
     refused = museum.visit("2027-01-11", [fill])
     expect refused.status() == 409 and refused.text_at("code") == "uncounted_booking"
-    zoo.hotel.record("2027-01-11", [Line { ..zoo.line(found: 80), thrown_away: 70 }])
-    museum.record("2027-01-11", [fill])
+    both = [(zoo.hotel, Line { ..zoo.line(found: 80), thrown_away: 70 }), (museum, fill)]
+    expect visit_together("2027-01-11", both).status() == 201
     expect admin().get("/clients/1/report").int_at("total.taken") == 20
 
     // The pocket now holds both brochures, so neither can be counted alone.
     for (spot, line) in [(museum, Line { ..fill, found: 40 }), (zoo.hotel, zoo.line(found: 5))] {
       expect spot.visit("2027-01-12", [line]).text_at("code") == "uncounted_booking"
     }
+  })
+}
+
+// The old booking ended on day -51 with 100 copies, and another client has the pocket from day -50.
+data Handover { ferry: Ferry, leaving: Spot, arriving: Spot, fill: Line }
+
+fn set_up_handover() -> Handover {
+  ferry = set_up_ferry()
+  leaving = ferry.book(to: -51)
+  _ = ferry.fill(leaving, -100)
+  other = Ferry { ..set_up_ferry(), rack: ferry.rack }
+  fill = Line { edition_id: other.edition, found: 0, added: 100 }
+  Handover { ferry, leaving, arriving: other.book(from: -50), fill }
+}
+
+fn Handover.find_sixty(self, thrown_away: Copies) -> Line {
+  Line { edition_id: @ferry.edition, found: 60, thrown_away }
+}
+
+test "a second visit that day can't add copies on top of another booking's" {
+  with_server(() => {
+    (pocket, day) = (set_up_handover(), "{in_days(-50)}")
+    first = pocket.leaving.visit(day, [pocket.find_sixty(thrown_away: 0)]).int_at("id")
+    refused = pocket.arriving.visit(day, [pocket.fill])
+    expect refused.status() == 409 and refused.text_at("code") == "copies_left"
+    expect refused.text_at("error").contains("visit {first} ")
+    expect admin().get("/racks/1/visits").int_at("items.0.id") == first
+    expect in_stock(pocket.fill.edition_id) == 2000
+
+    expect admin().delete("/visits/{first}").status() == 204
+    both = [(pocket.leaving, pocket.find_sixty(thrown_away: 60)), (pocket.arriving, pocket.fill)]
+    expect visit_together(day, both).status() == 201
+    report = pocket.ferry.report()
+    expect report.int_at("total.taken") == 40 and report.int_at("total.thrown_away") == 60
+  })
+}
+
+test "a second visit that day is accepted if the old copies have gone, or it adds none" {
+  with_server(() => {
+    (pocket, day) = (set_up_handover(), "{in_days(-50)}")
+    (thrown_away, added): (Copies, Copies) = each((60, 100), (0, 0))
+    pocket.leaving.record(day, [pocket.find_sixty(thrown_away)])
+    pocket.arriving.record(day, [Line { ..pocket.fill, added }])
+  })
+}
+
+test "two visits at once can't hand a pocket over with the old copies in it" {
+  with_server(() => {
+    (pocket, day) = (set_up_handover(), "{in_days(-50)}")
+    replies = simulate(only: [], () => tasks.map_index(2, i => {
+      if i == 0 {
+        return pocket.leaving.visit(day, [pocket.find_sixty(thrown_away: 0)])
+      }
+
+      pocket.arriving.visit(day, [pocket.fill])
+    }))
+
+    expect replies.map(reply => reply.status()) == [201, 409]
   })
 }
 
