@@ -277,7 +277,11 @@ fn Run.visit(edit self) {
   var after = copy @network
   id = if reply.status() == 201 { reply.int_at("id") } else { 0 }
   after.visits.push(Visit { id, rack, day, counts })
-  refusal = counts.filter_map(count => @network.refusal_of(day, count, counts)).first()
+  var refusal = counts.filter_map(count => @network.refusal_of(day, count, counts)).first()
+  if refusal is none and counts.any(count => @network.adds_to_copies_left(day, count)) {
+    refusal = "copies_left"
+  }
+
   @settle(reply, after, refusal)
   if reply.status() == 201 {
     check_visit(reply, @network, Visit { id, rack, day, counts })

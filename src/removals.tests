@@ -65,6 +65,28 @@ fn send(day: Int, handled: [Handled]) -> Reply {
   admin().post("/racks/1/visits", json.encode(Visit { day: date(day), pockets }))
 }
 
+// Counts the bookings that have ended, and comes back that day to clear the pocket and fill it. If
+// the server objects, that's all recorded as one visit. Returns false if nothing was done.
+fn visit_twice(edit piles: List<Pile>, day: Int, handled: [Handled]) -> Bool {
+  ended = handled.filter(each => piles[each.at].booking.last < day)
+  current = handled.filter(each => piles[each.at].booking.last >= day)
+  if ended.is_empty() or current.all(each => each.line.added == 0) { return false }
+  first = send(day, ended)
+  if first.status() == 409 { return false }
+
+  cleared = ended.map(each => {
+    Handled { ..each, line: Line { ..each.line, thrown_away: each.line.found } }
+  })
+
+  if send(day, current).status() != 201 {
+    expect admin().delete("/visits/{first.int_at("id")}").status() == 204
+    expect send(day, cleared + current).status() == 201
+  }
+
+  for each in cleared + current { piles[each.at].copies = each.line.left_behind() }
+  true
+}
+
 fn visit_pocket(edit piles: List<Pile>, pocket: Int, day: Int, edit rng: random.Rng) {
   var handled = List<Handled>()
   for at, pile in piles {
@@ -75,6 +97,7 @@ fn visit_pocket(edit piles: List<Pile>, pocket: Int, day: Int, edit rng: random.
     handled.push(Handled { at, booking_id: pile.booking.id, line })
   }
 
+  if rng.below(2) == 0 and visit_twice(edit piles, day, handled) { return }
   var mentioned = List<Handled>()
   for each in handled {
     if rng.below(3) > 0 { mentioned.push(each) }
