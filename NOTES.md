@@ -42,6 +42,7 @@
 - Any route worker may visit any rack, and may count just some of its pockets.
 - A booking has at most one count a day, and they have to be recorded in date order, from its first day on. After its last day, copies can be counted and removed but not added.
 - A count has to list each edition that was last left in the pocket, even if none was found. If another booking's copies were left there, as when a pocket changes hands, the visit has to count that booking too, unless it has a count on that day or later.
+- A visit that adds copies to a pocket gets 409 `copies_left` if another booking's latest count, by a different visit that day, left copies there. It names the visit to undo and record again with both bookings. One visit that counts both may leave the old copies.
 - A worker who finds more than was left is believed, without limit. Nothing counts as taken, no day counts as empty, and the rate doesn't change. A pocket may be filled past its capacity.
 - A pocket ran out in a gap if it was left with copies and found with none. If it also ran out in that booking's previous gap, at least a third of this gap's open days, rounded down, are empty. A larger estimate stands. A gap whose estimate this raises counts toward the rate, with its other open days as stocked.
 - An estimate that was made under older rules stands, and its gap can be the previous one. Today's rules replace it only for as long as a closure falls in its gap or changes the rate that it starts from.

@@ -98,6 +98,8 @@ A list has `items`, and a `next` to pass as `after` if there are more. A write t
 
 To renew a booking, move its end, and change its fee or capacity if need be. Its pocket then keeps its copies and its rate. A second booking of the same brochure in that pocket, with no day between, gets 409 `renewal`. A booking after a lapse still starts empty and with no rate, so it earns credit until a worker fills it, even if the last one's copies are still there.
 
+When a pocket changes hands, count the old booking and fill the new one in the same visit. If an earlier visit that day left the old copies there, adding the new ones gets 409 `copies_left`, which names the visit to undo and record again.
+
 ## How it estimates
 
 - **Copies taken** are those left at one visit, less those found at the next.
@@ -121,7 +123,7 @@ A *count* is what one visit recorded for one booking, and a *gap* is the days be
 **Removed copies aren't taken**
 - Proved: The copies taken are those left last time less those found, and never below zero. Copies thrown away or returned are neither taken nor left behind. What's left of each edition adds up to what's left in the pocket. A count is refused if it leaves out an edition that was left in the pocket.
 - Checked: A count is the sum of its editions' figures. It comes after the booking's last count, and its copies taken are what that one left less what's found. A count can't be edited, and only the last can be deleted.
-- Only tested: That another booking's copies in the same pocket have to be counted too, and adding up a report.
+- Only tested: That another booking's copies in the same pocket have to be counted too, that a second visit in a day can't add copies on top of them, and adding up a report.
 
 **Empty days**
 
@@ -187,7 +189,7 @@ Ids are given out in order, so the gaps in an advertiser's own show how many cli
 These tests cover what lies between the proofs:
 - src/history.tests records drawn histories, with late receipts, write-offs, withdrawals, new bookings, moved ends, changed fees and capacities, undone visits, and closures that are added and deleted. The server has to accept just the steps that a day-by-day model does, and agree with it on the stock, reports for parts of the period, packing lists, reprint dates and forecasts. A second test there also deletes bookings, renames racks and issues statements in between. Each statement has to be the model's, and a client's together have to come to the fees less the report's credit.
 - src/renewals.tests gives two pockets the same drawn visits, and renews one of them at random. Their copies taken, empty days and rates have to stay the same.
-- src/removals.tests has a worker forget editions and bookings at random, as pockets change hands. The reports have to show just what the public took.
+- src/removals.tests has a worker forget editions and bookings at random, and come twice in a day, as pockets change hands. The reports have to show just what the public took.
 - src/database.tests tries to break each of the database's rules above, by plain SQL.
 - src/access.tests sends generated requests to every route, including any that's added later, and fails on a 500. A request that broke one of the rules across rows would get one.
 - test/network.py runs the built program against a simulated public, and holds the reports and statements to what really happened, apart from the third of a gap that's guessed when a pocket keeps running out.

@@ -20,6 +20,7 @@ pub data Pocket {
   route_id: Int,
   location: Text,
   counted_on: Date?,
+  counted_by: Int?,  // The visit that made its latest count.
   left_behind: Size,
   ran_out: Bool,  // Its latest count found none of the copies that it had been left with.
   contents: List<Held>,
@@ -52,6 +53,7 @@ data PocketRow is Row {
   route_id: Int,
   location: Text,
   counted_on: Date?,
+  counted_by: Int?,
   left_behind: Size,
   ran_out: Bool,
   rate_copies: Size,
@@ -65,13 +67,13 @@ pub fn load(edit tx: Tx, reach: Reach, wanted: sql.Rows<Bookings>) -> List<Pocke
   counts = reach.pocket_counts()
   rows = tx.all<PocketRow>("""
     select booking.*, rack.route_id, rack.location, latest.day as counted_on,
-      coalesce(latest.left_behind, 0) as left_behind,
+      latest.visit_id as counted_by, coalesce(latest.left_behind, 0) as left_behind,
       coalesce(latest.found = 0 and latest.taken > 0, false) as ran_out,
       coalesce(rate.copies, 0)::bigint as rate_copies, coalesce(rate.days, 0)::bigint as rate_days
     from {wanted}
     join {reach.racks()} on rack.id = booking.rack_id
     left join lateral (
-      select day, found, taken, left_behind from {counts} where booking_id = booking.id
+      select day, visit_id, found, taken, left_behind from {counts} where booking_id = booking.id
       order by day desc limit 1
     ) latest on true
     cross join lateral (
@@ -90,6 +92,7 @@ pub fn load(edit tx: Tx, reach: Reach, wanted: sql.Rows<Bookings>) -> List<Pocke
     route_id: row.route_id,
     location: row.location,
     counted_on: row.counted_on,
+    counted_by: row.counted_by,
     left_behind: row.left_behind,
     ran_out: row.ran_out,
     contents: contents.get(row.booking.id) else [],

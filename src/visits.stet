@@ -84,6 +84,10 @@ fn record_visit(worker: RouteWorker, edit tx: Tx, id: Int, visit: NewVisit) -> C
     }
   }
 
+  for saved in counts {
+    if saved.count.added > 0 { check_nothing_left(saved.booking_id, day, known) }
+  }
+
   _ = tx.insert_all(worker.pocket_counts(), counts)
   _ = tx.insert_all(worker.edition_counts(), lines)
   stock.record(edit tx, worker.stock_days(), stock_entries(day, lines.map(saved => saved.line)))
@@ -168,6 +172,21 @@ fn check_other_bookings(pocket: Pocket, day: Date, in_rack: [Pocket], listed_ids
       fail error.conflict(
         "booking {other.booking.id} was left with copies in pocket {other.booking.pocket}, so count it too",
         code: "uncounted_booking",
+      )
+    }
+  }
+}
+
+// A booking can't be counted twice in a day. So if an earlier visit that day left its copies, and
+// they were pulled out to make room for this booking's, they'd count as taken.
+fn check_nothing_left(booking_id: Int, day: Date, in_rack: [Pocket]) {
+  filled = in_rack.first_where(each => each.booking.id == booking_id) else panic("it was counted")
+  for other in in_rack {
+    if other.booking.pocket != filled.booking.pocket or other.left_behind == 0 { continue }
+    if other.counted_on == day and other.counted_by is some(visit_id) {
+      fail error.conflict(
+        "visit {visit_id} left another booking's copies in this pocket that day, so undo it and record it again with both bookings, {other.booking.id} and {booking_id}",
+        code: "copies_left",
       )
     }
   }
