@@ -221,6 +221,29 @@ test "a late withdrawal takes back credit, but none from before the first statem
   })
 }
 
+test "a mistaken withdrawal can be taken back, and the credits come back with it" {
+  with_server(() => {
+    (ferry, _) = book_hotel()
+    scenes.withdraw(ferry.edition, "2017-01-09")
+    expect ferry.bill(through: -71, from: -100).int_at("total_cents") == 900
+
+    (path, keeper) = ("/editions/{ferry.edition}/withdrawal", add_employee("wanda", "warehouse"))
+    expect keeper.delete("/editions/9/withdrawal").status() == 404
+    for caller in [add_employee("wes", "route_worker"), add_advertiser("fay", ferry.client)] {
+      expect caller.delete(path).status() == 403
+    }
+
+    expect keeper.delete(path).status() == 204 and keeper.delete(path).status() == 404
+    expect ferry.totals() == [0, 100, 100, 3000]
+    expect admin().get("/packing-lists").int_at("routes.0.items.0.bundles") == 4
+    second = ferry.bill(through: -70)
+    expect_stated(second, ["(1, 30, 1, 30)"], ["1 by (0, 0, 30, 900)"], total: -900)
+
+    scenes.withdraw(ferry.edition, "{in_days(-10)}")
+    expect ferry.totals() == [0, 100, 90, 2700]
+  })
+}
+
 test "days that are no longer booked are refunded, and an empty statement can be issued" {
   with_server(() => {
     (ferry, spot) = fill_hotel()
