@@ -104,10 +104,20 @@ fn set_up() -> Network {
 
 // ## Steps
 
-type Step = receive | write_off | withdraw | book | move_end | change_fee | resize | visit | undo
+type Step =
+  | receive
+  | write_off
+  | withdraw
+  | reinstate
+  | book
+  | move_end
+  | change_fee
+  | resize
+  | visit
+  | undo
 
 const steps: List<Step> = [:receive, :receive, :write_off, :write_off, :withdraw, :move_end, :undo]
-  + [:book, :book, :move_end, :change_fee, :change_fee, :resize]
+  + [:withdraw, :reinstate, :book, :book, :move_end, :change_fee, :change_fee, :resize]
   + [:visit, :visit, :visit, :visit, :visit, :visit, :visit, :visit]
 
 // One history, and its next choices.
@@ -153,6 +163,15 @@ fn Run.take_step(edit self) {
       after.editions[edition].withdrawn_on = day
       reply = admin().post("/editions/{edition + 1}/withdrawal", dated.finish())
       @settle(reply, after, if was_withdrawn { "withdrawn" } else { none })
+    }
+    :reinstate => {
+      // It's a withdrawn edition if there is one. The model keeps no trace of the withdrawal.
+      found = after.editions.find_where(each => each.withdrawn_on is not none)
+      at = found else edition
+      after.editions[at].withdrawn_on = none
+      reply = admin().delete("/editions/{at + 1}/withdrawal")
+      expect reply.status() == if found is none { 404 } else { 204 }
+      @network = after
     }
     :book => @book()
     :move_end => @move_end()
