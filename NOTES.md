@@ -16,7 +16,7 @@
 10. When a statement is issued, my statements add up to exactly the fees less the credits that the records then give for the days they cover. No day is billed or credited twice, or missed.
 11. A booking's start never moves.
 12. I'm never charged for a day on which the rack was closed, once my statements have caught up.
-13. Once a closure is deleted, I owe just what I would have if it had never been recorded.
+13. Once a closure or a withdrawal is deleted, I owe just what I would have if it had never been recorded.
 14. What I owe is the same whether a closure was recorded before or after the visits.
 15. A closure never changes what workers recorded or the copies taken, and a closed day is never an empty day.
 
@@ -24,7 +24,7 @@
 **Days**
 - A visit counts as happening at the start of its day. Today is never an empty day yet.
 - No visit, receipt, write-off or withdrawal can be recorded for a future day, and no date may be before 2000.
-- An edition is unavailable from the day it's withdrawn, which can't be undone. A visit on that same day may still add it, since the visit may have come first. A withdrawal may be dated before visits that added the edition, and then cancels the credits that its stock had earned since. A new edition doesn't withdraw the old one.
+- An edition is unavailable from the day it's withdrawn, unless that's taken back. It can then be withdrawn again. A visit on that same day may still add it, since the visit may have come first. A withdrawal may be dated before visits that added the edition, and then cancels the credits that its stock had earned since. A new edition doesn't withdraw the old one.
 
 **Bookings**
 - A booking pays for its first and last days, unless the rack is closed on them. It begins with an empty pocket and no rate.

@@ -83,6 +83,7 @@ Every route but `/healthz` takes a bearer token. An account's `role` is `manager
 | Warehouse | `POST /brochures/:id/editions` | `name`, `bundle_size` |
 | | `POST /editions/:id/receipts`, `/editions/:id/write-offs` | `copies`, `day?` |
 | | `POST /editions/:id/withdrawal` | `day?` |
+| | `DELETE /editions/:id/withdrawal` | Takes it back, as if it had never been recorded |
 | Route worker | `POST /racks/:id/visits` | `day?`, and `pockets`, each with `booking_id` and `editions`. Each edition has `edition_id`, `found`, `thrown_away?`, `returned?` (to stock) and `added?` |
 | | `DELETE /visits/:id` | Undoes a mistake |
 | Any employee | `GET /packing-lists` | `day?`, `route_id?` |
@@ -138,7 +139,7 @@ What's proved is that the estimate follows these rules. Nobody knows when a pock
 **Credits**
 - Proved: A day earns a credit exactly when it's over, it was booked, the rack was open, the pocket counts as empty, and the day ended with a whole bundle in stock that wasn't withdrawn.
 - Proved: It earns that day's fee, once. That's the fee of the latest change on or before the day, or else the fee as booked. A booking's credit is never more than its fees.
-- Only tested: The totals over several bookings.
+- Only tested: The totals over several bookings, and that a withdrawal which is taken back leaves no trace in what's owed.
 
 **Statements cover each day once**
 - Proved: A statement runs from the day after the last one through the day that's asked for, which is before today. Its dates are refused exactly when NOTES.md says.
@@ -187,7 +188,7 @@ What's proved is that the estimate follows these rules. Nobody knows when a pock
 Ids are given out in order, so the gaps in an advertiser's own show how many clients, brochures, editions, racks, closures and bookings others have.
 
 These tests cover what lies between the proofs:
-- src/history.tests records drawn histories, with late receipts, write-offs, withdrawals, new bookings, moved ends, changed fees and capacities, undone visits, and closures that are added and deleted. The server has to accept just the steps that a day-by-day model does, and agree with it on the stock, reports for parts of the period, packing lists, reprint dates and forecasts. A second test there also deletes bookings, renames racks and issues statements in between. Each statement has to be the model's, and a client's together have to come to the fees less the report's credit.
+- src/history.tests records drawn histories, with late receipts, write-offs, withdrawals that are made and taken back, new bookings, moved ends, changed fees and capacities, undone visits, and closures that are added and deleted. The server has to accept just the steps that a day-by-day model does, and agree with it on the stock, reports for parts of the period, packing lists, reprint dates and forecasts. A second test there also deletes bookings, renames racks and issues statements in between. Each statement has to be the model's, and a client's together have to come to the fees less the report's credit.
 - src/renewals.tests gives two pockets the same drawn visits, and renews one of them at random. Their copies taken, empty days and rates have to stay the same.
 - src/removals.tests has a worker forget editions and bookings at random, and come twice in a day, as pockets change hands. The reports have to show just what the public took.
 - src/database.tests tries to break each of the database's rules above, by plain SQL.

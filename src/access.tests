@@ -61,6 +61,7 @@ fn set_up_customer(name: Str) -> Customer {
       "POST /clients/*",
       "POST /brochures/*",
       "POST /editions/*",
+      "DELETE /editions/*",
     ],
     refused: [(advertiser, "POST PUT PATCH DELETE /*")],
   }

@@ -17,6 +17,7 @@ pub fn add_routes(edit router: http.Router<Text>) {
   router.query("GET /brochures/:id/editions", list_editions)
   router.change("POST /brochures/:id/editions", add_edition)
   router.change("POST /editions/:id/withdrawal", withdraw)
+  router.change("DELETE /editions/:id/withdrawal", reinstate)
 }
 
 // How long the printer takes to deliver a reprint.
@@ -90,4 +91,12 @@ fn withdraw(keeper: Storekeeper, edit tx: Tx, id: Int, withdrawal: Withdrawal) {
   }
 
   tx.must_change("update {keeper.editions()} set withdrawn_on = {day} where id = {id}")
+}
+
+// For a withdrawal that was a mistake. Nothing else that's saved is worked out from one, apart from
+// statements, and the next corrects those.
+fn reinstate(keeper: Storekeeper, edit tx: Tx, id: Int) {
+  tx.must_change(
+    "update {keeper.editions()} set withdrawn_on = null where id = {id} and withdrawn_on is not null"
+  )
 }

@@ -244,7 +244,8 @@ pub fn Network.refusal_of(self, day: Int, count: Count, visit: [Count]) -> Text?
   none
 }
 
-// Whether a count adds to a pocket in which an earlier visit that day left another booking's copies.
+// Whether a count adds to a pocket in which an earlier visit that day left another booking's
+// copies.
 pub fn Network.adds_to_copies_left(self, day: Int, count: Count) -> Bool {
   booking = @bookings.first_where(each => each.id == count.booking_id) else panic("it was booked")
   count.editions.any(line => line.added > 0) and @sharers_of(booking).any(sharer => {
