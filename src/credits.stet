@@ -133,8 +133,9 @@ pub fn figures_for(
   }
 }
 
-// Whatever the pocket's records say, closing its rack on more days never costs the client more.
-// These sums are what `figures_for` is proved to come to.
+// For the same gaps, closing a rack on more days never costs the client more. It can change the
+// gaps' estimates too, and that can go either way. These sums are what `figures_for` is proved to
+// come to.
 pub proof fn closing_never_costs_more(
   pocket: Pocket,
   before: [Span],

@@ -10,12 +10,36 @@ pub data Closed { spans: List<Span> }
 
 pub const always_open = Closed { spans: [] }
 
-pub spec fn Closed.was_open(self, day: Int) -> Bool {
-  not any span in @spans { span.covers(day) }
+pub spec fn Closed.was_open(self, day: Int) -> Bool { is_outside(day, @spans) }
+
+spec fn is_outside(day: Int, spans: [Span]) -> Bool {
+  not any span in spans { span.covers(day) }
+}
+
+spec fn is_in_order(spans: [Span]) -> Bool {
+  every i in 0..spans.size, j in i + 1..spans.size { spans[i].last < spans[j].first }
+}
+
+proof fn Closed.comes_before(self, i: Int, j: Int) {
+  require 0 <= i < j < @spans.size
+  claim @spans[i].last < @spans[j].first
+
+  if i + 1 < j { @comes_before(i, j - 1) }
 }
 
 // The spans that have any of the days from `first` until the day before `end`.
 pub fn Closed.between(self, first: Int, end: Int) -> [Span] {
+  claim every day in first..end { is_outside(day, result) == @was_open(day) }
+  claim every span in result {
+    span.first <= span.last and first <= span.last and span.first < end
+  }
+
+  claim is_in_order(result)
+
+  prove every i in 0..@spans.size, j in i + 1..@spans.size { @spans[i].last < @spans[j].first } by {
+    @comes_before(i, j)
+  }
+
   later = @spans[@spans.partition_point(span => span.last < first)..]
   later[..later.partition_point(span => span.first < end)]
 }
@@ -31,7 +55,43 @@ pub fn Closed.open_days(self, first: Int, end: Int) -> Size {
   claim result == range_list(first, end).count(day => @was_open(day))
 
   if end <= first { return 0 }
-  end - first - @between(first, end).sum(span => min(span.last + 1, end) - max(span.first, first))
+  spans = @between(first, end)
+  var open = 0, next = first
+  for at, span in spans {
+    invariant first <= next <= end
+    invariant next == if at == 0 { first } else { min(spans[at - 1].last + 1, end) }
+    invariant open == range_list(first, next).count(day => @was_open(day))
+
+    (closes, reopens) = (max(span.first, first), min(span.last + 1, end))
+    prove every day in next..closes { is_outside(day, spans) }
+    prove every day in closes..reopens { not is_outside(day, spans) }
+    proof @adds_open_days(first, next, closes)
+    proof @adds_closed_days(first, closes, reopens)
+    open += closes - next
+    next = reopens
+  }
+
+  prove every day in next..end { is_outside(day, spans) }
+  proof @adds_open_days(first, next, end)
+  open + end - next
+}
+
+proof fn Closed.adds_open_days(self, first: Int, from: Int, to: Int) {
+  require first <= from <= to, every day in from..to { @was_open(day) }
+  claim range_list(first, to).count(day => @was_open(day))
+    == range_list(first, from).count(day => @was_open(day)) + to - from
+  decreases to - from
+
+  if from < to { @adds_open_days(first, from, to - 1) }
+}
+
+proof fn Closed.adds_closed_days(self, first: Int, from: Int, to: Int) {
+  require first <= from <= to, every day in from..to { not @was_open(day) }
+  claim range_list(first, to).count(day => @was_open(day))
+    == range_list(first, from).count(day => @was_open(day))
+  decreases to - from
+
+  if from < to { @adds_closed_days(first, from, to - 1) }
 }
 
 // How far before `end` the last so many open days begin.
@@ -41,6 +101,10 @@ pub fn Closed.days_back(self, end: DayNumber, open_days: Size) -> Size {
 
   var first: Int = end, open = 0
   while open < open_days {
+    invariant first <= end and open <= open_days
+    invariant open == range_list(first, end).count(day => @was_open(day))
+    invariant open < open_days or first == end or @was_open(first)
+
     first -= 1
     if @is_open_on(first) { open += 1 }
   }

@@ -93,6 +93,9 @@ pub fn estimate(
   claim if found > 0 { result.empty_days == 0 }
   claim if found == 0 and opening == 0 { result.empty_days == days }
 
+  // A gap that was closed throughout says nothing.
+  claim if days == 0 { result.empty_days == 0 and result.stocked_days is none }
+
   // One that runs out twice running is empty for at least a third of the gap, whatever its rate.
   // That's the only change to the estimate, and a gap whose estimate it raises is measured.
   spec by_rate = days - days_until_empty(opening, days, usual)
