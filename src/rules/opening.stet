@@ -20,13 +20,6 @@ spec fn is_in_order(spans: [Span]) -> Bool {
   every i in 0..spans.size, j in i + 1..spans.size { spans[i].last < spans[j].first }
 }
 
-proof fn Closed.comes_before(self, i: Int, j: Int) {
-  require 0 <= i < j < @spans.size
-  claim @spans[i].last < @spans[j].first
-
-  if i + 1 < j { @comes_before(i, j - 1) }
-}
-
 // The spans that have any of the days from `first` until the day before `end`.
 pub fn Closed.between(self, first: Int, end: Int) -> [Span] {
   claim every day in first..end { is_outside(day, result) == @was_open(day) }
@@ -36,9 +29,7 @@ pub fn Closed.between(self, first: Int, end: Int) -> [Span] {
 
   claim is_in_order(result)
 
-  prove every i in 0..@spans.size, j in i + 1..@spans.size { @spans[i].last < @spans[j].first } by {
-    @comes_before(i, j)
-  }
+  prove every i in 0..@spans.size, j in i + 1..@spans.size { @spans[i].last < @spans[j].first }
 
   later = @spans[@spans.partition_point(span => span.last < first)..]
   later[..later.partition_point(span => span.first < end)]
@@ -58,20 +49,16 @@ pub fn Closed.open_days(self, first: Int, end: Int) -> Size {
   spans = @between(first, end)
   var open = 0, next = first
   for at, span in spans {
-    invariant first <= next <= end
     invariant next == if at == 0 { first } else { min(spans[at - 1].last + 1, end) }
     invariant open == range_list(first, next).count(day => @was_open(day))
 
     (closes, reopens) = (max(span.first, first), min(span.last + 1, end))
-    prove every day in next..closes { is_outside(day, spans) }
-    prove every day in closes..reopens { not is_outside(day, spans) }
     proof @adds_open_days(first, next, closes)
     proof @adds_closed_days(first, closes, reopens)
     open += closes - next
     next = reopens
   }
 
-  prove every day in next..end { is_outside(day, spans) }
   proof @adds_open_days(first, next, end)
   open + end - next
 }
@@ -101,9 +88,7 @@ pub fn Closed.days_back(self, end: DayNumber, open_days: Size) -> Size {
 
   var first: Int = end, open = 0
   while open < open_days {
-    invariant first <= end and open <= open_days
     invariant open == range_list(first, end).count(day => @was_open(day))
-    invariant open < open_days or first == end or @was_open(first)
 
     first -= 1
     if @is_open_on(first) { open += 1 }
