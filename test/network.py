@@ -158,6 +158,10 @@ def check_largest_visit():
     assert report["total"]["taken"] == 1000 * 20 * most
     assert report["total"]["credit_cents"] == 1000 * 9131 * fee
     assert len(timed("showing it", lambda: call("GET", f"/visits/{last}"))["pockets"]) == 1000
+    shut = {"from": "2000-01-02", "through": "2000-12-31"}
+    closure = timed("closing its rack", lambda: add(f"/racks/{rack}/closures", **shut))
+    assert {each["empty_days"] for each in call("GET", f"/visits/{last}")["pockets"]} == {9131 - 365}
+    timed("taking that back", lambda: call("DELETE", f"/closures/{closure}"))
     statements = f"/clients/{client}/statements"
     period = {"from": start, "through": "2025-01-01"}
     first = timed("its statement", lambda: call("POST", statements, period))
