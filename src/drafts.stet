@@ -173,16 +173,11 @@ fn Records.due(self, plan: Plan, today: Date) -> List<Entry> {
   for brochure in @brochures.get(plan.client_id) else [] {
     editions = @histories.get(brochure.id) else []
     booked = @pockets[brochure.id]
+
+    // A first statement may begin years before any booking.
+    first_start = booked.map(pocket => pocket.booking.starts_on).min() else continue
     for at, period in plan.periods() {
-      // A first statement may begin years before any booking.
-      first_start = booked
-          .filter_map(pocket => if period.has_day_of(pocket.booking) {
-            pocket.booking.starts_on
-          } else {
-            none
-          })
-          .min()
-        else continue
+      if not booked.any(pocket => period.has_day_of(pocket.booking)) { continue }
       days = Period { ..period, from: max(period.from, first_start) }.span()
       availability = Availability(days, copy editions)
       for pocket in booked {

@@ -74,8 +74,7 @@ pub fn redo(edit tx: Tx, manager: Manager, rack_id: Int) {
 
 // What each of a booking's counts would have got, had these closures been recorded before them all.
 // An `early` estimate, by its visit's id, may have been made under rules that have since changed.
-// So it stands unless the closures reach its gap or its rate, and comes back once they no longer
-// do.
+// So it's only replaced for as long as the closures reach its gap or its rate.
 fn estimate_all(
   starts_on: Date,
   counts: [SavedCount],

@@ -192,11 +192,8 @@ fn close_month(manager: Manager, edit tx: Tx, prepared: Month) -> Closed {
   if count_issued(edit tx, manager) == prepared.issued_before {
     save_month(edit tx, manager, prepared)
   } else {
-    save_month(
-      edit tx,
-      manager,
-      draft_month(edit tx, manager, prepared.through, prepared.statements),
-    )
+    month = draft_month(edit tx, manager, prepared.through, prepared.statements)
+    save_month(edit tx, manager, month)
   }
 }
 

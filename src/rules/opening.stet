@@ -63,6 +63,7 @@ pub fn Closed.open_days(self, first: Int, end: Int) -> Size {
   open + end - next
 }
 
+// These two say how the count grows over a run of days that are all open, or all closed.
 proof fn Closed.adds_open_days(self, first: Int, from: Int, to: Int) {
   require first <= from <= to, every day in from..to { @was_open(day) }
   claim range_list(first, to).count(day => @was_open(day))
