@@ -34,7 +34,7 @@
 
 **Closures**
 - A day is closed if any of the rack's closures covers it, for every booking in the rack, including ones made later.
-- A closed day isn't paid for, so it earns no credit, in a statement or a report. A closure that's added or deleted late can change a past period's credit as well as its fee.
+- A closed day isn't paid for, so it earns no credit, in a statement or a report. A closure that's added or deleted late can change a past period's credit as well as its fee, on open days too, and either way.
 - A rack whose closures were saved before estimates allowed for them keeps its estimates, less the closed days, until one is next added or deleted.
 - An advertiser may list all of a rack's closures if they have any booking in it, even one that has ended or hasn't begun.
 

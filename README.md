@@ -119,22 +119,24 @@ When a pocket changes hands, count the old booking and fill the new one in the s
 - **Proved** means that a calculation follows the rule whenever it gives an answer, for the records that it's given. No proof covers SQL or a whole route. So for every rule below, loading the right records, saving the answer and putting it in a reply are only tested.
 - **Checked** means that Postgres refuses any commit that would break the rule, whichever route or program makes it. These rules are in src/database.stet.
 
-A *count* is what one visit recorded for one booking, and a *gap* is the days between two of its counts.
+A *count* is what one visit recorded for one booking, and a *gap* is the open days between two of its counts.
 
 **Removed copies aren't taken**
 - Proved: The copies taken are those left last time less those found, and never below zero. Copies thrown away or returned are neither taken nor left behind. What's left of each edition adds up to what's left in the pocket. A count is refused if it leaves out an edition that was left in the pocket.
-- Checked: A count is the sum of its editions' figures. It comes after the booking's last count, and its copies taken are what that one left less what's found. A count can't be edited, and only the last can be deleted.
+- Checked: A count is the sum of its editions' figures. It comes after the booking's last count, and its copies taken are what that one left less what's found. Nothing in a count but its estimate can be edited, and only the last can be deleted.
 - Only tested: That another booking's copies in the same pocket have to be counted too, that a second visit in a day can't add copies on top of them, and adding up a report.
 
 **Empty days**
 
 What's proved is that the estimate follows these rules. Nobody knows when a pocket really ran out.
-- Proved: A pocket that's found with copies had no empty days. One that was left empty and found empty was empty for the whole gap, and one that was left with copies never was.
+- Proved: A pocket that's found with copies had no empty days. One that was left empty and found empty was empty for the whole gap, and one that was left with copies never was, unless the gap has no days.
 - Proved: If its rate explains an empty pocket, it ran out just when the rate says. Otherwise it was empty for at most half of the gap.
 - Proved: If it ran out in the previous gap too, its empty days are that estimate or a third of the gap, rounded down, whichever is more. If the third is more, the gap counts toward the rate.
 - Proved: Finding a pocket empty never records a slower rate for that gap than the pocket already had.
+- Proved: Given a rack's closed days, the number of open days between two dates is right. A gap with none has no empty days and gives no rate.
+- Proved: A saved estimate reads back with the same number of empty days, which are the last open ones before the visit. No closed day is among a booking's empty days in a report.
 - Checked: A pocket that's found with copies had no empty days.
-- Only tested: How many days were empty when there's no rate, or it's too slow to explain an empty pocket. Whether the previous gap ran out, and averaging the gaps into a rate.
+- Only tested: How many days were empty when there's no rate, or it's too slow to explain an empty pocket. Whether the previous gap ran out, and averaging the gaps into a rate. That a visit's estimate is given its gap's open days, and working a rack's estimates out again when its closures change.
 
 **Credits**
 - Proved: A day earns a credit exactly when it's over, it was booked, the rack was open, the pocket counts as empty, and the day ended with a whole bundle in stock that wasn't withdrawn.
@@ -153,9 +155,9 @@ What's proved is that the estimate follows these rules. Nobody knows when a pock
 - Only tested: That what's due takes in every booking and every earlier period, and so that a late record gets its correction. Finding a period's gaps and closures, and putting the bookings' lines together in order. That a statement's credit matches the report's, the titles and locations, and that a draft is the same as what's issued.
 
 **Closed days aren't charged**
-- Proved: No closed day is in a booking's `booked_days`, fee or credit, and every other booked day that's over is charged. Closing more days never raises what's owed for a period.
+- Proved: No closed day is in a booking's `booked_days`, fee or credit, and every other booked day that's over is charged. For the same empty spells, closing more days never raises what's owed for a period. A closure can also shorten those spells, and so take back credit.
 - Checked: A closure doesn't end before it starts.
-- Only tested: Finding a rack's closed days from its closures. That the next statement takes back a day that was billed before it was closed, that a deleted closure leaves no trace in what's owed, and that a booking with no open day has no line.
+- Only tested: Finding a rack's closed days from its closures. That the next statement takes back a day that was billed before it was closed, that what's owed is the same whether a closure came before or after the visits, that a deleted closure leaves no trace in it, and that a booking with no open day has no line.
 
 **An issued statement never changes**
 - Checked: It and its lines can't be updated or deleted, and no line can be added to it.
@@ -168,8 +170,8 @@ What's proved is that the estimate follows these rules. Nobody knows when a pock
 **Packing lists**
 - Proved: A list has only whole bundles and no withdrawn edition, and the routes together get no more than is in stock. No route goes short while a bundle is left. What a route gets beyond its need is less than its largest bundle.
 - Proved: Each edition is used up before the next is started. Sharing out too few bundles leaves each route within one bundle of its exact share.
-- Proved: A pocket's need is just what will fill it, going by its usable copies and its rate.
-- Only tested: Which pockets and copies count toward a route's need, and that a closed rack's don't. That the oldest edition comes first, that every edition is shared out that way, and gathering the items and shortages into lists.
+- Proved: A pocket's need is just what will fill it, given its usable copies, its rate and a number of days.
+- Only tested: That those days are the open ones since its last count. Which pockets and copies count toward a route's need, and that a closed rack's don't. That the oldest edition comes first, that every edition is shared out that way, and gathering the items and shortages into lists.
 
 **Stock**
 - Proved: The calculation allows a change to an edition's stock exactly when the stock stays at zero or more, on that day and every later one.
@@ -188,14 +190,16 @@ What's proved is that the estimate follows these rules. Nobody knows when a pock
 Ids are given out in order, so the gaps in an advertiser's own show how many clients, brochures, editions, racks, closures and bookings others have.
 
 These tests cover what lies between the proofs:
-- src/history.tests records drawn histories, with late receipts, write-offs, withdrawals that are made and taken back, new bookings, moved ends, changed fees and capacities, undone visits, and closures that are added and deleted. The server has to accept just the steps that a day-by-day model does, and agree with it on the stock, reports for parts of the period, packing lists, reprint dates and forecasts. A second test there also deletes bookings, renames racks and issues statements in between. Each statement has to be the model's, and a client's together have to come to the fees less the report's credit.
+- src/history.tests records drawn histories, with late receipts, write-offs, withdrawals that are made and taken back, new bookings, moved ends, changed fees and capacities, undone visits, and closures that are added and deleted. The server has to accept just the steps that a day-by-day model does, and agree with it on the stock, each visit's empty days, reports for parts of the period, packing lists, reprint dates and forecasts. A second test there also deletes bookings, renames racks and issues statements in between. Each statement has to be the model's, and a client's together have to come to the fees less the report's credit.
+- src/closures.tests gives three pockets the same drawn counts. One's closures come first, one's come late or are deleted, and the third has the closed days cut out of its calendar. Their empty days, rates, needs, reprint dates and bills have to be the same.
+- src/upgrades.tests adds and deletes closures on counts that earlier releases saved.
 - src/renewals.tests gives two pockets the same drawn visits, and renews one of them at random. Their copies taken, empty days and rates have to stay the same.
 - src/removals.tests has a worker forget editions and bookings at random, and come twice in a day, as pockets change hands. The reports have to show just what the public took.
 - src/database.tests tries to break each of the database's rules above, by plain SQL.
 - src/access.tests sends generated requests to every route, including any that's added later, and fails on a 500. A request that broke one of the rules across rows would get one.
 - test/network.py runs the built program against a simulated public, and holds the reports and statements to what really happened, apart from the third of a gap that's guessed when a pocket keeps running out.
 - test/billing.py bills small networks with 26 years of visits, statements and bookings, by each route, while workers record visits. slow/long_history.py does that for the histories below.
-- slow/three_years.py closes three years of months for 12,000 pockets, and then corrects every line, and closes every rack for three winters. It takes two minutes, so `stet test` doesn't run it, and its top says how to.
+- slow/three_years.py closes three years of months for 12,000 pockets, and then corrects every line, and closes every rack for three winters and takes that back. The scripts in slow/ take minutes, so `stet test` doesn't run them, and each one's top says how to.
 
 With 800 racks, 12,000 pockets and three years of visits, the packing lists took half a second. A client's report took about 35 ms for each brochure with 40 pockets, so a second for 30 of them. With 800 racks and eight workers at once, it records about 50 visits of 15 pockets a second. The database's rules take about a third of that time.
 
@@ -206,4 +210,8 @@ Month end checks every earlier statement again, so it slows as they pile up. The
 | Ten years, with one booking in each pocket and 20 clients: 3.1 million counts and 1.4 million statement lines | 11 s |
 | Five years, with a new booking in each pocket every 30 days and 30 clients: 732,000 bookings | 25 s |
 
-Eight workers' visits all succeeded while those ran.
+Eight workers' visits all succeeded while those ran. After three years with 100 clients it took 2.5 s, and 8 s when it had to correct every line.
+
+Saving a very large number of corrections can still get visits a 503, because Postgres keeps their locks until that's done, up to its `max_pred_locks_per_transaction`. With eight workers, 156,000 lines were saved with no failure, and 444,000 weren't. So run a month end that corrects years of every booking when nobody is recording visits.
+
+Adding or deleting a closure took a tenth of a second for a rack of 15 pockets with ten years of visits, and 4 s for one of 1,000.
