@@ -212,6 +212,6 @@ Month end checks every earlier statement again, so it slows as they pile up. The
 
 Eight workers' visits all succeeded while those ran. After three years with 100 clients it took 2.5 s, and 8 s when it had to correct every line.
 
-Saving a very large number of corrections can still get visits a 503, because Postgres keeps their locks until that's done, up to its `max_pred_locks_per_transaction`. With eight workers, 156,000 lines were saved with no failure, and 444,000 weren't. So run a month end that corrects years of every booking when nobody is recording visits.
+Saving a very large number of corrections can still get visits a 503, because Postgres keeps their locks until that's done, up to its `max_pred_locks_per_transaction`. With eight workers, 144,000 lines were saved with no failure, and 432,000 weren't. So run a month end that corrects years of every booking when nobody is recording visits.
 
 Adding or deleting a closure took a tenth of a second for a rack of 15 pockets with ten years of visits, and 4 s for one of 1,000.
