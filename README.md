@@ -207,8 +207,8 @@ Month end checks every earlier statement again, so it slows as they pile up. The
 
 | History | Month end |
 |-|-|
-| Ten years, with one booking in each pocket and 20 clients: 3.1 million counts and 1.4 million statement lines | 11 s |
-| Five years, with a new booking in each pocket every 30 days and 30 clients: 732,000 bookings | 25 s |
+| Ten years, with one booking in each pocket and 20 clients: 3.1 million counts and 1.4 million statement lines | 10 to 15 s |
+| Five years, with a new booking in each pocket every 30 days and 30 clients: 732,000 bookings | 25 to 55 s |
 
 Eight workers' visits all succeeded while those ran. After three years with 100 clients it took 2.5 s, and 8 s when it had to correct every line.
 

@@ -7,7 +7,8 @@ Run it on an empty database, after `stet build`:
 
     DATA=$(mktemp -d) PROGRAM=$PWD/tmp/main PORT=8099 kit/bin/with-database slow/long_history.py
 """
-import os, sys, threading
+import os, sys, time
+from concurrent.futures import ThreadPoolExecutor
 
 sys.path.insert(0, os.path.join(os.path.dirname(os.path.abspath(__file__)), "..", "test"))
 from history import FEE, History, new_server
@@ -29,19 +30,20 @@ def check_one_large_client():
         timed(f"filling {history}", history.fill)
         history.bill_through(118)
 
-        def issue(client, **days):
-            local.connection.close()
+        def issue(client, after=0, **days):
+            time.sleep(after)
             return call("POST", f"/clients/{client}/statements", days)
 
+        local.connection.close()  # It has been idle, and opens again when it's next used.
         statement = history.while_workers_record(
             lambda: timed("one statement", lambda: issue(1, through=history.last_day(119))))
         assert statement["total_cents"] == history.pockets * FEE * history.stocked_days(119, 119)
 
         other = call("POST", "/clients", dict(name="New"))["id"]
         days = {"from": history.date(0), "through": history.date(0)}
-        threading.Timer(2, issue, [other], days).start()
+        meanwhile = ThreadPoolExecutor(1).submit(issue, other, after=2, **days)
         history.while_workers_record(lambda: history.check_month(120))
-        assert len(call("GET", f"/clients/{other}/statements")["items"]) == 1
+        assert meanwhile.result()["number"] == 1
 
 
 check(History(months=60, clients=30, booking_days=30), first_month=60)
