@@ -1,8 +1,5 @@
 # Notes
 
-## Open questions about the spec
-- Should a gap with no open day interrupt a run of empty visits? The ticket only says that it has no empty days and gives no rate. So it's still the next gap's "previous gap", and it ran out if it was left with copies and found with none.
-
 ## Rules that must always hold
 1. Copies that a worker throws away or pulls out, as when they're withdrawn, are never counted as taken by the public.
 2. I'm credited for an empty day only if I paid for that day and the network had my brochure to deliver. Each such day earns the fee that held on that day, once.
@@ -44,7 +41,7 @@
 - A count has to list each edition that was last left in the pocket, even if none was found. If another booking's copies were left there, as when a pocket changes hands, the visit has to count that booking too, unless it has a count on that day or later.
 - A visit that adds copies to a pocket gets 409 `copies_left` if another booking's latest count, by a different visit that day, left copies there. It names the visit to undo and record again with both bookings. One visit that counts both may leave the old copies.
 - A worker who finds more than was left is believed, without limit. Nothing counts as taken, no day counts as empty, and the rate doesn't change. A pocket may be filled past its capacity.
-- A pocket ran out in a gap if it was left with copies and found with none. If it also ran out in that booking's previous gap, at least a third of this gap's open days, rounded down, are empty. A larger estimate stands. A gap whose estimate this raises counts toward the rate, with its other open days as stocked.
+- A pocket ran out in a gap if it was left with copies and found with none. If it also ran out in that booking's previous gap, at least a third of this gap's open days, rounded down, are empty. A larger estimate stands. A gap whose estimate this raises counts toward the rate, with its other open days as stocked. A gap with no open day is still the next gap's previous gap.
 - An estimate that was made under older rules stands, and its gap can be the previous one. Today's rules replace it only for as long as a closure falls in its gap or changes the rate that it starts from.
 - A pocket that holds only a withdrawn edition isn't empty, and what the public takes from it counts as taken. Copies that a worker pulls out never do.
 - A visit is refused if it delivers copies that weren't in stock, on its day or on a later one.
