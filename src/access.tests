@@ -14,17 +14,16 @@ fn set_up_customer(name: Str) -> Customer {
   edition = scenes.add_edition(brochure, "{name}'s first")
 
   // A page's cursor is made from a day. If two customers shared one, it would look like a leak.
-  day = client.zero_pad(2)
-  scenes.receive(edition, "2027-01-{day}", 500)
+  scenes.receive(edition, -60 + client, 500)
   spot = scenes.add_spot(brochure, "{name}'s hotel")
-  spot.record("2027-02-{day}", [Line { edition_id: edition, found: 0, added: 50 }])
+  spot.record(-29 + client, [Line { edition_id: edition, found: 0, added: 50 }])
 
   expect scenes.set_fee(spot.booking, from: -50 + client, cents: 40).status() == 204
   _ = scenes.close_rack(spot.rack, from: -45 + client, through: -35 + client)
 
   // Generated requests start from these. This visit is undone, so that it works if it's sent again.
   line = Line { edition_id: edition, found: 20, thrown_away: 1, returned: 1, added: 1 }
-  visit = spot.visit("2027-02-{client + 10}", [line]).int_at("id")
+  visit = spot.visit(-19 + client, [line]).int_at("id")
   expect admin().delete("/visits/{visit}").status() == 204
 
   advertiser = add_advertiser(name, client)
@@ -73,7 +72,7 @@ fn moves_since_set_up() -> List<Text> {
     select move from edition_count,
       lateral (values ('added', added), ('returned', returned), ('thrown_away', thrown_away))
         moves (move, copies)
-    where copies > 0 and day > '2027-02-10'
+    where copies > 0 and day > {scenes.in_days(-19)}
     """)
     .filter_map(row => row[0])
 }

@@ -2,8 +2,8 @@ import keys
 import tasks
 import server/scenarios { Reply }
 import ./scenes {
-  add_advertiser, add_brochure, add_client, add_employee, add_rack, add_route, admin, in_days,
-  move_end, set_fee, set_up_ferry, with_server,
+  add_advertiser, add_brochure, add_client, add_employee, add_rack, add_route, admin, move_end,
+  set_fee, set_up_ferry, with_server,
 }
 
 with scenarios, Keys, KeyChecks = scenes.test_keys()
@@ -14,34 +14,30 @@ fn set_up() {
   _ = add_rack(add_route("Coast"), "Grand Hotel")
 }
 
-fn try_booking(brochure_id: Int, pocket: Int, starts_on: Str) -> Reply {
-  admin().post("/bookings", scenes.booking_body(brochure_id, 1, pocket, starts_on))
-}
-
-fn end_on(id: Int, day: Str) -> Int {
-  admin().put("/bookings/{id}/end", json.object().put("ends_on", day).finish()).status()
+fn try_booking(brochure_id: Int, pocket: Int, from: Int) -> Reply {
+  admin().post("/bookings", scenes.booking_body(brochure_id, 1, pocket, from))
 }
 
 test "a pocket has one booking on any day" {
   with_server(() => {
     set_up()
-    first = try_booking(1, 7, "2027-01-01").int_at("id")
-    expect try_booking(2, 7, "2030-01-01").status() == 409
-    expect try_booking(2, 8, "2027-01-01").status() == 201
+    first = try_booking(1, 7, -100).int_at("id")
+    expect try_booking(2, 7, 1000).status() == 409
+    expect try_booking(2, 8, -100).status() == 201
 
-    expect end_on(first, "2026-12-31") == 400 and end_on(first, "2027-01-31") == 204
-    expect try_booking(2, 7, "2027-01-31").status() == 409
-    second = try_booking(2, 7, "2027-02-01").int_at("id")
-    expect end_on(first, "2027-02-01") == 409
+    expect move_end(first, -101).status() == 400 and move_end(first, -70).status() == 204
+    expect try_booking(2, 7, -70).status() == 409
+    second = try_booking(2, 7, -69).int_at("id")
+    expect move_end(first, -69).status() == 409
     expect admin().delete("/bookings/{second}").status() == 204
-    expect end_on(first, "9999-12-31") == 204
+    expect move_end(first, scenes.last_day).status() == 204
   })
 }
 
 test "when two clients are booked into a pocket at once, only one gets it" {
   with_server(() => {
     set_up()
-    statuses = tasks.map_index(2, i => try_booking(i + 1, 7, "2027-01-01").status())
+    statuses = tasks.map_index(2, i => try_booking(i + 1, 7, -100).status())
     expect statuses.sorted() == [201, 409]
   })
 }
@@ -49,7 +45,7 @@ test "when two clients are booked into a pocket at once, only one gets it" {
 test "only a manager and the client see what the client pays" {
   with_server(() => {
     set_up()
-    for id in [1, 2] { _ = try_booking(id, id, "2027-01-01") }
+    for id in [1, 2] { _ = try_booking(id, id, -100) }
     zoe = add_advertiser("zoe", 1)
     for reader in [admin(), copy zoe] {
       seen = reader.get("/clients/1/bookings")
@@ -73,11 +69,11 @@ test "a fee holds from its day until the next change, and a second for that day 
     }
 
     expect ferry.totals() == [0, 10, 10, 260]
-    expect ferry.totals("?from={in_days(-5)}&to={in_days(-3)}") == [0, 3, 3, 110]
+    expect ferry.totals(scenes.period(from: -5, to: -3)) == [0, 3, 3, 110]
     listed = admin().get("/clients/1/bookings")
     expect listed.int_at("items.0.daily_fee_cents") == 30
     expect listed.json_at("items.0.fee_changes")
-      == `[{"from":"2027-02-25","daily_fee_cents":40},{"from":"2027-02-27","daily_fee_cents":0}]`
+      == "[{scenes.fee_body(from: -4, cents: 40)},{scenes.fee_body(from: -2, cents: 0)}]"
     expect admin().delete("/bookings/{id}").status() == 204
   })
 }
@@ -135,7 +131,7 @@ test "only a manager changes a fee or a capacity" {
       add_employee("wanda", "warehouse"),
       add_advertiser("fay", ferry.client),
     ] {
-      fee = `{"from":"2027-01-01","daily_fee_cents":40}`
+      fee = scenes.fee_body(from: -100, cents: 40)
       expect caller.post("/bookings/{id}/fees", fee).status() == 403
       expect caller.put("/bookings/{id}/capacity", `{"capacity":50}`).status() == 403
     }

@@ -1,8 +1,10 @@
 import keys
 import server/scenarios
-import ./scenes { add_advertiser, add_client, add_employee, admin, with_server }
+import ./scenes { add_advertiser, add_client, add_employee, admin, in_days, with_server }
 
 with scenarios, Keys, KeyChecks = scenes.test_keys()
+
+fn dated(day: Int) -> Text { json.object().put("day", in_days(day)).finish() }
 
 test "the warehouse records an edition, and withdraws it once" {
   with_server(() => {
@@ -16,11 +18,11 @@ test "the warehouse records an edition, and withdraws it once" {
 
     withdrawal = "/editions/{id}/withdrawal"
     expect wes.post(withdrawal, `{}`).status() == 403
-    expect wanda.post(withdrawal, `{"day":"2027-03-02"}`).text_at("code") == "future_day"
+    expect wanda.post(withdrawal, dated(1)).text_at("code") == "future_day"
     expect wanda.post(withdrawal, `{"day":"0227-03-01"}`).status() == 400
     expect wanda.post(withdrawal, `{}`).status() == 204
-    expect wanda.post(withdrawal, `{"day":"2027-02-01"}`).text_at("code") == "withdrawn"
-    expect wes.get(path).text_at("items.0.withdrawn_on") == "2027-03-01"
+    expect wanda.post(withdrawal, dated(-28)).text_at("code") == "withdrawn"
+    expect wes.get(path).text_at("items.0.withdrawn_on") == "{in_days(0)}"
   })
 }
 
@@ -37,12 +39,13 @@ test "an advertiser sees only their own brochures and editions" {
   })
 }
 
-// It's 09:00 on the first in UTC.
+// It's 09:00 today in UTC.
 test "today is the date in the network's time zone" {
   with_server(settings: ["TIME_ZONE=Pacific/Honolulu"], () => {
     map = scenes.add_brochure(add_client("Zoo"), "Zoo map")
     expect admin().post("/editions/{scenes.add_edition(map, "Spring")}/withdrawal", `{}`).status()
       == 204
-    expect admin().get("/brochures/{map}/editions").text_at("items.0.withdrawn_on") == "2027-02-28"
+    expect admin().get("/brochures/{map}/editions").text_at("items.0.withdrawn_on")
+      == "{in_days(-1)}"
   })
 }

@@ -1,4 +1,3 @@
-// Days are counted from today.
 import keys
 import random
 import sim
@@ -16,9 +15,9 @@ test "a closure needs both of its days, in order, and a rack" {
     path = "/racks/{scenes.set_up_ferry().rack}/closures"
     expect admin().post(path, closure_body(from: -5, through: -6)).status() == 400
     for body in [
-      `{"from":"2027-02-24"}`,
-      `{"through":"2027-02-24"}`,
-      `{"from":"1999-12-31","through":"2027-02-24"}`,
+      json.object().put("from", in_days(-5)).finish(),
+      json.object().put("through", in_days(-5)).finish(),
+      json.object().put("from", "1999-12-31").put("through", in_days(-5)).finish(),
     ] {
       expect admin().post(path, body).status() == 400
     }
@@ -27,6 +26,11 @@ test "a closure needs both of its days, in order, and a rack" {
     expect admin().post("/racks/9/closures", closure_body(from: -5, through: -5)).status() == 404
     expect admin().get("/racks/9/closures").status() == 404
   })
+}
+
+// The items of a list that has just this closure.
+fn listing_of(id: Int, from: Int, through: Int) -> Text {
+  "[\{\"id\":{id},\"from\":\"{in_days(from)}\",\"through\":\"{in_days(through)}\"}]"
 }
 
 test "employees and the rack's advertisers list a closure, and only a manager adds or deletes one" {
@@ -40,8 +44,7 @@ test "employees and the rack's advertisers list a closure, and only a manager ad
       add_employee("wanda", "warehouse"),
       add_advertiser("fay", ferry.client),
     ] {
-      expect caller.get(path).json_at("items")
-        == `[{"id":1,"from":"2027-02-24","through":"2027-02-24"}]`
+      expect caller.get(path).json_at("items") == listing_of(id: 1, from: -5, through: -5)
       expect caller.post(path, body).status() == 403
       expect caller.delete("/closures/{id}").status() == 403
     }
@@ -67,7 +70,7 @@ test "a rack's closures may overlap, and are listed by id in pages" {
     first = admin().get("{path}?limit=2")
     expect [0, 1].map(at => first.int_at("items.{at}.id")) == [2, 3]
     expect admin().get("{path}?after={first.text_at("next")}").json_at("items")
-      == `[{"id":4,"from":"2027-03-06","through":"2027-03-10"}]`
+      == listing_of(id: 4, from: 5, through: 9)
   })
 }
 
@@ -76,14 +79,14 @@ test "a rack's closures may overlap, and are listed by id in pages" {
 // The pocket was filled on day -100.
 fn fill_hotel(copies: Int = 2000) -> (Ferry, Spot) {
   ferry = scenes.set_up_ferry("Grand Hotel", has_copies: false)
-  scenes.receive(ferry.edition, "{in_days(-100)}", copies)
+  scenes.receive(ferry.edition, -100, copies)
   spot = ferry.book()
   _ = ferry.fill(spot, -100)
   (ferry, spot)
 }
 
 fn Ferry.find(self, spot: Spot, day: Int, found: Copies) -> Reply {
-  spot.visit("{in_days(day)}", [Line { edition_id: @edition, found }])
+  spot.visit(day, [Line { edition_id: @edition, found }])
 }
 
 fn bundles_for(day: Int) -> Int {
@@ -193,7 +196,7 @@ test "closed days are as if they never happened, whenever they're recorded" (see
     closures = List.filled_by(3, _ => draw_closure(edit rng))
     (early, late, twin) = (scenes.set_up_ferry(), scenes.set_up_ferry(), scenes.set_up_ferry())
     spots = [early.book(), late.book(), twin.book(from: -open_days_since(-100, closures))]
-    for ferry in [early, late, twin] { scenes.receive(ferry.edition, "{in_days(-100)}", 10_000) }
+    for ferry in [early, late, twin] { scenes.receive(ferry.edition, -100, 10_000) }
     for closed in closures { _ = close_rack(early.rack, closed.from, closed.through) }
     slip = draw_closure(edit rng)
     mistake = close_rack(late.rack, slip.from, slip.through)

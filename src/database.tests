@@ -4,7 +4,7 @@ import sql
 import server/scenarios
 import server/test_db
 import ./rules/pickup { Line }
-import ./scenes { set_up_zoo, with_server }
+import ./scenes { in_days, set_up_zoo, with_server }
 
 with scenarios, Keys, KeyChecks = scenes.test_keys()
 
@@ -26,13 +26,13 @@ fn breaks(rule: Str, statement: Sql) -> Bool { outcome([statement]).contains(rul
 // The hotel's pocket is booking 1. It was left with 100 copies, and then with 40.
 fn count_twice() {
   zoo = set_up_zoo(copies: 1000)
-  zoo.hotel.record("2027-01-01", [zoo.line(found: 0, added: 100)])
-  zoo.hotel.record("2027-01-11", [Line { ..zoo.line(found: 50), thrown_away: 4, returned: 6 }])
+  zoo.hotel.record(-100, [zoo.line(found: 0, added: 100)])
+  zoo.hotel.record(-90, [Line { ..zoo.line(found: 50), thrown_away: 4, returned: 6 }])
 }
 
 // A count of that pocket, in which nothing is added or removed.
 data Forged {
-  day: Text = "2027-01-21",
+  day: Int = -80,
   found: Int = 30,
   taken: Int = 10,
   left_behind: Int = 30,
@@ -41,12 +41,12 @@ data Forged {
 
 fn Forged.outcome(self) -> Text {
   outcome([
-    "insert into visit values (99, 1, {@day}::text::date, 1)",
+    "insert into visit values (99, 1, {in_days(@day)}, 1)",
     """
       insert into pocket_count values
-        (1, {@day}::text::date, 99, {@found}, 0, 0, 0, {@left_behind}, {@taken}, {@empty_days}, null)
+        (1, {in_days(@day)}, 99, {@found}, 0, 0, 0, {@left_behind}, {@taken}, {@empty_days}, null)
       """,
-    "insert into edition_count values (1, {@day}::text::date, 1, {@found}, 0, 0, 0)",
+    "insert into edition_count values (1, {in_days(@day)}, 1, {@found}, 0, 0, 0)",
   ])
 }
 
@@ -57,10 +57,10 @@ test "a count can't be saved unless it follows from the one before it" {
       (Forged { taken: 14 }, "count_starts_from_the_last"),  // with the 4 that were thrown away
       (Forged { taken: 16 }, "count_starts_from_the_last"),  // with the 6 that were returned
       (Forged { taken: 9 }, "count_starts_from_the_last"),
-      (Forged { day: "2027-01-05", taken: 70 }, "count_starts_from_the_last"),
+      (Forged { day: -96, taken: 70 }, "count_starts_from_the_last"),
       (Forged { left_behind: 31 }, "leaves_what_was_not_removed"),
       (Forged { empty_days: 1 }, "empty_only_if_found_empty"),
-      (Forged { day: "2027-01-11" }, "pocket_count_pkey"),
+      (Forged { day: -90 }, "pocket_count_pkey"),
     ] {
       expect forged.outcome().contains(rule)
     }
@@ -103,14 +103,14 @@ test "only a saved count's estimate can be changed" {
 test "no write leaves the stock below zero on any day" {
   with_server(() => {
     count_twice()
-    scenes.receive(1, "2027-02-01", 500)
+    scenes.receive(1, -69, 500)
     rule = "stock_is_never_below_zero"
-    expect breaks(rule, "insert into stock_day values (1, '2026-12-31', 0, 1, 0, 0)")
-    expect breaks(rule, "insert into stock_day values (1, '2027-01-05', 0, 901, 0, 0)")
-    expect breaks(rule, "update stock_day set received = 99 where day = '2027-01-01'")
-    expect outcome(["insert into stock_day values (1, '2027-01-05', 0, 900, 0, 0)"]) == "saved"
-    expect outcome(["insert into stock_day values (1, '2027-02-02', 0, 7, 0, 0)"]) == "saved"
-    expect breaks(rule, "delete from stock_day where day = '2027-02-01'")
+    expect breaks(rule, "insert into stock_day values (1, {in_days(-101)}, 0, 1, 0, 0)")
+    expect breaks(rule, "insert into stock_day values (1, {in_days(-96)}, 0, 901, 0, 0)")
+    expect breaks(rule, "update stock_day set received = 99 where day = {in_days(-100)}")
+    expect outcome(["insert into stock_day values (1, {in_days(-96)}, 0, 900, 0, 0)"]) == "saved"
+    expect outcome(["insert into stock_day values (1, {in_days(-68)}, 0, 7, 0, 0)"]) == "saved"
+    expect breaks(rule, "delete from stock_day where day = {in_days(-69)}")
   })
 }
 
@@ -120,9 +120,9 @@ test "the stock's deliveries and returns are exactly those of the saved visits" 
     rule = "stock_moves_as_visits_say"
     expect breaks(rule, "update stock_day set delivered = 2 * delivered")
     expect breaks(rule, "update stock_day set returned = 0")
-    expect breaks(rule, "insert into stock_day values (1, '2027-02-01', 0, 0, 0, 1)")
+    expect breaks(rule, "insert into stock_day values (1, {in_days(-69)}, 0, 0, 0, 1)")
     expect breaks(rule, "delete from visit where id = 2")
-    expect breaks("visits_move_the_stock", "delete from stock_day where day = '2027-01-11'")
+    expect breaks("visits_move_the_stock", "delete from stock_day where day = {in_days(-90)}")
     expect outcome(["delete from visit where id = 2", "update stock_day set returned = 0"])
       == "saved"
   })
@@ -147,15 +147,15 @@ test "no write moves a booking's start" {
   })
 }
 
-// Statement 1 is for January, with a line for each of the two bookings.
-fn bill_january() {
+// Statement 1 is for days -100 through -70, with a line for each of the two bookings.
+fn bill_first_month() {
   count_twice()
-  expect scenes.issue(1, through: -29, from: -59).int_at("lines.size") == 2
+  expect scenes.issue(1, through: -70, from: -100).int_at("lines.size") == 2
 }
 
 test "no write changes or removes an issued statement" {
   with_server(() => {
-    bill_january()
+    bill_first_month()
     expect breaks("statement_is_final", "update statement set issued_on = issued_on + 1")
     expect breaks("statement_line_is_final", "update statement_line set location = 'Ritz'")
     expect breaks("statement_line_is_kept", "delete from statement_line where booking_id = 2")
@@ -164,7 +164,7 @@ test "no write changes or removes an issued statement" {
       "insert into statement_line values (1, 1, 1, 3, 'Zoo map', 'Ritz', 1, 1, 0, 0, 0)",
     )
 
-    expect scenes.issue(scenes.add_client("Museum"), through: -29, from: -59).status() == 201
+    expect scenes.issue(scenes.add_client("Museum"), through: -70, from: -100).status() == 201
     expect breaks("statement_is_kept", "delete from statement where client_id = 2")
 
     // This refusal doesn't name a rule.
@@ -173,29 +173,24 @@ test "no write changes or removes an issued statement" {
   })
 }
 
-fn forge_statement(number: Int, from: Str, total: Int = 0) -> Text {
+fn forge_statement(number: Int, from: Int, total: Int = 0) -> Text {
   outcome([
     """
       insert into statement
-      values (1, {number}, '2027-03-01', {from}::text::date, '2027-02-28', 0, {total})
+      values (1, {number}, {in_days(0)}, {in_days(from)}, {in_days(-1)}, 0, {total})
       """,
   ])
 }
 
 test "a statement can't be saved unless it follows the last and adds up" {
   with_server(() => {
-    bill_january()
-    for (number, from) in [
-      (2, "2027-01-31"),
-      (2, "2027-02-02"),
-      (3, "2027-02-01"),
-      (0, "2026-01-01"),
-    ] {
+    bill_first_month()
+    for (number, from) in [(2, -70), (2, -68), (3, -69), (0, -400)] {
       expect forge_statement(number, from).contains("statement_follows_the_last")
     }
 
-    expect forge_statement(1, "2027-02-01").contains("statement_pkey")
-    expect forge_statement(2, "2027-02-01", total: 1).contains("statement_is_the_sum_of_its_lines")
-    expect forge_statement(2, "2027-02-01") == "saved"
+    expect forge_statement(1, -69).contains("statement_pkey")
+    expect forge_statement(2, -69, total: 1).contains("statement_is_the_sum_of_its_lines")
+    expect forge_statement(2, -69) == "saved"
   })
 }

@@ -11,9 +11,8 @@ import ./scenes { admin, with_server }
 
 with scenarios, Keys, KeyChecks = scenes.test_keys()
 
-fn date(day: Int) -> Date {
-  Date { year: 2026, month: 12, day: 1 }.plus_days(day) else panic("it's within a few years")
-}
+// The model numbers its days from the start of its history, and not from today.
+fn date(day: Int) -> Date { scenes.in_days(day - today) }
 
 // ## The network
 
@@ -95,7 +94,7 @@ fn set_up() -> Network {
   for booking in bookings { expect try_booking(booking).int_at("id") == booking.id }
   for edition in editions {
     _ = scenes.add_edition(edition.brochure, "Edition {edition.id}", edition.bundle_size)
-    scenes.receive(edition.id, "{date(0)}", 40)
+    scenes.receive(edition.id, -today, 40)
     network.batches.push(Batch { edition: edition.id, day: 0, received: 40 })
   }
 

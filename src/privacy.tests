@@ -5,7 +5,7 @@ import keys
 import server/scenarios { Reply, anonymous }
 import server/two_worlds
 import ./rules/pickup { Copies, Line }
-import ./scenes { Spot, Zoo, add, add_advertiser, admin, with_server }
+import ./scenes { Spot, Zoo, add, add_advertiser, admin, in_days, with_server }
 
 with scenarios, Keys, KeyChecks = scenes.test_keys()
 
@@ -15,7 +15,7 @@ data Affairs {
   found: Copies = 40,
   thrown_away: Copies = 0,
   is_withdrawn: Bool = false,
-  ends_on: Text = "2027-12-31",
+  ends_on: Int = 300,
 }
 
 fn count_of(booking: Int, line: Line) -> Text {
@@ -25,39 +25,43 @@ fn count_of(booking: Int, line: Line) -> Text {
 // The same visits count both clients' pockets. The Zoo's is measured, and then found empty.
 fn share_rack(zoo: Zoo, brochure: Int, affairs: Affairs) -> Reply {
   edition = scenes.add_edition(brochure, "Spring")
-  scenes.receive(edition, "2027-01-01", affairs.copies)
+  scenes.receive(edition, -100, affairs.copies)
   terms = json.object()
     .put("brochure_id", brochure)
     .put("rack_id", zoo.hotel.rack)
     .put("pocket", 2)
     .put("capacity", 100)
     .put("daily_fee_cents", affairs.fee)
-    .put("starts_on", "2027-01-01")
-    .put("ends_on", affairs.ends_on)
+    .put("starts_on", in_days(-100))
+    .put("ends_on", in_days(affairs.ends_on))
   booking = add(admin(), "/bookings", terms.finish())
-  expect scenes.set_fee(booking, from: -40, cents: affairs.fee + 1).status() == 204
+  expect scenes.set_fee(booking, from: -81, cents: affairs.fee + 1).status() == 204
 
   (found, thrown_away) = (affairs.found, affairs.thrown_away)
   for (day, ours, theirs) in [
-    ("2027-01-03", zoo.line(0, added: 100), Line { edition_id: edition, found: 0, added: 100 }),
-    ("2027-01-13", zoo.line(50), Line { edition_id: edition, found, thrown_away }),
-    ("2027-02-10", zoo.line(0, added: 20), Line { edition_id: edition, found: 0 }),
+    (-98, zoo.line(0, added: 100), Line { edition_id: edition, found: 0, added: 100 }),
+    (-88, zoo.line(50), Line { edition_id: edition, found, thrown_away }),
+    (-60, zoo.line(0, added: 20), Line { edition_id: edition, found: 0 }),
   ] {
     pockets = "[{count_of(booking, theirs)},{count_of(zoo.hotel.booking, ours)}]"
-    _ = add(admin(), "/racks/{zoo.hotel.rack}/visits", "\{\"day\":\"{day}\",\"pockets\":{pockets}}")
+    _ = add(
+      admin(),
+      "/racks/{zoo.hotel.rack}/visits",
+      "\{\"day\":\"{in_days(day)}\",\"pockets\":{pockets}}",
+    )
   }
 
-  if affairs.is_withdrawn { scenes.withdraw(edition, "2027-01-20") }
+  if affairs.is_withdrawn { scenes.withdraw(edition, -81) }
   for client in [2, 1] {
-    expect scenes.issue(client, through: -1, from: -59).status() == 201
+    expect scenes.issue(client, through: -1, from: -100).status() == 201
   }
 
   admin().get("/clients/2/report")
 }
 
 const reads: List<Text> = [
-  "/clients/1/report?from=2027-01-10&to=2027-01-31",
-  "/clients/2/report?from=2027-01-10&to=2027-01-31",
+  "/clients/1/report{scenes.period(from: -91, to: -70)}",
+  "/clients/2/report{scenes.period(from: -91, to: -70)}",
   "/clients/1/bookings?limit=1",
   "/clients/1/statements/1",
   "/clients/2/statements/1",
@@ -69,7 +73,7 @@ test "an advertiser's replies are the same whatever another client's stock, fees
   set_time_limit(120s)
   other = each(
     Affairs { copies: 100, fee: 9000, found: 0 },
-    Affairs { found: 99, thrown_away: 7, is_withdrawn: true, ends_on: "2027-01-31" },
+    Affairs { found: 99, thrown_away: 7, is_withdrawn: true, ends_on: -70 },
   )
 
   two_worlds.run(
@@ -105,10 +109,10 @@ test "an advertiser can't tell whether another client is in their rack at all" {
         () => {
           brochure = scenes.add_brochure(museum, "Museum guide")
           edition = scenes.add_edition(brochure, "Spring")
-          scenes.receive(edition, "2027-01-01", 500)
-          terms = scenes.booking_body(brochure, zoo.hotel.rack, 2, "2027-01-01")
+          scenes.receive(edition, -100, 500)
+          terms = scenes.booking_body(brochure, zoo.hotel.rack, 2, -100)
           spot = Spot { ..zoo.hotel, booking: add(admin(), "/bookings", terms) }
-          spot.visit("2027-02-25", [Line { edition_id: edition, found: 0, added: 100 }])
+          spot.visit(-4, [Line { edition_id: edition, found: 0, added: 100 }])
         },
       )
 

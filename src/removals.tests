@@ -10,19 +10,17 @@ import ./scenes { admin, with_server }
 
 with scenarios, Keys, KeyChecks = scenes.test_keys()
 
-// Days are those of January. Each client has one brochure, whose id is the same as theirs.
+// Each client has one brochure, whose id is the same as theirs.
 data Booking { id: Int, client: Int, pocket: Int, first: Int, last: Int }
 
 // One pocket changes hands and comes back, and the other has a saved renewal.
 const bookings: List<Booking> = [
-  Booking { id: 1, client: 1, pocket: 1, first: 1, last: 4 },
-  Booking { id: 2, client: 2, pocket: 1, first: 5, last: 8 },
-  Booking { id: 3, client: 1, pocket: 1, first: 9, last: 12 },
-  Booking { id: 4, client: 2, pocket: 2, first: 1, last: 6 },
-  Booking { id: 5, client: 2, pocket: 2, first: 7, last: 12 },
+  Booking { id: 1, client: 1, pocket: 1, first: -12, last: -9 },
+  Booking { id: 2, client: 2, pocket: 1, first: -8, last: -5 },
+  Booking { id: 3, client: 1, pocket: 1, first: -4, last: -1 },
+  Booking { id: 4, client: 2, pocket: 2, first: -12, last: -7 },
+  Booking { id: 5, client: 2, pocket: 2, first: -6, last: -1 },
 ]
-
-fn date(day: Int) -> Text { "2027-01-{day.zero_pad(2)}" }
 
 // The copies of one edition that are in a pocket for one booking.
 data Pile { booking: Booking, edition: Int, copies: Int = 0, taken: Int = 0 }
@@ -33,18 +31,12 @@ fn set_up() -> List<Pile> {
   for name in ["Zoo", "Museum"] {
     brochure = scenes.add_brochure(scenes.add_client(name), "Guide")
     editions[brochure] = [scenes.add_edition(brochure, "A"), scenes.add_edition(brochure, "B")]
-    for edition in editions[brochure] { scenes.receive(edition, date(1), 1000) }
+    for edition in editions[brochure] { scenes.receive(edition, -12, 1000) }
   }
 
   var piles = List<Pile>()
   for booking in bookings {
-    scenes.save_booking(
-      booking.client,
-      rack,
-      booking.pocket,
-      date(booking.first),
-      date(booking.last),
-    )
+    scenes.save_booking(booking.client, rack, booking.pocket, booking.first, booking.last)
     for edition in editions[booking.client] { piles.push(Pile { booking, edition }) }
   }
 
@@ -62,7 +54,7 @@ fn send(day: Int, handled: [Handled]) -> Reply {
     .group_by(each => each.booking_id)
     .map((booking_id, own) => { Count { booking_id, editions: own.map(each => each.line) } })
 
-  admin().post("/racks/1/visits", json.encode(Visit { day: date(day), pockets }))
+  admin().post("/racks/1/visits", json.encode(Visit { day: "{scenes.in_days(day)}", pockets }))
 }
 
 // Counts the bookings that have ended, and comes back that day to clear the pocket and fill it. If
@@ -119,7 +111,7 @@ test "whatever a worker forgets to mention, only the public's copies count as ta
   set_time_limit(120s)
   with_server(() => {
     var piles = set_up(), rng = random.new(seed)
-    for day in 1..=12 {
+    for day in -12..0 {
       visit_pocket(edit piles, 1 + rng.below(2), day, edit rng)
       for edit pile in piles {
         taken = min(rng.below(5), pile.copies)
@@ -134,7 +126,7 @@ test "whatever a worker forgets to mention, only the public's copies count as ta
       everything.push(Handled { at, booking_id: pile.booking.id, line })
     }
 
-    expect send(13, everything).status() == 201
+    expect send(0, everything).status() == 201
     for client in [1, 2] {
       expect admin().get("/clients/{client}/report").int_at("total.taken")
         == piles.sum(pile => if pile.booking.client == client { pile.taken } else { 0 })

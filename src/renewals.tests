@@ -6,9 +6,7 @@ import sim
 import tasks
 import server/scenarios { Reply }
 import ./rules/pickup { Copies }
-import ./scenes {
-  Ferry, Spot, admin, in_days, move_end, set_capacity, set_fee, set_up_ferry, with_server,
-}
+import ./scenes { Ferry, Spot, admin, move_end, set_capacity, set_fee, set_up_ferry, with_server }
 
 with scenarios, Keys, KeyChecks = scenes.test_keys()
 
@@ -61,7 +59,7 @@ test "a saved pair with no day between stays as it is" {
   with_server(() => {
     ferry = set_up_ferry()
     first = ferry.book(to: -11).booking
-    scenes.save_booking(ferry.brochure, ferry.rack, 1, "{in_days(-10)}", "{in_days(5)}")
+    scenes.save_booking(ferry.brochure, ferry.rack, 1, -10, 5)
     expect move_end(first, -11).status() == 204 and move_end(first + 1, 30).status() == 204
     expect ferry.totals() == [0, 100, 100, 3000]
     expect move_end(first, -12).status() == 204 and is_renewal(move_end(first, -11))

@@ -1,12 +1,14 @@
 import keys
 import server/scenarios
 import ./rules/pickup
-import ./scenes { add_advertiser, add_edition, admin, busy_zoo, set_up_zoo, with_server }
+import ./scenes { add_advertiser, add_edition, admin, busy_zoo, in_days, set_up_zoo, with_server }
 
 with scenarios, Keys, KeyChecks = scenes.test_keys()
 
 // Each route's items and shortages, in a few words.
-fn packed(query: Str) -> List<Text> {
+fn packed(day: Int? = none, route: Int? = none) -> List<Text> {
+  given = [day.map(days => "day={in_days(days)}"), route.map(id => "route_id={id}")]
+  query = "?{given.filter_map(each => copy each).join("&")}"
   routes = json.decode<PackingLists>(admin().get("/packing-lists{query}").body).routes
   routes.map(list => {
     items = list.items.map(item => "{item.bundles} {item.edition} = {item.copies}")
@@ -17,33 +19,33 @@ fn packed(query: Str) -> List<Text> {
 test "a packing list refills what will have been taken by its day, in whole bundles" {
   with_server(() => {
     zoo = busy_zoo(copies: 1000)
-    expect packed("") == ["1 Spring = 25", "2 Spring = 50"]
-    expect packed("?day=2027-03-06") == ["2 Spring = 50", "3 Spring = 75"]
-    expect packed("?day=9999-12-31") == ["4 Spring = 100", "4 Spring = 100"]
-    expect admin().get("/packing-lists?day=2027-02-28").status() == 400
+    expect packed() == ["1 Spring = 25", "2 Spring = 50"]
+    expect packed(day: 5) == ["2 Spring = 50", "3 Spring = 75"]
+    expect packed(day: scenes.last_day) == ["4 Spring = 100", "4 Spring = 100"]
+    expect admin().get("/packing-lists?day={in_days(-1)}").status() == 400
     expect admin().get("/packing-lists?route_id=9").status() == 404
     expect add_advertiser("zoe", zoo.client).get("/packing-lists").status() == 403
 
-    expect admin().put("/bookings/1/end", `{"ends_on":"2027-03-05"}`).status() == 204
-    expect packed("?day=2027-03-06") == ["3 Spring = 75"]
+    expect scenes.move_end(1, 4).status() == 204
+    expect packed(day: 5) == ["3 Spring = 75"]
   })
 }
 
 test "routes that are packed one at a time aren't promised the same bundles" {
   with_server(() => {
     zoo = busy_zoo(copies: 270 + 60)
-    expect packed("?route_id={zoo.hotel.route}") == ["1 Spring = 25"]
-    expect packed("?route_id={zoo.station.route}") == ["1 Spring = 25, 15 short"]
+    expect packed(route: zoo.hotel.route) == ["1 Spring = 25"]
+    expect packed(route: zoo.station.route) == ["1 Spring = 25, 15 short"]
   })
 }
 
 test "a withdrawn edition is never packed, and the pockets that hold it are refilled in full" {
   with_server(() => {
     zoo = busy_zoo(copies: 1000)
-    scenes.withdraw(zoo.edition, "2027-03-01")
-    expect packed("") == ["100 short", "100 short"]
-    scenes.receive(add_edition(zoo.brochure, "Summer", bundle_size: 40), "2027-03-01", 1000)
-    expect packed("") == ["3 Summer = 120", "3 Summer = 120"]
+    scenes.withdraw(zoo.edition, 0)
+    expect packed() == ["100 short", "100 short"]
+    scenes.receive(add_edition(zoo.brochure, "Summer", bundle_size: 40), 0, 1000)
+    expect packed() == ["3 Summer = 120", "3 Summer = 120"]
 
     rack = admin().get("/racks/{zoo.hotel.rack}/pockets")
     expect rack.json_at("pockets.0.contents")
@@ -63,12 +65,12 @@ test "a rack that's closed on the round's day adds no bundles and no shortage" {
       (7, "4 Winter = 100"),
       (8, "8 Winter = 200"),
     ] {
-      expect packed("?day={scenes.in_days(day)}") == [list]
+      expect packed(day) == [list]
     }
 
     expect admin().post("/editions/{hotel.edition}/write-offs", `{"copies":1700}`).status() == 204
-    expect packed("?day={scenes.in_days(7)}") == ["4 Winter = 100"]
-    expect packed("?day={scenes.in_days(8)}") == ["4 Winter = 100, 100 short"]
+    expect packed(day: 7) == ["4 Winter = 100"]
+    expect packed(day: 8) == ["4 Winter = 100, 100 short"]
   })
 }
 
@@ -76,9 +78,9 @@ test "a route whose racks are all closed has an empty list, and leaves the stock
   with_server(() => {
     zoo = busy_zoo(copies: 270 + 60)
     closure = scenes.close_rack(zoo.hotel.rack, from: 0, through: 0)
-    expect packed("") == ["", "2 Spring = 50"]
+    expect packed() == ["", "2 Spring = 50"]
     scenes.delete_closure(closure)
-    expect packed("") == ["1 Spring = 25", "1 Spring = 25, 15 short"]
+    expect packed() == ["1 Spring = 25", "1 Spring = 25, 15 short"]
   })
 }
 
@@ -89,10 +91,10 @@ test "a rack lists a booking that has ended until its copies are counted out" {
     expect admin().get(path).json_at("pockets.0.copies_per_day") == "2.00"
     expect admin().get(path).int_at("pockets.0.copies_needed") == 16
 
-    expect admin().put("/bookings/1/end", `{"ends_on":"2027-02-28"}`).status() == 204
+    expect scenes.move_end(1, -1).status() == 204
     expect admin().get(path).json_at("pockets.0.has_ended") == "true"
     expect admin().get(path).int_at("pockets.0.copies_needed") == 0
-    zoo.hotel.record("2027-03-01", [pickup.Line { ..zoo.line(found: 84), returned: 84 }])
+    zoo.hotel.record(0, [pickup.Line { ..zoo.line(found: 84), returned: 84 }])
     expect admin().get(path).int_at("pockets.size") == 0
   })
 }
@@ -101,14 +103,12 @@ test "a pocket's rate comes from its last six counts" {
   with_server(() => {
     zoo = set_up_zoo(copies: 1000)
     path = "/racks/{zoo.hotel.rack}/pockets"
-    zoo.hotel.record("2027-01-10", [zoo.line(found: 0, added: 100)])
-    zoo.hotel.record("2027-01-11", [zoo.line(found: 39, added: 61)])
-    for day in 12..=16 {
-      zoo.hotel.record("2027-01-{day}", [zoo.line(found: 99, added: 1)])
-    }
+    zoo.hotel.record(-50, [zoo.line(found: 0, added: 100)])
+    zoo.hotel.record(-49, [zoo.line(found: 39, added: 61)])
+    for day in -48..=-44 { zoo.hotel.record(day, [zoo.line(found: 99, added: 1)]) }
 
     expect admin().get(path).json_at("pockets.0.copies_per_day") == "11.00"
-    zoo.hotel.record("2027-01-17", [zoo.line(found: 99)])
+    zoo.hotel.record(-43, [zoo.line(found: 99)])
     expect admin().get(path).json_at("pockets.0.copies_per_day") == "1.00"
   })
 }

@@ -1,5 +1,5 @@
 // Helpers for the tests that run the real server beside an empty database, on a simulated network
-// and clock. The clock starts on 2027-03-01.
+// and clock. Every day is counted from today, so -1 is yesterday.
 import json
 import keys { FakeKeys }
 import time { Date }
@@ -9,6 +9,14 @@ import server/test_db
 import ./database
 import ./main
 import ./rules/pickup { Copies, Line }
+
+// A scene's clock starts on this day.
+const today = Date { year: 2027, month: 3, day: 1 }
+
+// The last day that a date can have.
+pub const last_day = time.days_between(today, Date { year: 9999, month: 12, day: 31 })
+
+pub fn in_days(days: Int) -> Date { today.plus_days(days) else panic("it's within the calendar") }
 
 const admin_token: Str = "the admin's token for tests"
 
@@ -61,8 +69,8 @@ pub fn add_edition(brochure_id: Int, name: Str, bundle_size: Int = 25) -> Int {
   add(admin(), "/brochures/{brochure_id}/editions", body)
 }
 
-pub fn receive(edition_id: Int, day: Str, copies: Int) {
-  body = json.object().put("day", day).put("copies", copies).finish()
+pub fn receive(edition_id: Int, day: Int, copies: Int) {
+  body = json.object().put("day", in_days(day)).put("copies", copies).finish()
   expect admin().post("/editions/{edition_id}/receipts", body).status() == 204
 }
 
@@ -79,61 +87,63 @@ pub fn add_rack(route_id: Int, location: Str) -> Int {
 }
 
 // The pocket holds 100 copies, and costs 30 cents a day.
-pub fn booking_body(brochure_id: Int, rack_id: Int, pocket: Int, starts_on: Str) -> Text {
+pub fn booking_body(brochure_id: Int, rack_id: Int, pocket: Int, from: Int) -> Text {
   json.object()
     .put("brochure_id", brochure_id)
     .put("rack_id", rack_id)
     .put("pocket", pocket)
     .put("capacity", 100)
     .put("daily_fee_cents", 30)
-    .put("starts_on", starts_on)
+    .put("starts_on", in_days(from))
     .finish()
 }
 
 // Saves such a booking without asking the server, which would refuse a renewal.
-pub fn save_booking(brochure_id: Int, rack_id: Int, pocket: Int, starts_on: Str, ends_on: Str) {
+pub fn save_booking(brochure_id: Int, rack_id: Int, pocket: Int, from: Int, to: Int) {
   with db.Pool = db.new_pool(), db.Db = test_db.of_scene() {
     _ = db.execute(db.unchecked("""
       insert into booking
         (brochure_id, rack_id, pocket, capacity, daily_fee_cents, starts_on, ends_on)
-      values ({brochure_id}, {rack_id}, {pocket}, 100, 30, {starts_on}::text::date,
-        {ends_on}::text::date)
+      values ({brochure_id}, {rack_id}, {pocket}, 100, 30, {in_days(from)}, {in_days(to)})
       """))
   }
 }
 
-pub fn withdraw(edition_id: Int, day: Str) {
-  body = json.object().put("day", day).finish()
+pub fn withdraw(edition_id: Int, day: Int) {
+  body = json.object().put("day", in_days(day)).finish()
   expect admin().post("/editions/{edition_id}/withdrawal", body).status() == 204
 }
 
 // A booked pocket.
 pub data Spot { route: Int, rack: Int, booking: Int }
 
-// Books a pocket in a new rack, on a new route, from 2027-01-01.
+// Books a pocket in a new rack, on a new route, from day -100.
 pub fn add_spot(brochure_id: Int, location: Str) -> Spot {
   route = add_route("To {location}")
   rack = add_rack(route, location)
-  body = booking_body(brochure_id, rack, 1, "2027-01-01")
+  body = booking_body(brochure_id, rack, 1, -100)
   Spot { route, rack, booking: add(admin(), "/bookings", body) }
 }
 
-pub fn Spot.visit(self, day: Str, lines: [Line], worker: TestClient? = none) -> Reply {
+pub fn Spot.visit(self, day: Int, lines: [Line], worker: TestClient? = none) -> Reply {
   pocket = json.object().put("booking_id", @booking).put("editions", lines).finish()
-  (worker else admin()).post("/racks/{@rack}/visits", "\{\"day\":\"{day}\",\"pockets\":[{pocket}]}")
+  (worker else admin()).post(
+    "/racks/{@rack}/visits",
+    "\{\"day\":\"{in_days(day)}\",\"pockets\":[{pocket}]}",
+  )
 }
 
-pub fn Spot.record(self, day: Str, lines: [Line]) { expect @visit(day, lines).status() == 201 }
+pub fn Spot.record(self, day: Int, lines: [Line]) { expect @visit(day, lines).status() == 201 }
 
 // A client with one brochure in two racks. Its edition comes in bundles of 25.
 pub data Zoo { client: Int, brochure: Int, edition: Int, hotel: Spot, station: Spot }
 
-// The copies arrive on 2027-01-01.
+// The copies came on day -100.
 pub fn set_up_zoo(copies: Int) -> Zoo {
   client = add_client("Zoo")
   brochure = add_brochure(client, "Zoo map")
   edition = add_edition(brochure, "Spring")
-  receive(edition, "2027-01-01", copies)
+  receive(edition, -100, copies)
   (hotel, station) = (add_spot(brochure, "Grand Hotel"), add_spot(brochure, "Station"))
   Zoo { client, brochure, edition, hotel, station }
 }
@@ -142,30 +152,28 @@ pub fn Zoo.line(self, found: Copies, added: Copies = 0) -> Line {
   Line { edition_id: @edition, found, added }
 }
 
-// The hotel's pocket loses two copies a day, and the station's five. Both were filled on the 21st,
+// The hotel's pocket loses two copies a day, and the station's five. Both were filled on day -8,
 // and 270 copies have been delivered.
 pub fn busy_zoo(copies: Int) -> Zoo {
   zoo = set_up_zoo(copies)
   for (spot, taken) in [(zoo.hotel, 20), (zoo.station, 50)] {
-    spot.record("2027-02-11", [zoo.line(found: 0, added: 100)])
-    spot.record("2027-02-21", [zoo.line(found: 100 - taken, added: taken)])
+    spot.record(-18, [zoo.line(found: 0, added: 100)])
+    spot.record(-8, [zoo.line(found: 100 - taken, added: taken)])
   }
 
   zoo
-}
-
-// The date this many days after a scene's today.
-pub fn in_days(days: Int) -> Date {
-  Date { year: 2027, month: 3, day: 1 }.plus_days(days) else panic("it's within a few years")
 }
 
 pub fn move_end(booking_id: Int, day: Int) -> Reply {
   admin().put("/bookings/{booking_id}/end", json.object().put("ends_on", in_days(day)).finish())
 }
 
+pub fn fee_body(from: Int, cents: Int) -> Text {
+  json.object().put("from", in_days(from)).put("daily_fee_cents", cents).finish()
+}
+
 pub fn set_fee(booking_id: Int, from: Int, cents: Int) -> Reply {
-  body = json.object().put("from", in_days(from)).put("daily_fee_cents", cents).finish()
-  admin().post("/bookings/{booking_id}/fees", body)
+  admin().post("/bookings/{booking_id}/fees", fee_body(from, cents))
 }
 
 pub fn set_capacity(booking_id: Int, capacity: Int) -> Reply {
@@ -183,7 +191,7 @@ pub fn close_rack(rack_id: Int, from: Int, through: Int) -> Int {
 
 pub fn delete_closure(id: Int) { expect admin().delete("/closures/{id}").status() == 204 }
 
-// A client with one brochure, and a rack on a route of its own. Its days are counted from today.
+// A client with one brochure, and a rack on a route of its own.
 pub data Ferry { client: Int, brochure: Int, edition: Int, route: Int, rack: Int }
 
 // Nothing is booked yet. 2,000 copies came on day -100, in bundles of 25.
@@ -191,7 +199,7 @@ pub fn set_up_ferry(location: Str = "Pier", has_copies: Bool = true) -> Ferry {
   client = add_client("Ferry")
   brochure = add_brochure(client, "Timetable")
   edition = add_edition(brochure, "Winter")
-  if has_copies { receive(edition, "{in_days(-100)}", 2000) }
+  if has_copies { receive(edition, -100, 2000) }
   route = add_route("Harbor")
   Ferry { client, brochure, edition, route, rack: add_rack(route, location) }
 }
@@ -216,7 +224,13 @@ pub fn Ferry.book(self, from: Int = -100, to: Int? = none, pocket: Int = 1) -> S
 // Brings the pocket to 100 copies, and returns the empty days that the visit found.
 pub fn Ferry.fill(self, spot: Spot, day: Int, found: Copies = 0) -> Int {
   line = Line { edition_id: @edition, found, added: 100 - found }
-  spot.visit("{in_days(day)}", [line]).int_at("pockets.0.empty_days")
+  spot.visit(day, [line]).int_at("pockets.0.empty_days")
+}
+
+// The query for a report on these days.
+pub fn period(from: Int? = none, to: Int? = none) -> Text {
+  bounds = [from.map(day => "from={in_days(day)}"), to.map(day => "to={in_days(day)}")]
+  "?{bounds.filter_map(bound => copy bound).join("&")}"
 }
 
 pub fn Ferry.report(self, query: Str = "") -> Reply {
@@ -236,9 +250,12 @@ pub fn Ferry.pocket(self, field: Str) -> Text {
   admin().get("/racks/{@rack}/pockets").json_at("pockets.0.{field}")
 }
 
+pub fn statement_body(through: Int, from: Int? = none) -> Text {
+  json.object().put("through", in_days(through)).put("from", from.map(day => in_days(day))).finish()
+}
+
 pub fn issue(client_id: Int, through: Int, from: Int? = none) -> Reply {
-  body = json.object().put("through", in_days(through)).put("from", from.map(day => in_days(day)))
-  admin().post("/clients/{client_id}/statements", body.finish())
+  admin().post("/clients/{client_id}/statements", statement_body(through, from))
 }
 
 pub fn draft(client_id: Int, through: Int, from: Int? = none) -> Reply {

@@ -1,4 +1,4 @@
-// Days are counted from today, and figures are booked days, fee, credited days and credit.
+// Figures are booked days, fee, credited days and credit.
 import keys
 import tasks
 import server/scenarios { Reply }
@@ -65,6 +65,11 @@ fn Ferry.rename_rack(self, location: Str) {
   expect admin().put("/racks/{@rack}", body).status() == 204
 }
 
+// The dates in the JSON of a statement that was issued today.
+fn dates_of(from: Int, through: Int) -> Text {
+  "\"issued_on\":\"{in_days(0)}\",\"from\":\"{in_days(from)}\",\"through\":\"{in_days(through)}\""
+}
+
 test "a statement has a line for each booking with a day in its period, by id" {
   with_server(() => {
     ferry = scenes.set_up_ferry("Grand Hotel")
@@ -79,8 +84,9 @@ test "a statement has a line for each booking with a day in its period, by id" {
     label = `"title":"Timetable","location":"Grand Hotel"`
     expect ferry.bill(through: -71, from: -80).body
       == [
-        `{"client_id":1,"number":1,"issued_on":"2027-03-01","from":"2026-12-11",`,
-        `"through":"2026-12-20","total_cents":0,"lines":[{"booking_id":1,`,
+        `{"client_id":1,"number":1,`,
+        dates_of(from: -80, through: -71),
+        `,"total_cents":0,"lines":[{"booking_id":1,`,
         label,
         `,"pocket":9,"booked_days":1,"fee_cents":30,"credited_days":1,"credit_cents":30},`,
         `{"booking_id":4,`,
@@ -103,7 +109,11 @@ test "statements are listed oldest first, in pages and without their lines" {
     first = admin().get("/clients/1/statements?limit=2")
     expect first.int_at("items.size") == 2
     expect admin().get("/clients/1/statements?after={first.text_at("next")}").json_at("items")
-      == `[{"client_id":1,"number":3,"issued_on":"2027-03-01","from":"2026-12-22","through":"2026-12-23","total_cents":60}]`
+      == [
+        `[{"client_id":1,"number":3,`,
+        dates_of(from: -69, through: -68),
+        `,"total_cents":60}]`,
+      ].join("")
   })
 }
 
@@ -156,9 +166,10 @@ test "an advertiser reads their own statements, and only a manager issues or dra
     }
 
     for caller in [own, rival, employees[0], employees[1]] {
-      expect caller.get("/clients/1/draft-statement?through=2027-02-01").status() == 403
-      expect caller.post("/clients/1/statements", `{"through":"2027-02-01"}`).status() == 403
-      expect caller.post("/statements", `{"through":"2027-02-01"}`).status() == 403
+      expect caller.get("/clients/1/draft-statement?through={in_days(-28)}").status() == 403
+      expect caller.post("/clients/1/statements", scenes.statement_body(through: -28)).status()
+        == 403
+      expect caller.post("/statements", scenes.statement_body(through: -28)).status() == 403
     }
   })
 }
@@ -167,7 +178,7 @@ test "a statement that's sent again under its key is issued once, whatever faile
   with_server(() => {
     (ferry, _) = fill_hotel()
     manager = admin().with_header("idempotency-key", "first")
-    body = `{"from":"2027-01-01","through":"2027-01-31"}`
+    body = scenes.statement_body(through: -70, from: -100)
     _ = simulate(() => manager.post("/clients/1/statements", body))
     again = manager.post("/clients/1/statements", body)
     expect again.status() == 201 and again.body == ferry.statement(1).body
@@ -178,7 +189,7 @@ test "a statement that's sent again under its key is issued once, whatever faile
 test "late and undone visits and a changed fee are corrected, and earlier statements stay" {
   with_server(() => {
     (ferry, spot) = fill_hotel()
-    spot.record("{in_days(-90)}", [pickup.Line { edition_id: ferry.edition, found: 50 }])
+    spot.record(-90, [pickup.Line { edition_id: ferry.edition, found: 50 }])
     expect_stated(scenes.draft(1, through: -71, from: -100), ["(30, 900, 0, 0)"], [], total: 900)
     expect ferry.listed_totals().is_empty()
     first = ferry.bill(through: -71, from: -100)
@@ -215,7 +226,7 @@ test "a late withdrawal takes back credit, but none from before the first statem
   with_server(() => {
     (ferry, _) = book_hotel()
     expect_stated(ferry.bill(through: -61, from: -80), ["(20, 600, 20, 600)"], [], total: 0)
-    scenes.withdraw(ferry.edition, "{in_days(-90)}")
+    scenes.withdraw(ferry.edition, -90)
     second = ferry.bill(through: -51)
     expect_stated(second, ["(10, 300, 0, 0)"], ["1 by (0, 0, -20, -600)"], total: 900)
   })
@@ -224,7 +235,7 @@ test "a late withdrawal takes back credit, but none from before the first statem
 test "a mistaken withdrawal can be taken back, and the credits come back with it" {
   with_server(() => {
     (ferry, _) = book_hotel()
-    scenes.withdraw(ferry.edition, "2017-01-09")
+    scenes.withdraw(ferry.edition, -3700)
     expect ferry.bill(through: -71, from: -100).int_at("total_cents") == 900
 
     (path, keeper) = ("/editions/{ferry.edition}/withdrawal", add_employee("wanda", "warehouse"))
@@ -239,7 +250,7 @@ test "a mistaken withdrawal can be taken back, and the credits come back with it
     second = ferry.bill(through: -70)
     expect_stated(second, ["(1, 30, 1, 30)"], ["1 by (0, 0, 30, 900)"], total: -900)
 
-    scenes.withdraw(ferry.edition, "{in_days(-10)}")
+    scenes.withdraw(ferry.edition, -10)
     expect ferry.totals() == [0, 100, 90, 2700]
   })
 }
@@ -260,7 +271,7 @@ test "a deleted booking is refunded, and one that's made late is billed" {
     expect_stated(ferry.bill(through: -71, from: -100), ["(30, 900, 0, 0)"], [], total: 900)
     expect admin().delete("/bookings/{spot.booking}").status() == 204
     ferry.rename_rack("Palace Hotel")
-    terms = scenes.booking_body(ferry.brochure, ferry.rack, 1, "{in_days(-80)}")
+    terms = scenes.booking_body(ferry.brochure, ferry.rack, 1, -80)
     new = scenes.add(admin(), "/bookings", terms.replace(`_cents":30`, `_cents":50`))
 
     second = ferry.bill(through: -61)
@@ -401,7 +412,7 @@ test "a statement of many bookings has each once and in order, and so have its c
     ferry = scenes.set_up_ferry(has_copies: false)
     brochures = [ferry.brochure, scenes.add_brochure(ferry.client, "Fares")]
     for at in 0..260 {
-      scenes.save_booking(brochures[at % 2], ferry.rack, at + 1, "{in_days(-100)}", "{in_days(0)}")
+      scenes.save_booking(brochures[at % 2], ferry.rack, at + 1, -100, 0)
     }
 
     expect ferry.bill(through: -91, from: -100).int_at("total_cents") == 260 * 300
@@ -494,7 +505,7 @@ test "a closure changes the estimate for a later gap, and the next statement cor
     (ferry, spot) = fill_hotel()
     _ = ferry.fill(spot, -90, found: 50)
     line = pickup.Line { edition_id: ferry.edition, found: 100, thrown_away: 50 }
-    spot.record("{in_days(-40)}", [line])
+    spot.record(-40, [line])
     expect ferry.fill(spot, -10) == 7
     expect_stated(ferry.bill(through: -10, from: -100), ["(91, 2730, 7, 210)"], [], total: 2520)
 
@@ -511,7 +522,7 @@ test "a closure changes the estimate for a later gap, and the next statement cor
 test "an empty day earns no credit while it's closed, in a statement or a report" {
   with_server(() => {
     (ferry, _) = book_hotel()
-    period = "?from={in_days(-100)}&to={in_days(-71)}"
+    period = scenes.period(from: -100, to: -71)
     part = scenes.close_rack(ferry.rack, from: -90, through: -81)
     expect_stated(ferry.bill(through: -71, from: -100), ["(20, 600, 20, 600)"], [], total: 0)
     expect ferry.totals(period) == [0, 20, 20, 600]

@@ -1,4 +1,4 @@
-// These start from rows that an earlier release saved. Days are counted from today.
+// These start from rows that an earlier release saved.
 import keys
 import sql
 import server/scenarios
@@ -11,6 +11,9 @@ with scenarios, Keys, KeyChecks = scenes.test_keys()
 
 const ferry = Ferry { client: 1, brochure: 1, edition: 1, route: 1, rack: 1 }
 
+// The rows are saved before the scene's clock starts on this day.
+const today: Sql = "'2027-03-01'::date"
+
 const booking: Sql = """
   insert into client (name) values ('Ferry');
   insert into brochure (client_id, title, reprint_lead_days) values (1, 'Timetable', 21);
@@ -18,7 +21,7 @@ const booking: Sql = """
   insert into route (name) values ('Harbor');
   insert into rack (route_id, location) values (1, 'Pier');
   insert into booking (brochure_id, rack_id, pocket, capacity, daily_fee_cents, starts_on)
-  values (1, 1, 1, 100, 30, '2026-11-21');
+  values (1, 1, 1, 100, 30, {today} - 100);
   create table seen (day int, found int, taken int, empty_days int, stocked_days int)
   """
 
@@ -27,11 +30,11 @@ const visits: Sql = """
   alter table pocket_count disable trigger user;
   with visits as (
     insert into visit (rack_id, day, account_id)
-    select 1, '2027-03-01'::date + day, 1 from seen order by day returning id, day
+    select 1, {today} + day, 1 from seen order by day returning id, day
   ), counts as (
     insert into pocket_count
     select 1, visits.day, id, found, 0, 0, 100 - found, 100, taken, empty_days, stocked_days
-    from visits join seen on visits.day = '2027-03-01'::date + seen.day returning *
+    from visits join seen on visits.day = {today} + seen.day returning *
   ), lines as (
     insert into edition_count select 1, day, 1, found, 0, 0, added from counts
   )
@@ -52,7 +55,7 @@ fn empty_days(visit_ids: [Int]) -> List<Int> {
 // It loses five a day, and was taken to have run out on day -70.
 const with_a_closure: Sql = """
   insert into seen values (-100, 0, 0, 0, null), (-90, 50, 50, 0, 10), (0, 0, 100, 70, null);
-  insert into closure (rack_id, starts_on, ends_on) values (1, '2026-12-01', '2027-02-07')
+  insert into closure (rack_id, starts_on, ends_on) values (1, {today} - 90, {today} - 22)
   """
 
 test "a closed rack keeps its estimates, without the closed days, until its closures change" {

@@ -14,20 +14,20 @@ with scenarios, Keys, KeyChecks = scenes.test_keys()
 test "visits follow a pocket from full to empty, and move the stock" {
   with_server(() => {
     zoo = set_up_zoo(copies: 1000)
-    first = zoo.hotel.visit("2027-01-04", [zoo.line(found: 0, added: 100)])
+    first = zoo.hotel.visit(-97, [zoo.line(found: 0, added: 100)])
     expect first.json_at("pockets")
       == `[{"booking_id":1,"taken":0,"empty_days":3,"left_behind":100}]`
 
-    second = zoo.hotel.visit("2027-01-14", [Line { ..zoo.line(found: 50), thrown_away: 10 }])
+    second = zoo.hotel.visit(-87, [Line { ..zoo.line(found: 50), thrown_away: 10 }])
     expect second.int_at("pockets.0.taken") == 50 and second.int_at("pockets.0.left_behind") == 40
 
     // At five a day, the 40 copies lasted eight days.
-    third = zoo.hotel.visit("2027-01-28", [zoo.line(found: 0, added: 25)])
+    third = zoo.hotel.visit(-73, [zoo.line(found: 0, added: 25)])
     expect third.int_at("pockets.0.taken") == 40 and third.int_at("pockets.0.empty_days") == 6
 
     // Those six empty days haven't lowered the rate.
-    expect zoo.hotel.visit("2027-02-11", [zoo.line(found: 0)]).int_at("pockets.0.empty_days") == 9
-    expect zoo.hotel.visit("2027-02-18", []).int_at("pockets.0.empty_days") == 7
+    expect zoo.hotel.visit(-59, [zoo.line(found: 0)]).int_at("pockets.0.empty_days") == 9
+    expect zoo.hotel.visit(-52, []).int_at("pockets.0.empty_days") == 7
     expect in_stock(zoo.edition) == 875
   })
 }
@@ -36,15 +36,15 @@ test "visits follow a pocket from full to empty, and move the stock" {
 test "a pocket that's found empty week after week keeps its rate, and its credit" {
   with_server(() => {
     zoo = set_up_zoo(copies: 2000)
-    zoo.hotel.record("2027-01-01", [zoo.line(found: 0, added: 100)])
-    zoo.hotel.record("2027-01-03", [zoo.line(found: 60, added: 40)])
-    weeks = ["01-10", "01-17", "01-24", "01-31", "02-07", "02-14", "02-21", "02-28"]
-    for at, day in weeks {
-      zoo.hotel.record("2027-{day}", [zoo.line(found: 0, added: [90, 100, 95][at % 3])])
+    zoo.hotel.record(-100, [zoo.line(found: 0, added: 100)])
+    zoo.hotel.record(-98, [zoo.line(found: 60, added: 40)])
+    weeks = 8
+    for at in 0..weeks {
+      zoo.hotel.record(-91 + 7 * at, [zoo.line(found: 0, added: [90, 100, 95][at % 3])])
     }
 
     report = admin().get("/clients/1/report")
-    expect report.int_at("brochures.0.locations.0.figures.credited_days") == 2 * weeks.size
+    expect report.int_at("brochures.0.locations.0.figures.credited_days") == 2 * weeks
     expect admin().get("/racks/1/pockets").json_at("pockets.0.copies_per_day") == "20.00"
   })
 }
@@ -86,11 +86,11 @@ test "a pocket didn't run out in a gap that it began empty, or whose visit was u
     spot = ferry.book()
     _ = ferry.fill(spot, -100)
     _ = ferry.fill(spot, -93, found: 2)
-    undone = spot.visit("{in_days(-86)}", [Line { edition_id: ferry.edition, found: 0 }])
+    undone = spot.visit(-86, [Line { edition_id: ferry.edition, found: 0 }])
     expect admin().delete("/visits/{undone.int_at("id")}").status() == 204
 
     // It runs out, and is left empty.
-    ran_out = spot.visit("{in_days(-86)}", [Line { edition_id: ferry.edition, found: 0 }])
+    ran_out = spot.visit(-86, [Line { edition_id: ferry.edition, found: 0 }])
     expect ran_out.int_at("pockets.0.empty_days") == 0
     expect [-79, -72, -65].map(day => ferry.fill(spot, day)) == [7, 0, 2]
   })
@@ -110,7 +110,7 @@ test "whatever its rate, a pocket that keeps running out is credited a third of 
     for at in 0..7 {
       days = 1 + rng.below(12)
       _ = ferry.fill(spot, day + days)
-      credited = ferry.totals("?from={in_days(day)}")[2]
+      credited = ferry.totals(scenes.period(from: day))[2]
       expect credited < days and (at == 0 or credited >= days / 3)
       day += days
     }
@@ -120,50 +120,50 @@ test "whatever its rate, a pocket that keeps running out is credited a third of 
 test "a withdrawn edition has to be counted out, and can't be added" {
   with_server(() => {
     zoo = set_up_zoo(copies: 1000)
-    zoo.hotel.record("2027-01-01", [zoo.line(found: 0, added: 100)])
+    zoo.hotel.record(-100, [zoo.line(found: 0, added: 100)])
     summer = add_edition(zoo.brochure, "Summer")
-    scenes.receive(summer, "2027-01-05", 500)
-    scenes.withdraw(zoo.edition, "2027-01-05")
+    scenes.receive(summer, -96, 500)
+    scenes.withdraw(zoo.edition, -96)
 
     new = Line { edition_id: summer, found: 0, added: 75 }
-    expect zoo.hotel.visit("2027-01-11", [new]).text_at("code") == "uncounted_edition"
-    expect zoo.hotel.visit("2027-01-11", [zoo.line(80, added: 1)]).text_at("code") == "withdrawn"
-    swapped = zoo.hotel.visit("2027-01-11", [Line { ..zoo.line(found: 80), returned: 80 }, new])
+    expect zoo.hotel.visit(-90, [new]).text_at("code") == "uncounted_edition"
+    expect zoo.hotel.visit(-90, [zoo.line(80, added: 1)]).text_at("code") == "withdrawn"
+    swapped = zoo.hotel.visit(-90, [Line { ..zoo.line(found: 80), returned: 80 }, new])
     expect swapped.int_at("pockets.0.taken") == 20
     expect in_stock(zoo.edition) == 980 and in_stock(summer) == 425
 
-    later = zoo.hotel.visit("2027-01-21", [Line { edition_id: summer, found: 75 }])
+    later = zoo.hotel.visit(-80, [Line { edition_id: summer, found: 75 }])
     expect later.int_at("pockets.0.taken") == 0
   })
 }
 
 // One visit that counts several bookings of a rack, with a line for each.
-fn visit_together(day: Str, counts: [(Spot, Line)]) -> Reply {
+fn visit_together(day: Int, counts: [(Spot, Line)]) -> Reply {
   pockets = counts.map(((spot, line)) => NewCount { booking_id: spot.booking, editions: [line] })
-  body = json.object().put("day", day).put("pockets", pockets).finish()
+  body = json.object().put("day", in_days(day)).put("pockets", pockets).finish()
   admin().post("/racks/{counts[0].0.rack}/visits", body)
 }
 
 test "when a pocket changes hands, the last client's copies have to be counted out" {
   with_server(() => {
     zoo = set_up_zoo(copies: 1000)
-    zoo.hotel.record("2027-01-01", [zoo.line(found: 0, added: 100)])
-    expect admin().put("/bookings/1/end", `{"ends_on":"2027-01-10"}`).status() == 204
+    zoo.hotel.record(-100, [zoo.line(found: 0, added: 100)])
+    expect scenes.move_end(1, -91).status() == 204
     guide = scenes.add_brochure(scenes.add_client("Museum"), "Museum guide")
     fill = Line { edition_id: add_edition(guide, "First"), found: 0, added: 50 }
-    scenes.receive(fill.edition_id, "2027-01-01", 500)
-    body = scenes.booking_body(guide, zoo.hotel.rack, 1, "2027-01-11")
+    scenes.receive(fill.edition_id, -100, 500)
+    body = scenes.booking_body(guide, zoo.hotel.rack, 1, -90)
     museum = scenes.Spot { ..zoo.hotel, booking: scenes.add(admin(), "/bookings", body) }
 
-    refused = museum.visit("2027-01-11", [fill])
+    refused = museum.visit(-90, [fill])
     expect refused.status() == 409 and refused.text_at("code") == "uncounted_booking"
     both = [(zoo.hotel, Line { ..zoo.line(found: 80), thrown_away: 70 }), (museum, fill)]
-    expect visit_together("2027-01-11", both).status() == 201
+    expect visit_together(-90, both).status() == 201
     expect admin().get("/clients/1/report").int_at("total.taken") == 20
 
     // The pocket now holds both brochures, so neither can be counted alone.
     for (spot, line) in [(museum, Line { ..fill, found: 40 }), (zoo.hotel, zoo.line(found: 5))] {
-      expect spot.visit("2027-01-12", [line]).text_at("code") == "uncounted_booking"
+      expect spot.visit(-89, [line]).text_at("code") == "uncounted_booking"
     }
   })
 }
@@ -186,7 +186,7 @@ fn Handover.find_sixty(self, thrown_away: Copies) -> Line {
 
 test "a second visit that day can't add copies on top of another booking's" {
   with_server(() => {
-    (pocket, day) = (set_up_handover(), "{in_days(-50)}")
+    (pocket, day) = (set_up_handover(), -50)
     first = pocket.leaving.visit(day, [pocket.find_sixty(thrown_away: 0)]).int_at("id")
     refused = pocket.arriving.visit(day, [pocket.fill])
     expect refused.status() == 409 and refused.text_at("code") == "copies_left"
@@ -204,7 +204,7 @@ test "a second visit that day can't add copies on top of another booking's" {
 
 test "a second visit that day is accepted if the old copies have gone, or it adds none" {
   with_server(() => {
-    (pocket, day) = (set_up_handover(), "{in_days(-50)}")
+    (pocket, day) = (set_up_handover(), -50)
     (thrown_away, added): (Copies, Copies) = each((60, 100), (0, 0))
     pocket.leaving.record(day, [pocket.find_sixty(thrown_away)])
     pocket.arriving.record(day, [Line { ..pocket.fill, added }])
@@ -213,7 +213,7 @@ test "a second visit that day is accepted if the old copies have gone, or it add
 
 test "two visits at once can't hand a pocket over with the old copies in it" {
   with_server(() => {
-    (pocket, day) = (set_up_handover(), "{in_days(-50)}")
+    (pocket, day) = (set_up_handover(), -50)
     replies = simulate(only: [], () => tasks.map_index(2, i => {
       if i == 0 {
         return pocket.leaving.visit(day, [pocket.find_sixty(thrown_away: 0)])
@@ -230,25 +230,23 @@ test "a visit that can't be right is refused, and saves nothing" {
   with_server(() => {
     zoo = set_up_zoo(copies: 100)
     fill = zoo.line(found: 0, added: 50)
-    zoo.hotel.record("2027-01-10", [fill])
-    expect admin().put("/bookings/1/end", `{"ends_on":"2027-01-31"}`).status() == 204
+    zoo.hotel.record(-91, [fill])
+    expect scenes.move_end(1, -70).status() == 204
     for (day, added, code) in [
-      ("2026-12-31", 1, "not_started"),
-      ("2027-01-09", 1, "already_counted"),
-      ("2027-01-10", 1, "already_counted"),
-      ("2027-01-20", 51, "not_enough_stock"),
-      ("2027-02-01", 1, "ended"),
-      ("2027-03-02", 0, "future_day"),
+      (-101, 1, "not_started"),
+      (-92, 1, "already_counted"),
+      (-91, 1, "already_counted"),
+      (-81, 51, "not_enough_stock"),
+      (-69, 1, "ended"),
+      (1, 0, "future_day"),
     ] {
       expect zoo.hotel.visit(day, [zoo.line(found: 0, added: added)]).text_at("code") == code
     }
 
     other = add_edition(scenes.add_brochure(zoo.client, "Zoo shop"), "Spring")
-    expect zoo.hotel.visit("2027-01-20", [fill, Line { edition_id: other, found: 1 }]).status()
-      == 404
-    expect zoo.hotel.visit("2027-01-20", [fill, fill]).status() == 400
-    expect scenes.Spot { ..zoo.hotel, rack: zoo.station.rack }.visit("2027-01-20", [fill]).status()
-      == 404
+    expect zoo.hotel.visit(-81, [fill, Line { edition_id: other, found: 1 }]).status() == 404
+    expect zoo.hotel.visit(-81, [fill, fill]).status() == 400
+    expect scenes.Spot { ..zoo.hotel, rack: zoo.station.rack }.visit(-81, [fill]).status() == 404
     for pockets in [
       `[]`,
       `[{"booking_id":2,"editions":[]},{"booking_id":2,"editions":[]}]`,
@@ -259,28 +257,27 @@ test "a visit that can't be right is refused, and saves nothing" {
     }
 
     expect in_stock(zoo.edition) == 50
-    expect zoo.hotel.visit("2027-02-01", [zoo.line(found: 20)]).int_at("pockets.0.taken") == 30
+    expect zoo.hotel.visit(-69, [zoo.line(found: 20)]).int_at("pockets.0.taken") == 30
   })
 }
 
 test "route workers record visits, and the warehouse doesn't" {
   with_server(() => {
     zoo = set_up_zoo(copies: 100)
-    expect zoo.hotel.visit("2027-01-10", [], add_employee("wanda", "warehouse")).status() == 403
-    expect zoo.hotel.visit("2027-01-10", [], add_employee("wes", "route_worker")).status() == 201
+    expect zoo.hotel.visit(-91, [], add_employee("wanda", "warehouse")).status() == 403
+    expect zoo.hotel.visit(-91, [], add_employee("wes", "route_worker")).status() == 201
   })
 }
 
 test "visits at the same time can't count a pocket twice, or both deliver the last copies" {
   with_server(() => {
     zoo = set_up_zoo(copies: 100)
-    twins =
-      tasks.map_index(2, _ => zoo.hotel.visit("2027-01-05", [zoo.line(0, added: 20)]).status())
+    twins = tasks.map_index(2, _ => zoo.hotel.visit(-96, [zoo.line(0, added: 20)]).status())
     expect twins.sorted() == [201, 409] and in_stock(zoo.edition) == 80
 
     spots = [zoo.hotel, zoo.station]
     rivals = tasks.map_index(2, i => {
-      spots[i].visit("2027-01-1{i}", [zoo.line(found: 0, added: 60)]).status()
+      spots[i].visit(-91 + i, [zoo.line(found: 0, added: 60)]).status()
     })
 
     expect rivals.sorted() == [201, 409] and in_stock(zoo.edition) == 20
@@ -291,9 +288,9 @@ test "a worker undoes their own latest visit, and the stock and the rate go back
   with_server(() => {
     zoo = set_up_zoo(copies: 1000)
     (wes, will) = (add_employee("wes", "route_worker"), add_employee("will", "route_worker"))
-    first = zoo.hotel.visit("2027-01-01", [zoo.line(found: 0, added: 100)], wes).int_at("id")
+    first = zoo.hotel.visit(-100, [zoo.line(found: 0, added: 100)], wes).int_at("id")
     slip = Line { ..zoo.line(found: 5, added: 500), returned: 2 }
-    second = zoo.hotel.visit("2027-01-11", [slip], wes).int_at("id")
+    second = zoo.hotel.visit(-90, [slip], wes).int_at("id")
     expect will.get("/racks/{zoo.hotel.rack}/visits").int_at("items.0.id") == second
     shown = will.get("/visits/{second}")
     expect shown.int_at("visit.account_id") == 2 and shown.int_at("pockets.0.taken") == 95
@@ -306,17 +303,17 @@ test "a worker undoes their own latest visit, and the stock and the rate go back
     expect wes.delete("/visits/{second}").status() == 404
     expect in_stock(zoo.edition) == 900
 
-    expect zoo.hotel.visit("2027-01-11", [zoo.line(found: 50)]).int_at("pockets.0.taken") == 50
-    expect zoo.hotel.visit("2027-01-25", [zoo.line(found: 0)]).int_at("pockets.0.empty_days") == 4
+    expect zoo.hotel.visit(-90, [zoo.line(found: 50)]).int_at("pockets.0.taken") == 50
+    expect zoo.hotel.visit(-76, [zoo.line(found: 0)]).int_at("pockets.0.empty_days") == 4
   })
 }
 
 test "a visit can't be undone once the copies that it brought back have gone out again" {
   with_server(() => {
     zoo = set_up_zoo(copies: 100)
-    zoo.hotel.record("2027-01-01", [zoo.line(found: 0, added: 100)])
-    pulled = zoo.hotel.visit("2027-01-02", [Line { ..zoo.line(found: 90), returned: 90 }])
-    zoo.station.record("2027-01-03", [zoo.line(found: 0, added: 1)])
+    zoo.hotel.record(-100, [zoo.line(found: 0, added: 100)])
+    pulled = zoo.hotel.visit(-99, [Line { ..zoo.line(found: 90), returned: 90 }])
+    zoo.station.record(-98, [zoo.line(found: 0, added: 1)])
     expect admin().delete("/visits/{pulled.int_at("id")}").text_at("code") == "not_enough_stock"
     expect in_stock(zoo.edition) == 89
   })
@@ -326,8 +323,8 @@ test "a visit that's sent again is counted once, whatever failed the first time"
   with_server(() => {
     zoo = set_up_zoo(copies: 100)
     send = [zoo.line(found: 0, added: 60)]
-    _ = simulate(() => zoo.hotel.visit("2027-01-05", send))
-    again = zoo.hotel.visit("2027-01-05", send)
+    _ = simulate(() => zoo.hotel.visit(-96, send))
+    again = zoo.hotel.visit(-96, send)
     expect again.status() == 201 or again.text_at("code") == "already_counted"
     expect admin().get("/racks/{zoo.hotel.rack}/visits").int_at("items.size") == 1
     expect in_stock(zoo.edition) == 40
@@ -337,11 +334,11 @@ test "a visit that's sent again is counted once, whatever failed the first time"
 test "if a visit is undone as the next is recorded, that one starts from what's really saved" {
   with_server(() => {
     zoo = set_up_zoo(copies: 100)
-    zoo.hotel.record("2027-01-01", [zoo.line(found: 0, added: 100)])
-    zoo.hotel.record("2027-01-11", [Line { ..zoo.line(found: 50), returned: 20 }])
+    zoo.hotel.record(-100, [zoo.line(found: 0, added: 100)])
+    zoo.hotel.record(-90, [Line { ..zoo.line(found: 50), returned: 20 }])
     statuses = simulate(only: [], () => tasks.map_index(3, i => {
       if i < 2 { return admin().delete("/visits/2").status() }
-      zoo.hotel.visit("2027-01-21", [zoo.line(found: 10)]).status()
+      zoo.hotel.visit(-80, [zoo.line(found: 10)]).status()
     }))
 
     taken = admin().get("/clients/1/report").int_at("total.taken")
