@@ -3,7 +3,6 @@ import server/access_test { Customer }
 import server/request_search
 import server/scenarios
 import server/test_db
-import ./rules/pickup { Line }
 import ./scenes { add_advertiser, add_employee, admin, with_server }
 
 with scenarios, Keys, KeyChecks = scenes.test_keys()
@@ -15,14 +14,16 @@ fn set_up_customer(name: Str) -> Customer {
 
   // A page's cursor is made from a day. If two customers shared one, it would look like a leak.
   scenes.receive(edition, -60 + client, 500)
-  spot = scenes.add_spot(brochure, "{name}'s hotel")
-  spot.record(-29 + client, [Line { edition_id: edition, found: 0, added: 50 }])
+  route = scenes.add_route("To {name}'s hotel")
+  rack = scenes.add_rack(route, "{name}'s hotel")
+  spot = scenes.Ferry { client, brochure, edition, route, rack }.book()
+  spot.record(-29 + client, [spot.line(found: 0, added: 50)])
 
   expect scenes.set_fee(spot.booking, from: -50 + client, cents: 40).status() == 204
   _ = scenes.close_rack(spot.rack, from: -45 + client, through: -35 + client)
 
   // Generated requests start from these. This visit is undone, so that it works if it's sent again.
-  line = Line { edition_id: edition, found: 20, thrown_away: 1, returned: 1, added: 1 }
+  line = spot.line(found: 20, added: 1, thrown_away: 1, returned: 1)
   visit = spot.visit(-19 + client, [line]).int_at("id")
   expect admin().delete("/visits/{visit}").status() == 204
 
@@ -114,7 +115,7 @@ test "no run of requests gets a 500" (seed: FewSeeds) {
 
 test "each kind of employee is refused the others' work" {
   with_server(() => {
-    _ = scenes.set_up_zoo(copies: 100)
+    _ = scenes.book_two_racks(copies: 100)
     (worker, keeper) = (add_employee("wes", "route_worker"), add_employee("wanda", "warehouse"))
     for (method, path) in [
       ("POST", "/accounts"),

@@ -5,7 +5,8 @@ import tasks
 import server/scenarios { Reply }
 import ./rules/pickup { Copies, Line }
 import ./scenes {
-  Ferry, Spot, add_advertiser, add_employee, admin, close_rack, closure_body, in_days, with_server,
+  Ferry, Spot, add_advertiser, add_employee, admin, close_rack, closure_body, fill_hotel, in_days,
+  with_server,
 }
 
 with scenarios, Keys, KeyChecks = scenes.test_keys()
@@ -76,19 +77,6 @@ test "a rack's closures may overlap, and are listed by id in pages" {
 
 // ## Estimates
 
-// The pocket was filled on day -100.
-fn fill_hotel(copies: Int = 2000) -> (Ferry, Spot) {
-  ferry = scenes.set_up_ferry("Grand Hotel", has_copies: false)
-  scenes.receive(ferry.edition, -100, copies)
-  spot = ferry.book()
-  _ = ferry.fill(spot, -100)
-  (ferry, spot)
-}
-
-fn Ferry.find(self, spot: Spot, day: Int, found: Copies) -> Reply {
-  spot.visit(day, [Line { edition_id: @edition, found }])
-}
-
 fn bundles_for(day: Int) -> Int {
   admin().get("/packing-lists?day={in_days(day)}").int_at("routes.0.items.0.bundles")
 }
@@ -102,9 +90,9 @@ fn Ferry.expect_outlook(self, rate: Str, need: Int, bundles: Int, reprint_in: In
 test "a closure doesn't drag the rate down, until it's deleted" {
   with_server(() => {
     (ferry, spot) = fill_hotel()
-    _ = ferry.fill(spot, -90, found: 50)
+    _ = spot.fill(-90, found: 50)
     closure = close_rack(ferry.rack, from: -90, through: -31)
-    expect ferry.find(spot, -30, found: 100).status() == 201
+    expect spot.find(-30, found: 100).status() == 201
     ferry.expect_outlook("5.00", need: 100, bundles: 4, reprint_in: 330)
 
     scenes.delete_closure(closure)
@@ -116,7 +104,7 @@ test "a pocket whose only gap was closed has no rate" {
   with_server(() => {
     (ferry, spot) = fill_hotel(copies: 200)
     _ = close_rack(ferry.rack, from: -100, through: -31)
-    expect ferry.find(spot, -30, found: 100).status() == 201
+    expect spot.find(-30, found: 100).status() == 201
     expect not admin().get("/racks/{ferry.rack}/pockets").contains("copies_per_day")
     expect bundles_for(0) == 4
     expect ferry.report().text_at("brochures.0.stock.forecast") == "unknown"
@@ -127,7 +115,7 @@ test "a visit on a closed day counts what was taken, and the need waits for open
   with_server(() => {
     (ferry, spot) = fill_hotel()
     _ = close_rack(ferry.rack, from: -90, through: 0)
-    expect ferry.find(spot, -85, found: 70).int_at("pockets.0.taken") == 30
+    expect spot.find(-85, found: 70).int_at("pockets.0.taken") == 30
     expect ferry.pocket("copies_per_day") == "3.00" and ferry.pocket("copies_needed") == "30"
     expect ferry.totals() == [30, 0, 0, 0]
     expect [7, 8].map(day => bundles_for(day)) == [2, 3]
@@ -138,7 +126,7 @@ test "a pocket with no rate is expected to be empty once an open day has passed"
   with_server(() => {
     (ferry, spot) = fill_hotel()
     _ = close_rack(ferry.rack, from: -100, through: 4)
-    expect ferry.find(spot, -30, found: 80).int_at("pockets.0.taken") == 20
+    expect spot.find(-30, found: 80).int_at("pockets.0.taken") == 20
     expect ferry.pocket("copies_needed") == "20"
     expect [5, 6].map(day => bundles_for(day)) == [1, 4]
   })
@@ -151,9 +139,9 @@ fn empty_days_of(visit_id: Int) -> Int {
 test "a closure doesn't inflate the credit" {
   with_server(() => {
     (ferry, spot) = fill_hotel()
-    _ = ferry.fill(spot, -90, found: 50)
+    _ = spot.fill(-90, found: 50)
     closure = close_rack(ferry.rack, from: -90, through: -22)
-    visit = ferry.find(spot, 0, found: 0)
+    visit = spot.find(0, found: 0)
     expect ferry.totals() == [150, 1, 1, 30]
     expect visit.int_at("pockets.0.taken") == 100 and visit.int_at("pockets.0.empty_days") == 1
     expect empty_days_of(visit.int_at("id")) == 1
@@ -207,8 +195,8 @@ test "closed days are as if they never happened, whenever they're recorded" (see
       twin_day = -open_days_since(day, closures)
       if twin_day > last_twin_day {
         found: Copies = if day == -100 or rng.below(3) > 0 { 0 } else { rng.below(100) }
-        expect early.fill(spots[0], day, found) == twin.fill(spots[2], twin_day, found)
-        _ = late.fill(spots[1], day, found)
+        expect spots[0].fill(day, found) == spots[2].fill(twin_day, found)
+        _ = spots[1].fill(day, found)
         last_twin_day = twin_day
       }
 
@@ -229,10 +217,10 @@ test "closed days are as if they never happened, whenever they're recorded" (see
 test "a visit that races with closures ends up with the estimate for those that remain" {
   with_server(() => {
     (ferry, spot) = fill_hotel()
-    _ = ferry.fill(spot, -90, found: 50)
+    _ = spot.fill(-90, found: 50)
     mistake = close_rack(ferry.rack, from: -95, through: -10)
     statuses = simulate(only: [], () => tasks.map_index(3, i => match i {
-      0 => ferry.find(spot, 0, found: 0).status()
+      0 => spot.find(0, found: 0).status()
       1 => admin().post("/racks/{ferry.rack}/closures", closure_body(-90, -22)).status()
       else => admin().delete("/closures/{mistake}").status()
     }))

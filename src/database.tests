@@ -3,8 +3,7 @@ import keys
 import sql
 import server/scenarios
 import server/test_db
-import ./rules/pickup { Line }
-import ./scenes { in_days, set_up_zoo, with_server }
+import ./scenes { in_days, book_two_racks, with_server }
 
 with scenarios, Keys, KeyChecks = scenes.test_keys()
 
@@ -25,9 +24,9 @@ fn breaks(rule: Str, statement: Sql) -> Bool { outcome([statement]).contains(rul
 
 // The hotel's pocket is booking 1. It was left with 100 copies, and then with 40.
 fn count_twice() {
-  zoo = set_up_zoo(copies: 1000)
-  zoo.hotel.record(-100, [zoo.line(found: 0, added: 100)])
-  zoo.hotel.record(-90, [Line { ..zoo.line(found: 50), thrown_away: 4, returned: 6 }])
+  (_, hotel, _) = book_two_racks(copies: 1000)
+  hotel.record(-100, [hotel.line(found: 0, added: 100)])
+  hotel.record(-90, [hotel.line(found: 50, thrown_away: 4, returned: 6)])
 }
 
 // A count of that pocket, in which nothing is added or removed.

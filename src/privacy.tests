@@ -1,11 +1,11 @@
-// The Zoo and the Museum share a rack. Each test plays two worlds that differ only in the Museum's
-// affairs, and fails if anything that the Zoo's advertiser is sent differs.
+// The Ferry and the Museum share a rack. Each test plays two worlds that differ only in the
+// Museum's affairs, and fails if anything that the Ferry's advertiser is sent differs.
 import json
 import keys
 import server/scenarios { Reply, anonymous }
 import server/two_worlds
 import ./rules/pickup { Copies, Line }
-import ./scenes { Spot, Zoo, add, add_advertiser, admin, in_days, with_server }
+import ./scenes { Spot, add, add_advertiser, admin, in_days, with_server }
 
 with scenarios, Keys, KeyChecks = scenes.test_keys()
 
@@ -22,13 +22,13 @@ fn count_of(booking: Int, line: Line) -> Text {
   json.object().put("booking_id", booking).put("editions", [line]).finish()
 }
 
-// The same visits count both clients' pockets. The Zoo's is measured, and then found empty.
-fn share_rack(zoo: Zoo, brochure: Int, affairs: Affairs) -> Reply {
+// The same visits count both clients' pockets. The Ferry's is measured, and then found empty.
+fn share_rack(hotel: Spot, brochure: Int, affairs: Affairs) -> Reply {
   edition = scenes.add_edition(brochure, "Spring")
   scenes.receive(edition, -100, affairs.copies)
   terms = json.object()
     .put("brochure_id", brochure)
-    .put("rack_id", zoo.hotel.rack)
+    .put("rack_id", hotel.rack)
     .put("pocket", 2)
     .put("capacity", 100)
     .put("daily_fee_cents", affairs.fee)
@@ -39,14 +39,14 @@ fn share_rack(zoo: Zoo, brochure: Int, affairs: Affairs) -> Reply {
 
   (found, thrown_away) = (affairs.found, affairs.thrown_away)
   for (day, ours, theirs) in [
-    (-98, zoo.line(0, added: 100), Line { edition_id: edition, found: 0, added: 100 }),
-    (-88, zoo.line(50), Line { edition_id: edition, found, thrown_away }),
-    (-60, zoo.line(0, added: 20), Line { edition_id: edition, found: 0 }),
+    (-98, hotel.line(0, added: 100), Line { edition_id: edition, found: 0, added: 100 }),
+    (-88, hotel.line(50), Line { edition_id: edition, found, thrown_away }),
+    (-60, hotel.line(0, added: 20), Line { edition_id: edition, found: 0 }),
   ] {
-    pockets = "[{count_of(booking, theirs)},{count_of(zoo.hotel.booking, ours)}]"
+    pockets = "[{count_of(booking, theirs)},{count_of(hotel.booking, ours)}]"
     _ = add(
       admin(),
-      "/racks/{zoo.hotel.rack}/visits",
+      "/racks/{hotel.rack}/visits",
       "\{\"day\":\"{in_days(day)}\",\"pockets\":{pockets}}",
     )
   }
@@ -79,16 +79,16 @@ test "an advertiser's replies are the same whatever another client's stock, fees
   two_worlds.run(
     scene => with_server(scene),
     worlds => {
-      // The Zoo has under a bundle left while its pocket is empty, so others' stock would earn it
+      // The Ferry has under a bundle left while its pocket is empty, so others' stock would earn it
       // credit.
-      zoo = scenes.set_up_zoo(copies: 120)
+      (ferry, hotel, _) = scenes.book_two_racks(copies: 120)
       museum = scenes.add_client("Museum")
       brochure = scenes.add_brochure(museum, "Museum guide")
       _ = worlds.secretly_either(
         owner: add_advertiser("max", museum),
-        outsiders: [add_advertiser("zoe", zoo.client), anonymous()],
-        () => share_rack(zoo, brochure, Affairs {}),
-        () => share_rack(zoo, brochure, other),
+        outsiders: [add_advertiser("fay", ferry.client), anonymous()],
+        () => share_rack(hotel, brochure, Affairs {}),
+        () => share_rack(hotel, brochure, other),
       )
 
       worlds.also_get(reads)
@@ -101,17 +101,17 @@ test "an advertiser can't tell whether another client is in their rack at all" {
   two_worlds.run(
     scene => with_server(scene),
     worlds => {
-      zoo = scenes.busy_zoo(copies: 280)
+      (ferry, hotel, _) = scenes.measure_two_racks(copies: 280)
       museum = scenes.add_client("Museum")
       _ = worlds.secretly(
         owner: add_advertiser("max", museum),
-        outsiders: [add_advertiser("zoe", zoo.client), anonymous()],
+        outsiders: [add_advertiser("fay", ferry.client), anonymous()],
         () => {
           brochure = scenes.add_brochure(museum, "Museum guide")
           edition = scenes.add_edition(brochure, "Spring")
           scenes.receive(edition, -100, 500)
-          terms = scenes.booking_body(brochure, zoo.hotel.rack, 2, -100)
-          spot = Spot { ..zoo.hotel, booking: add(admin(), "/bookings", terms) }
+          terms = scenes.booking_body(brochure, hotel.rack, 2, -100)
+          spot = Spot { ..hotel, booking: add(admin(), "/bookings", terms) }
           spot.visit(-4, [Line { edition_id: edition, found: 0, added: 100 }])
         },
       )

@@ -18,8 +18,8 @@ test "a stocked pocket that's renewed earns no credit, and keeps its copies and 
   with_server(() => {
     ferry = set_up_ferry()
     spot = ferry.book(to: -11)
-    _ = ferry.fill(spot, -100)
-    _ = ferry.fill(spot, -12, found: 12)
+    _ = spot.fill(-100)
+    _ = spot.fill(-12, found: 12)
     refused = ferry.try_booking(from: -10)
     expect ferry.totals() == [88, 0, 0, 0]
     expect refused.status() == 409 and refused.text_at("code") == "renewal"
@@ -48,7 +48,7 @@ test "two bookings of a brochure in a pocket need a day between them" {
     // Another brochure, pocket or rack is no renewal.
     other = Ferry { ..ferry, brochure: scenes.add_brochure(ferry.client, "Fares") }
     expect other.try_booking(from: -49, to: -49).status() == 201
-    elsewhere = Ferry { ..ferry, rack: scenes.add_rack(ferry.route, "Quay") }
+    elsewhere = ferry.at_station()
     for spot in [ferry.book(from: -49, pocket: 2), elsewhere.book(from: -49)] {
       expect move_end(spot.booking, -49).status() == 204
     }
@@ -115,7 +115,7 @@ test "renewals, fees and capacities never change the copies taken, the empty day
     var rng = random.new(seed), day = -100
     for _ in 0..6 {
       found: Copies = if rng.below(2) == 0 { 0 } else { rng.below(100) }
-      expect renewed.fill(spot, day, found) == twin.fill(twin_spot, day, found)
+      expect spot.fill(day, found) == twin_spot.fill(day, found)
       day += 2 + rng.below(14)
 
       renew(renewed, spot, day, leaves_gap: rng.below(2) == 0)

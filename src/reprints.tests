@@ -1,7 +1,6 @@
 import keys
 import server/scenarios
-import ./rules/pickup { Line }
-import ./scenes { admin, busy_zoo, in_days, set_up_ferry, with_server }
+import ./scenes { admin, measure_two_racks, in_days, set_up_ferry, with_server }
 
 with scenarios, Keys, KeyChecks = scenes.test_keys()
 
@@ -18,23 +17,23 @@ fn reported() -> Text {
 // Of the 730 in stock, 725 are in bundles. The pockets need 56 today, and then seven a day.
 test "the reprint date leaves the printer time before the stock runs out" {
   with_server(() => {
-    zoo = busy_zoo(copies: 1000)
+    (ferry, _, _) = measure_two_racks(copies: 1000)
     expect reported() == stock(725, "runs_out", runs_out_on: 96, reprint_on: 75)
 
-    scenes.withdraw(zoo.edition, 0)
+    scenes.withdraw(ferry.edition, 0)
     expect reported() == stock(0, "runs_out", runs_out_on: 0, reprint_on: 0)
   })
 }
 
 test "the reprint date follows the bookings as they end and begin" {
   with_server(() => {
-    zoo = busy_zoo(copies: 1000)
+    (_, hotel, _) = measure_two_racks(copies: 1000)
     expect scenes.move_end(1, -1).status() == 204
     expect scenes.move_end(2, 30).status() == 204
     expect reported() == stock(725, "lasts")
 
     // The station uses 190. The new pocket takes 100, and then five a day as the station's did.
-    _ = scenes.add(admin(), "/bookings", scenes.booking_body(1, zoo.hotel.rack, 1, 92))
+    _ = scenes.add(admin(), "/bookings", scenes.booking_body(1, hotel.rack, 1, 92))
     expect reported() == stock(725, "runs_out", runs_out_on: 180, reprint_on: 159)
   })
 }
@@ -43,7 +42,7 @@ test "a booked brochure with no rate isn't said to last" {
   with_server(() => {
     ferry = set_up_ferry()
     unbooked = reported()
-    _ = ferry.fill(ferry.book(), -100)
+    _ = ferry.book().fill(-100)
     expect reported() == stock(1900, "unknown")
     expect unbooked == stock(2000, "lasts")
 
@@ -56,8 +55,8 @@ test "a new season's reprint date comes from the ended bookings' rates" {
   with_server(() => {
     ferry = set_up_ferry()
     ended = ferry.book(to: -90)
-    _ = ferry.fill(ended, -100)
-    ended.record(-90, [Line { edition_id: ferry.edition, found: 50, thrown_away: 50 }])
+    _ = ended.fill(-100)
+    ended.record(-90, [ended.line(found: 50, thrown_away: 50)])
     new = ferry.book(from: 0, pocket: 2)
     expect reported() == stock(1900, "runs_out", runs_out_on: 361, reprint_on: 340)
 

@@ -1,7 +1,8 @@
 import keys
 import server/scenarios
-import ./rules/pickup
-import ./scenes { add_advertiser, add_edition, admin, busy_zoo, in_days, set_up_zoo, with_server }
+import ./scenes {
+  add_advertiser, add_edition, admin, measure_two_racks, in_days, book_two_racks, with_server,
+}
 
 with scenarios, Keys, KeyChecks = scenes.test_keys()
 
@@ -18,36 +19,36 @@ fn packed(day: Int? = none, route: Int? = none) -> List<Text> {
 
 test "a packing list refills what will have been taken by its day, in whole bundles" {
   with_server(() => {
-    zoo = busy_zoo(copies: 1000)
-    expect packed() == ["1 Spring = 25", "2 Spring = 50"]
-    expect packed(day: 5) == ["2 Spring = 50", "3 Spring = 75"]
-    expect packed(day: scenes.last_day) == ["4 Spring = 100", "4 Spring = 100"]
+    (ferry, _, _) = measure_two_racks(copies: 1000)
+    expect packed() == ["1 Winter = 25", "2 Winter = 50"]
+    expect packed(day: 5) == ["2 Winter = 50", "3 Winter = 75"]
+    expect packed(day: scenes.last_day) == ["4 Winter = 100", "4 Winter = 100"]
     expect admin().get("/packing-lists?day={in_days(-1)}").status() == 400
     expect admin().get("/packing-lists?route_id=9").status() == 404
-    expect add_advertiser("zoe", zoo.client).get("/packing-lists").status() == 403
+    expect add_advertiser("zoe", ferry.client).get("/packing-lists").status() == 403
 
     expect scenes.move_end(1, 4).status() == 204
-    expect packed(day: 5) == ["3 Spring = 75"]
+    expect packed(day: 5) == ["3 Winter = 75"]
   })
 }
 
 test "routes that are packed one at a time aren't promised the same bundles" {
   with_server(() => {
-    zoo = busy_zoo(copies: 270 + 60)
-    expect packed(route: zoo.hotel.route) == ["1 Spring = 25"]
-    expect packed(route: zoo.station.route) == ["1 Spring = 25, 15 short"]
+    (_, hotel, station) = measure_two_racks(copies: 270 + 60)
+    expect packed(route: hotel.route) == ["1 Winter = 25"]
+    expect packed(route: station.route) == ["1 Winter = 25, 15 short"]
   })
 }
 
 test "a withdrawn edition is never packed, and the pockets that hold it are refilled in full" {
   with_server(() => {
-    zoo = busy_zoo(copies: 1000)
-    scenes.withdraw(zoo.edition, 0)
+    (ferry, hotel, _) = measure_two_racks(copies: 1000)
+    scenes.withdraw(ferry.edition, 0)
     expect packed() == ["100 short", "100 short"]
-    scenes.receive(add_edition(zoo.brochure, "Summer", bundle_size: 40), 0, 1000)
+    scenes.receive(add_edition(ferry.brochure, "Summer", bundle_size: 40), 0, 1000)
     expect packed() == ["3 Summer = 120", "3 Summer = 120"]
 
-    rack = admin().get("/racks/{zoo.hotel.rack}/pockets")
+    rack = admin().get("/racks/{hotel.rack}/pockets")
     expect rack.json_at("pockets.0.contents")
       == `[{"edition_id":1,"copies":100,"is_withdrawn":true}]`
   })
@@ -55,9 +56,9 @@ test "a withdrawn edition is never packed, and the pockets that hold it are refi
 
 test "a rack that's closed on the round's day adds no bundles and no shortage" {
   with_server(() => {
-    hotel = scenes.set_up_ferry("Grand Hotel")
-    station = scenes.Ferry { ..hotel, rack: scenes.add_rack(hotel.route, "Station") }
-    for ferry in [hotel, station] { _ = ferry.fill(ferry.book(), -100) }
+    hotel = scenes.set_up_ferry()
+    station = hotel.at_station()
+    for ferry in [hotel, station] { _ = ferry.book().fill(-100) }
     _ = scenes.close_rack(hotel.rack, from: 3, through: 7)
     for (day, list) in [
       (2, "8 Winter = 200"),
@@ -76,39 +77,39 @@ test "a rack that's closed on the round's day adds no bundles and no shortage" {
 
 test "a route whose racks are all closed has an empty list, and leaves the stock to the others" {
   with_server(() => {
-    zoo = busy_zoo(copies: 270 + 60)
-    closure = scenes.close_rack(zoo.hotel.rack, from: 0, through: 0)
-    expect packed() == ["", "2 Spring = 50"]
+    (_, hotel, _) = measure_two_racks(copies: 270 + 60)
+    closure = scenes.close_rack(hotel.rack, from: 0, through: 0)
+    expect packed() == ["", "2 Winter = 50"]
     scenes.delete_closure(closure)
-    expect packed() == ["1 Spring = 25", "1 Spring = 25, 15 short"]
+    expect packed() == ["1 Winter = 25", "1 Winter = 25, 15 short"]
   })
 }
 
 test "a rack lists a booking that has ended until its copies are counted out" {
   with_server(() => {
-    zoo = busy_zoo(copies: 1000)
-    path = "/racks/{zoo.hotel.rack}/pockets"
+    (_, hotel, _) = measure_two_racks(copies: 1000)
+    path = "/racks/{hotel.rack}/pockets"
     expect admin().get(path).json_at("pockets.0.copies_per_day") == "2.00"
     expect admin().get(path).int_at("pockets.0.copies_needed") == 16
 
     expect scenes.move_end(1, -1).status() == 204
     expect admin().get(path).json_at("pockets.0.has_ended") == "true"
     expect admin().get(path).int_at("pockets.0.copies_needed") == 0
-    zoo.hotel.record(0, [pickup.Line { ..zoo.line(found: 84), returned: 84 }])
+    hotel.record(0, [hotel.line(found: 84, returned: 84)])
     expect admin().get(path).int_at("pockets.size") == 0
   })
 }
 
 test "a pocket's rate comes from its last six counts" {
   with_server(() => {
-    zoo = set_up_zoo(copies: 1000)
-    path = "/racks/{zoo.hotel.rack}/pockets"
-    zoo.hotel.record(-50, [zoo.line(found: 0, added: 100)])
-    zoo.hotel.record(-49, [zoo.line(found: 39, added: 61)])
-    for day in -48..=-44 { zoo.hotel.record(day, [zoo.line(found: 99, added: 1)]) }
+    (_, hotel, _) = book_two_racks(copies: 1000)
+    path = "/racks/{hotel.rack}/pockets"
+    hotel.record(-50, [hotel.line(found: 0, added: 100)])
+    hotel.record(-49, [hotel.line(found: 39, added: 61)])
+    for day in -48..=-44 { hotel.record(day, [hotel.line(found: 99, added: 1)]) }
 
     expect admin().get(path).json_at("pockets.0.copies_per_day") == "11.00"
-    zoo.hotel.record(-43, [zoo.line(found: 99)])
+    hotel.record(-43, [hotel.line(found: 99)])
     expect admin().get(path).json_at("pockets.0.copies_per_day") == "1.00"
   })
 }

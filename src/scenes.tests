@@ -114,56 +114,6 @@ pub fn withdraw(edition_id: Int, day: Int) {
   expect admin().post("/editions/{edition_id}/withdrawal", body).status() == 204
 }
 
-// A booked pocket.
-pub data Spot { route: Int, rack: Int, booking: Int }
-
-// Books a pocket in a new rack, on a new route, from day -100.
-pub fn add_spot(brochure_id: Int, location: Str) -> Spot {
-  route = add_route("To {location}")
-  rack = add_rack(route, location)
-  body = booking_body(brochure_id, rack, 1, -100)
-  Spot { route, rack, booking: add(admin(), "/bookings", body) }
-}
-
-pub fn Spot.visit(self, day: Int, lines: [Line], worker: TestClient? = none) -> Reply {
-  pocket = json.object().put("booking_id", @booking).put("editions", lines).finish()
-  (worker else admin()).post(
-    "/racks/{@rack}/visits",
-    "\{\"day\":\"{in_days(day)}\",\"pockets\":[{pocket}]}",
-  )
-}
-
-pub fn Spot.record(self, day: Int, lines: [Line]) { expect @visit(day, lines).status() == 201 }
-
-// A client with one brochure in two racks. Its edition comes in bundles of 25.
-pub data Zoo { client: Int, brochure: Int, edition: Int, hotel: Spot, station: Spot }
-
-// The copies came on day -100.
-pub fn set_up_zoo(copies: Int) -> Zoo {
-  client = add_client("Zoo")
-  brochure = add_brochure(client, "Zoo map")
-  edition = add_edition(brochure, "Spring")
-  receive(edition, -100, copies)
-  (hotel, station) = (add_spot(brochure, "Grand Hotel"), add_spot(brochure, "Station"))
-  Zoo { client, brochure, edition, hotel, station }
-}
-
-pub fn Zoo.line(self, found: Copies, added: Copies = 0) -> Line {
-  Line { edition_id: @edition, found, added }
-}
-
-// The hotel's pocket loses two copies a day, and the station's five. Both were filled on day -8,
-// and 270 copies have been delivered.
-pub fn busy_zoo(copies: Int) -> Zoo {
-  zoo = set_up_zoo(copies)
-  for (spot, taken) in [(zoo.hotel, 20), (zoo.station, 50)] {
-    spot.record(-18, [zoo.line(found: 0, added: 100)])
-    spot.record(-8, [zoo.line(found: 100 - taken, added: taken)])
-  }
-
-  zoo
-}
-
 pub fn move_end(booking_id: Int, day: Int) -> Reply {
   admin().put("/bookings/{booking_id}/end", json.object().put("ends_on", in_days(day)).finish())
 }
@@ -191,18 +141,28 @@ pub fn close_rack(rack_id: Int, from: Int, through: Int) -> Int {
 
 pub fn delete_closure(id: Int) { expect admin().delete("/closures/{id}").status() == 204 }
 
-// A client with one brochure, and a rack on a route of its own.
+// A client with one brochure of one edition, and the rack that it's booked into.
 pub data Ferry { client: Int, brochure: Int, edition: Int, route: Int, rack: Int }
 
-// Nothing is booked yet. 2,000 copies came on day -100, in bundles of 25.
-pub fn set_up_ferry(location: Str = "Pier", has_copies: Bool = true) -> Ferry {
+// The rack is on a new route, and nothing is booked yet. The copies came on day -100, in bundles of
+// 25.
+pub fn set_up_ferry(copies: Int = 2000) -> Ferry {
   client = add_client("Ferry")
   brochure = add_brochure(client, "Timetable")
   edition = add_edition(brochure, "Winter")
-  if has_copies { receive(edition, -100, 2000) }
+  if copies > 0 { receive(edition, -100, copies) }
   route = add_route("Harbor")
-  Ferry { client, brochure, edition, route, rack: add_rack(route, location) }
+  Ferry { client, brochure, edition, route, rack: add_rack(route, "Grand Hotel") }
 }
+
+// The same client at a new rack, which is on the same route unless another is given.
+pub fn Ferry.at_station(self, route: Int? = none) -> Ferry {
+  on = route else @route
+  Ferry { ..self, route: on, rack: add_rack(on, "Station") }
+}
+
+// Another client, with a like brochure and edition of their own, at the same rack.
+pub fn Ferry.add_rival(self) -> Ferry { Ferry { ..set_up_ferry(), route: @route, rack: @rack } }
 
 // The pocket holds 100 copies, and costs 30 cents a day.
 pub fn Ferry.try_booking(self, from: Int, to: Int? = none, pocket: Int = 1) -> Reply {
@@ -218,13 +178,67 @@ pub fn Ferry.try_booking(self, from: Int, to: Int? = none, pocket: Int = 1) -> R
 }
 
 pub fn Ferry.book(self, from: Int = -100, to: Int? = none, pocket: Int = 1) -> Spot {
-  Spot { route: @route, rack: @rack, booking: @try_booking(from, to, pocket).int_at("id") }
+  booking = @try_booking(from, to, pocket).int_at("id")
+  Spot { route: @route, rack: @rack, booking, edition: @edition }
 }
 
+// A booked pocket, and the edition that it's filled with.
+pub data Spot { route: Int, rack: Int, booking: Int, edition: Int }
+
+pub fn Spot.line(
+  self,
+  found: Copies,
+  added: Copies = 0,
+  thrown_away: Copies = 0,
+  returned: Copies = 0,
+) -> Line {
+  Line { edition_id: @edition, found, thrown_away, returned, added }
+}
+
+pub fn Spot.visit(self, day: Int, lines: [Line], worker: TestClient? = none) -> Reply {
+  pocket = json.object().put("booking_id", @booking).put("editions", lines).finish()
+  (worker else admin()).post(
+    "/racks/{@rack}/visits",
+    "\{\"day\":\"{in_days(day)}\",\"pockets\":[{pocket}]}",
+  )
+}
+
+pub fn Spot.record(self, day: Int, lines: [Line]) { expect @visit(day, lines).status() == 201 }
+
+// A visit that leaves the pocket as it finds it.
+pub fn Spot.find(self, day: Int, found: Copies) -> Reply { @visit(day, [@line(found)]) }
+
 // Brings the pocket to 100 copies, and returns the empty days that the visit found.
-pub fn Ferry.fill(self, spot: Spot, day: Int, found: Copies = 0) -> Int {
-  line = Line { edition_id: @edition, found, added: 100 - found }
-  spot.visit(day, [line]).int_at("pockets.0.empty_days")
+pub fn Spot.fill(self, day: Int, found: Copies = 0) -> Int {
+  @visit(day, [@line(found, added: 100 - found)]).int_at("pockets.0.empty_days")
+}
+
+// A new client has one pocket, from day -100 with no end.
+pub fn book_hotel(copies: Int = 2000) -> (Ferry, Spot) {
+  ferry = set_up_ferry(copies)
+  (ferry, ferry.book())
+}
+
+// That pocket was filled on its first day.
+pub fn fill_hotel(copies: Int = 2000) -> (Ferry, Spot) {
+  (ferry, hotel) = book_hotel(copies)
+  _ = hotel.fill(-100)
+  (ferry, hotel)
+}
+
+// A new client has a pocket at the hotel, and one at a station on another route.
+pub fn book_two_racks(copies: Int) -> (Ferry, Spot, Spot) {
+  (ferry, hotel) = book_hotel(copies)
+  (ferry, hotel, ferry.at_station(add_route("Town")).book())
+}
+
+// The hotel's pocket loses two copies a day, and the station's five. Both were filled on day -8,
+// and 270 copies have been delivered.
+pub fn measure_two_racks(copies: Int) -> (Ferry, Spot, Spot) {
+  (ferry, hotel, station) = book_two_racks(copies)
+  _ = (hotel.fill(-18), hotel.fill(-8, found: 80))
+  _ = (station.fill(-18), station.fill(-8, found: 50))
+  (ferry, hotel, station)
 }
 
 // The query for a report on these days.

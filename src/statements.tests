@@ -3,23 +3,11 @@ import keys
 import tasks
 import server/scenarios { Reply }
 import server/test_db
-import ./rules/pickup
-import ./scenes { Ferry, Spot, add_advertiser, add_employee, admin, in_days, with_server }
+import ./scenes {
+  Ferry, Spot, add_advertiser, add_employee, admin, book_hotel, fill_hotel, in_days, with_server,
+}
 
 with scenarios, Keys, KeyChecks = scenes.test_keys()
-
-// The booking is from day -100 with no end, for 100 copies at 30 cents a day.
-fn book_hotel(has_copies: Bool = true) -> (Ferry, Spot) {
-  ferry = scenes.set_up_ferry("Grand Hotel", has_copies)
-  (ferry, ferry.book())
-}
-
-// Its pocket was filled on its first day.
-fn fill_hotel() -> (Ferry, Spot) {
-  (ferry, spot) = book_hotel()
-  _ = ferry.fill(spot, -100)
-  (ferry, spot)
-}
 
 // Issues a statement, which has to be the same as its draft and as what's then read back.
 fn Ferry.bill(self, through: Int, from: Int? = none) -> Reply {
@@ -72,12 +60,12 @@ fn dates_of(from: Int, through: Int) -> Text {
 
 test "a statement has a line for each booking with a day in its period, by id" {
   with_server(() => {
-    ferry = scenes.set_up_ferry("Grand Hotel")
+    ferry = scenes.set_up_ferry()
     _ = ferry.book(from: -71, pocket: 9)
     _ = ferry.book(from: -100, to: -81, pocket: 8)
     _ = ferry.book(from: -70, pocket: 7)
     free = ferry.book(from: -100, to: -80, pocket: 6)
-    _ = ferry.fill(free, -100)
+    _ = free.fill(-100)
     expect scenes.set_fee(free.booking, from: -90, cents: 0).status() == 204
     _ = scenes.set_up_ferry().book()
 
@@ -189,14 +177,14 @@ test "a statement that's sent again under its key is issued once, whatever faile
 test "late and undone visits and a changed fee are corrected, and earlier statements stay" {
   with_server(() => {
     (ferry, spot) = fill_hotel()
-    spot.record(-90, [pickup.Line { edition_id: ferry.edition, found: 50 }])
+    spot.record(-90, [spot.line(found: 50)])
     expect_stated(scenes.draft(1, through: -71, from: -100), ["(30, 900, 0, 0)"], [], total: 900)
     expect ferry.listed_totals().is_empty()
     first = ferry.bill(through: -71, from: -100)
     expect_stated(first, ["(30, 900, 0, 0)"], [], total: 900)
     expect first.int_at("number") == 1 and first.text_at("issued_on") == "{in_days(0)}"
 
-    _ = ferry.fill(spot, -60)
+    _ = spot.fill(-60)
     second = ferry.bill(through: -41)
     expect second.text_at("from") == "{in_days(-70)}"
     expect_stated(second, ["(30, 900, 10, 300)"], ["1 by (0, 0, 10, 300)"], total: 300)
@@ -267,7 +255,7 @@ test "days that are no longer booked are refunded, and an empty statement can be
 
 test "a deleted booking is refunded, and one that's made late is billed" {
   with_server(() => {
-    (ferry, spot) = book_hotel(has_copies: false)
+    (ferry, spot) = book_hotel(copies: 0)
     expect_stated(ferry.bill(through: -71, from: -100), ["(30, 900, 0, 0)"], [], total: 900)
     expect admin().delete("/bookings/{spot.booking}").status() == 204
     ferry.rename_rack("Palace Hotel")
@@ -292,7 +280,7 @@ test "a deleted booking is refunded, and one that's made late is billed" {
 
 test "a deleted booking keeps the location of its latest correction, for every period" {
   with_server(() => {
-    (ferry, spot) = book_hotel(has_copies: false)
+    (ferry, spot) = book_hotel(copies: 0)
     _ = ferry.bill(through: -91, from: -100)
     _ = ferry.bill(through: -81)
     expect scenes.move_end(spot.booking, -81).status() == 204
@@ -409,7 +397,7 @@ test "a statement that's issued while another is being worked out isn't billed a
 // Bookings are worked out a few hundred at a time.
 test "a statement of many bookings has each once and in order, and so have its corrections" {
   with_server(() => {
-    ferry = scenes.set_up_ferry(has_copies: false)
+    ferry = scenes.set_up_ferry(copies: 0)
     brochures = [ferry.brochure, scenes.add_brochure(ferry.client, "Fares")]
     for at in 0..260 {
       scenes.save_booking(brochures[at % 2], ferry.rack, at + 1, -100, 0)
@@ -432,21 +420,15 @@ data Listed is Json { lines: List<Fee>, corrections: List<Fee> }
 
 // ## Closures
 
-// Another booking of the same brochure, in a new rack on the same route.
-fn Ferry.fill_station(self) {
-  station = Ferry { ..self, rack: scenes.add_rack(@route, "Station") }
-  _ = station.fill(station.book(), -100)
-}
-
 test "a closed day isn't charged, for any booking in that rack and none in another" {
   with_server(() => {
     (ferry, _) = fill_hotel()
-    ferry.fill_station()
+    _ = ferry.at_station().book().fill(-100)
     _ = scenes.close_rack(ferry.rack, from: -90, through: -81)
-    other = Ferry { ..scenes.set_up_ferry(), rack: ferry.rack }
+    other = ferry.add_rival()
     spot = other.book(pocket: 2)
     expect scenes.set_fee(spot.booking, from: -100, cents: 50).status() == 204
-    _ = other.fill(spot, -100)
+    _ = spot.fill(-100)
 
     lines: List<Text> = ["(20, 600, 0, 0)", "(30, 900, 0, 0)"]
     expect_stated(ferry.bill(through: -71, from: -100), lines, [], total: 1500)
@@ -503,10 +485,9 @@ test "a booking whose days are all closed has no line, so month end skips its cl
 test "a closure changes the estimate for a later gap, and the next statement corrects that" {
   with_server(() => {
     (ferry, spot) = fill_hotel()
-    _ = ferry.fill(spot, -90, found: 50)
-    line = pickup.Line { edition_id: ferry.edition, found: 100, thrown_away: 50 }
-    spot.record(-40, [line])
-    expect ferry.fill(spot, -10) == 7
+    _ = spot.fill(-90, found: 50)
+    spot.record(-40, [spot.line(found: 100, thrown_away: 50)])
+    expect spot.fill(-10) == 7
     expect_stated(ferry.bill(through: -10, from: -100), ["(91, 2730, 7, 210)"], [], total: 2520)
 
     closure = scenes.close_rack(ferry.rack, from: -90, through: -41)

@@ -5,42 +5,42 @@ import tasks
 import server/scenarios { Reply }
 import ./rules/pickup { Copies }
 import ./scenes {
-  Ferry, Spot, add_edition, add_employee, admin, in_days, in_stock, set_up_ferry, set_up_zoo,
-  with_server,
+  Ferry, Spot, add_edition, add_employee, admin, fill_hotel, in_days, in_stock, set_up_ferry,
+  book_two_racks, with_server,
 }
 
 with scenarios, Keys, KeyChecks = scenes.test_keys()
 
 test "visits follow a pocket from full to empty, and move the stock" {
   with_server(() => {
-    zoo = set_up_zoo(copies: 1000)
-    first = zoo.hotel.visit(-97, [zoo.line(found: 0, added: 100)])
+    (ferry, hotel, _) = book_two_racks(copies: 1000)
+    first = hotel.visit(-97, [hotel.line(found: 0, added: 100)])
     expect first.json_at("pockets")
       == `[{"booking_id":1,"taken":0,"empty_days":3,"left_behind":100}]`
 
-    second = zoo.hotel.visit(-87, [Line { ..zoo.line(found: 50), thrown_away: 10 }])
+    second = hotel.visit(-87, [hotel.line(found: 50, thrown_away: 10)])
     expect second.int_at("pockets.0.taken") == 50 and second.int_at("pockets.0.left_behind") == 40
 
     // At five a day, the 40 copies lasted eight days.
-    third = zoo.hotel.visit(-73, [zoo.line(found: 0, added: 25)])
+    third = hotel.visit(-73, [hotel.line(found: 0, added: 25)])
     expect third.int_at("pockets.0.taken") == 40 and third.int_at("pockets.0.empty_days") == 6
 
     // Those six empty days haven't lowered the rate.
-    expect zoo.hotel.visit(-59, [zoo.line(found: 0)]).int_at("pockets.0.empty_days") == 9
-    expect zoo.hotel.visit(-52, []).int_at("pockets.0.empty_days") == 7
-    expect in_stock(zoo.edition) == 875
+    expect hotel.visit(-59, [hotel.line(found: 0)]).int_at("pockets.0.empty_days") == 9
+    expect hotel.visit(-52, []).int_at("pockets.0.empty_days") == 7
+    expect in_stock(ferry.edition) == 875
   })
 }
 
 // The public takes 20 a day, so 90 to 100 copies last five days of each week.
 test "a pocket that's found empty week after week keeps its rate, and its credit" {
   with_server(() => {
-    zoo = set_up_zoo(copies: 2000)
-    zoo.hotel.record(-100, [zoo.line(found: 0, added: 100)])
-    zoo.hotel.record(-98, [zoo.line(found: 60, added: 40)])
+    (_, hotel, _) = book_two_racks(copies: 2000)
+    hotel.record(-100, [hotel.line(found: 0, added: 100)])
+    hotel.record(-98, [hotel.line(found: 60, added: 40)])
     weeks = 8
     for at in 0..weeks {
-      zoo.hotel.record(-91 + 7 * at, [zoo.line(found: 0, added: [90, 100, 95][at % 3])])
+      hotel.record(-91 + 7 * at, [hotel.line(found: 0, added: [90, 100, 95][at % 3])])
     }
 
     report = admin().get("/clients/1/report")
@@ -51,48 +51,42 @@ test "a pocket that's found empty week after week keeps its rate, and its credit
 
 test "a pocket that runs out twice running is empty for a third of the gap, and its rate rises" {
   with_server(() => {
-    ferry = set_up_ferry()
-    spot = ferry.book()
-    _ = ferry.fill(spot, -100)
-    _ = ferry.fill(spot, -93, found: 2)
+    (ferry, spot) = fill_hotel()
+    _ = spot.fill(-93, found: 2)
     expect ferry.pocket("copies_per_day") == "14.00"
     for (day, empty_days, rate) in [(-86, 0, "14.14"), (-79, 2, "15.68"), (-72, 2, "16.58")] {
-      expect ferry.fill(spot, day) == empty_days and ferry.pocket("copies_per_day") == rate
+      expect spot.fill(day) == empty_days and ferry.pocket("copies_per_day") == rate
     }
 
     expect ferry.totals() == [398, 4, 4, 120]
 
     // A visit that finds copies ends the run.
-    _ = ferry.fill(spot, -65, found: 16)
-    expect ferry.fill(spot, -58) == 0 and ferry.pocket("copies_per_day") == "15.55"
+    _ = spot.fill(-65, found: 16)
+    expect spot.fill(-58) == 0 and ferry.pocket("copies_per_day") == "15.55"
   })
 }
 
 test "an estimate of more than a third stands, and leaves the rate alone" {
   with_server(() => {
-    ferry = set_up_ferry()
-    spot = ferry.book()
-    _ = ferry.fill(spot, -100)
-    _ = ferry.fill(spot, -98, found: 50)
+    (ferry, spot) = fill_hotel()
+    _ = spot.fill(-98, found: 50)
     for day in [-91, -84] {
-      expect ferry.fill(spot, day) == 3 and ferry.pocket("copies_per_day") == "25.00"
+      expect spot.fill(day) == 3 and ferry.pocket("copies_per_day") == "25.00"
     }
   })
 }
 
 test "a pocket didn't run out in a gap that it began empty, or whose visit was undone" {
   with_server(() => {
-    ferry = set_up_ferry()
-    spot = ferry.book()
-    _ = ferry.fill(spot, -100)
-    _ = ferry.fill(spot, -93, found: 2)
-    undone = spot.visit(-86, [Line { edition_id: ferry.edition, found: 0 }])
+    (_, spot) = fill_hotel()
+    _ = spot.fill(-93, found: 2)
+    undone = spot.find(-86, found: 0)
     expect admin().delete("/visits/{undone.int_at("id")}").status() == 204
 
     // It runs out, and is left empty.
-    ran_out = spot.visit(-86, [Line { edition_id: ferry.edition, found: 0 }])
+    ran_out = spot.find(-86, found: 0)
     expect ran_out.int_at("pockets.0.empty_days") == 0
-    expect [-79, -72, -65].map(day => ferry.fill(spot, day)) == [7, 0, 2]
+    expect [-79, -72, -65].map(day => spot.fill(day)) == [7, 0, 2]
   })
 }
 
@@ -102,14 +96,12 @@ test "whatever its rate, a pocket that keeps running out is credited a third of 
 ) {
   set_time_limit(120s)
   with_server(() => {
-    ferry = set_up_ferry()
-    spot = ferry.book()
+    (ferry, spot) = fill_hotel()
     var rng = random.new(seed), day = -90
-    _ = ferry.fill(spot, -100)
-    _ = ferry.fill(spot, day, found: 1 + rng.below(40))
+    _ = spot.fill(day, found: 1 + rng.below(40))
     for at in 0..7 {
       days = 1 + rng.below(12)
-      _ = ferry.fill(spot, day + days)
+      _ = spot.fill(day + days)
       credited = ferry.totals(scenes.period(from: day))[2]
       expect credited < days and (at == 0 or credited >= days / 3)
       day += days
@@ -119,20 +111,20 @@ test "whatever its rate, a pocket that keeps running out is credited a third of 
 
 test "a withdrawn edition has to be counted out, and can't be added" {
   with_server(() => {
-    zoo = set_up_zoo(copies: 1000)
-    zoo.hotel.record(-100, [zoo.line(found: 0, added: 100)])
-    summer = add_edition(zoo.brochure, "Summer")
+    (ferry, hotel, _) = book_two_racks(copies: 1000)
+    hotel.record(-100, [hotel.line(found: 0, added: 100)])
+    summer = add_edition(ferry.brochure, "Summer")
     scenes.receive(summer, -96, 500)
-    scenes.withdraw(zoo.edition, -96)
+    scenes.withdraw(ferry.edition, -96)
 
     new = Line { edition_id: summer, found: 0, added: 75 }
-    expect zoo.hotel.visit(-90, [new]).text_at("code") == "uncounted_edition"
-    expect zoo.hotel.visit(-90, [zoo.line(80, added: 1)]).text_at("code") == "withdrawn"
-    swapped = zoo.hotel.visit(-90, [Line { ..zoo.line(found: 80), returned: 80 }, new])
+    expect hotel.visit(-90, [new]).text_at("code") == "uncounted_edition"
+    expect hotel.visit(-90, [hotel.line(80, added: 1)]).text_at("code") == "withdrawn"
+    swapped = hotel.visit(-90, [hotel.line(found: 80, returned: 80), new])
     expect swapped.int_at("pockets.0.taken") == 20
-    expect in_stock(zoo.edition) == 980 and in_stock(summer) == 425
+    expect in_stock(ferry.edition) == 980 and in_stock(summer) == 425
 
-    later = zoo.hotel.visit(-80, [Line { edition_id: summer, found: 75 }])
+    later = hotel.visit(-80, [Line { edition_id: summer, found: 75 }])
     expect later.int_at("pockets.0.taken") == 0
   })
 }
@@ -146,23 +138,20 @@ fn visit_together(day: Int, counts: [(Spot, Line)]) -> Reply {
 
 test "when a pocket changes hands, the last client's copies have to be counted out" {
   with_server(() => {
-    zoo = set_up_zoo(copies: 1000)
-    zoo.hotel.record(-100, [zoo.line(found: 0, added: 100)])
+    (ferry, hotel, _) = book_two_racks(copies: 1000)
+    hotel.record(-100, [hotel.line(found: 0, added: 100)])
     expect scenes.move_end(1, -91).status() == 204
-    guide = scenes.add_brochure(scenes.add_client("Museum"), "Museum guide")
-    fill = Line { edition_id: add_edition(guide, "First"), found: 0, added: 50 }
-    scenes.receive(fill.edition_id, -100, 500)
-    body = scenes.booking_body(guide, zoo.hotel.rack, 1, -90)
-    museum = scenes.Spot { ..zoo.hotel, booking: scenes.add(admin(), "/bookings", body) }
+    rival = ferry.add_rival().book(from: -90)
+    fill = rival.line(found: 0, added: 50)
 
-    refused = museum.visit(-90, [fill])
+    refused = rival.visit(-90, [fill])
     expect refused.status() == 409 and refused.text_at("code") == "uncounted_booking"
-    both = [(zoo.hotel, Line { ..zoo.line(found: 80), thrown_away: 70 }), (museum, fill)]
+    both = [(hotel, hotel.line(found: 80, thrown_away: 70)), (rival, fill)]
     expect visit_together(-90, both).status() == 201
     expect admin().get("/clients/1/report").int_at("total.taken") == 20
 
     // The pocket now holds both brochures, so neither can be counted alone.
-    for (spot, line) in [(museum, Line { ..fill, found: 40 }), (zoo.hotel, zoo.line(found: 5))] {
+    for (spot, line) in [(rival, Line { ..fill, found: 40 }), (hotel, hotel.line(found: 5))] {
       expect spot.visit(-89, [line]).text_at("code") == "uncounted_booking"
     }
   })
@@ -174,14 +163,13 @@ data Handover { ferry: Ferry, leaving: Spot, arriving: Spot, fill: Line }
 fn set_up_handover() -> Handover {
   ferry = set_up_ferry()
   leaving = ferry.book(to: -51)
-  _ = ferry.fill(leaving, -100)
-  other = Ferry { ..set_up_ferry(), rack: ferry.rack }
-  fill = Line { edition_id: other.edition, found: 0, added: 100 }
-  Handover { ferry, leaving, arriving: other.book(from: -50), fill }
+  _ = leaving.fill(-100)
+  arriving = ferry.add_rival().book(from: -50)
+  Handover { ferry, leaving, arriving, fill: arriving.line(found: 0, added: 100) }
 }
 
 fn Handover.find_sixty(self, thrown_away: Copies) -> Line {
-  Line { edition_id: @ferry.edition, found: 60, thrown_away }
+  @leaving.line(found: 60, thrown_away: thrown_away)
 }
 
 test "a second visit that day can't add copies on top of another booking's" {
@@ -228,9 +216,9 @@ test "two visits at once can't hand a pocket over with the old copies in it" {
 
 test "a visit that can't be right is refused, and saves nothing" {
   with_server(() => {
-    zoo = set_up_zoo(copies: 100)
-    fill = zoo.line(found: 0, added: 50)
-    zoo.hotel.record(-91, [fill])
+    (ferry, hotel, station) = book_two_racks(copies: 100)
+    fill = hotel.line(found: 0, added: 50)
+    hotel.record(-91, [fill])
     expect scenes.move_end(1, -70).status() == 204
     for (day, added, code) in [
       (-101, 1, "not_started"),
@@ -240,13 +228,13 @@ test "a visit that can't be right is refused, and saves nothing" {
       (-69, 1, "ended"),
       (1, 0, "future_day"),
     ] {
-      expect zoo.hotel.visit(day, [zoo.line(found: 0, added: added)]).text_at("code") == code
+      expect hotel.visit(day, [hotel.line(found: 0, added: added)]).text_at("code") == code
     }
 
-    other = add_edition(scenes.add_brochure(zoo.client, "Zoo shop"), "Spring")
-    expect zoo.hotel.visit(-81, [fill, Line { edition_id: other, found: 1 }]).status() == 404
-    expect zoo.hotel.visit(-81, [fill, fill]).status() == 400
-    expect scenes.Spot { ..zoo.hotel, rack: zoo.station.rack }.visit(-81, [fill]).status() == 404
+    other = add_edition(scenes.add_brochure(ferry.client, "Fares"), "Spring")
+    expect hotel.visit(-81, [fill, Line { edition_id: other, found: 1 }]).status() == 404
+    expect hotel.visit(-81, [fill, fill]).status() == 400
+    expect scenes.Spot { ..hotel, rack: station.rack }.visit(-81, [fill]).status() == 404
     for pockets in [
       `[]`,
       `[{"booking_id":2,"editions":[]},{"booking_id":2,"editions":[]}]`,
@@ -256,93 +244,93 @@ test "a visit that can't be right is refused, and saves nothing" {
       expect admin().post("/racks/2/visits", "\{\"pockets\":{pockets}}").status() == 400
     }
 
-    expect in_stock(zoo.edition) == 50
-    expect zoo.hotel.visit(-69, [zoo.line(found: 20)]).int_at("pockets.0.taken") == 30
+    expect in_stock(ferry.edition) == 50
+    expect hotel.visit(-69, [hotel.line(found: 20)]).int_at("pockets.0.taken") == 30
   })
 }
 
 test "route workers record visits, and the warehouse doesn't" {
   with_server(() => {
-    zoo = set_up_zoo(copies: 100)
-    expect zoo.hotel.visit(-91, [], add_employee("wanda", "warehouse")).status() == 403
-    expect zoo.hotel.visit(-91, [], add_employee("wes", "route_worker")).status() == 201
+    (_, hotel, _) = book_two_racks(copies: 100)
+    expect hotel.visit(-91, [], add_employee("wanda", "warehouse")).status() == 403
+    expect hotel.visit(-91, [], add_employee("wes", "route_worker")).status() == 201
   })
 }
 
 test "visits at the same time can't count a pocket twice, or both deliver the last copies" {
   with_server(() => {
-    zoo = set_up_zoo(copies: 100)
-    twins = tasks.map_index(2, _ => zoo.hotel.visit(-96, [zoo.line(0, added: 20)]).status())
-    expect twins.sorted() == [201, 409] and in_stock(zoo.edition) == 80
+    (ferry, hotel, station) = book_two_racks(copies: 100)
+    twins = tasks.map_index(2, _ => hotel.visit(-96, [hotel.line(0, added: 20)]).status())
+    expect twins.sorted() == [201, 409] and in_stock(ferry.edition) == 80
 
-    spots = [zoo.hotel, zoo.station]
+    spots = [hotel, station]
     rivals = tasks.map_index(2, i => {
-      spots[i].visit(-91 + i, [zoo.line(found: 0, added: 60)]).status()
+      spots[i].visit(-91 + i, [hotel.line(found: 0, added: 60)]).status()
     })
 
-    expect rivals.sorted() == [201, 409] and in_stock(zoo.edition) == 20
+    expect rivals.sorted() == [201, 409] and in_stock(ferry.edition) == 20
   })
 }
 
 test "a worker undoes their own latest visit, and the stock and the rate go back" {
   with_server(() => {
-    zoo = set_up_zoo(copies: 1000)
+    (ferry, hotel, _) = book_two_racks(copies: 1000)
     (wes, will) = (add_employee("wes", "route_worker"), add_employee("will", "route_worker"))
-    first = zoo.hotel.visit(-100, [zoo.line(found: 0, added: 100)], wes).int_at("id")
-    slip = Line { ..zoo.line(found: 5, added: 500), returned: 2 }
-    second = zoo.hotel.visit(-90, [slip], wes).int_at("id")
-    expect will.get("/racks/{zoo.hotel.rack}/visits").int_at("items.0.id") == second
+    first = hotel.visit(-100, [hotel.line(found: 0, added: 100)], wes).int_at("id")
+    slip = hotel.line(found: 5, added: 500, returned: 2)
+    second = hotel.visit(-90, [slip], wes).int_at("id")
+    expect will.get("/racks/{hotel.rack}/visits").int_at("items.0.id") == second
     shown = will.get("/visits/{second}")
     expect shown.int_at("visit.account_id") == 2 and shown.int_at("pockets.0.taken") == 95
     expect shown.json_at("pockets.0.editions") == json.encode([slip])
 
     expect wes.delete("/visits/{first}").text_at("code") == "visited_since"
     expect will.delete("/visits/{second}").status() == 404
-    expect admin().delete("/bookings/{zoo.hotel.booking}").status() == 409
+    expect admin().delete("/bookings/{hotel.booking}").status() == 409
     expect wes.delete("/visits/{second}").status() == 204
     expect wes.delete("/visits/{second}").status() == 404
-    expect in_stock(zoo.edition) == 900
+    expect in_stock(ferry.edition) == 900
 
-    expect zoo.hotel.visit(-90, [zoo.line(found: 50)]).int_at("pockets.0.taken") == 50
-    expect zoo.hotel.visit(-76, [zoo.line(found: 0)]).int_at("pockets.0.empty_days") == 4
+    expect hotel.visit(-90, [hotel.line(found: 50)]).int_at("pockets.0.taken") == 50
+    expect hotel.visit(-76, [hotel.line(found: 0)]).int_at("pockets.0.empty_days") == 4
   })
 }
 
 test "a visit can't be undone once the copies that it brought back have gone out again" {
   with_server(() => {
-    zoo = set_up_zoo(copies: 100)
-    zoo.hotel.record(-100, [zoo.line(found: 0, added: 100)])
-    pulled = zoo.hotel.visit(-99, [Line { ..zoo.line(found: 90), returned: 90 }])
-    zoo.station.record(-98, [zoo.line(found: 0, added: 1)])
+    (ferry, hotel, station) = book_two_racks(copies: 100)
+    hotel.record(-100, [hotel.line(found: 0, added: 100)])
+    pulled = hotel.visit(-99, [hotel.line(found: 90, returned: 90)])
+    station.record(-98, [station.line(found: 0, added: 1)])
     expect admin().delete("/visits/{pulled.int_at("id")}").text_at("code") == "not_enough_stock"
-    expect in_stock(zoo.edition) == 89
+    expect in_stock(ferry.edition) == 89
   })
 }
 
 test "a visit that's sent again is counted once, whatever failed the first time" {
   with_server(() => {
-    zoo = set_up_zoo(copies: 100)
-    send = [zoo.line(found: 0, added: 60)]
-    _ = simulate(() => zoo.hotel.visit(-96, send))
-    again = zoo.hotel.visit(-96, send)
+    (ferry, hotel, _) = book_two_racks(copies: 100)
+    send = [hotel.line(found: 0, added: 60)]
+    _ = simulate(() => hotel.visit(-96, send))
+    again = hotel.visit(-96, send)
     expect again.status() == 201 or again.text_at("code") == "already_counted"
-    expect admin().get("/racks/{zoo.hotel.rack}/visits").int_at("items.size") == 1
-    expect in_stock(zoo.edition) == 40
+    expect admin().get("/racks/{hotel.rack}/visits").int_at("items.size") == 1
+    expect in_stock(ferry.edition) == 40
   })
 }
 
 test "if a visit is undone as the next is recorded, that one starts from what's really saved" {
   with_server(() => {
-    zoo = set_up_zoo(copies: 100)
-    zoo.hotel.record(-100, [zoo.line(found: 0, added: 100)])
-    zoo.hotel.record(-90, [Line { ..zoo.line(found: 50), returned: 20 }])
+    (ferry, hotel, _) = book_two_racks(copies: 100)
+    hotel.record(-100, [hotel.line(found: 0, added: 100)])
+    hotel.record(-90, [hotel.line(found: 50, returned: 20)])
     statuses = simulate(only: [], () => tasks.map_index(3, i => {
       if i < 2 { return admin().delete("/visits/2").status() }
-      zoo.hotel.visit(-80, [zoo.line(found: 10)]).status()
+      hotel.visit(-80, [hotel.line(found: 10)]).status()
     }))
 
     taken = admin().get("/clients/1/report").int_at("total.taken")
-    expect (statuses.sorted(), taken, in_stock(zoo.edition))
+    expect (statuses.sorted(), taken, in_stock(ferry.edition))
       == if statuses.has(204) { ([201, 204, 404], 90, 0) } else { ([201, 409, 409], 70, 20) }
   })
 }
