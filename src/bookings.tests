@@ -2,32 +2,28 @@ import keys
 import tasks
 import server/scenarios { Reply }
 import ./scenes {
-  add_advertiser, add_brochure, add_client, add_employee, add_rack, add_route, admin, move_end,
-  set_fee, set_up_ferry, with_server,
+  Ferry, add_advertiser, add_employee, admin, move_end, set_fee, set_up_ferry, with_server,
 }
 
 with scenarios, Keys, KeyChecks = scenes.test_keys()
 
-// The Zoo and the Museum are clients 1 and 2, with brochures 1 and 2. The rack is number 1.
-fn set_up() {
-  for name in ["Zoo", "Museum"] { _ = add_brochure(add_client(name), "{name} guide") }
-  _ = add_rack(add_route("Coast"), "Grand Hotel")
-}
-
-fn try_booking(brochure_id: Int, pocket: Int, from: Int) -> Reply {
-  admin().post("/bookings", scenes.booking_body(brochure_id, 1, pocket, from))
+// They're clients 1 and 2, at the same rack.
+fn set_up_rivals() -> List<Ferry> {
+  ferry = set_up_ferry()
+  [ferry, ferry.add_rival()]
 }
 
 test "a pocket has one booking on any day" {
   with_server(() => {
-    set_up()
-    first = try_booking(1, 7, -100).int_at("id")
-    expect try_booking(2, 7, 1000).status() == 409
-    expect try_booking(2, 8, -100).status() == 201
+    ferry = set_up_ferry()
+    rival = ferry.add_rival()
+    first = ferry.try_booking(from: -100, pocket: 7).int_at("id")
+    expect rival.try_booking(from: 1000, pocket: 7).status() == 409
+    expect rival.try_booking(from: -100, pocket: 8).status() == 201
 
     expect move_end(first, -101).status() == 400 and move_end(first, -70).status() == 204
-    expect try_booking(2, 7, -70).status() == 409
-    second = try_booking(2, 7, -69).int_at("id")
+    expect rival.try_booking(from: -70, pocket: 7).status() == 409
+    second = rival.try_booking(from: -69, pocket: 7).int_at("id")
     expect move_end(first, -69).status() == 409
     expect admin().delete("/bookings/{second}").status() == 204
     expect move_end(first, scenes.last_day).status() == 204
@@ -36,16 +32,15 @@ test "a pocket has one booking on any day" {
 
 test "when two clients are booked into a pocket at once, only one gets it" {
   with_server(() => {
-    set_up()
-    statuses = tasks.map_index(2, i => try_booking(i + 1, 7, -100).status())
+    ferries = set_up_rivals()
+    statuses = tasks.map_index(2, i => ferries[i].try_booking(from: -100, pocket: 7).status())
     expect statuses.sorted() == [201, 409]
   })
 }
 
 test "only a manager and the client see what the client pays" {
   with_server(() => {
-    set_up()
-    for id in [1, 2] { _ = try_booking(id, id, -100) }
+    for at, ferry in set_up_rivals() { _ = ferry.book(pocket: at + 1) }
     zoe = add_advertiser("zoe", 1)
     for reader in [admin(), copy zoe] {
       seen = reader.get("/clients/1/bookings")

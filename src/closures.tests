@@ -3,7 +3,6 @@ import random
 import sim
 import tasks
 import server/scenarios { Reply }
-import ./rules/pickup { Copies, Line }
 import ./scenes {
   Ferry, Spot, add_advertiser, add_employee, admin, close_rack, closure_body, fill_hotel, in_days,
   with_server,
@@ -194,7 +193,7 @@ test "closed days are as if they never happened, whenever they're recorded" (see
       // The twin can't be counted twice in a day.
       twin_day = -open_days_since(day, closures)
       if twin_day > last_twin_day {
-        found: Copies = if day == -100 or rng.below(3) > 0 { 0 } else { rng.below(100) }
+        found = if day == -100 or rng.below(3) > 0 { 0 } else { rng.below(100) }
         expect spots[0].fill(day, found) == spots[2].fill(twin_day, found)
         _ = spots[1].fill(day, found)
         last_twin_day = twin_day

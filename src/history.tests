@@ -66,15 +66,15 @@ const bookings: List<Booking> = [
 ]
 
 fn try_booking(booking: Booking) -> Reply {
-  body = json.object()
-    .put("brochure_id", booking.brochure)
-    .put("rack_id", booking.rack)
-    .put("pocket", booking.pocket)
-    .put("capacity", booking.capacity)
-    .put("daily_fee_cents", booking.fee)
-    .put("starts_on", date(booking.starts_on))
-    .put("ends_on", booking.ends_on.map(day => date(day)))
-  admin().post("/bookings", body.finish())
+  scenes.try_booking(scenes.Terms {
+    brochure: booking.brochure,
+    rack: booking.rack,
+    pocket: booking.pocket,
+    capacity: booking.capacity,
+    fee: booking.fee,
+    from: booking.starts_on - today,
+    to: booking.ends_on.map(day => day - today),
+  })
 }
 
 // There's enough stock for a few visits, so that some pockets are filled and some can't be.
@@ -276,7 +276,14 @@ fn Run.change_closures(edit self) {
   @network.closures.push(model.Closure { id, rack, from, through })
 }
 
-data NewVisit is Json { day: Date, pockets: List<Count> }
+fn as_sent(count: Count) -> scenes.Count {
+  lines = count.editions.map(line => {
+    Line { edition_id, found, thrown_away, returned, added } = line
+    scenes.Line { edition_id, found, thrown_away, returned, added }
+  })
+
+  scenes.Count { booking_id: count.booking_id, editions: lines }
+}
 
 // It's usually after the rack's last visit, and counts most of the pockets.
 fn Run.visit(edit self) {
@@ -290,8 +297,7 @@ fn Run.visit(edit self) {
   }
 
   if counts.is_empty() { return }
-  reply =
-    admin().post("/racks/{rack}/visits", json.encode(NewVisit { day: date(day), pockets: counts }))
+  reply = scenes.visit_rack(rack, day - today, counts.map(count => as_sent(count)))
   var after = copy @network
   id = if reply.status() == 201 { reply.int_at("id") } else { 0 }
   after.visits.push(Visit { id, rack, day, counts })

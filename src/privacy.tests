@@ -1,57 +1,43 @@
 // The Ferry and the Museum share a rack. Each test plays two worlds that differ only in the
 // Museum's affairs, and fails if anything that the Ferry's advertiser is sent differs.
-import json
 import keys
 import server/scenarios { Reply, anonymous }
 import server/two_worlds
-import ./rules/pickup { Copies, Line }
-import ./scenes { Spot, add, add_advertiser, admin, in_days, with_server }
+import ./scenes { Spot, Terms, add_advertiser, admin, in_days, with_server }
 
 with scenarios, Keys, KeyChecks = scenes.test_keys()
 
 data Affairs {
   copies: Int = 500,
   fee: Int = 30,
-  found: Copies = 40,
-  thrown_away: Copies = 0,
+  found: Int = 40,
+  thrown_away: Int = 0,
   is_withdrawn: Bool = false,
-  ends_on: Int = 300,
+  ends_on: Int? = 300,
 }
 
-fn count_of(booking: Int, line: Line) -> Text {
-  json.object().put("booking_id", booking).put("editions", [line]).finish()
+// Stocks the Museum's brochure, and books it into the next pocket of the hotel's rack.
+fn book_beside(hotel: Spot, brochure: Int, affairs: Affairs) -> Spot {
+  edition = scenes.add_edition(brochure, "Spring")
+  scenes.receive(edition, -100, affairs.copies)
+  terms = Terms { brochure, rack: hotel.rack, pocket: 2, fee: affairs.fee, to: affairs.ends_on }
+  Spot { ..hotel, booking: scenes.try_booking(terms).int_at("id"), edition }
 }
 
 // The same visits count both clients' pockets. The Ferry's is measured, and then found empty.
 fn share_rack(hotel: Spot, brochure: Int, affairs: Affairs) -> Reply {
-  edition = scenes.add_edition(brochure, "Spring")
-  scenes.receive(edition, -100, affairs.copies)
-  terms = json.object()
-    .put("brochure_id", brochure)
-    .put("rack_id", hotel.rack)
-    .put("pocket", 2)
-    .put("capacity", 100)
-    .put("daily_fee_cents", affairs.fee)
-    .put("starts_on", in_days(-100))
-    .put("ends_on", in_days(affairs.ends_on))
-  booking = add(admin(), "/bookings", terms.finish())
-  expect scenes.set_fee(booking, from: -81, cents: affairs.fee + 1).status() == 204
-
-  (found, thrown_away) = (affairs.found, affairs.thrown_away)
+  beside = book_beside(hotel, brochure, affairs)
+  expect scenes.set_fee(beside.booking, from: -81, cents: affairs.fee + 1).status() == 204
   for (day, ours, theirs) in [
-    (-98, hotel.line(0, added: 100), Line { edition_id: edition, found: 0, added: 100 }),
-    (-88, hotel.line(50), Line { edition_id: edition, found, thrown_away }),
-    (-60, hotel.line(0, added: 20), Line { edition_id: edition, found: 0 }),
+    (-98, hotel.line(0, added: 100), beside.line(0, added: 100)),
+    (-88, hotel.line(50), beside.line(affairs.found, thrown_away: affairs.thrown_away)),
+    (-60, hotel.line(0, added: 20), beside.line(0)),
   ] {
-    pockets = "[{count_of(booking, theirs)},{count_of(hotel.booking, ours)}]"
-    _ = add(
-      admin(),
-      "/racks/{hotel.rack}/visits",
-      "\{\"day\":\"{in_days(day)}\",\"pockets\":{pockets}}",
-    )
+    counts = [beside.count([theirs]), hotel.count([ours])]
+    expect scenes.visit_rack(hotel.rack, day, counts).status() == 201
   }
 
-  if affairs.is_withdrawn { scenes.withdraw(edition, -81) }
+  if affairs.is_withdrawn { scenes.withdraw(beside.edition, -81) }
   for client in [2, 1] {
     expect scenes.issue(client, through: -1, from: -100).status() == 201
   }
@@ -108,11 +94,8 @@ test "an advertiser can't tell whether another client is in their rack at all" {
         outsiders: [add_advertiser("fay", ferry.client), anonymous()],
         () => {
           brochure = scenes.add_brochure(museum, "Museum guide")
-          edition = scenes.add_edition(brochure, "Spring")
-          scenes.receive(edition, -100, 500)
-          terms = scenes.booking_body(brochure, hotel.rack, 2, -100)
-          spot = Spot { ..hotel, booking: add(admin(), "/bookings", terms) }
-          spot.visit(-4, [Line { edition_id: edition, found: 0, added: 100 }])
+          beside = book_beside(hotel, brochure, Affairs { ends_on: none })
+          beside.visit(-4, [beside.line(found: 0, added: 100)])
         },
       )
 

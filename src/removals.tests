@@ -1,12 +1,10 @@
 // Plays the public and a careless worker at one rack, and so knows what was really taken. The
 // worker throws away whatever they've forgotten to mention, unless the server makes them count it.
-import json { Json }
 import keys
 import random
 import sim
 import server/scenarios { Reply }
-import ./rules/pickup { Line }
-import ./scenes { admin, with_server }
+import ./scenes { Count, Line, admin, with_server }
 
 with scenarios, Keys, KeyChecks = scenes.test_keys()
 
@@ -36,7 +34,8 @@ fn set_up() -> List<Pile> {
 
   var piles = List<Pile>()
   for booking in bookings {
-    scenes.save_booking(booking.client, rack, booking.pocket, booking.first, booking.last)
+    Booking { client, pocket, first, last, .. } = booking
+    scenes.save_booking(scenes.Terms { brochure: client, rack, pocket, from: first, to: last })
     for edition in editions[booking.client] { piles.push(Pile { booking, edition }) }
   }
 
@@ -46,15 +45,14 @@ fn set_up() -> List<Pile> {
 // What the worker does with the pile at this place in the list.
 data Handled { at: Int, booking_id: Int, line: Line }
 
-data Count { booking_id: Int, editions: List<Line> }
-data Visit is Json { day: Text, pockets: List<Count> }
+fn Handled.left_behind(self) -> Int { @line.found - @line.thrown_away + @line.added }
 
 fn send(day: Int, handled: [Handled]) -> Reply {
   pockets = handled
     .group_by(each => each.booking_id)
     .map((booking_id, own) => { Count { booking_id, editions: own.map(each => each.line) } })
 
-  admin().post("/racks/1/visits", json.encode(Visit { day: "{scenes.in_days(day)}", pockets }))
+  scenes.visit_rack(1, day, pockets)
 }
 
 // Counts the bookings that have ended, and comes back that day to clear the pocket and fill it. If
@@ -75,7 +73,7 @@ fn visit_twice(edit piles: List<Pile>, day: Int, handled: [Handled]) -> Bool {
     expect send(day, cleared + current).status() == 201
   }
 
-  for each in cleared + current { piles[each.at].copies = each.line.left_behind() }
+  for each in cleared + current { piles[each.at].copies = each.left_behind() }
   true
 }
 
@@ -101,7 +99,7 @@ fn visit_pocket(edit piles: List<Pile>, pocket: Int, day: Int, edit rng: random.
   }
 
   for each in handled {
-    piles[each.at].copies = if mentioned.has(each) { each.line.left_behind() } else { 0 }
+    piles[each.at].copies = if mentioned.has(each) { each.left_behind() } else { 0 }
   }
 }
 

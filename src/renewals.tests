@@ -5,7 +5,6 @@ import random
 import sim
 import tasks
 import server/scenarios { Reply }
-import ./rules/pickup { Copies }
 import ./scenes { Ferry, Spot, admin, move_end, set_capacity, set_fee, set_up_ferry, with_server }
 
 with scenarios, Keys, KeyChecks = scenes.test_keys()
@@ -59,7 +58,13 @@ test "a saved pair with no day between stays as it is" {
   with_server(() => {
     ferry = set_up_ferry()
     first = ferry.book(to: -11).booking
-    scenes.save_booking(ferry.brochure, ferry.rack, 1, -10, 5)
+    scenes.save_booking(scenes.Terms {
+      brochure: ferry.brochure,
+      rack: ferry.rack,
+      from: -10,
+      to: 5,
+    })
+
     expect move_end(first, -11).status() == 204 and move_end(first + 1, 30).status() == 204
     expect ferry.totals() == [0, 100, 100, 3000]
     expect move_end(first, -12).status() == 204 and is_renewal(move_end(first, -11))
@@ -114,7 +119,7 @@ test "renewals, fees and capacities never change the copies taken, the empty day
     (spot, twin_spot) = (renewed.book(), twin.book())
     var rng = random.new(seed), day = -100
     for _ in 0..6 {
-      found: Copies = if rng.below(2) == 0 { 0 } else { rng.below(100) }
+      found = if rng.below(2) == 0 { 0 } else { rng.below(100) }
       expect spot.fill(day, found) == twin_spot.fill(day, found)
       day += 2 + rng.below(14)
 

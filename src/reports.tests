@@ -97,9 +97,8 @@ test "only the days that were paid for are credited" {
 
 test "a pocket that nobody fills earns credit up to yesterday, and a visit doesn't double it" {
   with_server(() => {
-    (_, hotel, _) = book_two_racks(copies: 1000)
-    _ = scenes.add(admin(), "/bookings", scenes.booking_body(1, hotel.rack, 2, -2))
-    _ = scenes.add(admin(), "/bookings", scenes.booking_body(1, hotel.rack, 3, scenes.last_day))
+    (ferry, hotel, _) = book_two_racks(copies: 1000)
+    _ = (ferry.book(from: -2, pocket: 2), ferry.book(from: scenes.last_day, pocket: 3))
     expect at_hotel(period(to: scenes.last_day)).credited_days == 100 + 2
     hotel.record(-69, [])
     expect at_hotel().credited_days == 100 + 2

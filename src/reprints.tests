@@ -27,13 +27,13 @@ test "the reprint date leaves the printer time before the stock runs out" {
 
 test "the reprint date follows the bookings as they end and begin" {
   with_server(() => {
-    (_, hotel, _) = measure_two_racks(copies: 1000)
+    (ferry, _, _) = measure_two_racks(copies: 1000)
     expect scenes.move_end(1, -1).status() == 204
     expect scenes.move_end(2, 30).status() == 204
     expect reported() == stock(725, "lasts")
 
     // The station uses 190. The new pocket takes 100, and then five a day as the station's did.
-    _ = scenes.add(admin(), "/bookings", scenes.booking_body(1, hotel.rack, 1, 92))
+    _ = ferry.book(from: 92)
     expect reported() == stock(725, "runs_out", runs_out_on: 180, reprint_on: 159)
   })
 }

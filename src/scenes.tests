@@ -1,6 +1,6 @@
 // Helpers for the tests that run the real server beside an empty database, on a simulated network
 // and clock. Every day is counted from today, so -1 is yesterday.
-import json
+import json { Json }
 import keys { FakeKeys }
 import time { Date }
 import server/db { Schema }
@@ -8,7 +8,6 @@ import server/scenarios { Reply, TestClient, as_user }
 import server/test_db
 import ./database
 import ./main
-import ./rules/pickup { Copies, Line }
 
 // A scene's clock starts on this day.
 const today = Date { year: 2027, month: 3, day: 1 }
@@ -17,6 +16,8 @@ const today = Date { year: 2027, month: 3, day: 1 }
 pub const last_day = time.days_between(today, Date { year: 9999, month: 12, day: 31 })
 
 pub fn in_days(days: Int) -> Date { today.plus_days(days) else panic("it's within the calendar") }
+
+// ## The server and its callers
 
 const admin_token: Str = "the admin's token for tests"
 
@@ -51,13 +52,15 @@ pub fn add_employee(name: Str, role: Str) -> TestClient {
   sign_in_as(name, add(admin(), "/accounts", body))
 }
 
-pub fn add_client(name: Str) -> Int {
-  add(admin(), "/clients", json.object().put("name", name).finish())
-}
-
 pub fn add_advertiser(name: Str, client_id: Int) -> TestClient {
   body = json.object().put("name", name).put("role", "advertiser").put("client_id", client_id)
   sign_in_as(name, add(admin(), "/accounts", body.finish()))
+}
+
+// ## Clients, stock and racks
+
+pub fn add_client(name: Str) -> Int {
+  add(admin(), "/clients", json.object().put("name", name).finish())
 }
 
 pub fn add_brochure(client_id: Int, title: Str) -> Int {
@@ -74,6 +77,11 @@ pub fn receive(edition_id: Int, day: Int, copies: Int) {
   expect admin().post("/editions/{edition_id}/receipts", body).status() == 204
 }
 
+pub fn withdraw(edition_id: Int, day: Int) {
+  body = json.object().put("day", in_days(day)).finish()
+  expect admin().post("/editions/{edition_id}/withdrawal", body).status() == 204
+}
+
 pub fn in_stock(edition_id: Int) -> Int {
   admin().get("/editions/{edition_id}/stock").int_at("items.0.in_stock")
 }
@@ -86,32 +94,40 @@ pub fn add_rack(route_id: Int, location: Str) -> Int {
   add(admin(), "/racks", json.object().put("route_id", route_id).put("location", location).finish())
 }
 
-// The pocket holds 100 copies, and costs 30 cents a day.
-pub fn booking_body(brochure_id: Int, rack_id: Int, pocket: Int, from: Int) -> Text {
-  json.object()
-    .put("brochure_id", brochure_id)
-    .put("rack_id", rack_id)
-    .put("pocket", pocket)
-    .put("capacity", 100)
-    .put("daily_fee_cents", 30)
-    .put("starts_on", in_days(from))
-    .finish()
+// ## Bookings
+
+pub data Terms {
+  brochure: Int,
+  rack: Int,
+  pocket: Int = 1,
+  capacity: Int = 100,
+  fee: Int = 30,
+  from: Int = -100,
+  to: Int? = none,
 }
 
-// Saves such a booking without asking the server, which would refuse a renewal.
-pub fn save_booking(brochure_id: Int, rack_id: Int, pocket: Int, from: Int, to: Int) {
+pub fn try_booking(terms: Terms) -> Reply {
+  body = json.object()
+    .put("brochure_id", terms.brochure)
+    .put("rack_id", terms.rack)
+    .put("pocket", terms.pocket)
+    .put("capacity", terms.capacity)
+    .put("daily_fee_cents", terms.fee)
+    .put("starts_on", in_days(terms.from))
+    .put("ends_on", terms.to.map(day => in_days(day)))
+  admin().post("/bookings", body.finish())
+}
+
+// Saves a booking without asking the server, which would refuse a renewal.
+pub fn save_booking(terms: Terms) {
   with db.Pool = db.new_pool(), db.Db = test_db.of_scene() {
     _ = db.execute(db.unchecked("""
       insert into booking
         (brochure_id, rack_id, pocket, capacity, daily_fee_cents, starts_on, ends_on)
-      values ({brochure_id}, {rack_id}, {pocket}, 100, 30, {in_days(from)}, {in_days(to)})
+      values ({terms.brochure}, {terms.rack}, {terms.pocket}, {terms.capacity}, {terms.fee},
+        {in_days(terms.from)}, {terms.to.map(day => in_days(day))})
       """))
   }
-}
-
-pub fn withdraw(edition_id: Int, day: Int) {
-  body = json.object().put("day", in_days(day)).finish()
-  expect admin().post("/editions/{edition_id}/withdrawal", body).status() == 204
 }
 
 pub fn move_end(booking_id: Int, day: Int) -> Reply {
@@ -130,6 +146,26 @@ pub fn set_capacity(booking_id: Int, capacity: Int) -> Reply {
   admin().put("/bookings/{booking_id}/capacity", json.object().put("capacity", capacity).finish())
 }
 
+// ## Visits
+
+// What a worker sends. These aren't the service's own types, so that a change to those is noticed.
+pub data Line is Json {
+  edition_id: Int,
+  found: Int,
+  thrown_away: Int = 0,
+  returned: Int = 0,
+  added: Int = 0,
+}
+
+pub data Count is Json { booking_id: Int, editions: List<Line> }
+
+pub fn visit_rack(rack_id: Int, day: Int, counts: [Count], worker: TestClient? = none) -> Reply {
+  body = json.object().put("day", in_days(day)).put("pockets", counts).finish()
+  (worker else admin()).post("/racks/{rack_id}/visits", body)
+}
+
+// ## Closures
+
 pub fn closure_body(from: Int, through: Int) -> Text {
   json.object().put("from", in_days(from)).put("through", in_days(through)).finish()
 }
@@ -140,6 +176,33 @@ pub fn close_rack(rack_id: Int, from: Int, through: Int) -> Int {
 }
 
 pub fn delete_closure(id: Int) { expect admin().delete("/closures/{id}").status() == 204 }
+
+// ## Reports and statements
+
+// The query for a report on these days.
+pub fn period(from: Int? = none, to: Int? = none) -> Text {
+  bounds = [from.map(day => "from={in_days(day)}"), to.map(day => "to={in_days(day)}")]
+  "?{bounds.filter_map(bound => copy bound).join("&")}"
+}
+
+pub fn statement_body(through: Int, from: Int? = none) -> Text {
+  json.object().put("through", in_days(through)).put("from", from.map(day => in_days(day))).finish()
+}
+
+pub fn issue(client_id: Int, through: Int, from: Int? = none) -> Reply {
+  admin().post("/clients/{client_id}/statements", statement_body(through, from))
+}
+
+pub fn draft(client_id: Int, through: Int, from: Int? = none) -> Reply {
+  start = if from is some(day) { "&from={in_days(day)}" } else { "" }
+  admin().get("/clients/{client_id}/draft-statement?through={in_days(through)}{start}")
+}
+
+pub fn close_month(through: Int) -> Reply {
+  admin().post("/statements", json.object().put("through", in_days(through)).finish())
+}
+
+// ## The world that most tests start from
 
 // A client with one brochure of one edition, and the rack that it's booked into.
 pub data Ferry { client: Int, brochure: Int, edition: Int, route: Int, rack: Int }
@@ -164,21 +227,18 @@ pub fn Ferry.at_station(self, route: Int? = none) -> Ferry {
 // Another client, with a like brochure and edition of their own, at the same rack.
 pub fn Ferry.add_rival(self) -> Ferry { Ferry { ..set_up_ferry(), route: @route, rack: @rack } }
 
-// The pocket holds 100 copies, and costs 30 cents a day.
-pub fn Ferry.try_booking(self, from: Int, to: Int? = none, pocket: Int = 1) -> Reply {
-  body = json.object()
-    .put("brochure_id", @brochure)
-    .put("rack_id", @rack)
-    .put("pocket", pocket)
-    .put("capacity", 100)
-    .put("daily_fee_cents", 30)
-    .put("starts_on", in_days(from))
-    .put("ends_on", to.map(day => in_days(day)))
-  admin().post("/bookings", body.finish())
+pub fn Ferry.try_booking(
+  self,
+  from: Int,
+  to: Int? = none,
+  pocket: Int = 1,
+  fee: Int = 30,
+) -> Reply {
+  try_booking(Terms { brochure: @brochure, rack: @rack, pocket, fee, from, to })
 }
 
-pub fn Ferry.book(self, from: Int = -100, to: Int? = none, pocket: Int = 1) -> Spot {
-  booking = @try_booking(from, to, pocket).int_at("id")
+pub fn Ferry.book(self, from: Int = -100, to: Int? = none, pocket: Int = 1, fee: Int = 30) -> Spot {
+  booking = @try_booking(from, to, pocket, fee).int_at("id")
   Spot { route: @route, rack: @rack, booking, edition: @edition }
 }
 
@@ -187,29 +247,27 @@ pub data Spot { route: Int, rack: Int, booking: Int, edition: Int }
 
 pub fn Spot.line(
   self,
-  found: Copies,
-  added: Copies = 0,
-  thrown_away: Copies = 0,
-  returned: Copies = 0,
+  found: Int,
+  added: Int = 0,
+  thrown_away: Int = 0,
+  returned: Int = 0,
 ) -> Line {
   Line { edition_id: @edition, found, thrown_away, returned, added }
 }
 
+pub fn Spot.count(self, lines: [Line]) -> Count { Count { booking_id: @booking, editions: lines } }
+
 pub fn Spot.visit(self, day: Int, lines: [Line], worker: TestClient? = none) -> Reply {
-  pocket = json.object().put("booking_id", @booking).put("editions", lines).finish()
-  (worker else admin()).post(
-    "/racks/{@rack}/visits",
-    "\{\"day\":\"{in_days(day)}\",\"pockets\":[{pocket}]}",
-  )
+  visit_rack(@rack, day, [@count(lines)], worker)
 }
 
 pub fn Spot.record(self, day: Int, lines: [Line]) { expect @visit(day, lines).status() == 201 }
 
 // A visit that leaves the pocket as it finds it.
-pub fn Spot.find(self, day: Int, found: Copies) -> Reply { @visit(day, [@line(found)]) }
+pub fn Spot.find(self, day: Int, found: Int) -> Reply { @visit(day, [@line(found)]) }
 
 // Brings the pocket to 100 copies, and returns the empty days that the visit found.
-pub fn Spot.fill(self, day: Int, found: Copies = 0) -> Int {
+pub fn Spot.fill(self, day: Int, found: Int = 0) -> Int {
   @visit(day, [@line(found, added: 100 - found)]).int_at("pockets.0.empty_days")
 }
 
@@ -241,12 +299,6 @@ pub fn measure_two_racks(copies: Int) -> (Ferry, Spot, Spot) {
   (ferry, hotel, station)
 }
 
-// The query for a report on these days.
-pub fn period(from: Int? = none, to: Int? = none) -> Text {
-  bounds = [from.map(day => "from={in_days(day)}"), to.map(day => "to={in_days(day)}")]
-  "?{bounds.filter_map(bound => copy bound).join("&")}"
-}
-
 pub fn Ferry.report(self, query: Str = "") -> Reply {
   admin().get("/clients/{@client}/report{query}")
 }
@@ -262,21 +314,4 @@ pub fn Ferry.totals(self, query: Str = "") -> List<Int> {
 // A field of the rack's first pocket.
 pub fn Ferry.pocket(self, field: Str) -> Text {
   admin().get("/racks/{@rack}/pockets").json_at("pockets.0.{field}")
-}
-
-pub fn statement_body(through: Int, from: Int? = none) -> Text {
-  json.object().put("through", in_days(through)).put("from", from.map(day => in_days(day))).finish()
-}
-
-pub fn issue(client_id: Int, through: Int, from: Int? = none) -> Reply {
-  admin().post("/clients/{client_id}/statements", statement_body(through, from))
-}
-
-pub fn draft(client_id: Int, through: Int, from: Int? = none) -> Reply {
-  start = if from is some(day) { "&from={in_days(day)}" } else { "" }
-  admin().get("/clients/{client_id}/draft-statement?through={in_days(through)}{start}")
-}
-
-pub fn close_month(through: Int) -> Reply {
-  admin().post("/statements", json.object().put("through", in_days(through)).finish())
 }

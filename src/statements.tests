@@ -259,8 +259,7 @@ test "a deleted booking is refunded, and one that's made late is billed" {
     expect_stated(ferry.bill(through: -71, from: -100), ["(30, 900, 0, 0)"], [], total: 900)
     expect admin().delete("/bookings/{spot.booking}").status() == 204
     ferry.rename_rack("Palace Hotel")
-    terms = scenes.booking_body(ferry.brochure, ferry.rack, 1, -80)
-    new = scenes.add(admin(), "/bookings", terms.replace(`_cents":30`, `_cents":50`))
+    new = ferry.book(from: -80, fee: 50).booking
 
     second = ferry.bill(through: -61)
     corrections: List<Text> = ["1 by (-30, -900, 0, 0)", "1 by (10, 500, 0, 0)"]
@@ -400,7 +399,8 @@ test "a statement of many bookings has each once and in order, and so have its c
     ferry = scenes.set_up_ferry(copies: 0)
     brochures = [ferry.brochure, scenes.add_brochure(ferry.client, "Fares")]
     for at in 0..260 {
-      scenes.save_booking(brochures[at % 2], ferry.rack, at + 1, -100, 0)
+      terms = scenes.Terms { brochure: brochures[at % 2], rack: ferry.rack, pocket: at + 1, to: 0 }
+      scenes.save_booking(terms)
     }
 
     expect ferry.bill(through: -91, from: -100).int_at("total_cents") == 260 * 300

@@ -3,7 +3,6 @@ import random
 import sim
 import tasks
 import server/scenarios { Reply }
-import ./rules/pickup { Copies }
 import ./scenes {
   Ferry, Spot, add_edition, add_employee, admin, fill_hotel, in_days, in_stock, set_up_ferry,
   book_two_racks, with_server,
@@ -117,23 +116,16 @@ test "a withdrawn edition has to be counted out, and can't be added" {
     scenes.receive(summer, -96, 500)
     scenes.withdraw(ferry.edition, -96)
 
-    new = Line { edition_id: summer, found: 0, added: 75 }
+    new = scenes.Line { edition_id: summer, found: 0, added: 75 }
     expect hotel.visit(-90, [new]).text_at("code") == "uncounted_edition"
     expect hotel.visit(-90, [hotel.line(80, added: 1)]).text_at("code") == "withdrawn"
     swapped = hotel.visit(-90, [hotel.line(found: 80, returned: 80), new])
     expect swapped.int_at("pockets.0.taken") == 20
     expect in_stock(ferry.edition) == 980 and in_stock(summer) == 425
 
-    later = hotel.visit(-80, [Line { edition_id: summer, found: 75 }])
+    later = hotel.visit(-80, [scenes.Line { edition_id: summer, found: 75 }])
     expect later.int_at("pockets.0.taken") == 0
   })
-}
-
-// One visit that counts several bookings of a rack, with a line for each.
-fn visit_together(day: Int, counts: [(Spot, Line)]) -> Reply {
-  pockets = counts.map(((spot, line)) => NewCount { booking_id: spot.booking, editions: [line] })
-  body = json.object().put("day", in_days(day)).put("pockets", pockets).finish()
-  admin().post("/racks/{counts[0].0.rack}/visits", body)
 }
 
 test "when a pocket changes hands, the last client's copies have to be counted out" {
@@ -146,19 +138,22 @@ test "when a pocket changes hands, the last client's copies have to be counted o
 
     refused = rival.visit(-90, [fill])
     expect refused.status() == 409 and refused.text_at("code") == "uncounted_booking"
-    both = [(hotel, hotel.line(found: 80, thrown_away: 70)), (rival, fill)]
-    expect visit_together(-90, both).status() == 201
+    both = [hotel.count([hotel.line(found: 80, thrown_away: 70)]), rival.count([fill])]
+    expect scenes.visit_rack(ferry.rack, -90, both).status() == 201
     expect admin().get("/clients/1/report").int_at("total.taken") == 20
 
     // The pocket now holds both brochures, so neither can be counted alone.
-    for (spot, line) in [(rival, Line { ..fill, found: 40 }), (hotel, hotel.line(found: 5))] {
+    for (spot, line) in [
+      (rival, scenes.Line { ..fill, found: 40 }),
+      (hotel, hotel.line(found: 5)),
+    ] {
       expect spot.visit(-89, [line]).text_at("code") == "uncounted_booking"
     }
   })
 }
 
 // The old booking ended on day -51 with 100 copies, and another client has the pocket from day -50.
-data Handover { ferry: Ferry, leaving: Spot, arriving: Spot, fill: Line }
+data Handover { ferry: Ferry, leaving: Spot, arriving: Spot, fill: scenes.Line }
 
 fn set_up_handover() -> Handover {
   ferry = set_up_ferry()
@@ -168,7 +163,7 @@ fn set_up_handover() -> Handover {
   Handover { ferry, leaving, arriving, fill: arriving.line(found: 0, added: 100) }
 }
 
-fn Handover.find_sixty(self, thrown_away: Copies) -> Line {
+fn Handover.find_sixty(self, thrown_away: Int) -> scenes.Line {
   @leaving.line(found: 60, thrown_away: thrown_away)
 }
 
@@ -183,8 +178,11 @@ test "a second visit that day can't add copies on top of another booking's" {
     expect in_stock(pocket.fill.edition_id) == 2000
 
     expect admin().delete("/visits/{first}").status() == 204
-    both = [(pocket.leaving, pocket.find_sixty(thrown_away: 60)), (pocket.arriving, pocket.fill)]
-    expect visit_together(day, both).status() == 201
+    both = [
+      pocket.leaving.count([pocket.find_sixty(thrown_away: 60)]),
+      pocket.arriving.count([pocket.fill]),
+    ]
+    expect scenes.visit_rack(pocket.ferry.rack, day, both).status() == 201
     report = pocket.ferry.report()
     expect report.int_at("total.taken") == 40 and report.int_at("total.thrown_away") == 60
   })
@@ -193,9 +191,9 @@ test "a second visit that day can't add copies on top of another booking's" {
 test "a second visit that day is accepted if the old copies have gone, or it adds none" {
   with_server(() => {
     (pocket, day) = (set_up_handover(), -50)
-    (thrown_away, added): (Copies, Copies) = each((60, 100), (0, 0))
+    (thrown_away, added) = each((60, 100), (0, 0))
     pocket.leaving.record(day, [pocket.find_sixty(thrown_away)])
-    pocket.arriving.record(day, [Line { ..pocket.fill, added }])
+    pocket.arriving.record(day, [scenes.Line { ..pocket.fill, added }])
   })
 }
 
@@ -232,7 +230,7 @@ test "a visit that can't be right is refused, and saves nothing" {
     }
 
     other = add_edition(scenes.add_brochure(ferry.client, "Fares"), "Spring")
-    expect hotel.visit(-81, [fill, Line { edition_id: other, found: 1 }]).status() == 404
+    expect hotel.visit(-81, [fill, scenes.Line { edition_id: other, found: 1 }]).status() == 404
     expect hotel.visit(-81, [fill, fill]).status() == 400
     expect scenes.Spot { ..hotel, rack: station.rack }.visit(-81, [fill]).status() == 404
     for pockets in [
