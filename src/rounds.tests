@@ -1,21 +1,11 @@
 import keys
 import server/scenarios
 import ./scenes {
-  add_advertiser, add_edition, admin, measure_two_racks, in_days, book_two_racks, with_server,
+  add_advertiser, add_edition, admin, measure_two_racks, in_days, packed, book_two_racks,
+  with_server,
 }
 
 with scenarios, Keys, KeyChecks = scenes.test_keys()
-
-// Each route's items and shortages, in a few words.
-fn packed(day: Int? = none, route: Int? = none) -> List<Text> {
-  given = [day.map(days => "day={in_days(days)}"), route.map(id => "route_id={id}")]
-  query = "?{given.filter_map(each => copy each).join("&")}"
-  routes = json.decode<PackingLists>(admin().get("/packing-lists{query}").body).routes
-  routes.map(list => {
-    items = list.items.map(item => "{item.bundles} {item.edition} = {item.copies}")
-    (items + list.shortages.map(shortage => "{shortage.copies} short")).join(", ")
-  })
-}
 
 test "a packing list refills what will have been taken by its day, in whole bundles" {
   with_server(() => {
@@ -51,37 +41,6 @@ test "a withdrawn edition is never packed, and the pockets that hold it are refi
     rack = admin().get("/racks/{hotel.rack}/pockets")
     expect rack.json_at("pockets.0.contents")
       == `[{"edition_id":1,"copies":100,"is_withdrawn":true}]`
-  })
-}
-
-test "a rack that's closed on the round's day adds no bundles and no shortage" {
-  with_server(() => {
-    hotel = scenes.set_up_ferry()
-    station = hotel.at_station()
-    for ferry in [hotel, station] { _ = ferry.book().fill(-100) }
-    _ = scenes.close_rack(hotel.rack, from: 3, through: 7)
-    for (day, list) in [
-      (2, "8 Winter = 200"),
-      (3, "4 Winter = 100"),
-      (7, "4 Winter = 100"),
-      (8, "8 Winter = 200"),
-    ] {
-      expect packed(day) == [list]
-    }
-
-    expect admin().post("/editions/{hotel.edition}/write-offs", `{"copies":1700}`).status() == 204
-    expect packed(day: 7) == ["4 Winter = 100"]
-    expect packed(day: 8) == ["4 Winter = 100, 100 short"]
-  })
-}
-
-test "a route whose racks are all closed has an empty list, and leaves the stock to the others" {
-  with_server(() => {
-    (_, hotel, _) = measure_two_racks(copies: 270 + 60)
-    closure = scenes.close_rack(hotel.rack, from: 0, through: 0)
-    expect packed() == ["", "2 Winter = 50"]
-    scenes.delete_closure(closure)
-    expect packed() == ["1 Winter = 25", "1 Winter = 25, 15 short"]
   })
 }
 

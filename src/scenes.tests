@@ -177,12 +177,29 @@ pub fn close_rack(rack_id: Int, from: Int, through: Int) -> Int {
 
 pub fn delete_closure(id: Int) { expect admin().delete("/closures/{id}").status() == 204 }
 
+// ## Packing lists
+
+data Item { edition: Text, bundles: Int, copies: Int }
+data Shortage { copies: Int }
+data PackingList { items: List<Item> = [], shortages: List<Shortage> = [] }
+data PackingLists is Json { routes: List<PackingList> }
+
+// Each route's items and shortages, in a few words.
+pub fn packed(day: Int? = none, route: Int? = none) -> List<Text> {
+  query = query_of([day.map(days => "day={in_days(days)}"), route.map(id => "route_id={id}")])
+  json.decode<PackingLists>(admin().get("/packing-lists{query}").body).routes.map(list => {
+    items = list.items.map(item => "{item.bundles} {item.edition} = {item.copies}")
+    (items + list.shortages.map(shortage => "{shortage.copies} short")).join(", ")
+  })
+}
+
+fn query_of(fields: [Text?]) -> Text { "?{fields.filter_map(field => copy field).join("&")}" }
+
 // ## Reports and statements
 
 // The query for a report on these days.
 pub fn period(from: Int? = none, to: Int? = none) -> Text {
-  bounds = [from.map(day => "from={in_days(day)}"), to.map(day => "to={in_days(day)}")]
-  "?{bounds.filter_map(bound => copy bound).join("&")}"
+  query_of([from.map(day => "from={in_days(day)}"), to.map(day => "to={in_days(day)}")])
 }
 
 pub fn statement_body(through: Int, from: Int? = none) -> Text {
@@ -314,4 +331,22 @@ pub fn Ferry.totals(self, query: Str = "") -> List<Int> {
 // A field of the rack's first pocket.
 pub fn Ferry.pocket(self, field: Str) -> Text {
   admin().get("/racks/{@rack}/pockets").json_at("pockets.0.{field}")
+}
+
+// Issues a statement, which has to be the same as its draft and as what's then read back.
+pub fn Ferry.bill(self, through: Int, from: Int? = none) -> Reply {
+  drafted = draft(@client, through, from)
+  issued = issue(@client, through, from)
+  expect drafted.status() == 200 and issued.status() == 201
+  expect issued.body == drafted.body and issued.body == @statement(issued.int_at("number")).body
+  issued
+}
+
+pub fn Ferry.statement(self, number: Int) -> Reply {
+  admin().get("/clients/{@client}/statements/{number}")
+}
+
+pub fn Ferry.listed_totals(self) -> List<Int> {
+  list = admin().get("/clients/{@client}/statements")
+  List.filled_by(list.int_at("items.size"), at => list.int_at("items.{at}.total_cents"))
 }

@@ -1,52 +1,14 @@
-// Figures are booked days, fee, credited days and credit.
+// bills.tests says how a statement's figures are written.
 import keys
 import tasks
 import server/scenarios { Reply }
 import server/test_db
+import ./bills { bill_two_clients, expect_stated, lines_of }
 import ./scenes {
   Ferry, Spot, add_advertiser, add_employee, admin, book_hotel, fill_hotel, in_days, with_server,
 }
 
 with scenarios, Keys, KeyChecks = scenes.test_keys()
-
-// Issues a statement, which has to be the same as its draft and as what's then read back.
-fn Ferry.bill(self, through: Int, from: Int? = none) -> Reply {
-  drafted = scenes.draft(@client, through, from)
-  issued = scenes.issue(@client, through, from)
-  expect drafted.status() == 200 and issued.status() == 201
-  expect issued.body == drafted.body and issued.body == @statement(issued.int_at("number")).body
-  issued
-}
-
-fn Ferry.statement(self, number: Int) -> Reply {
-  admin().get("/clients/{@client}/statements/{number}")
-}
-
-fn Ferry.listed_totals(self) -> List<Int> {
-  list = admin().get("/clients/{@client}/statements")
-  List.filled_by(list.int_at("items.size"), at => list.int_at("items.{at}.total_cents"))
-}
-
-fn figures_at(reply: Reply, path: Str) -> Text {
-  names = ["booked_days", "fee_cents", "credited_days", "credit_cents"]
-  "({names.map(name => reply.json_at("{path}.{name}")).join(", ")})"
-}
-
-fn lines_of(reply: Reply) -> List<Text> {
-  List.filled_by(reply.int_at("lines.size"), at => figures_at(reply, "lines.{at}"))
-}
-
-fn corrections_of(reply: Reply) -> List<Text> {
-  List.filled_by(reply.int_at("corrections.size"), at => {
-    "{reply.int_at("corrections.{at}.corrects")} by {figures_at(reply, "corrections.{at}")}"
-  })
-}
-
-fn expect_stated(reply: Reply, lines: [Text], corrections: [Text], total: Int) {
-  expect lines_of(reply) == lines
-  expect corrections_of(reply) == corrections
-  expect reply.int_at("total_cents") == total
-}
 
 fn Ferry.rename_rack(self, location: Str) {
   body = json.object().put("route_id", @route).put("location", location).finish()
@@ -334,14 +296,6 @@ test "month end goes by what a statement has on it and not its total, and by boo
   })
 }
 
-fn bill_two_clients() -> List<Ferry> {
-  List.filled_by(2, _ => {
-    (ferry, _) = fill_hotel()
-    _ = ferry.bill(through: -71, from: -100)
-    ferry
-  })
-}
-
 test "month end issues all of its statements or none, whatever fails" {
   with_server(() => {
     ferries = bill_two_clients()
@@ -417,123 +371,3 @@ test "a statement of many bookings has each once and in order, and so have its c
 
 data Fee { booking_id: Int, fee_cents: Int }
 data Listed is Json { lines: List<Fee>, corrections: List<Fee> }
-
-// ## Closures
-
-test "a closed day isn't charged, for any booking in that rack and none in another" {
-  with_server(() => {
-    (ferry, _) = fill_hotel()
-    _ = ferry.at_station().book().fill(-100)
-    _ = scenes.close_rack(ferry.rack, from: -90, through: -81)
-    other = ferry.add_rival()
-    spot = other.book(pocket: 2)
-    expect scenes.set_fee(spot.booking, from: -100, cents: 50).status() == 204
-    _ = spot.fill(-100)
-
-    lines: List<Text> = ["(20, 600, 0, 0)", "(30, 900, 0, 0)"]
-    expect_stated(ferry.bill(through: -71, from: -100), lines, [], total: 1500)
-    expect_stated(other.bill(through: -71, from: -100), ["(20, 1000, 0, 0)"], [], total: 1000)
-  })
-}
-
-test "a day stays closed while any closure covers it" {
-  with_server(() => {
-    (ferry, spot) = fill_hotel()
-    first = scenes.close_rack(ferry.rack, from: -90, through: -81)
-    second = scenes.close_rack(ferry.rack, from: -85, through: -76)
-    expect scenes.set_fee(spot.booking, from: -78, cents: 40).status() == 204
-    expect lines_of(scenes.draft(ferry.client, through: -71, from: -100)) == ["(15, 500, 0, 0)"]
-
-    scenes.delete_closure(first)
-    expect lines_of(scenes.draft(ferry.client, through: -71, from: -100)) == ["(20, 650, 0, 0)"]
-    listed = admin().get("/racks/{ferry.rack}/closures")
-    expect listed.int_at("items.size") == 1 and listed.int_at("items.0.id") == second
-  })
-}
-
-test "a closure that's added or deleted for billed days is corrected" {
-  with_server(() => {
-    (ferry, _) = fill_hotel()
-    first = ferry.bill(through: -71, from: -100)
-    expect first.int_at("total_cents") == 900
-    closure = scenes.close_rack(ferry.rack, from: -75, through: -61)
-    second = ferry.bill(through: -41)
-    expect_stated(second, ["(20, 600, 0, 0)"], ["1 by (-5, -150, 0, 0)"], total: 450)
-
-    scenes.delete_closure(closure)
-    corrections: List<Text> = ["1 by (5, 150, 0, 0)", "2 by (10, 300, 0, 0)"]
-    expect_stated(ferry.bill(through: -31), ["(10, 300, 0, 0)"], corrections, total: 750)
-    expect ferry.statement(1).body == first.body and ferry.statement(2).body == second.body
-  })
-}
-
-test "a booking whose days are all closed has no line, so month end skips its client" {
-  with_server(() => {
-    (ferry, _) = fill_hotel()
-    _ = ferry.bill(through: -71, from: -100)
-    _ = scenes.close_rack(ferry.rack, from: -70, through: -41)
-    expect_stated(scenes.draft(ferry.client, through: -41), [], [], total: 0)
-    expect scenes.close_month(-41).json_at("issued") == "[]"
-
-    expect scenes.close_month(-40).json_at("issued")
-      == `[{"client_id":1,"number":2,"total_cents":30}]`
-    expect ferry.statement(2).text_at("from") == "{in_days(-70)}"
-    expect_stated(ferry.statement(2), ["(1, 30, 0, 0)"], [], total: 30)
-  })
-}
-
-test "a closure changes the estimate for a later gap, and the next statement corrects that" {
-  with_server(() => {
-    (ferry, spot) = fill_hotel()
-    _ = spot.fill(-90, found: 50)
-    spot.record(-40, [spot.line(found: 100, thrown_away: 50)])
-    expect spot.fill(-10) == 7
-    expect_stated(ferry.bill(through: -10, from: -100), ["(91, 2730, 7, 210)"], [], total: 2520)
-
-    closure = scenes.close_rack(ferry.rack, from: -90, through: -41)
-    expect admin().get("/visits/4").int_at("pockets.0.empty_days") == 20
-    lines: List<Text> = ["(1, 30, 0, 0)"]
-    expect_stated(ferry.bill(through: -9), lines, ["1 by (-50, -1500, 13, 390)"], total: -1860)
-
-    scenes.delete_closure(closure)
-    expect_stated(ferry.bill(through: -8), lines, ["1 by (50, 1500, -13, -390)"], total: 1920)
-  })
-}
-
-test "an empty day earns no credit while it's closed, in a statement or a report" {
-  with_server(() => {
-    (ferry, _) = book_hotel()
-    period = scenes.period(from: -100, to: -71)
-    part = scenes.close_rack(ferry.rack, from: -90, through: -81)
-    expect_stated(ferry.bill(through: -71, from: -100), ["(20, 600, 20, 600)"], [], total: 0)
-    expect ferry.totals(period) == [0, 20, 20, 600]
-    own = add_advertiser("fay", ferry.client).get("/clients/{ferry.client}/report{period}")
-    expect own.body == ferry.report(period).body
-
-    body = `{"from":"2000-01-01","through":"9999-12-31"}`
-    always = scenes.add(admin(), "/racks/{ferry.rack}/closures", body)
-    expect_stated(ferry.bill(through: -61), [], ["1 by (-20, -600, -20, -600)"], total: 0)
-    expect ferry.totals() == [0, 0, 0, 0]
-
-    for closure in [part, always] { scenes.delete_closure(closure) }
-    corrections: List<Text> = ["1 by (30, 900, 30, 900)", "2 by (10, 300, 10, 300)"]
-    expect_stated(ferry.bill(through: -60), ["(1, 30, 1, 30)"], corrections, total: 0)
-    expect ferry.totals() == [0, 100, 100, 3000]
-  })
-}
-
-test "when month end races with closures that come and go, the next statement catches up" {
-  with_server(() => {
-    ferries = bill_two_clients()
-    closure = scenes.close_rack(ferries[1].rack, from: -75, through: -61)
-    replies = simulate(only: [], () => tasks.map_index(3, i => match i {
-      0 => scenes.close_month(-41)
-      1 => admin().post("/racks/{ferries[0].rack}/closures", scenes.closure_body(-75, -61))
-      else => admin().delete("/closures/{closure}")
-    }))
-
-    expect replies.map(reply => reply.status()) == [200, 201, 204]
-    expect scenes.close_month(-40).int_at("issued.size") == 2
-    expect ferries.map(ferry => ferry.listed_totals().sum()) == [46 * 30, 61 * 30]
-  })
-}
