@@ -154,6 +154,64 @@ test "a closure doesn't inflate the credit" {
   })
 }
 
+test "a gap with no open day is still the next gap's previous gap" {
+  with_server(() => {
+    (found, empty_days, rate) = each((100, 0, "14.19"), (0, 2, "15.68"))
+    (ferry, spot) = fill_hotel()
+    _ = (spot.fill(-93, found: 2), spot.fill(-86))
+    _ = close_rack(ferry.rack, from: -86, through: -80)
+    reopened = spot.visit(-79, [spot.line(found, added: 100 - found)])
+    expect reopened.int_at("pockets.0.taken") == 100 - found
+    expect reopened.int_at("pockets.0.empty_days") == 0
+    expect spot.fill(-72) == empty_days and ferry.pocket("copies_per_day") == rate
+
+    // This closure reaches no gap, so estimating them all again changes nothing.
+    _ = close_rack(ferry.rack, from: 10, through: 10)
+    expect empty_days_of(5) == empty_days and ferry.pocket("copies_per_day") == rate
+  })
+}
+
+test "when a pocket changes hands in a closure, each client has their own open, booked days" {
+  with_server(() => {
+    ferry = scenes.set_up_ferry()
+    rival = ferry.add_rival()
+    (leaving, arriving) = (ferry.book(to: -51), rival.book(from: -50))
+    _ = leaving.fill(-100)
+    _ = close_rack(ferry.rack, from: -60, through: -41)
+    counts = [leaving.count([leaving.line(0)]), arriving.count([arriving.line(0, added: 100)])]
+    visit = scenes.visit_rack(ferry.rack, -30, counts)
+    expect [0, 1].map(at => visit.int_at("pockets.{at}.empty_days")) == [25, 10]
+    expect ferry.totals() == [100, 15, 15, 450] and rival.totals() == [0, 10, 10, 300]
+  })
+}
+
+test "a visit that's undone after a closure leaves no trace in the next one's estimate" {
+  with_server(() => {
+    (ferry, spot) = fill_hotel()
+    _ = spot.fill(-90, found: 50)
+    expect spot.fill(-40) == 30
+    closure = close_rack(ferry.rack, from: -80, through: -61)
+    expect admin().delete("/visits/3").status() == 204
+    expect spot.fill(-45) == 5
+
+    scenes.delete_closure(closure)
+    expect ferry.report().int_at("total.credit_cents") == 750
+  })
+}
+
+test "the reprint date allows for closures since the last count, whatever the report's period" {
+  with_server(() => {
+    (ferry, spot) = fill_hotel()
+    _ = spot.fill(-90, found: 50)
+    _ = close_rack(ferry.rack, from: -90, through: -6)
+    for report in [ferry.report(), ferry.report(scenes.period(to: -95))] {
+      expect report.int_at("brochures.0.stock.in_stock") == 1850
+      expect report.text_at("brochures.0.stock.runs_out_on") == "{in_days(366)}"
+      expect report.text_at("brochures.0.stock.reprint_on") == "{in_days(345)}"
+    }
+  })
+}
+
 // What a client sees of their one pocket, and what they owe through yesterday.
 fn Ferry.outcome(self) -> (List<Int>, List<Text>, Int) {
   shown = [
@@ -366,6 +424,18 @@ test "an empty day earns no credit while it's closed, in a statement or a report
     corrections: List<Text> = ["1 by (30, 900, 30, 900)", "2 by (10, 300, 10, 300)"]
     expect_stated(ferry.bill(through: -60), ["(1, 30, 1, 30)"], corrections, total: 0)
     expect ferry.totals() == [0, 100, 100, 3000]
+  })
+}
+
+test "month end corrects for a closure in one client's periods that's before another's first" {
+  with_server(() => {
+    (ferry, _) = fill_hotel()
+    rival = ferry.add_rival()
+    _ = rival.book(pocket: 2).fill(-100)
+    _ = (ferry.bill(through: -71, from: -100), rival.bill(through: -51, from: -60))
+    _ = close_rack(ferry.rack, from: -80, through: -76)
+    month = scenes.close_month(-41)
+    expect [0, 1].map(at => month.int_at("issued.{at}.total_cents")) == [750, 300]
   })
 }
 

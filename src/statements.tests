@@ -296,6 +296,24 @@ test "month end goes by what a statement has on it and not its total, and by boo
   })
 }
 
+// Clients are worked out fifty at a time.
+test "month end bills each of many clients once, in order" {
+  set_time_limit(120s)
+  with_server(() => {
+    for _ in 0..51 {
+      (ferry, _) = fill_hotel()
+      expect scenes.issue(ferry.client, through: -71, from: -100).status() == 201
+    }
+
+    month = scenes.close_month(-41)
+    expect month.int_at("issued.size") == 51
+    for at in 0..51 {
+      expect month.int_at("issued.{at}.client_id") == at + 1
+      expect month.int_at("issued.{at}.total_cents") == 900
+    }
+  })
+}
+
 test "month end issues all of its statements or none, whatever fails" {
   with_server(() => {
     ferries = bill_two_clients()

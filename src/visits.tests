@@ -188,6 +188,20 @@ test "a second visit that day can't add copies on top of another booking's" {
   })
 }
 
+test "`copies_left` comes after any other count's refusal, and before the stock's" {
+  with_server(() => {
+    Handover { ferry, leaving, arriving, fill } = set_up_handover()
+    rival = Ferry { ..ferry, client: 2, brochure: 2, edition: arriving.edition }
+    future = rival.book(from: -40, pocket: 2)
+    expect leaving.find(-50, found: 60).status() == 201
+
+    both = scenes.visit_rack(ferry.rack, -50, [arriving.count([fill]), future.count([])])
+    expect both.status() == 409 and both.text_at("code") == "not_started"
+    too_many = arriving.visit(-50, [arriving.line(found: 0, added: 2001)])
+    expect too_many.status() == 409 and too_many.text_at("code") == "copies_left"
+  })
+}
+
 test "a second visit that day is accepted if the old copies have gone, or it adds none" {
   with_server(() => {
     (pocket, day) = (set_up_handover(), -50)
