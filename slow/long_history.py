@@ -11,8 +11,8 @@ import os, sys, time
 from concurrent.futures import ThreadPoolExecutor
 
 sys.path.insert(0, os.path.join(os.path.dirname(os.path.abspath(__file__)), "..", "test"))
-from history import FEE, History, new_server
-from service import call, local, timed
+from backfill import FEE, History, new_server
+from service import call, timed
 
 
 def check(history, first_month):
@@ -34,7 +34,6 @@ def check_one_large_client():
             time.sleep(after)
             return call("POST", f"/clients/{client}/statements", days)
 
-        local.connection.close()  # It has been idle, and opens again when it's next used.
         statement = history.while_workers_record(
             lambda: timed("one statement", lambda: issue(1, through=history.last_day(119))))
         assert statement["total_cents"] == history.pockets * FEE * history.stocked_days(119, 119)

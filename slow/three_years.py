@@ -10,7 +10,7 @@ CLIENTS and BROCHURES share the pockets out. Run it on an empty database, after 
 import os, sys
 
 sys.path.insert(0, os.path.join(os.path.dirname(os.path.abspath(__file__)), "..", "test"))
-from history import FEE, History, new_server, sql
+from backfill import FEE, History, new_server, sql
 from service import call, in_parallel, timed
 
 CLIENTS, BROCHURES = int(os.environ.get("CLIENTS", 100)), int(os.environ.get("BROCHURES", 300))

@@ -1,8 +1,8 @@
 #!/usr/bin/env python3
 """However a long history is made up, each way of billing has to give the right answer while workers
 go on recording visits. These networks are small, so that their length is what's tried."""
-from history import FEE, History, new_server
-from service import call, local, timed
+from backfill import FEE, History, new_server
+from service import call, timed
 
 DAYS = 26 * 365
 
@@ -14,7 +14,6 @@ def check(history):
     wanted = dict(through=history.last_day(month))
 
     def bill_one_at_a_time():
-        local.connection.close()
         total = 0
         for client in range(1, history.clients + 1):
             draft = call("GET", f"/clients/{client}/draft-statement?through={wanted['through']}")

@@ -9,7 +9,7 @@ network larger.
 import os, random
 from datetime import date, datetime, timedelta, timezone
 
-from service import add, call, in_parallel, local, running_server, timed
+from service import add, call, in_parallel, running_server, timed
 
 RACKS, ROUNDS = int(os.environ.get("RACKS", 200)), int(os.environ.get("ROUNDS", 4))
 POCKETS, BROCHURES, CLIENTS, ROUTES = 15, 40, 10, 8
@@ -81,7 +81,6 @@ def check_network():
         day += timedelta(gap)
         timed(f"{RACKS} visits", lambda: in_parallel(visit, racks))
 
-    local.connection.close()  # It has been idle, and opens again when it's next used.
     for brochure, edition in edition_of.items():
         delivered = sum(pocket.delivered for pocket in pockets if pocket.brochure == brochure)
         latest = call("GET", f"/editions/{edition}/stock")["items"][0]
@@ -192,7 +191,6 @@ def check_most_fees():
         call("POST", f"/bookings/{booking}/fees", {"from": day, "daily_fee_cents": fees[day]})
 
     timed(f"{len(fees)} fee changes", lambda: in_parallel(set_fee, fees))
-    local.connection.close()
     call("PUT", f"/bookings/{booking}/capacity", dict(capacity=100_000))
     report = timed("their report", lambda: call("GET", f"/clients/{client}/report?to={max(fees)}"))
     assert report["total"]["credit_cents"] == sum(fees.values())
@@ -223,9 +221,7 @@ def check_most_closures():
         def send(span):
             return call("POST", f"/racks/{rack}/closures", {"from": span[0], "through": span[1]})
 
-        added = timed(f"{len(spans)} closures", lambda: in_parallel(send, spans))
-        local.connection.close()
-        return added
+        return timed(f"{len(spans)} closures", lambda: in_parallel(send, spans))
 
     def check(open_days, bundles):
         period = f"from={days[0]}&through={days[-1]}"
@@ -242,7 +238,6 @@ def check_most_closures():
     always = close([(days[0], "9999-12-31")] * 1000)
     check(0, [])
     in_parallel(lambda closure: call("DELETE", f"/closures/{closure['id']}"), always)
-    local.connection.close()
     check(len(days) // 2, [1000])
     assert len(call("GET", f"/racks/{rack}/closures?limit=200")["items"]) == 200
 

@@ -3,16 +3,29 @@ import contextlib, http.client, json, os, subprocess, threading, time
 from concurrent.futures import ThreadPoolExecutor
 
 TOKEN = "the admin's token for this script"
-local = threading.local()
+_thread = threading.local()
+
+
+@contextlib.contextmanager
+def _connection():
+    """Each thread keeps a connection for as long as it's busy with it. One that has failed or been
+    idle is replaced, since the server may have closed it. No request is ever sent twice."""
+    connection, used_at = getattr(_thread, "kept", None) or (None, 0)
+    _thread.kept = None
+    if connection is None:
+        connection = http.client.HTTPConnection("127.0.0.1", int(os.environ["PORT"]))
+    elif time.monotonic() - used_at > 1:
+        connection.close()  # It opens again as it's used.
+    yield connection
+    _thread.kept = connection, time.monotonic()
 
 
 def call(method, path, body=None):
-    if not hasattr(local, "connection"):
-        local.connection = http.client.HTTPConnection("127.0.0.1", int(os.environ["PORT"]))
     headers = {"authorization": f"Bearer {TOKEN}", "content-type": "application/json"}
-    local.connection.request(method, path, None if body is None else json.dumps(body), headers)
-    reply = local.connection.getresponse()
-    text = reply.read()
+    with _connection() as connection:
+        connection.request(method, path, None if body is None else json.dumps(body), headers)
+        reply = connection.getresponse()
+        text = reply.read()
     assert reply.status in (200, 201, 204), (method, path, reply.status, text)
     return json.loads(text) if text.startswith(b"{") else None
 
@@ -38,7 +51,6 @@ def wait_until_up():
         try:
             return call("GET", "/healthz")
         except OSError:
-            local.connection.close()
             time.sleep(0.1)
     raise SystemExit("the server didn't start")
 

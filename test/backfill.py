@@ -8,7 +8,7 @@ from concurrent.futures import ThreadPoolExecutor
 from dataclasses import dataclass
 from datetime import datetime, timedelta, timezone
 
-from service import call, in_parallel, local, running_server, timed
+from service import call, in_parallel, running_server, timed
 
 FEE, IN_RACK = 30, 15
 
@@ -139,7 +139,6 @@ class History:
 
     def close(self, month, what):
         """Runs month end, which has to bill every client, and returns the total."""
-        local.connection.close()  # It may have been idle, and opens again when it's next used.
         closed = timed(what, lambda: call("POST", "/statements", dict(through=self.last_day(month))))
         assert [each["client_id"] for each in closed["issued"]] == list(range(1, self.clients + 1))
         assert {each["number"] for each in closed["issued"]} == {month}
