@@ -10,7 +10,7 @@ import server/http { Created }
 import server/verbs { Verbs }
 import ./access { Bookings, Changeable, ClientReader, Manager, Reach }
 import ./api { Added, Paging }
-import ./calendar { GivenDate }
+import ./calendar { GivenDate, Period }
 
 pub fn add_routes(edit router: http.Router<Text>) {
   router.query("GET /clients/:client_id/bookings", list_bookings)
@@ -41,6 +41,10 @@ pub Booking is Json
 pub Booking is Row
 
 pub fn Booking.runs_on(self, day: Date) -> Bool { @starts_on <= day <= (@ends_on else day) }
+
+pub fn Booking.runs_in(self, period: Period) -> Bool {
+  @starts_on <= period.to and not @ended_before(period.from)
+}
 
 pub fn Booking.ended_before(self, day: Date) -> Bool { (@ends_on else day) < day }
 

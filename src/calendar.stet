@@ -3,11 +3,17 @@ import error
 import settings
 import time { Date }
 import zone { Zone }
+import ./rules/spans { Span }
 
 pub const earliest = Date { year: 2000, month: 1, day: 1 }
 
 // A date from a request. An earlier year is a slip, and would earn centuries of credit.
 pub type GivenDate = Date where it.year >= earliest.year
+
+// Both days are included.
+pub data Period { from: Date, to: Date }
+
+pub fn Period.span(self) -> Span { Span { first: @from.day_number(), last: @to.day_number() } }
 
 pub fn today() -> Date { settings.Given<Zone>.get().to_local(Clock.now()).date }
 

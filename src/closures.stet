@@ -8,8 +8,7 @@ import server/http { Created }
 import server/verbs { Verbs }
 import ./access { Manager, Reach, Viewer }
 import ./api { Added, Paging }
-import ./calendar { GivenDate }
-import ./credits { Period }
+import ./calendar { GivenDate, Period }
 import ./estimates
 import ./pockets { Pocket }
 import ./rules/opening { Closed }

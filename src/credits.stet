@@ -5,19 +5,12 @@ import server/db { Tx }
 import ./access { Bookings, Reach }
 import ./bookings { Booking, FeeChange }
 import ./brochures
+import ./calendar { Period }
 import ./pockets { Pocket }
 import ./rules/billing { Figures }
-import ./rules/credit { Availability, Credit, EditionHistory, Fees, NewFee, Span }
+import ./rules/credit { Availability, Credit, EditionHistory, Fees, NewFee }
+import ./rules/spans { Span }
 import ./stock
-
-// Both days are included.
-pub data Period { from: Date, to: Date }
-
-pub fn Period.span(self) -> Span { Span { first: @from.day_number(), last: @to.day_number() } }
-
-pub fn Period.has_day_of(self, booking: Booking) -> Bool {
-  booking.starts_on <= @to and not booking.ended_before(@from)
-}
 
 pub fn fees_of(booking: Booking, changes: [FeeChange]) -> Fees {
   Fees {

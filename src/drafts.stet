@@ -6,8 +6,9 @@ import server/db { Tx }
 import ./access { Manager }
 import ./bookings
 import ./brochures { Brochure }
+import ./calendar { Period }
 import ./closures
-import ./credits { Gap, Period }
+import ./credits { Gap }
 import ./pockets { Pocket }
 import ./rules/billing { Entry, Figures }
 import ./rules/credit { Availability, EditionHistory, Fees }
@@ -177,11 +178,11 @@ fn Records.due(self, plan: Plan, today: Date) -> List<Entry> {
     // A first statement may begin years before any booking.
     first_start = booked.map(pocket => pocket.booking.starts_on).min() else continue
     for at, period in plan.periods() {
-      if not booked.any(pocket => period.has_day_of(pocket.booking)) { continue }
+      if not booked.any(pocket => pocket.booking.runs_in(period)) { continue }
       days = Period { ..period, from: max(period.from, first_start) }.span()
       availability = Availability(days, copy editions)
       for pocket in booked {
-        if not period.has_day_of(pocket.booking) { continue }
+        if not pocket.booking.runs_in(period) { continue }
         id = pocket.booking.id
         rack = @closed.get(pocket.booking.rack_id) else opening.always_open
         closed = rack.between(days.first, days.last + 1)

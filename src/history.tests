@@ -538,10 +538,10 @@ fn Run.bill(edit self) {
 }
 
 data Issued { client_id: Int, number: Int, total_cents: Int }
-data Closed is Json { issued: List<Issued> = [], needs_first: List<Int> = [] }
+data MonthEndReply is Json { issued: List<Issued> = [], needs_first: List<Int> = [] }
 
 fn Run.close_month(edit self, through: Int) {
-  var expected = Closed {}
+  var expected = MonthEndReply {}
   for client in [1, 2] {
     last = @network.statements_of(client).last() else {
       has_begun = @network.bookings_of(client).any(booking => booking.starts_on <= through)
@@ -557,7 +557,7 @@ fn Run.close_month(edit self, through: Int) {
     @network.statements.push(statement)
   }
 
-  expect json.decode<Closed>(scenes.close_month(through - today).body) == expected
+  expect json.decode<MonthEndReply>(scenes.close_month(through - today).body) == expected
   for issued in expected.issued { check_balance(@network, issued.client_id) }
 }
 

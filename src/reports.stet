@@ -11,9 +11,9 @@ import ./access { ClientReader, Reach }
 import ./api
 import ./bookings
 import ./brochures { Brochure }
-import ./calendar { GivenDate }
+import ./calendar { GivenDate, Period }
 import ./closures
-import ./credits { Period }
+import ./credits
 import ./pockets { Pocket }
 import ./reprints { Outlook }
 import ./rules/credit { Availability }
@@ -121,7 +121,7 @@ fn by_location(
   var locations = Map<Int, Location>()
   for pocket in booked {
     booking = pocket.booking
-    if not period.has_day_of(booking) and not counted.has(booking.id) { continue }
+    if not booking.runs_in(period) and not counted.has(booking.id) { continue }
 
     fees = credits.fees_of(booking, fee_changes.get(booking.id) else [])
     closed = closed_by_rack.get(booking.rack_id)?.spans else []

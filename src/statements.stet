@@ -11,8 +11,7 @@ import server/row_ids
 import server/verbs { Verbs }
 import ./access { ClientReader, Manager }
 import ./api { Paging }
-import ./calendar { GivenDate }
-import ./credits { Period }
+import ./calendar { GivenDate, Period }
 import ./drafts { Label, Line, Plan, Statement, Summary }
 import ./rules/billing { Figures, Refusal }
 
@@ -173,7 +172,7 @@ const clients_at_once = 50
 data MonthEnd is Json { through: GivenDate }
 
 data Issued { client_id: Int, number: Int, total_cents: Int }
-data Closed is Json { issued: List<Issued>, needs_first: List<Int> }
+data MonthEndReply is Json { issued: List<Issued>, needs_first: List<Int> }
 
 // What month end would do, as of a moment when `issued_before` statements had been issued.
 data Month {
@@ -188,7 +187,7 @@ fn prepare_month(manager: Manager, take _key: http.CallKey, wanted: MonthEnd) ->
   db.snapshot(tx => draft_month(edit tx, manager, wanted.through, []))
 }
 
-fn close_month(manager: Manager, edit tx: Tx, prepared: Month) -> Closed {
+fn close_month(manager: Manager, edit tx: Tx, prepared: Month) -> MonthEndReply {
   if count_issued(edit tx, manager) == prepared.issued_before {
     save_month(edit tx, manager, prepared)
   } else {
@@ -197,14 +196,14 @@ fn close_month(manager: Manager, edit tx: Tx, prepared: Month) -> Closed {
   }
 }
 
-fn save_month(edit tx: Tx, manager: Manager, month: Month) -> Closed {
+fn save_month(edit tx: Tx, manager: Manager, month: Month) -> MonthEndReply {
   save(edit tx, manager, month.statements)
   issued = month.statements.map(each => {
     Summary { client_id, number, total_cents, .. } = each.summary
     Issued { client_id, number, total_cents }
   })
 
-  Closed { issued, needs_first: month.needs_first }
+  MonthEndReply { issued, needs_first: month.needs_first }
 }
 
 fn count_issued(edit tx: Tx, manager: Manager) -> Int {

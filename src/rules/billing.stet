@@ -2,7 +2,7 @@
 import json { Json }
 import sql { Row }
 import time { DayNumber }
-import ./credit { Span }
+import ./spans { Span }
 
 // ## The days
 

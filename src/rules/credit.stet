@@ -2,13 +2,7 @@
 import time { DayNumber }
 import ./ledger { Move }
 import ./packing { BundleSize }
-
-// The days from `first` to `last`, including both. There are none if `last` is the earlier.
-pub data Span { first: DayNumber, last: DayNumber }
-
-pub spec fn Span.covers(self, day: Int) -> Bool { @first <= day <= @last }
-
-spec fn Span.days(self) -> List<Int> { range_list(@first, @last + 1) }
+import ./spans { Span }
 
 pub data EditionHistory { bundle_size: BundleSize, withdrawn_on: DayNumber?, moves: List<Move> }
 

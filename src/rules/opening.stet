@@ -1,6 +1,6 @@
 // Which days a rack was open on. Nobody can take a brochure on any other.
 import time { DayNumber }
-import ./credit { Span }
+import ./spans { Span }
 
 // The days on which a rack is closed, in order and each once.
 pub data Closed { spans: List<Span> }
