@@ -356,6 +356,18 @@ test "a day stays closed while any closure covers it" {
   })
 }
 
+test "a closed day is neither charged, empty nor credited, however many closures cover it" {
+  with_server(() => {
+    (ferry, _) = book_hotel()
+    for (from, through) in [(-86, -84), (-78, 400), (-109, -95), (-88, -85), (-88, -85)] {
+      _ = close_rack(ferry.rack, from, through)
+    }
+
+    expect_stated(ferry.bill(through: -76, from: -95), ["(11, 330, 11, 330)"], [], total: 0)
+    expect ferry.totals() == [0, 11, 11, 330]
+  })
+}
+
 test "a closure that's added or deleted for billed days is corrected" {
   with_server(() => {
     (ferry, _) = fill_hotel()

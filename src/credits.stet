@@ -9,6 +9,7 @@ import ./calendar { Period }
 import ./pockets { Pocket }
 import ./rules/billing { Figures }
 import ./rules/credit { Availability, Credit, EditionHistory, Fees, NewFee }
+import ./rules/opening { Closed }
 import ./rules/spans { Span }
 import ./stock
 
@@ -27,10 +28,6 @@ spec fn was_booked(day: Int, booking: Booking) -> Bool {
     and not (booking.ends_on is some(ends_on) and ends_on.day_number() < day)
 }
 
-spec fn was_closed(day: Int, closed: [Span]) -> Bool {
-  any span in closed { span.covers(day) }
-}
-
 // A visit has found that the pocket was empty that day, or it was left empty and not visited since.
 spec fn stood_empty(day: Int, pocket: Pocket, gaps: [Gap]) -> Bool {
   (pocket.left_behind == 0
@@ -38,13 +35,13 @@ spec fn stood_empty(day: Int, pocket: Pocket, gaps: [Gap]) -> Bool {
     or any gap in gaps { 1 <= gap.found_on.day_number() - day <= gap.days_back }
 }
 
-spec fn is_empty_day(day: Int, pocket: Pocket, closed: [Span], gaps: [Gap], today: Date) -> Bool {
+spec fn is_empty_day(day: Int, pocket: Pocket, closed: Closed, gaps: [Gap], today: Date) -> Bool {
   is_billable(day, pocket.booking, closed, today) and stood_empty(day, pocket, gaps)
 }
 
 pub fn credit_for(
   pocket: Pocket,
-  closed: [Span],
+  closed: Closed,
   fees: Fees,
   gaps: [Gap],
   availability: Availability,
@@ -66,15 +63,15 @@ pub fn credit_for(
   availability.credit(booked, closed, fees, empty)
 }
 
-spec fn is_billable(day: Int, booking: Booking, closed: [Span], today: Date) -> Bool {
-  day < today.day_number() and was_booked(day, booking) and not was_closed(day, closed)
+spec fn is_billable(day: Int, booking: Booking, closed: Closed, today: Date) -> Bool {
+  day < today.day_number() and was_booked(day, booking) and closed.was_open(day)
 }
 
 // An open day costs its fee, unless the pocket was empty and the network could have filled it.
 spec fn owed_for(
   day: Int,
   pocket: Pocket,
-  closed: [Span],
+  closed: Closed,
   fees: Fees,
   gaps: [Gap],
   availability: Availability,
@@ -91,7 +88,7 @@ spec fn owed_for(
 // What the records give for a booking in the period of `availability`. Its credit is the report's.
 pub fn figures_for(
   pocket: Pocket,
-  closed: [Span],
+  closed: Closed,
   fees: Fees,
   gaps: [Gap],
   availability: Availability,
@@ -114,7 +111,7 @@ pub fn figures_for(
   claim result.credited_days <= result.booked_days
 
   // A rack that was closed throughout neither costs nor earns anything.
-  claim if days.all(day => was_closed(day, closed)) { result == Figures {} }
+  claim if days.all(day => not closed.was_open(day)) { result == Figures {} }
 
   charge = availability.charge(booked_so_far(pocket.booking, today), closed, fees)
   earned = credit_for(pocket, closed, fees, gaps, availability, today)
@@ -131,15 +128,15 @@ pub fn figures_for(
 // come to.
 pub proof fn closing_never_costs_more(
   pocket: Pocket,
-  before: [Span],
-  after: [Span],
+  before: Closed,
+  after: Closed,
   fees: Fees,
   gaps: [Gap],
   availability: Availability,
   today: Date,
 ) {
   require every day: Int {
-    if was_closed(day, before) { was_closed(day, after) }
+    if not before.was_open(day) { not after.was_open(day) }
   }
 
   spec days = availability.days()

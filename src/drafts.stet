@@ -7,12 +7,12 @@ import ./access { Manager }
 import ./bookings
 import ./brochures { Brochure }
 import ./calendar { Period }
-import ./closures
+import ./closed_days
 import ./credits { Gap }
 import ./pockets { Pocket }
 import ./rules/billing { Entry, Figures }
 import ./rules/credit { Availability, EditionHistory, Fees }
-import ./rules/opening { Closed }
+import ./rules/opening { ClosedRacks }
 
 pub data Summary {
   client_id: Int,
@@ -104,7 +104,7 @@ type Records {
   brochures: Map<Int, List<Brochure>>,
   pockets: Map<Int, List<Pocket>>,
   histories: Map<Int, List<EditionHistory>>,
-  closed: Map<Int, Closed>,
+  closed: ClosedRacks,
   gaps: Map<Int, List<Gap>>,
   fees: Map<Int, Fees>,
   labels: Map<Int, Label>,
@@ -149,7 +149,7 @@ fn load(edit tx: Tx, manager: Manager, plans: [Plan], booking_ids: [Int]) -> Rec
     brochures: own.group_by(brochure => brochure.client_id),
     pockets: booked.group_by(pocket => pocket.booking.brochure_id),
     histories: credits.load_histories(edit tx, reach, titles.keys(), whole.from),
-    closed: closures.load(edit tx, reach, booked.map(pocket => pocket.booking.rack_id), whole),
+    closed: closed_days.load(edit tx, reach, booked.map(pocket => pocket.booking.rack_id), whole),
     gaps: credits.load_gaps(edit tx, reach, wanted, whole),
     fees: Map.of(booked, pocket => {
       booking = pocket.booking
@@ -184,8 +184,7 @@ fn Records.due(self, plan: Plan, today: Date) -> List<Entry> {
       for pocket in booked {
         if not pocket.booking.runs_in(period) { continue }
         id = pocket.booking.id
-        rack = @closed.get(pocket.booking.rack_id) else opening.always_open
-        closed = rack.between(days.first, days.last + 1)
+        closed = @closed.of(pocket.booking.rack_id)
         gaps = credits.gaps_in(@gaps.get(id) else [], days)
         figures = credits.figures_for(pocket, closed, @fees[id], gaps, availability, today)
         if figures.booked_days > 0 { due.push(Entry { period: at + 1, booking_id: id, figures }) }

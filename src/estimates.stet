@@ -3,7 +3,7 @@ import sql { Row }
 import time { Date }
 import server/db { Tx }
 import ./access { Manager }
-import ./closures
+import ./closed_days
 import ./pockets
 import ./rules/opening { Closed }
 import ./rules/pickup { Count, Estimate, Rate, SomeDays }
@@ -47,7 +47,7 @@ pub fn redo(edit tx: Tx, manager: Manager, rack_id: Int) {
     """)
 
   last_day = counted.map(booking => booking.last_day).max() else return
-  closed = closures.of_rack(edit tx, reach, rack_id, last_day)
+  closed = closed_days.of_rack(edit tx, reach, rack_id, last_day)
   for batch in counted.chunks(bookings_at_once) {
     ids = batch.map(booking => booking.id)
     saved = tx.all<SavedCount>("select * from {counts} where booking_id = any({ids}) order by day")

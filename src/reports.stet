@@ -12,7 +12,7 @@ import ./api
 import ./bookings
 import ./brochures { Brochure }
 import ./calendar { GivenDate, Period }
-import ./closures
+import ./closed_days
 import ./credits
 import ./pockets { Pocket }
 import ./reprints { Outlook }
@@ -88,7 +88,7 @@ fn report_on(
   booked = pockets.load(edit tx, reach, reach.bookings().where("brochure_id = {brochure.id}"))
   locations = by_location(edit tx, reach, brochure.id, booked, period, today)
   supplies = editions.map(edition => edition.supply)
-  closed_by_rack = closures.since_counted(edit tx, reach, booked, today)
+  closed_by_rack = closed_days.since_counted(edit tx, reach, booked, today)
   BrochureReport {
     brochure_id: brochure.id,
     title: brochure.title,
@@ -116,7 +116,7 @@ fn by_location(
   gaps = credits.load_gaps(edit tx, reach, own, period)
   fee_changes = bookings.fee_changes_of(edit tx, reach, booked.map(pocket => pocket.booking.id))
   closed_by_rack =
-    closures.load(edit tx, reach, booked.map(pocket => pocket.booking.rack_id), period)
+    closed_days.load(edit tx, reach, booked.map(pocket => pocket.booking.rack_id), period)
 
   var locations = Map<Int, Location>()
   for pocket in booked {
@@ -124,7 +124,7 @@ fn by_location(
     if not booking.runs_in(period) and not counted.has(booking.id) { continue }
 
     fees = credits.fees_of(booking, fee_changes.get(booking.id) else [])
-    closed = closed_by_rack.get(booking.rack_id)?.spans else []
+    closed = closed_by_rack.of(booking.rack_id)
     earned =
       credits.credit_for(pocket, closed, fees, gaps.get(booking.id) else [], availability, today)
     figures = Figures {

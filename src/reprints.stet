@@ -4,7 +4,7 @@ import time { Date }
 import ./brochures { LeadDays }
 import ./pockets { Pocket }
 import ./rules/forecast { Demand }
-import ./rules/opening { Closed }
+import ./rules/opening { ClosedRacks }
 import ./rules/packing { Supply }
 
 // It's `unknown` if there's no date, but pockets are booked and there's no rate to go on.
@@ -23,7 +23,7 @@ spec fn has_ended(pocket: Pocket, today: Date) -> Bool {
 pub fn outlook(
   supplies: [Supply],
   booked: [Pocket],
-  closed_by_rack: Map<Int, Closed>,
+  closed_by_rack: ClosedRacks,
   lead_days: LeadDays,
   today: Date,
 ) -> Outlook {
@@ -89,10 +89,10 @@ fn days_after(today: Date, days: Size) -> Date {
 }
 
 // Returns none if the booking has ended.
-fn demand_of(pocket: Pocket, closed_by_rack: Map<Int, Closed>, today: Date) -> Demand? {
+fn demand_of(pocket: Pocket, closed_by_rack: ClosedRacks, today: Date) -> Demand? {
   first = max(pocket.booking.starts_on, today)
   if not pocket.booking.runs_on(first) { return none }
-  closed = closed_by_rack.get(pocket.booking.rack_id) else opening.always_open
+  closed = closed_by_rack.of(pocket.booking.rack_id)
   Demand {
     starts_in: time.days_between(today, first),
     days: pocket.booking.ends_on.map(last => Size(time.days_between(first, last))),

@@ -9,9 +9,9 @@ import server/verbs { Verbs }
 import ./access { Employee }
 import ./api
 import ./calendar { GivenDate }
-import ./closures
+import ./closed_days
 import ./pockets { Held, PerDay, Pocket }
-import ./rules/opening { Closed }
+import ./rules/opening { ClosedRacks }
 import ./rules/packing { Allotment }
 import ./stock { Stocked }
 
@@ -45,7 +45,7 @@ fn show_rack(employee: Employee, edit tx: Tx, id: Int) -> RackView {
   started = employee.reach.bookings().where("rack_id = {id} and starts_on <= {today}")
   to_count = pockets.load(edit tx, employee.reach, started)
     .filter(pocket => pocket.booking.runs_on(today) or pocket.left_behind > 0)
-  closed = closures.of_rack(edit tx, employee.reach, id, today)
+  closed = closed_days.of_rack(edit tx, employee.reach, id, today)
 
   RackView {
     pockets: to_count.map(pocket => PocketView {
@@ -92,7 +92,7 @@ fn show_packing_lists(employee: Employee, edit tx: Tx, round: Round) -> PackingL
     employee.reach.bookings().where("starts_on <= {day} and (ends_on is null or ends_on >= {day})")
   booked = pockets.load(edit tx, employee.reach, running)
   needs =
-    needs_by_brochure(booked, closures.since_counted(edit tx, employee.reach, booked, day), day)
+    needs_by_brochure(booked, closed_days.since_counted(edit tx, employee.reach, booked, day), day)
   editions = stock.by_brochure(edit tx, employee.reach)
 
   var lists = Map<Int, PackingList>()
@@ -108,12 +108,12 @@ fn show_packing_lists(employee: Employee, edit tx: Tx, round: Round) -> PackingL
 // The copies that are needed, by brochure and then by route. A closed rack needs none.
 fn needs_by_brochure(
   booked: [Pocket],
-  closed_by_rack: Map<Int, Closed>,
+  closed_by_rack: ClosedRacks,
   day: Date,
 ) -> Map<Int, Map<Int, Size>> {
   var needs = Map<Int, Map<Int, Size>>()
   for pocket in booked {
-    closed = closed_by_rack.get(pocket.booking.rack_id) else opening.always_open
+    closed = closed_by_rack.of(pocket.booking.rack_id)
     need = if closed.is_open_on(day.day_number()) { pocket.copies_needed(day, closed) } else { 0 }
     edit by_route = needs.get_or_insert(pocket.booking.brochure_id, Map())
     by_route.get_or_insert(pocket.route_id, 0) += need

@@ -11,7 +11,7 @@ import ./access { Bookings, Employee, Reach, RouteWorker }
 import ./api { Paging }
 import ./brochures { Edition }
 import ./calendar { GivenDate }
-import ./closures
+import ./closed_days
 import ./estimates { SavedCount }
 import ./pockets { Pocket }
 import ./rules/opening { Closed }
@@ -53,7 +53,7 @@ fn record_visit(worker: RouteWorker, edit tx: Tx, id: Int, visit: NewVisit) -> C
   known = pockets.load(edit tx, worker.reach, sharing_pockets(worker.reach, id, booking_ids))
   brochure_ids = known.map(pocket => pocket.booking.brochure_id)
   editions = brochures.editions_of(edit tx, worker.reach, brochure_ids)
-  closed = closures.of_rack(edit tx, worker.reach, id, day)
+  closed = closed_days.of_rack(edit tx, worker.reach, id, day)
 
   visit_id = row.required(tx.execute_one<Int>("""
     insert into {worker.visits()} (rack_id, day, account_id)
@@ -223,7 +223,7 @@ data VisitView is Json { visit: Visit, pockets: List<CountView> }
 fn show_visit(employee: Employee, edit tx: Tx, id: Int) -> VisitView {
   visit = error.found(tx.find<Visit>(employee.visits(), id))
   lines = lines_of(edit tx, employee.reach, id)
-  closed = closures.of_rack(edit tx, employee.reach, visit.rack_id, visit.day)
+  closed = closed_days.of_rack(edit tx, employee.reach, visit.rack_id, visit.day)
   counts = tx.all<SavedCount>(
     "select * from {employee.reach.pocket_counts()} where visit_id = {id} order by booking_id"
   )

@@ -1,6 +1,7 @@
 // What a pocket's days cost, which of its empty days earn a credit, and how much.
 import time { DayNumber }
 import ./ledger { Move }
+import ./opening { Closed }
 import ./packing { BundleSize }
 import ./spans { Span }
 
@@ -68,18 +69,18 @@ fn Fees.on(self, day: Int) -> Size {
 pub data Charge { booked_days: Size, cents: Int }
 
 // A booked day is paid for unless the rack was closed, whether or not the pocket was stocked.
-spec fn was_paid_for(day: Int, booked: Span, closed: [Span]) -> Bool {
-  booked.covers(day) and not (any closure in closed { closure.covers(day) })
+spec fn was_paid_for(day: Int, booked: Span, closed: Closed) -> Bool {
+  booked.covers(day) and closed.was_open(day)
 }
 
 // What the days of this period cost that were `booked`, in a rack that was `closed` at these times.
-pub fn Availability.charge(self, booked: Span, closed: [Span], fees: Fees) -> Charge {
+pub fn Availability.charge(self, booked: Span, closed: Closed, fees: Fees) -> Charge {
   claim result.booked_days == @period.days().count(day => was_paid_for(day, booked, closed))
   claim result.cents == @period.days().sum(day => {
     if was_paid_for(day, booked, closed) { fees.held_on(day) } else { 0 }
   })
 
-  is_closed = mark_days(@period, closed)
+  is_closed = mark_closed(@period, closed)
   var booked_days = 0, cents = 0
   for day in @period.first..@period.last + 1 {
     if booked.first <= day <= booked.last and not is_closed[day - @period.first] {
@@ -93,7 +94,7 @@ pub fn Availability.charge(self, booked: Span, closed: [Span], fees: Fees) -> Ch
 
 pub data Credit { empty_days: Size, credited_days: Size, cents: Int }
 
-spec fn was_missed(day: Int, booked: Span, closed: [Span], empty: [Span]) -> Bool {
+spec fn was_missed(day: Int, booked: Span, closed: Closed, empty: [Span]) -> Bool {
   was_paid_for(day, booked, closed) and any gap in empty { gap.covers(day) }
 }
 
@@ -102,7 +103,7 @@ spec fn was_missed(day: Int, booked: Span, closed: [Span], empty: [Span]) -> Boo
 pub fn Availability.credit(
   self,
   booked: Span,
-  closed: [Span],
+  closed: Closed,
   fees: Fees,
   empty: [Span],
 ) -> Credit {
@@ -124,7 +125,7 @@ pub fn Availability.credit(
     if was_paid_for(day, booked, closed) { fees.held_on(day) } else { 0 }
   })
 
-  (is_empty, is_closed) = (mark_days(@period, empty), mark_days(@period, closed))
+  (is_empty, is_closed) = (mark_days(@period, empty), mark_closed(@period, closed))
   var empty_days = 0, credited_days = 0, cents = 0
   for at, is_available in @by_day {
     invariant empty_days == range_list(@period.first, @period.first + at)
@@ -149,6 +150,14 @@ pub fn Availability.credit(
   }
 
   Credit { empty_days, credited_days, cents }
+}
+
+// Whether the rack was closed on each day of the period.
+fn mark_closed(period: Span, closed: Closed) -> List<Bool> {
+  claim result.size == max(period.last + 1 - period.first, 0)
+  claim every at, is_closed in result { is_closed == not closed.was_open(period.first + at) }
+
+  mark_days(period, closed.between(period.first, period.last + 1))
 }
 
 // Whether each day of the period is in any of the spans.

@@ -10,6 +10,13 @@ pub data Closed { spans: List<Span> }
 
 pub const always_open = Closed { spans: [] }
 
+// The closed days of several racks, by id.
+pub type ClosedRacks { by_rack: Map<Int, Closed> }
+
+pub fn ClosedRacks.new(take by_rack: Map<Int, Closed>) -> ClosedRacks { ClosedRacks { by_rack } }
+
+pub fn ClosedRacks.of(self, rack_id: Int) -> read Closed { @by_rack.get(rack_id) else always_open }
+
 pub spec fn Closed.was_open(self, day: Int) -> Bool { is_outside(day, @spans) }
 
 spec fn is_outside(day: Int, spans: [Span]) -> Bool {
