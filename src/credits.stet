@@ -30,7 +30,7 @@ spec fn was_booked(day: Int, booking: Booking) -> Bool {
 
 // A visit has found that the pocket was empty that day, or it was left empty and not visited since.
 spec fn stood_empty(day: Int, pocket: Pocket, gaps: [Gap]) -> Bool {
-  (pocket.left_behind == 0
+  (pocket.carryover.left_behind == 0
       and (pocket.counted_on else pocket.booking.starts_on).day_number() <= day)
     or any gap in gaps { 1 <= gap.found_on.day_number() - day <= gap.days_back }
 }
@@ -165,7 +165,7 @@ fn empty_spells(pocket: Pocket, gaps: [Gap], today: Date) -> List<Span> {
 
   // A pocket that was left empty is known to be empty still, so its credit needn't wait for a
   // visit.
-  if pocket.left_behind == 0 {
+  if pocket.carryover.left_behind == 0 {
     spells.push(days_before(today, time.days_between(pocket.unseen_since(), today)))
   }
 

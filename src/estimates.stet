@@ -4,9 +4,8 @@ import time { Date }
 import server/db { Tx }
 import ./access { Manager }
 import ./closed_days
-import ./pockets
 import ./rules/opening { Closed }
-import ./rules/pickup { Count, Estimate, Rate, SomeDays }
+import ./rules/pickup { Carryover, Count, Estimate, Gap, Rate, SomeDays }
 
 // The pocket had no copies from `days_back` days before the visit. Its empty days are the open ones
 // among those, so this reads the same for a count that was saved before closures were allowed for.
@@ -33,7 +32,6 @@ pub SavedCount is Row
 const bookings_at_once = 50
 
 data Counted is Row { id: Int, starts_on: Date, last_day: Date }
-data Early is Row { booking_id: Int, visit_id: Int, estimate: Estimate }
 
 // Each estimate feeds the rate for the next, so every count in the rack is gone through again.
 pub fn redo(edit tx: Tx, manager: Manager, rack_id: Int) {
@@ -59,8 +57,8 @@ pub fn redo(edit tx: Tx, manager: Manager, rack_id: Int) {
     var changed = List<SavedCount>()
     for booking in batch {
       own = saved[booking.id]
-      by_visit = Map.of(early.get(booking.id) else [], each => (each.visit_id, each.estimate))
-      for at, estimate in estimate_all(booking.starts_on, own, by_visit, closed) {
+      kept = keep_early(early.get(booking.id) else [], booking.starts_on, own)
+      for at, estimate in estimate_all(booking.starts_on, own, closed, kept) {
         if estimate != own[at].estimate { changed.push(SavedCount { ..own[at], estimate }) }
       }
     }
@@ -73,46 +71,57 @@ pub fn redo(edit tx: Tx, manager: Manager, rack_id: Int) {
 }
 
 // What each of a booking's counts would have got, had these closures been recorded before them all.
-// An `early` estimate, by its visit's id, may have been made under rules that have since changed.
-// So it's only replaced for as long as the closures reach its gap or its rate.
-fn estimate_all(
-  starts_on: Date,
-  counts: [SavedCount],
-  early: Map<Int, Estimate>,
-  closed: Closed,
-) -> List<Saved> {
-  var estimates = List<Saved>(), measured = List<Rate>(), measured_if_open = List<Rate>()
-  var since = starts_on, left = 0, had_run_out = false
-  for SavedCount { day, visit_id, count, .. } in counts {
-    days = time.days_between(since, day)
-    open_days = closed.open_days(since.day_number(), day.day_number())
-    (rate, rate_if_open) = (rate_of(measured), rate_of(measured_if_open))
-    if_open =
-      early.get(visit_id) else pickup.estimate(left, count.found, days, rate_if_open, had_run_out)
-    estimate = if open_days == days and rate == rate_if_open {
-      if_open
-    } else {
-      pickup.estimate(left, count.found, open_days, rate, had_run_out)
-    }
-
-    estimates.push(Saved.of(estimate, closed, day))
-    measure(edit measured, count, estimate)
-    measure(edit measured_if_open, count, if_open)
-    had_run_out = left > 0 and count.found == 0
-    since = day
-    left = count.left_behind
+fn estimate_all(starts_on: Date, counts: [SavedCount], closed: Closed, kept: Kept) -> List<Saved> {
+  var estimates = List<Saved>(), replay = Replay { since: starts_on }
+  for saved in counts {
+    gap = replay.gap_until(saved.day, closed)
+    estimate = kept.get((saved.visit_id, gap)) else gap.estimate(saved.count.found)
+    estimates.push(Saved.of(estimate, closed, saved.day))
+    replay.pass(saved, estimate)
   }
 
   estimates
 }
 
-fn measure(edit measured: List<Rate>, count: Count, estimate: Estimate) {
-  if estimate.stocked_days is some(days) { measured.push(Rate { copies: count.taken, days }) }
+// A booking's pocket, as its counts are gone through in order.
+type Replay { since: Date, carryover: Carryover = Carryover {}, measured: List<Rate> = [] }
+
+fn Replay.gap_until(self, day: Date, closed: Closed) -> Gap {
+  Gap { start: @carryover, days: closed.open_days(@since.day_number(), day.day_number()) }
 }
 
-// This is the rate that `pockets.load` has the database add up.
-fn rate_of(measured: [Rate]) -> Rate? {
-  recent = measured.last_items(pockets.counts_in_rate)
-  days = try SomeDays.of(recent.sum(gap => gap.days))
-  Rate { copies: recent.sum(gap => gap.copies), days }
+fn Replay.pass(edit self, saved: SavedCount, estimate: Estimate) {
+  if estimate.stocked_days is some(days) {
+    @measured.push(Rate { copies: saved.count.taken, days })
+  }
+
+  recent = @measured.last_items(pickup.gaps_in_rate)
+  @carryover =
+    Carryover.after(saved.count, recent.sum(gap => gap.copies), recent.sum(gap => gap.days))
+  @since = saved.day
+}
+
+// ## Early estimates
+// The rules for a pocket that ran out have changed over time, so a migration kept a copy of the
+// estimates that earlier releases had made. None of those allowed for closures.
+
+data Early is Row { booking_id: Int, visit_id: Int, estimate: Estimate }
+
+// A booking's early estimates, each by its visit's id and the gap that it was made for. So one
+// stands unless a closure changes its gap's open days, or the rate that the gap starts from.
+type Kept = Map<(Int, Gap), Estimate>
+
+// Finds those gaps, by going through the counts as if the rack had never been closed.
+fn keep_early(early: [Early], starts_on: Date, counts: [SavedCount]) -> Kept {
+  if early.is_empty() { return Map() }
+  by_visit = Map.of(early, each => (each.visit_id, each.estimate))
+  var kept: Kept = Map(), replay = Replay { since: starts_on }
+  for saved in counts {
+    gap = replay.gap_until(saved.day, opening.always_open)
+    estimate = by_visit.get(saved.visit_id)
+    if estimate is some(made) { kept[(saved.visit_id, gap)] = made }
+    replay.pass(saved, estimate else gap.estimate(saved.count.found))
+  }
+
+  kept
 }

@@ -7,10 +7,7 @@ import ./access { Bookings, Reach }
 import ./bookings { Booking }
 import ./rules/opening { Closed }
 import ./rules/packing
-import ./rules/pickup { Line, Rate, SomeDays }
-
-// A pocket's rate comes from this many of its latest counts, so that it follows the seasons.
-pub const counts_in_rate = 6
+import ./rules/pickup { Carryover, Count, Gap, Line }
 
 // The copies of one edition that were left in a pocket.
 pub data Held is Json { edition_id: Int, copies: Size, is_withdrawn: Bool }
@@ -21,31 +18,29 @@ pub data Pocket {
   location: Text,
   counted_on: Date?,
   counted_by: Int?,  // The visit that made its latest count.
-  left_behind: Size,
-  ran_out: Bool,  // Its latest count found none of the copies that it had been left with.
+  carryover: Carryover,
   contents: List<Held>,
-  rate: Rate?,
 }
 
 // The day since which nobody has looked. A booking begins with an empty pocket.
 pub fn Pocket.unseen_since(self) -> Date { @counted_on else @booking.starts_on }
 
-// The days from then until the day before this one, on which its rack is open.
-pub fn Pocket.open_days_until(self, day: Date, closed: Closed) -> Size {
-  closed.open_days(@unseen_since().day_number(), day.day_number())
+// The gap that a count on this day would end.
+pub fn Pocket.gap_until(self, day: Date, closed: Closed) -> Gap {
+  Gap { start: @carryover, days: closed.open_days(@unseen_since().day_number(), day.day_number()) }
 }
 
 pub type PerDay = Decimal(2)
 
 pub fn Pocket.copies_per_day(self) -> PerDay? {
-  @rate.map(rate => PerDay.units(rate.copies * 100).div(rate.days, :half_up))
+  @carryover.rate.map(rate => PerDay.units(rate.copies * 100).div(rate.days, :half_up))
 }
 
 // What it'll take to fill the pocket on a day from today on. Withdrawn copies will be pulled out.
 pub fn Pocket.copies_needed(self, day: Date, closed: Closed) -> Size {
   if not @booking.runs_on(day) { return 0 }
   usable = @contents.sum(held => if held.is_withdrawn { 0 } else { held.copies })
-  packing.room_after(@booking.capacity, usable, @open_days_until(day, closed), @rate)
+  packing.room_after(@booking.capacity, usable, @gap_until(day, closed).days, @carryover.rate)
 }
 
 data PocketRow is Row {
@@ -54,33 +49,33 @@ data PocketRow is Row {
   location: Text,
   counted_on: Date?,
   counted_by: Int?,
-  left_behind: Size,
-  ran_out: Bool,
+  latest: Count,  // It's all zeros until the first.
   rate_copies: Size,
   rate_days: Size,
 }
 
 data LatestLine is Row { booking_id: Int, line: Line, is_withdrawn: Bool }
 
-// Returns the pockets of these bookings, in order of rack and pocket.
+// Returns the pockets of these bookings, in order of rack and pocket. The database adds up their
+// rates, since reading each gap would slow the packing lists.
 pub fn load(edit tx: Tx, reach: Reach, wanted: sql.Rows<Bookings>) -> List<Pocket> {
   counts = reach.pocket_counts()
   rows = tx.all<PocketRow>("""
     select booking.*, rack.route_id, rack.location, latest.day as counted_on,
-      latest.visit_id as counted_by, coalesce(latest.left_behind, 0) as left_behind,
-      coalesce(latest.found = 0 and latest.taken > 0, false) as ran_out,
+      latest.visit_id as counted_by, coalesce(found, 0) as found, coalesce(taken, 0) as taken,
+      coalesce(thrown_away, 0) as thrown_away, coalesce(returned, 0) as returned,
+      coalesce(added, 0) as added, coalesce(left_behind, 0) as left_behind,
       coalesce(rate.copies, 0)::bigint as rate_copies, coalesce(rate.days, 0)::bigint as rate_days
     from {wanted}
     join {reach.racks()} on rack.id = booking.rack_id
     left join lateral (
-      select day, visit_id, found, taken, left_behind from {counts} where booking_id = booking.id
-      order by day desc limit 1
+      select * from {counts} where booking_id = booking.id order by day desc limit 1
     ) latest on true
     cross join lateral (
       select sum(taken) as copies, sum(stocked_days) as days from (
         select taken, stocked_days from {counts}
         where booking_id = booking.id and stocked_days is not null
-        order by day desc limit {counts_in_rate}
+        order by day desc limit {pickup.gaps_in_rate}
       ) recent
     ) rate
     order by booking.rack_id, booking.pocket, booking.starts_on
@@ -93,10 +88,8 @@ pub fn load(edit tx: Tx, reach: Reach, wanted: sql.Rows<Bookings>) -> List<Pocke
     location: row.location,
     counted_on: row.counted_on,
     counted_by: row.counted_by,
-    left_behind: row.left_behind,
-    ran_out: row.ran_out,
+    carryover: Carryover.after(row.latest, row.rate_copies, row.rate_days),
     contents: contents.get(row.booking.id) else [],
-    rate: SomeDays.of(row.rate_days).map(days => Rate { copies: row.rate_copies, days }),
   })
 }
 

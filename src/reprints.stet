@@ -35,7 +35,11 @@ pub fn outlook(
     result.runs_out_on.map(day => time.days_between(today, day)),
     result.in_stock,
     booked.filter_map(pocket => demand_of(pocket, closed_by_rack, today)),
-    booked.filter_map(pocket => if has_ended(pocket, today) { pocket.rate } else { none }),
+    booked.filter_map(pocket => if has_ended(pocket, today) {
+      pocket.carryover.rate
+    } else {
+      none
+    }),
   )
 
   // If there's a day on which it runs out, the printer gets all of its lead time or else all that's
@@ -50,8 +54,8 @@ pub fn outlook(
   }
 
   // Nobody is told that stock will last for booked pockets when there's no rate to go on.
-  spec is_blind =
-    booked.any(pocket => not has_ended(pocket, today)) and booked.all(pocket => pocket.rate is none)
+  spec is_blind = booked.any(pocket => not has_ended(pocket, today))
+    and booked.all(pocket => pocket.carryover.rate is none)
   claim if is_blind { result.forecast != :lasts }
   claim (result.forecast == :runs_out) == (result.runs_out_on is not none)
   claim if result.forecast == :unknown { is_blind }
@@ -61,11 +65,15 @@ pub fn outlook(
   })
 
   demands = booked.filter_map(pocket => demand_of(pocket, closed_by_rack, today))
-  ended =
-    booked.filter_map(pocket => if pocket.booking.ended_before(today) { pocket.rate } else { none })
+  ended = booked.filter_map(pocket => if pocket.booking.ended_before(today) {
+    pocket.carryover.rate
+  } else {
+    none
+  })
+
   days = forecast.days_until_short(in_stock, demands, ended) else {
     is_known = booked.all(pocket => pocket.booking.ended_before(today))
-      or booked.any(pocket => pocket.rate is not none)
+      or booked.any(pocket => pocket.carryover.rate is not none)
     return Outlook {
       in_stock,
       runs_out_on: none,
@@ -97,6 +105,6 @@ fn demand_of(pocket: Pocket, closed_by_rack: ClosedRacks, today: Date) -> Demand
     starts_in: time.days_between(today, first),
     days: pocket.booking.ends_on.map(last => Size(time.days_between(first, last))),
     to_fill: pocket.copies_needed(first, closed),
-    rate: pocket.rate,
+    rate: pocket.carryover.rate,
   }
 }

@@ -44,7 +44,7 @@ fn show_rack(employee: Employee, edit tx: Tx, id: Int) -> RackView {
   api.must_exist(edit tx, employee.reach.racks(), id)
   started = employee.reach.bookings().where("rack_id = {id} and starts_on <= {today}")
   to_count = pockets.load(edit tx, employee.reach, started)
-    .filter(pocket => pocket.booking.runs_on(today) or pocket.left_behind > 0)
+    .filter(pocket => pocket.booking.runs_on(today) or pocket.carryover.left_behind > 0)
   closed = closed_days.of_rack(edit tx, employee.reach, id, today)
 
   RackView {

@@ -68,9 +68,8 @@ fn record_visit(worker: RouteWorker, edit tx: Tx, id: Int, visit: NewVisit) -> C
     check_lines(pocket, day, editions.get(pocket.booking.brochure_id) else [], new.editions)
     check_other_bookings(pocket, day, known, booking_ids)
 
-    days = pocket.open_days_until(day, closed)
-    count = pickup.count(pocket.left_behind, new.editions)
-    estimate = pickup.estimate(pocket.left_behind, count.found, days, pocket.rate, pocket.ran_out)
+    count = pickup.count(pocket.carryover.left_behind, new.editions)
+    estimate = pocket.gap_until(day, closed).estimate(count.found)
     counts.push(SavedCount {
       booking_id: new.booking_id,
       day,
@@ -167,7 +166,10 @@ fn check_lines(pocket: Pocket, day: Date, editions: [Edition], lines: [Line]) {
 // Likewise when a pocket changes hands: the last booking's copies can't be pulled out unmentioned.
 fn check_other_bookings(pocket: Pocket, day: Date, in_rack: [Pocket], listed_ids: [Int]) {
   for other in in_rack {
-    if other.booking.pocket != pocket.booking.pocket or other.left_behind == 0 { continue }
+    if other.booking.pocket != pocket.booking.pocket or other.carryover.left_behind == 0 {
+      continue
+    }
+
     if other.unseen_since() < day and not listed_ids.has(other.booking.id) {
       fail error.conflict(
         "booking {other.booking.id} was left with copies in pocket {other.booking.pocket}, so count it too",
@@ -182,7 +184,10 @@ fn check_other_bookings(pocket: Pocket, day: Date, in_rack: [Pocket], listed_ids
 fn check_nothing_left(booking_id: Int, day: Date, in_rack: [Pocket]) {
   filled = in_rack.first_where(each => each.booking.id == booking_id) else panic("it was counted")
   for other in in_rack {
-    if other.booking.pocket != filled.booking.pocket or other.left_behind == 0 { continue }
+    if other.booking.pocket != filled.booking.pocket or other.carryover.left_behind == 0 {
+      continue
+    }
+
     if other.counted_on == day and other.counted_by is some(visit_id) {
       fail error.conflict(
         "visit {visit_id} left another booking's copies in this pocket that day, so undo it and record it again with both bookings, {other.booking.id} and {booking_id}",

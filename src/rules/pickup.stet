@@ -38,6 +38,9 @@ pub data Count {
 
 pub Count is Row
 
+// The pocket had been left with copies, and was found with none.
+fn Count.ran_out(self) -> Bool { @found == 0 and @taken > 0 }
+
 // Adds up a visit's count. The last visit left `opening` copies.
 pub fn count(opening: Size, lines: [Line]) -> Count {
   claim result.found == lines.sum(line => line.found)
@@ -47,6 +50,7 @@ pub fn count(opening: Size, lines: [Line]) -> Count {
   claim result.left_behind == result.found - result.thrown_away - result.returned + result.added
   claim result.left_behind == lines.sum(line => line.left_behind())
   claim result.taken == max(opening - result.found, 0)
+  claim result.ran_out() == (opening > 0 and result.found == 0)
 
   // No copy is counted twice. One that's removed isn't taken now, and isn't left for the next visit
   // to count as taken. The only copies from nowhere are those that the worker really found.
@@ -77,6 +81,25 @@ pub data Estimate {
 }
 
 pub Estimate is Row
+
+// A pocket's rate comes from this many of its latest measured gaps, so that it follows the seasons.
+pub const gaps_in_rate = 6
+
+// What one count hands to the next. A booking begins with an empty pocket and no rate.
+pub data Carryover { left_behind: Size = 0, ran_out: Bool = false, rate: Rate? = none }
+
+// The copies and days are those of the latest measured gaps, added up.
+pub fn Carryover.after(latest: Count, copies: Size, days: Size) -> Carryover {
+  rate = SomeDays.of(days).map(some_days => Rate { copies, days: some_days })
+  Carryover { left_behind: latest.left_behind, ran_out: latest.ran_out(), rate }
+}
+
+// The open days between two of a booking's counts, and what the first of them handed on.
+pub data Gap { start: Carryover, days: Size }
+
+pub fn Gap.estimate(self, found: Size) -> Estimate {
+  estimate(@start.left_behind, found, @days, @start.rate, @start.ran_out)
+}
 
 // What happened in a gap of so many open `days`, which began with `opening` copies and ended with
 // those that were `found`. `usual` is the pocket's rate until then. `had_run_out` says whether the

@@ -55,6 +55,14 @@ test "a pocket that runs out again is empty for a third of the gap, unless the e
   expect estimate(70, 1, 14, five_a_day, had_run_out: true).empty_days == 0
 }
 
+test "a count hands on what it left, whether it ran out, and any rate" {
+  refill = [Line { edition_id: 1, found: 0, added: 80 }]
+  expect Carryover.after(count(60, refill), copies: 210, days: 27)
+    == Carryover { left_behind: 80, ran_out: true, rate: Rate { copies: 210, days: 27 } }
+  expect Carryover.after(count(0, refill), copies: 0, days: 0) == Carryover { left_behind: 80 }
+  expect Carryover.after(count(60, finding(1)), copies: 0, days: 0) == Carryover { left_behind: 1 }
+}
+
 type Small = Int where 1 <= it <= 200
 
 test "with steady demand, the estimate is what really happened" (
