@@ -1,11 +1,10 @@
 // What a booking is charged and credited, and the records that this is worked out from.
-import sql { Row }
 import time { Date }
 import server/db { Tx }
 import ./access { Bookings, Reach }
 import ./bookings { Booking, FeeChange }
 import ./brochures
-import ./calendar { Period }
+import ./estimates { EmptySpell }
 import ./pockets { Pocket }
 import ./rules/billing { Figures }
 import ./rules/credit { Availability, Credit, EditionHistory, Fees, NewFee }
@@ -29,37 +28,43 @@ spec fn was_booked(day: Int, booking: Booking) -> Bool {
 }
 
 // A visit has found that the pocket was empty that day, or it was left empty and not visited since.
-spec fn stood_empty(day: Int, pocket: Pocket, gaps: [Gap]) -> Bool {
+spec fn stood_empty(day: Int, pocket: Pocket, spells: [EmptySpell]) -> Bool {
   (pocket.carryover.left_behind == 0
       and (pocket.counted_on else pocket.booking.starts_on).day_number() <= day)
-    or any gap in gaps { 1 <= gap.found_on.day_number() - day <= gap.days_back }
+    or any spell in spells { 1 <= spell.found_on.day_number() - day <= spell.days_back }
 }
 
-spec fn is_empty_day(day: Int, pocket: Pocket, closed: Closed, gaps: [Gap], today: Date) -> Bool {
-  is_billable(day, pocket.booking, closed, today) and stood_empty(day, pocket, gaps)
+spec fn is_empty_day(
+  day: Int,
+  pocket: Pocket,
+  closed: Closed,
+  spells: [EmptySpell],
+  today: Date,
+) -> Bool {
+  is_billable(day, pocket.booking, closed, today) and stood_empty(day, pocket, spells)
 }
 
 pub fn credit_for(
   pocket: Pocket,
   closed: Closed,
   fees: Fees,
-  gaps: [Gap],
+  spells: [EmptySpell],
   availability: Availability,
   today: Date,
 ) -> Credit {
   spec days = availability.days()
-  claim result.empty_days == days.count(day => is_empty_day(day, pocket, closed, gaps, today))
+  claim result.empty_days == days.count(day => is_empty_day(day, pocket, closed, spells, today))
   claim result.credited_days == days.count(day => {
-    is_empty_day(day, pocket, closed, gaps, today) and availability.could_deliver_on(day)
+    is_empty_day(day, pocket, closed, spells, today) and availability.could_deliver_on(day)
   })
 
   claim result.cents == days.sum(day => {
     is_credited =
-      is_empty_day(day, pocket, closed, gaps, today) and availability.could_deliver_on(day)
+      is_empty_day(day, pocket, closed, spells, today) and availability.could_deliver_on(day)
     if is_credited { fees.held_on(day) } else { 0 }
   })
 
-  (booked, empty) = (booked_so_far(pocket.booking, today), empty_spells(pocket, gaps, today))
+  (booked, empty) = (booked_so_far(pocket.booking, today), empty_spans(pocket, spells, today))
   availability.credit(booked, closed, fees, empty)
 }
 
@@ -73,11 +78,11 @@ spec fn owed_for(
   pocket: Pocket,
   closed: Closed,
   fees: Fees,
-  gaps: [Gap],
+  spells: [EmptySpell],
   availability: Availability,
   today: Date,
 ) -> Int {
-  was_let_down = stood_empty(day, pocket, gaps) and availability.could_deliver_on(day)
+  was_let_down = stood_empty(day, pocket, spells) and availability.could_deliver_on(day)
   if is_billable(day, pocket.booking, closed, today) and not was_let_down {
     fees.held_on(day)
   } else {
@@ -90,7 +95,7 @@ pub fn figures_for(
   pocket: Pocket,
   closed: Closed,
   fees: Fees,
-  gaps: [Gap],
+  spells: [EmptySpell],
   availability: Availability,
   today: Date,
 ) -> Figures {
@@ -101,10 +106,10 @@ pub fn figures_for(
   })
 
   claim result.credited_days
-    == credit_for(pocket, closed, fees, gaps, availability, today).credited_days
-  claim result.credit_cents == credit_for(pocket, closed, fees, gaps, availability, today).cents
+    == credit_for(pocket, closed, fees, spells, availability, today).credited_days
+  claim result.credit_cents == credit_for(pocket, closed, fees, spells, availability, today).cents
   claim result.fee_cents - result.credit_cents
-    == days.sum(day => owed_for(day, pocket, closed, fees, gaps, availability, today))
+    == days.sum(day => owed_for(day, pocket, closed, fees, spells, availability, today))
 
   // No period's credit is more than its own fee.
   claim 0 <= result.credit_cents <= result.fee_cents
@@ -114,7 +119,7 @@ pub fn figures_for(
   claim if days.all(day => not closed.was_open(day)) { result == Figures {} }
 
   charge = availability.charge(booked_so_far(pocket.booking, today), closed, fees)
-  earned = credit_for(pocket, closed, fees, gaps, availability, today)
+  earned = credit_for(pocket, closed, fees, spells, availability, today)
   Figures {
     booked_days: charge.booked_days,
     fee_cents: charge.cents,
@@ -123,15 +128,15 @@ pub fn figures_for(
   }
 }
 
-// For the same gaps, closing a rack on more days never costs the client more. It can change the
-// gaps' estimates too, and that can go either way. These sums are what `figures_for` is proved to
+// For the same empty spells, closing a rack on more days never costs the client more. It can change
+// those spells too, and that can go either way. These sums are what `figures_for` is proved to
 // come to.
 pub proof fn closing_never_costs_more(
   pocket: Pocket,
   before: Closed,
   after: Closed,
   fees: Fees,
-  gaps: [Gap],
+  spells: [EmptySpell],
   availability: Availability,
   today: Date,
 ) {
@@ -140,8 +145,8 @@ pub proof fn closing_never_costs_more(
   }
 
   spec days = availability.days()
-  claim days.sum(day => owed_for(day, pocket, after, fees, gaps, availability, today))
-    <= days.sum(day => owed_for(day, pocket, before, fees, gaps, availability, today))
+  claim days.sum(day => owed_for(day, pocket, after, fees, spells, availability, today))
+    <= days.sum(day => owed_for(day, pocket, before, fees, spells, availability, today))
 }
 
 // Today isn't over, even if TIME_ZONE has been moved west and the latest count is tomorrow's.
@@ -154,22 +159,22 @@ fn booked_so_far(booking: Booking, today: Date) -> Span {
   Span { first: booking.starts_on.day_number(), last }
 }
 
-fn empty_spells(pocket: Pocket, gaps: [Gap], today: Date) -> List<Span> {
+fn empty_spans(pocket: Pocket, spells: [EmptySpell], today: Date) -> List<Span> {
   claim every day: Int {
     if day < today.day_number() {
-      (any spell in result { spell.covers(day) }) == stood_empty(day, pocket, gaps)
+      (any span in result { span.covers(day) }) == stood_empty(day, pocket, spells)
     }
   }
 
-  var spells = gaps.map(gap => days_before(gap.found_on, gap.days_back))
+  var empty = spells.map(spell => days_before(spell.found_on, spell.days_back))
 
   // A pocket that was left empty is known to be empty still, so its credit needn't wait for a
   // visit.
   if pocket.carryover.left_behind == 0 {
-    spells.push(days_before(today, time.days_between(pocket.unseen_since(), today)))
+    empty.push(days_before(today, time.days_between(pocket.unseen_since(), today)))
   }
 
-  spells
+  empty
 }
 
 fn days_before(day: Date, count: Int) -> Span {
@@ -197,31 +202,4 @@ pub fn load_histories(
   }
 
   histories
-}
-
-// The pocket had no copies from `days_back` days before a visit found it empty.
-pub data Gap { booking_id: Int, found_on: Date, days_back: Int }
-Gap is Row
-
-// Each booking's empty spells that reach into the period, even if a later visit found them.
-// They're in order.
-pub fn load_gaps(
-  edit tx: Tx,
-  reach: Reach,
-  wanted: sql.Rows<Bookings>,
-  period: Period,
-) -> Map<Int, List<Gap>> {
-  gaps = tx.all<Gap>("""
-    select booking_id, day as found_on, empty_days as days_back
-    from {reach.pocket_counts()} join {wanted} on booking.id = booking_id
-    where empty_days > 0 and day > {period.from} and day - empty_days::int <= {period.to}
-    order by booking.id, day
-    """)
-  gaps.group_by(gap => gap.booking_id)
-}
-
-// Those of a booking's gaps that reach into these days.
-pub fn gaps_in(gaps: [Gap], days: Span) -> [Gap] {
-  later = gaps[gaps.partition_point(gap => gap.found_on.day_number() <= days.first)..]
-  later[..later.partition_point(gap => gap.found_on.day_number() - gap.days_back <= days.last)]
 }

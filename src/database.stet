@@ -88,6 +88,9 @@ pub Migrations is db.Schema {
         create index on booking (rack_id, pocket)
         """,
     ),
+
+    // Despite its name, a count's `empty_days` says how many days back its empty spell began, and
+    // so takes in any closed days (`Saved` in estimates.stet).
     db.step(
       "create_visit_and_counts",
       """

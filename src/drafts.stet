@@ -8,7 +8,8 @@ import ./bookings
 import ./brochures { Brochure }
 import ./calendar { Period }
 import ./closed_days
-import ./credits { Gap }
+import ./credits
+import ./estimates { EmptySpell }
 import ./pockets { Pocket }
 import ./rules/billing { Entry, Figures }
 import ./rules/credit { Availability, EditionHistory, Fees }
@@ -105,7 +106,7 @@ type Records {
   pockets: Map<Int, List<Pocket>>,
   histories: Map<Int, List<EditionHistory>>,
   closed: ClosedRacks,
-  gaps: Map<Int, List<Gap>>,
+  spells: Map<Int, List<EmptySpell>>,
   fees: Map<Int, Fees>,
   labels: Map<Int, Label>,
   stated: Map<Int, List<Stated>>,
@@ -150,7 +151,7 @@ fn load(edit tx: Tx, manager: Manager, plans: [Plan], booking_ids: [Int]) -> Rec
     pockets: booked.group_by(pocket => pocket.booking.brochure_id),
     histories: credits.load_histories(edit tx, reach, titles.keys(), whole.from),
     closed: closed_days.load(edit tx, reach, booked.map(pocket => pocket.booking.rack_id), whole),
-    gaps: credits.load_gaps(edit tx, reach, wanted, whole),
+    spells: estimates.load_spells(edit tx, reach, wanted, whole),
     fees: Map.of(booked, pocket => {
       booking = pocket.booking
       (booking.id, credits.fees_of(booking, fee_changes.get(booking.id) else []))
@@ -185,8 +186,8 @@ fn Records.due(self, plan: Plan, today: Date) -> List<Entry> {
         if not pocket.booking.runs_in(period) { continue }
         id = pocket.booking.id
         closed = @closed.of(pocket.booking.rack_id)
-        gaps = credits.gaps_in(@gaps.get(id) else [], days)
-        figures = credits.figures_for(pocket, closed, @fees[id], gaps, availability, today)
+        spells = estimates.spells_in(@spells.get(id) else [], days)
+        figures = credits.figures_for(pocket, closed, @fees[id], spells, availability, today)
         if figures.booked_days > 0 { due.push(Entry { period: at + 1, booking_id: id, figures }) }
       }
     }

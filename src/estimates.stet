@@ -2,15 +2,23 @@
 import sql { Row }
 import time { Date }
 import server/db { Tx }
-import ./access { Manager }
+import ./access { Bookings, Manager, Reach }
+import ./calendar { Period }
 import ./closed_days
 import ./rules/opening { Closed }
 import ./rules/pickup { Carryover, Count, Estimate, Gap, Rate, SomeDays }
+import ./rules/spans { Span }
+
+// ## As they're saved
 
 // The pocket had no copies from `days_back` days before the visit. Its empty days are the open ones
 // among those, so this reads the same for a count that was saved before closures were allowed for.
 pub data Saved { days_back: Size, stocked_days: SomeDays? }
+
+// Its column keeps the name that it had then, when the two were the same, so that an earlier
+// release can still run on the database. Only this module uses that name.
 pub Saved is Row { days_back as "empty_days" }
+const days_back_column: Sql = "empty_days"
 
 pub fn Saved.of(estimate: Estimate, closed: Closed, visited_on: Date) -> Saved {
   claim result.empty_days(closed, visited_on) == estimate.empty_days
@@ -25,6 +33,34 @@ pub fn Saved.empty_days(self, closed: Closed, visited_on: Date) -> Size {
 
 pub data SavedCount { booking_id: Int, day: Date, visit_id: Int, count: Count, estimate: Saved }
 pub SavedCount is Row
+
+// The pocket had no copies from `days_back` days before a visit found it empty.
+pub data EmptySpell { booking_id: Int, found_on: Date, days_back: Int }
+EmptySpell is Row
+
+// Each booking's empty spells that reach into the period, even if a later visit found them.
+// They're in order.
+pub fn load_spells(
+  edit tx: Tx,
+  reach: Reach,
+  wanted: sql.Rows<Bookings>,
+  period: Period,
+) -> Map<Int, List<EmptySpell>> {
+  spells = tx.all<EmptySpell>("""
+    select booking_id, day as found_on, {days_back_column} as days_back
+    from {reach.pocket_counts()} join {wanted} on booking.id = booking_id
+    where {days_back_column} > 0 and day > {period.from}
+      and day - {days_back_column}::int <= {period.to}
+    order by booking.id, day
+    """)
+  spells.group_by(spell => spell.booking_id)
+}
+
+// Those of a booking's spells that reach into these days.
+pub fn spells_in(spells: [EmptySpell], days: Span) -> [EmptySpell] {
+  later = spells[spells.partition_point(each => each.found_on.day_number() <= days.first)..]
+  later[..later.partition_point(each => each.found_on.day_number() - each.days_back <= days.last)]
+}
 
 // ## When a rack's closures change
 
@@ -65,7 +101,7 @@ pub fn redo(edit tx: Tx, manager: Manager, rack_id: Int) {
 
     _ = tx.insert_all(counts, changed, on_conflict: """
       (booking_id, day) do update
-      set empty_days = excluded.empty_days, stocked_days = excluded.stocked_days
+      set {days_back_column} = excluded.{days_back_column}, stocked_days = excluded.stocked_days
       """)
   }
 }

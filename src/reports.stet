@@ -14,6 +14,7 @@ import ./brochures { Brochure }
 import ./calendar { GivenDate, Period }
 import ./closed_days
 import ./credits
+import ./estimates
 import ./pockets { Pocket }
 import ./reprints { Outlook }
 import ./rules/credit { Availability }
@@ -113,7 +114,7 @@ fn by_location(
   availability = Availability(possible.span(), histories.get(brochure_id) else [])
   counted = load_counted(edit tx, reach, brochure_id, period)
   own = reach.bookings().where("brochure_id = {brochure_id}")
-  gaps = credits.load_gaps(edit tx, reach, own, period)
+  spells = estimates.load_spells(edit tx, reach, own, period)
   fee_changes = bookings.fee_changes_of(edit tx, reach, booked.map(pocket => pocket.booking.id))
   closed_by_rack =
     closed_days.load(edit tx, reach, booked.map(pocket => pocket.booking.rack_id), period)
@@ -126,7 +127,7 @@ fn by_location(
     fees = credits.fees_of(booking, fee_changes.get(booking.id) else [])
     closed = closed_by_rack.of(booking.rack_id)
     earned =
-      credits.credit_for(pocket, closed, fees, gaps.get(booking.id) else [], availability, today)
+      credits.credit_for(pocket, closed, fees, spells.get(booking.id) else [], availability, today)
     figures = Figures {
       ..(counted.get(booking.id) else Figures {}),
       empty_days: earned.empty_days,

@@ -95,7 +95,7 @@ pub fn Availability.charge(self, booked: Span, closed: Closed, fees: Fees) -> Ch
 pub data Credit { empty_days: Size, credited_days: Size, cents: Int }
 
 spec fn was_missed(day: Int, booked: Span, closed: Closed, empty: [Span]) -> Bool {
-  was_paid_for(day, booked, closed) and any gap in empty { gap.covers(day) }
+  was_paid_for(day, booked, closed) and any spell in empty { spell.covers(day) }
 }
 
 // The credit in this period for a pocket that was `booked`, and stood `empty` at these times. A
