@@ -4,16 +4,11 @@ import sql { Row }
 import time { Date }
 import server/db { Tx }
 import ./access { Manager }
-import ./bookings
 import ./brochures { Brochure }
 import ./calendar { Period }
-import ./closed_days
-import ./credits
-import ./estimates { EmptySpell }
 import ./pockets { Pocket }
-import ./rules/billing { Entry, Figures }
-import ./rules/credit { Availability, EditionHistory, Fees }
-import ./rules/opening { ClosedRacks }
+import ./records { Records }
+import ./rules/billing { Entry }
 
 pub data Summary {
   client_id: Int,
@@ -56,10 +51,8 @@ const bookings_at_once = 250
 pub fn work_out(edit tx: Tx, manager: Manager, plans: [Plan], today: Date) -> List<Statement> {
   var lines = Map.of(plans, plan => (plan.client_id, List<Line>()))
   for booking_ids in bookings_of(edit tx, manager, lines.keys()).chunks(bookings_at_once) {
-    records = load(edit tx, manager, plans, booking_ids)
-    for plan in plans {
-      lines[plan.client_id].append(records.outstanding(plan, today))
-    }
+    batch = load_batch(edit tx, manager, booking_ids, covering(plans))
+    for plan in plans { lines[plan.client_id].append(batch.outstanding(plan, today)) }
   }
 
   plans.map(plan => {
@@ -96,73 +89,82 @@ fn bookings_of(edit tx: Tx, manager: Manager, client_ids: [Int]) -> List<Int> {
   kept.flat_map(ids => ids) + deleted
 }
 
-data Stated is Row { client_id: Int, entry: Entry }
-data LastLabel is Row { booking_id: Int, label: Label }
-
-// What's known of some bookings. Each of these is kept by the id of the client, brochure, rack or
-// booking that it belongs to.
-type Records {
-  brochures: Map<Int, List<Brochure>>,
-  pockets: Map<Int, List<Pocket>>,
-  histories: Map<Int, List<EditionHistory>>,
-  closed: ClosedRacks,
-  spells: Map<Int, List<EmptySpell>>,
-  fees: Map<Int, Fees>,
-  labels: Map<Int, Label>,
-  stated: Map<Int, List<Stated>>,
-}
-
-fn load(edit tx: Tx, manager: Manager, plans: [Plan], booking_ids: [Int]) -> Records {
-  reach = access.reach_of_manager(manager)
-  whole = Period {
+// The days from the start of the earliest of these plans' periods to the end of the latest.
+fn covering(plans: [Plan]) -> Period {
+  Period {
     from: plans.map(plan => (plan.billed.first() else plan.next).from).min()
       else panic("there's a plan"),
     to: plans.map(plan => plan.next.to).max() else panic("there's a plan"),
   }
+}
 
+// ## A batch of bookings
+
+type Batch {
+  brochures: Map<Int, List<Brochure>>,  // By client.
+  pockets: Map<Int, List<Pocket>>,      // By brochure.
+  known: Records,
+  labels: Map<Int, Label>,         // By booking.
+  stated: Map<Int, List<Stated>>,  // By client.
+}
+
+fn load_batch(edit tx: Tx, manager: Manager, booking_ids: [Int], period: Period) -> Batch {
+  reach = access.reach_of_manager(manager)
   wanted = reach.bookings().where("id = any((select {booking_ids}::bigint[])::bigint[])")
   booked = pockets.load(edit tx, reach, wanted)
   own = tx.all<Brochure>(
     "select * from {reach.brochures()} where id in (select booking.brochure_id from {wanted})"
   )
 
+  Batch {
+    known: records.load(edit tx, reach, wanted, booked, period),
+    labels: load_labels(edit tx, manager, booking_ids, booked, own),
+    stated: load_stated(edit tx, manager, booking_ids),
+    brochures: own.group_by(brochure => brochure.client_id),
+    pockets: booked.group_by(pocket => pocket.booking.brochure_id),
+  }
+}
+
+data LastLabel is Row { booking_id: Int, label: Label }
+
+// A booking that isn't among those `booked` has been deleted, and keeps its latest line's label.
+fn load_labels(
+  edit tx: Tx,
+  manager: Manager,
+  booking_ids: [Int],
+  booked: [Pocket],
+  own: [Brochure],
+) -> Map<Int, Label> {
   titles = Map.of(own, brochure => (brochure.id, copy brochure.title))
   var labels = Map.of(booked, pocket => {
     (booking, location) = (pocket.booking, pocket.location)
     (booking.id, Label { title: titles[booking.brochure_id], location, pocket: booking.pocket })
   })
 
-  lines = access.managed_statement_lines(manager)
   deleted = tx.all<LastLabel>("""
-    select distinct on (booking_id) booking_id, title, location, pocket from {lines}
+    select distinct on (booking_id) booking_id, title, location, pocket
+    from {access.managed_statement_lines(manager)}
     where booking_id = any({booking_ids.filter(id => not labels.has(id))})
     order by booking_id, number desc
     """)
   for each in deleted { labels[each.booking_id] = each.label }
+  labels
+}
 
+data Stated is Row { client_id: Int, entry: Entry }
+
+// All that each client's statements have said of these bookings.
+fn load_stated(edit tx: Tx, manager: Manager, booking_ids: [Int]) -> Map<Int, List<Stated>> {
   stated = tx.all<Stated>("""
     select client_id, period, booking_id, booked_days, fee_cents, credited_days, credit_cents
-    from {lines} where booking_id = any((select {booking_ids}::bigint[])::bigint[])
+    from {access.managed_statement_lines(manager)}
+    where booking_id = any((select {booking_ids}::bigint[])::bigint[])
     """)
-
-  fee_changes = bookings.fee_changes_of(edit tx, reach, booking_ids)
-  Records {
-    brochures: own.group_by(brochure => brochure.client_id),
-    pockets: booked.group_by(pocket => pocket.booking.brochure_id),
-    histories: credits.load_histories(edit tx, reach, titles.keys(), whole.from),
-    closed: closed_days.load(edit tx, reach, booked.map(pocket => pocket.booking.rack_id), whole),
-    spells: estimates.load_spells(edit tx, reach, wanted, whole),
-    fees: Map.of(booked, pocket => {
-      booking = pocket.booking
-      (booking.id, credits.fees_of(booking, fee_changes.get(booking.id) else []))
-    }),
-    labels,
-    stated: stated.group_by(each => each.client_id),
-  }
+  stated.group_by(each => each.client_id)
 }
 
 // What the client's next statement has to say about these bookings.
-fn Records.outstanding(self, plan: Plan, today: Date) -> List<Line> {
+fn Batch.outstanding(self, plan: Plan, today: Date) -> List<Line> {
   stated = (@stated.get(plan.client_id) else []).map(each => each.entry)
   billing.outstanding(@due(plan, today), stated)
     .map(entry => Line { entry, label: @labels[entry.booking_id] })
@@ -170,25 +172,20 @@ fn Records.outstanding(self, plan: Plan, today: Date) -> List<Line> {
 
 // What the records now give for each period, for each booking with a day to pay for in it. The work
 // for a booking is in proportion to its own days, and not to the length of its client's history.
-fn Records.due(self, plan: Plan, today: Date) -> List<Entry> {
+fn Batch.due(self, plan: Plan, today: Date) -> List<Entry> {
   var due = List<Entry>()
   for brochure in @brochures.get(plan.client_id) else [] {
-    editions = @histories.get(brochure.id) else []
     booked = @pockets[brochure.id]
-
-    // A first statement may begin years before any booking.
-    first_start = booked.map(pocket => pocket.booking.starts_on).min() else continue
+    first_start = records.first_start(booked) else continue
     for at, period in plan.periods() {
       if not booked.any(pocket => pocket.booking.runs_in(period)) { continue }
       days = Period { ..period, from: max(period.from, first_start) }.span()
-      availability = Availability(days, copy editions)
+      availability = @known.availability(brochure.id, days)
       for pocket in booked {
         if not pocket.booking.runs_in(period) { continue }
-        id = pocket.booking.id
-        closed = @closed.of(pocket.booking.rack_id)
-        spells = estimates.spells_in(@spells.get(id) else [], days)
-        figures = credits.figures_for(pocket, closed, @fees[id], spells, availability, today)
-        if figures.booked_days > 0 { due.push(Entry { period: at + 1, booking_id: id, figures }) }
+        figures = @known.display(pocket, days).figures(availability, today)
+        if figures.booked_days == 0 { continue }
+        due.push(Entry { period: at + 1, booking_id: pocket.booking.id, figures })
       }
     }
   }

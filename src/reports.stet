@@ -7,17 +7,14 @@ import time { Date }
 import server/db { Tx }
 import server/http
 import server/verbs { Verbs }
-import ./access { ClientReader, Reach }
+import ./access { Bookings, ClientReader, Reach }
 import ./api
-import ./bookings
 import ./brochures { Brochure }
 import ./calendar { GivenDate, Period }
 import ./closed_days
-import ./credits
-import ./estimates
 import ./pockets { Pocket }
+import ./records
 import ./reprints { Outlook }
-import ./rules/credit { Availability }
 import ./stock { Stocked }
 
 pub fn add_routes(edit router: http.Router<Text>) {
@@ -86,7 +83,7 @@ fn report_on(
   period: Period,
   today: Date,
 ) -> BrochureReport {
-  booked = pockets.load(edit tx, reach, reach.bookings().where("brochure_id = {brochure.id}"))
+  booked = pockets.load(edit tx, reach, bookings_of(reach, brochure.id))
   locations = by_location(edit tx, reach, brochure.id, booked, period, today)
   supplies = editions.map(edition => edition.supply)
   closed_by_rack = closed_days.since_counted(edit tx, reach, booked, today)
@@ -99,6 +96,10 @@ fn report_on(
   }
 }
 
+fn bookings_of(reach: Reach, brochure_id: Int) -> sql.Rows<Bookings> {
+  reach.bookings().where("brochure_id = {brochure_id}")
+}
+
 fn by_location(
   edit tx: Tx,
   reach: Reach,
@@ -107,27 +108,20 @@ fn by_location(
   period: Period,
   today: Date,
 ) -> List<Location> {
-  // No pocket can have been empty outside these days.
-  first_start = booked.map(pocket => pocket.booking.starts_on).min() else return []
-  possible = Period { from: max(period.from, first_start), to: min(period.to, today) }
-  histories = credits.load_histories(edit tx, reach, [brochure_id], possible.from)
-  availability = Availability(possible.span(), histories.get(brochure_id) else [])
+  first_start = records.first_start(booked) else return []
+  known = records.load(edit tx, reach, bookings_of(reach, brochure_id), booked, period)
   counted = load_counted(edit tx, reach, brochure_id, period)
-  own = reach.bookings().where("brochure_id = {brochure_id}")
-  spells = estimates.load_spells(edit tx, reach, own, period)
-  fee_changes = bookings.fee_changes_of(edit tx, reach, booked.map(pocket => pocket.booking.id))
-  closed_by_rack =
-    closed_days.load(edit tx, reach, booked.map(pocket => pocket.booking.rack_id), period)
+
+  // No pocket can have been empty outside these days.
+  days = Period { from: max(period.from, first_start), to: min(period.to, today) }.span()
+  availability = known.availability(brochure_id, days)
 
   var locations = Map<Int, Location>()
   for pocket in booked {
     booking = pocket.booking
     if not booking.runs_in(period) and not counted.has(booking.id) { continue }
 
-    fees = credits.fees_of(booking, fee_changes.get(booking.id) else [])
-    closed = closed_by_rack.of(booking.rack_id)
-    earned =
-      credits.credit_for(pocket, closed, fees, spells.get(booking.id) else [], availability, today)
+    earned = known.display(pocket, days).credit(availability, today)
     figures = Figures {
       ..(counted.get(booking.id) else Figures {}),
       empty_days: earned.empty_days,
