@@ -51,7 +51,7 @@ data OfBrochure is Row { brochure_id: Int, edition: Edition }
 pub fn editions_of(edit tx: Tx, reach: Reach, brochure_ids: [Int]) -> Map<Int, List<Edition>> {
   rows = tx.all<OfBrochure>("""
     select * from {reach.editions()}
-    where brochure_id = any((select {brochure_ids}::bigint[])::bigint[]) order by id
+    where brochure_id = {api.any_of(brochure_ids)} order by id
     """)
 
   var editions = Map<Int, List<Edition>>()

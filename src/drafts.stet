@@ -4,6 +4,7 @@ import sql { Row }
 import time { Date }
 import server/db { Tx }
 import ./access { Manager }
+import ./api
 import ./brochures { Brochure }
 import ./calendar { Period }
 import ./pockets { Pocket }
@@ -110,7 +111,7 @@ type Batch {
 
 fn load_batch(edit tx: Tx, manager: Manager, booking_ids: [Int], period: Period) -> Batch {
   reach = access.reach_of_manager(manager)
-  wanted = reach.bookings().where("id = any((select {booking_ids}::bigint[])::bigint[])")
+  wanted = reach.bookings().where("id = {api.any_of(booking_ids)}")
   booked = pockets.load(edit tx, reach, wanted)
   own = tx.all<Brochure>(
     "select * from {reach.brochures()} where id in (select booking.brochure_id from {wanted})"
@@ -158,7 +159,7 @@ fn load_stated(edit tx: Tx, manager: Manager, booking_ids: [Int]) -> Map<Int, Li
   stated = tx.all<Stated>("""
     select client_id, period, booking_id, booked_days, fee_cents, credited_days, credit_cents
     from {access.managed_statement_lines(manager)}
-    where booking_id = any((select {booking_ids}::bigint[])::bigint[])
+    where booking_id = {api.any_of(booking_ids)}
     """)
   stated.group_by(each => each.client_id)
 }

@@ -46,7 +46,7 @@ pub fn moves_from(
 ) -> Map<Int, List<Move>> {
   changes = tx.all<DayChange>("""
     select edition_id, greatest(day, {first}) as day, sum({net_change})::bigint as change
-    from {days} where edition_id = any((select {edition_ids}::bigint[])::bigint[]) group by 1, 2
+    from {days} where edition_id = {api.any_of(edition_ids)} group by 1, 2
     """)
 
   var moves = Map<Int, List<Move>>()
