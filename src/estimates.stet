@@ -127,13 +127,11 @@ fn Replay.gap_until(self, day: Date, closed: Closed) -> Gap {
 }
 
 fn Replay.pass(edit self, saved: SavedCount, estimate: Estimate) {
-  if estimate.stocked_days is some(days) {
-    @measured.push(Rate { copies: saved.count.taken, days })
-  }
-
+  Count { found, taken, left_behind, .. } = saved.count
+  if estimate.stocked_days is some(days) { @measured.push(Rate { copies: taken, days }) }
   recent = @measured.last_items(pickup.gaps_in_rate)
-  @carryover =
-    Carryover.after(saved.count, recent.sum(gap => gap.copies), recent.sum(gap => gap.days))
+  rate = Rate.over(recent.sum(gap => gap.copies), recent.sum(gap => gap.days))
+  @carryover = Carryover.after(found, taken, left_behind, rate)
   @since = saved.day
 }
 

@@ -7,7 +7,7 @@ import ./access { Bookings, Reach }
 import ./bookings { Booking }
 import ./rules/opening { Closed }
 import ./rules/packing
-import ./rules/pickup { Carryover, Count, Gap, Line }
+import ./rules/pickup { Carryover, Gap, Line, Rate }
 
 // The copies of one edition that were left in a pocket.
 pub data Held is Json { edition_id: Int, copies: Size, is_withdrawn: Bool }
@@ -49,9 +49,15 @@ data PocketRow is Row {
   location: Text,
   counted_on: Date?,
   counted_by: Int?,
-  latest: Count,  // It's all zeros until the first.
+  found: Size,  // These three are its latest count's, or else 0.
+  taken: Size,
+  left_behind: Size,
   rate_copies: Size,
   rate_days: Size,
+}
+
+fn PocketRow.carryover(self) -> Carryover {
+  Carryover.after(@found, @taken, @left_behind, Rate.over(@rate_copies, @rate_days))
 }
 
 data LatestLine is Row { booking_id: Int, line: Line, is_withdrawn: Bool }
@@ -63,13 +69,13 @@ pub fn load(edit tx: Tx, reach: Reach, wanted: sql.Rows<Bookings>) -> List<Pocke
   rows = tx.all<PocketRow>("""
     select booking.*, rack.route_id, rack.location, latest.day as counted_on,
       latest.visit_id as counted_by, coalesce(found, 0) as found, coalesce(taken, 0) as taken,
-      coalesce(thrown_away, 0) as thrown_away, coalesce(returned, 0) as returned,
-      coalesce(added, 0) as added, coalesce(left_behind, 0) as left_behind,
+      coalesce(left_behind, 0) as left_behind,
       coalesce(rate.copies, 0)::bigint as rate_copies, coalesce(rate.days, 0)::bigint as rate_days
     from {wanted}
     join {reach.racks()} on rack.id = booking.rack_id
     left join lateral (
-      select * from {counts} where booking_id = booking.id order by day desc limit 1
+      select day, visit_id, found, taken, left_behind from {counts} where booking_id = booking.id
+      order by day desc limit 1
     ) latest on true
     cross join lateral (
       select sum(taken) as copies, sum(stocked_days) as days from (
@@ -88,7 +94,7 @@ pub fn load(edit tx: Tx, reach: Reach, wanted: sql.Rows<Bookings>) -> List<Pocke
     location: row.location,
     counted_on: row.counted_on,
     counted_by: row.counted_by,
-    carryover: Carryover.after(row.latest, row.rate_copies, row.rate_days),
+    carryover: row.carryover(),
     contents: contents.get(row.booking.id) else [],
   })
 }

@@ -25,6 +25,9 @@ pub type SomeDays = Size where it >= 1
 // The public took this many copies in this many days. Days without stock aren't among them.
 pub data Rate { copies: Size, days: SomeDays }
 
+// There's no rate until some days have been measured.
+pub fn Rate.over(copies: Size, days: Size) -> Rate? { Rate { copies, days: try SomeDays.of(days) } }
+
 fn Rate.uses_up(self, copies: Size, days: Size) -> Bool { @copies * days >= copies * @days }
 
 pub data Count {
@@ -39,7 +42,7 @@ pub data Count {
 pub Count is Row
 
 // The pocket had been left with copies, and was found with none.
-fn Count.ran_out(self) -> Bool { @found == 0 and @taken > 0 }
+fn ran_out(found: Size, taken: Size) -> Bool { found == 0 and taken > 0 }
 
 // Adds up a visit's count. The last visit left `opening` copies.
 pub fn count(opening: Size, lines: [Line]) -> Count {
@@ -50,7 +53,7 @@ pub fn count(opening: Size, lines: [Line]) -> Count {
   claim result.left_behind == result.found - result.thrown_away - result.returned + result.added
   claim result.left_behind == lines.sum(line => line.left_behind())
   claim result.taken == max(opening - result.found, 0)
-  claim result.ran_out() == (opening > 0 and result.found == 0)
+  claim ran_out(result.found, result.taken) == (opening > 0 and result.found == 0)
 
   // No copy is counted twice. One that's removed isn't taken now, and isn't left for the next visit
   // to count as taken. The only copies from nowhere are those that the worker really found.
@@ -88,10 +91,9 @@ pub const gaps_in_rate = 6
 // What one count hands to the next. A booking begins with an empty pocket and no rate.
 pub data Carryover { left_behind: Size = 0, ran_out: Bool = false, rate: Rate? = none }
 
-// The copies and days are those of the latest measured gaps, added up.
-pub fn Carryover.after(latest: Count, copies: Size, days: Size) -> Carryover {
-  rate = SomeDays.of(days).map(some_days => Rate { copies, days: some_days })
-  Carryover { left_behind: latest.left_behind, ran_out: latest.ran_out(), rate }
+// After a count with these figures. `rate` is that of the latest measured gaps, taken together.
+pub fn Carryover.after(found: Size, taken: Size, left_behind: Size, rate: Rate?) -> Carryover {
+  Carryover { left_behind, ran_out: ran_out(found, taken), rate }
 }
 
 // The open days between two of a booking's counts, and what the first of them handed on.

@@ -56,11 +56,11 @@ test "a pocket that runs out again is empty for a third of the gap, unless the e
 }
 
 test "a count hands on what it left, whether it ran out, and any rate" {
-  refill = [Line { edition_id: 1, found: 0, added: 80 }]
-  expect Carryover.after(count(60, refill), copies: 210, days: 27)
-    == Carryover { left_behind: 80, ran_out: true, rate: Rate { copies: 210, days: 27 } }
-  expect Carryover.after(count(0, refill), copies: 0, days: 0) == Carryover { left_behind: 80 }
-  expect Carryover.after(count(60, finding(1)), copies: 0, days: 0) == Carryover { left_behind: 1 }
+  expect Carryover.after(found: 0, taken: 60, left_behind: 80, rate: Rate.over(70, 14))
+    == Carryover { left_behind: 80, ran_out: true, rate: five_a_day }
+  expect Carryover.after(found: 0, taken: 0, left_behind: 80, rate: Rate.over(0, 0))
+    == Carryover { left_behind: 80 }
+  expect not Carryover.after(found: 1, taken: 59, left_behind: 1, rate: none).ran_out
 }
 
 type Small = Int where 1 <= it <= 200
