@@ -50,47 +50,38 @@ fn record_visit(worker: RouteWorker, edit tx: Tx, id: Int, visit: NewVisit) -> C
   booking_ids = visit.pockets.map(new => new.booking_id)
   error.check(are_distinct(booking_ids), "a booking is listed twice")
   api.must_exist(edit tx, worker.reach.racks(), id)
-  known = pockets.load(edit tx, worker.reach, sharing_pockets(worker.reach, id, booking_ids))
-  brochure_ids = known.map(pocket => pocket.booking.brochure_id)
-  editions = brochures.editions_of(edit tx, worker.reach, brochure_ids)
-  closed = closed_days.of_rack(edit tx, worker.reach, id, day)
+  known = load_known(edit tx, worker.reach, id, booking_ids, day)
 
+  // This comes before the checks, so a visit that they refuse has still used up an id.
   visit_id = row.required(tx.execute_one<Int>("""
     insert into {worker.visits()} (rack_id, day, account_id)
     values ({id}, {day}, {worker.account_id}) returning id
     """))
 
-  var counts = List<SavedCount>(), lines = List<SavedLine>()
-  for new in visit.pockets {
-    pocket = known.first_where(each => each.booking.id == new.booking_id)
-      else fail error.not_found("booking {new.booking_id} isn't in this rack")
-    check_day(pocket, day)
-    check_lines(pocket, day, editions.get(pocket.booking.brochure_id) else [], new.editions)
-    check_other_bookings(pocket, day, known, booking_ids)
+  listed = check_counts(visit.pockets, day, known)
+  counts = listed.map(each => each.estimated(visit_id, day, known.closed))
+  save(edit tx, worker, day, counts, visit.pockets)
+  findings = counts.map(saved => finding_of(saved, known.closed))
+  Created(Recorded { id: visit_id, pockets: findings })
+}
 
-    count = pickup.count(pocket.carryover.left_behind, new.editions)
-    estimate = pocket.gap_until(day, closed).estimate(count.found)
-    counts.push(SavedCount {
-      booking_id: new.booking_id,
-      day,
-      visit_id,
-      count,
-      estimate: estimates.Saved.of(estimate, closed, day),
-    })
+fn are_distinct(ids: [Int]) -> Bool { Set.of(ids).size == ids.size }
 
-    for line in new.editions {
-      lines.push(SavedLine { booking_id: new.booking_id, day, line })
-    }
+// What a visit is checked against, and estimated from.
+type Known {
+  pockets: List<Pocket>,              // Those of `sharing_pockets`, and not the whole rack's.
+  editions: Map<Int, List<Edition>>,  // By brochure.
+  closed: Closed,
+}
+
+fn load_known(edit tx: Tx, reach: Reach, rack_id: Int, booking_ids: [Int], day: Date) -> Known {
+  sharing = pockets.load(edit tx, reach, sharing_pockets(reach, rack_id, booking_ids))
+  brochure_ids = sharing.map(pocket => pocket.booking.brochure_id)
+  Known {
+    pockets: sharing,
+    editions: brochures.editions_of(edit tx, reach, brochure_ids),
+    closed: closed_days.of_rack(edit tx, reach, rack_id, day),
   }
-
-  for saved in counts {
-    if saved.count.added > 0 { check_nothing_left(saved.booking_id, day, known) }
-  }
-
-  _ = tx.insert_all(worker.pocket_counts(), counts)
-  _ = tx.insert_all(worker.edition_counts(), lines)
-  stock.record(edit tx, worker.stock_days(), stock_entries(day, lines.map(saved => saved.line)))
-  Created(Recorded { id: visit_id, pockets: counts.map(saved => finding_of(saved, closed)) })
 }
 
 // These bookings of a rack, and any others that were last left with copies in the same pockets.
@@ -104,6 +95,41 @@ fn sharing_pockets(reach: Reach, rack_id: Int, booking_ids: [Int]) -> sql.Rows<B
     """)
 }
 
+// One of a visit's counts, with its pocket as the last one left it.
+data Listed { pocket: read Pocket, lines: [Line] }
+
+fn Listed.estimated(self, visit_id: Int, day: Date, closed: Closed) -> SavedCount {
+  count = pickup.count(@pocket.carryover.left_behind, @lines)
+  estimate = estimates.Saved.of(@pocket.gap_until(day, closed).estimate(count.found), closed, day)
+  SavedCount { booking_id: @pocket.booking.id, day, visit_id, count, estimate }
+}
+
+// This fails if there wasn't the stock for what the visit delivered.
+fn save(edit tx: Tx, worker: RouteWorker, day: Date, counts: [SavedCount], sent: [NewCount]) {
+  lines = sent.flat_map(new => {
+    new.editions.map(line => SavedLine { booking_id: new.booking_id, day, line })
+  })
+
+  _ = tx.insert_all(worker.pocket_counts(), counts)
+  _ = tx.insert_all(worker.edition_counts(), lines)
+  stock.record(edit tx, worker.stock_days(), stock_entries(day, lines.map(saved => saved.line)))
+}
+
+// There's one for each edition that moved, so copies can go from one pocket to another.
+fn stock_entries(day: Date, lines: [Line]) -> List<stock.Entry> {
+  var entries = Map<Int, stock.Entry>()
+  for line in lines {
+    if line.added == 0 and line.returned == 0 { continue }
+    edition_id = line.edition_id
+    edit entry = entries.get_or_insert(edition_id, stock.Entry { edition_id, day })
+    entry.delivered += line.added
+    entry.returned += line.returned
+  }
+
+  // Visits that change the same rows in the same order can't deadlock.
+  entries.values().sorted_by(entry => entry.edition_id)
+}
+
 fn finding_of(saved: SavedCount, closed: Closed) -> Finding {
   Finding {
     booking_id: saved.booking_id,
@@ -113,7 +139,29 @@ fn finding_of(saved: SavedCount, closed: Closed) -> Finding {
   }
 }
 
-fn are_distinct(ids: [Int]) -> Bool { Set.of(ids).size == ids.size }
+// ## Checking a visit's counts
+
+// A visit that's wrong in several ways gets the first refusal here, so this order is part of the
+// API. `copies_left` asks the worker to undo another visit, and waits until every count has passed
+// the other checks. `not_enough_stock` comes after all of these, as the visit is saved.
+fn check_counts(sent: [NewCount], day: Date, known: Known) -> List<Listed> {
+  booking_ids = sent.map(new => new.booking_id)
+  var listed = List<Listed>()
+  for new in sent {
+    pocket = known.pockets.first_where(each => each.booking.id == new.booking_id)
+      else fail error.not_found("booking {new.booking_id} isn't in this rack")
+    check_day(pocket, day)
+    check_lines(pocket, day, known.editions.get(pocket.booking.brochure_id) else [], new.editions)
+    check_other_bookings(pocket, day, known, booking_ids)
+    listed.push(Listed { pocket, lines: new.editions })
+  }
+
+  for Listed { pocket, lines } in listed {
+    if lines.any(line => line.added > 0) { check_nothing_left(pocket, day, known) }
+  }
+
+  listed
+}
 
 // Each count is worked out from the one before it, so they have to come in order.
 fn check_day(pocket: Pocket, day: Date) {
@@ -164,52 +212,36 @@ fn check_lines(pocket: Pocket, day: Date, editions: [Edition], lines: [Line]) {
 }
 
 // Likewise when a pocket changes hands: the last booking's copies can't be pulled out unmentioned.
-fn check_other_bookings(pocket: Pocket, day: Date, in_rack: [Pocket], listed_ids: [Int]) {
-  for other in in_rack {
-    if other.booking.pocket != pocket.booking.pocket or other.carryover.left_behind == 0 {
-      continue
-    }
+fn check_other_bookings(pocket: Pocket, day: Date, known: Known, listed_ids: [Int]) {
+  other = known.with_copies_in(pocket, each => {
+    each.unseen_since() < day and not listed_ids.has(each.booking.id)
+  }) else return
 
-    if other.unseen_since() < day and not listed_ids.has(other.booking.id) {
-      fail error.conflict(
-        "booking {other.booking.id} was left with copies in pocket {other.booking.pocket}, so count it too",
-        code: "uncounted_booking",
-      )
-    }
-  }
+  fail error.conflict(
+    "booking {other.booking.id} was left with copies in pocket {other.booking.pocket}, so count it too",
+    code: "uncounted_booking",
+  )
 }
 
 // A booking can't be counted twice in a day. So if an earlier visit that day left its copies, and
 // they were pulled out to make room for this booking's, they'd count as taken.
-fn check_nothing_left(booking_id: Int, day: Date, in_rack: [Pocket]) {
-  filled = in_rack.first_where(each => each.booking.id == booking_id) else panic("it was counted")
-  for other in in_rack {
-    if other.booking.pocket != filled.booking.pocket or other.carryover.left_behind == 0 {
-      continue
-    }
-
-    if other.counted_on == day and other.counted_by is some(visit_id) {
-      fail error.conflict(
-        "visit {visit_id} left another booking's copies in this pocket that day, so undo it and record it again with both bookings, {other.booking.id} and {booking_id}",
-        code: "copies_left",
-      )
-    }
+fn check_nothing_left(pocket: Pocket, day: Date, known: Known) {
+  other = known.with_copies_in(pocket, each => each.counted_on == day) else return
+  if other.counted_by is some(visit_id) {
+    fail error.conflict(
+      "visit {visit_id} left another booking's copies in this pocket that day, so undo it and record it again with both bookings, {other.booking.id} and {pocket.booking.id}",
+      code: "copies_left",
+    )
   }
 }
 
-// There's one for each edition that moved, so copies can go from one pocket to another.
-fn stock_entries(day: Date, lines: [Line]) -> List<stock.Entry> {
-  var entries = Map<Int, stock.Entry>()
-  for line in lines {
-    if line.added == 0 and line.returned == 0 { continue }
-    edition_id = line.edition_id
-    edit entry = entries.get_or_insert(edition_id, stock.Entry { edition_id, day })
-    entry.delivered += line.added
-    entry.returned += line.returned
-  }
-
-  // Visits that change the same rows in the same order can't deadlock.
-  entries.values().sorted_by(entry => entry.edition_id)
+// The first booking that was last left with copies in the same pocket, and passes the test.
+fn Known.with_copies_in(self, pocket: Pocket, is_wanted: fn(Pocket) -> Bool) -> read Pocket? {
+  @pockets.first_where(each => {
+    each.booking.pocket == pocket.booking.pocket
+      and each.carryover.left_behind > 0
+      and is_wanted(each)
+  })
 }
 
 // ## Reviewing and undoing visits
