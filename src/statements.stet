@@ -73,6 +73,14 @@ fn show_statement(reader: ClientReader, edit tx: Tx, number: Int) -> StatementVi
 }
 
 // ## Issuing
+// Working statements out can take many seconds, so that's prepared in a snapshot. Postgres would
+// keep every visit's locks for as long as a serializable transaction was open, and can run out of
+// room for them.
+//
+// A record that has changed since the snapshot is like any late one, and is corrected next time.
+// But a statement that's been issued since may have billed the same days. So a single statement and
+// month end both count the statements that they depend on, in the snapshot and again as they save.
+// None is ever deleted, so if the count is the same then none has been issued.
 
 data Wanted is Json { through: GivenDate, from: GivenDate? = none }
 data DraftQuery is http.Query { through: GivenDate, from: GivenDate? = none }
@@ -81,23 +89,27 @@ fn show_draft(manager: Manager, edit tx: Tx, client_id: Int, query: DraftQuery) 
   view(draft(edit tx, manager, client_id, Wanted { through: query.through, from: query.from }))
 }
 
-data Prepared { wanted: Wanted, statement: Statement }
-
-// This can take many seconds, so it reads a snapshot. Postgres would keep every visit's locks for
-// as long as a serializable transaction was open, and can run out of room for them.
-fn prepare(manager: Manager, take _key: http.CallKey, client_id: Int, wanted: Wanted) -> Prepared {
-  Prepared { wanted, statement: db.snapshot(tx => draft(edit tx, manager, client_id, wanted)) }
+// A single statement depends only on its own client's.
+fn count_for_client(edit tx: Tx, manager: Manager, client_id: Int) -> Int {
+  statements = access.managed_statements(manager)
+  row.required(tx.one<Int>("select count(*) from {statements} where client_id = {client_id}"))
 }
 
-// A record that has changed since the snapshot is like any late one, and is corrected next time.
-// But a statement that's been issued since may have billed the same days.
+data Prepared { wanted: Wanted, issued_before: Int, statement: Statement }
+
+fn prepare(manager: Manager, take _key: http.CallKey, client_id: Int, wanted: Wanted) -> Prepared {
+  db.snapshot(tx => {
+    statement = draft(edit tx, manager, client_id, wanted)
+    Prepared { wanted, issued_before: count_for_client(edit tx, manager, client_id), statement }
+  })
+}
+
 fn issue(manager: Manager, edit tx: Tx, prepared: Prepared) -> Created<StatementView> {
-  summary = prepared.statement.summary
-  billed = summaries_of(edit tx, manager, [summary.client_id]).get(summary.client_id) else []
-  statement = if summary.number == billed.size + 1 {
+  client_id = prepared.statement.summary.client_id
+  statement = if count_for_client(edit tx, manager, client_id) == prepared.issued_before {
     prepared.statement
   } else {
-    draft(edit tx, manager, summary.client_id, prepared.wanted)
+    draft(edit tx, manager, client_id, prepared.wanted)
   }
 
   save(edit tx, manager, [statement])
@@ -174,6 +186,12 @@ data MonthEnd is Json { through: GivenDate }
 data Issued { client_id: Int, number: Int, total_cents: Int }
 data MonthEndReply is Json { issued: List<Issued>, needs_first: List<Int> }
 
+// Month end depends on every client's statements, since any of them can change who's billed or who
+// needs a first.
+fn count_for_month(edit tx: Tx, manager: Manager) -> Int {
+  row.required(tx.one<Int>("select count(*) from {access.managed_statements(manager)}"))
+}
+
 // What month end would do, as of a moment when `issued_before` statements had been issued.
 data Month {
   through: GivenDate,
@@ -182,16 +200,15 @@ data Month {
   needs_first: List<Int>,
 }
 
-// As for one statement, the long work is done in a snapshot.
 fn prepare_month(manager: Manager, take _key: http.CallKey, wanted: MonthEnd) -> Month {
-  db.snapshot(tx => draft_month(edit tx, manager, wanted.through, []))
+  db.snapshot(tx => draft_month(edit tx, manager, wanted.through))
 }
 
 fn close_month(manager: Manager, edit tx: Tx, prepared: Month) -> MonthEndReply {
-  if count_issued(edit tx, manager) == prepared.issued_before {
+  if count_for_month(edit tx, manager) == prepared.issued_before {
     save_month(edit tx, manager, prepared)
   } else {
-    month = draft_month(edit tx, manager, prepared.through, prepared.statements)
+    month = repair_month(edit tx, manager, prepared)
     save_month(edit tx, manager, month)
   }
 }
@@ -206,39 +223,66 @@ fn save_month(edit tx: Tx, manager: Manager, month: Month) -> MonthEndReply {
   MonthEndReply { issued, needs_first: month.needs_first }
 }
 
-fn count_issued(edit tx: Tx, manager: Manager) -> Int {
-  row.required(tx.one<Int>("select count(*) from {access.managed_statements(manager)}"))
+fn draft_month(edit tx: Tx, manager: Manager, through: GivenDate) -> Month {
+  if through >= calendar.today() { fail refuse(:not_over) }
+  client_ids = next_numbers(edit tx, manager, through).keys()
+  statements = draft_each(edit tx, manager, client_ids, through)
+  month_of(edit tx, manager, through, statements)
 }
 
-// Any of the `prepared` statements that's still its client's next isn't worked out again.
-fn draft_month(edit tx: Tx, manager: Manager, through: GivenDate, prepared: [Statement]) -> Month {
-  today = calendar.today()
-  if through >= today { fail refuse(:not_over) }
-  behind = tx.all<Int>("""
-    select client_id from {access.managed_statements(manager)}
-    group by client_id having max(ends_on) < {through} order by client_id
+// This runs in the serializable transaction, so it does as little again as it can. It keeps each
+// prepared statement that's still its client's next.
+fn repair_month(edit tx: Tx, manager: Manager, prepared: Month) -> Month {
+  numbers = next_numbers(edit tx, manager, prepared.through)
+  kept =
+    prepared.statements.filter(each => numbers.get(each.summary.client_id) == each.summary.number)
+  kept_ids = Set.of(kept.map(each => each.summary.client_id))
+  other_ids = numbers.keys().filter(id => not kept_ids.has(id))
+  others = draft_each(edit tx, manager, other_ids, prepared.through)
+  month_of(edit tx, manager, prepared.through, kept + others)
+}
+
+data NextNumber is Row { client_id: Int, number: Int }
+
+// The number of the next statement, for each client whose last one ended before that day.
+fn next_numbers(edit tx: Tx, manager: Manager, day: Date) -> Map<Int, Int> {
+  behind = tx.all<NextNumber>("""
+    select client_id, count(*) + 1 as number from {access.managed_statements(manager)}
+    group by client_id having max(ends_on) < {day} order by client_id
     """)
+  Map.of(behind, each => (each.client_id, each.number))
+}
 
-  by_number = Map.of(prepared, each => ((each.summary.client_id, each.summary.number), copy each))
+// The next statement of each of these clients, who have all had a first.
+fn draft_each(
+  edit tx: Tx,
+  manager: Manager,
+  client_ids: [Int],
+  through: GivenDate,
+) -> List<Statement> {
+  today = calendar.today()
   var statements = List<Statement>()
-  for client_ids in behind.chunks(clients_at_once) {
-    billed = summaries_of(edit tx, manager, client_ids)
-    var plans = List<Plan>()
-    for id in client_ids {
-      match by_number.get((id, billed[id].size + 1)) {
-        some(statement) => statements.push(statement)
-        none => plans.push(plan_for(id, billed[id], Wanted { through }, today))
-      }
-    }
-
+  for batch in client_ids.chunks(clients_at_once) {
+    billed = summaries_of(edit tx, manager, batch)
+    plans = batch.map(id => plan_for(id, billed[id], Wanted { through }, today))
     statements.append(drafts.work_out(edit tx, manager, plans, today))
   }
 
+  statements
+}
+
+// Month end skips a client whose statement would have nothing on it.
+fn month_of(
+  edit tx: Tx,
+  manager: Manager,
+  through: GivenDate,
+  take statements: List<Statement>,
+) -> Month {
   statements.retain(each => not each.lines.is_empty())
   statements.sort_by(each => each.summary.client_id)
   Month {
     through,
-    issued_before: count_issued(edit tx, manager),
+    issued_before: count_for_month(edit tx, manager),
     statements,
     needs_first: never_billed(edit tx, manager, through),
   }
