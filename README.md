@@ -1,18 +1,21 @@
 # Brochures in the Racks
 
-An HTTP service on Postgres that follows advertisers' brochures into hotel and station racks. From route workers' counts it estimates how fast each pocket empties and how many days it stood empty. It builds packing lists for the next round, and shows each advertiser the copies taken by location, a reprint date and their credit. It bills them in statements that never change, and carries corrections forward. NOTES.md has the open questions and the finer rules.
+This is an HTTP service, on Postgres, for a network that's paid to keep advertisers' brochures in hotel and station racks. Route workers record what they find in each pocket of a rack. From that, the service estimates how fast the pocket empties and how many days it stood empty. It builds packing lists for the next round, and shows each client the copies taken, a reprint date and their credit for empty days. It bills them in statements that never change, so a late record is corrected in the next one.
 
-## Running it
+NOTES.md has the rules that must always hold, and the finer ones that aren't here.
+
+## From a visit to a statement
+
+You need Stet, Postgres 14 or later, and curl 7.82 or later. In bash, this builds the service and starts it on a development database:
 
     stet build
     export ADMIN_TOKEN=$(openssl rand -hex 16)
     kit/bin/with-database tmp/main &
-
-That uses a development database, so Postgres 14 or later has to be installed. To use your own, set `DATABASE_URL` and run `tmp/main`. It listens on `HOST` and `PORT` (127.0.0.1:8080), and answers to the names in `HOSTS`. Set `TIME_ZONE`, as in `Europe/Lisbon`, unless the network's days are UTC's.
-
-Once it's listening:
-
+    until curl -s 127.0.0.1:8080/healthz; do sleep 1; done
     api() { curl -s "127.0.0.1:8080$1" -H "Authorization: Bearer $ADMIN_TOKEN" ${2:+--json "$2"}; echo; }
+
+The ids below are those of an empty database. First add a client, put their brochure in stock, and book it into a pocket for 30 cents a day:
+
     api /clients '{"name": "City Zoo"}'
     api /brochures '{"client_id": 1, "title": "Zoo map"}'
     api /brochures/1/editions '{"name": "Spring", "bundle_size": 25}'
@@ -20,48 +23,48 @@ Once it's listening:
     api /routes '{"name": "Coast"}'
     api /racks '{"route_id": 1, "location": "Grand Hotel"}'
     api /bookings '{"brochure_id": 1, "rack_id": 1, "pocket": 1, "capacity": 100, "daily_fee_cents": 30, "starts_on": "2026-05-01"}'
+
+A worker fills the pocket, later throws away ten damaged copies, and then finds it empty:
+
     api /racks/1/visits '{"day": "2026-05-01", "pockets": [{"booking_id": 1, "editions": [{"edition_id": 1, "found": 0, "added": 100}]}]}'
     api /racks/1/visits '{"day": "2026-05-11", "pockets": [{"booking_id": 1, "editions": [{"edition_id": 1, "found": 50, "thrown_away": 10}]}]}'
     api /racks/1/visits '{"day": "2026-05-25", "pockets": [{"booking_id": 1, "editions": [{"edition_id": 1, "found": 0, "added": 100}]}]}'
     api /clients/1/report
     api /packing-lists
 
-The public took five a day, so the 40 copies left on May 11 lasted eight days. The report shows 90 copies taken, six empty days and a credit of 180 cents.
-
-## Billing a month, and correcting it
+The public took five a day, so the 40 copies left on May 11 lasted eight days. The report shows 90 copies taken, six empty days and a credit of 180 cents, and the packing list has four bundles.
 
 A client's first statement says where billing begins. Look at the draft, and then issue it:
 
     api '/clients/1/draft-statement?from=2026-05-01&through=2026-05-31'
     api /clients/1/statements '{"from": "2026-05-01", "through": "2026-05-31"}'
 
-It has one line, with 31 booked days for 930 cents and six credited days for 180, so its total is 750. Then it turns out that the fee should have been 20 cents from May 22. Record that, and close June for every client:
+It charges 930 cents for 31 days and credits 180, so its total is 750. Then it turns out that the fee should have been 20 cents from May 22, and that the hotel was shut for the last ten days of June. Record both, and run month end, which bills every client:
 
     api /bookings/1/fees '{"from": "2026-05-22", "daily_fee_cents": 20}'
+    api /racks/1/closures '{"from": "2026-06-21", "through": "2026-06-30"}'
     api /statements '{"through": "2026-06-30"}'
     api /clients/1/statements/2
 
-Statement 1 stays as it was. Statement 2 has June's line for 600 cents, and a correction for May, in which ten days cost less and three of those earn less credit:
+Statement 2 charges 400 cents for June's 20 open days. It also corrects May, whose fee falls by 100 cents and whose credit falls by 30, so its total is 330.
 
-    {"corrects": 1, "booking_id": 1, "title": "Zoo map", "location": "Grand Hotel", "pocket": 1,
-     "booked_days": 0, "fee_cents": -100, "credited_days": 0, "credit_cents": -30}
+To use a database of your own, set `DATABASE_URL` and run `tmp/main`. It listens on `HOST` and `PORT` (127.0.0.1:8080), and answers to the names in `HOSTS`. Set `TIME_ZONE`, as in `Europe/Lisbon`, unless the network's days are UTC's.
 
-So its total is 530. Month end's reply lists what it `issued`, and `needs_first` has the clients who still need a first statement.
+## How it estimates
 
-## Closing a rack
+A *count* is what one visit recorded for one booking. A *gap* is the days between two of its counts on which the rack was open, and its empty days are the last of those.
 
-The hotel turns out to have been shut for the last ten days of June, and all of July:
-
-    api /racks/1/closures '{"from": "2026-06-21", "through": "2026-07-31"}'
-    api /clients/1/statements '{"through": "2026-07-31"}'
-
-Statement 3 has no line for July, and takes back ten days and 200 cents of June's. A closed day isn't charged for any booking in the rack, and so it earns no credit either, in a statement or a report. Deleting the closure would bill those days again. A rack that's closed on a round's day adds nothing to the packing lists.
-
-Bookings keep their dates, fees and pockets, and a visit can still be recorded on a closed day. Rates, empty days and needs go by open days. So adding or deleting a closure changes the estimates for visits that are already recorded, and the next statement corrects for that too. What workers recorded, and the copies taken, never change.
+- **The copies taken** are those left at one count, less those found at the next.
+- **A pocket's rate** is the copies taken in its last six measured gaps, divided by their days with stock. A gap isn't measured if it began empty or has no open day, or if its empty days came from the rate alone.
+- **A pocket that's found empty** ran out when its rate says it would. With no rate, it ran out halfway. If the rate is too slow to explain it, the estimate slides from the day of the visit toward halfway.
+- **A pocket that runs out in two gaps running** is empty for at least a third of the second, rounded down. To run out is to be left with copies and found with none, even in a gap with no open day. If the third raises the estimate, the gap is measured, with its other days as stocked. This is a guess, since a pocket that's always found empty never shows its true rate.
+- **A pocket's need** is what will fill it, if it has lost copies at its rate on each open day since its last count.
+- **The credit** is that day's fee for each empty, booked day that ended with a whole bundle of the brochure in stock and not withdrawn.
+- **The reprint date** is the day on which the stock will no longer fill the booked pockets, less the brochure's lead time. The report's `forecast` is `runs_out` when there's such a date. With no date, it's `unknown` if some booking hasn't ended and none of the brochure's bookings has a rate, and otherwise `lasts`.
 
 ## Routes
 
-Every route but `/healthz` takes a bearer token. An account's `role` is `manager`, `warehouse`, `route_worker` or `advertiser`, and `ADMIN_TOKEN` is the token of account 1, a manager's. To end that one, change the setting and restart. A manager may use every route. A `?` marks a field that may be left out, and a `day` is today by default.
+Every route but `/healthz` takes a bearer token. An account's `role` is `manager`, `warehouse`, `route_worker` or `advertiser`, and a manager may use every route. `ADMIN_TOKEN` is the token of account 1, a manager's, and you replace it by changing the setting and restarting. A `?` marks a field that may be left out, and a `day` is today by default.
 
 | Who | Route | Body or query |
 |-|-|-|
@@ -79,7 +82,7 @@ Every route but `/healthz` takes a bearer token. An account's `role` is `manager
 | | `DELETE /bookings/:id` | |
 | | `POST /clients/:id/statements` | `through`, and `from?`, which a first statement needs. Both are included |
 | | `GET /clients/:id/draft-statement` | The same, and it saves nothing |
-| | `POST /statements` | `through`. Month end, for every client |
+| | `POST /statements` | `through`. Month end. Its reply lists what it `issued`, and in `needs_first` the clients who need a first statement |
 | Warehouse | `POST /brochures/:id/editions` | `name`, `bundle_size` |
 | | `POST /editions/:id/receipts`, `/editions/:id/write-offs` | `copies`, `day?` |
 | | `POST /editions/:id/withdrawal` | `day?` |
@@ -95,123 +98,69 @@ Every route but `/healthz` takes a bearer token. An account's `role` is `manager
 | Anyone signed in | `GET /clients`, `/brochures`, `/brochures/:id/editions`, `/editions/:id/stock` | An advertiser sees only their own |
 | | `GET /racks/:id/closures` | By id. An advertiser needs a booking in the rack |
 
-A list has `items`, and a `next` to pass as `after` if there are more. A write that's sent again with the same `Idempotency-Key` header within a day is done once, apart from issuing a token. If its reply was over 1 MiB, as a statement of some 6,000 lines is, the repeat gets 409 `already_done`.
+A list has `items`, and a `next` to pass as `after` if there are more. A write that's sent again with the same `Idempotency-Key` header is done once, apart from issuing a token.
 
-To renew a booking, move its end, and change its fee or capacity if need be. Its pocket then keeps its copies and its rate. A second booking of the same brochure in that pocket, with no day between, gets 409 `renewal`. A booking after a lapse still starts empty and with no rate, so it earns credit until a worker fills it, even if the last one's copies are still there.
+## What's proved, and what's only tested
 
-When a pocket changes hands, count the old booking and fill the new one in the same visit. If an earlier visit that day left the old copies there, adding the new ones gets 409 `copies_left`, which names the visit to undo and record again.
+*Proved* means that a calculation follows the rule whenever it gives an answer, for the records that it's given. No proof covers SQL or a whole route, so loading the right records, saving the answer and replying with it are always only tested. Where *Postgres checks* a rule, it refuses any commit that would break it, whichever program makes it.
 
-## How it estimates
-
-- **Copies taken** are those left at one visit, less those found at the next.
-- **A gap's days** are those between two visits on which the rack was open, and its empty days are the last of them. A gap with no open day has no empty days and doesn't count toward a rate, though its missing copies count as taken.
-- **A pocket's rate** is the copies taken over its last six measured gaps between visits, divided by the days on which it had stock. Empty days are left out, and so is a gap whose empty days came from the rate alone, so neither drags it down.
-- **A pocket that's found empty** ran out when its rate says it would. With no rate, it ran out halfway. If the rate is too slow to explain it, the estimate slides from the day of the visit toward halfway.
-- **A pocket that runs out in two gaps running** is empty for at least a third of the second, rounded down. If that raises the estimate, the gap counts toward the rate, with its other days as stocked. This is a guess, which can be too high or too low: a pocket that's always found empty never shows its true rate. Each visit that comes while it still has copies brings the rate closer.
-- **A worker who finds more than was left** is believed, so a miscount or a stray copy can change credits and stock. One copy found in a pocket that was left empty cancels that gap's whole credit. Stray copies of one edition hide what was taken of another. Returning them adds stock that was never received, which can be packed and can earn credits. Undo the visit to correct it.
-- **A pocket's need** is what will fill it, if it has lost copies at its rate on each open day since its last count.
-- **The credit** is that day's fee for each empty, booked day on which the rack was open, and that ended with a whole bundle of the brochure in stock and not withdrawn.
-- **The reprint date** is the day on which the stock will no longer fill the booked pockets, less the brochure's lead time. It starts from today's needs, and takes every day from then on to be open. If none of its current or future bookings has a rate, the average of its ended bookings' rates is used.
-- **The `forecast`** in a report's `stock` is `runs_out` when there's a date. It's `unknown` when there's no date, some booking hasn't ended, and none of the brochure's bookings has a rate. Otherwise it's `lasts`.
-
-## What's proved, checked and tested
-
-- **Proved** means that a calculation follows the rule whenever it gives an answer, for the records that it's given. No proof covers SQL or a whole route. So for every rule below, loading the right records, saving the answer and putting it in a reply are only tested.
-- **Checked** means that Postgres refuses any commit that would break the rule, whichever route or program makes it. These rules are in src/database.stet.
-
-A *count* is what one visit recorded for one booking, and a *gap* is the open days between two of its counts.
-
-**Removed copies aren't taken**
-- Proved: The copies taken are those left last time less those found, and never below zero. Copies thrown away or returned are neither taken nor left behind. What's left of each edition adds up to what's left in the pocket. A count is refused if it leaves out an edition that was left in the pocket.
-- Checked: A count is the sum of its editions' figures. It comes after the booking's last count, and its copies taken are what that one left less what's found. Nothing in a count but its estimate can be edited, and only the last can be deleted.
-- Only tested: That another booking's copies in the same pocket have to be counted too, that a second visit in a day can't add copies on top of them, and adding up a report.
+**Copies taken**
+- It's proved that the copies taken are those left less those found, and never below zero, and that removed copies are neither taken nor left behind. So is refusing a count that leaves out an edition that was left in the pocket.
+- Postgres checks that a count is the sum of its editions and follows from the one before, that only its estimate is edited, and that only the last is deleted.
+- The refusals when a pocket changes hands, and adding up a report, are only tested.
 
 **Empty days**
+- Nobody knows when a pocket really ran out, so the proofs are about following the rules above. It's proved that a pocket found with copies had no empty days, that one left empty and found empty was empty throughout, and that one left with copies was never empty throughout, unless the gap had no open day.
+- It's proved that an empty pocket ran out just when its rate says, or else was empty for at most half of the gap, and that a second gap running gets that estimate or a third, whichever is more. It's also proved that finding it empty never measures a slower rate than it had.
+- It's proved that open days are counted correctly, that a gap with none isn't measured, and that a saved estimate reads back with the same empty days.
+- Postgres checks that a pocket found with copies had no empty days.
+- The exact guess when the rate doesn't explain an empty pocket is only tested. So are averaging gaps into a rate, handing one count's result to the next, and estimating again when closures change.
 
-What's proved is that the estimate follows these rules. Nobody knows when a pocket really ran out.
-- Proved: A pocket that's found with copies had no empty days. One that was left empty and found empty was empty for the whole gap, and one that was left with copies never was, unless the gap has no days.
-- Proved: If its rate explains an empty pocket, it ran out just when the rate says. Otherwise it was empty for at most half of the gap.
-- Proved: If it ran out in the previous gap too, its empty days are that estimate or a third of the gap, rounded down, whichever is more. If the third is more, the gap counts toward the rate.
-- Proved: Finding a pocket empty never records a slower rate for that gap than the pocket already had.
-- Proved: Given a rack's closed days, the number of open days between two dates is right. A gap with none has no empty days and gives no rate.
-- Proved: A saved estimate reads back with the same number of empty days, which are the last open ones before the visit. No closed day is among a booking's empty days in a report.
-- Checked: A pocket that's found with copies had no empty days.
-- Only tested: How many days were empty when there's no rate, or it's too slow to explain an empty pocket. Whether the previous gap ran out, and averaging the gaps into a rate. That a visit's estimate is given its gap's open days, and working a rack's estimates out again when its closures change.
+**Fees and credits**
+- It's proved that a booking is charged for just its booked, open days that are over, each at the fee that held on it. Such a day earns that fee back, once, exactly when it counts as empty and ended with a whole bundle in stock that wasn't withdrawn. So a booking's credit is never more than its fees, and no closed day is among its empty days in a report.
+- It's proved that, for the same empty spells, closing more days never raises what's owed. A closure can also shorten those spells, and so take back credit.
+- Finding a booking's closed days and empty spells, and totaling several bookings, are only tested. So is the rule that a late closure, or a deleted closure or withdrawal, leaves the same amount owed as if the records had been right from the start.
 
-**Credits**
-- Proved: A day earns a credit exactly when it's over, it was booked, the rack was open, the pocket counts as empty, and the day ended with a whole bundle in stock that wasn't withdrawn.
-- Proved: It earns that day's fee, once. That's the fee of the latest change on or before the day, or else the fee as booked. A booking's credit is never more than its fees.
-- Only tested: The totals over several bookings, and that a withdrawal which is taken back leaves no trace in what's owed.
+**Statements**
+- It's proved that a statement runs from the day after the last one through a day before today, and that its dates are refused exactly when NOTES.md says. Given what's due, its lines and corrections are exactly the differences from what earlier statements said.
+- Postgres checks that a client's statements follow each other with no number or day missing, that each adds up, and that none changes or disappears.
+- It's only tested that what's due takes in every booking and earlier period, and that a statement matches its draft and the report. So are its titles and locations, which error a refusal gets, whom month end bills, and that it bills all of them or none.
 
-**Statements cover each day once**
-- Proved: A statement runs from the day after the last one through the day that's asked for, which is before today. Its dates are refused exactly when NOTES.md says.
-- Checked: A client's statements are numbered from 1 with none missing, and each starts the day after the last.
-- Only tested: Which error a refusal gets, including when requests race. Which clients month end bills, and that it bills all of them or none.
-
-**Statements add up**
-- Proved: A booking's fee for a period is the sum of the fees for its booked days on which the rack was open. Its credit is worked out as above, and is no more than that fee.
-- Proved: Given what's due for some bookings, their lines and corrections are exactly the differences from what earlier statements said. There's one for each period and booking that differs. With those statements, they total just what's due.
-- Checked: A statement's total is the fees less the credits of its lines and corrections.
-- Only tested: That what's due takes in every booking and every earlier period, and so that a late record gets its correction. Finding a period's gaps and closures, and putting the bookings' lines together in order. That a statement's credit matches the report's, the titles and locations, and that a draft is the same as what's issued.
-
-**Closed days aren't charged**
-- Proved: No closed day is in a booking's `booked_days`, fee or credit, and every other booked day that's over is charged. For the same empty spells, closing more days never raises what's owed for a period. A closure can also shorten those spells, and so take back credit.
-- Checked: A closure doesn't end before it starts.
-- Only tested: Finding a rack's closed days from its closures. That the next statement takes back a day that was billed before it was closed, that what's owed is the same whether a closure came before or after the visits, that a deleted closure leaves no trace in it, and that a booking with no open day has no line.
-
-**An issued statement never changes**
-- Checked: It and its lines can't be updated or deleted, and no line can be added to it.
-- Only tested: That it reads back as it was issued.
-
-**Bookings**
-- Checked: A pocket has at most one booking on any day, and a booking has at most one count a day. A booking's start never moves.
-- Only tested: That a second booking of the same brochure and pocket is refused if there's no day between. That changing a fee or a capacity leaves the copies taken, the empty days and the rate alone.
+**Bookings and stock**
+- It's proved that a change to the stock is allowed exactly when it stays at zero or more, on that day and every later one.
+- Postgres checks that too, and that deliveries and returns are those of the saved visits. It also checks that a pocket has at most one booking on any day, that a booking has at most one count a day and its start never moves, and that no closure ends before it starts.
+- Refusing a renewal is only tested. So are counting a repeated receipt once, and that a new fee or capacity leaves the estimates alone.
 
 **Packing lists**
-- Proved: A list has only whole bundles and no withdrawn edition, and the routes together get no more than is in stock. No route goes short while a bundle is left. What a route gets beyond its need is less than its largest bundle.
-- Proved: Each edition is used up before the next is started. Sharing out too few bundles leaves each route within one bundle of its exact share.
-- Proved: A pocket's need is just what will fill it, given its usable copies, its rate and a number of days.
-- Only tested: That those days are the open ones since its last count. Which pockets and copies count toward a route's need, and that a closed rack's don't. That the oldest edition comes first, that every edition is shared out that way, and gathering the items and shortages into lists.
+- It's proved that the lists have only whole bundles, no withdrawn edition and no more than is in stock. No route goes short while a bundle is left, and what it gets beyond its need is less than its largest bundle. Each edition is used up before the next, and sharing out too few bundles leaves each route within one of its exact share. A pocket's need is proved for a given rate and number of days.
+- Which pockets, copies and days count toward a need is only tested. So are packing the oldest edition first, sharing out every edition that way, and putting the lists together.
 
-**Stock**
-- Proved: The calculation allows a change to an edition's stock exactly when the stock stays at zero or more, on that day and every later one.
-- Checked: No edition is below zero on any day. Each day's copies delivered and returned are exactly those of the saved visits.
-- Only tested: That a refusal is a 409, and that a receipt which is sent again under its key counts once.
+**The reprint date**
+- Given what each pocket will use, the day that the stock runs out, the reprint date and the forecast are proved to follow their rules. So are rounding the rates and averaging them for a pocket that has none.
+- Working out what a pocket will use from its booking is only tested.
 
-**The reprint date and the forecast**
-- Proved: Given what each pocket will use, the stock runs out on the first day that its whole, unwithdrawn bundles won't fill the pockets. There's no date if that's over ten years off. The reprint date is the lead time before it, or today if that has passed.
-- Proved: For this date, rates are rounded up. A pocket with no rate gets the average of the current and future bookings' rates, or else of the ended ones'. If no booking has a rate, only each pocket's next filling counts.
-- Proved: The forecast is `runs_out` exactly when there's a date. With no date, it's `unknown` exactly when some booking hasn't ended and none has a rate.
-- Only tested: Working out what each pocket will use from its booking: whether it's current or future, its days, its first filling and its rate.
+**Privacy**
+- It's only tested that advertisers see just their own figures and change nothing. Ids are given out in order, so an advertiser can tell how many clients, brochures, editions, racks, closures and bookings others have.
 
-**Advertisers see only their own, and change nothing**
-- Only tested: Every route is tried as another advertiser. An advertiser's replies stay the same, byte for byte, when a client who shares their rack has different stock, fees and counts.
+`stet prove` runs the proofs, and `stet test --scripts` runs the tests. The widest of those record random histories and compare the service's answers with a separate day-by-day model (src/history.tests), send generated requests to every route (src/access.tests), and run the built program against a simulated public (test/network.py).
 
-Ids are given out in order, so the gaps in an advertiser's own show how many clients, brochures, editions, racks, closures and bookings others have.
+## Limits and timings
 
-These tests cover what lies between the proofs:
-- src/history.tests records drawn histories, with late receipts, write-offs, withdrawals that are made and taken back, new bookings, moved ends, changed fees and capacities, undone visits, and closures that are added and deleted. The server has to accept just the steps that a day-by-day model does, and agree with it on the stock, each visit's empty days, reports for parts of the period, packing lists, reprint dates and forecasts. A second test there also deletes bookings, renames racks and issues statements in between. Each statement has to be the model's, and a client's together have to come to the fees less the report's credit.
-- src/closures.tests gives three pockets the same drawn counts. One's closures come first, one's come late or are deleted, and the third has the closed days cut out of its calendar. Their empty days, rates, needs, reprint dates and bills have to be the same.
-- src/upgrades.tests adds and deletes closures on counts that earlier releases saved.
-- src/renewals.tests gives two pockets the same drawn visits, and renews one of them at random. Their copies taken, empty days and rates have to stay the same.
-- src/removals.tests has a worker forget editions and bookings at random, and come twice in a day, as pockets change hands. The reports have to show just what the public took.
-- src/database.tests tries to break each of the database's rules above, by plain SQL.
-- src/access.tests sends generated requests to every route, including any that's added later, and fails on a 500. A request that broke one of the rules across rows would get one.
-- test/network.py runs the built program against a simulated public, and holds the reports and statements to what really happened, apart from the third of a gap that's guessed when a pocket keeps running out.
-- test/billing.py bills small networks with 26 years of visits, statements and bookings, by each route, while workers record visits. slow/long_history.py does that for the histories below.
-- slow/three_years.py closes three years of months for 12,000 pockets, and then corrects every line, and closes every rack for three winters and takes that back. The scripts in slow/ take minutes, so `stet test` doesn't run them, and each one's top says how to.
+- A visit has up to 1,000 pockets, with up to 20 editions in each and 100,000 copies in any one figure.
+- No date may be before 2000, and there's no reprint date if the stock will last over ten years.
+- An `Idempotency-Key` is remembered for a day. If the first reply was over 1 MiB, as a statement of some 6,000 lines is, a repeat gets 409 `already_done`.
+- Visits can get a 503 while month end saves a very large number of corrections, because Postgres runs out of locks (`max_pred_locks_per_transaction`). With eight workers, 144,000 lines caused no failure, and 432,000 did. So correct years of every booking when nobody is recording visits.
 
-With 800 racks, 12,000 pockets and three years of visits, the packing lists took half a second. A client's report took about 35 ms for each brochure with 40 pockets, so a second for 30 of them. With 800 racks and eight workers at once, it records about 50 visits of 15 pockets a second. The database's rules take about a third of that time.
+These times are for 800 racks of 15 pockets, visited every 14 days and billed every 30. Month end checks every earlier statement again, so it slows as they pile up. Eight workers' visits all succeeded during its two longest runs.
 
-Month end checks every earlier statement again, so it slows as they pile up. The largest histories tried both had those pockets, visited every 14 days and billed every 30:
-
-| History | Month end |
+| Job | Time |
 |-|-|
-| Ten years, with one booking in each pocket and 20 clients: 3.1 million counts and 1.4 million statement lines | 10 to 15 s |
-| Five years, with a new booking in each pocket every 30 days and 30 clients: 732,000 bookings | 25 to 55 s |
+| Recording visits, with eight workers at once | About 50 a second |
+| The packing lists, after three years | Half a second |
+| A report, after three years | 35 ms for each brochure of 40 pockets |
+| Month end after three years, with 100 clients | 2.5 s, or 8 s to correct every line |
+| Month end after ten years, with 20 clients and 3.1 million counts | 10 to 15 s |
+| Month end after five years of monthly bookings, with 30 clients and 732,000 bookings | 25 to 55 s |
+| Adding or deleting a closure, after ten years | 0.1 s, or 4 s for a rack of 1,000 pockets |
 
-Eight workers' visits all succeeded while those ran. After three years with 100 clients it took 2.5 s, and 8 s when it had to correct every line.
-
-Saving a very large number of corrections can still get visits a 503, because Postgres keeps their locks until that's done, up to its `max_pred_locks_per_transaction`. With eight workers, 144,000 lines were saved with no failure, and 432,000 weren't. So run a month end that corrects years of every booking when nobody is recording visits.
-
-Adding or deleting a closure took a tenth of a second for a rack of 15 pockets with ten years of visits, and 4 s for one of 1,000.
+The scripts in slow/ run those month ends. They take minutes, so `stet test` leaves them out, and the top of each says how to run it.

@@ -1,5 +1,5 @@
 // Follows advertisers' brochures into racks, and credits clients for the display that they missed.
-// NOTES.md lists the rules that must always hold, and README.md says what checks each of them.
+// NOTES.md lists the rules that must always hold, and README.md says what's proved and tested.
 
 import cores
 import keys
