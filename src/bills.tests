@@ -1,7 +1,7 @@
 // Helpers for the tests of statements. A line's figures are its booked days, fee, credited days and
 // credit, as in "(30, 900, 10, 300)".
 import server/scenarios { Reply }
-import ./scenes { Ferry, admin, fill_hotel }
+import ./scenes { Ferry, fill_hotel }
 
 fn figures_at(reply: Reply, path: Str) -> Text {
   names = ["booked_days", "fee_cents", "credited_days", "credit_cents"]

@@ -6,8 +6,8 @@ import tasks
 import server/scenarios { Reply }
 import ./bills { bill_two_clients, expect_stated, lines_of }
 import ./scenes {
-  Ferry, Spot, add_advertiser, add_employee, admin, book_hotel, close_rack, closure_body,
-  fill_hotel, in_days, packed, with_server,
+  Ferry, add_advertiser, add_employee, admin, book_hotel, close_rack, closure_body, fill_hotel,
+  in_days, packed, with_server,
 }
 
 with scenarios, Keys, KeyChecks = scenes.test_keys()

@@ -3,7 +3,7 @@ import keys
 import sql
 import server/scenarios
 import server/test_db
-import ./scenes { in_days, book_two_racks, with_server }
+import ./scenes { book_two_racks, in_days, with_server }
 
 with scenarios, Keys, KeyChecks = scenes.test_keys()
 

@@ -3,7 +3,7 @@
 import keys
 import server/scenarios { Reply, anonymous }
 import server/two_worlds
-import ./scenes { Spot, Terms, add_advertiser, admin, in_days, with_server }
+import ./scenes { Spot, Terms, add_advertiser, admin, with_server }
 
 with scenarios, Keys, KeyChecks = scenes.test_keys()
 

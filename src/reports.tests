@@ -1,7 +1,7 @@
 import keys
 import server/scenarios { kill, start }
 import ./scenes {
-  Ferry, Spot, add_advertiser, add_edition, admin, period, book_two_racks, with_server,
+  Ferry, Spot, add_advertiser, add_edition, admin, book_two_racks, period, with_server,
 }
 
 with scenarios, Keys, KeyChecks = scenes.test_keys()

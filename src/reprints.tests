@@ -1,6 +1,6 @@
 import keys
 import server/scenarios
-import ./scenes { admin, measure_two_racks, in_days, set_up_ferry, with_server }
+import ./scenes { admin, in_days, measure_two_racks, set_up_ferry, with_server }
 
 with scenarios, Keys, KeyChecks = scenes.test_keys()
 

@@ -1,7 +1,7 @@
 import keys
 import server/scenarios
 import ./scenes {
-  add_advertiser, add_edition, admin, measure_two_racks, in_days, packed, book_two_racks,
+  add_advertiser, add_edition, admin, book_two_racks, in_days, measure_two_racks, packed,
   with_server,
 }
 

@@ -5,7 +5,7 @@ import server/scenarios { Reply }
 import server/test_db
 import ./bills { bill_two_clients, expect_stated, lines_of }
 import ./scenes {
-  Ferry, Spot, add_advertiser, add_employee, admin, book_hotel, fill_hotel, in_days, with_server,
+  Ferry, add_advertiser, add_employee, admin, book_hotel, fill_hotel, in_days, with_server,
 }
 
 with scenarios, Keys, KeyChecks = scenes.test_keys()

@@ -4,8 +4,8 @@ import sim
 import tasks
 import server/scenarios { Reply }
 import ./scenes {
-  Ferry, Spot, add_edition, add_employee, admin, fill_hotel, in_days, in_stock, set_up_ferry,
-  book_two_racks, with_server,
+  Ferry, Spot, add_edition, add_employee, admin, book_two_racks, fill_hotel, in_stock, set_up_ferry,
+  with_server,
 }
 
 with scenarios, Keys, KeyChecks = scenes.test_keys()
