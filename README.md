@@ -158,7 +158,7 @@ These times are for 800 racks of 15 pockets, visited every 14 days and billed ev
 | Recording visits, with eight workers at once | About 50 a second |
 | The packing lists, after three years | Half a second |
 | A report, after three years | 35 ms for each brochure of 40 pockets |
-| Month end after three years, with 100 clients | 2.5 s, or 8 s to correct every line |
+| Month end after three years, with 100 clients | About 3 s, or 10 s to correct every line |
 | Month end after ten years, with 20 clients and 3.1 million counts | 10 to 15 s |
 | Month end after five years of monthly bookings, with 30 clients and 732,000 bookings | 25 to 55 s |
 | Adding or deleting a closure, after ten years | 0.1 s, or 4 s for a rack of 1,000 pockets |
